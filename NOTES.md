@@ -1,0 +1,19 @@
+# Notes
+
+## Open questions about the spec
+- **Does an entry hold more than its label?** The spec doesn't say. Here it also holds a value of the user's type, which relabeling keeps. A map that needs none stores `()`.
+- **Can two entries share a key?** It's a map, so no: adding under a key that's in use replaces that entry, and returns it. A log whose events can share a time needs a key such as `(time, sequence)`.
+- **How fast must counting be?** The spec bounds the work for each label that's reported. Here counting has the same bound as listing, so it also grows with the number of labels.
+
+## Rules that must always hold
+1. The map holds what I stored. Adding, removing or relabeling one entry changes no other.
+2. A query reports every label that's in the range, once, and no label that isn't.
+3. Labels come in order of their first appearance in the range.
+4. Each label's first key, last key and count are those of its entries in the range.
+5. The counts add up to the number of entries in the range.
+6. The work is logarithmic for each label reported, however often labels repeat, and whatever order the entries came in.
+
+## Other rules
+- A range that ends before it starts is empty, and isn't an error.
+- Removing or relabeling a key that isn't in the map changes nothing, and returns none.
+- A label takes no memory once its last entry is gone.

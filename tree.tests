@@ -1,0 +1,45 @@
+// Checks the balance and the summary of every node, and returns the keys from left to right.
+fn checked_keys(tree: Tree<Int, Int>) -> List<Int> {
+  node = tree.root else return []
+  keys = checked_keys(node.left) + [node.item.key] + checked_keys(node.right)
+  expect node.size == keys.size
+  expect node.height == 1 + max(node.left.height(), node.right.height())
+  expect (node.left.height() - node.right.height()).abs() <= 1
+  keys
+}
+
+// With so few keys, two steps often name the same one.
+type FewKeys = Int where 0 <= it < 24
+type Step = insert(FewKeys, Int) | remove(FewKeys)
+
+test "a tree holds what a Map would, in order and in balance" (steps: List<Step>) {
+  var tree = Tree<Int, Int>.new(), model = Map<Int, Int>()
+  for step in steps {
+    match step {
+      :insert(key, value) => if not model.has(key) {
+        tree.insert(Item { key, value })
+        model[key] = value
+      }
+      :remove(key) => expect tree.remove(key)?.value == model.swap_remove(key)
+    }
+
+    expect checked_keys(tree) == model.keys().sorted()
+    for key in 0..24 { expect tree.get(key)?.value == model.get(key) }
+  }
+}
+
+test "a tree stays in balance whatever order keys come and go in" {
+  // These strides go through all 101 keys: upward, downward, in a zigzag and scattered.
+  stride_in = each(1, 100, 50, 37)
+  stride_out = each(1, 100, 50, 37)
+  var tree = Tree<Int, Int>.new()
+  for i in 0..101 {
+    tree.insert(Item { key: i * stride_in % 101, value: i })
+    expect checked_keys(tree).is_sorted() and tree.size() == i + 1
+  }
+
+  for i in 0..101 {
+    expect tree.remove(i * stride_out % 101) is not none
+    expect checked_keys(tree).is_sorted() and tree.size() == 100 - i
+  }
+}

@@ -1,5 +1,7 @@
 // An AVL tree whose nodes summarize the items below them.
 
+import ./range { Range }
+
 pub data Item<K, V> { key: K, value: V }
 
 pub type Tree<K: Key + Ordered + Copy + Owned, V: Owned> { root: Box<Node<K, V>>? = none }
@@ -27,6 +29,58 @@ pub fn Tree.get(self, key: K) -> read Item<K, V>? {
   if key < node.item.key { return node.left.get(key) }
   if node.item.key < key { return node.right.get(key) }
   node.item
+}
+
+// The nearest keys on each side of a key that isn't in the tree.
+pub fn Tree.neighbors(self, key: K) -> (read K?, read K?) {
+  from self
+
+  node = @root else return (none, none)
+  if key < node.item.key {
+    (before, after) = node.left.neighbors(key)
+    (before, after else node.item.key)
+  } else {
+    (before, after) = node.right.neighbors(key)
+    (before else node.item.key, after)
+  }
+}
+
+// The greatest key that isn't past the end of the range.
+pub fn Tree.last_up_to_end(self, range: Range<K>) -> read K? {
+  from self
+
+  node = try @root
+  if range.ends_before(node.item.key) { return node.left.last_up_to_end(range) }
+  node.right.last_up_to_end(range) else node.item.key
+}
+
+pub fn Tree.count_in(self, range: Range<K>) -> Int {
+  // The difference is negative if the range ends before it starts, with keys between its ends.
+  max(@count_up_to_end(range) - @count_before_start(range), 0)
+}
+
+fn Tree.count_before_start(self, range: Range<K>) -> Int {
+  node = @root else return 0
+  if not range.starts_after(node.item.key) { return node.left.count_before_start(range) }
+  node.left.size() + 1 + node.right.count_before_start(range)
+}
+
+fn Tree.count_up_to_end(self, range: Range<K>) -> Int {
+  node = @root else return 0
+  if range.ends_before(node.item.key) { return node.left.count_up_to_end(range) }
+  node.left.size() + 1 + node.right.count_up_to_end(range)
+}
+
+// Visits the items in the range in order, and stops at the first call that fails.
+pub fn Tree.each_in<K: Key + Ordered + Copy + Owned, V: Owned, E>(
+  self,
+  range: Range<K>,
+  visit: fn(Item<K, V>) fails E,
+) fails E {
+  node = @root else return
+  if not range.starts_after(node.item.key) { node.left.each_in(range, visit) }
+  if range.has(node.item.key) { visit(node.item) }
+  if not range.ends_before(node.item.key) { node.right.each_in(range, visit) }
 }
 
 // Adds an item whose key isn't in the tree.

@@ -43,3 +43,30 @@ test "a tree stays in balance whatever order keys come and go in" {
     expect checked_keys(tree).is_sorted() and tree.size() == 100 - i
   }
 }
+
+fn tree_of(keys: [FewKeys]) -> Tree<Int, Int> {
+  var tree = Tree<Int, Int>.new()
+  for key in Set.of(keys) { tree.insert(Item { key, value: 0 }) }
+  tree
+}
+
+test "a range is counted and visited as a sorted list's is" (keys: [FewKeys], range: Range<Int>) {
+  tree = tree_of(keys)
+  sorted = checked_keys(tree)
+  var visited = List<Int>()
+  tree.each_in(range, item => visited.push(item.key))
+  expect visited == sorted.filter(key => range.has(key))
+  expect tree.count_in(range) == visited.size
+  expect tree.last_up_to_end(range) == sorted.last_where(key => not range.ends_before(key))
+}
+
+test "a missing key's neighbors are the nearest on each side" (keys: [FewKeys]) {
+  tree = tree_of(keys)
+  sorted = checked_keys(tree)
+  for missing in -1..=24 {
+    if sorted.has(missing) { continue }
+    (before, after) = tree.neighbors(missing)
+    expect before == sorted.last_where(key => key < missing)
+    expect after == sorted.first_where(key => key > missing)
+  }
+}

@@ -13,10 +13,16 @@ pub data Entry<L, V> { label: L, value: V }
 
 // K is the type of the keys, L of the labels and V of the values. Leave V out if you need none.
 pub type LabelMap<K: Key + Ordered + Copy + Owned, L: Key + Copy + Owned, V: Owned = ()> {
-  entries: Tree<K, Entry<L, V>>,
+  // Each entry links to the key of the previous entry with its label, if there is one.
+  entries: Tree<K, Entry<L, V>, K>,
+
+  // The keys that have each label, for the labels that are in use.
+  keys_by_label: Map<L, Tree<K, (), ()>>,
 }
 
-pub fn LabelMap.new() -> LabelMap<K, L, V> { LabelMap { entries: Tree.new() } }
+pub fn LabelMap.new() -> LabelMap<K, L, V> {
+  LabelMap { entries: Tree.new(), keys_by_label: Map() }
+}
 
 // The number of entries.
 pub fn LabelMap.size(self) -> Int { @entries.size() }
@@ -30,13 +36,27 @@ pub fn LabelMap.get(self, key: K) -> read Entry<L, V>? {
 // Stores an entry, and returns the one that it replaces, or none if the key is new.
 pub fn LabelMap.put(edit self, take key: K, take label: L, take value: V) -> Entry<L, V>? {
   replaced = @remove(key)
-  @entries.insert(Item { key, value: Entry { label, value } })
+  @insert(key, Entry { label, value })
   replaced
+}
+
+// Adds an entry whose key isn't in the map, and links it in between its label's nearest entries.
+fn LabelMap.insert(edit self, take key: K, take entry: Entry<L, V>) {
+  edit keys = @keys_by_label.get_or_insert(entry.label, Tree.new())
+  (previous, next) = keys.neighbors(key)
+  if next is some(next_key) { @entries.relink(next_key, key) }
+  @entries.insert(Item { key, value: entry, link: previous })
+  keys.insert(Item { key, value: () })
 }
 
 // Removes an entry and returns it, or returns none if the key isn't in the map.
 pub fn LabelMap.remove(edit self, key: K) -> Entry<L, V>? {
   removed = try @entries.remove(key)
+  edit keys = @keys_by_label[removed.value.label]
+  _ = keys.remove(key)
+  (_, next) = keys.neighbors(key)
+  if next is some(next_key) { @entries.relink(next_key, removed.link) }
+  if keys.size() == 0 { _ = @keys_by_label.swap_remove(removed.value.label) }
   removed.value
 }
 
@@ -44,7 +64,7 @@ pub fn LabelMap.remove(edit self, key: K) -> Entry<L, V>? {
 // isn't in the map, which is then left as it was.
 pub fn LabelMap.relabel(edit self, key: K, take label: L) -> L? {
   entry = try @remove(key)
-  @entries.insert(Item { key, value: Entry { label, value: entry.value } })
+  @insert(key, Entry { label, value: entry.value })
   entry.label
 }
 

@@ -2,27 +2,32 @@
 
 import ./range { Range }
 
-pub data Item<K, V> { key: K, value: V }
+// An item may link to an earlier one, and Link is then K. A tree that needs no links uses `()`,
+// which saves their room.
+pub data Item<K, V, Link> { key: K, value: V, link: Link? = none }
 
-pub type Tree<K: Key + Ordered + Copy + Owned, V: Owned> { root: Box<Node<K, V>>? = none }
+pub type Tree<K: Key + Ordered + Copy + Owned, V: Owned, Link: Ordered + Copy + Owned> {
+  root: Box<Node<K, V, Link>>? = none,
+}
 
-type Node<K: Key + Ordered + Copy + Owned, V: Owned> {
-  item: Item<K, V>,
-  left: Tree<K, V> = Tree {},
-  right: Tree<K, V> = Tree {},
+type Node<K: Key + Ordered + Copy + Owned, V: Owned, Link: Ordered + Copy + Owned> {
+  item: Item<K, V, Link>,
+  left: Tree<K, V, Link> = Tree {},
+  right: Tree<K, V, Link> = Tree {},
 
   // These describe the whole subtree, and `summarize` works them out.
   size: Int = 1,
   height: Int = 1,
+  least_link: Link?,  // An item with no link counts as having the least of all.
 }
 
-pub fn Tree.new() -> Tree<K, V> { Tree {} }
+pub fn Tree.new() -> Tree<K, V, Link> { Tree {} }
 
 pub fn Tree.size(self) -> Int { @root?.size else 0 }
 
 fn Tree.height(self) -> Int { @root?.height else 0 }
 
-pub fn Tree.get(self, key: K) -> read Item<K, V>? {
+pub fn Tree.get(self, key: K) -> read Item<K, V, Link>? {
   from self
 
   node = try @root
@@ -72,10 +77,10 @@ fn Tree.count_up_to_end(self, range: Range<K>) -> Int {
 }
 
 // Visits the items in the range in order, and stops at the first call that fails.
-pub fn Tree.each_in<K: Key + Ordered + Copy + Owned, V: Owned, E>(
+pub fn Tree.each_in<K: Key + Ordered + Copy + Owned, V: Owned, Link: Ordered + Copy + Owned, E>(
   self,
   range: Range<K>,
-  visit: fn(Item<K, V>) fails E,
+  visit: fn(Item<K, V, Link>) fails E,
 ) fails E {
   node = @root else return
   if not range.starts_after(node.item.key) { node.left.each_in(range, visit) }
@@ -84,9 +89,9 @@ pub fn Tree.each_in<K: Key + Ordered + Copy + Owned, V: Owned, E>(
 }
 
 // Adds an item whose key isn't in the tree.
-pub fn Tree.insert(edit self, take item: Item<K, V>) {
+pub fn Tree.insert(edit self, take item: Item<K, V, Link>) {
   edit node = @root else {
-    @root = Box.of(Node { item })
+    @root = Box.of(Node { least_link: item.link, item })
     return
   }
 
@@ -94,7 +99,21 @@ pub fn Tree.insert(edit self, take item: Item<K, V>) {
   @rebalance()
 }
 
-pub fn Tree.remove(edit self, key: K) -> Item<K, V>? {
+// Changes the link of an item that's in the tree.
+pub fn Tree.relink(edit self, key: K, take link: Link?) {
+  edit node = @root else panic("the key is in the tree")
+  if key < node.item.key {
+    node.left.relink(key, link)
+  } else if node.item.key < key {
+    node.right.relink(key, link)
+  } else {
+    node.item.link = link
+  }
+
+  node.summarize()
+}
+
+pub fn Tree.remove(edit self, key: K) -> Item<K, V, Link>? {
   edit node = try @root
   if key == node.item.key { return @remove_root() }
   removed = try if key < node.item.key { node.left.remove(key) } else { node.right.remove(key) }
@@ -102,7 +121,7 @@ pub fn Tree.remove(edit self, key: K) -> Item<K, V>? {
   removed
 }
 
-fn Tree.remove_root(edit self) -> Item<K, V> {
+fn Tree.remove_root(edit self) -> Item<K, V, Link> {
   var node = @take_root()
   next = node.right.remove_first() else {
     self = node.left
@@ -115,7 +134,7 @@ fn Tree.remove_root(edit self) -> Item<K, V> {
   removed
 }
 
-fn Tree.remove_first(edit self) -> Item<K, V>? {
+fn Tree.remove_first(edit self) -> Item<K, V, Link>? {
   edit node = try @root
   if node.left.remove_first() is some(first) {
     @rebalance()
@@ -168,9 +187,22 @@ fn Tree.rotate_right(edit self) {
   @root = lifted
 }
 
-fn Tree.take_root(edit self) -> Box<Node<K, V>> { @root.take() else panic("the tree isn't empty") }
+fn Tree.take_root(edit self) -> Box<Node<K, V, Link>> {
+  @root.take() else panic("the tree isn't empty")
+}
 
 fn Node.summarize(edit self) {
   @size = @left.size() + 1 + @right.size()
   @height = 1 + max(@left.height(), @right.height())
+
+  var least: read Link? = @item.link
+  if @left.root is some(child) { least = lesser(least, child.least_link) }
+  if @right.root is some(child) { least = lesser(least, child.least_link) }
+
+  // It seldom changes, and copying a text would allocate at each level of the tree.
+  if @least_link != least { @least_link = least }
+}
+
+fn lesser<Link: Ordered>(a: read Link?, b: read Link?) -> read Link? {
+  if try a <= try b { a } else { b }
 }

@@ -1,15 +1,24 @@
-// An ordered map whose entries have labels.
+// An ordered map that lists or counts the different labels in any range of keys, in time that
+// follows the number of labels and not the number of entries.
+//
+// Each entry links to the previous one with its label. So an entry is its label's first in a range
+// exactly when it has no link, or links to a key before the range. The tree of entries keeps each
+// subtree's least link, which lets a search skip the subtrees that hold only repeats. A second tree
+// for each label then gives its last key and its count.
 
 pub module
 
 import ./range as ranges
-import ./tree { Item, Tree }
+import ./tree { Item, Tree, find_chain_starts }
 
 pub type Range<K: Ordered> = ranges.Range<K>
 pub type Bound<K> = ranges.Bound<K>
 
 // What the map holds under a key.
 pub data Entry<L, V> { label: L, value: V }
+
+// One label's entries in a range: the first and last of their keys, and how many there are.
+pub data Summary<K, L> { label: L, first_key: K, last_key: K, count: Int }
 
 // K is the type of the keys, L of the labels and V of the values. Leave V out if you need none.
 pub type LabelMap<K: Key + Ordered + Copy + Owned, L: Key + Copy + Owned, V: Owned = ()> {
@@ -66,6 +75,32 @@ pub fn LabelMap.relabel(edit self, key: K, take label: L) -> L? {
   entry = try @remove(key)
   @insert(key, Entry { label, value: entry.value })
   entry.label
+}
+
+// Returns each label in the range once, in order of first appearance. It takes logarithmic time for
+// each label.
+pub fn LabelMap.labels_in(self, range: Range<K>) -> List<Summary<K, L>> {
+  @first_appearances(range).map(first => {
+    keys = @keys_by_label[first.value.label]
+    Summary {
+      label: first.value.label,
+      first_key: first.key,
+      last_key: keys.last_up_to_end(range) else panic("the label has a key in the range"),
+      count: keys.count_in(range),
+    }
+  })
+}
+
+// The number of different labels in the range. It takes logarithmic time for each label.
+pub fn LabelMap.count_labels_in(self, range: Range<K>) -> Int { @first_appearances(range).size }
+
+// The first entry of each label in the range, in order.
+fn LabelMap.first_appearances(self, range: Range<K>) -> List<read Item<K, Entry<L, V>, K>> {
+  from self
+
+  var found = List<read Item<K, Entry<L, V>, K>>()
+  find_chain_starts(@entries, range, edit found)
+  found
 }
 
 // The number of entries in the range. It takes logarithmic time.

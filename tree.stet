@@ -88,6 +88,30 @@ pub fn Tree.each_in<K: Key + Ordered + Copy + Owned, V: Owned, Link: Ordered + C
   if not range.ends_before(node.item.key) { node.right.each_in(range, visit) }
 }
 
+// Adds to `found`, in order, the items in the range that don't link to another in the range.
+//
+// It skips a subtree whose least link is in the range. So a node that it enters either has such an
+// item below it, or is on the path to one of the range's ends.
+pub fn find_chain_starts<K: Key + Ordered + Copy + Owned, V: Owned>(
+  tree: Tree<K, V, K>,
+  range: Range<K>,
+  edit found: List<read Item<K, V, K>>,
+) {
+  from tree
+
+  node = tree.root else return
+  if not starts_chain(range, node.least_link) { return }
+  key = node.item.key
+  if not range.starts_after(key) { find_chain_starts(node.left, range, edit found) }
+  if range.has(key) and starts_chain(range, node.item.link) { found.push(node.item) }
+  if not range.ends_before(key) { find_chain_starts(node.right, range, edit found) }
+}
+
+// Whether an item with this link has nothing to follow in the range.
+fn starts_chain<K: Ordered>(range: Range<K>, link: K?) -> Bool {
+  if link is some(key) { range.starts_after(key) } else { true }
+}
+
 // Adds an item whose key isn't in the tree.
 pub fn Tree.insert(edit self, take item: Item<K, V, Link>) {
   edit node = @root else {

@@ -21,7 +21,12 @@ type Node<K: Key + Ordered + Copy + Owned, V: Owned, Link: Ordered + Copy + Owne
   least_link: Link?,  // An item with no link counts as having the least of all.
 }
 
-pub fn Tree.new() -> Tree<K, V, Link> { Tree {} }
+pub fn Tree.new() -> Tree<K, V, Link> {
+  claim result.is_valid() and result.size() == 0
+  claim every key: K { not result.has(key) }
+
+  Tree {}
+}
 
 pub fn Tree.size(self) -> Int { @root?.size else 0 }
 
@@ -29,6 +34,8 @@ fn Tree.height(self) -> Int { @root?.height else 0 }
 
 pub fn Tree.get(self, key: K) -> read Item<K, V, Link>? {
   from self
+
+  claim identical(result, @item_at(key))
 
   node = try @root
   if key < node.item.key { return node.left.get(key) }
@@ -114,6 +121,15 @@ fn starts_chain<K: Ordered>(range: Range<K>, link: K?) -> Bool {
 
 // Adds an item whose key isn't in the tree.
 pub fn Tree.insert(edit self, take item: Item<K, V, Link>) {
+  spec was = old self
+  spec added = old item
+  claim if was.is_valid() and not was.has(added.key) {
+    @is_valid()
+      and @size() == was.size() + 1
+      and 0 <= @height() - was.height() <= 1
+      and @differs_at(was, added.key, added)
+  }
+
   edit node = @root else {
     @root = Box.of(Node { least_link: item.link, item })
     return
@@ -125,6 +141,14 @@ pub fn Tree.insert(edit self, take item: Item<K, V, Link>) {
 
 // Changes the link of an item that's in the tree.
 pub fn Tree.relink(edit self, key: K, take link: Link?) {
+  spec was = old self
+  claim if was.is_valid() and was.item_at(key) is some(item) {
+    @is_valid()
+      and @size() == was.size()
+      and @height() == was.height()
+      and @differs_at(was, key, Item { ..item, link: old link })
+  }
+
   edit node = @root else panic("the key is in the tree")
   if key < node.item.key {
     node.left.relink(key, link)
@@ -138,6 +162,10 @@ pub fn Tree.relink(edit self, key: K, take link: Link?) {
 }
 
 pub fn Tree.remove(edit self, key: K) -> Item<K, V, Link>? {
+  claim identical(result, (old self).item_at(key))
+  claim if result is none { identical(self, old self) }
+  claim if (old self).is_valid() and result is not none { @is_valid_without(old self, key) }
+
   edit node = try @root
   if key == node.item.key { return @remove_root() }
   removed = try if key < node.item.key { node.left.remove(key) } else { node.right.remove(key) }
@@ -146,6 +174,9 @@ pub fn Tree.remove(edit self, key: K) -> Item<K, V, Link>? {
 }
 
 fn Tree.remove_root(edit self) -> Item<K, V, Link> {
+  claim (old self).root is some(top) and identical(result, top.item)
+  claim if (old self).is_valid() { @is_valid_without(old self, result.key) }
+
   var node = @take_root()
   next = node.right.remove_first() else {
     self = node.left
@@ -159,6 +190,15 @@ fn Tree.remove_root(edit self) -> Item<K, V, Link> {
 }
 
 fn Tree.remove_first(edit self) -> Item<K, V, Link>? {
+  spec was = old self
+  claim (result is none) == (was.root is none)
+  claim if result is none { identical(self, was) }
+  claim if was.is_valid() and result is some(first) {
+    identical(was.item_at(first.key), some(first))
+      and @is_valid_without(was, first.key)
+      and every key: K { not was.has(key) or first.key <= key }
+  }
+
   edit node = try @root
   if node.left.remove_first() is some(first) {
     @rebalance()
@@ -172,6 +212,18 @@ fn Tree.remove_first(edit self) -> Item<K, V, Link>? {
 
 // Restores the root's balance and summary, after a child has grown or shrunk by at most one level.
 fn Tree.rebalance(edit self) {
+  claim if (old self).root is some(top)
+      and top.is_ordered()
+      and top.left.is_valid()
+      and top.right.is_valid()
+      and -2 <= top.tilt() <= 2 {
+    @is_valid()
+      and @size() == top.left.size() + 1 + top.right.size()
+      and 0 <= @height() - max(top.left.height(), top.right.height()) <= 1
+      and (top.tilt().abs() == 2 or @height() > max(top.left.height(), top.right.height()))
+      and every key: K { identical(@item_at(key), (old self).item_at(key)) }
+  }
+
   edit node = @root else panic("an empty tree has no child to change")
   if node.tilt() < -1 {
     if node.left.tilt() > 0 { node.left.rotate_left() }
@@ -191,8 +243,23 @@ fn Tree.tilt(self) -> Int { @root?.tilt() else 0 }
 
 // Lifts the right child above the root.
 fn Tree.rotate_left(edit self) {
+  claim if (old self).is_ordered_at_root()
+      and (old self).root is some(top)
+      and top.right.is_ordered_at_root() {
+    @is_ordered_at_root()
+      and @root is some(new_top)
+      and new_top.left.is_ordered_at_root()
+      and every key: K { identical(@item_at(key), (old self).item_at(key)) }
+  }
+
   var lowered = @take_root()
+  spec child = lowered.right
   var lifted = lowered.right.take_root()
+  prove child.has(lifted.item.key)
+  prove every key: K {
+    if lifted.is_ordered() and (lifted.left.has(key) or lifted.right.has(key)) { child.has(key) }
+  }
+
   swap(edit lowered.right, edit lifted.left)
   lowered.summarize()
   lifted.left.root = lowered
@@ -202,8 +269,23 @@ fn Tree.rotate_left(edit self) {
 
 // Lifts the left child above the root.
 fn Tree.rotate_right(edit self) {
+  claim if (old self).is_ordered_at_root()
+      and (old self).root is some(top)
+      and top.left.is_ordered_at_root() {
+    @is_ordered_at_root()
+      and @root is some(new_top)
+      and new_top.right.is_ordered_at_root()
+      and every key: K { identical(@item_at(key), (old self).item_at(key)) }
+  }
+
   var lowered = @take_root()
+  spec child = lowered.left
   var lifted = lowered.left.take_root()
+  prove child.has(lifted.item.key)
+  prove every key: K {
+    if lifted.is_ordered() and (lifted.left.has(key) or lifted.right.has(key)) { child.has(key) }
+  }
+
   swap(edit lowered.left, edit lifted.right)
   lowered.summarize()
   lifted.right.root = lowered
@@ -230,3 +312,62 @@ fn Node.summarize(edit self) {
 fn lesser<Link: Ordered>(a: read Link?, b: read Link?) -> read Link? {
   if try a <= try b { a } else { b }
 }
+
+// The claims above are written in terms of these definitions.
+
+pub spec fn Tree.item_at(self, key: K) -> Item<K, V, Link>? {
+  claim if result is some(item) { item.key == key }
+
+  node = try @root
+  if key < node.item.key { return node.left.item_at(key) }
+  if node.item.key < key { return node.right.item_at(key) }
+  node.item
+}
+
+pub spec fn Tree.has(self, key: K) -> Bool { @item_at(key) is not none }
+
+// This tree has `item` under `key`, and the same as `was` under every other key.
+pub spec fn Tree.differs_at(self, was: Tree<K, V, Link>, key: K, item: Item<K, V, Link>?) -> Bool {
+  every other: K {
+    identical(@item_at(other), if other == key { item } else { was.item_at(other) })
+  }
+}
+
+pub spec fn Tree.is_valid_without(self, was: Tree<K, V, Link>, key: K) -> Bool {
+  @is_valid()
+    and @size() == was.size() - 1
+    and 0 <= was.height() - @height() <= 1
+    and @differs_at(was, key, none)
+}
+
+// Every node is in order, in balance and rightly summarized.
+pub spec fn Tree.is_valid(self) -> Bool {
+  claim if result and @root is not none { @height() >= 1 and @size() >= 1 }
+
+  node = @root else return true
+  node.left.is_valid()
+    and node.right.is_valid()
+    and node.is_ordered()
+    and -1 <= node.right.height() - node.left.height() <= 1
+    and node.is_summarized()
+}
+
+spec fn Node.is_ordered(self) -> Bool {
+  (every key: K { not @left.has(key) or key < @item.key })
+    and every key: K { not @right.has(key) or @item.key < key }
+}
+
+spec fn Node.is_summarized(self) -> Bool {
+  @size == @left.size() + 1 + @right.size()
+    and @height == 1 + max(@left.height(), @right.height())
+    and @least_link == @right.least_with(@left.least_with(@item.link))
+}
+
+// The least of this link and the tree's.
+spec fn Tree.least_with(self, link: Link?) -> Link? {
+  node = @root else return link
+  least = try node.least_link
+  if try link <= least { link } else { least }
+}
+
+spec fn Tree.is_ordered_at_root(self) -> Bool { @root is some(node) and node.is_ordered() }

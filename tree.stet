@@ -47,6 +47,10 @@ pub fn Tree.get(self, key: K) -> read Item<K, V, Link>? {
 pub fn Tree.neighbors(self, key: K) -> (read K?, read K?) {
   from self
 
+  claim if @is_valid() and not @has(key) {
+    @is_last_before(key, result.0) and @is_first_after(key, result.1)
+  }
+
   node = @root else return (none, none)
   if key < node.item.key {
     (before, after) = node.left.neighbors(key)
@@ -61,23 +65,39 @@ pub fn Tree.neighbors(self, key: K) -> (read K?, read K?) {
 pub fn Tree.last_up_to_end(self, range: Range<K>) -> read K? {
   from self
 
+  claim if result is some(last) {
+    if @is_valid() { @has(last) and not range.ends_before(last) }
+  }
+
+  claim if @is_valid() {
+    every key: K {
+      if @has(key) and not range.ends_before(key) { result is some(last) and key <= last }
+    }
+  }
+
   node = try @root
   if range.ends_before(node.item.key) { return node.left.last_up_to_end(range) }
   node.right.last_up_to_end(range) else node.item.key
 }
 
 pub fn Tree.count_in(self, range: Range<K>) -> Int {
+  claim if @is_valid() { result == @keys().count(key => range.has(key)) }
+
   // The difference is negative if the range ends before it starts, with keys between its ends.
   max(@count_up_to_end(range) - @count_before_start(range), 0)
 }
 
 fn Tree.count_before_start(self, range: Range<K>) -> Int {
+  claim if @is_valid() { result == @keys().count(key => range.starts_after(key)) }
+
   node = @root else return 0
   if not range.starts_after(node.item.key) { return node.left.count_before_start(range) }
   node.left.size() + 1 + node.right.count_before_start(range)
 }
 
 fn Tree.count_up_to_end(self, range: Range<K>) -> Int {
+  claim if @is_valid() { result == @keys().count(key => not range.ends_before(key)) }
+
   node = @root else return 0
   if range.ends_before(node.item.key) { return node.left.count_up_to_end(range) }
   node.left.size() + 1 + node.right.count_up_to_end(range)
@@ -325,6 +345,37 @@ pub spec fn Tree.item_at(self, key: K) -> Item<K, V, Link>? {
 }
 
 pub spec fn Tree.has(self, key: K) -> Bool { @item_at(key) is not none }
+
+// The keys from left to right.
+pub spec fn Tree.keys(self) -> [K] {
+  claim if @is_valid() { result.size == @size() and is_ascending(result) }
+  claim if @is_valid() {
+    every key: K { result.has(key) == @has(key) }
+  }
+
+  node = @root else return []
+  node.left.keys() + [node.item.key] + node.right.keys()
+}
+
+pub spec fn is_ascending<K: Ordered + Exact>(keys: [K]) -> Bool {
+  every j in 0..keys.size {
+    every i in 0..j { keys[i] < keys[j] }
+  }
+}
+
+// `found` is the greatest key below `key`, or none if there's no such key.
+pub spec fn Tree.is_last_before(self, key: K, found: K?) -> Bool {
+  (if found is some(last) { @has(last) and last < key } else { true }) and every other: K {
+    not (@has(other) and other < key) or (found is some(last) and other <= last)
+  }
+}
+
+// `found` is the least key above `key`, or none if there's no such key.
+pub spec fn Tree.is_first_after(self, key: K, found: K?) -> Bool {
+  (if found is some(first) { @has(first) and key < first } else { true }) and every other: K {
+    not (@has(other) and key < other) or (found is some(first) and first <= other)
+  }
+}
 
 // This tree has `item` under `key`, and the same as `was` under every other key.
 pub spec fn Tree.differs_at(self, was: Tree<K, V, Link>, key: K, item: Item<K, V, Link>?) -> Bool {

@@ -28,8 +28,23 @@ pub type LabelMap<K: Key + Ordered + Copy + Owned, L: Key + Copy + Owned, V: Own
   // The keys that have each label, for the labels that are in use.
   keys_by_label: Map<L, Tree<K, (), ()>>,
 }
+  claim @entries.is_valid()
+  claim every _, keys in @keys_by_label { keys.is_valid() and keys.size() > 0 }
+  claim every label: L {
+    every key: K {
+      (@keys_by_label.get(label) is some(keys) and keys.has(key))
+        == (@entries.item_at(key) is some(item) and item.value.label == label)
+    }
+  }
+  claim every key: K {
+    if @entries.item_at(key) is some(item) {
+      @keys_by_label.get(item.value.label) is some(keys) and keys.is_last_before(key, item.link)
+    }
+  }
 
 pub fn LabelMap.new() -> LabelMap<K, L, V> {
+  claim result.size() == 0 and every key: K { result.entry_at(key) is none }
+
   LabelMap { entries: Tree.new(), keys_by_label: Map() }
 }
 
@@ -39,11 +54,17 @@ pub fn LabelMap.size(self) -> Int { @entries.size() }
 pub fn LabelMap.get(self, key: K) -> read Entry<L, V>? {
   from self
 
+  claim identical(result, @entry_at(key))
+
   (try @entries.get(key)).value
 }
 
 // Stores an entry, and returns the one that it replaces, or none if the key is new.
 pub fn LabelMap.put(edit self, take key: K, take label: L, take value: V) -> Entry<L, V>? {
+  claim identical(result, (old self).entry_at(old key))
+  claim @differs_at(old self, old key, Entry { label: old label, value: old value })
+  claim @size() == (old self).size() + Int(result is none)
+
   replaced = @remove(key)
   @insert(key, Entry { label, value })
   replaced
@@ -51,6 +72,9 @@ pub fn LabelMap.put(edit self, take key: K, take label: L, take value: V) -> Ent
 
 // Adds an entry whose key isn't in the map, and links it in between its label's nearest entries.
 fn LabelMap.insert(edit self, take key: K, take entry: Entry<L, V>) {
+  proved require @entry_at(key) is none
+  claim @differs_at(old self, old key, old entry) and @size() == (old self).size() + 1
+
   edit keys = @keys_by_label.get_or_insert(entry.label, Tree.new())
   (previous, next) = keys.neighbors(key)
   if next is some(next_key) { @entries.relink(next_key, key) }
@@ -60,6 +84,10 @@ fn LabelMap.insert(edit self, take key: K, take entry: Entry<L, V>) {
 
 // Removes an entry and returns it, or returns none if the key isn't in the map.
 pub fn LabelMap.remove(edit self, key: K) -> Entry<L, V>? {
+  claim identical(result, (old self).entry_at(key))
+  claim @differs_at(old self, key, none)
+  claim @size() == (old self).size() - Int(result is not none)
+
   removed = try @entries.remove(key)
   edit keys = @keys_by_label[removed.value.label]
   _ = keys.remove(key)
@@ -72,6 +100,14 @@ pub fn LabelMap.remove(edit self, key: K) -> Entry<L, V>? {
 // Changes an entry's label and keeps its value. Returns the label that it had, or none if the key
 // isn't in the map, which is then left as it was.
 pub fn LabelMap.relabel(edit self, key: K, take label: L) -> L? {
+  claim if (old self).entry_at(key) is some(was) {
+    result == was.label and @differs_at(old self, key, Entry { ..was, label: old label })
+  } else {
+    result is none and @differs_at(old self, key, none)
+  }
+
+  claim @size() == (old self).size()
+
   entry = try @remove(key)
   @insert(key, Entry { label, value: entry.value })
   entry.label
@@ -114,4 +150,15 @@ pub fn LabelMap.each_in<K: Key + Ordered + Copy + Owned, L: Key + Copy + Owned, 
   visit: fn(K, Entry<L, V>) fails E,
 ) fails E {
   @entries.each_in(range, item => visit(item.key, item.value))
+}
+
+// The claims above are written in terms of these definitions.
+
+pub spec fn LabelMap.entry_at(self, key: K) -> Entry<L, V>? { (try @entries.item_at(key)).value }
+
+// This map has `entry` under `key`, and the same as `was` under every other key.
+pub spec fn LabelMap.differs_at(self, was: LabelMap<K, L, V>, key: K, entry: Entry<L, V>?) -> Bool {
+  every other: K {
+    identical(@entry_at(other), if other == key { entry } else { was.entry_at(other) })
+  }
 }

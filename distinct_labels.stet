@@ -8,8 +8,10 @@
 
 pub module
 
+part proofs/distinct_labels
+
 import ./range as ranges
-import ./tree { Item, Tree, find_chain_starts }
+import ./tree { Item, Tree, chain_starts, find_chain_starts, is_ascending, starts_chain }
 
 pub type Range<K: Ordered> = ranges.Range<K>
 pub type Bound<K> = ranges.Bound<K>
@@ -116,31 +118,88 @@ pub fn LabelMap.relabel(edit self, key: K, take label: L) -> L? {
 // Returns each label in the range once, in order of first appearance. It takes logarithmic time for
 // each label.
 pub fn LabelMap.labels_in(self, range: Range<K>) -> List<Summary<K, L>> {
-  @first_appearances(range).map(first => {
-    keys = @keys_by_label[first.value.label]
-    Summary {
-      label: first.value.label,
-      first_key: first.key,
-      last_key: keys.last_up_to_end(range) else panic("the label has a key in the range"),
-      count: keys.count_in(range),
+  // Every label in the range is reported.
+  claim every key in @keys() {
+    if range.has(key) {
+      any summary in result { @label_at(key) == summary.label }
     }
-  })
+  }
+
+  // Each one that's reported is in the range, with these first and last keys and this count.
+  claim every summary in result { @is_summary_of(range, summary) }
+
+  // They're in order of first appearance, and none is repeated.
+  claim every j in 0..result.size {
+    every i in 0..j {
+      result[i].first_key < result[j].first_key and result[i].label != result[j].label
+    }
+  }
+
+  claim result.sum(summary => summary.count) == @keys().count(key => range.has(key))
+
+  summaries =
+    @first_appearances(range).map(first => @summarize(first.value.label, first.key, range))
+  proof @counts_add_up(range, summaries)
+  summaries
+}
+
+fn LabelMap.summarize(self, label: L, first_key: K, range: Range<K>) -> Summary<K, L> {
+  claim result.label == label and result.first_key == first_key
+  claim if @keys_with(label, range).first() == first_key { @is_summary_of(range, result) }
+
+  proof @label_tree_agrees(range, label)
+  keys = @keys_by_label[label]
+  last_key = keys.last_up_to_end(range) else panic("the label has a key in the range")
+  Summary { label, first_key, last_key, count: keys.count_in(range) }
 }
 
 // The number of different labels in the range. It takes logarithmic time for each label.
-pub fn LabelMap.count_labels_in(self, range: Range<K>) -> Int { @first_appearances(range).size }
+pub fn LabelMap.count_labels_in(self, range: Range<K>) -> Int {
+  claim result == @labels_in(range).size
+
+  @first_appearances(range).size
+}
 
 // The first entry of each label in the range, in order.
 fn LabelMap.first_appearances(self, range: Range<K>) -> List<read Item<K, Entry<L, V>, K>> {
   from self
 
+  claim every item in result {
+    identical(@entries.item_at(item.key), some(item)) and range.has(item.key)
+  }
+
+  claim every j in 0..result.size {
+    every i in 0..j {
+      result[i].key < result[j].key and result[i].value.label != result[j].value.label
+    }
+  }
+
+  claim every item in result { @keys_with(item.value.label, range).first() == item.key }
+  claim every key in @keys() {
+    if range.has(key) {
+      any item in result { @label_at(key) == item.value.label }
+    }
+  }
+
   var found = List<read Item<K, Entry<L, V>, K>>()
   find_chain_starts(@entries, range, edit found)
+  prove every key in @keys() {
+    if range.has(key) {
+      any item in found { @label_at(key) == item.value.label }
+    }
+  } by {
+    @label_is_found(range, key)
+  }
+
   found
 }
 
 // The number of entries in the range. It takes logarithmic time.
-pub fn LabelMap.count_entries_in(self, range: Range<K>) -> Int { @entries.count_in(range) }
+pub fn LabelMap.count_entries_in(self, range: Range<K>) -> Int {
+  claim result == @keys().count(key => range.has(key))
+
+  @entries.count_in(range)
+}
 
 // Calls `visit` with each entry in the range, in order of key. It stops at the first call that
 // fails.
@@ -161,4 +220,31 @@ pub spec fn LabelMap.differs_at(self, was: LabelMap<K, L, V>, key: K, entry: Ent
   every other: K {
     identical(@entry_at(other), if other == key { entry } else { was.entry_at(other) })
   }
+}
+
+pub spec fn LabelMap.label_at(self, key: K) -> L? { (try @entry_at(key)).label }
+
+// Each of the map's keys once, in order.
+pub spec fn LabelMap.keys(self) -> [K] {
+  claim is_ascending(result) and result.size == @size()
+  claim every key: K { result.has(key) == (@entry_at(key) is not none) }
+
+  @entries.keys()
+}
+
+// The keys in the range that have this label, in order.
+pub spec fn LabelMap.keys_with(self, label: L, range: Range<K>) -> [K] {
+  claim is_ascending(result)
+  claim every key: K {
+    result.has(key) == (range.has(key) and @label_at(key) == label)
+  }
+
+  @keys().filter(key => range.has(key) and @label_at(key) == label)
+}
+
+pub spec fn LabelMap.is_summary_of(self, range: Range<K>, summary: Summary<K, L>) -> Bool {
+  keys = @keys_with(summary.label, range)
+  keys.first() == summary.first_key
+    and keys.last() == summary.last_key
+    and keys.size == summary.count
 }

@@ -8,15 +8,27 @@ pub data Range<K: Ordered> { start: Bound<K> = :unbounded, end: Bound<K> = :unbo
 
 // The keys from `start` up to `end`, without `end`, as in `start..end`.
 pub fn Range.half_open(take start: K, take end: K) -> Range<K> {
+  claim every key: K { result.has(key) == (old start <= key < old end) }
+
   Range { start: :included(start), end: :excluded(end) }
 }
 
 // The keys from `start` to `end`, with both, as in `start..=end`.
 pub fn Range.closed(take start: K, take end: K) -> Range<K> {
+  claim every key: K { result.has(key) == (old start <= key <= old end) }
+
   Range { start: :included(start), end: :included(end) }
 }
 
-pub fn Range.has(self, key: K) -> Bool { not @starts_after(key) and not @ends_before(key) }
+pub fn Range.has(self, key: K) -> Bool {
+  claim result
+    == not ((@start is :included(a) and key < a)
+      or (@start is :excluded(b) and key <= b)
+      or (@end is :included(c) and key > c)
+      or (@end is :excluded(d) and key >= d))
+
+  not @starts_after(key) and not @ends_before(key)
+}
 
 // Whether the key is too small to be in the range.
 pub fn Range.starts_after(self, key: K) -> Bool {

@@ -1,5 +1,7 @@
 // An AVL tree whose nodes summarize the items below them.
 
+part proofs/tree
+
 import ./range { Range }
 
 // An item may link to an earlier one, and Link is then K. A tree that needs no links uses `()`,
@@ -126,6 +128,9 @@ pub fn find_chain_starts<K: Key + Ordered + Copy + Owned, V: Owned>(
 ) {
   from tree
 
+  claim if tree.is_valid() { identical(found, old found + chain_starts(tree, range)) }
+
+  proof skips_are_safe(tree, range)
   node = tree.root else return
   if not starts_chain(range, node.least_link) { return }
   key = node.item.key
@@ -135,7 +140,7 @@ pub fn find_chain_starts<K: Key + Ordered + Copy + Owned, V: Owned>(
 }
 
 // Whether an item with this link has nothing to follow in the range.
-fn starts_chain<K: Ordered>(range: Range<K>, link: K?) -> Bool {
+pub fn starts_chain<K: Ordered>(range: Range<K>, link: K?) -> Bool {
   if link is some(key) { range.starts_after(key) } else { true }
 }
 
@@ -345,6 +350,23 @@ pub spec fn Tree.item_at(self, key: K) -> Item<K, V, Link>? {
 }
 
 pub spec fn Tree.has(self, key: K) -> Bool { @item_at(key) is not none }
+
+pub spec fn chain_starts<K: Key + Ordered + Copy + Owned, V: Owned>(
+  tree: Tree<K, V, K>,
+  range: Range<K>,
+) -> [Item<K, V, K>] {
+  tree.items().filter(item => range.has(item.key) and starts_chain(range, item.link))
+}
+
+pub spec fn Tree.items(self) -> [Item<K, V, Link>] {
+  claim result.size == @keys().size and every i, item in result { item.key == @keys()[i] }
+  claim if @is_valid() {
+    every item in result { identical(@item_at(item.key), some(item)) }
+  }
+
+  node = @root else return []
+  node.left.items() + [node.item] + node.right.items()
+}
 
 // The keys from left to right.
 pub spec fn Tree.keys(self) -> [K] {

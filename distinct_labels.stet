@@ -11,7 +11,7 @@ pub module
 part proofs/distinct_labels
 
 import ./range as ranges
-import ./tree { Item, Tree, chain_starts, find_chain_starts, is_ascending, starts_chain }
+import ./tree { Item, Tree, Visits, chain_starts, find_chain_starts, is_ascending, starts_chain }
 
 pub type Range<K: Ordered> = ranges.Range<K>
 pub type Bound<K> = ranges.Bound<K>
@@ -182,7 +182,8 @@ fn LabelMap.first_appearances(self, range: Range<K>) -> List<read Item<K, Entry<
   }
 
   var found = List<read Item<K, Entry<L, V>, K>>()
-  find_chain_starts(@entries, range, edit found)
+  var visits: ProofOnly<Visits> = proof_only(Visits {})
+  find_chain_starts(@entries, range, edit found, edit visits)
   prove every key in @keys() {
     if range.has(key) {
       any item in found { @label_at(key) == item.value.label }

@@ -125,18 +125,33 @@ pub fn find_chain_starts<K: Key + Ordered + Copy + Owned, V: Owned>(
   tree: Tree<K, V, K>,
   range: Range<K>,
   edit found: List<read Item<K, V, K>>,
+  edit visits: ProofOnly<Visits>,
 ) {
   from tree
 
   claim if tree.is_valid() { identical(found, old found + chain_starts(tree, range)) }
 
+  claim if tree.is_valid() { visits.count - old visits.count <= visit_limit(tree, range) }
+
+  // So the work follows the number of items that it finds, and the tree's height.
+  claim if tree.is_valid() {
+    visits.count - old visits.count <= 1 + 2 * (found.size - old found.size + 2) * tree.height()
+  } by {
+    unfold visit_limit(tree, range)
+    prove if tree.is_valid() { path_count(tree, range) <= found.size - old found.size + 2 }
+  }
+
+  visits = proof_only(Visits { count: visits.count + 1 })
   proof skips_are_safe(tree, range)
+  proof limit_covers_children(tree, range)
   node = tree.root else return
   if not starts_chain(range, node.least_link) { return }
   key = node.item.key
-  if not range.starts_after(key) { find_chain_starts(node.left, range, edit found) }
+  if not range.starts_after(key) { find_chain_starts(node.left, range, edit found, edit visits) }
   if range.has(key) and starts_chain(range, node.item.link) { found.push(node.item) }
-  if not range.ends_before(key) { find_chain_starts(node.right, range, edit found) }
+  if not range.ends_before(key) {
+    find_chain_starts(node.right, range, edit found, edit visits)
+  }
 }
 
 // Whether an item with this link has nothing to follow in the range.
@@ -356,6 +371,38 @@ pub spec fn chain_starts<K: Key + Ordered + Copy + Owned, V: Owned>(
   range: Range<K>,
 ) -> [Item<K, V, K>] {
   tree.items().filter(item => range.has(item.key) and starts_chain(range, item.link))
+}
+
+// Counts the calls of `find_chain_starts`. Only proofs keep it.
+pub spec data Visits { count: Int = 0 }
+
+// A search visits at most one path, and that path's children, for each item that it finds and for
+// each end of the range that cuts the tree.
+spec fn visit_limit<K: Key + Ordered + Copy + Owned, V: Owned>(
+  tree: Tree<K, V, K>,
+  range: Range<K>,
+) -> Int {
+  opaque
+  1 + 2 * path_count(tree, range) * tree.height()
+}
+
+spec fn path_count<K: Key + Ordered + Copy + Owned, V: Owned>(
+  tree: Tree<K, V, K>,
+  range: Range<K>,
+) -> Int {
+  chain_starts(tree, range).size
+    + Int(any item in tree.items() { range.starts_after(item.key) })
+    + Int(any item in tree.items() { range.ends_before(item.key) })
+}
+
+// The height is at most about twice the logarithm of the size.
+pub proof fn Tree.height_is_logarithmic(self) {
+  claim if @is_valid() { 1 << (@height() / 2) <= @size() + 1 }
+
+  if @root is some(node) {
+    node.left.height_is_logarithmic()
+    node.right.height_is_logarithmic()
+  }
 }
 
 pub spec fn Tree.items(self) -> [Item<K, V, Link>] {

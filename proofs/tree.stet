@@ -28,3 +28,30 @@ proof fn skips_are_safe<K: Key + Ordered + Copy + Owned, V: Owned>(
 
   if tree.is_valid() { least_link_decides(tree, range) }
 }
+
+// A node's limit has room for its own visit, and for those of the children that the search enters.
+proof fn limit_covers_children<K: Key + Ordered + Copy + Owned, V: Owned>(
+  tree: Tree<K, V, K>,
+  range: Range<K>,
+) {
+  claim if tree.is_valid() { visit_limit(tree, range) >= 1 }
+  claim if tree.is_valid() and tree.root is some(node) and starts_chain(range, node.least_link) {
+    visit_limit(tree, range)
+      >= 1
+        + (if range.starts_after(node.item.key) { 0 } else { visit_limit(node.left, range) })
+        + (if range.ends_before(node.item.key) { 0 } else { visit_limit(node.right, range) })
+  }
+
+  unfold visit_limit(tree, range)
+  if tree.is_valid() and tree.root is some(node) and starts_chain(range, node.least_link) {
+    left = if range.starts_after(node.item.key) { 0 } else { path_count(node.left, range) }
+    right = if range.ends_before(node.item.key) { 0 } else { path_count(node.right, range) }
+    prove path_count(tree, range) >= 1 by { least_link_decides(tree, range) }
+    prove left + right <= path_count(tree, range)
+    unfold visit_limit(node.left, range)
+    unfold visit_limit(node.right, range)
+    prove left * node.left.height() <= left * (node.height - 1)
+    prove right * node.right.height() <= right * (node.height - 1)
+    prove (left + right) * (node.height - 1) <= path_count(tree, range) * (node.height - 1)
+  }
+}

@@ -155,7 +155,7 @@ fn LabelMap.summarize(self, label: L, first_key: K, range: Range<K>) -> Summary<
 
 // The number of different labels in the range. It takes logarithmic time for each label.
 pub fn LabelMap.count_labels_in(self, range: Range<K>) -> Int {
-  claim result == @labels_in(range).size
+  claim result == @keys().count(key => @is_first_appearance(key, range))
 
   @first_appearances(range).size
 }
@@ -164,34 +164,12 @@ pub fn LabelMap.count_labels_in(self, range: Range<K>) -> Int {
 fn LabelMap.first_appearances(self, range: Range<K>) -> List<read Item<K, Entry<L, V>, K>> {
   from self
 
-  claim every item in result {
-    identical(@entries.item_at(item.key), some(item)) and range.has(item.key)
-  }
-
-  claim every j in 0..result.size {
-    every i in 0..j {
-      result[i].key < result[j].key and result[i].value.label != result[j].value.label
-    }
-  }
-
-  claim every item in result { @keys_with(item.value.label, range).first() == item.key }
-  claim every key in @keys() {
-    if range.has(key) {
-      any item in result { @label_at(key) == item.value.label }
-    }
-  }
+  claim @are_first_appearances(result, range)
 
   var found = List<read Item<K, Entry<L, V>, K>>()
   var visits: ProofOnly<Visits> = proof_only(Visits {})
   find_chain_starts(@entries, range, edit found, edit visits)
-  prove every key in @keys() {
-    if range.has(key) {
-      any item in found { @label_at(key) == item.value.label }
-    }
-  } by {
-    @label_is_found(range, key)
-  }
-
+  proof @chain_starts_are_first_appearances(range)
   found
 }
 
@@ -241,6 +219,11 @@ pub spec fn LabelMap.keys_with(self, label: L, range: Range<K>) -> [K] {
   }
 
   @keys().filter(key => range.has(key) and @label_at(key) == label)
+}
+
+// Each label in the range has exactly one key for which this is true.
+pub spec fn LabelMap.is_first_appearance(self, key: K, range: Range<K>) -> Bool {
+  @label_at(key) is some(label) and @keys_with(label, range).first() == key
 }
 
 pub spec fn LabelMap.is_summary_of(self, range: Range<K>, summary: Summary<K, L>) -> Bool {

@@ -1,0 +1,15 @@
+// A generic function is only proved for the types that something gives it. The demo's keys are
+// numbers, so this file has the claims proved for texts too. The package's users can't import it.
+
+import ./distinct_labels { LabelMap, Range }
+
+pub fn use_texts(key: Str, label: Str, value: Str, range: Range<Text>) {
+  var map = LabelMap<Text, Text, Text>.new()
+  _ = map.put(key, label, value)
+  _ = map.relabel(key, label)
+  _ = map.get(key)
+  _ = map.labels_in(range)
+  _ = map.count_labels_in(range)
+  _ = map.count_entries_in(range)
+  _ = map.remove(key)
+}

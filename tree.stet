@@ -296,9 +296,6 @@ fn Tree.rotate_left(edit self) {
   spec child = lowered.right
   var lifted = lowered.right.take_root()
   prove child.has(lifted.item.key)
-  prove every key: K {
-    if lifted.is_ordered() and (lifted.left.has(key) or lifted.right.has(key)) { child.has(key) }
-  }
 
   swap(edit lowered.right, edit lifted.left)
   lowered.summarize()
@@ -322,9 +319,6 @@ fn Tree.rotate_right(edit self) {
   spec child = lowered.left
   var lifted = lowered.left.take_root()
   prove child.has(lifted.item.key)
-  prove every key: K {
-    if lifted.is_ordered() and (lifted.left.has(key) or lifted.right.has(key)) { child.has(key) }
-  }
 
   swap(edit lowered.left, edit lifted.right)
   lowered.summarize()

@@ -15,5 +15,4 @@
 
 ## Other rules
 - A range that ends before it starts is empty, and isn't an error.
-- Removing or relabeling a key that isn't in the map changes nothing, and returns none.
-- A label takes no memory once its last entry is gone.
+- The map forgets a label once its last entry is gone, so labels that come and go don't pile up.

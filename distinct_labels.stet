@@ -32,12 +32,14 @@ pub type LabelMap<K: Key + Ordered + Copy + Owned, L: Key + Copy + Owned, V: Own
 }
   claim @entries.is_valid()
   claim every _, keys in @keys_by_label { keys.is_valid() and keys.size() > 0 }
+  // A label's tree has exactly the keys of the entries with that label.
   claim every label: L {
     every key: K {
       (@keys_by_label.get(label) is some(keys) and keys.has(key))
         == (@entries.item_at(key) is some(item) and item.value.label == label)
     }
   }
+  // Each link is to the nearest earlier key in that tree.
   claim every key: K {
     if @entries.item_at(key) is some(item) {
       @keys_by_label.get(item.value.label) is some(keys) and keys.is_last_before(key, item.link)
@@ -53,6 +55,7 @@ pub fn LabelMap.new() -> LabelMap<K, L, V> {
 // The number of entries.
 pub fn LabelMap.size(self) -> Int { @entries.size() }
 
+// Returns the entry without copying it, or none if the key isn't in the map.
 pub fn LabelMap.get(self, key: K) -> read Entry<L, V>? {
   from self
 
@@ -143,6 +146,7 @@ pub fn LabelMap.labels_in(self, range: Range<K>) -> List<Summary<K, L>> {
   summaries
 }
 
+// Completes the summary of a label whose first key in the range has been found.
 fn LabelMap.summarize(self, label: L, first_key: K, range: Range<K>) -> Summary<K, L> {
   claim result.label == label and result.first_key == first_key
   claim if @keys_with(label, range).first() == first_key { @is_summary_of(range, result) }

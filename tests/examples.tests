@@ -101,3 +101,16 @@ test "editing a copy leaves the original alone" {
   _ = other.relabel(0, "disk")
   expect log.count_labels_in(Range {}) == 2 and other.count_labels_in(Range {}) == 1
 }
+
+unique type Ticket { number: Int }
+
+// This only compiles if `get` lends the stored entry.
+fn label_of(tickets: LabelMap<Int, Text, Ticket>, key: Int) -> Str? { tickets.get(key)?.label }
+
+test "a value that can't be copied is stored, lent and given back" {
+  var tickets = LabelMap<Int, Text, Ticket>.new(), visited = List<Int>()
+  _ = tickets.put(1, "open", Ticket { number: 7 })
+  expect tickets.relabel(1, "closed") == "open" and label_of(tickets, 1) == "closed"
+  tickets.each_in(Range {}, (_, entry) => visited.push(entry.value.number))
+  expect visited == [7] and tickets.remove(1)?.value.number == 7
+}

@@ -7,12 +7,17 @@ import random
 // With so few keys and labels, two steps often name the same one.
 type FewKeys = Int where 0 <= it < 12
 type Color = red | green | blue | gray
-type Step = put(Color, Int) | remove | relabel(Color)
+type Step<L> = put(L, Int) | remove | relabel(L)
 
-type Subject = LabelMap<Int, Color, Int>
-type Model = Map<Int, Entry<Color, Int>>
+type Subject<L: Key + Copy + Owned> = LabelMap<Int, L, Int>
+type Model<L> = Map<Int, Entry<L, Int>>
 
-fn take_step(edit map: Subject, edit model: Model, key: Int, step: Step) {
+fn take_step<L: Key + Copy + Owned>(
+  edit map: Subject<L>,
+  edit model: Model<L>,
+  key: Int,
+  step: Step<L>,
+) {
   match step {
     :put(label, value) => {
       expect map.put(key, label, value) == model.get(key)
@@ -28,7 +33,7 @@ fn take_step(edit map: Subject, edit model: Model, key: Int, step: Step) {
   expect map.size() == model.size
 }
 
-fn keys_between(model: Model, start: Bound<Int>, end: Bound<Int>) -> List<Int> {
+fn keys_between<L>(model: Model<L>, start: Bound<Int>, end: Bound<Int>) -> List<Int> {
   var keys = model.keys().sorted()
   if start is :included(low) { keys.retain(key => key >= low) }
   if start is :excluded(low) { keys.retain(key => key > low) }
@@ -38,8 +43,8 @@ fn keys_between(model: Model, start: Bound<Int>, end: Bound<Int>) -> List<Int> {
 }
 
 // Reads every entry, and relies on a Map keeping the order in which its keys were added.
-fn summaries(model: Model, keys: [Int]) -> List<Summary<Int, Color>> {
-  var seen = Map<Color, Summary<Int, Color>>()
+fn summaries<L: Key + Copy + Owned>(model: Model<L>, keys: [Int]) -> List<Summary<Int, L>> {
+  var seen = Map<L, Summary<Int, L>>()
   for key in keys {
     label = model[key].label
     edit summary =
@@ -51,10 +56,15 @@ fn summaries(model: Model, keys: [Int]) -> List<Summary<Int, Color>> {
   seen.values()
 }
 
-fn compare(map: Subject, model: Model, start: Bound<Int>, end: Bound<Int>) {
+fn compare<L: Key + Copy + Owned>(
+  map: Subject<L>,
+  model: Model<L>,
+  start: Bound<Int>,
+  end: Bound<Int>,
+) {
   range = Range<Int> { start, end }
   keys = keys_between(model, start, end)
-  var visited = List<(Int, Entry<Color, Int>)>()
+  var visited = List<(Int, Entry<L, Int>)>()
   map.each_in(range, (key, entry) => visited.push((key, entry)))
   expect visited == keys.map(key => (key, model[key]))
   expect map.count_entries_in(range) == keys.size
@@ -71,8 +81,8 @@ fn every_bound() -> List<Bound<Int>> {
   bounds
 }
 
-test "after any edits, every range agrees with the model" (steps: List<(FewKeys, Step)>) {
-  var map = Subject.new(), model = Model()
+test "after any edits, every range agrees with the model" (steps: List<(FewKeys, Step<Color>)>) {
+  var map = Subject<Color>.new(), model = Model<Color>()
   for (key, step) in steps {
     take_step(edit map, edit model, key, step)
     for other in 0..12 { expect map.get(other) == model.get(other) }
@@ -87,12 +97,12 @@ test "after any edits, every range agrees with the model" (steps: List<(FewKeys,
 // Generated lists of steps are short, so this builds trees that are many levels deep. The map
 // grows, churns and then shrinks, and gray is rare enough to come and go.
 test "a long run of edits on a larger map agrees with the model" {
-  var rng = random.new(each(0..3)), map = Subject.new(), model = Model()
+  var rng = random.new(each(0..3)), map = Subject<Color>.new(), model = Model<Color>()
   for removals in [0.1, 0.5, 0.95] {
     for value in 0..1200 {
       key = rng.below(400)
       label = if rng.chance(0.01) { Color.gray } else { Color.all[rng.below(3)] }
-      step: Step = if rng.chance(removals) {
+      step: Step<Color> = if rng.chance(removals) {
         :remove
       } else if rng.chance(0.3) {
         :relabel(label)
@@ -106,4 +116,38 @@ test "a long run of edits on a larger map agrees with the model" {
       }
     }
   }
+}
+
+// Low numbers are far more common than high ones.
+fn any_label(edit rng: random.Rng, label_count: Int) -> Text {
+  bound = rng.below(label_count) + 1
+  "error-{rng.below(bound)}"
+}
+
+// Events come in order, apart from a few that are late, and the oldest go once the log is full.
+test "a live log agrees with the model" {
+  set_time_limit(120s)
+  label_count = each(1, 6, 300, 5000)
+  window = 6000
+  var rng = random.new(label_count), map = Subject<Text>.new(), model = Model<Text>()
+  for now in 0..2 * window {
+    time = if rng.chance(0.1) { 2 * (now - rng.below(600)) - 1 } else { 2 * now }
+    take_step(edit map, edit model, time, :put(any_label(edit rng, label_count), now))
+    for old_time in [2 * (now - window) - 1, 2 * (now - window)] {
+      take_step(edit map, edit model, old_time, :remove)
+    }
+
+    anywhere = 2 * (now - rng.below(window))
+    if now % 10 == 0 {
+      take_step(edit map, edit model, anywhere, :relabel(any_label(edit rng, label_count)))
+    }
+
+    if now % 20 == 5 { take_step(edit map, edit model, anywhere, :remove) }
+    if now % 500 == 0 {
+      reach = 8 << rng.below(12)
+      compare(map, model, :excluded(anywhere - reach), :included(anywhere + reach))
+    }
+  }
+
+  compare(map, model, :unbounded, :unbounded)
 }

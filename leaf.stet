@@ -1,0 +1,228 @@
+// A leaf of the tree, which holds a few hundred neighboring entries and their links.
+//
+// The entries that share a label form a chain, in which each links to the one before. Inside a leaf
+// a link is a position, and takes one byte. Only a chain's first link leads out of the leaf, and
+// that one is a key.
+
+import ./labels { LabelId }
+
+// This many entries can be counted in a byte.
+pub const max_leaf_size = 255
+
+// The part of one label's chain that's in a leaf.
+pub type Chain<K> {
+  // The key that its first entry links to. It means nothing unless `has_link` is true. A `K?` would
+  // make a chain with Int keys half as large again.
+  linked_key: K,
+  has_link: Bool,
+  pub readonly label: LabelId,
+
+  // The positions of its first and last entries, and how many it has.
+  pub readonly first: u8,
+  pub readonly last: u8,
+  pub readonly count: u8,
+}
+
+pub fn Chain.link(self) -> read K? {
+  if @has_link { @linked_key } else { none }
+}
+
+// Having no link counts as having the least of all.
+pub fn is_less<K: Ordered>(a: read K?, b: read K?) -> Bool {
+  b is some(b_key) and if a is some(a_key) { a_key < b_key } else { true }
+}
+
+pub type Leaf<K: Ordered + Copy + Owned, V: Owned> {
+  // These are in order, and an entry's position is that of its key.
+  pub readonly keys: List<K> = [],
+
+  // These are in order of link, so a search reads only the ones that it reports.
+  pub readonly chains: List<Chain<K>> = [],
+
+  // These are in no order, so that an edit moves at most one of them.
+  values: List<V> = [],
+
+  // For each position, these have the index of its value, the index of its chain, and its link,
+  // which is 1 more than the position that it links to, or 0 if it's the first of its chain.
+  value_at: [u8; 256] = [0; 256],
+  chain_at: [u8; 256] = [0; 256],
+  link_at: [u8; 256] = [0; 256],
+}
+
+pub fn Leaf.new() -> Leaf<K, V> { Leaf {} }
+
+pub fn Leaf.size(self) -> Int { @keys.size }
+
+pub fn Leaf.value(self, at: Int) -> edit V { @values[@value_at[at]] }
+
+pub fn Leaf.label(self, at: Int) -> LabelId { @chains[@chain_at[at]].label }
+
+// The key of the previous entry with the same label, wherever that is.
+pub fn Leaf.link(self, at: Int) -> read K? {
+  if @link_at[at] > 0 { @keys[@link_at[at] - 1] } else { @chains[@chain_at[at]].link() }
+}
+
+pub fn Leaf.least_link(self) -> read K? { (try @chains.first()).link() }
+
+// The index of the label's chain. Common labels have the latest links, so it looks there first.
+pub fn Leaf.find_chain(self, label: LabelId) -> Int? {
+  @chains.find_last_where(chain => chain.label == label)
+}
+
+// Adds an entry that's in no chain. Call `join_chain` or `start_chain` next.
+pub fn Leaf.insert(edit self, at: Int, take key: K, take value: V) {
+  require 0 <= at <= @keys.size < max_leaf_size
+
+  size = @size()
+  if at < size {
+    @value_at.copy_items(at, at + 1, size - at)
+    @chain_at.copy_items(at, at + 1, size - at)
+    @link_at.copy_items(at, at + 1, size - at)
+    raise_from(edit @link_at[at + 1..=size], u8(at + 1))
+    for edit chain in @chains {
+      chain.first += u8(chain.first >= at)
+      chain.last += u8(chain.last >= at)
+    }
+  }
+
+  @value_at[at] = u8(size)
+  @chain_at[at] = 0
+  @keys.insert(at, key)
+  @values.push(value)
+}
+
+// Takes out an entry that `leave_chain` has been called for.
+pub fn Leaf.remove(edit self, at: Int) -> (K, V) {
+  size = @size() - 1
+  index = @value_at[at]
+  moved = @value_at[..=size].find(u8(size)) else panic("each value has a position")
+  @value_at[moved] = index
+  if at < size {
+    @value_at.copy_items(at + 1, at, size - at)
+    @chain_at.copy_items(at + 1, at, size - at)
+    @link_at.copy_items(at + 1, at, size - at)
+    lower_above(edit @link_at[at..size], u8(at + 1))
+    for edit chain in @chains {
+      chain.first -= u8(chain.first > at)
+      chain.last -= u8(chain.last > at)
+    }
+  }
+
+  (@keys.remove(at), @values.swap_remove(index))
+}
+
+// Links an entry into the chain with this index. Returns whether it's now the chain's last.
+pub fn Leaf.join_chain(edit self, at: Int, index: Int) -> Bool {
+  edit chain = @chains[index]
+  chain.count += 1
+  @chain_at[at] = u8(index)
+  if at > chain.last {
+    @link_at[at] = chain.last + 1
+    chain.last = u8(at)
+    return true
+  }
+
+  next = at + 1 + @chain_at[at + 1..].find_or_end(u8(index))
+  @link_at[at] = replace(edit @link_at[next], u8(at + 1))
+  chain.first = min(chain.first, u8(at))
+  false
+}
+
+// Starts a chain for an entry whose label is new to the leaf.
+pub fn Leaf.start_chain(edit self, at: Int, label: LabelId, take link: K?) {
+  position = u8(at)
+  has_link = link is not none
+  linked_key = link else copy @keys[at]
+  index =
+    @add_chain(Chain { linked_key, has_link, label, first: position, last: position, count: 1 })
+  @chain_at[at] = index
+  @link_at[at] = 0
+}
+
+// Links an entry's neighbors to each other. Returns whether it was the last of its chain.
+pub fn Leaf.leave_chain(edit self, at: Int) -> Bool {
+  index = @chain_at[at]
+  edit chain = @chains[index]
+  if chain.count == 1 {
+    _ = @remove_chain(index)
+    return true
+  }
+
+  chain.count -= 1
+  if at == chain.last {
+    chain.last = @link_at[at] - 1
+    return true
+  }
+
+  next = at + 1 + @chain_at[at + 1..].find_or_end(index)
+  @link_at[next] = @link_at[at]
+  if at == chain.first { chain.first = u8(next) }
+  false
+}
+
+// Changes the link that leads out of the leaf from the chain with this index.
+pub fn Leaf.relink(edit self, index: Int, take link: K?) {
+  edit chain = @chains[index]
+  chain.has_link = link is not none
+  if take link is some(key) { chain.linked_key = key }
+
+  // The chain moves past those whose links are now on the wrong side of its own.
+  var target = index
+  new_link = @chains[index].link()
+  while target > 0 and is_less(new_link, @chains[target - 1].link()) { target -= 1 }
+  while target + 1 < @chains.size and is_less(@chains[target + 1].link(), new_link) { target += 1 }
+  if target == index { return }
+
+  @chains.insert(target, @chains.remove(index))
+  lower_above(edit @chain_at[..@keys.size], u8(index))
+  raise_from(edit @chain_at[..@keys.size], u8(target))
+  var link_to_next = @chains[target].last + 1
+  while link_to_next > 0 {
+    @chain_at[link_to_next - 1] = u8(target)
+    link_to_next = @link_at[link_to_next - 1]
+  }
+}
+
+fn Leaf.add_chain(edit self, take chain: Chain<K>) -> u8 {
+  index = @chains.partition_point(other => not is_less(chain.link(), other.link()))
+  if index < @chains.size { raise_from(edit @chain_at[..@keys.size], u8(index)) }
+  @chains.insert(index, chain)
+  u8(index)
+}
+
+fn Leaf.remove_chain(edit self, index: u8) -> Chain<K> {
+  lower_above(edit @chain_at[..@keys.size], index)
+  @chains.remove(index)
+}
+
+// Moves the entries from `start` on to the end of a leaf whose keys are all less than theirs.
+pub fn Leaf.move_entries(edit self, start: Int, edit to: Leaf<K, V>) {
+  var moving = List<(K, V, LabelId, K?)>()
+  for at in reverse start..@size() {
+    label = @label(at)
+    link = copy @link(at)
+    _ = @leave_chain(at)
+    (key, value) = @remove(at)
+    moving.push((key, value, label, link))
+  }
+
+  while moving.pop() is some((key, value, label, link)) {
+    at = to.size()
+    to.insert(at, key, value)
+    if to.find_chain(label) is some(index) {
+      _ = to.join_chain(at, index)
+    } else {
+      to.start_chain(at, label, link)
+    }
+  }
+}
+
+// These renumber references to a list's items, after one has been inserted or removed.
+
+simd fn raise_from(edit numbers: [u8], least: u8) {
+  for edit number in numbers { number += u8(number >= least) }
+}
+
+simd fn lower_above(edit numbers: [u8], limit: u8) {
+  for edit number in numbers { number -= u8(number > limit) }
+}

@@ -1,0 +1,66 @@
+// How many entries each label has in a subtree, and the last of their keys.
+
+import ./labels { LabelId }
+
+// Ids below this index lists, which a query adds up a vector at a time, and the others are hashed.
+// So a tally's lists are small beside the entries that it counts, however many labels there are.
+pub const dense_limit = 1024
+
+pub data Total<K> { count: Int, last_key: K }
+
+pub type Tally<K: Ordered + Copy + Owned> {
+  // A label's last key means nothing while its count is 0.
+  pub readonly counts: List<Int> = [],
+  pub readonly last_keys: List<K> = [],
+  pub readonly sparse: Map<LabelId, Total<K>> = Map(),
+}
+
+pub fn Tally.new() -> Tally<K> { Tally {} }
+
+pub fn Tally.last_key(self, label: LabelId) -> read K? {
+  if label >= dense_limit { return (try @sparse.get(label)).last_key }
+  if label < @counts.size and @counts[label] > 0 { @last_keys[label] } else { none }
+}
+
+// Counts entries that come after all of the label's others.
+pub fn Tally.append(edit self, label: LabelId, count: Int, last_key: K) {
+  if label >= dense_limit {
+    edit total = @sparse.get_or_insert(label, Total { count: 0, last_key })
+    total = Total { count: total.count + count, last_key }
+    return
+  }
+
+  if label >= @counts.size {
+    @counts.grow_to(label + 1, 0)
+    @last_keys.grow_to(label + 1, last_key)
+  }
+
+  @counts[label] += count
+  @last_keys[label] = last_key
+}
+
+// Counts the entries of a subtree whose keys come after all of these.
+pub fn Tally.append_all(edit self, later: Tally<K>) {
+  for label, count in later.counts {
+    if count > 0 { @append(u32(label), count, later.last_keys[label]) }
+  }
+
+  for label, total in later.sparse { @append(label, total.count, total.last_key) }
+}
+
+// Counts an entry in or out, when the label has a later one.
+pub fn Tally.adjust(edit self, label: LabelId, change: Int) {
+  if label < dense_limit { @counts[label] += change } else { @sparse[label].count += change }
+}
+
+// Counts out the label's last entry, which had this link.
+pub fn Tally.remove_last(edit self, label: LabelId, link: K?) {
+  if label < dense_limit {
+    @counts[label] -= 1
+    if link is some(key) { @last_keys[label] = key }
+  } else if @sparse[label].count > 1 and link is some(key) {
+    @append(label, -1, key)
+  } else {
+    @sparse.swap_remove(label)
+  }
+}

@@ -1,0 +1,30 @@
+// Checks that the tally has exactly these labels and totals.
+pub fn check_tally(tally: Tally<Int>, expected: Map<LabelId, Total<Int>>) {
+  var totals = copy tally.sparse
+  for label, count in tally.counts {
+    if count != 0 {
+      totals[u32(label)] = Total { count, last_key: tally.last_keys[label] }
+    }
+  }
+
+  expect totals == expected
+}
+
+test "a label is counted alike on each side of the dense limit" {
+  label: LabelId = each(0, 5, dense_limit - 1, dense_limit, u32.max_value())
+  var tally = Tally<Int>.new(), later = Tally<Int>.new()
+  tally.append(label, 1, 10)
+  later.append(label, 2, 30)
+  tally.append_all(later)
+  check_tally(tally, Map.of_pairs([(label, Total { count: 3, last_key: 30 })]))
+  expect tally.last_key(label) == 30 and tally.last_key(1) is none
+
+  tally.adjust(label, -1)
+  tally.remove_last(label, 10)
+  check_tally(tally, Map.of_pairs([(label, Total { count: 1, last_key: 10 })]))
+
+  // Its link leads out of the subtree.
+  tally.remove_last(label, 5)
+  check_tally(tally, Map())
+  expect tally.last_key(label) is none
+}

@@ -62,6 +62,8 @@ pub fn Leaf.link(self, at: Int) -> read K? {
   if @link_at[at] > 0 { @keys[@link_at[at] - 1] } else { @chains[@chain_at[at]].link() }
 }
 
+pub fn Leaf.ends_chain(self, at: Int) -> Bool { at == @chains[@chain_at[at]].last }
+
 pub fn Leaf.least_link(self) -> read K? { (try @chains.first()).link() }
 
 // The index of the label's chain. Common labels have the latest links, so it looks there first.

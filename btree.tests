@@ -1,0 +1,139 @@
+import random
+import ./tally { Total, check_tally }
+
+// What the tree should hold for one entry.
+data Row { key: Int, label: LabelId, value: Int }
+
+type Subject = BTree<Int, Int>
+
+// What a walk of the tree has found so far, from left to right.
+type Walk {
+  rows: List<Row> = [],
+  links: List<Int?> = [],
+  leaves: List<Int> = [],
+  branches: Int = 0,
+}
+
+// Checks a branch's balance and summaries, and those of all below it. Returns its height.
+fn check_branch(tree: Subject, index: Int, edit walk: Walk) -> Int {
+  branch = tree.branches[index]
+  fewest = if index == root and branch.has_leaves { 1 } else { 2 }
+  expect fewest <= branch.children.size <= tree.shape.fanout
+  expect branch.separators.size == branch.children.size - 1
+  walk.branches += 1
+
+  start = walk.rows.size
+  var heights = Set<Int>()
+  for position, child in branch.children {
+    parent = Parent { branch: index, position }
+    first = walk.rows.size
+    if branch.has_leaves {
+      expect tree.leaf_parents[child.node] == parent
+      heights.add(0)
+      walk.leaves.push(child.node)
+      leaf = tree.leaves[child.node]
+      expect min(tree.size(), 1) <= leaf.size() <= tree.shape.leaf_size
+      for at, key in leaf.keys {
+        walk.rows.push(Row { key, label: leaf.label(at), value: leaf.value(at) })
+        walk.links.push(leaf.link(at))
+      }
+    } else {
+      expect tree.branches[child.node].parent == parent
+      heights.add(check_branch(tree, child.node, edit walk))
+    }
+
+    links = walk.links[first..]
+    expect child.least_link == if links.has(none) { none } else { links.filter_map(it => it).min() }
+    if position > 0 {
+      expect walk.rows[first - 1].key < branch.separators[position - 1] <= walk.rows[first].key
+    }
+  }
+
+  var totals = Map<LabelId, Total<Int>>()
+  for row in walk.rows[start..] {
+    totals[row.label] = Total {
+      count: (totals.get(row.label)?.count else 0) + 1,
+      last_key: row.key,
+    }
+  }
+
+  check_tally(branch.tally, totals)
+  expect branch.size == walk.rows.size - start and heights.size == 1
+  heights.keys()[0] + 1
+}
+
+fn check(tree: Subject, model: Map<Int, Row>) {
+  var walk = Walk {}, latest = Map<LabelId, Int>()
+  height = check_branch(tree, root, edit walk)
+  expect 1 << (height - 1) <= max(tree.size(), 1)
+  expect walk.rows == model.values().sorted_by(row => row.key)
+  for at, row in walk.rows { expect walk.links[at] == latest.put(row.label, row.key) }
+
+  expect walk.leaves.last() == tree.last_leaf and tree.branches[root].parent is none
+  expect walk.leaves.size + tree.free_leaves.size == tree.leaves.size
+  expect walk.branches + tree.free_branches.size == tree.branches.size
+}
+
+// Removes the key if there's no label, and otherwise adds or relabels it.
+fn change(edit tree: Subject, edit model: Map<Int, Row>, key: Int, new_label: LabelId?) {
+  (place, is_found) = tree.find(key)
+  expect is_found == model.has(key)
+  if new_label is some(label) {
+    edit row = model.get_or_insert(key, Row { key, label, value: 100 * key + label })
+    row.label = label
+    if is_found { tree.relabel(place, label) } else { tree.insert(place, key, label, row.value) }
+  } else if is_found {
+    expect tree.remove(place) == model.swap_remove(key)?.value
+  }
+}
+
+// Some of these are in a tally's lists, and some are hashed.
+const label_ids: List<LabelId> = [0, 1, 2, 9, 5000, 5001, 70_000]
+
+fn each_shape() -> Shape {
+  each(
+    Shape { leaf_size: 2, fanout: 3 },
+    Shape { leaf_size: 4, fanout: 4 },
+    Shape { leaf_size: 9, fanout: 12 },
+  )
+}
+
+// With so few keys, two steps often name the same one.
+type FewKeys = Int where 0 <= it < 24
+type FewLabels = Int where 0 <= it < 7
+
+test "a tree holds what a Map would, in order and in balance" (steps: List<(FewKeys, FewLabels?)>) {
+  var tree = Subject.new(each_shape()), model = Map<Int, Row>()
+  for (key, label) in steps {
+    change(edit tree, edit model, key, label.map(n => label_ids[n]))
+    check(tree, model)
+  }
+}
+
+test "a tree stays in balance whatever order keys come and go in" {
+  // These strides go through all 101 keys: upward, downward, in a zigzag and scattered.
+  stride_in = each(1, 100, 50, 37)
+  stride_out = each(1, 100, 50, 37)
+  var tree = Subject.new(each_shape()), model = Map<Int, Row>()
+  for i in 0..101 {
+    change(edit tree, edit model, i * stride_in % 101, label_ids[i * i % 11 % 7])
+    check(tree, model)
+  }
+
+  for i in 0..101 {
+    change(edit tree, edit model, i * stride_out % 101, none)
+    check(tree, model)
+  }
+}
+
+test "a deep tree keeps its links as it grows, churns and shrinks" {
+  var tree = Subject.new(each_shape()), model = Map<Int, Row>(), rng = random.new(each(0..2))
+  for removals in [0.1, 0.5, 0.95] {
+    for step in 0..900 {
+      // The later labels are rare, so their links cross several branches.
+      label = label_ids[min(rng.next().trailing_zeros(), 6)]
+      change(edit tree, edit model, rng.below(300), if rng.chance(removals) { none } else { label })
+      if step % 10 == 0 { check(tree, model) }
+    }
+  }
+}

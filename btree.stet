@@ -4,11 +4,14 @@
 // nodes are kept in lists and know their parents, so an edit searches for its key just once, and
 // then works upward from the leaf.
 
-part btree_balance
+part btree_balance, btree_search
 
 import ./labels { LabelId }
-import ./leaf { Leaf, is_less, max_leaf_size }
+import ./leaf { Leaf, is_less, max_leaf_size, starts_chain }
+import ./positions { Positions }
+import ./range { Range }
 import ./tally { Tally }
+import ./totals { Totals }
 
 // How wide the nodes may be. Tests use narrow ones, to get a deep tree from a few entries.
 pub data Shape { leaf_size: Int = max_leaf_size, fanout: Int = 16 }

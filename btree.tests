@@ -74,6 +74,24 @@ fn check(tree: Subject, model: Map<Int, Row>) {
   expect walk.branches + tree.free_branches.size == tree.branches.size
 }
 
+// Compares each query with a scan of the model.
+fn check_range(tree: Subject, model: Map<Int, Row>, range: Range<Int>) {
+  rows = model.values().filter(row => range.has(row.key)).sorted_by(row => row.key)
+  var visited = List<(Int, Int)>()
+  tree.each_in(range, (key, value) => visited.push((key, value)))
+  expect visited == rows.map(row => (row.key, row.value))
+  expect tree.count_entries_in(range) == rows.size
+
+  var listed = List<(LabelId, Int, Int, Int)>()
+  tree.each_label_in(range, 70_001, (label, first, last, count) => {
+    listed.push((label, first, last, count))
+  })
+
+  groups = rows.group_by(row => row.label)
+  expect listed == groups.map((label, all) => (label, all[0].key, all[all.size - 1].key, all.size))
+  expect tree.count_labels_in(range) == groups.size
+}
+
 // Removes the key if there's no label, and otherwise adds or relabels it.
 fn change(edit tree: Subject, edit model: Map<Int, Row>, key: Int, new_label: LabelId?) {
   (place, is_found) = tree.find(key)
@@ -110,6 +128,25 @@ test "a tree holds what a Map would, in order and in balance" (steps: List<(FewK
   }
 }
 
+test "every range of a deep tree is listed, counted and visited as a scan would" {
+  var tree = Subject.new(each_shape()), model = Map<Int, Row>()
+  for i in 0..30 {
+    change(edit tree, edit model, i * 7 % 30, label_ids[i * i % 11 % 7])
+  }
+
+  // This leaves separators that are no longer keys.
+  for key in 0..30 by 4 { change(edit tree, edit model, key, none) }
+  for start in -1..=30 {
+    for end in -1..=30 {
+      check_range(tree, model, Range.half_open(start, end))
+      check_range(tree, model, Range { start: :excluded(start), end: :included(end) })
+    }
+
+    check_range(tree, model, Range { start: :included(start) })
+    check_range(tree, model, Range { end: :included(start) })
+  }
+}
+
 test "a tree stays in balance whatever order keys come and go in" {
   // These strides go through all 101 keys: upward, downward, in a zigzag and scattered.
   stride_in = each(1, 100, 50, 37)
@@ -133,7 +170,10 @@ test "a deep tree keeps its links as it grows, churns and shrinks" {
       // The later labels are rare, so their links cross several branches.
       label = label_ids[min(rng.next().trailing_zeros(), 6)]
       change(edit tree, edit model, rng.below(300), if rng.chance(removals) { none } else { label })
-      if step % 10 == 0 { check(tree, model) }
+      if step % 10 == 0 {
+        check(tree, model)
+        check_range(tree, model, Range.closed(rng.below(200), rng.below(200) + 100))
+      }
     }
   }
 }

@@ -70,8 +70,8 @@ fn BTree.adopt_children(edit self, index: Int) {
 fn BTree.split_if_large(edit self, full: Int) {
   if @branches[full].children.size <= @shape.fanout { return }
   index = if full == root { @lower_root() } else { full }
+  parent = @parent_of(index)
   edit left = @branches[index]
-  parent = left.parent else panic("only the root has no parent")
   half = left.children.size / 2
   right = Branch {
     has_leaves: left.has_leaves,
@@ -170,7 +170,7 @@ fn BTree.remove_child(edit self, child: Parent) {
 
 // Merges a branch with its neighbor, and splits them again if they have too many children.
 fn BTree.merge_branch(edit self, index: Int) {
-  parent = @branches[index].parent else panic("only the root has no parent")
+  parent = @parent_of(index)
   position = max(parent.position, 1)
   left = @branches[parent.branch].children[position - 1].node
   separator = copy @branches[parent.branch].separators[position - 1]

@@ -5,6 +5,8 @@
 // that one is a key.
 
 import ./labels { LabelId }
+import ./range { Range }
+import ./positions { Positions, at_most }
 
 // This many entries can be counted in a byte.
 pub const max_leaf_size = 255
@@ -30,6 +32,11 @@ pub fn Chain.link(self) -> read K? {
 // Having no link counts as having the least of all.
 pub fn is_less<K: Ordered>(a: read K?, b: read K?) -> Bool {
   b is some(b_key) and if a is some(a_key) { a_key < b_key } else { true }
+}
+
+// Whether an entry with this link has nothing to follow in the range.
+pub fn starts_chain<K: Ordered>(range: Range<K>, link: read K?) -> Bool {
+  if link is some(key) { range.starts_after(key) } else { true }
 }
 
 pub type Leaf<K: Ordered + Copy + Owned, V: Owned> {
@@ -69,6 +76,39 @@ pub fn Leaf.least_link(self) -> read K? { (try @chains.first()).link() }
 // The index of the label's chain. Common labels have the latest links, so it looks there first.
 pub fn Leaf.find_chain(self, label: LabelId) -> Int? {
   @chains.find_last_where(chain => chain.label == label)
+}
+
+// The first entries of the chains that link to nothing in the range.
+pub fn Leaf.chain_starts(self, range: Range<K>) -> Positions {
+  var found = Positions.new()
+  for chain in @chains {
+    if not starts_chain(range, chain.link()) { break }
+    found.add(chain.first)
+  }
+
+  found
+}
+
+// The entries that link to nothing in the leaf from `start` on.
+pub fn Leaf.linking_before(self, start: Int) -> Positions { at_most(@link_at, u8(start)) }
+
+// Calls `visit` for each label among these positions, with its count and its last position there.
+pub fn Leaf.each_total(self, start: Int, end: Int, visit: fn(LabelId, Int, Int)) {
+  if start == 0 and end == @size() {
+    for chain in @chains { visit(chain.label, chain.count, chain.last) }
+    return
+  }
+
+  var counts = [u8(0); 256], lasts = [u8(0); 256]
+  for at in start..end {
+    counts[@chain_at[at]] += 1
+    lasts[@chain_at[at]] = u8(at)
+  }
+
+  @linking_before(start).within(start, end).each(at => {
+    index = @chain_at[at]
+    visit(@chains[index].label, counts[index], lasts[index])
+  })
 }
 
 // Adds an entry that's in no chain. Call `join_chain` or `start_chain` next.

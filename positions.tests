@@ -1,0 +1,12 @@
+import arrays
+
+test "a set has the positions that a filter would keep" (limit: u8, start: u8, end: u8, step: u8) {
+  numbers: [u8; 256] = arrays.filled_by(at => u8(at * step % 256))
+  positions = at_most(numbers, limit).within(start, end)
+  var visited = List<Int>(), rebuilt = Positions.new()
+  positions.each(at => visited.push(at))
+  for at in visited { rebuilt.add(u8(at)) }
+  expect visited
+    == List.filled_by(256, at => at).filter(at => start <= at < end and numbers[at] <= limit)
+  expect positions.size() == visited.size and rebuilt == positions
+}

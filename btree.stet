@@ -4,10 +4,10 @@
 // nodes are kept in lists and know their parents, so an edit searches for its key just once, and
 // then works upward from the leaf.
 
-part btree_balance, btree_search
+part btree_balance, btree_search, btree_spec
 
 import ./labels { LabelId }
-import ./leaf { Leaf, is_less, max_leaf_size, starts_chain }
+import ./leaf { Item, Leaf, is_less, max_leaf_size, starts_chain }
 import ./positions { Positions }
 import ./range { Range }
 import ./tally { Tally }

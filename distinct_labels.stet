@@ -3,15 +3,14 @@
 //
 // Each entry links to the previous one with its label. So an entry is its label's first in a range
 // exactly when it has no link, or links to a key before the range. The tree of entries keeps each
-// subtree's least link, which lets a search skip the subtrees that hold only repeats. A second tree
-// for each label then gives its last key and its count.
+// subtree's least link, which lets a search skip the subtrees that hold only repeats. Each
+// subtree's tally of labels then gives the last keys and the counts.
 
 pub module
 
-part proofs/distinct_labels
-
+import ./btree { BTree, Place, is_ascending }
+import ./labels { Labels }
 import ./range as ranges
-import ./tree { Item, Tree, Visits, chain_starts, find_chain_starts, is_ascending, starts_chain }
 
 pub type Range<K: Ordered> = ranges.Range<K>
 pub type Bound<K> = ranges.Bound<K>
@@ -24,32 +23,15 @@ pub data Summary<K, L> { label: L, first_key: K, last_key: K, count: Int }
 
 // K is the type of the keys, L of the labels and V of the values. Leave V out if you need none.
 pub type LabelMap<K: Key + Ordered + Copy + Owned, L: Key + Copy + Owned, V: Owned = ()> {
-  // Each entry links to the key of the previous entry with its label, if there is one.
-  entries: Tree<K, Entry<L, V>, K>,
-
-  // The keys that have each label, for the labels that are in use.
-  keys_by_label: Map<L, Tree<K, (), ()>>,
+  entries: BTree<K, Entry<L, V>>,
+  labels: Labels<L>,
 }
-  claim @entries.is_valid()
-  claim every _, keys in @keys_by_label { keys.is_valid() and keys.size() > 0 }
-  // A label's tree has exactly the keys of the entries with that label.
-  claim every label: L {
-    every key: K {
-      (@keys_by_label.get(label) is some(keys) and keys.has(key))
-        == (@entries.item_at(key) is some(item) and item.value.label == label)
-    }
-  }
-  // Each link is to the nearest earlier key in that tree.
-  claim every key: K {
-    if @entries.item_at(key) is some(item) {
-      @keys_by_label.get(item.value.label) is some(keys) and keys.is_last_before(key, item.link)
-    }
-  }
+  tested claim @is_valid()
 
 pub fn LabelMap.new() -> LabelMap<K, L, V> {
-  claim result.size() == 0 and every key: K { result.entry_at(key) is none }
+  tested claim result.size() == 0 and every key: K { result.entry_at(key) is none }
 
-  LabelMap { entries: Tree.new(), keys_by_label: Map() }
+  LabelMap { entries: BTree.new(), labels: Labels.new() }
 }
 
 // The number of entries.
@@ -59,129 +41,104 @@ pub fn LabelMap.size(self) -> Int { @entries.size() }
 pub fn LabelMap.get(self, key: K) -> read Entry<L, V>? {
   from self
 
-  claim identical(result, @entry_at(key))
+  tested claim identical(result, @entry_at(key))
 
-  (try @entries.get(key)).value
+  (place, is_found) = @entries.find(key)
+  if is_found { @entries.value(place) } else { none }
 }
 
 // Stores an entry, and returns the one that it replaces, or none if the key is new.
 pub fn LabelMap.put(edit self, take key: K, take label: L, take value: V) -> Entry<L, V>? {
-  claim identical(result, (old self).entry_at(old key))
-  claim @differs_at(old self, old key, Entry { label: old label, value: old value })
-  claim @size() == (old self).size() + Int(result is none)
+  tested claim identical(result, (old self).entry_at(old key))
+  tested claim @differs_at(old self, old key, Entry { label: old label, value: old value })
+  tested claim @size() == (old self).size() + Int(result is none)
 
-  replaced = @remove(key)
-  @insert(key, Entry { label, value })
-  replaced
+  (place, is_found) = @entries.find(key)
+  if is_found {
+    old_label = @replace_label(place, label)
+    return Entry { label: old_label, value: replace(edit @entries.value(place).value, value) }
+  }
+
+  @entries.insert(place, key, @labels.acquire(label), Entry { label, value })
+  none
 }
 
-// Adds an entry whose key isn't in the map, and links it in between its label's nearest entries.
-fn LabelMap.insert(edit self, take key: K, take entry: Entry<L, V>) {
-  proved require @entry_at(key) is none
-  claim @differs_at(old self, old key, old entry) and @size() == (old self).size() + 1
-
-  edit keys = @keys_by_label.get_or_insert(entry.label, Tree.new())
-  (previous, next) = keys.neighbors(key)
-  if next is some(next_key) { @entries.relink(next_key, key) }
-  @entries.insert(Item { key, value: entry, link: previous })
-  keys.insert(Item { key, value: () })
+fn LabelMap.replace_label(edit self, place: Place, take label: L) -> L {
+  id = @labels.acquire(label)
+  @labels.release(@entries.label(place))
+  @entries.relabel(place, id)
+  replace(edit @entries.value(place).label, label)
 }
 
 // Removes an entry and returns it, or returns none if the key isn't in the map.
 pub fn LabelMap.remove(edit self, key: K) -> Entry<L, V>? {
-  claim identical(result, (old self).entry_at(key))
-  claim @differs_at(old self, key, none)
-  claim @size() == (old self).size() - Int(result is not none)
+  tested claim identical(result, (old self).entry_at(key))
+  tested claim @differs_at(old self, key, none)
+  tested claim @size() == (old self).size() - Int(result is not none)
 
-  removed = try @entries.remove(key)
-  edit keys = @keys_by_label[removed.value.label]
-  _ = keys.remove(key)
-  (_, next) = keys.neighbors(key)
-  if next is some(next_key) { @entries.relink(next_key, removed.link) }
-  if keys.size() == 0 { _ = @keys_by_label.swap_remove(removed.value.label) }
-  removed.value
+  (place, is_found) = @entries.find(key)
+  if not is_found { return none }
+  @labels.release(@entries.label(place))
+  @entries.remove(place)
 }
 
 // Changes an entry's label and keeps its value. Returns the label that it had, or none if the key
 // isn't in the map, which is then left as it was.
 pub fn LabelMap.relabel(edit self, key: K, take label: L) -> L? {
-  claim if (old self).entry_at(key) is some(was) {
+  tested claim if (old self).entry_at(key) is some(was) {
     result == was.label and @differs_at(old self, key, Entry { ..was, label: old label })
   } else {
     result is none and @differs_at(old self, key, none)
   }
 
-  claim @size() == (old self).size()
+  tested claim @size() == (old self).size()
 
-  entry = try @remove(key)
-  @insert(key, Entry { label, value: entry.value })
-  entry.label
+  (place, is_found) = @entries.find(key)
+  if is_found { @replace_label(place, label) } else { none }
 }
 
 // Returns each label in the range once, in order of first appearance. It takes logarithmic time for
 // each label.
 pub fn LabelMap.labels_in(self, range: Range<K>) -> List<Summary<K, L>> {
   // Every label in the range is reported.
-  claim every key in @keys() {
+  tested claim every key in @keys() {
     if range.has(key) {
       any summary in result { @label_at(key) == summary.label }
     }
   }
 
   // Each one that's reported is in the range, with these first and last keys and this count.
-  claim every summary in result { @is_summary_of(range, summary) }
+  tested claim every summary in result { @is_summary_of(range, summary) }
 
   // They're in order of first appearance, and none is repeated.
-  claim every j in 0..result.size {
+  tested claim every j in 0..result.size {
     every i in 0..j {
       result[i].first_key < result[j].first_key and result[i].label != result[j].label
     }
   }
 
-  claim result.sum(summary => summary.count) == @keys().count(key => range.has(key))
+  tested claim result.sum(summary => summary.count) == @keys().count(key => range.has(key))
 
-  summaries =
-    @first_appearances(range).map(first => @summarize(first.value.label, first.key, range))
-  proof @counts_add_up(range, summaries)
+  var summaries = List<Summary<K, L>>()
+  @entries.each_label_in(range, @labels.id_limit(), (id, first_key, last_key, count) => {
+    summaries.push(Summary { label: @labels.label(id), first_key, last_key, count })
+  })
+
   summaries
-}
-
-// Completes the summary of a label whose first key in the range has been found.
-fn LabelMap.summarize(self, label: L, first_key: K, range: Range<K>) -> Summary<K, L> {
-  claim result.label == label and result.first_key == first_key
-  claim if @keys_with(label, range).first() == first_key { @is_summary_of(range, result) }
-
-  proof @label_tree_agrees(range, label)
-  keys = @keys_by_label[label]
-  last_key = keys.last_up_to_end(range) else panic("the label has a key in the range")
-  Summary { label, first_key, last_key, count: keys.count_in(range) }
 }
 
 // The number of different labels in the range. It takes logarithmic time for each label.
 pub fn LabelMap.count_labels_in(self, range: Range<K>) -> Int {
-  claim result == @keys().count(key => @is_first_appearance(key, range))
+  tested claim result == @keys().count(key => @is_first_appearance(key, range))
 
-  @first_appearances(range).size
-}
-
-// The first entry of each label in the range, in order.
-fn LabelMap.first_appearances(self, range: Range<K>) -> List<read Item<K, Entry<L, V>, K>> {
-  from self
-
-  claim @are_first_appearances(result, range)
-
-  var found = List<read Item<K, Entry<L, V>, K>>()
-  var visits: ProofOnly<Visits> = proof_only(Visits {})
-  find_chain_starts(@entries, range, edit found, edit visits)
-  proof @chain_starts_are_first_appearances(range)
-  found
+  @entries.count_labels_in(range)
 }
 
 // The number of entries in the range. It takes logarithmic time.
 pub fn LabelMap.count_entries_in(self, range: Range<K>) -> Int {
-  claim result == @keys().count(key => range.has(key))
+  tested claim result == @keys().count(key => range.has(key))
 
-  @entries.count_in(range)
+  @entries.count_entries_in(range)
 }
 
 // Calls `visit` with each entry in the range, in order of key. It stops at the first call that
@@ -191,12 +148,14 @@ pub fn LabelMap.each_in<K: Key + Ordered + Copy + Owned, L: Key + Copy + Owned, 
   range: Range<K>,
   visit: fn(K, Entry<L, V>) fails E,
 ) fails E {
-  @entries.each_in(range, item => visit(item.key, item.value))
+  @entries.each_in(range, visit)
 }
 
 // The claims above are written in terms of these definitions.
 
-pub spec fn LabelMap.entry_at(self, key: K) -> Entry<L, V>? { (try @entries.item_at(key)).value }
+pub spec fn LabelMap.entry_at(self, key: K) -> Entry<L, V>? {
+  (try @entries.items().first_where(item => item.key == key)).value
+}
 
 // This map has `entry` under `key`, and the same as `was` under every other key.
 pub spec fn LabelMap.differs_at(self, was: LabelMap<K, L, V>, key: K, entry: Entry<L, V>?) -> Bool {
@@ -209,16 +168,16 @@ pub spec fn LabelMap.label_at(self, key: K) -> L? { (try @entry_at(key)).label }
 
 // Each of the map's keys once, in order.
 pub spec fn LabelMap.keys(self) -> [K] {
-  claim is_ascending(result) and result.size == @size()
-  claim every key: K { result.has(key) == (@entry_at(key) is not none) }
+  tested claim is_ascending(result) and result.size == @size()
+  tested claim every key: K { result.has(key) == (@entry_at(key) is not none) }
 
-  @entries.keys()
+  @entries.items().map(item => item.key)
 }
 
 // The keys in the range that have this label, in order.
 pub spec fn LabelMap.keys_with(self, label: L, range: Range<K>) -> [K] {
-  claim is_ascending(result)
-  claim every key: K {
+  tested claim is_ascending(result)
+  tested claim every key: K {
     result.has(key) == (range.has(key) and @label_at(key) == label)
   }
 
@@ -235,4 +194,10 @@ pub spec fn LabelMap.is_summary_of(self, range: Range<K>, summary: Summary<K, L>
   keys.first() == summary.first_key
     and keys.last() == summary.last_key
     and keys.size == summary.count
+}
+
+// The tree is sound, and each of its entries has the id of the label that's stored in it.
+spec fn LabelMap.is_valid(self) -> Bool {
+  @entries.is_valid()
+    and @labels.counts(@entries.items().map(item => (item.label, item.value.label)))
 }

@@ -2,19 +2,17 @@ type FewKeys = Int where 0 <= it < 12
 type Color = red | green | blue
 
 // An edit with no color removes its key.
-test "each entry links to the previous one with its label" (edits: List<(FewKeys, Color?)>) {
+test "nothing is kept for a label that has gone" (edits: List<(FewKeys, Color?)>) {
   var map = LabelMap<Int, Color>.new()
   for (key, color) in edits {
     if color is some(label) { _ = map.put(key, label, ()) } else { _ = map.remove(key) }
 
-    var latest = Map<Color, Int>()
-    map.entries.each_in(Range {}, item => {
-      expect item.link == latest.get(item.value.label)
-      latest[item.value.label] = item.key
+    var in_use = Set<Color>()
+    map.each_in(Range {}, (other, entry) => {
+      in_use.add(entry.label)
+      expect map.labels.label(map.entries.label(map.entries.find(other).0)) == entry.label
     })
 
-    // Nothing is kept for a label or a key that has gone.
-    expect map.keys_by_label.size == latest.size
-    expect map.keys_by_label.values().sum(keys => keys.size()) == map.size()
+    expect map.labels.size() == in_use.size and map.labels.id_limit() <= Color.all.size
   }
 }

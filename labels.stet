@@ -51,3 +51,17 @@ pub fn Labels.release(edit self, id: LabelId) {
   _ = @usages.swap_remove(copy @usages.key_at(position))
   @free_ids.push(id, (a, b) => a < b)
 }
+
+// It has just the labels of these entries, with their ids and counts, and every other id is free.
+pub spec fn Labels.counts(self, entries: [(LabelId, L)]) -> Bool {
+  @usages.size + @free_ids.unordered().size == @positions.size
+    and (every (id, label) in entries { @usages.get(label)?.id == id })
+    and (every label, usage in @usages {
+      @positions.get(usage.id) is some(position)
+        and @usages.position(label) == Int(position)
+        and 0 < usage.entry_count == entries.count(entry => entry.0 == usage.id)
+    })
+    and every id in 0..@positions.size {
+      @free_ids.unordered().has(u32(id)) or entries.any(entry => entry.0 == id)
+    }
+}

@@ -268,3 +268,33 @@ simd fn raise_from(edit numbers: [u8], least: u8) {
 simd fn lower_above(edit numbers: [u8], limit: u8) {
   for edit number in numbers { number -= u8(number > limit) }
 }
+
+// The map's claims are written in terms of these definitions.
+
+pub spec data Item<K, V> { key: K, value: V, label: LabelId, link: K? }
+
+pub spec fn Leaf.items(self) -> [Item<K, V>] {
+  List.filled_by(@size(), at => Item {
+    key: @keys[at],
+    value: @value(at),
+    label: @label(at),
+    link: @link(at),
+  })
+}
+
+// Each position has its own value, and is in the one chain that has its label.
+pub spec fn Leaf.is_valid(self) -> Bool {
+  @values.size == @size() <= max_leaf_size
+    and (every index in 0..@size() { @value_at[..@size()].has(u8(index)) })
+    and (every at in 0..@size() {
+      @chain_at[at] < @chains.size
+        and @link_at[at] == (@chain_at[..at].find_last(@chain_at[at]) else -1) + 1
+    })
+    and every index, chain in @chains {
+      @find_chain(chain.label) == index
+        and @chain_at[..@size()].find(u8(index)) == Int(chain.first)
+        and @chain_at[..@size()].find_last(u8(index)) == Int(chain.last)
+        and @chain_at[..@size()].count(other => other == index) == chain.count
+        and (index == 0 or not is_less(chain.link(), @chains[index - 1].link()))
+    }
+}

@@ -64,3 +64,15 @@ pub fn Tally.remove_last(edit self, label: LabelId, link: K?) {
     @sparse.swap_remove(label)
   }
 }
+
+// It counts just these entries, which are in order.
+pub spec fn Tally.is_of<K: Key + Ordered + Copy + Owned>(self, entries: [(LabelId, K)]) -> Bool {
+  @last_keys.size == @counts.size <= dense_limit
+    and (every label, count in @counts { count == entries.count(entry => entry.0 == label) })
+    and (every label, total in @sparse {
+      label >= dense_limit and 0 < total.count == entries.count(entry => entry.0 == label)
+    })
+    and every (label, _) in entries {
+      @last_key(label) == entries.last_where(entry => entry.0 == label)?.1
+    }
+}

@@ -81,21 +81,22 @@ pub fn BTree.find(self, key: K) -> (Place, Bool) {
     return (Place { leaf: @last_leaf, at: last.size() }, false)
   }
 
-  Place { leaf, at } = @seek(other => other <= key)
+  leaf = @find_leaf(other => other <= key)
+  @leaves[leaf].prefetch()
+  at = @leaves[leaf].count_keys(other => other <= key)
   is_found = at > 0 and @leaves[leaf].keys[at - 1] == key
   (Place { leaf, at: at - Int(is_found) }, is_found)
 }
 
-// The place just after the keys that `is_before` is true for, which may be the end of a leaf.
-fn BTree.seek(self, is_before: fn(K) -> Bool) -> Place {
+// The leaf in which the keys that `is_before` is true for come to an end.
+fn BTree.find_leaf(self, is_before: fn(K) -> Bool) -> Int {
   var node = root
   loop {
     branch = @branches[node]
+    for at in 0..branch.children.size by 2 { branch.children.prefetch(at) }
     node = branch.children[branch.separators.partition_point(is_before)].node
-    if branch.has_leaves { break }
+    if branch.has_leaves { return node }
   }
-
-  Place { leaf: node, at: @leaves[node].keys.partition_point(is_before) }
 }
 
 // Adds an entry at the place that `find` gave for its key, which isn't in the tree.

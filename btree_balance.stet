@@ -152,7 +152,7 @@ fn BTree.drop_leaf(edit self, leaf: Int) {
   @leaves[leaf] = Leaf.new()
   @free_leaves.push(leaf)
   @remove_child(@leaf_parents[leaf])
-  if leaf == @last_leaf { @last_leaf = @seek(_ => true).leaf }
+  if leaf == @last_leaf { @last_leaf = @find_leaf(_ => true) }
 }
 
 // The child to its left takes over its keys, or else the one to its right.

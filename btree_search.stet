@@ -10,8 +10,12 @@ part of btree
 type Span { start: Place, end: Place }
 
 fn BTree.span(self, range: Range<K>) -> Span {
-  start = @seek(key => range.starts_after(key))
-  end = @seek(key => not range.ends_before(key))
+  first = @find_leaf(key => range.starts_after(key))
+  last = @find_leaf(key => not range.ends_before(key))
+  @leaves[first].prefetch()
+  @leaves[last].prefetch()
+  start = Place { leaf: first, at: @leaves[first].count_keys(key => range.starts_after(key)) }
+  end = Place { leaf: last, at: @leaves[last].count_keys(key => not range.ends_before(key)) }
   is_backward = if start.leaf == end.leaf {
     end.at < start.at
   } else {

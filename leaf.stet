@@ -49,27 +49,55 @@ pub type Leaf<K: Ordered + Copy + Owned, V: Owned> {
   // These are in no order, so that an edit moves at most one of them.
   values: List<V> = [],
 
-  // For each position, these have the index of its value, the index of its chain, and its link,
-  // which is 1 more than the position that it links to, or 0 if it's the first of its chain.
-  value_at: [u8; 256] = [0; 256],
-  chain_at: [u8; 256] = [0; 256],
-  link_at: [u8; 256] = [0; 256],
+  // The rest is boxed so that a list of leaves is small enough to stay in the cache.
+  index: Box<Index> = Box.of(Index {}),
+}
+
+// For each position, this has where its value and its chain are, and its link. A link is 1 more
+// than the position that it leads to, or 0 for the first entry of a chain.
+type Index {
+  values: [u8; 256] = [0; 256],
+  chains: [u8; 256] = [0; 256],
+  links: [u8; 256] = [0; 256],
 }
 
 pub fn Leaf.new() -> Leaf<K, V> { Leaf {} }
 
 pub fn Leaf.size(self) -> Int { @keys.size }
 
-pub fn Leaf.value(self, at: Int) -> edit V { @values[@value_at[at]] }
+// The number of keys that `is_before` is true for. A leaf is seldom in the cache, where a binary
+// search would wait for memory at each step. This reads several keys at once, and waits twice.
+pub inline fn Leaf.count_keys(self, is_before: fn(K) -> Bool) -> Int {
+  var start = 0
+  for at in 31..@keys.size by 32 { start += 32 * Int(is_before(@keys[at])) }
+  for at in start + 7..min(start + 31, @keys.size) by 8 { start += 8 * Int(is_before(@keys[at])) }
+  start + @keys[start..min(start + 7, @keys.size)].partition_point(is_before)
+}
 
-pub fn Leaf.label(self, at: Int) -> LabelId { @chains[@chain_at[at]].label }
+// Starts to load what an edit or a query reads once it has found its position.
+pub fn Leaf.prefetch(self) {
+  for at in 0..256 by 64 {
+    @index.chains.prefetch(at)
+    @index.links.prefetch(at)
+  }
+
+  @prefetch_chains()
+}
+
+pub fn Leaf.prefetch_chains(self) {
+  for at in 0..@chains.size by 4 { @chains.prefetch(at) }
+}
+
+pub fn Leaf.value(self, at: Int) -> edit V { @values[@index.values[at]] }
+
+pub fn Leaf.label(self, at: Int) -> LabelId { @chains[@index.chains[at]].label }
 
 // The key of the previous entry with the same label, wherever that is.
 pub fn Leaf.link(self, at: Int) -> read K? {
-  if @link_at[at] > 0 { @keys[@link_at[at] - 1] } else { @chains[@chain_at[at]].link() }
+  if @index.links[at] > 0 { @keys[@index.links[at] - 1] } else { @chains[@index.chains[at]].link() }
 }
 
-pub fn Leaf.ends_chain(self, at: Int) -> Bool { at == @chains[@chain_at[at]].last }
+pub fn Leaf.ends_chain(self, at: Int) -> Bool { at == @chains[@index.chains[at]].last }
 
 pub fn Leaf.least_link(self) -> read K? { (try @chains.first()).link() }
 
@@ -90,7 +118,7 @@ pub fn Leaf.chain_starts(self, range: Range<K>) -> Positions {
 }
 
 // The entries that link to nothing in the leaf from `start` on.
-pub fn Leaf.linking_before(self, start: Int) -> Positions { at_most(@link_at, u8(start)) }
+pub fn Leaf.linking_before(self, start: Int) -> Positions { at_most(@index.links, u8(start)) }
 
 // Calls `visit` for each label among these positions, with its count and its last position there.
 pub fn Leaf.each_total(self, start: Int, end: Int, visit: fn(LabelId, Int, Int)) {
@@ -101,12 +129,12 @@ pub fn Leaf.each_total(self, start: Int, end: Int, visit: fn(LabelId, Int, Int))
 
   var counts = [u8(0); 256], lasts = [u8(0); 256]
   for at in start..end {
-    counts[@chain_at[at]] += 1
-    lasts[@chain_at[at]] = u8(at)
+    counts[@index.chains[at]] += 1
+    lasts[@index.chains[at]] = u8(at)
   }
 
   @linking_before(start).within(start, end).each(at => {
-    index = @chain_at[at]
+    index = @index.chains[at]
     visit(@chains[index].label, counts[index], lasts[index])
   })
 }
@@ -117,18 +145,18 @@ pub fn Leaf.insert(edit self, at: Int, take key: K, take value: V) {
 
   size = @size()
   if at < size {
-    @value_at.copy_items(at, at + 1, size - at)
-    @chain_at.copy_items(at, at + 1, size - at)
-    @link_at.copy_items(at, at + 1, size - at)
-    raise_from(edit @link_at[at + 1..=size], u8(at + 1))
+    @index.values.copy_items(at, at + 1, size - at)
+    @index.chains.copy_items(at, at + 1, size - at)
+    @index.links.copy_items(at, at + 1, size - at)
+    raise_from(edit @index.links[at + 1..=size], u8(at + 1))
     for edit chain in @chains {
       chain.first += u8(chain.first >= at)
       chain.last += u8(chain.last >= at)
     }
   }
 
-  @value_at[at] = u8(size)
-  @chain_at[at] = 0
+  @index.values[at] = u8(size)
+  @index.chains[at] = 0
   @keys.insert(at, key)
   @values.push(value)
 }
@@ -136,14 +164,14 @@ pub fn Leaf.insert(edit self, at: Int, take key: K, take value: V) {
 // Takes out an entry that `leave_chain` has been called for.
 pub fn Leaf.remove(edit self, at: Int) -> (K, V) {
   size = @size() - 1
-  index = @value_at[at]
-  moved = @value_at[..=size].find(u8(size)) else panic("each value has a position")
-  @value_at[moved] = index
+  index = @index.values[at]
+  moved = @index.values[..=size].find(u8(size)) else panic("each value has a position")
+  @index.values[moved] = index
   if at < size {
-    @value_at.copy_items(at + 1, at, size - at)
-    @chain_at.copy_items(at + 1, at, size - at)
-    @link_at.copy_items(at + 1, at, size - at)
-    lower_above(edit @link_at[at..size], u8(at + 1))
+    @index.values.copy_items(at + 1, at, size - at)
+    @index.chains.copy_items(at + 1, at, size - at)
+    @index.links.copy_items(at + 1, at, size - at)
+    lower_above(edit @index.links[at..size], u8(at + 1))
     for edit chain in @chains {
       chain.first -= u8(chain.first > at)
       chain.last -= u8(chain.last > at)
@@ -157,15 +185,15 @@ pub fn Leaf.remove(edit self, at: Int) -> (K, V) {
 pub fn Leaf.join_chain(edit self, at: Int, index: Int) -> Bool {
   edit chain = @chains[index]
   chain.count += 1
-  @chain_at[at] = u8(index)
+  @index.chains[at] = u8(index)
   if at > chain.last {
-    @link_at[at] = chain.last + 1
+    @index.links[at] = chain.last + 1
     chain.last = u8(at)
     return true
   }
 
-  next = at + 1 + @chain_at[at + 1..].find_or_end(u8(index))
-  @link_at[at] = replace(edit @link_at[next], u8(at + 1))
+  next = at + 1 + @index.chains[at + 1..].find_or_end(u8(index))
+  @index.links[at] = replace(edit @index.links[next], u8(at + 1))
   chain.first = min(chain.first, u8(at))
   false
 }
@@ -177,13 +205,13 @@ pub fn Leaf.start_chain(edit self, at: Int, label: LabelId, take link: K?) {
   linked_key = link else copy @keys[at]
   index =
     @add_chain(Chain { linked_key, has_link, label, first: position, last: position, count: 1 })
-  @chain_at[at] = index
-  @link_at[at] = 0
+  @index.chains[at] = index
+  @index.links[at] = 0
 }
 
 // Links an entry's neighbors to each other. Returns whether it was the last of its chain.
 pub fn Leaf.leave_chain(edit self, at: Int) -> Bool {
-  index = @chain_at[at]
+  index = @index.chains[at]
   edit chain = @chains[index]
   if chain.count == 1 {
     _ = @remove_chain(index)
@@ -192,12 +220,12 @@ pub fn Leaf.leave_chain(edit self, at: Int) -> Bool {
 
   chain.count -= 1
   if at == chain.last {
-    chain.last = @link_at[at] - 1
+    chain.last = @index.links[at] - 1
     return true
   }
 
-  next = at + 1 + @chain_at[at + 1..].find_or_end(index)
-  @link_at[next] = @link_at[at]
+  next = at + 1 + @index.chains[at + 1..].find_or_end(index)
+  @index.links[next] = @index.links[at]
   if at == chain.first { chain.first = u8(next) }
   false
 }
@@ -216,24 +244,24 @@ pub fn Leaf.relink(edit self, index: Int, take link: K?) {
   if target == index { return }
 
   @chains.insert(target, @chains.remove(index))
-  lower_above(edit @chain_at[..@keys.size], u8(index))
-  raise_from(edit @chain_at[..@keys.size], u8(target))
+  lower_above(edit @index.chains[..@keys.size], u8(index))
+  raise_from(edit @index.chains[..@keys.size], u8(target))
   var link_to_next = @chains[target].last + 1
   while link_to_next > 0 {
-    @chain_at[link_to_next - 1] = u8(target)
-    link_to_next = @link_at[link_to_next - 1]
+    @index.chains[link_to_next - 1] = u8(target)
+    link_to_next = @index.links[link_to_next - 1]
   }
 }
 
 fn Leaf.add_chain(edit self, take chain: Chain<K>) -> u8 {
   index = @chains.partition_point(other => not is_less(chain.link(), other.link()))
-  if index < @chains.size { raise_from(edit @chain_at[..@keys.size], u8(index)) }
+  if index < @chains.size { raise_from(edit @index.chains[..@keys.size], u8(index)) }
   @chains.insert(index, chain)
   u8(index)
 }
 
 fn Leaf.remove_chain(edit self, index: u8) -> Chain<K> {
-  lower_above(edit @chain_at[..@keys.size], index)
+  lower_above(edit @index.chains[..@keys.size], index)
   @chains.remove(index)
 }
 
@@ -285,16 +313,16 @@ pub spec fn Leaf.items(self) -> [Item<K, V>] {
 // Each position has its own value, and is in the one chain that has its label.
 pub spec fn Leaf.is_valid(self) -> Bool {
   @values.size == @size() <= max_leaf_size
-    and (every index in 0..@size() { @value_at[..@size()].has(u8(index)) })
+    and (every index in 0..@size() { @index.values[..@size()].has(u8(index)) })
     and (every at in 0..@size() {
-      @chain_at[at] < @chains.size
-        and @link_at[at] == (@chain_at[..at].find_last(@chain_at[at]) else -1) + 1
+      @index.chains[at] < @chains.size
+        and @index.links[at] == (@index.chains[..at].find_last(@index.chains[at]) else -1) + 1
     })
     and every index, chain in @chains {
       @find_chain(chain.label) == index
-        and @chain_at[..@size()].find(u8(index)) == Int(chain.first)
-        and @chain_at[..@size()].find_last(u8(index)) == Int(chain.last)
-        and @chain_at[..@size()].count(other => other == index) == chain.count
+        and @index.chains[..@size()].find(u8(index)) == Int(chain.first)
+        and @index.chains[..@size()].find_last(u8(index)) == Int(chain.last)
+        and @index.chains[..@size()].count(other => other == index) == chain.count
         and (index == 0 or not is_less(chain.link(), @chains[index - 1].link()))
     }
 }

@@ -8,7 +8,6 @@ part btree_balance, btree_search, btree_spec
 
 import ./labels { LabelId }
 import ./leaf { Item, Leaf, is_less, max_leaf_size, starts_chain }
-import ./positions { Positions }
 import ./range { Range }
 import ./tally { Tally }
 import ./totals { Totals }

@@ -82,11 +82,8 @@ fn check_range(tree: Subject, model: Map<Int, Row>, range: Range<Int>) {
   expect visited == rows.map(row => (row.key, row.value))
   expect tree.count_entries_in(range) == rows.size
 
-  var listed = List<(LabelId, Int, Int, Int)>()
-  tree.each_label_in(range, 70_001, (label, first, last, count) => {
-    listed.push((label, first, last, count))
-  })
-
+  listed =
+    tree.map_labels_in(range, 70_001, (label, first, last, count) => (label, first, last, count))
   groups = rows.group_by(row => row.label)
   expect listed == groups.map((label, all) => (label, all[0].key, all[all.size - 1].key, all.size))
   expect tree.count_labels_in(range) == groups.size

@@ -3,26 +3,28 @@
 // A range has part of a leaf at each end, and whole subtrees between them. An entry is its label's
 // first in the range exactly when it has no link into the range, so the search for those skips each
 // subtree whose least link is in the range. The subtrees' tallies give the last keys and counts.
+//
+// Most of a query's time goes on waiting for memory. So it works in stages, and each one starts to
+// load all that the next will read.
 
 part of btree
 
-// Where a range starts and ends. The start isn't after the end.
-type Span { start: Place, end: Place }
-
-fn BTree.span(self, range: Range<K>) -> Span {
+// The leaves in which a range starts and ends, or none if it ends before it starts.
+fn BTree.end_leaves(self, range: Range<K>) -> (Int, Int)? {
+  if range.is_backward() { return none }
   first = @find_leaf(key => range.starts_after(key))
-  last = @find_leaf(key => not range.ends_before(key))
   @leaves[first].prefetch()
+  last = @find_leaf(key => not range.ends_before(key))
   @leaves[last].prefetch()
-  start = Place { leaf: first, at: @leaves[first].count_keys(key => range.starts_after(key)) }
-  end = Place { leaf: last, at: @leaves[last].count_keys(key => not range.ends_before(key)) }
-  is_backward = if start.leaf == end.leaf {
-    end.at < start.at
-  } else {
-    @leaves[end.leaf].keys[0] < @leaves[start.leaf].keys[0]
-  }
+  (first, last)
+}
 
-  Span { start, end: if is_backward { start } else { end } }
+fn BTree.start_in(self, leaf: Int, range: Range<K>) -> Place {
+  Place { leaf, at: @leaves[leaf].count_keys(key => range.starts_after(key)) }
+}
+
+fn BTree.end_in(self, leaf: Int, range: Range<K>) -> Place {
+  Place { leaf, at: @leaves[leaf].count_keys(key => not range.ends_before(key)) }
 }
 
 // Visits the subtrees between two nodes of the same depth, as rows of a branch's children.
@@ -34,8 +36,8 @@ fn BTree.each_between(self, left: Parent, right: Parent, visit: fn(Int, Int, Int
 }
 
 pub fn BTree.count_entries_in(self, range: Range<K>) -> Int {
-  span = @span(range)
-  @rank(span.end) - @rank(span.start)
+  (first, last) = @end_leaves(range) else return 0
+  @rank(@end_in(last, range)) - @rank(@start_in(first, range))
 }
 
 // The number of entries before a place.
@@ -63,8 +65,9 @@ pub fn BTree.each_in<K: Key + Ordered + Copy + Owned, V: Owned, E>(
   range: Range<K>,
   visit: fn(K, V) fails E,
 ) fails E {
-  Span { start, end } = @span(range)
-  var place = start
+  (first, last) = @end_leaves(range) else return
+  end = @end_in(last, range)
+  var place = @start_in(first, range)
   loop {
     leaf = @leaves[place.leaf]
     is_last = place.leaf == end.leaf
@@ -83,84 +86,109 @@ fn BTree.next_node(self, parent: Parent) -> Int {
   @branches[@next_node(@parent_of(parent.branch))].children[0].node
 }
 
-// Visits the first entry of each label in the range, in order, a leaf at a time.
-fn BTree.each_first(self, range: Range<K>, span: Span, visit: fn(Int, Positions)) {
-  Span { start, end } = span
-  first = @leaves[start.leaf]
-  if start.leaf == end.leaf {
-    return visit(start.leaf, first.linking_before(start.at).within(start.at, end.at))
-  }
-
-  visit(start.leaf, first.linking_before(start.at).within(start.at, first.size()))
-  @each_between(@leaf_parents[start.leaf], @leaf_parents[end.leaf], (branch, from, to) => {
-    @each_first_below(range, branch, from, to, visit)
+// The leaves between these two that have a link out of the range, in order.
+fn BTree.leaves_to_search(self, range: Range<K>, first: Int, last: Int) -> List<Int> {
+  var found = List<Int>()
+  if first == last { return found }
+  @each_between(@leaf_parents[first], @leaf_parents[last], (branch, start, end) => {
+    @search_children(range, branch, start, end, edit found)
   })
 
-  visit(end.leaf, @leaves[end.leaf].chain_starts(range).within(0, end.at))
+  for leaf in found { @leaves[leaf].chains.prefetch(0) }
+  found
 }
 
-// These children are wholly in the range, so each one that it enters has something to visit.
-fn BTree.each_first_below(
+// These children are wholly in the range, so each one that it enters has a label's first entry.
+fn BTree.search_children(
   self,
   range: Range<K>,
   index: Int,
   start: Int,
   end: Int,
-  visit: fn(Int, Positions),
+  edit found: List<Int>,
 ) {
   branch = @branches[index]
   for child in branch.children[start..end] {
     if not starts_chain(range, child.least_link) { continue }
     if branch.has_leaves {
-      visit(child.node, @leaves[child.node].chain_starts(range))
+      @leaves.prefetch(child.node)
+      found.push(child.node)
     } else {
-      @each_first_below(range, child.node, 0, @branches[child.node].children.size, visit)
+      @search_children(range, child.node, 0, @branches[child.node].children.size, edit found)
     }
   }
 }
 
 pub fn BTree.count_labels_in(self, range: Range<K>) -> Int {
-  var count = 0
-  @each_first(range, @span(range), (_, firsts) => count += firsts.size())
-  count
+  (first, last) = @end_leaves(range) else return 0
+  between = @leaves_to_search(range, first, last)
+  start = @start_in(first, range).at
+  end = @end_in(last, range).at
+  if first == last { return @leaves[first].firsts_among(start, end).size() }
+
+  @leaves[first].firsts_among(start, @leaves[first].size()).size()
+    + between.sum(leaf => @leaves[leaf].chains_starting_in(range).size)
+    + @leaves[last].chains_starting_in(range).count(chain => chain.first < end)
 }
 
-// Visits each label in the range, in order of first appearance, with its first key, last key and
+// Maps each label in the range, in order of first appearance, with its first key, last key and
 // count there. Every label in the tree has to be less than `id_limit`.
-pub fn BTree.each_label_in(self, range: Range<K>, id_limit: Int, visit: fn(LabelId, K, K, Int)) {
-  span = @span(range)
+pub fn BTree.map_labels_in<K: Key + Ordered + Copy + Owned, V: Owned, R: Owned>(
+  self,
+  range: Range<K>,
+  id_limit: Int,
+  summarize: fn(LabelId, K, K, Int) -> R,
+) -> List<R> {
+  (first, last) = @end_leaves(range) else return []
+  between = @leaves_to_search(range, first, last)
+  if first != last { @prefetch_totals(first, last) }
+  start = @start_in(first, range).at
+  end = @end_in(last, range).at
+
   var totals = Totals<K>.new(id_limit)
-  @add_up(span, edit totals)
-  @each_first(range, span, (index, firsts) => {
-    leaf = @leaves[index]
-    firsts.each(at => {
-      label = leaf.label(at)
-      (count, last_key) = totals.get(label)
-      visit(label, leaf.keys[at], last_key, count)
-    })
+  if first == last {
+    totals.start(@leaves[first], start, end)
+  } else {
+    totals.start(@leaves[first], start, @leaves[first].size())
+    for leaf in between {
+      totals.add_firsts(@leaves[leaf], range, @leaves[leaf].size())
+    }
+
+    totals.add_firsts(@leaves[last], range, end)
+    @add_totals(first, last, edit totals)
+    totals.add_leaf_up_to(@leaves[last], end)
+  }
+
+  totals.map(summarize)
+}
+
+fn BTree.prefetch_totals(self, first: Int, last: Int) {
+  @each_between(@leaf_parents[first], @leaf_parents[last], (index, start, end) => {
+    branch = @branches[index]
+    for child in branch.children[start..end] {
+      if branch.has_leaves {
+        @leaves[child.node].prefetch_chains()
+      } else {
+        @branches[child.node].tally.prefetch()
+      }
+    }
   })
 }
 
-// Each piece has a total for just the labels that are in it, and so in the span.
-fn BTree.add_up(self, span: Span, edit totals: Totals<K>) {
+// Adds the subtrees between two leaves. Each has a total for just the labels that are in it.
+fn BTree.add_totals(self, first: Int, last: Int, edit totals: Totals<K>) {
   from self
 
-  Span { start, end } = span
-  first = @leaves[start.leaf]
-  if start.leaf == end.leaf { return totals.add_leaf(first, start.at, end.at) }
-  totals.add_leaf(first, start.at, first.size())
-  @each_between(@leaf_parents[start.leaf], @leaf_parents[end.leaf], (index, from, to) => {
+  @each_between(@leaf_parents[first], @leaf_parents[last], (index, start, end) => {
     branch = @branches[index]
-    for child in branch.children[from..to] {
+    for child in branch.children[start..end] {
       if branch.has_leaves {
-        totals.add_leaf(@leaves[child.node], 0, @leaves[child.node].size())
+        totals.add_leaf(@leaves[child.node])
       } else {
         totals.add_tally(@branches[child.node].tally)
       }
     }
   })
-
-  totals.add_leaf(@leaves[end.leaf], 0, end.at)
 }
 
 fn BTree.parent_of(self, branch: Int) -> Parent {

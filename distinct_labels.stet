@@ -119,12 +119,9 @@ pub fn LabelMap.labels_in(self, range: Range<K>) -> List<Summary<K, L>> {
 
   tested claim result.sum(summary => summary.count) == @keys().count(key => range.has(key))
 
-  var summaries = List<Summary<K, L>>()
-  @entries.each_label_in(range, @labels.id_limit(), (id, first_key, last_key, count) => {
-    summaries.push(Summary { label: @labels.label(id), first_key, last_key, count })
+  @entries.map_labels_in(range, @labels.id_limit(), (id, first_key, last_key, count) => {
+    Summary { label: @labels.label(id), first_key, last_key, count }
   })
-
-  summaries
 }
 
 // The number of different labels in the range. It takes logarithmic time for each label.

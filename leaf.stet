@@ -106,36 +106,30 @@ pub fn Leaf.find_chain(self, label: LabelId) -> Int? {
   @chains.find_last_where(chain => chain.label == label)
 }
 
-// The first entries of the chains that link to nothing in the range.
-pub fn Leaf.chain_starts(self, range: Range<K>) -> Positions {
-  var found = Positions.new()
-  for chain in @chains {
-    if not starts_chain(range, chain.link()) { break }
-    found.add(chain.first)
-  }
+// The chains that link to nothing in the range.
+pub fn Leaf.chains_starting_in(self, range: Range<K>) -> [Chain<K>] {
+  from self
 
-  found
+  @chains[..@chains.find_where(chain => not starts_chain(range, chain.link())) else @chains.size]
 }
 
-// The entries that link to nothing in the leaf from `start` on.
-pub fn Leaf.linking_before(self, start: Int) -> Positions { at_most(@index.links, u8(start)) }
+// Among these positions, the first that has each label.
+pub fn Leaf.firsts_among(self, start: Int, end: Int) -> Positions {
+  at_most(@index.links, u8(start)).within(start, end)
+}
 
-// Calls `visit` for each label among these positions, with its count and its last position there.
-pub fn Leaf.each_total(self, start: Int, end: Int, visit: fn(LabelId, Int, Int)) {
-  if start == 0 and end == @size() {
-    for chain in @chains { visit(chain.label, chain.count, chain.last) }
-    return
-  }
-
+// Calls `visit` for each label among these positions, in order of first appearance, with its first
+// position, last position and count there.
+pub inline fn Leaf.each_label_among(self, start: Int, end: Int, visit: fn(LabelId, Int, Int, Int)) {
   var counts = [u8(0); 256], lasts = [u8(0); 256]
   for at in start..end {
     counts[@index.chains[at]] += 1
     lasts[@index.chains[at]] = u8(at)
   }
 
-  @linking_before(start).within(start, end).each(at => {
-    index = @index.chains[at]
-    visit(@chains[index].label, counts[index], lasts[index])
+  @firsts_among(start, end).each(at => {
+    chain = @index.chains[at]
+    visit(@chains[chain].label, at, lasts[chain], counts[chain])
   })
 }
 

@@ -47,3 +47,14 @@ pub fn Range.ends_before(self, key: K) -> Bool {
     :excluded(end) => end <= key
   }
 }
+
+// Whether its start comes after its end, so that a key could be too small and too large at once.
+internal fn Range.is_backward(self) -> Bool {
+  claim every key: K { result or not (@starts_after(key) and @ends_before(key)) }
+  claim every key: K { not (result and @has(key)) }
+
+  match @start {
+    :unbounded => false
+    :included(start) | :excluded(start) => @ends_before(start)
+  }
+}

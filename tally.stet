@@ -22,6 +22,10 @@ pub fn Tally.last_key(self, label: LabelId) -> read K? {
   if label < @counts.size and @counts[label] > 0 { @last_keys[label] } else { none }
 }
 
+pub fn Tally.prefetch(self) {
+  for label in 0..@counts.size by 8 { @counts.prefetch(label) }
+}
+
 // Counts entries that come after all of the label's others.
 pub fn Tally.append(edit self, label: LabelId, count: Int, last_key: K) {
   if label >= dense_limit {

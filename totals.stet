@@ -6,16 +6,22 @@ import ./positions { Positions }
 import ./range { Range }
 import ./tally { Tally, dense_limit }
 
-pub type Totals<K: Ordered + Copy + Owned> {
-  // Each label with its first key, in order.
-  firsts: List<(LabelId, read K)> = [],
+// Says where a last key is, so that it needn't be read if a later piece has its label. It's the
+// number of a piece times `dense_limit`, plus an index among that piece's keys. This is wide
+// enough, since a range has at most two rows of pieces for each level of the tree.
+type KeyAt = u32
 
-  // These are indexed by label. A last key is noted as the piece that has it, and its index among
-  // that piece's keys, so it's only read if no later piece has the label.
-  counts: List<Int>,
-  last_pieces: List<u16>,
-  last_indexes: List<u16>,
+// A label's first key is `keys[at]`, which isn't read until it has had time to load.
+type First<K> { label: LabelId, at: u8, keys: [K] }
+
+pub type Totals<K: Ordered + Copy + Owned> {
+  // These are in order of first appearance.
+  firsts: List<First<K>> = [],
   piece_keys: List<[K]> = [],
+
+  // These are indexed by label.
+  counts: List<Int>,
+  lasts: List<KeyAt>,
 
   // The count and last key of each label that's past the end of those.
   sparse: Map<LabelId, (Int, read K)> = Map(),
@@ -24,12 +30,7 @@ pub type Totals<K: Ordered + Copy + Owned> {
 // Every label that's added has to be less than `id_limit`.
 pub fn Totals.new(id_limit: Int) -> Totals<K> {
   size = min(id_limit, dense_limit)
-  var totals = Totals<K> {
-    counts: List.filled(size, 0),
-    last_pieces: List.filled(size, 0),
-    last_indexes: List.filled(size, 0),
-  }
-
+  var totals = Totals<K> { counts: List.filled(size, 0), lasts: List.filled(size, 0) }
   totals.firsts.reserve(size)
   totals.piece_keys.reserve(32)
   totals
@@ -47,8 +48,8 @@ pub fn Totals.start<K: Ordered + Copy + Owned, V: Owned>(
   piece = @add_piece(leaf.keys)
   leaf.each_label_among(start, end, (label, first, last, count) => {
     leaf.keys.prefetch(first)
-    @firsts.push((label, leaf.keys[first]))
-    @add(label, count, piece, last)
+    @firsts.push(First { label, at: u8(first), keys: leaf.keys })
+    @add(label, count, piece + u8(last))
   })
 }
 
@@ -63,13 +64,13 @@ pub fn Totals.add_firsts<K: Ordered + Copy + Owned, V: Owned>(
 
   var positions = Positions.new(), labels = [LabelId(0); 256]
   for chain in leaf.chains_starting_in(range) {
+    leaf.keys.prefetch(chain.first)
     positions.add(chain.first)
     labels[chain.first] = chain.label
   }
 
   positions.within(0, end).each(at => {
-    leaf.keys.prefetch(at)
-    @firsts.push((labels[at], leaf.keys[at]))
+    @firsts.push(First { label: labels[at], at: u8(at), keys: leaf.keys })
   })
 }
 
@@ -79,7 +80,7 @@ pub fn Totals.add_leaf<K: Ordered + Copy + Owned, V: Owned>(edit self, leaf: rea
   from leaf
 
   piece = @add_piece(leaf.keys)
-  for chain in leaf.chains { @add(chain.label, chain.count, piece, chain.last) }
+  for chain in leaf.chains { @add(chain.label, chain.count, piece + chain.last) }
 }
 
 pub fn Totals.add_leaf_up_to<K: Ordered + Copy + Owned, V: Owned>(
@@ -90,7 +91,7 @@ pub fn Totals.add_leaf_up_to<K: Ordered + Copy + Owned, V: Owned>(
   from leaf
 
   piece = @add_piece(leaf.keys)
-  leaf.each_label_among(0, end, (label, _, last, count) => @add(label, count, piece, last))
+  leaf.each_label_among(0, end, (label, _, last, count) => @add(label, count, piece + u8(last)))
 }
 
 pub fn Totals.add_tally(edit self, tally: read Tally<K>) {
@@ -98,46 +99,36 @@ pub fn Totals.add_tally(edit self, tally: read Tally<K>) {
 
   size = tally.counts.size
   piece = @add_piece(tally.last_keys)
-  add_counts(
-    tally.counts,
-    piece,
-    edit @counts[..size],
-    edit @last_pieces[..size],
-    edit @last_indexes[..size],
-  )
+  add_counts(tally.counts, piece, edit @counts[..size], edit @lasts[..size])
   for label, total in tally.sparse { @add_sparse(label, total.count, total.last_key) }
 }
 
-simd fn add_counts(
-  more: [Int],
-  piece: u16,
-  edit counts: [Int],
-  edit pieces: [u16],
-  edit indexes: [u16],
-) {
-  require more.size <= dense_limit
-  require counts.size == more.size, pieces.size == more.size, indexes.size == more.size
+simd fn add_counts(more: [Int], piece: KeyAt, edit counts: [Int], edit lasts: [KeyAt]) {
+  require piece + more.size <= KeyAt.max_value(), counts.size == more.size, lasts.size == more.size
 
   for label in 0..more.size {
     counts[label] += more[label]
-    pieces[label] = if more[label] > 0 { piece } else { pieces[label] }
-    indexes[label] = if more[label] > 0 { u16(label) } else { indexes[label] }
+    lasts[label] = if more[label] > 0 { piece + u32(label) } else { lasts[label] }
   }
 }
 
-// A range has at most two rows of children for each level of the tree, so this can't overflow.
-fn Totals.add_piece(edit self, keys: [K]) -> u16 {
+// Returns where its first key is.
+fn Totals.add_piece(edit self, keys: [K]) -> KeyAt {
   from keys
 
   @piece_keys.push(keys)
-  u16(@piece_keys.size - 1)
+  u32((@piece_keys.size - 1) * dense_limit)
 }
 
-inline fn Totals.add(edit self, label: LabelId, count: Int, piece: u16, last: Int) {
-  if label >= dense_limit { return @add_sparse(label, count, @piece_keys[piece][last]) }
+inline fn Totals.key(self, at: KeyAt) -> read K { @piece_keys[at / dense_limit][at % dense_limit] }
+
+inline fn Totals.add(edit self, label: LabelId, count: Int, last: KeyAt) {
+  if label >= dense_limit {
+    return @add_sparse(label, count, @piece_keys[last / dense_limit][last % dense_limit])
+  }
+
   @counts[label] += count
-  @last_pieces[label] = piece
-  @last_indexes[label] = u16(last)
+  @lasts[label] = last
 }
 
 fn Totals.add_sparse(edit self, label: LabelId, count: Int, last_key: read K) {
@@ -152,19 +143,18 @@ pub fn Totals.map<K: Ordered + Copy + Owned, R: Owned>(
   self,
   summarize: fn(LabelId, K, K, Int) -> R,
 ) -> List<R> {
-  for (label, _) in @firsts {
-    if label < dense_limit {
-      @piece_keys[@last_pieces[label]].prefetch(@last_indexes[label])
+  for first in @firsts {
+    if @lasts.get(first.label) is some(at) {
+      @piece_keys[at / dense_limit].prefetch(at % dense_limit)
     }
   }
 
-  @firsts.map(((label, first_key)) => {
-    (count, last_key) = @total(label)
-    summarize(label, first_key, last_key, count)
+  @firsts.map(first => {
+    (count, last_key) = @total(first.label)
+    summarize(first.label, first.keys[first.at], last_key, count)
   })
 }
 
 inline fn Totals.total(self, label: LabelId) -> (Int, read K) {
-  if label >= dense_limit { return @sparse[label] }
-  (@counts[label], @piece_keys[@last_pieces[label]][@last_indexes[label]])
+  if label < dense_limit { (@counts[label], @key(@lasts[label])) } else { @sparse[label] }
 }

@@ -28,7 +28,8 @@ pub type BTree<K: Key + Ordered + Copy + Owned, V: Owned> {
   free_leaves: List<Int> = [],
   free_branches: List<Int> = [],
 
-  // The leaf that has the greatest keys.
+  // The leaves that have the least keys and the greatest.
+  first_leaf: Int = 0,
   last_leaf: Int = 0,
 }
 
@@ -74,17 +75,24 @@ pub fn BTree.label(self, place: Place) -> LabelId { @leaves[place.leaf].label(pl
 
 // Returns the key's place, and whether the key is there.
 pub fn BTree.find(self, key: K) -> (Place, Bool) {
-  // Keys often come in ascending order.
+  // Keys often come and go at the ends.
   last = @leaves[@last_leaf]
   if last.keys.last() is some(greatest) and greatest < key {
     return (Place { leaf: @last_leaf, at: last.size() }, false)
   }
 
-  leaf = @find_leaf(other => other <= key)
-  @leaves[leaf].prefetch()
-  at = @leaves[leaf].count_keys(other => other <= key)
-  is_found = at > 0 and @leaves[leaf].keys[at - 1] == key
-  (Place { leaf, at: at - Int(is_found) }, is_found)
+  if @leaves[@first_leaf].keys.first() is some(least) and key <= least {
+    return (Place { leaf: @first_leaf, at: 0 }, key == least)
+  }
+
+  index = @find_leaf(other => other <= key)
+  leaf = @leaves[index]
+  leaf.prefetch()
+  leaf.prefetch_value_index()
+  after = leaf.count_keys(other => other <= key)
+  if after == 0 or leaf.keys[after - 1] != key { return (Place { leaf: index, at: after }, false) }
+  leaf.prefetch_value(after - 1)
+  (Place { leaf: index, at: after - 1 }, true)
 }
 
 // The leaf in which the keys that `is_before` is true for come to an end.

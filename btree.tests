@@ -69,7 +69,8 @@ fn check(tree: Subject, model: Map<Int, Row>) {
   expect walk.rows == model.values().sorted_by(row => row.key)
   for at, row in walk.rows { expect walk.links[at] == latest.put(row.label, row.key) }
 
-  expect walk.leaves.last() == tree.last_leaf and tree.branches[root].parent is none
+  expect walk.leaves.first() == tree.first_leaf and walk.leaves.last() == tree.last_leaf
+  expect tree.branches[root].parent is none
   expect walk.leaves.size + tree.free_leaves.size == tree.leaves.size
   expect walk.branches + tree.free_branches.size == tree.branches.size
 }

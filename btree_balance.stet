@@ -152,6 +152,7 @@ fn BTree.drop_leaf(edit self, leaf: Int) {
   @leaves[leaf] = Leaf.new()
   @free_leaves.push(leaf)
   @remove_child(@leaf_parents[leaf])
+  if leaf == @first_leaf { @first_leaf = @find_leaf(_ => false) }
   if leaf == @last_leaf { @last_leaf = @find_leaf(_ => true) }
 }
 

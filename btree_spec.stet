@@ -17,7 +17,8 @@ spec fn BTree.items_in(self, node: Int, is_leaf: Bool) -> [Item<K, V>] {
 pub spec fn BTree.is_valid(self) -> Bool {
   @leaf_parents.size == @leaves.size
     and @is_valid_branch(root, none)
-    and @last_leaf == @last_leaf_in(root)
+    and @first_leaf == @find_leaf(_ => false)
+    and @last_leaf == @find_leaf(_ => true)
     and is_ascending(@items().map(item => item.key))
     and every at, item in @items() {
       item.link == @items()[..at].last_where(earlier => earlier.label == item.label)?.key
@@ -67,12 +68,6 @@ spec fn BTree.is_valid_child(self, parent: Parent) -> Bool {
 
 spec fn BTree.height(self, index: Int) -> Int {
   if @branches[index].has_leaves { 1 } else { 1 + @height(@branches[index].children[0].node) }
-}
-
-spec fn BTree.last_leaf_in(self, index: Int) -> Int {
-  branch = @branches[index]
-  node = branch.children[branch.children.size - 1].node
-  if branch.has_leaves { node } else { @last_leaf_in(node) }
 }
 
 pub spec fn is_ascending<K: Ordered + Exact>(keys: [K]) -> Bool {

@@ -49,6 +49,9 @@ pub type Leaf<K: Ordered + Copy + Owned, V: Owned> {
   // These are in no order, so that an edit moves at most one of them.
   values: List<V> = [],
 
+  // This has a bit for each of the first few hundred labels, which is set if it has a chain here.
+  label_bits: [u64; 8] = [0; 8],
+
   // The rest is boxed so that a list of leaves is small enough to stay in the cache.
   index: Box<Index> = Box.of(Index {}),
 }
@@ -84,6 +87,12 @@ pub fn Leaf.prefetch(self) {
   @prefetch_chains()
 }
 
+pub fn Leaf.prefetch_value_index(self) {
+  for at in 0..256 by 64 { @index.values.prefetch(at) }
+}
+
+pub fn Leaf.prefetch_value(self, at: Int) { @values.prefetch(@index.values[at]) }
+
 pub fn Leaf.prefetch_chains(self) {
   for at in 0..@chains.size by 4 { @chains.prefetch(at) }
 }
@@ -103,7 +112,14 @@ pub fn Leaf.least_link(self) -> read K? { (try @chains.first()).link() }
 
 // The index of the label's chain. Common labels have the latest links, so it looks there first.
 pub fn Leaf.find_chain(self, label: LabelId) -> Int? {
+  if @label_bits.get(label / 64) is some(bits) and bits & bit_of(label) == 0 { return none }
   @chains.find_last_where(chain => chain.label == label)
+}
+
+fn bit_of(label: LabelId) -> u64 { u64(1) << (label % 64) }
+
+fn Leaf.flip_label_bit(edit self, label: LabelId) {
+  if edit @label_bits.get(label / 64) is some(bits) { bits ^= bit_of(label) }
 }
 
 // The chains that link to nothing in the range.
@@ -208,7 +224,7 @@ pub fn Leaf.leave_chain(edit self, at: Int) -> Bool {
   index = @index.chains[at]
   edit chain = @chains[index]
   if chain.count == 1 {
-    _ = @remove_chain(index)
+    @remove_chain(index)
     return true
   }
 
@@ -250,13 +266,14 @@ pub fn Leaf.relink(edit self, index: Int, take link: K?) {
 fn Leaf.add_chain(edit self, take chain: Chain<K>) -> u8 {
   index = @chains.partition_point(other => not is_less(chain.link(), other.link()))
   if index < @chains.size { raise_from(edit @index.chains[..@keys.size], u8(index)) }
+  @flip_label_bit(chain.label)
   @chains.insert(index, chain)
   u8(index)
 }
 
-fn Leaf.remove_chain(edit self, index: u8) -> Chain<K> {
+fn Leaf.remove_chain(edit self, index: u8) {
   lower_above(edit @index.chains[..@keys.size], index)
-  @chains.remove(index)
+  @flip_label_bit(@chains.remove(index).label)
 }
 
 // Moves the entries from `start` on to the end of a leaf whose keys are all less than theirs.
@@ -312,6 +329,8 @@ pub spec fn Leaf.is_valid(self) -> Bool {
       @index.chains[at] < @chains.size
         and @index.links[at] == (@index.chains[..at].find_last(@index.chains[at]) else -1) + 1
     })
+    and @label_bits.sum(bits => bits.count_ones())
+      == @chains.count(chain => chain.label < 64 * @label_bits.size)
     and every index, chain in @chains {
       @find_chain(chain.label) == index
         and @index.chains[..@size()].find(u8(index)) == Int(chain.first)

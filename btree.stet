@@ -13,7 +13,7 @@ import ./tally { Tally }
 import ./totals { Totals }
 
 // How wide the nodes may be. Tests use narrow ones, to get a deep tree from a few entries.
-pub data Shape { leaf_size: Int = max_leaf_size, fanout: Int = 16 }
+pub data Shape { leaf_size: Int = max_leaf_size, fanout: Int = 32 }
   where 2 <= leaf_size <= max_leaf_size and fanout >= 3
 
 pub type BTree<K: Key + Ordered + Copy + Owned, V: Owned> {
@@ -87,9 +87,8 @@ pub fn BTree.find(self, key: K) -> (Place, Bool) {
 
   index = @find_leaf(other => other <= key)
   leaf = @leaves[index]
-  leaf.prefetch()
-  leaf.prefetch_value_index()
-  after = leaf.count_keys(other => other <= key)
+  leaf.prefetch_for_value()
+  after = leaf.keys.partition_point(other => other <= key)
   if after == 0 or leaf.keys[after - 1] != key { return (Place { leaf: index, at: after }, false) }
   leaf.prefetch_value(after - 1)
   (Place { leaf: index, at: after - 1 }, true)

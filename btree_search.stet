@@ -20,11 +20,11 @@ fn BTree.end_leaves(self, range: Range<K>) -> (Int, Int)? {
 }
 
 fn BTree.start_in(self, leaf: Int, range: Range<K>) -> Place {
-  Place { leaf, at: @leaves[leaf].count_keys(key => range.starts_after(key)) }
+  Place { leaf, at: @leaves[leaf].keys.partition_point(key => range.starts_after(key)) }
 }
 
 fn BTree.end_in(self, leaf: Int, range: Range<K>) -> Place {
-  Place { leaf, at: @leaves[leaf].count_keys(key => not range.ends_before(key)) }
+  Place { leaf, at: @leaves[leaf].keys.partition_point(key => not range.ends_before(key)) }
 }
 
 // Visits the subtrees between two nodes of the same depth, as rows of a branch's children.

@@ -68,17 +68,9 @@ pub fn Leaf.new() -> Leaf<K, V> { Leaf {} }
 
 pub fn Leaf.size(self) -> Int { @keys.size }
 
-// The number of keys that `is_before` is true for. A leaf is seldom in the cache, where a binary
-// search would wait for memory at each step. This reads several keys at once, and waits twice.
-pub inline fn Leaf.count_keys(self, is_before: fn(K) -> Bool) -> Int {
-  var start = 0
-  for at in 31..@keys.size by 32 { start += 32 * Int(is_before(@keys[at])) }
-  for at in start + 7..min(start + 31, @keys.size) by 8 { start += 8 * Int(is_before(@keys[at])) }
-  start + @keys[start..min(start + 7, @keys.size)].partition_point(is_before)
-}
-
-// Starts to load what an edit or a query reads once it has found its position.
+// Starts to load what a search reads, so that it doesn't wait for memory at each step.
 pub fn Leaf.prefetch(self) {
+  for at in 0..@keys.size by 8 { @keys.prefetch(at) }
   for at in 0..256 by 64 {
     @index.chains.prefetch(at)
     @index.links.prefetch(at)
@@ -87,7 +79,9 @@ pub fn Leaf.prefetch(self) {
   @prefetch_chains()
 }
 
-pub fn Leaf.prefetch_value_index(self) {
+// The same, for a caller that will want one of the values.
+pub fn Leaf.prefetch_for_value(self) {
+  @prefetch()
   for at in 0..256 by 64 { @index.values.prefetch(at) }
 }
 

@@ -87,7 +87,8 @@ fn check_range(tree: Subject, model: Map<Int, Row>, range: Range<Int>) {
     tree.map_labels_in(range, 70_001, (label, first, last, count) => (label, first, last, count))
   groups = rows.group_by(row => row.label)
   expect listed == groups.map((label, all) => (label, all[0].key, all[all.size - 1].key, all.size))
-  expect tree.count_labels_in(range) == groups.size
+  label_count = Set.of(model.map((_, row) => row.label)).size
+  expect tree.count_labels_in(range, label_count) == groups.size
 }
 
 // Removes the key if there's no label, and otherwise adds or relabels it.

@@ -11,12 +11,19 @@ part of btree
 
 // The leaves in which a range starts and ends, or none if it ends before it starts.
 fn BTree.end_leaves(self, range: Range<K>) -> (Int, Int)? {
-  if range.is_backward() { return none }
-  first = @find_leaf(key => range.starts_after(key))
-  @leaves[first].prefetch()
-  last = @find_leaf(key => not range.ends_before(key))
-  @leaves[last].prefetch()
-  (first, last)
+  if range.is_backward() { none } else { (@first_leaf_of(range), @last_leaf_of(range)) }
+}
+
+fn BTree.first_leaf_of(self, range: Range<K>) -> Int {
+  leaf = @find_leaf(key => range.starts_after(key))
+  @leaves[leaf].prefetch()
+  leaf
+}
+
+fn BTree.last_leaf_of(self, range: Range<K>) -> Int {
+  leaf = @find_leaf(key => not range.ends_before(key))
+  @leaves[leaf].prefetch()
+  leaf
 }
 
 fn BTree.start_in(self, leaf: Int, range: Range<K>) -> Place {
@@ -119,15 +126,25 @@ fn BTree.search_children(
   }
 }
 
-pub fn BTree.count_labels_in(self, range: Range<K>) -> Int {
-  (first, last) = @end_leaves(range) else return 0
-  between = @leaves_to_search(range, first, last)
+// The tree has `label_count` labels in all.
+pub fn BTree.count_labels_in(self, range: Range<K>, label_count: Int) -> Int {
+  if range.is_backward() { return 0 }
+  first = @first_leaf_of(range)
+  leaf = @leaves[first]
   start = @start_in(first, range).at
-  end = @end_in(last, range).at
-  if first == last { return @leaves[first].firsts_among(start, end).size() }
+  if leaf.keys.last() is some(key) and range.ends_before(key) {
+    return leaf.firsts_among(start, @end_in(first, range).at).size()
+  }
 
-  @leaves[first].firsts_among(start, @leaves[first].size()).size()
-    + between.sum(leaf => @leaves[leaf].chains_starting_in(range).size)
+  // If there are few labels, the first leaf is likely to have them all.
+  count = leaf.firsts_among(start, leaf.size()).size()
+  if count == label_count { return count }
+  last = @last_leaf_of(range)
+  if last == first { return count }
+  between = @leaves_to_search(range, first, last)
+  end = @end_in(last, range).at
+  count
+    + between.sum(index => @leaves[index].chains_starting_in(range).size)
     + @leaves[last].chains_starting_in(range).count(chain => chain.first < end)
 }
 

@@ -128,7 +128,7 @@ pub fn LabelMap.labels_in(self, range: Range<K>) -> List<Summary<K, L>> {
 pub fn LabelMap.count_labels_in(self, range: Range<K>) -> Int {
   tested claim result == @keys().count(key => @is_first_appearance(key, range))
 
-  @entries.count_labels_in(range)
+  @entries.count_labels_in(range, @labels.size())
 }
 
 // The number of entries in the range. It takes logarithmic time.

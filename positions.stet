@@ -44,3 +44,19 @@ pub fn Positions.each(self, visit: fn(Int)) {
     }
   }
 }
+
+// Tells how many of a set's positions are less than any given one, without a loop.
+pub type Ranks { words: [u64; 4], before: [Int; 4] }
+
+pub inline fn Positions.ranks(self) -> Ranks {
+  var before = [0; 4]
+  for word in 1..4 {
+    before[word] = before[word - 1] + @words[word - 1].count_ones()
+  }
+
+  Ranks { words: @words, before }
+}
+
+pub inline fn Ranks.of(self, at: u8) -> Int {
+  @before[at / 64] + (@words[at / 64] & ((u64(1) << (at % 64)) - 1)).count_ones()
+}

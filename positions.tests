@@ -9,4 +9,5 @@ test "a set has the positions that a filter would keep" (limit: u8, start: u8, e
   expect visited
     == List.filled_by(256, at => at).filter(at => start <= at < end and numbers[at] <= limit)
   expect positions.size() == visited.size and rebuilt == positions
+  for rank, at in visited { expect positions.ranks().of(u8(at)) == rank }
 }

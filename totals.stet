@@ -62,16 +62,25 @@ pub fn Totals.add_firsts<K: Ordered + Copy + Owned, V: Owned>(
 ) {
   from leaf
 
-  var positions = Positions.new(), labels = [LabelId(0); 256]
-  for chain in leaf.chains_starting_in(range) {
+  chains = leaf.chains_starting_in(range)
+  var positions = Positions.new()
+  for chain in chains {
     leaf.keys.prefetch(chain.first)
     positions.add(chain.first)
-    labels[chain.first] = chain.label
   }
 
-  positions.within(0, end).each(at => {
-    @firsts.push(First { label: labels[at], at: u8(at), keys: leaf.keys })
-  })
+  // The chains are in order of link, so each goes in the slot that its position calls for.
+  before = @firsts.size
+  @firsts.grow_by(chains.size, First { label: 0, at: 0, keys: leaf.keys })
+  edit added = @firsts[before..]
+  ranks = positions.ranks()
+  for chain in chains {
+    edit first = added[ranks.of(chain.first)]
+    first.label = chain.label
+    first.at = chain.first
+  }
+
+  if end < leaf.size() { @firsts.truncate(before + ranks.of(u8(end))) }
 }
 
 // These count the later pieces, which have to come from left to right.

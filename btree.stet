@@ -63,7 +63,7 @@ pub fn BTree.new(shape: Shape = Shape {}) -> BTree<K, V> {
     shape,
     leaves: [Leaf.new()],
     leaf_parents: [Parent { branch: root, position: 0 }],
-    branches: [Branch { has_leaves: true, children: [Child { node: 0 }] }],
+    branches: [Branch { has_leaves: true, children: [Child { node: 0 }], tally: Tally.dense() }],
   }
 }
 

@@ -1,5 +1,5 @@
 import random
-import ./tally { Total, check_tally }
+import ./tally { Total, check_tally, dense_limit }
 
 // What the tree should hold for one entry.
 data Row { key: Int, label: LabelId, value: Int }
@@ -84,7 +84,7 @@ fn check_range(tree: Subject, model: Map<Int, Row>, range: Range<Int>) {
   expect tree.count_entries_in(range) == rows.size
 
   listed =
-    tree.map_labels_in(range, 70_001, (label, first, last, count) => (label, first, last, count))
+    tree.map_labels_in(range, 1101, (label, first, last, count) => (label, first, last, count))
   groups = rows.group_by(row => row.label)
   expect listed == groups.map((label, all) => (label, all[0].key, all[all.size - 1].key, all.size))
   label_count = Set.of(model.map((_, row) => row.label)).size
@@ -104,8 +104,8 @@ fn change(edit tree: Subject, edit model: Map<Int, Row>, key: Int, new_label: La
   }
 }
 
-// Some of these are in a tally's lists, and some are hashed.
-const label_ids: List<LabelId> = [0, 1, 2, 9, 5000, 5001, 70_000]
+// Only some of these have a bit in a leaf, and a place in a tally's lists.
+const label_ids: List<LabelId> = [0, 1, 2, 600, dense_limit - 1, dense_limit, 1100]
 
 fn each_shape() -> Shape {
   each(

@@ -200,7 +200,10 @@ fn BTree.merge_branch(edit self, index: Int) {
 fn BTree.raise_only_child(edit self) {
   if @branches[root].has_leaves or @branches[root].children.size > 1 { return }
   child = @take_branch(@branches[root].children[0].node)
-  @branches[root] = Branch { ..child, parent: none }
+  edit top = @branches[root]
+  top.has_leaves = child.has_leaves
+  top.children = child.children
+  top.separators = child.separators
   @adopt_children(root)
 }
 

@@ -40,6 +40,7 @@ spec fn BTree.is_valid_branch(self, index: Int, parent: Parent?) -> Bool {
       branch.has_leaves or @height(child.node) == @height(index) - 1
     })
     and branch.size == @items_in(index, false).size
+    and branch.tally.is_dense() == (index == root)
     and branch.tally.is_of(@items_in(index, false).map(item => (item.label, item.key)))
 }
 

@@ -9,6 +9,9 @@ pub const dense_limit = 1024
 pub data Total<K> { count: Int, last_key: K }
 
 pub type Tally<K: Ordered + Copy + Owned> {
+  // The ids from here on are hashed.
+  limit: Int = dense_limit,
+
   // A label's last key means nothing while its count is 0.
   pub readonly counts: List<Int> = [],
   pub readonly last_keys: List<K> = [],
@@ -17,8 +20,13 @@ pub type Tally<K: Ordered + Copy + Owned> {
 
 pub fn Tally.new() -> Tally<K> { Tally {} }
 
+// One that hashes no ids. It suits the whole tree, which has every label and is no query's piece.
+pub fn Tally.dense() -> Tally<K> { Tally { limit: Int.max_value() } }
+
+pub spec fn Tally.is_dense(self) -> Bool { @limit != dense_limit }
+
 pub fn Tally.last_key(self, label: LabelId) -> read K? {
-  if label >= dense_limit { return (try @sparse.get(label)).last_key }
+  if label >= @limit { return (try @sparse.get(label)).last_key }
   if label < @counts.size and @counts[label] > 0 { @last_keys[label] } else { none }
 }
 
@@ -28,7 +36,7 @@ pub fn Tally.prefetch(self) {
 
 // Counts entries that come after all of the label's others.
 pub fn Tally.append(edit self, label: LabelId, count: Int, last_key: K) {
-  if label >= dense_limit {
+  if label >= @limit {
     edit total = @sparse.get_or_insert(label, Total { count: 0, last_key })
     total = Total { count: total.count + count, last_key }
     return
@@ -54,12 +62,12 @@ pub fn Tally.append_all(edit self, later: Tally<K>) {
 
 // Counts an entry in or out, when the label has a later one.
 pub fn Tally.adjust(edit self, label: LabelId, change: Int) {
-  if label < dense_limit { @counts[label] += change } else { @sparse[label].count += change }
+  if label < @limit { @counts[label] += change } else { @sparse[label].count += change }
 }
 
 // Counts out the label's last entry, which had this link.
 pub fn Tally.remove_last(edit self, label: LabelId, link: K?) {
-  if label < dense_limit {
+  if label < @limit {
     @counts[label] -= 1
     if link is some(key) { @last_keys[label] = key }
   } else if @sparse[label].count > 1 and link is some(key) {
@@ -71,10 +79,10 @@ pub fn Tally.remove_last(edit self, label: LabelId, link: K?) {
 
 // It counts just these entries, which are in order.
 pub spec fn Tally.is_of<K: Key + Ordered + Copy + Owned>(self, entries: [(LabelId, K)]) -> Bool {
-  @last_keys.size == @counts.size <= dense_limit
+  @last_keys.size == @counts.size <= @limit
     and (every label, count in @counts { count == entries.count(entry => entry.0 == label) })
     and (every label, total in @sparse {
-      label >= dense_limit and 0 < total.count == entries.count(entry => entry.0 == label)
+      label >= @limit and 0 < total.count == entries.count(entry => entry.0 == label)
     })
     and every (label, _) in entries {
       @last_key(label) == entries.last_where(entry => entry.0 == label)?.1

@@ -12,7 +12,9 @@ pub fn check_tally(tally: Tally<Int>, expected: Map<LabelId, Total<Int>>) {
 
 test "a label is counted alike on each side of the dense limit" {
   label: LabelId = each(0, 5, dense_limit - 1, dense_limit, u32.max_value())
-  var tally = Tally<Int>.new(), later = Tally<Int>.new()
+  is_dense = label <= dense_limit and each(false, true)
+  var tally = if is_dense { Tally<Int>.dense() } else { Tally<Int>.new() }
+  var later = Tally<Int>.new()
   tally.append(label, 1, 10)
   later.append(label, 2, 30)
   tally.append_all(later)

@@ -121,6 +121,7 @@ fn BTree.recount(edit self, index: Int) {
     }
   }
 
+  tally.shrink_to_fit()
   @branches[index].size = size
   @branches[index].tally = tally
 }

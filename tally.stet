@@ -30,6 +30,11 @@ pub fn Tally.last_key(self, label: LabelId) -> read K? {
   if label < @counts.size and @counts[label] > 0 { @last_keys[label] } else { none }
 }
 
+pub fn Tally.shrink_to_fit(edit self) {
+  @counts.shrink_to_fit()
+  @last_keys.shrink_to_fit()
+}
+
 pub fn Tally.prefetch(self) {
   for label in 0..@counts.size by 8 { @counts.prefetch(label) }
 }

@@ -89,6 +89,21 @@ fn check_range(tree: Subject, model: Map<Int, Row>, range: Range<Int>) {
   expect listed == groups.map((label, all) => (label, all[0].key, all[all.size - 1].key, all.size))
   label_count = Set.of(model.map((_, row) => row.label)).size
   expect tree.count_labels_in(range, label_count) == groups.size
+  check_work(tree, range, groups.map((_, all) => all[0].key))
+}
+
+// Between a range's end leaves, the search reads only leaves that have a label's first entry, and
+// the totals come from at most two rows of subtrees for each level of the tree.
+fn check_work(tree: Subject, range: Range<Int>, first_keys: [Int]) {
+  (first, last) = tree.end_leaves(range) else return
+  if first == last { return }
+  leaves_with_firsts = Set.of(first_keys.map(key => tree.find(key).0.leaf)).keys()
+  expect tree.leaves_to_search(range, first, last)
+    == leaves_with_firsts.filter(leaf => leaf != first and leaf != last)
+
+  var rows = 0
+  tree.each_between(tree.leaf_parents[first], tree.leaf_parents[last], (_, _, _) => rows += 1)
+  expect 1 << (rows / 2) <= tree.size()
 }
 
 // Removes the key if there's no label, and otherwise adds or relabels it.
@@ -125,6 +140,8 @@ test "a tree holds what a Map would, in order and in balance" (steps: List<(FewK
     change(edit tree, edit model, key, label.map(n => label_ids[n]))
     check(tree, model)
   }
+
+  claim tree.is_valid()
 }
 
 test "every range of a deep tree is listed, counted and visited as a scan would" {
@@ -135,6 +152,7 @@ test "every range of a deep tree is listed, counted and visited as a scan would"
 
   // This leaves separators that are no longer keys.
   for key in 0..30 by 4 { change(edit tree, edit model, key, none) }
+  claim tree.is_valid()
   for start in -1..=30 {
     for end in -1..=30 {
       check_range(tree, model, Range.half_open(start, end))

@@ -1,7 +1,6 @@
-import arrays
-
 test "a set has the positions that a filter would keep" (limit: u8, start: u8, end: u8, step: u8) {
-  numbers: [u8; 256] = arrays.filled_by(at => u8(at * step % 256))
+  var numbers = [u8(0); 256]
+  for at in 0..256 { numbers[at] = u8(at * step % 256) }
   positions = at_most(numbers, limit).within(start, end)
   var visited = List<Int>(), rebuilt = Positions.new()
   positions.each(at => visited.push(at))

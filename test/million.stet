@@ -30,7 +30,7 @@ fn time_of(work: fn()) -> Duration {
 
 fn print_time(name: Str, total: Duration, calls: Int = 1) {
   micros = F64(total.micros()) / F64(calls)
-  Console.print("  {name.pad_end(16)}{micros.to_fixed(1).pad_start(10)} us")
+  Console.print("  {name.pad_end(16)}{micros.to_fixed(2).pad_start(10)} us")
 }
 
 fn verify(is_true: Bool, what: Str) {
@@ -84,5 +84,6 @@ fn measure(label_count: Int, is_shuffled: Bool) {
 fn main() {
   is_shuffled = Env.args() is ["shuffled"]
   measure(6, is_shuffled)
+  measure(300, is_shuffled)
   measure(entry_count, is_shuffled)
 }

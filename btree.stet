@@ -237,6 +237,7 @@ fn BTree.summarize_leaf(edit self, leaf: Int) {
   @summarize_branch(parent.branch)
 }
 
+// allow(may-not-terminate): each call is a level nearer the root
 fn BTree.summarize_branch(edit self, index: Int) {
   parent = @branches[index].parent else return
   least = @branches[index].least_link()

@@ -44,6 +44,7 @@ fn store<T>(edit nodes: List<T>, edit free: List<Int>, take node: T) -> Int {
   nodes.size - 1
 }
 
+// allow(may-not-terminate): each split is a level nearer the root
 fn BTree.add_child_after(edit self, left: Parent, take separator: K, take child: Child<K>) {
   edit branch = @branches[left.branch]
   branch.separators.insert(left.position, separator)
@@ -158,6 +159,7 @@ fn BTree.drop_leaf(edit self, leaf: Int) {
 }
 
 // The child to its left takes over its keys, or else the one to its right.
+// allow(may-not-terminate): each merge is a level nearer the root
 fn BTree.remove_child(edit self, child: Parent) {
   edit branch = @branches[child.branch]
   branch.children.remove(child.position)

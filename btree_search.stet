@@ -35,6 +35,7 @@ fn BTree.end_in(self, leaf: Int, range: Range<K>) -> Place {
 }
 
 // Visits the subtrees between two nodes of the same depth, as rows of a branch's children.
+// allow(may-not-terminate): each call is a level nearer the root
 fn BTree.each_between(self, left: Parent, right: Parent, visit: fn(Int, Int, Int)) {
   if left.branch == right.branch { return visit(left.branch, left.position + 1, right.position) }
   visit(left.branch, left.position + 1, @branches[left.branch].children.size)
@@ -88,6 +89,7 @@ pub fn BTree.each_in<K: Key + Ordered + Copy + Owned, V: Owned, E>(
 }
 
 // The node to the right of this one, at the same depth.
+// allow(may-not-terminate): each call is a level nearer the root
 fn BTree.next_node(self, parent: Parent) -> Int {
   if @branches[parent.branch].children.get(parent.position + 1) is some(child) { return child.node }
   @branches[@next_node(@parent_of(parent.branch))].children[0].node
@@ -106,6 +108,7 @@ fn BTree.leaves_to_search(self, range: Range<K>, first: Int, last: Int) -> List<
 }
 
 // These children are wholly in the range, so each one that it enters has a label's first entry.
+// allow(may-not-terminate): each call is a level nearer the leaves
 fn BTree.search_children(
   self,
   range: Range<K>,

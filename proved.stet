@@ -1,5 +1,5 @@
 // A generic function is only proved for the types that something gives it. The demo's keys are
-// numbers, so this file has the claims proved for texts too. The package's users can't import it.
+// numbers, so this file has the claims checked for texts too. The package's users can't import it.
 
 import ./distinct_labels { LabelMap, Range }
 

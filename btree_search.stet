@@ -95,10 +95,9 @@ fn BTree.next_node(self, parent: Parent) -> Int {
   @branches[@next_node(@parent_of(parent.branch))].children[0].node
 }
 
-// The leaves between these two that have a link out of the range, in order.
+// The leaves between two different ones that have a link out of the range, in order.
 fn BTree.leaves_to_search(self, range: Range<K>, first: Int, last: Int) -> List<Int> {
   var found = List<Int>()
-  if first == last { return found }
   @each_between(@leaf_parents[first], @leaf_parents[last], (branch, start, end) => {
     @search_children(range, branch, start, end, edit found)
   })
@@ -160,25 +159,34 @@ pub fn BTree.map_labels_in<K: Key + Ordered + Copy + Owned, V: Owned, R: Owned>(
   summarize: fn(LabelId, K, K, Int) -> R,
 ) -> List<R> {
   (first, last) = @end_leaves(range) else return []
+  leaf = @leaves[first]
+  if first == last {
+    var summaries = List<R>()
+    leaf.each_label_among(
+      @start_in(first, range).at,
+      @end_in(last, range).at,
+      (label, from, to, count) => {
+        summaries.push(summarize(label, leaf.keys[from], leaf.keys[to], count))
+      },
+    )
+
+    return summaries
+  }
+
   between = @leaves_to_search(range, first, last)
-  if first != last { @prefetch_totals(first, last) }
+  @prefetch_totals(first, last)
   start = @start_in(first, range).at
   end = @end_in(last, range).at
 
   var totals = Totals<K>.new(id_limit)
-  if first == last {
-    totals.start(@leaves[first], start, end)
-  } else {
-    totals.start(@leaves[first], start, @leaves[first].size())
-    for leaf in between {
-      totals.add_firsts(@leaves[leaf], range, @leaves[leaf].size())
-    }
-
-    totals.add_firsts(@leaves[last], range, end)
-    @add_totals(first, last, edit totals)
-    totals.add_leaf_up_to(@leaves[last], end)
+  totals.start(leaf, start)
+  for index in between {
+    totals.add_firsts(@leaves[index], range, @leaves[index].size())
   }
 
+  totals.add_firsts(@leaves[last], range, end)
+  @add_totals(first, last, edit totals)
+  totals.add_leaf_up_to(@leaves[last], end)
   totals.map(summarize)
 }
 

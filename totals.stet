@@ -36,17 +36,16 @@ pub fn Totals.new(id_limit: Int) -> Totals<K> {
   totals
 }
 
-// Adds the part of a leaf that the range starts with.
+// Adds the range's first leaf, from the position `start` on.
 pub fn Totals.start<K: Ordered + Copy + Owned, V: Owned>(
   edit self,
   leaf: read Leaf<K, V>,
   start: Int,
-  end: Int,
 ) {
   from leaf
 
   piece = @add_piece(leaf.keys)
-  leaf.each_label_among(start, end, (label, first, last, count) => {
+  leaf.each_label_among(start, leaf.size(), (label, first, last, count) => {
     leaf.keys.prefetch(first)
     @firsts.push(First { label, at: u8(first), keys: leaf.keys })
     @add(label, count, piece + u8(last))

@@ -4,6 +4,7 @@
 - **Does an entry hold more than its label?** The spec doesn't say. Here it also holds a value of the user's type, which relabeling keeps. A map that needs none stores `()`.
 - **Can two entries share a key?** It's a map, so no: adding under a key that's in use replaces that entry, and returns it. A log whose events can share a time needs a key such as `(time, sequence)`.
 - **How fast must counting be?** The spec bounds the work for each label that's reported. Here counting has the same bound as listing, so it also grows with the number of labels.
+- **Must every edit be quick, or edits on average?** The spec only bounds a query's work. Here an edit is logarithmic on average, and a rare one takes time for each label under the branch that it splits or merges.
 
 ## Rules that must always hold
 1. The map holds what I stored. Adding, removing or relabeling one entry changes no other.
@@ -16,3 +17,4 @@
 ## Other rules
 - A range that ends before it starts is empty, and isn't an error.
 - The map forgets a label once its last entry is gone, so labels that come and go don't pile up.
+- `get` and `each_in` lend the stored entry, so a value needn't be one that can be copied.

@@ -1,10 +1,14 @@
 // How many entries each label has in a subtree, and the last of their keys.
 
+import masks
 import ./labels { LabelId }
 
 // Ids below this index lists, which a query adds up a vector at a time, and the others are hashed.
 // So a tally's lists are small beside the entries that it counts, however many labels there are.
 pub const dense_limit = 1024
+
+// The lists are divided into 64 blocks, and a query only reads those that count something.
+pub const block_size = dense_limit / 64
 
 pub data Total<K> { count: Int, last_key: K }
 
@@ -16,6 +20,9 @@ pub type Tally<K: Ordered + Copy + Owned> {
   pub readonly counts: List<Int> = [],
   pub readonly last_keys: List<K> = [],
   pub readonly sparse: Map<LabelId, Total<K>> = Map(),
+
+  // This has a bit for each block, which is set if any of its counts isn't 0.
+  pub readonly used_blocks: u64 = 0,
 }
 
 pub fn Tally.new() -> Tally<K> { Tally {} }
@@ -36,7 +43,22 @@ pub fn Tally.shrink_to_fit(edit self) {
 }
 
 pub fn Tally.prefetch(self) {
-  for label in 0..@counts.size by 8 { @counts.prefetch(label) }
+  @each_used_run((start, end) => for label in start..end by 8 { @counts.prefetch(label) })
+}
+
+// Visits the ids of each run of blocks that count something, in ascending order.
+pub inline fn Tally.each_used_run(self, visit: fn(Int, Int)) {
+  var rest = @used_blocks
+  while rest != 0 {
+    first = masks.first_set_bit(rest)
+    past_run = rest +% (u64(1) << first)
+    visit(first * block_size, min(masks.first_set_bit(past_run) * block_size, @counts.size))
+    rest &= past_run
+  }
+}
+
+fn block_bit(label: LabelId) -> u64 {
+  if label < dense_limit { u64(1) << (label / block_size) } else { 0 }
 }
 
 // Counts entries that come after all of the label's others.
@@ -54,6 +76,7 @@ pub fn Tally.append(edit self, label: LabelId, count: Int, last_key: K) {
 
   @counts[label] += count
   @last_keys[label] = last_key
+  @used_blocks |= block_bit(label)
 }
 
 // Counts the entries of a subtree whose keys come after all of these.
@@ -75,6 +98,9 @@ pub fn Tally.remove_last(edit self, label: LabelId, link: K?) {
   if label < @limit {
     @counts[label] -= 1
     if link is some(key) { @last_keys[label] = key }
+    if @counts[label] > 0 { return }
+    block = @counts[label - label % block_size..].first_items(block_size)
+    if block.all(count => count == 0) { @used_blocks &= ~block_bit(label) }
   } else if @sparse[label].count > 1 and link is some(key) {
     @append(label, -1, key)
   } else {

@@ -8,6 +8,13 @@ pub fn check_tally(tally: Tally<Int>, expected: Map<LabelId, Total<Int>>) {
   }
 
   expect totals == expected
+
+  var used_blocks = u64(0)
+  for label, _ in expected {
+    if label < 1024 { used_blocks |= u64(1) << (label / 16) }
+  }
+
+  expect tally.used_blocks == used_blocks
 }
 
 test "a label is counted alike on each side of the dense limit" {

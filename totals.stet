@@ -105,9 +105,12 @@ pub fn Totals.add_leaf_up_to<K: Ordered + Copy + Owned, V: Owned>(
 pub fn Totals.add_tally(edit self, tally: read Tally<K>) {
   from tally
 
-  size = tally.counts.size
   piece = @add_piece(tally.last_keys)
-  add_counts(tally.counts, piece, edit @counts[..size], edit @lasts[..size])
+  tally.each_used_run((start, end) => {
+    more = tally.counts[start..end]
+    add_counts(more, piece + u32(start), edit @counts[start..end], edit @lasts[start..end])
+  })
+
   for label, total in tally.sparse { @add_sparse(label, total.count, total.last_key) }
 }
 

@@ -54,6 +54,18 @@ fn bursts() -> Int {
   total
 }
 
+// Lists half of a million entries that have two labels, after storing some others before them.
+fn latecomers(other_labels: Int) -> Int {
+  var map = LabelMap<Int, Int>.new(), total = 0
+  for key in -other_labels..0 { _ = map.put(key, key, ()) }
+  for key in 0..1_000_000 { _ = map.put(key, key % 2, ()) }
+  for _ in 0..100_000 {
+    total += map.labels_in(Range.half_open(250_000, 750_000)).size
+  }
+
+  total
+}
+
 fn main() {
   report("maps of five entries", tiny_maps)
   report("descending keys", () => churn(500_000, 20, n => -n))
@@ -61,4 +73,6 @@ fn main() {
   report("ascending text keys", () => churn(200_000, 20, n => "key-{n.zero_pad(6)}"))
   report("5,000 labels", () => churn(500_000, 5000, n => n))
   report("a few of 2,000 labels in each range", bursts)
+  report("two labels", () => latecomers(0))
+  report("two labels, after 1,000 others", () => latecomers(1000))
 }

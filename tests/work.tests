@@ -1,0 +1,69 @@
+// The loads whose work test/work.sh counts.
+
+import distinct_labels { LabelMap, Range }
+
+type Order = ascending | descending | scattered
+
+// What happened before the entries were stored: 1,000 other labels may have come, and gone again.
+type Others = absent | kept | removed
+
+type Call = list | count_labels | count_entries | visit_ten | get | relabel | replace
+
+data Load { size: Int, labels: Int = 2, order: Order = :ascending, others: Others = :absent }
+
+// The label -1 is rare, so a search has to find it, and a count can't stop at the first leaf.
+fn Load.label_of(self, key: Int) -> Int {
+  if key == @size / 2 { -1 } else { key % @labels }
+}
+
+fn Load.build(self) -> LabelMap<Int, Int> {
+  var map = LabelMap<Int, Int>.new()
+  if @others != :absent {
+    for key in -1001..-1 { _ = map.put(key, key, ()) }
+  }
+
+  for n in 0..@size {
+    key = match @order {
+      :ascending => n
+      :descending => @size - 1 - n
+      :scattered => n * 7919 % @size
+    }
+
+    _ = map.put(key, @label_of(key), ())
+  }
+
+  if @others == :removed {
+    for key in -1001..-1 { _ = map.remove(key) }
+  }
+
+  map
+}
+
+// Builds the map, and makes the call this many times. A range has half of the entries.
+fn Load.run(self, call: Call, times: Int) -> Int {
+  var map = @build(), total = 0
+  for n in 0..times {
+    key = 1 + n * 104_729 % (@size / 2 - 1)
+    range = Range.half_open(key, key + @size / 2)
+    total += match call {
+      :list => map.labels_in(range).size
+      :count_labels => map.count_labels_in(range)
+      :count_entries => map.count_entries_in(range)
+      :visit_ten => {
+        var visits = 0
+        map.each_in(Range.half_open(key, key + 10), (_, _) => visits += 1)
+        visits
+      }
+      :get => Int(map.get(key) is not none)
+      :relabel => Int(map.relabel(key, -1) is some(was) and map.relabel(key, was) == -1)
+      :replace => Int(map.remove(key) is some(was) and map.put(key, was.label, ()) is none)
+    }
+  }
+
+  total
+}
+
+test "each load makes the calls that it's meant to" {
+  load = Load { size: 100, order: each(Order.all), others: each(Others.all) }
+  expect Call.all.map(call => load.run(call, 2)) == [6, 6, 100, 20, 2, 2, 2]
+}

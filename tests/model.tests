@@ -9,13 +9,13 @@ type FewKeys = Int where 0 <= it < 12
 type Color = red | green | blue | gray
 type Step<L> = put(L, Int) | remove | relabel(L)
 
-type Subject<L: Key + Copy + Owned> = LabelMap<Int, L, Int>
-type Model<L> = Map<Int, Entry<L, Int>>
+type Subject<K: Key + Ordered + Copy + Owned, L: Key + Copy + Owned> = LabelMap<K, L, Int>
+type Model<K: Key, L> = Map<K, Entry<L, Int>>
 
-fn take_step<L: Key + Copy + Owned>(
-  edit map: Subject<L>,
-  edit model: Model<L>,
-  key: Int,
+fn take_step<K: Key + Ordered + Copy + Owned, L: Key + Copy + Owned>(
+  edit map: Subject<K, L>,
+  edit model: Model<K, L>,
+  key: K,
   step: Step<L>,
 ) {
   match step {
@@ -33,7 +33,11 @@ fn take_step<L: Key + Copy + Owned>(
   expect map.size() == model.size
 }
 
-fn keys_between<L>(model: Model<L>, start: Bound<Int>, end: Bound<Int>) -> List<Int> {
+fn keys_between<K: Key + Ordered + Copy + Owned, L>(
+  model: Model<K, L>,
+  start: Bound<K>,
+  end: Bound<K>,
+) -> List<K> {
   var keys = model.keys().sorted()
   if start is :included(low) { keys.retain(key => key >= low) }
   if start is :excluded(low) { keys.retain(key => key > low) }
@@ -43,8 +47,11 @@ fn keys_between<L>(model: Model<L>, start: Bound<Int>, end: Bound<Int>) -> List<
 }
 
 // Reads every entry, and relies on a Map keeping the order in which its keys were added.
-fn summaries<L: Key + Copy + Owned>(model: Model<L>, keys: [Int]) -> List<Summary<Int, L>> {
-  var seen = Map<L, Summary<Int, L>>()
+fn summaries<K: Key + Ordered + Copy + Owned, L: Key + Copy + Owned>(
+  model: Model<K, L>,
+  keys: [K],
+) -> List<Summary<K, L>> {
+  var seen = Map<L, Summary<K, L>>()
   for key in keys {
     label = model[key].label
     edit summary =
@@ -56,15 +63,15 @@ fn summaries<L: Key + Copy + Owned>(model: Model<L>, keys: [Int]) -> List<Summar
   seen.values()
 }
 
-fn compare<L: Key + Copy + Owned>(
-  map: Subject<L>,
-  model: Model<L>,
-  start: Bound<Int>,
-  end: Bound<Int>,
+fn compare<K: Key + Ordered + Copy + Owned, L: Key + Copy + Owned>(
+  map: Subject<K, L>,
+  model: Model<K, L>,
+  start: Bound<K>,
+  end: Bound<K>,
 ) {
-  range = Range<Int> { start, end }
+  range = Range<K> { start, end }
   keys = keys_between(model, start, end)
-  var visited = List<(Int, Entry<L, Int>)>()
+  var visited = List<(K, Entry<L, Int>)>()
   map.each_in(range, (key, entry) => visited.push((key, entry)))
   expect visited == keys.map(key => (key, model[key]))
   expect map.count_entries_in(range) == keys.size
@@ -82,7 +89,7 @@ fn every_bound() -> List<Bound<Int>> {
 }
 
 test "after any edits, every range agrees with the model" (steps: List<(FewKeys, Step<Color>)>) {
-  var map = Subject<Color>.new(), model = Model<Color>()
+  var map = Subject<Int, Color>.new(), model = Model<Int, Color>()
   for (key, step) in steps {
     take_step(edit map, edit model, key, step)
     for other in 0..12 { expect map.get(other) == model.get(other) }
@@ -97,7 +104,7 @@ test "after any edits, every range agrees with the model" (steps: List<(FewKeys,
 // Generated lists of steps are short, so this builds trees that are many levels deep. The map
 // grows, churns and then shrinks, and gray is rare enough to come and go.
 test "a long run of edits on a larger map agrees with the model" {
-  var rng = random.new(each(0..3)), map = Subject<Color>.new(), model = Model<Color>()
+  var rng = random.new(each(0..3)), map = Subject<Int, Color>.new(), model = Model<Int, Color>()
   for removals in [0.1, 0.5, 0.95] {
     for value in 0..1200 {
       key = rng.below(400)
@@ -129,7 +136,7 @@ test "a live log agrees with the model" {
   set_time_limit(120s)
   label_count = each(1, 6, 300, 5000)
   window = 6000
-  var rng = random.new(label_count), map = Subject<Text>.new(), model = Model<Text>()
+  var rng = random.new(label_count), map = Subject<Int, Text>.new(), model = Model<Int, Text>()
   for now in 0..2 * window {
     time = if rng.chance(0.1) { 2 * (now - rng.below(600)) - 1 } else { 2 * now }
     take_step(edit map, edit model, time, :put(any_label(edit rng, label_count), now))
@@ -150,4 +157,47 @@ test "a live log agrees with the model" {
   }
 
   compare(map, model, :unbounded, :unbounded)
+}
+
+// These keys are of every length, some start with others, and they aren't all ASCII.
+fn any_text(edit rng: random.Rng) -> Text {
+  var text = ""
+  for _ in 0..rng.below(7) { text.add(["a", "b", "Z", "é"][rng.below(4)]) }
+  text
+}
+
+fn any_bound(edit rng: random.Rng) -> Bound<Text> {
+  match rng.below(5) {
+    0 => :unbounded
+    1 | 2 => :included(any_text(edit rng))
+    else => :excluded(any_text(edit rng))
+  }
+}
+
+test "a map with text keys agrees with the model as its leaves split and merge" {
+  set_time_limit(120s)
+  label_count = each(3, 2000)
+  var rng = random.new(label_count), map = Subject<Text, Text>.new(), model = Model<Text, Text>()
+  for value in 0..3000 {
+    key = any_text(edit rng)
+    label = any_label(edit rng, label_count)
+    take_step(
+      edit map,
+      edit model,
+      key,
+      if value % 5 == 0 { :relabel(label) } else { :put(label, value) },
+    )
+    if value % 100 == 0 {
+      compare(map, model, any_bound(edit rng), any_bound(edit rng))
+    }
+  }
+
+  expect map.size() > 2 * 255
+  for n, key in model.keys() {
+    expect map.get(key) == model.get(key)
+    take_step(edit map, edit model, key, :remove)
+    if n % 30 == 0 {
+      compare(map, model, any_bound(edit rng), any_bound(edit rng))
+    }
+  }
 }

@@ -14,8 +14,13 @@ pub type Labels<L: Key + Copy + Owned> {
   // The least is reused first, since a tally is quickest for small ids.
   free_ids: Heap<LabelId> = Heap(),
 }
+  claim @is_valid()
 
-pub fn Labels.new() -> Labels<L> { Labels {} }
+pub fn Labels.new() -> Labels<L> {
+  claim every id: LabelId { result.entry_count(id) == 0 }
+
+  Labels {}
+}
 
 // The number of labels that are in use.
 pub fn Labels.size(self) -> Int { @usages.size }
@@ -23,10 +28,23 @@ pub fn Labels.size(self) -> Int { @usages.size }
 // Every id is less than this.
 pub fn Labels.id_limit(self) -> Int { @positions.size }
 
-pub fn Labels.label(self, id: LabelId) -> read L { @usages.key_at(@positions[id]) }
+pub fn Labels.label(self, id: LabelId) -> read L {
+  claim if @label_of(id) is some(label) { identical(result, label) }
+
+  @usages.key_at(@positions[id])
+}
 
 // Counts one more entry with this label, and returns the label's id.
 pub fn Labels.acquire(edit self, label: L) -> LabelId {
+  claim @label_of(result) == label
+  claim every id: LabelId {
+    @entry_count(id) == (old self).entry_count(id) + Int(id == result)
+  }
+
+  claim every id: LabelId {
+    if (old self).label_of(id) is some(was) { @label_of(id) == was }
+  }
+
   id = @free_ids.peek() else u32(@positions.size)
   position = @usages.position_or_insert(label, Usage { id, entry_count: 0 })
   edit usage = @usages.value_at(position)
@@ -41,6 +59,15 @@ pub fn Labels.acquire(edit self, label: L) -> LabelId {
 
 // Counts one entry fewer with this label, and forgets the label if that was its last.
 pub fn Labels.release(edit self, id: LabelId) {
+  proved require @entry_count(id) > 0
+  claim every other: LabelId {
+    @entry_count(other) == (old self).entry_count(other) - Int(other == id)
+  }
+
+  claim every other: LabelId {
+    if @entry_count(other) > 0 { @label_of(other) == (old self).label_of(other) }
+  }
+
   position = @positions[id]
   edit usage = @usages.value_at(position)
   usage.entry_count -= 1
@@ -50,6 +77,33 @@ pub fn Labels.release(edit self, id: LabelId) {
   @positions[@usages.value_at(@usages.size - 1).id] = position
   _ = @usages.swap_remove(copy @usages.key_at(position))
   @free_ids.push(id, (a, b) => a < b)
+}
+
+// The label that has this id, if any does.
+pub spec fn Labels.label_of(self, id: Int) -> L? {
+  if @is_in_use(id) { @usages.entry_list()[@positions[id]].key } else { none }
+}
+
+pub spec fn Labels.entry_count(self, id: Int) -> Int {
+  if @is_in_use(id) { @usages.entry_list()[@positions[id]].value.entry_count } else { 0 }
+}
+
+spec fn Labels.is_in_use(self, id: Int) -> Bool {
+  0 <= id < @positions.size
+    and @positions[id] < @usages.size
+    and @usages.entry_list()[@positions[id]].value.id == id
+}
+
+// Each label has an entry and an id of its own. No id is both free and in use, or is free twice.
+spec fn Labels.is_valid(self) -> Bool {
+  free = @free_ids.unordered()
+  (every position, entry in @usages.entry_list() {
+    entry.value.entry_count > 0
+      and entry.value.id < @positions.size
+      and @positions[entry.value.id] == position
+  })
+    and (every id in free { id < @positions.size and not @is_in_use(id) })
+    and free.all_distinct(id => id)
 }
 
 // It has just the labels of these entries, with their ids and counts, and every other id is free.

@@ -137,10 +137,11 @@ pub inline fn Leaf.each_label_among(self, start: Int, end: Int, visit: fn(LabelI
     lasts[@index.chains[at]] = u8(at)
   }
 
-  @firsts_among(start, end).each(at => {
+  var firsts = @firsts_among(start, end)
+  while firsts.pop_least() is some(at) {
     chain = @index.chains[at]
     visit(@chains[chain].label, at, lasts[chain], counts[chain])
-  })
+  }
 }
 
 // Adds an entry that's in no chain. Call `join_chain` or `start_chain` next.

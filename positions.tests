@@ -3,7 +3,8 @@ test "a set has the positions that a filter would keep" (limit: u8, start: u8, e
   for at in 0..256 { numbers[at] = u8(at * step % 256) }
   positions = at_most(numbers, limit).within(start, end)
   var visited = List<Int>(), rebuilt = Positions.new()
-  positions.each(at => visited.push(at))
+  var rest = copy positions
+  while rest.pop_least() is some(at) { visited.push(at) }
   for at in visited { rebuilt.add(u8(at)) }
   expect visited
     == List.filled_by(256, at => at).filter(at => start <= at < end and numbers[at] <= limit)

@@ -1,6 +1,5 @@
 // How many entries each label has in a subtree, and the last of their keys.
 
-import masks
 import ./labels { LabelId }
 
 // Ids below this index lists, which a query adds up a vector at a time, and the others are hashed.
@@ -24,15 +23,26 @@ pub type Tally<K: Ordered + Copy + Owned> {
   // This has a bit for each block, which is set if any of its counts isn't 0.
   pub readonly used_blocks: u64 = 0,
 }
+  claim @is_valid()
 
-pub fn Tally.new() -> Tally<K> { Tally {} }
+pub fn Tally.new() -> Tally<K> {
+  claim not result.is_dense() and every label: LabelId { result.count(label) == 0 }
+
+  Tally {}
+}
 
 // One that hashes no ids. It suits the whole tree, which has every label and is no query's piece.
-pub fn Tally.dense() -> Tally<K> { Tally { limit: Int.max_value() } }
+pub fn Tally.dense() -> Tally<K> {
+  claim every label: LabelId { result.count(label) == 0 }
+
+  Tally { limit: Int.max_value() }
+}
 
 pub spec fn Tally.is_dense(self) -> Bool { @limit != dense_limit }
 
 pub fn Tally.last_key(self, label: LabelId) -> read K? {
+  claim result == @last(label)
+
   if label >= @limit { return (try @sparse.get(label)).last_key }
   if label < @counts.size and @counts[label] > 0 { @last_keys[label] } else { none }
 }
@@ -43,26 +53,43 @@ pub fn Tally.shrink_to_fit(edit self) {
 }
 
 pub fn Tally.prefetch(self) {
-  @each_used_run((start, end) => for label in start..end by 8 { @counts.prefetch(label) })
-}
-
-// Visits the ids of each run of blocks that count something, in ascending order.
-pub inline fn Tally.each_used_run(self, visit: fn(Int, Int)) {
-  var rest = @used_blocks
-  while rest != 0 {
-    first = masks.first_set_bit(rest)
-    past_run = rest +% (u64(1) << first)
-    visit(first * block_size, min(masks.first_set_bit(past_run) * block_size, @counts.size))
-    rest &= past_run
+  var blocks = @used_blocks
+  while blocks != 0 {
+    (start, end) = take_run(edit blocks)
+    for label in start * block_size..min(end * block_size, @counts.size) by 8 {
+      @counts.prefetch(label)
+    }
   }
 }
 
-fn block_bit(label: LabelId) -> u64 {
-  if label < dense_limit { u64(1) << (label / block_size) } else { 0 }
+// Clears the lowest run of bits that are set, and returns where it starts and ends.
+pub inline fn take_run(edit bits: u64) -> (Int, Int) {
+  require bits != 0
+  claim 0 <= result.0 < result.1 <= 64
+  claim every k in 0..64 { has_bit(bits, k) == (has_bit(old bits, k) and k >= result.1) } by bits
+  claim every k in 0..64 { k >= result.1 or has_bit(old bits, k) == (k >= result.0) } by bits
+
+  start = bits.trailing_zeros()
+  carried = bits +% (u64(1) << start)
+  bits &= carried
+  (start, carried.trailing_zeros())
+}
+
+fn mark_block(edit blocks: u64, label: LabelId, is_used: Bool) {
+  claim every k in 0..64 {
+    has_bit(blocks, k) == if k == label / block_size { is_used } else { has_bit(old blocks, k) }
+  }
+
+  if label >= dense_limit { return }
+  bit = u64(1) << (label / block_size)
+  if is_used { blocks |= bit } else { blocks &= ~bit }
 }
 
 // Counts entries that come after all of the label's others.
 pub fn Tally.append(edit self, label: LabelId, count: Int, last_key: K) {
+  proved require @count(label) + count > 0
+  claim @differs_at(old self, label, count, last_key)
+
   if label >= @limit {
     edit total = @sparse.get_or_insert(label, Total { count: 0, last_key })
     total = Total { count: total.count + count, last_key }
@@ -74,38 +101,107 @@ pub fn Tally.append(edit self, label: LabelId, count: Int, last_key: K) {
     @last_keys.grow_to(label + 1, last_key)
   }
 
+  if @counts[label] == 0 { mark_block(edit @used_blocks, label, true) }
   @counts[label] += count
   @last_keys[label] = last_key
-  @used_blocks |= block_bit(label)
 }
 
 // Counts the entries of a subtree whose keys come after all of these.
 pub fn Tally.append_all(edit self, later: Tally<K>) {
+  claim @is_dense() == (old self).is_dense()
+  claim every id: LabelId { @is_sum_of(old self, later, id, true) }
+
   for label, count in later.counts {
+    invariant @is_dense() == (old self).is_dense()
+    invariant every id: LabelId { @is_sum_of(old self, later, id, id < label) }
+
     if count > 0 { @append(u32(label), count, later.last_keys[label]) }
   }
 
-  for label, total in later.sparse { @append(label, total.count, total.last_key) }
+  for label, total in later.sparse {
+    invariant @is_dense() == (old self).is_dense()
+    invariant every id: LabelId { @is_sum_of(old self, later, id, not _rest.has(id)) }
+
+    @append(label, total.count, total.last_key)
+  }
 }
 
 // Counts an entry in or out, when the label has a later one.
 pub fn Tally.adjust(edit self, label: LabelId, change: Int) {
+  proved require @count(label) > 0 and @count(label) + change > 0
+  claim @differs_at(old self, label, change, (old self).last(label))
+
   if label < @limit { @counts[label] += change } else { @sparse[label].count += change }
 }
 
 // Counts out the label's last entry, which had this link.
 pub fn Tally.remove_last(edit self, label: LabelId, link: K?) {
+  proved require @count(label) == 1 or (@count(label) > 1 and link is not none)
+  claim @differs_at(old self, label, -1, if @count(label) > 0 { link } else { none })
+
   if label < @limit {
     @counts[label] -= 1
     if link is some(key) { @last_keys[label] = key }
     if @counts[label] > 0 { return }
     block = @counts[label - label % block_size..].first_items(block_size)
-    if block.all(count => count == 0) { @used_blocks &= ~block_bit(label) }
+    if block.all(count => count == 0) { mark_block(edit @used_blocks, label, false) }
   } else if @sparse[label].count > 1 and link is some(key) {
     @append(label, -1, key)
   } else {
     @sparse.swap_remove(label)
   }
+}
+
+pub spec fn Tally.count(self, label: LabelId) -> Int {
+  opaque
+
+  claim result >= 0
+
+  if label < @limit { @counts.get(label) else 0 } else { @sparse.get(label)?.count else 0 }
+}
+
+pub spec fn Tally.last(self, label: LabelId) -> K? {
+  opaque
+
+  claim (result is none) == (@count(label) == 0)
+
+  if @count(label) == 0 { return none }
+  if label < @limit { @last_keys.get(label) } else { @sparse.get(label)?.last_key }
+}
+
+// The label's count has changed by this much, and it has this last key. No other label's has
+// changed.
+pub spec fn Tally.differs_at(self, was: Tally<K>, label: LabelId, change: Int, last: K?) -> Bool {
+  @is_dense() == was.is_dense()
+    and @count(label) == was.count(label) + change
+    and @last(label) == last
+    and every other: LabelId {
+      other == label or (@count(other) == was.count(other) and @last(other) == was.last(other))
+    }
+}
+
+pub spec fn Tally.is_sum_of(
+  self,
+  earlier: Tally<K>,
+  later: Tally<K>,
+  label: LabelId,
+  is_added: Bool,
+) -> Bool {
+  @count(label) == earlier.count(label) + (if is_added { later.count(label) } else { 0 })
+    and @last(label)
+      == if is_added and later.count(label) > 0 { later.last(label) } else { earlier.last(label) }
+}
+
+spec fn Tally.is_valid(self) -> Bool {
+  opaque
+
+  @last_keys.size == @counts.size <= @limit
+    and dense_limit <= @limit
+    and (every label, count in @counts {
+      count == 0
+        or (count > 0 and (label >= dense_limit or has_bit(@used_blocks, label / block_size)))
+    })
+    and every label, total in @sparse { label >= @limit and total.count > 0 }
 }
 
 // It counts just these entries, which are in order.

@@ -4,7 +4,7 @@ import ./labels { LabelId }
 import ./leaf { Leaf }
 import ./positions { Positions }
 import ./range { Range }
-import ./tally { Tally, dense_limit }
+import ./tally { Tally, block_size, dense_limit, take_run }
 
 // Says where a last key is, so that it needn't be read if a later piece has its label. It's the
 // number of a piece times `dense_limit`, plus an index among that piece's keys. This is wide
@@ -106,10 +106,13 @@ pub fn Totals.add_tally(edit self, tally: read Tally<K>) {
   from tally
 
   piece = @add_piece(tally.last_keys)
-  tally.each_used_run((start, end) => {
+  var blocks = tally.used_blocks
+  while blocks != 0 {
+    run = take_run(edit blocks)
+    (start, end) = (run.0 * block_size, min(run.1 * block_size, tally.counts.size))
     more = tally.counts[start..end]
     add_counts(more, piece + u32(start), edit @counts[start..end], edit @lasts[start..end])
-  })
+  }
 
   for label, total in tally.sparse { @add_sparse(label, total.count, total.last_key) }
 }

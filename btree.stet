@@ -69,7 +69,11 @@ pub fn BTree.new(shape: Shape = Shape {}) -> BTree<K, V> {
 
 pub fn BTree.size(self) -> Int { @branches[root].size }
 
-pub fn BTree.value(self, place: Place) -> edit V { @leaves[place.leaf].value(place.at) }
+pub fn BTree.value(self, place: Place) -> read V { @leaves[place.leaf].value(place.at) }
+
+pub inline fn BTree.edit_value(edit self, place: Place, change: fn(edit V)) {
+  @leaves[place.leaf].edit_value(place.at, change)
+}
 
 pub fn BTree.label(self, place: Place) -> LabelId { @leaves[place.leaf].label(place.at) }
 

@@ -162,13 +162,13 @@ pub fn BTree.map_labels_in<K: Key + Ordered + Copy + Owned, V: Owned, R: Owned>(
   leaf = @leaves[first]
   if first == last {
     var summaries = List<R>()
-    leaf.each_label_among(
-      @start_in(first, range).at,
-      @end_in(last, range).at,
-      (label, from, to, count) => {
-        summaries.push(summarize(label, leaf.keys[from], leaf.keys[to], count))
-      },
-    )
+    (from, to) = (@start_in(first, range).at, @end_in(last, range).at)
+    stretch = leaf.stretch(from, to)
+    var firsts = leaf.firsts_among(from, to)
+    while firsts.pop_least() is some(at) {
+      (last_at, count) = leaf.total_in(stretch, at)
+      summaries.push(summarize(leaf.label(at), leaf.keys[at], leaf.keys[last_at], count))
+    }
 
     return summaries
   }

@@ -49,7 +49,6 @@ spec fn BTree.is_valid_child(self, parent: Parent) -> Bool {
   child = branch.children[parent.position]
   is_sound = if branch.has_leaves {
     @leaves.get(child.node) is some(leaf)
-      and leaf.is_valid()
       and min(@size(), 1) <= leaf.size() <= @shape.leaf_size
       and @leaf_parents[child.node] == parent
       and not @free_leaves.has(child.node)

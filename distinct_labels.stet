@@ -56,7 +56,8 @@ pub fn LabelMap.put(edit self, take key: K, take label: L, take value: V) -> Ent
   (place, is_found) = @entries.find(key)
   if is_found {
     old_label = @replace_label(place, label)
-    return Entry { label: old_label, value: replace(edit @entries.value(place).value, value) }
+    @entries.edit_value(place, (edit entry) => swap(edit entry.value, edit value))
+    return Entry { label: old_label, value }
   }
 
   @entries.insert(place, key, @labels.acquire(label), Entry { label, value })
@@ -67,7 +68,8 @@ fn LabelMap.replace_label(edit self, place: Place, take label: L) -> L {
   id = @labels.acquire(label)
   @labels.release(@entries.label(place))
   @entries.relabel(place, id)
-  replace(edit @entries.value(place).label, label)
+  @entries.edit_value(place, (edit entry) => swap(edit entry.label, edit label))
+  label
 }
 
 // Removes an entry and returns it, or returns none if the key isn't in the map.

@@ -144,3 +144,42 @@ pub proof fn within_part(part: [Int], whole: [Int], start: Int, end: Int, label:
     one_more(whole, start + end - 1, label)
   }
 }
+
+pub spec fn inserted<T: Exact>(items: [T], at: Int, item: T) -> [T] {
+  opaque
+
+  require 0 <= at <= items.size
+  claim is_insertion(items, result, at) and identical(result[at], item)
+
+  items[..at] + [item] + items[at..]
+}
+
+pub spec fn removed<T: Exact>(items: [T], at: Int) -> [T] {
+  opaque
+
+  require 0 <= at < items.size
+  claim is_insertion(result, items, at)
+
+  items.without(at)
+}
+
+pub proof fn linking_changes(loose: [Int], linked: [Int], at: Int) {
+  require is_linking(loose, linked, at)
+  claim every label in 0..1 << 32 {
+    count_before(linked, loose.size, label)
+      == count_before(loose, loose.size, label) + Int(linked[at] == label)
+  } by {
+    after_linking(loose, linked, at, loose.size, label)
+  }
+
+  claim every label in 0..1 << 32 {
+    every end in 0..loose.size + 1 {
+      last_before(linked, end, label) == max(
+        last_before(loose, end, label),
+        if at < end and linked[at] == label { at } else { -1 },
+      )
+    }
+  } by {
+    after_linking(loose, linked, at, end, label)
+  }
+}

@@ -4,6 +4,12 @@
 // a link is a position, and takes one byte. Only a chain's first link leads out of the leaf, and
 // that one is a key.
 
+part leaf_spec
+
+import ./labeling {
+  after_insertion, count_before, counted_if_present, inserted, is_insertion, is_linking, is_part,
+  last_before, linking_changes, one_more, removed, unlinked, within_part,
+}
 import ./labels { LabelId }
 import ./range { Range }
 import ./positions { Positions, at_most }
@@ -54,7 +60,20 @@ pub type Leaf<K: Ordered + Copy + Owned, V: Owned> {
 
   // The rest is boxed so that a list of leaves is small enough to stay in the cache.
   index: Box<Index> = Box.of(Index {}),
+
+  // The rest is what all that stands for: each position's label and value, and the key before the
+  // leaf that each label's chain links to.
+  pub readonly labels: ProofOnly<List<Int>> = proof_only([]),
+  pub readonly contents: ProofOnly<List<V>> = proof_only([]),
+  pub readonly outside: ProofOnly<SpecMap<LabelId, K?>> = proof_only(SpecMap<LabelId, K?>()),
 }
+  claim @labels.size == @contents.size == @keys.size and @keys.size <= max_leaf_size
+  claim finds_values(@index.values, @values, @contents)
+  claim finds_chains(@index.chains, @chains, @labels)
+  claim are_links(@index.links, @labels)
+  claim are_chains(@chains, @labels)
+  claim lead_outside(@chains, @outside)
+  claim are_label_bits(@label_bits, @labels)
 
 // For each position, this has where its value and its chain are, and its link. A link is 1 more
 // than the position that it leads to, or 0 for the first entry of a chain.
@@ -64,7 +83,14 @@ type Index {
   links: [u8; 256] = [0; 256],
 }
 
-pub fn Leaf.new() -> Leaf<K, V> { Leaf {} }
+// For each chain, how many of some neighboring entries it has, and the position of the last.
+pub type Stretch { counts: [u8; 256] = [0; 256], lasts: [u8; 256] = [0; 256] }
+
+pub fn Leaf.new() -> Leaf<K, V> {
+  claim result.keys.size == 0
+
+  Leaf {}
+}
 
 pub fn Leaf.size(self) -> Int { @keys.size }
 
@@ -91,29 +117,69 @@ pub fn Leaf.prefetch_chains(self) {
   for at in 0..@chains.size by 4 { @chains.prefetch(at) }
 }
 
-pub fn Leaf.value(self, at: Int) -> edit V { @values[@index.values[at]] }
+pub fn Leaf.value(self, at: Int) -> read V {
+  claim if 0 <= at < @size() { identical(result, @contents[at]) }
 
-pub fn Leaf.label(self, at: Int) -> LabelId { @chains[@index.chains[at]].label }
+  @values[@index.values[at]]
+}
+
+pub inline fn Leaf.edit_value(edit self, at: Int, change: fn(edit V)) {
+  proved require 0 <= at < @size()
+
+  change(edit @values[@index.values[at]])
+  @contents = proof_only(@contents.with_item_at(at, @values[@index.values[at]]))
+}
+
+pub fn Leaf.label(self, at: Int) -> LabelId {
+  claim if @is_linked_at(at) { result == @labels[at] }
+
+  @chains[@index.chains[at]].label
+}
 
 // The key of the previous entry with the same label, wherever that is.
 pub fn Leaf.link(self, at: Int) -> read K? {
+  claim if @is_linked_at(at) { result == @key_before(at, @labels[at]) }
+
   if @index.links[at] > 0 { @keys[@index.links[at] - 1] } else { @chains[@index.chains[at]].link() }
 }
 
-pub fn Leaf.ends_chain(self, at: Int) -> Bool { at == @chains[@index.chains[at]].last }
+pub fn Leaf.ends_chain(self, at: Int) -> Bool {
+  claim if @is_linked_at(at) { result == (last_before(@labels, @size(), @labels[at]) == at) }
+
+  at == @chains[@index.chains[at]].last
+}
 
 pub fn Leaf.least_link(self) -> read K? { (try @chains.first()).link() }
 
 // The index of the label's chain. Common labels have the latest links, so it looks there first.
 pub fn Leaf.find_chain(self, label: LabelId) -> Int? {
-  if @label_bits.get(label / 64) is some(bits) and bits & bit_of(label) == 0 { return none }
+  claim (result is not none) == @has_label(label)
+  claim if result is some(index) {
+    0 <= index < @chains.size and @chains[index].label == label and @chains[index].is_of(@labels)
+  }
+
+  if @label_bits.get(label / 64) is some(bits) and bits & bit_of(label) == 0 {
+    prove not has_label_bit(@label_bits, label)
+    return none
+  }
+
   @chains.find_last_where(chain => chain.label == label)
 }
 
 fn bit_of(label: LabelId) -> u64 { u64(1) << (label % 64) }
 
-fn Leaf.flip_label_bit(edit self, label: LabelId) {
-  if edit @label_bits.get(label / 64) is some(bits) { bits ^= bit_of(label) }
+fn flip_label_bit(edit label_bits: [u64; 8], label: LabelId) {
+  claim every other in 0..512 {
+    has_label_bit(label_bits, other) == (has_label_bit(old label_bits, other) != (other == label))
+  }
+
+  if edit label_bits.get(label / 64) is some(bits) {
+    prove every k in 0..64 {
+      has_bit(bits ^ bit_of(label), k) == (has_bit(bits, k) != (k == label % 64))
+    }
+
+    bits ^= bit_of(label)
+  }
 }
 
 // The chains that link to nothing in the range.
@@ -125,29 +191,45 @@ pub fn Leaf.chains_starting_in(self, range: Range<K>) -> [Chain<K>] {
 
 // Among these positions, the first that has each label.
 pub fn Leaf.firsts_among(self, start: Int, end: Int) -> Positions {
+  proved require @is_linked() and 0 <= start and end <= @size()
+  claim every at in 0..256 {
+    result.has(at) == (start <= at < end and last_before(@labels, at, @labels[at]) < start)
+  }
+
   at_most(@index.links, u8(start)).within(start, end)
 }
 
-// Calls `visit` for each label among these positions, in order of first appearance, with its first
-// position, last position and count there.
-pub inline fn Leaf.each_label_among(self, start: Int, end: Int, visit: fn(LabelId, Int, Int, Int)) {
-  var counts = [u8(0); 256], lasts = [u8(0); 256]
+// Counts each chain's entries among these positions, and finds the last of them.
+pub inline fn Leaf.stretch(self, start: Int, end: Int) -> Stretch {
+  proved require @is_linked() and 0 <= start <= end <= @size()
+  claim @is_stretch(result, start, end)
+
+  var stretch = Stretch {}
   for at in start..end {
-    counts[@index.chains[at]] += 1
-    lasts[@index.chains[at]] = u8(at)
+    invariant @is_stretch(stretch, start, at)
+
+    stretch.counts[@index.chains[at]] += 1
+    stretch.lasts[@index.chains[at]] = u8(at)
+    prove every index in 0..@chains.size { @is_total(stretch, index, start, at + 1) } by {
+      one_more(@labels, at, @chains[index].label)
+    }
   }
 
-  var firsts = @firsts_among(start, end)
-  while firsts.pop_least() is some(at) {
-    chain = @index.chains[at]
-    visit(@chains[chain].label, at, lasts[chain], counts[chain])
-  }
+  stretch
+}
+
+// The last position in the stretch that has the same label as `at`, and how many have it.
+pub inline fn Leaf.total_in(self, stretch: Stretch, at: Int) -> (u8, u8) {
+  (stretch.lasts[@index.chains[at]], stretch.counts[@index.chains[at]])
 }
 
 // Adds an entry that's in no chain. Call `join_chain` or `start_chain` next.
 pub fn Leaf.insert(edit self, at: Int, take key: K, take value: V) {
   require 0 <= at <= @keys.size < max_leaf_size
+  claim (old self).grows_to(self, at)
+  claim identical(@keys[at], key) and identical(@contents[at], value)
 
+  spec was = self
   size = @size()
   if at < size {
     @index.values.copy_items(at, at + 1, size - at)
@@ -163,11 +245,23 @@ pub fn Leaf.insert(edit self, at: Int, take key: K, take value: V) {
   @index.values[at] = u8(size)
   @index.chains[at] = 0
   @keys.insert(at, key)
+  @labels = proof_only(inserted(@labels, at, unlinked))
+  @contents = proof_only(inserted(@contents, at, value))
   @values.push(value)
+  proof {
+    links_shift(was.labels, @labels, at)
+    chains_shift(was.chains, @chains, was.labels, @labels, at)
+    bits_stay(@label_bits, was.labels, @labels, at)
+  }
 }
 
 // Takes out an entry that `leave_chain` has been called for.
 pub fn Leaf.remove(edit self, at: Int) -> (K, V) {
+  proved require 0 <= at < @size() and @labels[at] == unlinked
+  claim @grows_to(old self, at)
+  claim identical(result.0, (old @keys)[at]) and identical(result.1, (old @contents)[at])
+
+  spec was = self
   size = @size() - 1
   index = @index.values[at]
   moved = @index.values[..=size].find(u8(size)) else panic("each value has a position")
@@ -183,11 +277,28 @@ pub fn Leaf.remove(edit self, at: Int) -> (K, V) {
     }
   }
 
+  @labels = proof_only(removed(@labels, at))
+  @contents = proof_only(removed(@contents, at))
+  proof {
+    links_shift(@labels, was.labels, at)
+    chains_shift(@chains, was.chains, @labels, was.labels, at)
+    bits_stay(@label_bits, @labels, was.labels, at)
+  }
+
   (@keys.remove(at), @values.swap_remove(index))
 }
 
 // Links an entry into the chain with this index. Returns whether it's now the chain's last.
 pub fn Leaf.join_chain(edit self, at: Int, index: Int) -> Bool {
+  proved require @is_linked_but_for(at) and 0 <= index < @chains.size
+  claim (old self).links_to(self, at) and @labels[at] == (old @chains)[index].label
+  claim identical(@outside, old @outside) and @least_link() == (old self).least_link()
+  claim result == (last_before(@labels, @size(), @labels[at]) == at)
+
+  spec was = self
+  spec label = @chains[index].label
+  @labels = proof_only(@labels.with_item_at(at, label))
+  proof linking_changes(was.labels, @labels, at)
   edit chain = @chains[index]
   chain.count += 1
   @index.chains[at] = u8(index)
@@ -198,6 +309,7 @@ pub fn Leaf.join_chain(edit self, at: Int, index: Int) -> Bool {
   }
 
   next = at + 1 + @index.chains[at + 1..].find_or_end(u8(index))
+  proof next_in_chain(was, index, at, next)
   @index.links[at] = replace(edit @index.links[next], u8(at + 1))
   chain.first = min(chain.first, u8(at))
   false
@@ -205,21 +317,54 @@ pub fn Leaf.join_chain(edit self, at: Int, index: Int) -> Bool {
 
 // Starts a chain for an entry whose label is new to the leaf.
 pub fn Leaf.start_chain(edit self, at: Int, label: LabelId, take link: K?) {
+  proved require @is_linked_but_for(at) and not @has_label(label)
+  claim (old self).links_to(self, at) and @labels[at] == label
+  claim identical(@outside, (old @outside).with_entry(label, link))
+
+  spec was = self
+  @labels = proof_only(@labels.with_item_at(at, label))
+  @outside = proof_only(@outside.with_entry(label, link))
+  proof linking_changes(was.labels, @labels, at)
+  index = @chains.partition_point(other => not is_less(link, other.link()))
+  if index < @chains.size { raise_from(edit @index.chains[..@keys.size], u8(index)) }
+  flip_label_bit(edit @label_bits, label)
+
   position = u8(at)
   has_link = link is not none
   linked_key = link else copy @keys[at]
-  index =
-    @add_chain(Chain { linked_key, has_link, label, first: position, last: position, count: 1 })
-  @index.chains[at] = index
+  @chains.insert(index, Chain {
+    linked_key,
+    has_link,
+    label,
+    first: position,
+    last: position,
+    count: 1,
+  })
+
+  @index.chains[at] = u8(index)
   @index.links[at] = 0
 }
 
 // Links an entry's neighbors to each other. Returns whether it was the last of its chain.
 pub fn Leaf.leave_chain(edit self, at: Int) -> Bool {
+  proved require @is_linked() and 0 <= at < @size()
+  claim @links_to(old self, at) and identical(@outside, old @outside)
+  claim @chains.size < old @chains.size or @least_link() == (old self).least_link()
+  claim result == (last_before(old @labels, @size(), (old @labels)[at]) == at)
+
+  spec was = self
+  spec label = @labels[at]
+  @labels = proof_only(@labels.with_item_at(at, unlinked))
+  proof {
+    linking_changes(@labels, was.labels, at)
+    counted_if_present(@labels, 0, @keys.size, label)
+  }
+
   index = @index.chains[at]
   edit chain = @chains[index]
   if chain.count == 1 {
-    @remove_chain(index)
+    lower_above(edit @index.chains[..@keys.size], index)
+    flip_label_bit(edit @label_bits, @chains.remove(index).label)
     return true
   }
 
@@ -230,6 +375,7 @@ pub fn Leaf.leave_chain(edit self, at: Int) -> Bool {
   }
 
   next = at + 1 + @index.chains[at + 1..].find_or_end(index)
+  proof next_in_chain(was, index, at, next)
   @index.links[next] = @index.links[at]
   if at == chain.first { chain.first = u8(next) }
   false
@@ -237,69 +383,153 @@ pub fn Leaf.leave_chain(edit self, at: Int) -> Bool {
 
 // Changes the link that leads out of the leaf from the chain with this index.
 pub fn Leaf.relink(edit self, index: Int, take link: K?) {
+  proved require 0 <= index < @chains.size
+  claim identical(@keys, old @keys)
+    and identical(@labels, old @labels)
+    and identical(@contents, old @contents)
+  claim identical(@outside, (old @outside).with_entry((old @chains)[index].label, link))
+
+  spec label = @chains[index].label
+  @outside = proof_only(@outside.with_entry(label, link))
   edit chain = @chains[index]
   chain.has_link = link is not none
   if take link is some(key) { chain.linked_key = key }
-
-  // The chain moves past those whose links are now on the wrong side of its own.
-  var target = index
-  new_link = @chains[index].link()
-  while target > 0 and is_less(new_link, @chains[target - 1].link()) { target -= 1 }
-  while target + 1 < @chains.size and is_less(@chains[target + 1].link(), new_link) { target += 1 }
+  target = sorted_index(@chains, index)
   if target == index { return }
 
-  @chains.insert(target, @chains.remove(index))
+  move_chain(edit @chains, index, target)
   lower_above(edit @index.chains[..@keys.size], u8(index))
   raise_from(edit @index.chains[..@keys.size], u8(target))
   var link_to_next = @chains[target].last + 1
   while link_to_next > 0 {
+    invariant link_to_next == 0 or @labels.get(link_to_next - 1) == Int(label)
+    invariant every at in 0..@keys.size {
+      (@labels[at] == label and at < link_to_next)
+        or finds_chain(@index.chains, @chains, @labels, at)
+    }
+
     @index.chains[link_to_next - 1] = u8(target)
     link_to_next = @index.links[link_to_next - 1]
   }
 }
 
-fn Leaf.add_chain(edit self, take chain: Chain<K>) -> u8 {
-  index = @chains.partition_point(other => not is_less(chain.link(), other.link()))
-  if index < @chains.size { raise_from(edit @index.chains[..@keys.size], u8(index)) }
-  @flip_label_bit(chain.label)
-  @chains.insert(index, chain)
-  u8(index)
+// Where a chain belongs, past those whose links are on the wrong side of its own.
+fn sorted_index<K: Ordered>(chains: [Chain<K>], index: Int) -> Int {
+  proved require 0 <= index < chains.size
+  proved require every j in 0..chains.size {
+    every i in 0..j {
+      i == index or j == index or not is_less(chains[j].link(), chains[i].link())
+    }
+  }
+
+  claim 0 <= result < chains.size
+  claim every j in 0..chains.size {
+    every i in 0..j {
+      not is_less(
+        chains[moved_from(j, index, result)].link(),
+        chains[moved_from(i, index, result)].link(),
+      )
+    }
+  }
+
+  var target = index
+  link = chains[index].link()
+  while target > 0 and is_less(link, chains[target - 1].link()) {
+    invariant 0 <= target <= index and every i in target..index { is_less(link, chains[i].link()) }
+
+    target -= 1
+  }
+
+  if target < index { return target }
+  while target + 1 < chains.size and is_less(chains[target + 1].link(), link) {
+    invariant index <= target < chains.size
+      and every i in index + 1..target + 1 { is_less(chains[i].link(), link) }
+
+    target += 1
+  }
+
+  target
 }
 
-fn Leaf.remove_chain(edit self, index: u8) {
-  lower_above(edit @index.chains[..@keys.size], index)
-  @flip_label_bit(@chains.remove(index).label)
+fn move_chain<K>(edit chains: List<Chain<K>>, index: Int, target: Int) {
+  require 0 <= index < chains.size, 0 <= target < chains.size
+  claim chains.size == old chains.size
+  claim every i in 0..chains.size {
+    identical(chains[i], (old chains)[moved_from(i, index, target)])
+  }
+
+  chains.insert(target, chains.remove(index))
 }
 
 // Moves the entries from `start` on to the end of a leaf whose keys are all less than theirs.
 pub fn Leaf.move_entries(edit self, start: Int, edit to: Leaf<K, V>) {
+  proved require @is_linked() and to.is_linked() and 0 <= start <= @size()
+  claim @is_start_of(old self, start)
+  claim to.extends(old to, old self, start, (old self).size())
+
   var moving = List<(K, V, LabelId, K?)>()
-  for at in reverse start..@size() {
+  size = @size()
+  for at in reverse start..size {
+    invariant @is_start_of(old self, at)
+    invariant (old self).ends_with(moving) and moving.size == size - at
+
     label = @label(at)
     link = copy @link(at)
-    _ = @leave_chain(at)
-    (key, value) = @remove(at)
+    proof within_part(@labels, old @labels, 0, at, label)
+    prove link == (old self).key_before(at, label)
+    (key, value) = @pop()
     moving.push((key, value, label, link))
   }
 
   while moving.pop() is some((key, value, label, link)) {
-    at = to.size()
-    to.insert(at, key, value)
-    if to.find_chain(label) is some(index) {
-      _ = to.join_chain(at, index)
-    } else {
-      to.start_chain(at, label, link)
-    }
+    invariant (old self).ends_with(moving) and moving.size <= size - start
+    invariant to.extends(old to, old self, start, size - moving.size)
+
+    spec was = to
+    to.push(key, value, label, link)
+    proof extends_further(old to, was, to, old self, start, size - moving.size - 1)
+  }
+}
+
+fn Leaf.pop(edit self) -> (K, V) {
+  proved require @is_linked() and @size() > 0
+  claim @is_start_of(old self, (old self).size() - 1)
+  claim identical(result.0, (old @keys)[@size()]) and identical(result.1, (old @contents)[@size()])
+
+  at = @size() - 1
+  _ = @leave_chain(at)
+  @remove(at)
+}
+
+fn Leaf.push(edit self, take key: K, take value: V, label: LabelId, take link: K?) {
+  proved require @is_linked()
+  claim @follows(old self, key, value, label, link)
+
+  at = @size()
+  @insert(at, key, value)
+  prove @has_label(label) == (old self).has_label(label)
+  if @find_chain(label) is some(index) {
+    _ = @join_chain(at, index)
+  } else {
+    @start_chain(at, label, link)
   }
 }
 
 // These renumber references to a list's items, after one has been inserted or removed.
 
 simd fn raise_from(edit numbers: [u8], least: u8) {
+  claim every i in 0..numbers.size {
+    numbers[i] == (old numbers)[i] + Int((old numbers)[i] >= least)
+  }
+
   for edit number in numbers { number += u8(number >= least) }
 }
 
 simd fn lower_above(edit numbers: [u8], limit: u8) {
+  claim every i in 0..numbers.size {
+    numbers[i] == (old numbers)[i] - Int((old numbers)[i] > limit)
+  }
+
   for edit number in numbers { number -= u8(number > limit) }
 }
 
@@ -314,23 +544,4 @@ pub spec fn Leaf.items(self) -> [Item<K, V>] {
     label: @label(at),
     link: @link(at),
   })
-}
-
-// Each position has its own value, and is in the one chain that has its label.
-pub spec fn Leaf.is_valid(self) -> Bool {
-  @values.size == @size() <= max_leaf_size
-    and (every index in 0..@size() { @index.values[..@size()].has(u8(index)) })
-    and (every at in 0..@size() {
-      @index.chains[at] < @chains.size
-        and @index.links[at] == (@index.chains[..at].find_last(@index.chains[at]) else -1) + 1
-    })
-    and @label_bits.sum(bits => bits.count_ones())
-      == @chains.count(chain => chain.label < 64 * @label_bits.size)
-    and every index, chain in @chains {
-      @find_chain(chain.label) == index
-        and @index.chains[..@size()].find(u8(index)) == Int(chain.first)
-        and @index.chains[..@size()].find_last(u8(index)) == Int(chain.last)
-        and @index.chains[..@size()].count(other => other == index) == chain.count
-        and (index == 0 or not is_less(chain.link(), @chains[index - 1].link()))
-    }
 }

@@ -45,11 +45,14 @@ pub fn Totals.start<K: Ordered + Copy + Owned, V: Owned>(
   from leaf
 
   piece = @add_piece(leaf.keys)
-  leaf.each_label_among(start, leaf.size(), (label, first, last, count) => {
-    leaf.keys.prefetch(first)
-    @firsts.push(First { label, at: u8(first), keys: leaf.keys })
-    @add(label, count, piece + u8(last))
-  })
+  stretch = leaf.stretch(start, leaf.size())
+  var firsts = leaf.firsts_among(start, leaf.size())
+  while firsts.pop_least() is some(at) {
+    leaf.keys.prefetch(at)
+    (last, count) = leaf.total_in(stretch, at)
+    @firsts.push(First { label: leaf.label(at), at: u8(at), keys: leaf.keys })
+    @add(leaf.label(at), count, piece + last)
+  }
 }
 
 // Notes the labels that first appear in a later leaf, before the position `end`.
@@ -99,7 +102,12 @@ pub fn Totals.add_leaf_up_to<K: Ordered + Copy + Owned, V: Owned>(
   from leaf
 
   piece = @add_piece(leaf.keys)
-  leaf.each_label_among(0, end, (label, _, last, count) => @add(label, count, piece + u8(last)))
+  stretch = leaf.stretch(0, end)
+  var firsts = leaf.firsts_among(0, end)
+  while firsts.pop_least() is some(at) {
+    (last, count) = leaf.total_in(stretch, at)
+    @add(leaf.label(at), count, piece + last)
+  }
 }
 
 pub fn Totals.add_tally(edit self, tally: read Tally<K>) {

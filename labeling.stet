@@ -183,3 +183,18 @@ pub proof fn linking_changes(loose: [Int], linked: [Int], at: Int) {
     after_linking(loose, linked, at, end, label)
   }
 }
+
+pub proof fn part_shifts<T: Exact>(part: [T], shorter: [T], longer: [T], at: Int, was: Int, now: Int) {
+  require is_insertion(shorter, longer, at), 0 <= was, was + part.size <= shorter.size
+  require is_shifted(was, now, at), is_shifted(was + part.size, now + part.size, at)
+  claim is_part(part, shorter, was) == is_part(part, longer, now)
+
+  prove identical(shorter[was..was + part.size], longer[now..now + part.size])
+}
+
+pub proof fn part_grows<T: Exact>(small: [T], large: [T], shorter: [T], longer: [T], at: Int, start: Int) {
+  require is_insertion(shorter, longer, at), is_insertion(small, large, at - start), 0 <= start
+  require identical(large[at - start], longer[at])
+  claim if is_part(small, shorter, start) { is_part(large, longer, start) }
+  claim if is_part(large, longer, start) { is_part(small, shorter, start) }
+}

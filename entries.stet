@@ -1,0 +1,201 @@
+// What the tree stands for: one list of all its entries, in order of key. Each node covers a span of
+// keys, and this says what a leaf or a tally has to hold for its span. Nothing here is compiled.
+
+part proofs/entries
+
+import ./labeling { after_insertion, after_linking, count_before, counted_if_present, inserted, is_insertion, is_linking, is_part, is_shifted, last_before, part_grows, part_shifts, removed, unlinked, within_part }
+import ./labels { LabelId }
+import ./leaf { Leaf }
+import ./tally { Tally }
+
+// A boundary among keys. `before(key)` has just the lesser keys to its left.
+pub type Cut<K> = lowest | before(K) | highest
+
+pub spec fn Cut.is_after<K: Ordered>(self, key: K) -> Bool {
+  self is :highest or (self is :before(other) and key < other)
+}
+
+pub spec fn Cut.precedes<K: Ordered>(self, later: Cut<K>) -> Bool {
+  match self {
+    :lowest => later is not :lowest
+    :before(key) => later.is_after(key)
+    :highest => false
+  }
+}
+
+// A leaf's level is 0, its parent's is 1, and so on. A node that isn't in use has -1.
+pub spec data Span<K: Ordered> { low: Cut<K> = :lowest, high: Cut<K> = :highest, level: Int = -1 }
+
+pub spec fn Span.has(self, key: K) -> Bool { not @low.is_after(key) and @high.is_after(key) }
+
+pub spec fn Span.is_whole(self) -> Bool { @low is :lowest and @high is :highest }
+
+pub spec fn Span.splits_into(self, left: Span<K>, right: Span<K>) -> Bool {
+  left == Span { ..self, high: right.low }
+    and right == Span { ..self, low: left.high }
+    and @low.precedes(left.high)
+    and right.low.precedes(@high)
+}
+
+pub spec type Entries<K: Ordered + Copy + Owned, V: Owned> {
+  pub readonly keys: List<K>,
+  pub readonly labels: List<Int>,
+  pub readonly values: List<V>,
+
+  // The position of the one entry that's unlinked partway through an edit, or else -1.
+  pub readonly loose: Int,
+}
+  claim @labels.size == @values.size == @keys.size and -1 <= @loose < @keys.size
+  claim is_ascending(@keys)
+  claim are_ids(@labels, @loose)
+
+pub spec fn is_ascending<K: Ordered + Exact>(keys: [K]) -> Bool {
+  opaque
+
+  every j in 0..keys.size {
+    every i in 0..j { keys[i] < keys[j] }
+  }
+}
+
+pub spec fn are_ids(labels: [Int], loose: Int) -> Bool {
+  opaque
+
+  every at, label in labels { if at == loose { label == unlinked } else { 0 <= label <= LabelId.max_value() } }
+}
+
+pub spec fn Entries.empty() -> Entries<K, V> { Entries { keys: [], labels: [], values: [], loose: -1 } }
+
+pub spec fn Entries.size(self) -> Int { @keys.size }
+
+// The number of entries to the left of the cut.
+pub spec fn Entries.rank(self, cut: Cut<K>) -> Int { rank_in(@keys, cut) }
+
+pub spec fn rank_in<K: Ordered>(keys: [K], cut: Cut<K>) -> Int {
+  opaque
+  claim 0 <= result <= keys.size
+  claim (cut is not :lowest or result == 0) and (cut is not :highest or result == keys.size)
+
+  keys.find_where(key => not cut.is_after(key)) else keys.size
+}
+
+pub spec fn Entries.key_before(self, end: Int, label: Int) -> K? {
+  @keys.get(last_before(@labels, end, label))
+}
+
+pub spec fn Entries.last_key_in(self, start: Int, end: Int, label: Int) -> K? {
+  if last_before(@labels, end, label) >= start { @key_before(end, label) } else { none }
+}
+
+pub spec fn Entries.count_in(self, start: Int, end: Int, label: Int) -> Int {
+  count_before(@labels, end, label) - count_before(@labels, start, label)
+}
+
+// The leaf has just the entries in the span.
+pub spec fn Entries.fills(self, span: Span<K>, leaf: Leaf<K, V>) -> Bool {
+  opaque
+
+  start = @rank(span.low)
+  leaf.size() == @rank(span.high) - start
+    and is_part(leaf.keys, @keys, start)
+    and is_part(leaf.labels, @labels, start)
+    and is_part(leaf.contents, @values, start)
+}
+
+// An entry that has just gained or lost a label. That label's next chain has yet to be told.
+pub spec data Change { at: Int = -1, label: Int = unlinked }
+
+// Each of the leaf's chains links to its label's last key before the span, unless it follows the change.
+pub spec fn Entries.links(self, span: Span<K>, leaf: Leaf<K, V>, change: Change) -> Bool {
+  opaque
+
+  start = @rank(span.low)
+  every label in leaf.labels {
+    label == unlinked
+      or (label == change.label and last_before(@labels, start, label) <= change.at < start)
+      or leaf.outside_link(label) == @key_before(start, label)
+  }
+}
+
+pub spec fn Entries.is_leaf_of(self, span: Span<K>, leaf: Leaf<K, V>) -> Bool {
+  @fills(span, leaf) and @links(span, leaf, Change {})
+}
+
+// These are the tally and the number of the linked entries in the span.
+pub spec fn Entries.counts(self, span: Span<K>, tally: Tally<K>, size: Int) -> Bool {
+  opaque
+
+  (start, end) = (@rank(span.low), @rank(span.high))
+  size == end - start - Int(start <= @loose < end) and @tallies(start, end, tally)
+}
+
+pub spec fn Entries.tallies(self, start: Int, end: Int, tally: Tally<K>) -> Bool {
+  opaque
+
+  0 <= start <= end <= @size() and every label: LabelId { @tallies_label(start, end, tally, label) }
+}
+
+pub spec fn Entries.tallies_label(self, start: Int, end: Int, tally: Tally<K>, label: LabelId) -> Bool {
+  tally.count(label) == @count_in(start, end, label) and tally.last(label) == @last_key_in(start, end, label)
+}
+
+// An edit takes up to two of these steps, or their reverses.
+
+// `longer` also has an unlinked entry.
+pub spec fn Entries.grows_to(self, longer: Entries<K, V>) -> Bool {
+  @loose == -1
+    and is_insertion(@keys, longer.keys, longer.loose)
+    and is_insertion(@labels, longer.labels, longer.loose)
+    and is_insertion(@values, longer.values, longer.loose)
+}
+
+// `linked` has this label for the unlinked entry.
+pub spec fn Entries.links_to(self, linked: Entries<K, V>, label: Int) -> Bool {
+  identical(@keys, linked.keys)
+    and identical(@values, linked.values)
+    and linked.loose == -1
+    and is_linking(@labels, linked.labels, @loose)
+    and linked.labels[@loose] == label
+}
+
+pub spec fn Entries.has(self, key: K) -> Bool { @keys.get(@rank(:before(key))) == key }
+
+pub spec fn Entries.with_entry(self, key: K, value: V) -> Entries<K, V> {
+  opaque
+  require @loose == -1, not @has(key)
+  claim @grows_to(result) and result.loose == @rank(:before(key))
+  claim identical(result.keys[result.loose], key) and identical(result.values[result.loose], value)
+
+  at = @rank(:before(key))
+  proof rank_divides(self, :before(key))
+  Entries { keys: inserted(@keys, at, key), labels: inserted(@labels, at, unlinked), values: inserted(@values, at, value), loose: at }
+}
+
+pub spec fn Entries.without_loose(self) -> Entries<K, V> {
+  opaque
+  require @loose >= 0
+  claim result.grows_to(self)
+
+  Entries { keys: removed(@keys, @loose), labels: removed(@labels, @loose), values: removed(@values, @loose), loose: -1 }
+}
+
+pub spec fn Entries.with_label(self, label: LabelId) -> Entries<K, V> {
+  opaque
+  require @loose >= 0
+  claim @links_to(result, label)
+
+  Entries { ..self, labels: @labels.with_item_at(@loose, label), loose: -1 }
+}
+
+pub spec fn Entries.without_label(self, at: Int) -> Entries<K, V> {
+  opaque
+  require @loose == -1, 0 <= at < @size()
+  claim result.loose == at and result.links_to(self, @labels[at])
+
+  Entries { ..self, labels: @labels.with_item_at(at, unlinked), loose: at }
+}
+
+pub spec fn Entries.with_value(self, at: Int, value: V) -> Entries<K, V> {
+  require 0 <= at < @size()
+
+  Entries { ..self, values: @values.with_item_at(at, value) }
+}

@@ -4,13 +4,31 @@
 // nodes are kept in lists and know their parents, so an edit searches for its key just once, and
 // then works upward from the leaf.
 
-part btree_balance, btree_search, btree_spec
+part btree_balance
+part btree_links
+part btree_search
+part btree_spec
+part proofs/balance
+part proofs/btree
+part proofs/search
 
-import ./labels { LabelId }
-import ./leaf { Item, Leaf, is_less, max_leaf_size, starts_chain }
+import ./appearances { First, are_noted, first_leaf_is_noted, note_first_leaf, note_later_leaf }
+import ./entries {
+  Change, Cut, Entries, Span, chains_count_firsts, change_elsewhere, change_here, change_is_tallied,
+  firsts_in_first_leaf, growth_elsewhere, growth_here, growth_keeps_counts, keys_ascend,
+  label_in_leaf, leaf_has_first, leaf_says, leaf_splits, leaves_join, link_in_leaf,
+  linking_keeps_counts, range_divides, rank_divides, rank_grows, rank_of_key, ranks_ascend,
+  tallies_join, tally_says,
+}
+import ./labeling {
+  after_linking, count_before, counted_if_present, firsts, firsts_grow, is_insertion, last_before,
+}
+import ./labels { LabelId, Labels }
+import ./leaf { Leaf, is_less, least_link_starts, max_leaf_size, starts_chain, stretch_says }
 import ./range { Range }
-import ./tally { Tally }
-import ./totals { Totals }
+import ./summary { Summary }
+import ./tally { Tally, dense_limit }
+import ./totals { Totals, leaf_is_covered, tally_is_covered }
 
 // How wide the nodes may be. Tests use narrow ones, to get a deep tree from a few entries.
 pub data Shape { leaf_size: Int = max_leaf_size, fanout: Int = 32 }
@@ -28,17 +46,22 @@ pub type BTree<K: Key + Ordered + Copy + Owned, V: Owned> {
   free_leaves: List<Int> = [],
   free_branches: List<Int> = [],
 
-  // The leaves that have the least keys and the greatest.
-  first_leaf: Int = 0,
+  // The leaf that has the greatest keys.
   last_leaf: Int = 0,
+
+  // What the tree stands for, and the keys that each leaf covers.
+  pub readonly all: ProofOnly<Entries<K, V>>,
+  leaf_spans: ProofOnly<List<Span<K>>>,
 }
 
-// The root is always the first branch.
+// The root is always the first branch, and the first leaf always has the least keys.
 const root = 0
+const first_leaf = 0
 
 type Branch<K: Key + Ordered + Copy + Owned> {
   parent: Parent? = none,
   has_leaves: Bool,
+  span: ProofOnly<Span<K>>,
   children: List<Child<K>> = [],
 
   // There's one between each two children. The keys to its left are less, and the rest aren't.
@@ -59,202 +82,168 @@ type Parent { branch: Int, position: Int }
 pub type Place { leaf: Int, at: Int }
 
 pub fn BTree.new(shape: Shape = Shape {}) -> BTree<K, V> {
+  claim result.is_valid() and result.all.size() == 0
+
   BTree {
     shape,
     leaves: [Leaf.new()],
     leaf_parents: [Parent { branch: root, position: 0 }],
-    branches: [Branch { has_leaves: true, children: [Child { node: 0 }], tally: Tally.dense() }],
+    branches: [
+      Branch {
+        has_leaves: true,
+        span: proof_only(Span<K> { level: 1 }),
+        children: [Child { node: first_leaf }],
+        tally: Tally.dense(),
+      },
+    ],
+    all: proof_only(Entries<K, V>.empty()),
+    leaf_spans: proof_only([Span<K> { level: 0 }]),
   }
 }
 
-pub fn BTree.size(self) -> Int { @branches[root].size }
+pub fn BTree.size(self) -> Int {
+  claim if @is_sound() and @all.loose == -1 { result == @all.size() }
 
-pub fn BTree.value(self, place: Place) -> read V { @leaves[place.leaf].value(place.at) }
-
-pub inline fn BTree.edit_value(edit self, place: Place, change: fn(edit V)) {
-  @leaves[place.leaf].edit_value(place.at, change)
+  @branches[root].size
 }
 
-pub fn BTree.label(self, place: Place) -> LabelId { @leaves[place.leaf].label(place.at) }
+pub fn BTree.value(self, place: Place) -> read V {
+  claim if @is_valid() and @is_taken(place) {
+    identical(result, @all.values[@position(place)])
+  } by {
+    leaf_says(@all, @leaf_spans[place.leaf], @leaves[place.leaf])
+  }
+
+  @leaves[place.leaf].value(place.at)
+}
+
+pub inline fn BTree.edit_value(edit self, place: Place, change: fn(edit V)) {
+  spec at = (old self).position(place)
+  proved require @is_valid() and @is_taken(place)
+  claim @is_valid()
+    and @all.size() == (old @all).size()
+    and identical(@all, (old @all).with_value(at, @all.values[at]))
+
+  proof leaf_says(@all, @leaf_spans[place.leaf], @leaves[place.leaf])
+  @leaves[place.leaf].edit_value(place.at, change)
+  @all = proof_only(@all.with_value(at, @leaves[place.leaf].contents[place.at]))
+  proof value_edit_keeps(old self, self, place, @leaves[place.leaf].contents[place.at])
+}
+
+pub fn BTree.label(self, place: Place) -> LabelId {
+  claim if @is_valid() and @is_taken(place) { result == @all.labels[@position(place)] } by {
+    leaf_says(@all, @leaf_spans[place.leaf], @leaves[place.leaf])
+  }
+
+  @leaves[place.leaf].label(place.at)
+}
 
 // Returns the key's place, and whether the key is there.
 pub fn BTree.find(self, key: K) -> (Place, Bool) {
+  proved require @is_valid()
+  claim @is_found_at(result.0, key, result.1)
+
+  proof about_root(self)
+
   // Keys often come and go at the ends.
   last = @leaves[@last_leaf]
   if last.keys.last() is some(greatest) and greatest < key {
+    proof key_is_in_span(self, @last_leaf, last.size() - 1)
+    proof found_in_leaf(self, Place { leaf: @last_leaf, at: last.size() }, key)
     return (Place { leaf: @last_leaf, at: last.size() }, false)
   }
 
-  if @leaves[@first_leaf].keys.first() is some(least) and key <= least {
-    return (Place { leaf: @first_leaf, at: 0 }, key == least)
+  if @leaves[first_leaf].keys.first() is some(least) and key <= least {
+    proof key_is_in_span(self, first_leaf, 0)
+    proof found_in_leaf(self, Place { leaf: first_leaf, at: 0 }, key)
+    return (Place { leaf: first_leaf, at: 0 }, key == least)
   }
 
   index = @find_leaf(other => other <= key)
   leaf = @leaves[index]
   leaf.prefetch_for_value()
-  after = leaf.keys.partition_point(other => other <= key)
-  if after == 0 or leaf.keys[after - 1] != key { return (Place { leaf: index, at: after }, false) }
-  leaf.prefetch_value(after - 1)
-  (Place { leaf: index, at: after - 1 }, true)
+  place = Place { leaf: index, at: leaf.keys.partition_point(other => other < key) }
+  proof found_in_leaf(self, place, key)
+  if place.at == leaf.size() or leaf.keys[place.at] != key { return (place, false) }
+  leaf.prefetch_value(place.at)
+  (place, true)
 }
 
 // The leaf in which the keys that `is_before` is true for come to an end.
 fn BTree.find_leaf(self, is_before: fn(K) -> Bool) -> Int {
+  proved require @is_wired()
+  claim @is_leaf(result) and ends_in(@leaf_spans[result], is_before)
+
+  proof about_root(self)
   var node = root
   loop {
+    invariant @is_branch(node) and ends_in(@branches[node].span, is_before)
+
     branch = @branches[node]
     for at in 0..branch.children.size by 2 { branch.children.prefetch(at) }
-    node = branch.children[branch.separators.partition_point(is_before)].node
+    position = branch.separators.partition_point(is_before)
+    proof {
+      about_branch(self, node)
+      about_slot(self, node, position)
+    }
+
+    node = branch.children[position].node
     if branch.has_leaves { return node }
   }
 }
 
+fn BTree.parent_of(self, branch: Int) -> Parent {
+  @branches[branch].parent else panic("only the root has no parent")
+}
+
 // Adds an entry at the place that `find` gave for its key, which isn't in the tree.
 pub fn BTree.insert(edit self, found: Place, take key: K, label: LabelId, take value: V) {
+  proved require @is_valid() and @is_found_at(found, key, false)
+  claim @is_valid() and identical(@all, (old @all).with_entry(key, value).with_label(label))
+
   place = @make_room(found, key)
+  spec was = self
+  @all = proof_only(@all.with_entry(key, value))
   @leaves[place.leaf].insert(place.at, key, value)
+  proof {
+    leaf_edit_keeps(was, self, place.leaf)
+    growth_keeps(was, self, place)
+    rank_grows(was.all, @all, @leaf_spans[place.leaf].low)
+    leaf_is_held(self, place.leaf, Change {})
+  }
+
   @link(place, label)
 }
 
 pub fn BTree.remove(edit self, place: Place) -> V {
+  spec at = (old self).position(place)
+  proved require @is_valid() and @is_taken(place)
+  claim @is_valid() and identical(@all, (old @all).without_label(at).without_loose())
+  claim identical(result, (old @all).values[at])
+
   @unlink(place)
+  spec was = self
+  proof leaf_says(@all, @leaf_spans[place.leaf], @leaves[place.leaf])
+  @all = proof_only(@all.without_loose())
   (_, value) = @leaves[place.leaf].remove(place.at)
+  proof {
+    leaf_edit_keeps(was, self, place.leaf)
+    span_has_entry(was.all, @leaf_spans[place.leaf], at)
+    rank_grows(@all, was.all, @leaf_spans[place.leaf].low)
+    growth_keeps(self, was, place)
+  }
+
   @merge_if_small(place.leaf)
   value
 }
 
 pub fn BTree.relabel(edit self, place: Place, label: LabelId) {
+  spec at = (old self).position(place)
+  proved require @is_valid() and @is_taken(place)
+  claim @is_valid() and identical(@all, (old @all).without_label(at).with_label(label))
+  claim @is_taken(place) and @position(place) == at
+
   if @label(place) == label { return }
   @unlink(place)
   @link(place, label)
-}
-
-// Links an entry in between its label's nearest ones, and counts it in the branches above it.
-fn BTree.link(edit self, place: Place, label: LabelId) {
-  // Whether it's the last with its label in the subtree that has been dealt with so far.
-  var is_last = true
-  if @leaves[place.leaf].find_chain(label) is some(chain) {
-    is_last = @leaves[place.leaf].join_chain(place.at, chain)
-  } else {
-    link = copy @last_key_before(place, label)
-    @leaves[place.leaf].start_chain(place.at, label, link)
-    @summarize_leaf(place.leaf)
-  }
-
-  key = @leaves[place.leaf].keys[place.at]
-  var above: Parent? = @leaf_parents[place.leaf], next_leaf_after: Parent? = none
-  while above is some(parent) {
-    edit branch = @branches[parent.branch]
-    if is_last and branch.tally.last_key(label) is some(last) and key < last {
-      is_last = false
-      next_leaf_after = parent
-    }
-
-    if is_last { branch.tally.append(label, 1, key) } else { branch.tally.adjust(label, 1) }
-    branch.size += 1
-    above = branch.parent
-  }
-
-  if next_leaf_after is some(parent) { @relink_next(parent, label, copy key) }
-}
-
-// Links an entry's neighbors to each other, and counts it out of the branches above it.
-fn BTree.unlink(edit self, place: Place) {
-  edit leaf = @leaves[place.leaf]
-  label = leaf.label(place.at)
-  link: K? = if leaf.ends_chain(place.at) { leaf.link(place.at) } else { none }
-  chain_count = leaf.chains.size
-  var is_last = leaf.leave_chain(place.at)
-  if leaf.chains.size < chain_count { @summarize_leaf(place.leaf) }
-
-  key = @leaves[place.leaf].keys[place.at]
-  var above: Parent? = @leaf_parents[place.leaf], next_leaf_after: Parent? = none
-  while above is some(parent) {
-    edit branch = @branches[parent.branch]
-    if is_last and branch.tally.last_key(label) != key {
-      is_last = false
-      next_leaf_after = parent
-    }
-
-    if is_last { branch.tally.remove_last(label, link) } else { branch.tally.adjust(label, -1) }
-    branch.size -= 1
-    above = branch.parent
-  }
-
-  if next_leaf_after is some(parent) { @relink_next(parent, label, link) }
-}
-
-// The label's last key before this place, whose leaf doesn't have the label.
-fn BTree.last_key_before(self, place: Place, label: LabelId) -> read K? {
-  key = @leaves[place.leaf].keys[place.at]
-  var above: Parent? = @leaf_parents[place.leaf]
-  while above is some(parent) {
-    branch = @branches[parent.branch]
-    if branch.tally.last_key(label) is some(last) {
-      if last < key { return last }
-      for child in reverse branch.children[..parent.position] {
-        if @last_key_in(branch, child, label) is some(found) { return found }
-      }
-    }
-
-    above = branch.parent
-  }
-
-  none
-}
-
-fn BTree.last_key_in(self, branch: Branch<K>, child: Child<K>, label: LabelId) -> read K? {
-  from self
-
-  if not branch.has_leaves { return @branches[child.node].tally.last_key(label) }
-  leaf = @leaves[child.node]
-  leaf.keys[leaf.chains[try leaf.find_chain(label)].last]
-}
-
-// Changes the link of the label's first entry in the children that follow this one.
-fn BTree.relink_next(edit self, after: Parent, label: LabelId, take link: K?) {
-  var index = after.branch, start = after.position + 1
-  while not @branches[index].has_leaves {
-    child = @branches[index].children[start..].first_where(
-      child => @branches[child.node].tally.last_key(label) is not none
-    ) else panic("the label has a later entry")
-    (index, start) = (child.node, 0)
-  }
-
-  for position in start..@branches[index].children.size {
-    leaf = @branches[index].children[position].node
-    chain = @leaves[leaf].find_chain(label) else continue
-    @leaves[leaf].relink(chain, link)
-    return @summarize_leaf(leaf)
-  }
-
-  panic("the label has a later entry")
-}
-
-// Passes a change in a leaf's least link up the tree.
-fn BTree.summarize_leaf(edit self, leaf: Int) {
-  parent = @leaf_parents[leaf]
-  least = @leaves[leaf].least_link()
-  edit child = @branches[parent.branch].children[parent.position]
-  if child.least_link == least { return }
-  child.least_link = least
-  @summarize_branch(parent.branch)
-}
-
-// allow(may-not-terminate): each call is a level nearer the root
-fn BTree.summarize_branch(edit self, index: Int) {
-  parent = @branches[index].parent else return
-  least = @branches[index].least_link()
-  if @branches[parent.branch].children[parent.position].least_link == least { return }
-  @branches[parent.branch].children[parent.position].least_link = copy least
-  @summarize_branch(parent.branch)
-}
-
-fn Branch.least_link(self) -> read K? {
-  var least: read K? = @children[0].least_link
-  for child in @children[1..] {
-    if is_less(child.least_link, least) { least = child.least_link }
-  }
-
-  least
 }

@@ -69,10 +69,19 @@ fn check(tree: Subject, model: Map<Int, Row>) {
   expect walk.rows == model.values().sorted_by(row => row.key)
   for at, row in walk.rows { expect walk.links[at] == latest.put(row.label, row.key) }
 
-  expect walk.leaves.first() == tree.first_leaf and walk.leaves.last() == tree.last_leaf
+  expect walk.leaves.first() == first_leaf and walk.leaves.last() == tree.last_leaf
   expect tree.branches[root].parent is none
   expect walk.leaves.size + tree.free_leaves.size == tree.leaves.size
   expect walk.branches + tree.free_branches.size == tree.branches.size
+}
+
+// Here each label is its own id.
+const own_ids: Labels<LabelId> = numbered_labels(1101)
+
+fn numbered_labels(count: Int) -> Labels<LabelId> {
+  var labels = Labels<LabelId>.new()
+  for id in 0..count { _ = labels.acquire(u32(id)) }
+  labels
 }
 
 // Compares each query with a scan of the model.
@@ -83,8 +92,7 @@ fn check_range(tree: Subject, model: Map<Int, Row>, range: Range<Int>) {
   expect visited == rows.map(row => (row.key, row.value))
   expect tree.count_entries_in(range) == rows.size
 
-  listed =
-    tree.map_labels_in(range, 1101, (label, first, last, count) => (label, first, last, count))
+  listed = tree.labels_in(range, own_ids).map(it => (it.label, it.first_key, it.last_key, it.count))
   groups = rows.group_by(row => row.label)
   expect listed == groups.map((label, all) => (label, all[0].key, all[all.size - 1].key, all.size))
   label_count = Set.of(model.map((_, row) => row.label)).size
@@ -95,15 +103,14 @@ fn check_range(tree: Subject, model: Map<Int, Row>, range: Range<Int>) {
 // Between a range's end leaves, the search reads only leaves that have a label's first entry, and
 // the totals come from at most two rows of subtrees for each level of the tree.
 fn check_work(tree: Subject, range: Range<Int>, first_keys: [Int]) {
-  (first, last) = tree.end_leaves(range) else return
+  if range.is_backward() { return }
+  (first, last) = (tree.first_leaf_of(range), tree.last_leaf_of(range))
   if first == last { return }
+  rows = tree.rows_between(first, last)
   leaves_with_firsts = Set.of(first_keys.map(key => tree.find(key).0.leaf)).keys()
-  expect tree.leaves_to_search(range, first, last)
+  expect tree.leaves_to_search(range, rows, proof_only(first), proof_only(last))
     == leaves_with_firsts.filter(leaf => leaf != first and leaf != last)
-
-  var rows = 0
-  tree.each_between(tree.leaf_parents[first], tree.leaf_parents[last], (_, _, _) => rows += 1)
-  expect 1 << (rows / 2) <= tree.size()
+  expect 1 << (rows.size / 2) <= tree.size()
 }
 
 // Removes the key if there's no label, and otherwise adds or relabels it.
@@ -140,8 +147,6 @@ test "a tree holds what a Map would, in order and in balance" (steps: List<(FewK
     change(edit tree, edit model, key, label.map(n => label_ids[n]))
     check(tree, model)
   }
-
-  claim tree.is_valid()
 }
 
 test "every range of a deep tree is listed, counted and visited as a scan would" {
@@ -152,7 +157,6 @@ test "every range of a deep tree is listed, counted and visited as a scan would"
 
   // This leaves separators that are no longer keys.
   for key in 0..30 by 4 { change(edit tree, edit model, key, none) }
-  claim tree.is_valid()
   for start in -1..=30 {
     for end in -1..=30 {
       check_range(tree, model, Range.half_open(start, end))

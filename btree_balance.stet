@@ -1,35 +1,100 @@
-// Splits nodes that are full, and merges those that are nearly empty.
+// Splits nodes that are full, and merges those that are nearly empty. Each function leaves the tree
+// sound, so that only its balance is left for the next one to mend.
 
 part of btree
 
 // Returns the place for a new key, in a leaf that has room for it.
 fn BTree.make_room(edit self, place: Place, key: K) -> Place {
+  proved require @is_valid() and @is_found_at(place, key, false)
+  claim @is_sound()
+    and @is_balanced(no_node)
+    and @is_filled(result.leaf)
+    and identical(@all, old @all)
+  claim @is_place_of(result, key) and @leaves[result.leaf].size() < @shape.leaf_size
+
   size = @leaves[place.leaf].size()
 
   // Ascending keys don't quite fill their leaves, so that one that comes late seldom splits a leaf.
   is_greatest = place.leaf == @last_leaf and place.at == size
   if is_greatest and size >= @shape.leaf_size - @shape.leaf_size / 7 {
-    return Place { leaf: @add_leaf_after(place.leaf, key, Leaf.new()), at: 0 }
+    return Place { leaf: @split_leaf(place, key), at: 0 }
   }
 
   if size < @shape.leaf_size { return place }
   half = size / 2
-  var right = Leaf<K, V>.new()
-  @leaves[place.leaf].move_entries(half, edit right)
-  @summarize_leaf(place.leaf)
-  separator = copy right.keys[0]
-  added = @add_leaf_after(place.leaf, separator, right)
+  separator = copy @leaves[place.leaf].keys[half]
+  proof {
+    key_is_in_span(self, place.leaf, half)
+    leaf_says(@all, @leaf_spans[place.leaf], @leaves[place.leaf])
+    rank_divides(@all, :before(key))
+    prove (key < separator) == (place.at <= half)
+  }
+
+  added = @split_leaf(Place { leaf: place.leaf, at: half }, separator)
   if place.at <= half { place } else { Place { leaf: added, at: place.at - half } }
 }
 
-// The tallies above it already count the new leaf's entries. Returns its index.
-fn BTree.add_leaf_after(edit self, left: Int, take separator: K, take leaf: Leaf<K, V>) -> Int {
-  parent = @leaf_parents[left]
+// Moves the entries from the separator's place on to a new leaf, and returns its index.
+fn BTree.split_leaf(edit self, place: Place, take separator: K) -> Int {
+  proved require @is_valid() and @is_place_of(place, separator) and place.at > 0
+  claim @is_sound()
+    and @is_balanced(no_node)
+    and @has_split_leaf(old self, place, result, separator)
+
+  proof about_leaf(self, place.leaf)
+  parent = @leaf_parents[place.leaf].branch
+  right = @add_leaf(place, separator)
+  @summarize_branch(parent)
+  @split_if_large(parent)
+  right
+}
+
+fn BTree.add_leaf(edit self, place: Place, take separator: K) -> Int {
+  spec slot = (old @leaf_parents)[place.leaf]
+  spec span = (old @leaf_spans)[place.leaf]
+  proved require @is_valid() and @is_place_of(place, separator) and place.at > 0
+  claim @is_sound_but_for(slot.branch) and @has_split_leaf(old self, place, result, separator)
+  claim @is_balanced(slot.branch) and 2 <= @width(slot.branch) <= @shape.fanout + 1
+
+  proof {
+    can_split_leaf(self, place, separator)
+    about_leaf(self, place.leaf)
+    about_children(self, slot.branch)
+    leaf_has_one_slot(self, place.leaf)
+  }
+
+  var leaf = Leaf<K, V>.new()
+  spec empty = leaf
+  @leaves[place.leaf].move_entries(place.at, edit leaf)
+  proof leaf_splits(
+    @all,
+    span,
+    :before(separator),
+    (old @leaves)[place.leaf],
+    @leaves[place.leaf],
+    empty,
+    leaf,
+  )
+
+  parent = @leaf_parents[place.leaf]
   least_link = copy leaf.least_link()
   node = store(edit @leaves, edit @free_leaves, leaf)
   @leaf_parents.grow_to(@leaves.size, parent)
-  if left == @last_leaf { @last_leaf = node }
-  @add_child_after(parent, separator, Child { node, least_link })
+  @leaf_spans = proof_only(
+    stored(@leaf_spans, node, Span { ..span, low: :before(separator) })
+      .with_item_at(place.leaf, Span { ..span, high: :before(separator) })
+  )
+
+  if place.leaf == @last_leaf { @last_leaf = node }
+  left_link = copy @leaves[place.leaf].least_link()
+  @branches[parent.branch].split_child(parent.position, left_link, separator, Child {
+    node,
+    least_link,
+  })
+
+  @adopt_children(parent.branch)
+  prove @is_leaf_split(old self, parent, place.leaf, node)
+  proof leaf_split_keeps(old self, self, parent, place.leaf, node)
   node
 }
 
@@ -44,18 +109,39 @@ fn store<T>(edit nodes: List<T>, edit free: List<Int>, take node: T) -> Int {
   nodes.size - 1
 }
 
-// allow(may-not-terminate): each split is a level nearer the root
-fn BTree.add_child_after(edit self, left: Parent, take separator: K, take child: Child<K>) {
-  edit branch = @branches[left.branch]
-  branch.separators.insert(left.position, separator)
-  branch.children.insert(left.position + 1, child)
-  @adopt_children(left.branch)
-  @split_if_large(left.branch)
+// Puts a new child after the one at this position, which gave it some of its entries.
+fn Branch.split_child(
+  edit self,
+  position: Int,
+  take left_link: K?,
+  take separator: K,
+  take right: Child<K>,
+) {
+  claim @has_split_child(old self, position) and @children[position].least_link == left_link
+  claim @separators[position] == separator and @children[position + 1] == right
+
+  @children[position].least_link = left_link
+  @separators.insert(position, separator)
+  @children.insert(position + 1, right)
+}
+
+// Removes the child after the one at this position, which has taken its entries.
+fn Branch.join_children(edit self, position: Int, take least_link: K?) {
+  claim (old self).has_split_child(self, position) and @children[position].least_link == least_link
+
+  @children[position].least_link = least_link
+  @separators.remove(position)
+  @children.remove(position + 1)
 }
 
 // Call this when a branch's children have changed. It tells each where it is now.
 fn BTree.adopt_children(edit self, index: Int) {
+  proved require 0 <= index < @branches.size and are_different(@branches[index].children)
+  claim @has_adopted(old self, index, @width(index))
+
   for position in 0..@branches[index].children.size {
+    invariant @has_adopted(old self, index, position)
+
     parent = Parent { branch: index, position }
     node = @branches[index].children[position].node
     if @branches[index].has_leaves {
@@ -64,71 +150,225 @@ fn BTree.adopt_children(edit self, index: Int) {
       @branches[node].parent = parent
     }
   }
-
-  @summarize_branch(index)
 }
 
 fn BTree.split_if_large(edit self, full: Int) {
-  if @branches[full].children.size <= @shape.fanout { return }
-  index = if full == root { @lower_root() } else { full }
-  parent = @parent_of(index)
-  edit left = @branches[index]
-  half = left.children.size / 2
-  right = Branch {
-    has_leaves: left.has_leaves,
-    children: left.children.split_off(half),
-    separators: left.separators.split_off(half),
+  proved require @is_sound() and @all.loose == -1 and @is_branch(full) and @is_balanced(full)
+  proved require @fewest(full) <= @width(full) <= 2 * @shape.fanout
+  claim @is_sound() and @is_balanced(no_node) and @has_leaves_of(old self)
+
+  var index = full
+  while @branches[index].children.size > @shape.fanout {
+    invariant @is_sound() and @is_branch(index) and @is_balanced(index) and @has_leaves_of(old self)
+    invariant @fewest(index) <= @width(index) <= 2 * @shape.fanout
+
+    left = if index == root { @lower_root() } else { index }
+    proof about_branch(self, left)
+    index = @parent_of(left).branch
+    @split_branch(left)
+  }
+}
+
+fn BTree.split_branch(edit self, left: Int) {
+  spec above = (old @branches)[left].parent?.branch else root
+  proved require @can_split(left) and @holds(Change {}) and @all.loose == -1
+  claim @is_sound() and @has_one_more_child(old self, above)
+
+  proof about_branch(self, left)
+  parent = @parent_of(left).branch
+  right = @add_branch(left)
+  @recount(left, proof_only(right))
+  @recount(right, proof_only(no_node))
+  @summarize_branch(parent)
+}
+
+// Moves half of a branch's children to a new one, and returns its index. The caller has to count
+// both.
+fn BTree.add_branch(edit self, index: Int) -> Int {
+  spec span = (old @branches)[index].span
+  spec above = (old @branches)[index].parent?.branch else root
+  proved require @can_split(index)
+  claim @is_wired()
+    and @is_counted(index, result)
+    and @is_summarized(no_node, above)
+    and @has_leaves_of(old self)
+  claim @is_branch(index) and @is_branch(result) and @is_branch(above) and index != result
+  claim @branches[index].span.level == @branches[result].span.level
+  claim @has_one_more_child(old self, above)
+
+  proof {
+    about_branch(self, index)
+    about_children(self, index)
+    about_children(self, above)
+    branch_has_one_slot(self, index)
   }
 
-  separator = left.separators.remove(half - 1)
+  parent = @parent_of(index)
+  (separator, right) = @branches[index].split()
+  left_link = copy @branches[index].least_link()
   least_link = copy right.least_link()
   node = store(edit @branches, edit @free_branches, right)
-  for part in [index, node] {
-    @adopt_children(part)
-    @recount(part)
+  prove not (old self).is_branch(node)
+  @branches[parent.branch].split_child(parent.position, left_link, separator, Child {
+    node,
+    least_link,
+  })
+
+  @adopt_children(node)
+  @adopt_children(parent.branch)
+  prove @is_branch_split(old self, parent, index, node)
+  proof other_widths_stay(old self, self, parent, index, node)
+  proof branch_split_keeps(old self, self, parent, index, node)
+
+  node
+}
+
+// Takes out the later half of the children, and the separator before them.
+fn Branch.split(edit self) -> (K, Branch<K>) {
+  proved require @is_ordered() and @children.size >= 2
+  claim (old self).is_made_of(self, result.0, result.1)
+
+  half = @children.size / 2
+  spec cut = @cut(half)
+  right = Branch {
+    has_leaves: @has_leaves,
+    span: proof_only(Span { ..@span, low: cut }),
+    children: @children.split_off(half),
+    separators: @separators.split_off(half),
   }
 
-  @add_child_after(parent, separator, Child { node, least_link })
+  @span = proof_only(Span { ..@span, high: cut })
+  (@separators.remove(half - 1), right)
 }
 
 // Moves the root's children to a new branch below it, which the caller has to count.
 fn BTree.lower_root(edit self) -> Int {
+  proved require @is_sound()
+    and @is_balanced(root)
+    and @shape.fanout < @width(root) <= 2 * @shape.fanout
+  claim @can_split(result) and @has_leaves_of(old self)
+
+  proof {
+    about_root(self)
+    about_children(self, root)
+    branch_has_one_slot(self, root)
+  }
+
   edit top = @branches[root]
   lowered = Branch {
     parent: Parent { branch: root, position: 0 },
     has_leaves: replace(edit top.has_leaves, false),
+    span: proof_only(top.span),
     children: top.children.take(),
     separators: top.separators.take(),
   }
 
+  top.span = proof_only(Span<K> { level: top.span.level + 1 })
+  least_link = copy lowered.least_link()
   node = store(edit @branches, edit @free_branches, lowered)
-  @branches[root].children.push(Child { node })
+  prove not (old self).is_branch(node)
+  @branches[root].children.push(Child { node, least_link })
+  @adopt_children(node)
+  proof lowering_keeps(old self, self, node)
+
   node
 }
 
-// Works out a branch's size and tally from its children.
-fn BTree.recount(edit self, index: Int) {
+// Works out a branch's size and tally from its children. Its neighbor may be waiting its turn.
+fn BTree.recount(edit self, index: Int, neighbor: ProofOnly<Int>) {
+  proved require @is_wired()
+    and @holds(Change {})
+    and @all.loose == -1
+    and @is_branch(index)
+    and @is_counted(index, neighbor)
+  proved require not @is_branch(neighbor)
+    or @branches[neighbor].span.level == @branches[index].span.level
+  claim @is_recounted(old self) and @is_counted(neighbor, no_node) and @is_wired()
+  claim every odd: Int {
+    if (old self).is_balanced(odd) { @is_balanced(odd) }
+  }
+
+  claim every stale: Int {
+    if (old self).is_summarized(no_node, stale) { @is_summarized(no_node, stale) }
+  }
+
+  spec start = @rank_at(index, 0)
+  proof about_branch(self, index)
   var size = 0, tally = Tally<K>.new()
-  for child in @branches[index].children {
+  for position, child in @branches[index].children {
+    invariant size == @rank_at(index, position) - start and @all.tallies(start, start + size, tally)
+    invariant not tally.is_dense()
+
+    spec before = tally
+    proof about_slot(self, index, position)
     if @branches[index].has_leaves {
-      leaf = @leaves[child.node]
-      size += leaf.size()
-      for chain in leaf.chains {
-        tally.append(chain.label, chain.count, leaf.keys[chain.last])
-      }
+      proof leaf_is_held(self, child.node, Change {})
+      append_leaf(edit tally, @leaves[child.node])
+      proof leaf_is_tallied(
+        @all,
+        start,
+        @leaf_spans[child.node],
+        @leaves[child.node],
+        before,
+        tally,
+      )
+      size += @leaves[child.node].size()
     } else {
-      size += @branches[child.node].size
-      tally.append_all(@branches[child.node].tally)
+      below = @branches[child.node]
+      prove @all.counts(below.span, below.tally, below.size)
+      tally.append_all(below.tally)
+      proof tallies_join(
+        @all,
+        start,
+        start + size,
+        start + size + below.size,
+        before,
+        below.tally,
+        tally,
+      )
+      size += below.size
     }
   }
 
   tally.shrink_to_fit()
+  prove @all.counts(@branches[index].span, tally, size)
   @branches[index].size = size
   @branches[index].tally = tally
+  proof recount_keeps(old self, self)
 }
 
-// Drops a leaf that's empty, and merges a small one with a neighbor if that leaves room to spare.
+fn append_leaf<K: Ordered + Copy + Owned, V: Owned>(edit tally: Tally<K>, leaf: Leaf<K, V>) {
+  claim tally.is_dense() == (old tally).is_dense()
+  claim every label: LabelId {
+    has_appended(old tally, tally, leaf, label, leaf.has_label(label))
+  }
+
+  for done, chain in leaf.chains {
+    invariant tally.is_dense() == (old tally).is_dense()
+    invariant every label: LabelId {
+      has_appended(
+        old tally,
+        tally,
+        leaf,
+        label,
+        leaf.chains[..done].any(earlier => earlier.label == label),
+      )
+    }
+
+    proof counted_if_present(leaf.labels, 0, leaf.size(), chain.label)
+    tally.append(chain.label, chain.count, leaf.keys[chain.last])
+  }
+}
+
+// Merges a leaf with a neighbor if it's empty, or if it's small and that leaves room to spare.
 fn BTree.merge_if_small(edit self, leaf: Int) {
+  proved require @is_sound()
+    and @all.loose == -1
+    and @is_balanced(no_node)
+    and @is_leaf(leaf)
+    and @is_filled(leaf)
+  claim @is_valid() and identical(@all, old @all)
+
   size = @leaves[leaf].size()
   if size > @shape.leaf_size / 4 { return }
   if @size() == 0 {
@@ -136,81 +376,199 @@ fn BTree.merge_if_small(edit self, leaf: Int) {
     return
   }
 
-  if size == 0 { return @drop_leaf(leaf) }
   parent = @leaf_parents[leaf]
-  for position in [parent.position - 1, parent.position] {
-    children = @branches[parent.branch].children
-    left = children.get(position)?.node else continue
-    right = children.get(position + 1)?.node else continue
-    if @leaves[left].size() + @leaves[right].size() <= @shape.leaf_size * 3 / 4 {
-      @leaves.edit_two(left, right, (to, from) => from.move_entries(0, edit to))
-      @summarize_leaf(left)
-      return @drop_leaf(right)
+  proof {
+    about_leaf(self, leaf)
+    about_branch(self, parent.branch)
+  }
+
+  room = if size == 0 { @shape.leaf_size } else { @shape.leaf_size * 3 / 4 }
+  position = if @fit_together(parent.branch, parent.position - 1, room) {
+    parent.position - 1
+  } else if @fit_together(parent.branch, parent.position, room) {
+    parent.position
+  } else {
+    return
+  }
+
+  @merge_leaves(Parent { branch: parent.branch, position }, proof_only(leaf))
+  @summarize_branch(parent.branch)
+  @merge_if_few(parent.branch)
+}
+
+// Whether there's a leaf at this position and one after it, with no more than `room` entries in
+// all.
+fn BTree.fit_together(self, index: Int, position: Int, room: Int) -> Bool {
+  children = @branches[index].children
+  0 <= position < children.size - 1
+    and @leaves[children[position].node].size() + @leaves[children[position + 1].node].size()
+      <= room
+}
+
+// Gives the leaf in this slot the entries of the next one, and frees that.
+fn BTree.merge_leaves(edit self, slot: Parent, small: ProofOnly<Int>) {
+  spec children = (old @branches)[slot.branch].children
+  proved require @is_sound() and @all.loose == -1 and @is_balanced(no_node) and @is_filled(small)
+  proved require @is_slot(slot)
+    and @branches[slot.branch].has_leaves
+    and slot.position + 1 < children.size
+  proved require small == children[slot.position].node or small == children[slot.position + 1].node
+  proved require @rank_at(slot.branch, slot.position + 2) - @rank_at(slot.branch, slot.position)
+    <= @shape.leaf_size
+  claim @is_sound_but_for(slot.branch)
+    and @is_filled(no_node)
+    and identical(@all, old @all)
+    and @shape == old @shape
+  claim @is_balanced(slot.branch) and 1 <= @width(slot.branch) <= @shape.fanout
+
+  left = @branches[slot.branch].children[slot.position].node
+  right = @branches[slot.branch].children[slot.position + 1].node
+  proof {
+    about_children(self, slot.branch)
+    about_slot(self, slot.branch, slot.position)
+    about_slot(self, slot.branch, slot.position + 1)
+    leaf_is_held(self, left, Change {})
+    leaf_is_held(self, right, Change {})
+    leaf_has_one_slot(self, left)
+    leaf_has_one_slot(self, right)
+  }
+
+  spec joined = Span { ..@leaf_spans[left], high: @leaf_spans[right].high }
+  var taken = replace(edit @leaves[right], Leaf.new())
+  if @leaves[left].size() == 0 {
+    @leaves[left] = taken
+  } else {
+    taken.move_entries(0, edit @leaves[left])
+    proof leaves_join(
+      @all,
+      @leaf_spans[left],
+      @leaf_spans[right],
+      (old @leaves)[left],
+      (old @leaves)[right],
+      @leaves[left],
+    )
+  }
+
+  prove @all.is_leaf_of(joined, @leaves[left])
+  @leaf_spans = proof_only(@leaf_spans.with_item_at(left, joined).with_item_at(right, Span<K> {}))
+  @free_leaves.push(right)
+  if right == @last_leaf { @last_leaf = left }
+  least_link = copy @leaves[left].least_link()
+  @branches[slot.branch].join_children(slot.position, least_link)
+  @adopt_children(slot.branch)
+  prove (old self).is_leaf_split(self, slot, left, right)
+  proof leaf_merge_keeps(self, old self, slot, left, right)
+}
+
+// Merges a branch that has too few children with its neighbor, and splits them again if they have
+// too many.
+fn BTree.merge_if_few(edit self, shrunk: Int) {
+  proved require @is_sound() and @all.loose == -1 and @is_branch(shrunk) and @is_balanced(shrunk)
+  proved require 1 <= @width(shrunk) <= @shape.fanout
+  claim @is_sound() and @is_balanced(no_node) and @has_leaves_of(old self)
+
+  var index = shrunk
+  while index != root {
+    invariant @is_sound() and @is_branch(index) and @is_balanced(index) and @has_leaves_of(old self)
+    invariant 1 <= @width(index) <= @shape.fanout
+
+    if @branches[index].children.size >= max(@shape.fanout / 4, 2) { return }
+    proof about_branch(self, index)
+    parent = @parent_of(index)
+    left = @merge_branches(
+      Parent { branch: parent.branch, position: max(parent.position - 1, 0) },
+      proof_only(index),
+    )
+    if @branches[left].children.size > @shape.fanout {
+      @split_branch(left)
+    } else {
+      @summarize_branch(parent.branch)
     }
+
+    index = parent.branch
   }
+
+  @raise_only_child()
 }
 
-fn BTree.drop_leaf(edit self, leaf: Int) {
-  @leaves[leaf] = Leaf.new()
-  @free_leaves.push(leaf)
-  @remove_child(@leaf_parents[leaf])
-  if leaf == @first_leaf { @first_leaf = @find_leaf(_ => false) }
-  if leaf == @last_leaf { @last_leaf = @find_leaf(_ => true) }
-}
+// Gives the branch in this slot the children of the next one, and frees that. Returns its own
+// index.
+fn BTree.merge_branches(edit self, slot: Parent, few: ProofOnly<Int>) -> Int {
+  spec children = (old @branches)[slot.branch].children
+  proved require @is_sound() and @is_balanced(few) and 1 <= @width(few) <= @shape.fanout
+  proved require @is_slot(slot)
+    and not @branches[slot.branch].has_leaves
+    and slot.position + 1 < children.size
+  proved require few == children[slot.position].node or few == children[slot.position + 1].node
+  claim @is_sound_but_for(slot.branch) and @has_leaves_of(old self)
+  claim @is_branch(result) and @branches[result].parent == slot and @is_balanced_around(result)
+  claim 2 <= @width(result) <= 2 * @shape.fanout and @width(slot.branch) < @shape.fanout
 
-// The child to its left takes over its keys, or else the one to its right.
-// allow(may-not-terminate): each merge is a level nearer the root
-fn BTree.remove_child(edit self, child: Parent) {
-  edit branch = @branches[child.branch]
-  branch.children.remove(child.position)
-  branch.separators.remove(max(child.position - 1, 0))
-  @adopt_children(child.branch)
-  if child.branch == root {
-    @raise_only_child()
-  } else if @branches[child.branch].children.size < max(@shape.fanout / 4, 2) {
-    @merge_branch(child.branch)
+  left = @branches[slot.branch].children[slot.position].node
+  right = @branches[slot.branch].children[slot.position + 1].node
+  proof {
+    about_children(self, slot.branch)
+    about_slot(self, slot.branch, slot.position)
+    about_slot(self, slot.branch, slot.position + 1)
+    about_children(self, left)
+    about_children(self, right)
+    branch_has_one_slot(self, left)
+    branch_has_one_slot(self, right)
   }
-}
 
-// Merges a branch with its neighbor, and splits them again if they have too many children.
-fn BTree.merge_branch(edit self, index: Int) {
-  parent = @parent_of(index)
-  position = max(parent.position, 1)
-  left = @branches[parent.branch].children[position - 1].node
-  separator = copy @branches[parent.branch].separators[position - 1]
-  var right = @take_branch(@branches[parent.branch].children[position].node)
-
-  edit merged = @branches[left]
-  merged.separators.push(separator)
-  merged.separators.append(right.separators.take())
-  merged.children.append(right.children.take())
-  merged.size += right.size
-  merged.tally.append_all(right.tally)
+  separator = copy @branches[slot.branch].separators[slot.position]
+  taken = @take_branch(right)
+  @branches[left].join(separator, taken)
+  least_link = copy @branches[left].least_link()
+  @branches[slot.branch].join_children(slot.position, least_link)
   @adopt_children(left)
+  @adopt_children(slot.branch)
+  prove (old self).is_branch_split(self, slot, left, right)
+  proof other_widths_stay(self, old self, slot, left, right)
+  proof branch_merge_keeps(self, old self, slot, left, right)
 
-  is_large = @branches[left].children.size > @shape.fanout
-  if not is_large {
-    return @remove_child(Parent { branch: parent.branch, position })
-  }
+  left
+}
 
-  // The split gives the parent a child back, so the parent needs no merge of its own.
-  @branches[parent.branch].children.remove(position)
-  @branches[parent.branch].separators.remove(position - 1)
-  @split_if_large(left)
+fn Branch.join(edit self, take separator: K, take right: Branch<K>) {
+  proved require @is_ordered() and right.is_ordered() and @span.level == right.span.level
+  proved require @span.high == :before(separator) and right.span.low == @span.high
+  claim @is_made_of(old self, separator, right) and @is_sum_of(old self, right)
+
+  @span = proof_only(Span { ..@span, high: right.span.high })
+  @separators.push(separator)
+  @separators.append(right.separators.take())
+  @children.append(right.children.take())
+  @size += right.size
+  @tally.append_all(right.tally)
 }
 
 // If the root's only child is a branch, the root takes over its children.
 fn BTree.raise_only_child(edit self) {
+  proved require @is_sound() and @is_balanced(root) and 1 <= @width(root) <= @shape.fanout
+  claim @is_sound() and @is_balanced(no_node) and @has_leaves_of(old self)
+
   if @branches[root].has_leaves or @branches[root].children.size > 1 { return }
-  child = @take_branch(@branches[root].children[0].node)
+  node = @branches[root].children[0].node
+  proof {
+    about_root(self)
+    about_slot(self, root, 0)
+    about_children(self, node)
+    branch_has_one_slot(self, root)
+    branch_has_one_slot(self, node)
+  }
+
+  child = @take_branch(node)
   edit top = @branches[root]
   top.has_leaves = child.has_leaves
+  top.span = proof_only(child.span)
   top.children = child.children
   top.separators = child.separators
   @adopt_children(root)
+  proof raising_keeps(self, old self, node)
 }
 
 fn BTree.take_branch(edit self, index: Int) -> Branch<K> {
   @free_branches.push(index)
-  replace(edit @branches[index], Branch { has_leaves: true })
+  replace(edit @branches[index], Branch { has_leaves: true, span: proof_only(Span<K> {}) })
 }

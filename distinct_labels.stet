@@ -8,9 +8,12 @@
 
 pub module
 
-import ./btree { BTree, Place, is_ascending }
-import ./labels { Labels }
+import ./btree { BTree, Place }
+import ./entries { is_ascending }
+import ./labeling { count_before }
+import ./labels { LabelId, Labels }
 import ./range as ranges
+import ./summary as summaries
 
 pub type Range<K: Ordered> = ranges.Range<K>
 pub type Bound<K> = ranges.Bound<K>
@@ -19,7 +22,7 @@ pub type Bound<K> = ranges.Bound<K>
 pub data Entry<L, V> { label: L, value: V }
 
 // One label's entries in a range: the first and last of their keys, and how many there are.
-pub data Summary<K, L> { label: L, first_key: K, last_key: K, count: Int }
+pub type Summary<K, L> = summaries.Summary<K, L>
 
 // K is the type of the keys, L of the labels and V of the values. Leave V out if you need none.
 pub type LabelMap<K: Key + Ordered + Copy + Owned, L: Key + Copy + Owned, V: Owned = ()> {
@@ -121,9 +124,7 @@ pub fn LabelMap.labels_in(self, range: Range<K>) -> List<Summary<K, L>> {
 
   tested claim result.sum(summary => summary.count) == @keys().count(key => range.has(key))
 
-  @entries.map_labels_in(range, @labels.id_limit(), (id, first_key, last_key, count) => {
-    Summary { label: @labels.label(id), first_key, last_key, count }
-  })
+  @entries.labels_in(range, @labels)
 }
 
 // The number of different labels in the range. It takes logarithmic time for each label.
@@ -152,9 +153,7 @@ pub fn LabelMap.each_in<K: Key + Ordered + Copy + Owned, L: Key + Copy + Owned, 
 
 // The claims above are written in terms of these definitions.
 
-pub spec fn LabelMap.entry_at(self, key: K) -> Entry<L, V>? {
-  (try @entries.items().first_where(item => item.key == key)).value
-}
+pub spec fn LabelMap.entry_at(self, key: K) -> Entry<L, V>? { @entries.all.get(key) }
 
 // This map has `entry` under `key`, and the same as `was` under every other key.
 pub spec fn LabelMap.differs_at(self, was: LabelMap<K, L, V>, key: K, entry: Entry<L, V>?) -> Bool {
@@ -170,7 +169,7 @@ pub spec fn LabelMap.keys(self) -> [K] {
   tested claim is_ascending(result) and result.size == @size()
   tested claim every key: K { result.has(key) == (@entry_at(key) is not none) }
 
-  @entries.items().map(item => item.key)
+  @entries.all.keys
 }
 
 // The keys in the range that have this label, in order.
@@ -195,8 +194,13 @@ pub spec fn LabelMap.is_summary_of(self, range: Range<K>, summary: Summary<K, L>
     and keys.size == summary.count
 }
 
-// The tree is sound, and each of its entries has the id of the label that's stored in it.
+// The tree is sound, each of its entries has the id of the label that's stored in it, and no other
+// id is in use.
 spec fn LabelMap.is_valid(self) -> Bool {
+  all = @entries.all
   @entries.is_valid()
-    and @labels.counts(@entries.items().map(item => (item.label, item.value.label)))
+    and (every at, entry in all.values { @labels.label_of(all.labels[at]) == entry.label })
+    and every id: LabelId {
+      @labels.entry_count(id) == count_before(all.labels, all.size(), id)
+    }
 }

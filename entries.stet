@@ -1,11 +1,18 @@
-// What the tree stands for: one list of all its entries, in order of key. Each node covers a span of
-// keys, and this says what a leaf or a tally has to hold for its span. Nothing here is compiled.
+// What the tree stands for: one list of all its entries, in order of key. Each node covers a span
+// of keys, and this says what a leaf or a tally has to hold for its span. Nothing here is compiled.
 
-part proofs/entries
+part proofs/entries, proofs/firsts
 
-import ./labeling { after_insertion, after_linking, count_before, counted_if_present, inserted, is_insertion, is_linking, is_part, is_shifted, last_before, part_grows, part_shifts, removed, unlinked, within_part }
-import ./labels { LabelId }
-import ./leaf { Leaf }
+import ./labeling {
+  after_insertion, after_linking, count_before, count_like, counted_if_present, firsts, inserted,
+  is_first, is_insertion, is_linking, is_part, is_shifted, last_before, one_more_first, part_grows,
+  part_shifts, removed, unlinked, within_part,
+}
+import ./labels { LabelId, Labels }
+import ./leaf { Chain, Leaf, starts_chain }
+import ./positions { Positions }
+import ./range { Range }
+import ./summary { Summary }
 import ./tally { Tally }
 
 // A boundary among keys. `before(key)` has just the lesser keys to its left.
@@ -27,6 +34,10 @@ pub spec fn Cut.precedes<K: Ordered>(self, later: Cut<K>) -> Bool {
 pub spec data Span<K: Ordered> { low: Cut<K> = :lowest, high: Cut<K> = :highest, level: Int = -1 }
 
 pub spec fn Span.has(self, key: K) -> Bool { not @low.is_after(key) and @high.is_after(key) }
+
+pub spec fn Span.has_cut(self, cut: Cut<K>) -> Bool {
+  not cut.precedes(@low) and cut.precedes(@high)
+}
 
 pub spec fn Span.is_whole(self) -> Bool { @low is :lowest and @high is :highest }
 
@@ -60,10 +71,14 @@ pub spec fn is_ascending<K: Ordered + Exact>(keys: [K]) -> Bool {
 pub spec fn are_ids(labels: [Int], loose: Int) -> Bool {
   opaque
 
-  every at, label in labels { if at == loose { label == unlinked } else { 0 <= label <= LabelId.max_value() } }
+  every at, label in labels {
+    if at == loose { label == unlinked } else { 0 <= label <= LabelId.max_value() }
+  }
 }
 
-pub spec fn Entries.empty() -> Entries<K, V> { Entries { keys: [], labels: [], values: [], loose: -1 } }
+pub spec fn Entries.empty() -> Entries<K, V> {
+  Entries { keys: [], labels: [], values: [], loose: -1 }
+}
 
 pub spec fn Entries.size(self) -> Int { @keys.size }
 
@@ -72,6 +87,7 @@ pub spec fn Entries.rank(self, cut: Cut<K>) -> Int { rank_in(@keys, cut) }
 
 pub spec fn rank_in<K: Ordered>(keys: [K], cut: Cut<K>) -> Int {
   opaque
+
   claim 0 <= result <= keys.size
   claim (cut is not :lowest or result == 0) and (cut is not :highest or result == keys.size)
 
@@ -90,6 +106,60 @@ pub spec fn Entries.count_in(self, start: Int, end: Int, label: Int) -> Int {
   count_before(@labels, end, label) - count_before(@labels, start, label)
 }
 
+// A range has the entries from its start up to its end.
+pub spec fn Entries.start(self, range: Range<K>) -> Int {
+  opaque
+
+  claim 0 <= result <= @size()
+
+  @keys.find_where(key => not range.starts_after(key)) else @size()
+}
+
+pub spec fn Entries.end(self, range: Range<K>) -> Int {
+  opaque
+
+  claim @start(range) <= result <= @size()
+
+  max(@keys.find_where(key => range.ends_before(key)) else @size(), @start(range))
+}
+
+// The position of each label's first entry in the range, if that's before `end`.
+pub spec fn Entries.firsts(self, range: Range<K>, end: Int) -> [Int] {
+  firsts(@labels, @start(range), end)
+}
+
+pub spec fn Entries.is_nth_in(self, range: Range<K>, n: Int, key: K, value: V) -> Bool {
+  at = @start(range) + n
+  0 <= n and at < @end(range) and identical(key, @keys[at]) and identical(value, @values[at])
+}
+
+// There's a summary for each label in the range, in order of first appearance.
+pub spec fn Entries.are_summaries<K: Ordered + Copy + Owned, V: Owned, L: Key + Copy + Owned>(
+  self,
+  summaries: [Summary<K, L>],
+  range: Range<K>,
+  labels: Labels<L>,
+) -> Bool {
+  summaries.size == @firsts(range, @end(range)).size and @start_summaries(summaries, range, labels)
+}
+
+// These are the first of those.
+pub spec fn Entries.start_summaries<K: Ordered + Copy + Owned, V: Owned, L: Key + Copy + Owned>(
+  self,
+  summaries: [Summary<K, L>],
+  range: Range<K>,
+  labels: Labels<L>,
+) -> Bool {
+  (start, end) = (@start(range), @end(range))
+  summaries.size <= @firsts(range, end).size and every i, summary in summaries {
+    at = @firsts(range, end)[i]
+    summary.label == (labels.label_of(@labels[at]) else summary.label)
+      and summary.first_key == @keys[at]
+      and summary.last_key == @key_before(end, @labels[at])
+      and summary.count == count_like(@labels, start, end, at)
+  }
+}
+
 // The leaf has just the entries in the span.
 pub spec fn Entries.fills(self, span: Span<K>, leaf: Leaf<K, V>) -> Bool {
   opaque
@@ -104,7 +174,8 @@ pub spec fn Entries.fills(self, span: Span<K>, leaf: Leaf<K, V>) -> Bool {
 // An entry that has just gained or lost a label. That label's next chain has yet to be told.
 pub spec data Change { at: Int = -1, label: Int = unlinked }
 
-// Each of the leaf's chains links to its label's last key before the span, unless it follows the change.
+// Each of the leaf's chains links to its label's last key before the span, unless it follows the
+// change.
 pub spec fn Entries.links(self, span: Span<K>, leaf: Leaf<K, V>, change: Change) -> Bool {
   opaque
 
@@ -134,8 +205,15 @@ pub spec fn Entries.tallies(self, start: Int, end: Int, tally: Tally<K>) -> Bool
   0 <= start <= end <= @size() and every label: LabelId { @tallies_label(start, end, tally, label) }
 }
 
-pub spec fn Entries.tallies_label(self, start: Int, end: Int, tally: Tally<K>, label: LabelId) -> Bool {
-  tally.count(label) == @count_in(start, end, label) and tally.last(label) == @last_key_in(start, end, label)
+pub spec fn Entries.tallies_label(
+  self,
+  start: Int,
+  end: Int,
+  tally: Tally<K>,
+  label: LabelId,
+) -> Bool {
+  tally.count(label) == @count_in(start, end, label)
+    and tally.last(label) == @last_key_in(start, end, label)
 }
 
 // An edit takes up to two of these steps, or their reverses.
@@ -159,27 +237,42 @@ pub spec fn Entries.links_to(self, linked: Entries<K, V>, label: Int) -> Bool {
 
 pub spec fn Entries.has(self, key: K) -> Bool { @keys.get(@rank(:before(key))) == key }
 
+pub spec fn Entries.get(self, key: K) -> V? { @values[try @keys.find_where(other => other == key)] }
+
 pub spec fn Entries.with_entry(self, key: K, value: V) -> Entries<K, V> {
   opaque
+
   require @loose == -1, not @has(key)
   claim @grows_to(result) and result.loose == @rank(:before(key))
   claim identical(result.keys[result.loose], key) and identical(result.values[result.loose], value)
 
   at = @rank(:before(key))
   proof rank_divides(self, :before(key))
-  Entries { keys: inserted(@keys, at, key), labels: inserted(@labels, at, unlinked), values: inserted(@values, at, value), loose: at }
+  Entries {
+    keys: inserted(@keys, at, key),
+    labels: inserted(@labels, at, unlinked),
+    values: inserted(@values, at, value),
+    loose: at,
+  }
 }
 
 pub spec fn Entries.without_loose(self) -> Entries<K, V> {
   opaque
+
   require @loose >= 0
   claim result.grows_to(self)
 
-  Entries { keys: removed(@keys, @loose), labels: removed(@labels, @loose), values: removed(@values, @loose), loose: -1 }
+  Entries {
+    keys: removed(@keys, @loose),
+    labels: removed(@labels, @loose),
+    values: removed(@values, @loose),
+    loose: -1,
+  }
 }
 
 pub spec fn Entries.with_label(self, label: LabelId) -> Entries<K, V> {
   opaque
+
   require @loose >= 0
   claim @links_to(result, label)
 
@@ -188,6 +281,7 @@ pub spec fn Entries.with_label(self, label: LabelId) -> Entries<K, V> {
 
 pub spec fn Entries.without_label(self, at: Int) -> Entries<K, V> {
   opaque
+
   require @loose == -1, 0 <= at < @size()
   claim result.loose == at and result.links_to(self, @labels[at])
 

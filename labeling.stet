@@ -184,7 +184,14 @@ pub proof fn linking_changes(loose: [Int], linked: [Int], at: Int) {
   }
 }
 
-pub proof fn part_shifts<T: Exact>(part: [T], shorter: [T], longer: [T], at: Int, was: Int, now: Int) {
+pub proof fn part_shifts<T: Exact>(
+  part: [T],
+  shorter: [T],
+  longer: [T],
+  at: Int,
+  was: Int,
+  now: Int,
+) {
   require is_insertion(shorter, longer, at), 0 <= was, was + part.size <= shorter.size
   require is_shifted(was, now, at), is_shifted(was + part.size, now + part.size, at)
   claim is_part(part, shorter, was) == is_part(part, longer, now)
@@ -192,9 +199,123 @@ pub proof fn part_shifts<T: Exact>(part: [T], shorter: [T], longer: [T], at: Int
   prove identical(shorter[was..was + part.size], longer[now..now + part.size])
 }
 
-pub proof fn part_grows<T: Exact>(small: [T], large: [T], shorter: [T], longer: [T], at: Int, start: Int) {
+pub proof fn part_grows<T: Exact>(
+  small: [T],
+  large: [T],
+  shorter: [T],
+  longer: [T],
+  at: Int,
+  start: Int,
+) {
   require is_insertion(shorter, longer, at), is_insertion(small, large, at - start), 0 <= start
   require identical(large[at - start], longer[at])
   claim if is_part(small, shorter, start) { is_part(large, longer, start) }
   claim if is_part(large, longer, start) { is_part(small, shorter, start) }
+}
+
+// Whether no earlier entry from `start` on has this one's label.
+pub spec fn is_first(labels: [Int], start: Int, at: Int) -> Bool {
+  max(start, 0) <= at < labels.size and last_before(labels, at, labels[at]) < start
+}
+
+// Among the positions from `start` up to `end`, the first that has each label, in order.
+pub spec fn firsts(labels: [Int], start: Int, end: Int) -> [Int] {
+  opaque
+
+  decreases max(end - start, 0)
+  claim result.size <= max(end - start, 0)
+  claim every at in result { max(start, 0) <= at < min(end, labels.size) }
+
+  if end <= start { return [] }
+  firsts(labels, start, end - 1) + if is_first(labels, start, end - 1) { [end - 1] } else { [] }
+}
+
+pub proof fn one_more_first(labels: [Int], start: Int, at: Int) {
+  claim firsts(labels, start, at + 1)
+    == firsts(labels, start, at) + if is_first(labels, start, at) { [at] } else { [] }
+
+  unfold firsts(labels, start, at + 1)
+}
+
+pub proof fn firsts_differ(labels: [Int], start: Int, end: Int) {
+  spec found = firsts(labels, start, end)
+
+  decreases max(end - start, 0)
+
+  claim every at in found { is_first(labels, start, at) }
+  claim every j in 0..found.size {
+    every i in 0..j { found[i] < found[j] and labels[found[i]] != labels[found[j]] }
+  }
+
+  if start < end {
+    firsts_differ(labels, start, end - 1)
+    one_more_first(labels, start, end - 1)
+  }
+}
+
+pub proof fn label_has_first(labels: [Int], start: Int, end: Int, label: Int) {
+  require 0 <= start
+  decreases max(end - start, 0)
+  claim (last_before(labels, end, label) >= start)
+    == any at in firsts(labels, start, end) { labels[at] == label }
+
+  if start < end {
+    label_has_first(labels, start, end - 1, label)
+    one_more_first(labels, start, end - 1)
+    one_more(labels, end - 1, label)
+  }
+}
+
+pub proof fn firsts_grow(labels: [Int], start: Int, middle: Int, end: Int) {
+  require middle <= end
+  decreases end - middle
+  claim firsts(labels, start, middle).is_prefix_of(firsts(labels, start, end))
+
+  if middle < end {
+    firsts_grow(labels, start, middle, end - 1)
+    one_more_first(labels, start, end - 1)
+  }
+}
+
+pub proof fn counts_add_up(labels: [Int], start: Int, end: Int) {
+  require 0 <= start <= end <= labels.size
+  decreases end
+  claim firsts(labels, start, end).sum(at => count_like(labels, start, end, at)) == end - start
+
+  if start == end { return }
+  last = end - 1
+  earlier = firsts(labels, start, last)
+  counts_add_up(labels, start, last)
+  one_more_first(labels, start, last)
+  firsts_differ(labels, start, last)
+  label_has_first(labels, start, last, labels[last])
+  prove every at in earlier {
+    count_like(labels, start, end, at)
+      == count_like(labels, start, last, at) + Int(labels[at] == labels[last])
+  } by {
+    one_more(labels, last, labels[at])
+  }
+
+  if earlier.find_where(at => labels.get(at) == labels[last]) is some(i) {
+    sum_differs_at(
+      earlier,
+      i,
+      at => count_like(labels, start, end, at),
+      at => count_like(labels, start, last, at),
+    )
+  } else {
+    sum_same(
+      earlier,
+      at => count_like(labels, start, end, at),
+      at => count_like(labels, start, last, at),
+    )
+    one_more(labels, last, labels[last])
+    counted_if_present(labels, start, last, labels[last])
+  }
+}
+
+// How many entries from `start` up to `end` have the same label as the one at `at`.
+pub spec fn count_like(labels: [Int], start: Int, end: Int, at: Int) -> Int {
+  label = labels.get(at) else return 0
+  count_before(labels, end, label) - count_before(labels, start, label)
 }

@@ -105,17 +105,3 @@ spec fn Labels.is_valid(self) -> Bool {
     and (every id in free { id < @positions.size and not @is_in_use(id) })
     and free.all_distinct(id => id)
 }
-
-// It has just the labels of these entries, with their ids and counts, and every other id is free.
-pub spec fn Labels.counts(self, entries: [(LabelId, L)]) -> Bool {
-  @usages.size + @free_ids.unordered().size == @positions.size
-    and (every (id, label) in entries { @usages.get(label)?.id == id })
-    and (every label, usage in @usages {
-      @positions.get(usage.id) is some(position)
-        and @usages.position(label) == Int(position)
-        and 0 < usage.entry_count == entries.count(entry => entry.0 == usage.id)
-    })
-    and every id in 0..@positions.size {
-      @free_ids.unordered().has(u32(id)) or entries.any(entry => entry.0 == id)
-    }
-}

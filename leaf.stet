@@ -7,8 +7,9 @@
 part leaf_spec
 
 import ./labeling {
-  after_insertion, count_before, counted_if_present, inserted, is_insertion, is_linking, is_part,
-  last_before, linking_changes, one_more, removed, unlinked, within_part,
+  after_insertion, count_before, count_like, counted_if_present, firsts, inserted, is_first,
+  is_insertion, is_linking, is_part, last_before, linking_changes, one_more, one_more_first,
+  removed, unlinked, within_part,
 }
 import ./labels { LabelId }
 import ./range { Range }
@@ -185,18 +186,27 @@ fn flip_label_bit(edit label_bits: [u64; 8], label: LabelId) {
 // The chains that link to nothing in the range.
 pub fn Leaf.chains_starting_in(self, range: Range<K>) -> [Chain<K>] {
   from self
+  claim if @is_linked() { @are_starting(result, range) }
 
-  @chains[..@chains.find_where(chain => not starts_chain(range, chain.link())) else @chains.size]
+  count = @chains.find_where(chain => not starts_chain(range, chain.link())) else @chains.size
+  prove every index, chain in @chains { (index < count) == starts_chain(range, chain.link()) }
+  prove every at in 0..@size() {
+    if @is_linked() and @starts_at(range, at) {
+      @index.chains[at] < count and @chains[@index.chains[at]].first == at
+    }
+  }
+
+  @chains[..count]
 }
 
 // Among these positions, the first that has each label.
 pub fn Leaf.firsts_among(self, start: Int, end: Int) -> Positions {
-  proved require @is_linked() and 0 <= start and end <= @size()
-  claim every at in 0..256 {
-    result.has(at) == (start <= at < end and last_before(@labels, at, @labels[at]) < start)
-  }
+  proved require @is_linked() and 0 <= start <= end <= @size()
+  claim result.below(256) == firsts(@labels, start, end)
 
-  at_most(@index.links, u8(start)).within(start, end)
+  found = at_most(@index.links, u8(start)).within(start, end)
+  proof members_are_firsts(found, @labels, start, end, 256)
+  found
 }
 
 // Counts each chain's entries among these positions, and finds the last of them.
@@ -531,17 +541,4 @@ simd fn lower_above(edit numbers: [u8], limit: u8) {
   }
 
   for edit number in numbers { number -= u8(number > limit) }
-}
-
-// The map's claims are written in terms of these definitions.
-
-pub spec data Item<K, V> { key: K, value: V, label: LabelId, link: K? }
-
-pub spec fn Leaf.items(self) -> [Item<K, V>] {
-  List.filled_by(@size(), at => Item {
-    key: @keys[at],
-    value: @value(at),
-    label: @label(at),
-    link: @link(at),
-  })
 }

@@ -268,3 +268,67 @@ proof fn extends_further<K: Ordered + Copy + Owned, V: Owned>(
 
   counted_if_present(source.labels, start, at, source.labels[at])
 }
+
+// Whether the entry at this position starts a chain that links to nothing in the range.
+pub spec fn Leaf.starts_at(self, range: Range<K>, at: Int) -> Bool {
+  is_first(@labels, 0, at) and starts_chain(range, @outside_link(@labels[at]))
+}
+
+// These are all such chains, in any order.
+pub spec fn Leaf.are_starting(self, chains: [Chain<K>], range: Range<K>) -> Bool {
+  (every chain in chains {
+    @starts_at(range, chain.first) and @labels[chain.first] == chain.label
+  })
+    and (every j in 0..chains.size {
+      every i in 0..j { chains[i].first != chains[j].first }
+    })
+    and every at in 0..@size() {
+      if @starts_at(range, at) {
+        any chain in chains { chain.first == at }
+      }
+    }
+}
+
+pub proof fn least_link_starts<K: Ordered + Copy + Owned, V: Owned>(
+  leaf: Leaf<K, V>,
+  range: Range<K>,
+) {
+  require leaf.is_linked(), leaf.size() > 0
+  claim starts_chain(range, leaf.least_link())
+    == any at in 0..leaf.size() { leaf.starts_at(range, at) }
+
+  prove leaf.index.chains[0] < leaf.chains.size
+  prove starts_chain(range, leaf.least_link()) == leaf.starts_at(range, leaf.chains[0].first)
+}
+
+pub proof fn stretch_says<K: Ordered + Copy + Owned, V: Owned>(
+  leaf: Leaf<K, V>,
+  stretch: Stretch,
+  start: Int,
+  end: Int,
+  at: Int,
+) {
+  spec label = leaf.labels[at]
+
+  require leaf.is_linked(),
+    leaf.is_stretch(stretch, start, end),
+    0 <= start <= at < end <= leaf.size()
+
+  claim at <= leaf.total_in(stretch, at).0 == last_before(leaf.labels, end, label)
+  claim leaf.total_in(stretch, at).1 == count_like(leaf.labels, start, end, at)
+
+  prove leaf.is_total(stretch, leaf.index.chains[at], start, end)
+}
+
+proof fn members_are_firsts(found: Positions, labels: [Int], start: Int, end: Int, limit: Int) {
+  require 0 <= start <= end, 0 <= limit <= 256
+  require every at in 0..256 { found.has(at) == (at < end and is_first(labels, start, at)) }
+  decreases limit
+  claim found.below(limit) == firsts(labels, start, min(limit, end))
+
+  if limit > 0 {
+    members_are_firsts(found, labels, start, end, limit - 1)
+    one_more_first(labels, start, limit - 1)
+    unfold found.below(limit)
+  }
+}

@@ -5,7 +5,7 @@ import masks
 pub type Positions { words: [u64; 4] = [0; 4] }
 
 pub fn Positions.new() -> Positions {
-  claim every at in 0..256 { not result.has(at) }
+  claim result.below(256).size == 0 and every at in 0..256 { not result.has(at) }
 
   Positions {}
 }
@@ -26,6 +26,9 @@ pub simd fn at_most(numbers: [u8; 256], limit: u8) -> Positions {
 
 pub fn Positions.add(edit self, at: u8) {
   claim every other in 0..256 { @has(other) == (other == at or (old self).has(other)) }
+  claim @below(256).size == (old self).below(256).size + Int(not (old self).has(at)) by {
+    with_one_more(old self, self, at, 256)
+  }
 
   @words[at / 64] = with_bit(@words[at / 64], at % 64)
 }
@@ -194,4 +197,14 @@ proof fn whole_word(positions: Positions, word: Int) {
     == positions.below(64 * word).size + positions.words[word].count_ones()
 
   part_of_word(positions, word, 64)
+}
+
+proof fn with_one_more(was: Positions, now: Positions, added: u8, end: Int) {
+  require end <= 256, every at in 0..256 { now.has(at) == (at == added or was.has(at)) }
+  decreases max(end, 0)
+  claim now.below(end).size == was.below(end).size + Int(added < end and not was.has(added))
+
+  if end > 0 { with_one_more(was, now, added, end - 1) }
+  unfold was.below(end)
+  unfold now.below(end)
 }

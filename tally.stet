@@ -48,6 +48,8 @@ pub fn Tally.last_key(self, label: LabelId) -> read K? {
 }
 
 pub fn Tally.shrink_to_fit(edit self) {
+  claim identical(self, old self)
+
   @counts.shrink_to_fit()
   @last_keys.shrink_to_fit()
 }
@@ -204,14 +206,18 @@ spec fn Tally.is_valid(self) -> Bool {
     and every label, total in @sparse { label >= @limit and total.count > 0 }
 }
 
-// It counts just these entries, which are in order.
-pub spec fn Tally.is_of<K: Key + Ordered + Copy + Owned>(self, entries: [(LabelId, K)]) -> Bool {
-  @last_keys.size == @counts.size <= @limit
-    and (every label, count in @counts { count == entries.count(entry => entry.0 == label) })
-    and (every label, total in @sparse {
-      label >= @limit and 0 < total.count == entries.count(entry => entry.0 == label)
-    })
-    and every (label, _) in entries {
-      @last_key(label) == entries.last_where(entry => entry.0 == label)?.1
-    }
+// How a query reads a tally.
+pub proof fn tally_is_in_blocks<K: Ordered + Copy + Owned>(tally: Tally<K>, label: LabelId) {
+  require not tally.is_dense()
+  claim tally.last_keys.size == tally.counts.size <= dense_limit
+  claim if label < dense_limit {
+    tally.count(label) == (tally.counts.get(label) else 0)
+      and not tally.sparse.has(label)
+      and (tally.count(label) == 0
+        or (has_bit(tally.used_blocks, label / block_size)
+          and tally.last(label) == tally.last_keys.get(label)))
+  } else {
+    tally.count(label) == (tally.sparse.get(label)?.count else 0)
+      and tally.last(label) == tally.sparse.get(label)?.last_key
+  }
 }

@@ -1,22 +1,21 @@
-// Gathers each label's first key, last key and count from the pieces of a range.
+// Adds up each label's count and last key, from the pieces of a range.
 
+part proofs/totals
+
+import ./labeling {
+  count_before, counted_if_present, firsts, firsts_differ, label_has_first, last_before,
+}
+import ./entries { Entries, Span, label_in_leaf }
 import ./labels { LabelId }
-import ./leaf { Leaf }
-import ./positions { Positions }
-import ./range { Range }
-import ./tally { Tally, block_size, dense_limit, take_run }
+import ./leaf { Leaf, stretch_says }
+import ./tally { Tally, block_size, dense_limit, take_run, tally_is_in_blocks }
 
 // Says where a last key is, so that it needn't be read if a later piece has its label. It's the
 // number of a piece times `dense_limit`, plus an index among that piece's keys. This is wide
 // enough, since a range has at most two rows of pieces for each level of the tree.
 type KeyAt = u32
 
-// A label's first key is `keys[at]`, which isn't read until it has had time to load.
-type First<K> { label: LabelId, at: u8, keys: [K] }
-
 pub type Totals<K: Ordered + Copy + Owned> {
-  // These are in order of first appearance.
-  firsts: List<First<K>> = [],
   piece_keys: List<[K]> = [],
 
   // These are indexed by label.
@@ -29,104 +28,146 @@ pub type Totals<K: Ordered + Copy + Owned> {
 
 // Every label that's added has to be less than `id_limit`.
 pub fn Totals.new(id_limit: Int) -> Totals<K> {
+  claim every label: LabelId { result.count(label) == 0 }
+
   size = min(id_limit, dense_limit)
   var totals = Totals<K> { counts: List.filled(size, 0), lasts: List.filled(size, 0) }
-  totals.firsts.reserve(size)
   totals.piece_keys.reserve(32)
   totals
 }
 
-// Adds the range's first leaf, from the position `start` on.
-pub fn Totals.start<K: Ordered + Copy + Owned, V: Owned>(
-  edit self,
-  leaf: read Leaf<K, V>,
-  start: Int,
-) {
-  from leaf
-
-  piece = @add_piece(leaf.keys)
-  stretch = leaf.stretch(start, leaf.size())
-  var firsts = leaf.firsts_among(start, leaf.size())
-  while firsts.pop_least() is some(at) {
-    leaf.keys.prefetch(at)
-    (last, count) = leaf.total_in(stretch, at)
-    @firsts.push(First { label: leaf.label(at), at: u8(at), keys: leaf.keys })
-    @add(leaf.label(at), count, piece + last)
-  }
-}
-
-// Notes the labels that first appear in a later leaf, before the position `end`.
-pub fn Totals.add_firsts<K: Ordered + Copy + Owned, V: Owned>(
-  edit self,
-  leaf: read Leaf<K, V>,
-  range: Range<K>,
-  end: Int,
-) {
-  from leaf
-
-  chains = leaf.chains_starting_in(range)
-  var positions = Positions.new()
-  for chain in chains {
-    leaf.keys.prefetch(chain.first)
-    positions.add(chain.first)
-  }
-
-  // The chains are in order of link, so each goes in the slot that its position calls for.
-  before = @firsts.size
-  @firsts.grow_by(chains.size, First { label: 0, at: 0, keys: leaf.keys })
-  edit added = @firsts[before..]
-  ranks = positions.ranks()
-  for chain in chains {
-    edit first = added[ranks.of(chain.first)]
-    first.label = chain.label
-    first.at = chain.first
-  }
-
-  if end < leaf.size() { @firsts.truncate(before + ranks.of(u8(end))) }
-}
-
-// These count the later pieces, which have to come from left to right.
+// These count the pieces, which have to come from left to right.
 
 pub fn Totals.add_leaf<K: Ordered + Copy + Owned, V: Owned>(edit self, leaf: read Leaf<K, V>) {
   from leaf
+  claim @has_added_leaf(old self, leaf, 0, leaf.size())
 
   piece = @add_piece(leaf.keys)
-  for chain in leaf.chains { @add(chain.label, chain.count, piece + chain.last) }
+  for done, chain in leaf.chains {
+    invariant @is_piece(piece, leaf.keys)
+    invariant every label: LabelId {
+      @has_added_label(
+        old self,
+        leaf,
+        0,
+        leaf.size(),
+        label,
+        leaf.chains[..done].any(earlier => earlier.label == label),
+      )
+    }
+
+    @add(chain.label, chain.count, piece + chain.last)
+  }
 }
 
-pub fn Totals.add_leaf_up_to<K: Ordered + Copy + Owned, V: Owned>(
+pub fn Totals.add_stretch<K: Ordered + Copy + Owned, V: Owned>(
   edit self,
   leaf: read Leaf<K, V>,
+  start: Int,
   end: Int,
 ) {
   from leaf
+  spec all = firsts(leaf.labels, start, end)
+  proved require leaf.is_linked() and 0 <= start <= end <= leaf.size()
+  claim @has_added_leaf(old self, leaf, start, end)
 
   piece = @add_piece(leaf.keys)
-  stretch = leaf.stretch(0, end)
-  var firsts = leaf.firsts_among(0, end)
-  while firsts.pop_least() is some(at) {
+  stretch = leaf.stretch(start, end)
+  var rest = leaf.firsts_among(start, end)
+  spec var done = 0
+  proof firsts_differ(leaf.labels, start, end)
+  while rest.pop_least() is some(at) {
+    invariant @is_piece(piece, leaf.keys)
+      and 0 <= done <= all.size
+      and rest.below(256) == all[done..]
+    invariant every label: LabelId {
+      @has_added_label(old self, leaf, start, end, label, any i in 0..done {
+        leaf.labels[all[i]] == label
+      })
+    }
+
+    prove at == all[done]
+    proof stretch_says(leaf, stretch, start, end, at)
     (last, count) = leaf.total_in(stretch, at)
     @add(leaf.label(at), count, piece + last)
+    spec done += 1
+  }
+
+  prove every label: LabelId {
+    @has_added_label(
+      old self,
+      leaf,
+      start,
+      end,
+      label,
+      last_before(leaf.labels, end, label) >= start,
+    )
+  } by {
+    label_has_first(leaf.labels, start, end, label)
   }
 }
 
 pub fn Totals.add_tally(edit self, tally: read Tally<K>) {
   from tally
+  proved require not tally.is_dense()
+  claim every label: LabelId { @has_added_tally(old self, tally, label, true) } by {
+    tally_is_in_blocks(tally, label)
+  }
 
   piece = @add_piece(tally.last_keys)
   var blocks = tally.used_blocks
   while blocks != 0 {
-    run = take_run(edit blocks)
-    (start, end) = (run.0 * block_size, min(run.1 * block_size, tally.counts.size))
-    more = tally.counts[start..end]
-    add_counts(more, piece + u32(start), edit @counts[start..end], edit @lasts[start..end])
+    invariant @is_piece(piece, tally.last_keys)
+    invariant every label: LabelId {
+      @has_added_tally(
+        old self,
+        tally,
+        label,
+        label < dense_limit and not has_bit(blocks, label / block_size),
+      )
+    } by {
+      tally_is_in_blocks(tally, label)
+    }
+
+    (start, end) = take_run(edit blocks)
+    @add_run(tally, piece, start * block_size, min(end * block_size, tally.counts.size))
   }
 
-  for label, total in tally.sparse { @add_sparse(label, total.count, total.last_key) }
+  for id, total in tally.sparse {
+    invariant every label: LabelId {
+      @has_added_tally(old self, tally, label, not _rest.has(label))
+    } by {
+      tally_is_in_blocks(tally, label)
+    }
+
+    @add_sparse(id, total.count, total.last_key)
+  }
+}
+
+// Adds the tally's labels from `start` up to `end`.
+inline fn Totals.add_run(edit self, tally: Tally<K>, piece: KeyAt, start: Int, end: Int) {
+  proved require not tally.is_dense() and @is_piece(piece, tally.last_keys)
+  claim identical(@piece_keys, old @piece_keys)
+  claim every label: LabelId {
+    @has_added_tally(old self, tally, label, start <= label < end)
+  } by {
+    tally_is_in_blocks(tally, label)
+  }
+
+  add_counts(
+    tally.counts[start..end],
+    piece + u32(start),
+    edit @counts[start..end],
+    edit @lasts[start..end],
+  )
 }
 
 simd fn add_counts(more: [Int], piece: KeyAt, edit counts: [Int], edit lasts: [KeyAt]) {
   require piece + more.size <= KeyAt.max_value(), counts.size == more.size, lasts.size == more.size
+  claim every label in 0..more.size {
+    counts[label] == (old counts)[label] + more[label]
+      and lasts[label] == if more[label] > 0 { piece + label } else { (old lasts)[label] }
+  }
 
   for label in 0..more.size {
     counts[label] += more[label]
@@ -137,14 +178,16 @@ simd fn add_counts(more: [Int], piece: KeyAt, edit counts: [Int], edit lasts: [K
 // Returns where its first key is.
 fn Totals.add_piece(edit self, keys: [K]) -> KeyAt {
   from keys
+  claim @is_piece(result, keys) and every label: LabelId { @has_added(old self, label, 0, none) }
 
   @piece_keys.push(keys)
   u32((@piece_keys.size - 1) * dense_limit)
 }
 
-inline fn Totals.key(self, at: KeyAt) -> read K { @piece_keys[at / dense_limit][at % dense_limit] }
-
 inline fn Totals.add(edit self, label: LabelId, count: Int, last: KeyAt) {
+  proved require @key_at(last) is not none
+  claim @has_added_only(old self, label, count, @key_at(last))
+
   if label >= dense_limit {
     return @add_sparse(label, count, @piece_keys[last / dense_limit][last % dense_limit])
   }
@@ -155,28 +198,21 @@ inline fn Totals.add(edit self, label: LabelId, count: Int, last: KeyAt) {
 
 fn Totals.add_sparse(edit self, label: LabelId, count: Int, last_key: read K) {
   from last_key
+  proved require label >= dense_limit
+  claim @has_added_only(old self, label, count, last_key)
 
   edit total = @sparse.get_or_insert(label, (0, last_key))
   total = (total.0 + count, last_key)
 }
 
-// Maps each label, with its first key, last key and count.
-pub fn Totals.map<K: Ordered + Copy + Owned, R: Owned>(
-  self,
-  summarize: fn(LabelId, K, K, Int) -> R,
-) -> List<R> {
-  for first in @firsts {
-    if @lasts.get(first.label) is some(at) {
-      @piece_keys[at / dense_limit].prefetch(at % dense_limit)
-    }
-  }
-
-  @firsts.map(first => {
-    (count, last_key) = @total(first.label)
-    summarize(first.label, first.keys[first.at], last_key, count)
-  })
+pub fn Totals.prefetch_last_key(self, label: LabelId) {
+  if @lasts.get(label) is some(at) { @piece_keys[at / dense_limit].prefetch(at % dense_limit) }
 }
 
-inline fn Totals.total(self, label: LabelId) -> (Int, read K) {
-  if label < dense_limit { (@counts[label], @key(@lasts[label])) } else { @sparse[label] }
+// The count and last key of a label that has been added.
+pub inline fn Totals.total(self, label: LabelId) -> (Int, read K) {
+  claim result.0 == @count(label) and @last(label) == result.1
+
+  if label >= dense_limit { return @sparse[label] }
+  (@counts[label], @piece_keys[@lasts[label] / dense_limit][@lasts[label] % dense_limit])
 }

@@ -1,4 +1,5 @@
-// How a leaf or a tally stays right for its span when an entry changes, or when spans split or join.
+// How a leaf or a tally stays right for its span when an entry changes, or when spans split or
+// join.
 
 part of entries
 
@@ -8,7 +9,19 @@ pub proof fn rank_divides<K: Ordered + Copy + Owned, V: Owned>(all: Entries<K, V
   unfold rank_in(all.keys, cut)
 }
 
-pub proof fn ranks_ascend<K: Ordered + Copy + Owned, V: Owned>(all: Entries<K, V>, low: Cut<K>, high: Cut<K>) {
+pub proof fn rank_of_key<K: Ordered + Copy + Owned, V: Owned>(all: Entries<K, V>, at: Int) {
+  require 0 <= at < all.size()
+  claim all.rank(:before(all.keys[at])) == at
+
+  rank_divides(all, :before(all.keys[at]))
+  keys_ascend(all, at - 1, at)
+}
+
+pub proof fn ranks_ascend<K: Ordered + Copy + Owned, V: Owned>(
+  all: Entries<K, V>,
+  low: Cut<K>,
+  high: Cut<K>,
+) {
   require not high.precedes(low)
   claim all.rank(low) <= all.rank(high)
 
@@ -23,35 +36,68 @@ pub proof fn keys_ascend<K: Ordered + Copy + Owned, V: Owned>(all: Entries<K, V>
   }
 }
 
-pub proof fn tally_says<K: Ordered + Copy + Owned, V: Owned>(all: Entries<K, V>, span: Span<K>, tally: Tally<K>, size: Int, label: LabelId) {
+pub proof fn tally_says<K: Ordered + Copy + Owned, V: Owned>(
+  all: Entries<K, V>,
+  span: Span<K>,
+  tally: Tally<K>,
+  size: Int,
+  label: LabelId,
+) {
   require all.counts(span, tally, size)
   claim all.rank(span.low) <= all.rank(span.high)
   claim all.tallies_label(all.rank(span.low), all.rank(span.high), tally, label)
 }
 
-pub proof fn leaf_says<K: Ordered + Copy + Owned, V: Owned>(all: Entries<K, V>, span: Span<K>, leaf: Leaf<K, V>) {
+pub proof fn leaf_says<K: Ordered + Copy + Owned, V: Owned>(
+  all: Entries<K, V>,
+  span: Span<K>,
+  leaf: Leaf<K, V>,
+) {
   spec start = all.rank(span.low)
+
   require all.fills(span, leaf)
+
   claim start + leaf.size() == all.rank(span.high)
   claim every at, key in leaf.keys { identical(key, all.keys[start + at]) }
   claim every at, value in leaf.contents { identical(value, all.values[start + at]) }
-  claim every at, label in leaf.labels { label == all.labels[start + at] and (label == unlinked) == (start + at == all.loose) }
+  claim every at, label in leaf.labels {
+    label == all.labels[start + at] and (label == unlinked) == (start + at == all.loose)
+  }
 }
 
 // What a leaf has for a label before the position `at` agrees with the whole list.
-pub proof fn label_in_leaf<K: Ordered + Copy + Owned, V: Owned>(all: Entries<K, V>, span: Span<K>, leaf: Leaf<K, V>, at: Int, label: Int) {
+pub proof fn label_in_leaf<K: Ordered + Copy + Owned, V: Owned>(
+  all: Entries<K, V>,
+  span: Span<K>,
+  leaf: Leaf<K, V>,
+  at: Int,
+  label: Int,
+) {
   spec start = all.rank(span.low)
+
   require all.fills(span, leaf), 0 <= at <= leaf.size()
+
   claim start + leaf.size() == all.rank(span.high)
   claim count_before(leaf.labels, at, label) == all.count_in(start, start + at, label)
-  claim last_before(leaf.labels, at, label) == max(last_before(all.labels, start + at, label) - start, -1)
-  claim leaf.keys.get(last_before(leaf.labels, at, label)) == all.last_key_in(start, start + at, label)
+  claim last_before(leaf.labels, at, label)
+    == max(last_before(all.labels, start + at, label) - start, -1)
+  claim leaf.keys.get(last_before(leaf.labels, at, label))
+    == all.last_key_in(start, start + at, label)
 
   within_part(leaf.labels, all.labels, start, at, label)
 }
 
-pub proof fn link_in_leaf<K: Ordered + Copy + Owned, V: Owned>(all: Entries<K, V>, span: Span<K>, leaf: Leaf<K, V>, at: Int, label: Int) {
-  require all.is_leaf_of(span, leaf), 0 <= at <= leaf.size(), leaf.has_label(label), label != unlinked
+pub proof fn link_in_leaf<K: Ordered + Copy + Owned, V: Owned>(
+  all: Entries<K, V>,
+  span: Span<K>,
+  leaf: Leaf<K, V>,
+  at: Int,
+  label: Int,
+) {
+  require all.is_leaf_of(span, leaf),
+    0 <= at <= leaf.size(),
+    leaf.has_label(label),
+    label != unlinked
   claim leaf.key_before(at, label) == all.key_before(all.rank(span.low) + at, label)
 
   label_in_leaf(all, span, leaf, at, label)
@@ -60,30 +106,56 @@ pub proof fn link_in_leaf<K: Ordered + Copy + Owned, V: Owned>(all: Entries<K, V
 
 // Inserting or removing an unlinked entry.
 
-pub proof fn rank_grows<K: Ordered + Copy + Owned, V: Owned>(shorter: Entries<K, V>, longer: Entries<K, V>, cut: Cut<K>) {
+pub proof fn rank_grows<K: Ordered + Copy + Owned, V: Owned>(
+  shorter: Entries<K, V>,
+  longer: Entries<K, V>,
+  cut: Cut<K>,
+) {
   require shorter.grows_to(longer)
   claim longer.rank(cut) == shorter.rank(cut) + Int(cut.is_after(longer.keys[longer.loose]))
   claim is_shifted(shorter.rank(cut), longer.rank(cut), longer.loose)
 
   rank_divides(shorter, cut)
   rank_divides(longer, cut)
-  prove every at in 0..shorter.size() { (at < shorter.rank(cut)) == (at + Int(at >= longer.loose) < longer.rank(cut)) } by {
+  prove every at in 0..shorter.size() {
+    (at < shorter.rank(cut)) == (at + Int(at >= longer.loose) < longer.rank(cut))
+  } by {
     prove shorter.keys[at] == longer.keys[at + Int(at >= longer.loose)]
   }
+
   prove if shorter.keys.get(shorter.rank(cut)) is some(key) { not cut.is_after(key) }
   prove if shorter.keys.get(shorter.rank(cut) - 1) is some(key) { cut.is_after(key) }
 }
 
-proof fn growth_keeps_label<K: Ordered + Copy + Owned, V: Owned>(shorter: Entries<K, V>, longer: Entries<K, V>, cut: Cut<K>, label: Int) {
+proof fn growth_keeps_label<K: Ordered + Copy + Owned, V: Owned>(
+  shorter: Entries<K, V>,
+  longer: Entries<K, V>,
+  cut: Cut<K>,
+  label: Int,
+) {
   require shorter.grows_to(longer), label != unlinked
   claim longer.key_before(longer.rank(cut), label) == shorter.key_before(shorter.rank(cut), label)
-  claim count_before(longer.labels, longer.rank(cut), label) == count_before(shorter.labels, shorter.rank(cut), label)
+  claim count_before(longer.labels, longer.rank(cut), label)
+    == count_before(shorter.labels, shorter.rank(cut), label)
 
   rank_grows(shorter, longer, cut)
-  after_insertion(shorter.labels, longer.labels, longer.loose, shorter.rank(cut), longer.rank(cut), label)
+  after_insertion(
+    shorter.labels,
+    longer.labels,
+    longer.loose,
+    shorter.rank(cut),
+    longer.rank(cut),
+    label,
+  )
 }
 
-pub proof fn growth_keeps_counts<K: Ordered + Copy + Owned, V: Owned>(shorter: Entries<K, V>, longer: Entries<K, V>, span: Span<K>, tally: Tally<K>, size: Int) {
+pub proof fn growth_keeps_counts<K: Ordered + Copy + Owned, V: Owned>(
+  shorter: Entries<K, V>,
+  longer: Entries<K, V>,
+  span: Span<K>,
+  tally: Tally<K>,
+  size: Int,
+) {
   require shorter.grows_to(longer), span.low.precedes(span.high)
   claim shorter.counts(span, tally, size) == longer.counts(span, tally, size)
 
@@ -91,26 +163,45 @@ pub proof fn growth_keeps_counts<K: Ordered + Copy + Owned, V: Owned>(shorter: E
   (new_start, new_end) = (longer.rank(span.low), longer.rank(span.high))
   ranks_ascend(shorter, span.low, span.high)
   ranks_ascend(longer, span.low, span.high)
-  prove every label: LabelId { shorter.tallies_label(start, end, tally, label) == longer.tallies_label(new_start, new_end, tally, label) } by {
+  prove every label: LabelId {
+    shorter.tallies_label(start, end, tally, label)
+      == longer.tallies_label(new_start, new_end, tally, label)
+  } by {
     growth_keeps_label(shorter, longer, span.low, label)
     growth_keeps_label(shorter, longer, span.high, label)
     counted_if_present(shorter.labels, start, end, label)
     counted_if_present(longer.labels, new_start, new_end, label)
   }
+
   prove shorter.tallies(start, end, tally) == longer.tallies(new_start, new_end, tally)
   rank_grows(shorter, longer, span.low)
   rank_grows(shorter, longer, span.high)
 }
 
-proof fn growth_keeps_links<K: Ordered + Copy + Owned, V: Owned>(shorter: Entries<K, V>, longer: Entries<K, V>, cut: Cut<K>, labels: [Int]) {
+proof fn growth_keeps_links<K: Ordered + Copy + Owned, V: Owned>(
+  shorter: Entries<K, V>,
+  longer: Entries<K, V>,
+  cut: Cut<K>,
+  labels: [Int],
+) {
   require shorter.grows_to(longer)
   claim every label in labels {
-    label == unlinked or longer.key_before(longer.rank(cut), label) == shorter.key_before(shorter.rank(cut), label)
-  } by { growth_keeps_label(shorter, longer, cut, label) }
+    label == unlinked
+      or longer.key_before(longer.rank(cut), label) == shorter.key_before(shorter.rank(cut), label)
+  } by {
+    growth_keeps_label(shorter, longer, cut, label)
+  }
 }
 
-pub proof fn growth_elsewhere<K: Ordered + Copy + Owned, V: Owned>(shorter: Entries<K, V>, longer: Entries<K, V>, span: Span<K>, leaf: Leaf<K, V>) {
-  require shorter.grows_to(longer), span.low.precedes(span.high), not span.has(longer.keys[longer.loose])
+pub proof fn growth_elsewhere<K: Ordered + Copy + Owned, V: Owned>(
+  shorter: Entries<K, V>,
+  longer: Entries<K, V>,
+  span: Span<K>,
+  leaf: Leaf<K, V>,
+) {
+  require shorter.grows_to(longer),
+    span.low.precedes(span.high),
+    not span.has(longer.keys[longer.loose])
   claim shorter.fills(span, leaf) == longer.fills(span, leaf) by {
     rank_grows(shorter, longer, span.low)
     rank_grows(shorter, longer, span.high)
@@ -121,16 +212,26 @@ pub proof fn growth_elsewhere<K: Ordered + Copy + Owned, V: Owned>(shorter: Entr
       part_shifts(leaf.contents, shorter.values, longer.values, longer.loose, was, now)
     }
   }
+
   claim shorter.links(span, leaf, Change {}) == longer.links(span, leaf, Change {}) by {
     growth_keeps_links(shorter, longer, span.low, leaf.labels)
   }
 }
 
-pub proof fn growth_here<K: Ordered + Copy + Owned, V: Owned>(shorter: Entries<K, V>, longer: Entries<K, V>, span: Span<K>, small: Leaf<K, V>, large: Leaf<K, V>) {
+pub proof fn growth_here<K: Ordered + Copy + Owned, V: Owned>(
+  shorter: Entries<K, V>,
+  longer: Entries<K, V>,
+  span: Span<K>,
+  small: Leaf<K, V>,
+  large: Leaf<K, V>,
+) {
   require shorter.grows_to(longer), span.has(longer.keys[longer.loose])
   require small.grows_to(large, longer.loose - shorter.rank(span.low))
   require identical(large.keys[longer.loose - shorter.rank(span.low)], longer.keys[longer.loose])
-  require identical(large.contents[longer.loose - shorter.rank(span.low)], longer.values[longer.loose])
+  require identical(
+    large.contents[longer.loose - shorter.rank(span.low)],
+    longer.values[longer.loose],
+  )
   claim shorter.fills(span, small) == longer.fills(span, large) by {
     rank_grows(shorter, longer, span.low)
     rank_grows(shorter, longer, span.high)
@@ -139,6 +240,7 @@ pub proof fn growth_here<K: Ordered + Copy + Owned, V: Owned>(shorter: Entries<K
     part_grows(small.labels, large.labels, shorter.labels, longer.labels, longer.loose, start)
     part_grows(small.contents, large.contents, shorter.values, longer.values, longer.loose, start)
   }
+
   claim shorter.links(span, small, Change {}) == longer.links(span, large, Change {}) by {
     growth_keeps_links(shorter, longer, span.low, large.labels)
   }
@@ -146,30 +248,51 @@ pub proof fn growth_here<K: Ordered + Copy + Owned, V: Owned>(shorter: Entries<K
 
 // Linking or unlinking an entry.
 
-pub proof fn linking_keeps_counts<K: Ordered + Copy + Owned, V: Owned>(loose: Entries<K, V>, linked: Entries<K, V>, label: Int, span: Span<K>, tally: Tally<K>, size: Int) {
+pub proof fn linking_keeps_counts<K: Ordered + Copy + Owned, V: Owned>(
+  loose: Entries<K, V>,
+  linked: Entries<K, V>,
+  label: Int,
+  span: Span<K>,
+  tally: Tally<K>,
+  size: Int,
+) {
   spec start = loose.rank(span.low)
   spec end = loose.rank(span.high)
+
   require loose.links_to(linked, label), not (start <= loose.loose < end)
+
   claim loose.counts(span, tally, size) == linked.counts(span, tally, size)
 
   if start <= end {
-    prove every other: LabelId { loose.tallies_label(start, end, tally, other) == linked.tallies_label(start, end, tally, other) } by {
+    prove every other: LabelId {
+      loose.tallies_label(start, end, tally, other)
+        == linked.tallies_label(start, end, tally, other)
+    } by {
       after_linking(loose.labels, linked.labels, loose.loose, start, other)
       after_linking(loose.labels, linked.labels, loose.loose, end, other)
     }
   }
+
   prove loose.tallies(start, end, tally) == linked.tallies(start, end, tally)
 }
 
 // One of these is the other with one more entry linked, which has this label.
 pub spec fn Entries.differs_by(self, other: Entries<K, V>, change: Change) -> Bool {
-  change.label >= 0 and ((@loose == change.at and @links_to(other, change.label))
-    or (other.loose == change.at and other.links_to(self, change.label)))
+  change.label >= 0
+    and ((@loose == change.at and @links_to(other, change.label))
+      or (other.loose == change.at and other.links_to(self, change.label)))
 }
 
-pub proof fn change_keeps<K: Ordered + Copy + Owned, V: Owned>(was: Entries<K, V>, now: Entries<K, V>, change: Change, end: Int, label: Int) {
+pub proof fn change_keeps<K: Ordered + Copy + Owned, V: Owned>(
+  was: Entries<K, V>,
+  now: Entries<K, V>,
+  change: Change,
+  end: Int,
+  label: Int,
+) {
   require was.differs_by(now, change), label >= 0
-  claim label == change.label or count_before(was.labels, end, label) == count_before(now.labels, end, label)
+  claim label == change.label
+    or count_before(was.labels, end, label) == count_before(now.labels, end, label)
   claim (label == change.label and last_before(now.labels, end, label) <= change.at < end)
     or last_before(was.labels, end, label) == last_before(now.labels, end, label)
 
@@ -181,12 +304,30 @@ pub proof fn change_keeps<K: Ordered + Copy + Owned, V: Owned>(was: Entries<K, V
 }
 
 // A tally whose span has the change is right once that label's total is.
-pub proof fn change_is_tallied<K: Ordered + Copy + Owned, V: Owned>(was: Entries<K, V>, now: Entries<K, V>, at: Int, label: LabelId, span: Span<K>, before: Tally<K>, after: Tally<K>, size: Int) {
+pub proof fn change_is_tallied<K: Ordered + Copy + Owned, V: Owned>(
+  was: Entries<K, V>,
+  now: Entries<K, V>,
+  at: Int,
+  label: LabelId,
+  span: Span<K>,
+  before: Tally<K>,
+  after: Tally<K>,
+  size: Int,
+) {
   spec start = was.rank(span.low)
   spec end = was.rank(span.high)
-  require was.differs_by(now, Change { at, label }), start <= at < end, was.counts(span, before, size)
+
+  require was.differs_by(now, Change { at, label }),
+    start <= at < end,
+    was.counts(span, before, size)
   require now.tallies_label(start, end, after, label)
-  require after.differs_at(before, label, after.count(label) - before.count(label), after.last(label))
+  require after.differs_at(
+    before,
+    label,
+    after.count(label) - before.count(label),
+    after.last(label),
+  )
+
   claim now.counts(span, after, if was.loose == -1 { size - 1 } else { size + 1 })
 
   prove every other: LabelId { now.tallies_label(start, end, after, other) } by {
@@ -196,37 +337,74 @@ pub proof fn change_is_tallied<K: Ordered + Copy + Owned, V: Owned>(was: Entries
   }
 }
 
-pub proof fn change_elsewhere<K: Ordered + Copy + Owned, V: Owned>(was: Entries<K, V>, now: Entries<K, V>, change: Change, span: Span<K>, leaf: Leaf<K, V>) {
+pub proof fn change_elsewhere<K: Ordered + Copy + Owned, V: Owned>(
+  was: Entries<K, V>,
+  now: Entries<K, V>,
+  change: Change,
+  span: Span<K>,
+  leaf: Leaf<K, V>,
+) {
   require was.differs_by(now, change), was.is_leaf_of(span, leaf)
   require not (was.rank(span.low) <= change.at < was.rank(span.high))
   claim now.fills(span, leaf)
-  claim now.links(span, leaf, change) by { change_keeps_links(was, now, change, was.rank(span.low), leaf) }
+  claim now.links(span, leaf, change) by {
+    change_keeps_links(was, now, change, was.rank(span.low), leaf)
+  }
 }
 
-proof fn change_keeps_links<K: Ordered + Copy + Owned, V: Owned>(was: Entries<K, V>, now: Entries<K, V>, change: Change, start: Int, leaf: Leaf<K, V>) {
+proof fn change_keeps_links<K: Ordered + Copy + Owned, V: Owned>(
+  was: Entries<K, V>,
+  now: Entries<K, V>,
+  change: Change,
+  start: Int,
+  leaf: Leaf<K, V>,
+) {
   require was.differs_by(now, change)
   claim every label in leaf.labels {
     label == unlinked
       or (label == change.label and last_before(now.labels, start, label) <= change.at < start)
       or was.key_before(start, label) == now.key_before(start, label)
-  } by { change_keeps(was, now, change, start, label) }
+  } by {
+    change_keeps(was, now, change, start, label)
+  }
 }
 
-pub proof fn change_here<K: Ordered + Copy + Owned, V: Owned>(was: Entries<K, V>, now: Entries<K, V>, change: Change, span: Span<K>, before: Leaf<K, V>, after: Leaf<K, V>) {
+pub proof fn change_here<K: Ordered + Copy + Owned, V: Owned>(
+  was: Entries<K, V>,
+  now: Entries<K, V>,
+  change: Change,
+  span: Span<K>,
+  before: Leaf<K, V>,
+  after: Leaf<K, V>,
+) {
   spec start = was.rank(span.low)
+
   require was.differs_by(now, change), was.is_leaf_of(span, before)
-  require if was.loose == -1 { after.links_to(before, change.at - start) } else {
-    before.links_to(after, change.at - start) and after.labels[change.at - start] == change.label
+  require if was.loose == -1 {
+    after.links_to(before, change.at - start)
+  } else {
+    before.links_to(after, change.at - start)
+      and after.labels[change.at - start] == change.label
       and after.outside_link(change.label) == was.key_before(start, change.label)
   }
+
   require every label in before.labels { after.outside_link(label) == before.outside_link(label) }
+
   claim now.fills(span, after)
   claim now.links(span, after, change) by { change_keeps_links(was, now, change, start, after) }
 }
 
 // Splitting and joining.
 
-pub proof fn tallies_join<K: Ordered + Copy + Owned, V: Owned>(all: Entries<K, V>, start: Int, middle: Int, end: Int, left: Tally<K>, right: Tally<K>, sum: Tally<K>) {
+pub proof fn tallies_join<K: Ordered + Copy + Owned, V: Owned>(
+  all: Entries<K, V>,
+  start: Int,
+  middle: Int,
+  end: Int,
+  left: Tally<K>,
+  right: Tally<K>,
+  sum: Tally<K>,
+) {
   require all.tallies(start, middle, left), all.tallies(middle, end, right)
   require every label: LabelId { sum.is_sum_of(left, right, label, true) }
   claim all.tallies(start, end, sum)
@@ -236,27 +414,48 @@ pub proof fn tallies_join<K: Ordered + Copy + Owned, V: Owned>(all: Entries<K, V
   }
 }
 
-pub proof fn leaf_splits<K: Ordered + Copy + Owned, V: Owned>(all: Entries<K, V>, span: Span<K>, cut: Cut<K>, whole: Leaf<K, V>, left: Leaf<K, V>, empty: Leaf<K, V>, right: Leaf<K, V>) {
+pub proof fn leaf_splits<K: Ordered + Copy + Owned, V: Owned>(
+  all: Entries<K, V>,
+  span: Span<K>,
+  cut: Cut<K>,
+  whole: Leaf<K, V>,
+  left: Leaf<K, V>,
+  empty: Leaf<K, V>,
+  right: Leaf<K, V>,
+) {
   spec at = all.rank(cut) - all.rank(span.low)
+
   require all.is_leaf_of(span, whole), empty.size() == 0
   require left.is_start_of(whole, at), right.extends(empty, whole, at, whole.size())
+
   claim all.fills(Span { ..span, high: cut }, left)
   claim all.fills(Span { ..span, low: cut }, right)
   claim all.links(Span { ..span, high: cut }, left, Change {})
   claim all.links(Span { ..span, low: cut }, right, Change {}) by {
-    prove every i, label in right.labels { label == unlinked or whole.key_before(at, label) == all.key_before(all.rank(cut), label) } by {
+    prove every i, label in right.labels {
+      label == unlinked or whole.key_before(at, label) == all.key_before(all.rank(cut), label)
+    } by {
       prove label == whole.labels[at + i]
       link_in_leaf(all, span, whole, at, label)
     }
   }
 }
 
-pub proof fn leaves_join<K: Ordered + Copy + Owned, V: Owned>(all: Entries<K, V>, first: Span<K>, second: Span<K>, left: Leaf<K, V>, right: Leaf<K, V>, whole: Leaf<K, V>) {
+pub proof fn leaves_join<K: Ordered + Copy + Owned, V: Owned>(
+  all: Entries<K, V>,
+  first: Span<K>,
+  second: Span<K>,
+  left: Leaf<K, V>,
+  right: Leaf<K, V>,
+  whole: Leaf<K, V>,
+) {
   require all.is_leaf_of(first, left), all.is_leaf_of(second, right), first.high == second.low
   require whole.extends(left, right, 0, right.size())
   claim all.fills(Span { ..first, high: second.high }, whole)
   claim all.links(Span { ..first, high: second.high }, whole, Change {}) by {
-    prove every i, label in whole.labels { label == unlinked or whole.outside_link(label) == all.key_before(all.rank(first.low), label) } by {
+    prove every i, label in whole.labels {
+      label == unlinked or whole.outside_link(label) == all.key_before(all.rank(first.low), label)
+    } by {
       label_in_leaf(all, first, left, left.size(), label)
       counted_if_present(all.labels, all.rank(first.low), all.rank(first.high), label)
       if left.has_label(label) {

@@ -1,0 +1,157 @@
+// Which entries are in a range, and how a leaf shows which are their labels' first there.
+
+part of entries
+
+pub proof fn range_divides<K: Ordered + Copy + Owned, V: Owned>(
+  all: Entries<K, V>,
+  range: Range<K>,
+) {
+  claim every at, key in all.keys { (at < all.start(range)) == range.starts_after(key) }
+  claim every at, key in all.keys { (all.start(range) <= at < all.end(range)) == range.has(key) }
+  claim every at, key in all.keys {
+    range.is_backward() or (at >= all.end(range)) == range.ends_before(key)
+  }
+
+  claim if range.is_backward() { all.start(range) == all.end(range) }
+
+  unfold all.start(range)
+  unfold all.end(range)
+}
+
+// The firsts in the leaf where they start are just that leaf's own.
+pub proof fn firsts_in_first_leaf<K: Ordered + Copy + Owned, V: Owned>(
+  all: Entries<K, V>,
+  span: Span<K>,
+  leaf: Leaf<K, V>,
+  start: Int,
+  end: Int,
+) {
+  spec offset = all.rank(span.low)
+
+  require all.fills(span, leaf), 0 <= start <= end <= leaf.size()
+  decreases end
+
+  claim is_offset(
+    firsts(all.labels, offset + start, offset + end),
+    [],
+    firsts(leaf.labels, start, end),
+    offset,
+  )
+
+  if start < end {
+    firsts_in_first_leaf(all, span, leaf, start, end - 1)
+    one_more_first(all.labels, offset + start, offset + end - 1)
+    one_more_first(leaf.labels, start, end - 1)
+    label_in_leaf(all, span, leaf, end - 1, leaf.labels[end - 1])
+  }
+}
+
+// `all` has the `earlier` positions, and then each of the `later` ones plus an offset.
+pub spec fn is_offset(all: [Int], earlier: [Int], later: [Int], offset: Int) -> Bool {
+  all == earlier + later.map(at => offset + at)
+}
+
+pub proof fn first_in_later_leaf<K: Ordered + Copy + Owned, V: Owned>(
+  all: Entries<K, V>,
+  span: Span<K>,
+  leaf: Leaf<K, V>,
+  range: Range<K>,
+  at: Int,
+) {
+  spec offset = all.rank(span.low)
+
+  require all.is_later_leaf(span, leaf, range), 0 <= at < leaf.size()
+
+  claim all.firsts(range, offset + at + 1)
+    == all.firsts(range, offset + at) + if leaf.starts_at(range, at) { [offset + at] } else { [] }
+
+  leaf_says(all, span, leaf)
+  range_divides(all, range)
+  label_in_leaf(all, span, leaf, at, leaf.labels[at])
+  link_in_leaf(all, span, leaf, at, leaf.labels[at])
+  prove leaf.starts_at(range, at) == is_first(all.labels, all.start(range), offset + at)
+  one_more_first(all.labels, all.start(range), offset + at)
+}
+
+// The range starts before this leaf does.
+pub spec fn Entries.is_later_leaf(self, span: Span<K>, leaf: Leaf<K, V>, range: Range<K>) -> Bool {
+  @is_leaf_of(span, leaf) and leaf.is_linked() and @start(range) <= @rank(span.low)
+}
+
+pub proof fn firsts_in_later_leaf<K: Ordered + Copy + Owned, V: Owned>(
+  all: Entries<K, V>,
+  span: Span<K>,
+  leaf: Leaf<K, V>,
+  range: Range<K>,
+  found: Positions,
+  end: Int,
+) {
+  spec offset = all.rank(span.low)
+
+  require all.is_later_leaf(span, leaf, range), 0 <= end <= leaf.size()
+  require every at in 0..leaf.size() { found.has(at) == leaf.starts_at(range, at) }
+  decreases end
+
+  claim is_offset(
+    all.firsts(range, offset + end),
+    all.firsts(range, offset),
+    found.below(end),
+    offset,
+  )
+
+  if end > 0 {
+    firsts_in_later_leaf(all, span, leaf, range, found, end - 1)
+    first_in_later_leaf(all, span, leaf, range, end - 1)
+    unfold found.below(end)
+  }
+}
+
+pub proof fn chains_count_firsts<K: Ordered + Copy + Owned, V: Owned>(
+  all: Entries<K, V>,
+  span: Span<K>,
+  leaf: Leaf<K, V>,
+  range: Range<K>,
+  chains: [Chain<K>],
+  end: Int,
+) {
+  spec offset = all.rank(span.low)
+
+  require all.is_later_leaf(span, leaf, range),
+    0 <= end <= leaf.size(),
+    leaf.are_starting(chains, range)
+  decreases end
+
+  claim all.firsts(range, offset + end).size
+    == all.firsts(range, offset).size + chains.count(chain => chain.first < end)
+
+  if end == 0 { return }
+  chains_count_firsts(all, span, leaf, range, chains, end - 1)
+  first_in_later_leaf(all, span, leaf, range, end - 1)
+  if chains.find_where(chain => chain.first == end - 1) is some(index) {
+    count_differs_at(chains, index, chain => chain.first < end, chain => chain.first < end - 1)
+  } else {
+    count_same(chains, chain => chain.first < end, chain => chain.first < end - 1)
+  }
+}
+
+pub proof fn leaf_has_first<K: Ordered + Copy + Owned, V: Owned>(
+  all: Entries<K, V>,
+  span: Span<K>,
+  leaf: Leaf<K, V>,
+  range: Range<K>,
+  end: Int,
+) {
+  spec offset = all.rank(span.low)
+
+  require all.is_later_leaf(span, leaf, range), 0 <= end <= leaf.size()
+  decreases end
+
+  claim all.firsts(range, offset + end).size >= all.firsts(range, offset).size
+  claim (all.firsts(range, offset + end).size > all.firsts(range, offset).size)
+    == any at in 0..end { leaf.starts_at(range, at) }
+
+  if end > 0 {
+    leaf_has_first(all, span, leaf, range, end - 1)
+    first_in_later_leaf(all, span, leaf, range, end - 1)
+  }
+}

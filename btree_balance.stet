@@ -95,6 +95,7 @@ fn BTree.add_leaf(edit self, place: Place, take separator: K) -> Int {
   @adopt_children(parent.branch)
   prove @is_leaf_split(old self, parent, place.leaf, node)
   proof leaf_split_keeps(old self, self, parent, place.leaf, node)
+  proof leaf_split_is_summarized(old self, self, parent, place.leaf, node)
   node
 }
 
@@ -521,9 +522,12 @@ fn BTree.merge_branches(edit self, slot: Parent, few: ProofOnly<Int>) -> Int {
   @branches[left].join(separator, taken)
   least_link = copy @branches[left].least_link()
   @branches[slot.branch].join_children(slot.position, least_link)
+  spec merged = self
+  prove merged.has_merged(old self, slot, left, right)
   @adopt_children(left)
+  spec halfway = self
   @adopt_children(slot.branch)
-  prove (old self).is_branch_split(self, slot, left, right)
+  proof adoption_ends_merge(old self, merged, halfway, self, slot, left, right)
   proof other_widths_stay(self, old self, slot, left, right)
   proof branch_merge_keeps(self, old self, slot, left, right)
 

@@ -146,10 +146,12 @@ pub fn BTree.each_in<K: Key + Ordered + Copy + Owned, V: Owned, E>(
 pub fn call_visit<K, V, E>(key: K, value: V, visit: fn(K, V) fails E) fails E { visit(key, value) }
 
 // The node to the right of this one, at the same depth.
+// allow(deep-input): each call is a level nearer the root
 fn BTree.next_node(self, parent: Parent) -> Int {
   spec span = @branches[parent.branch].child_span(parent.position)
   proved require @is_wired() and @is_slot(parent) and span.high is not :highest
   decreases @depth(parent.branch)
+  claim terminates
   claim if span.level == 0 {
     @is_leaf(result) and @leaf_spans[result].low == span.high
   } else {
@@ -191,6 +193,7 @@ fn BTree.rows_between(self, first: Int, last: Int) -> List<Siblings> {
 }
 
 // Adds the subtrees between two nodes of the same depth.
+// allow(deep-input): each call is a level nearer the root
 fn BTree.add_rows(
   self,
   left: Parent,
@@ -201,6 +204,7 @@ fn BTree.add_rows(
   proved require @is_wired() and @is_slot_left_of(left, right)
   proved require @tile(rows, @end_of(first), @rank_at(left.branch, left.position + 1))
   decreases @depth(left.branch)
+  claim terminates
   claim @tile(rows, @end_of(first), @rank_at(right.branch, right.position))
   claim rows.size <= old rows.size + 2 * @depth(left.branch) + 1
 
@@ -247,6 +251,7 @@ fn BTree.leaves_to_search(
 }
 
 // These children are wholly in the range, so each one that it enters has a label's first entry.
+// allow(deep-input): each call is a level nearer the leaves
 fn BTree.search_children(
   self,
   range: Range<K>,
@@ -260,6 +265,7 @@ fn BTree.search_children(
     and @all.start(range) <= @rank_at(row.branch, row.start)
   proved require @have_firsts(found, range, @end_of(first), @rank_at(row.branch, row.start))
   decreases @level(row.branch)
+  claim terminates
   claim @have_firsts(found, range, @end_of(first), @rank_at(row.branch, row.end))
 
   branch = @branches[row.branch]

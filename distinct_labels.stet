@@ -8,10 +8,18 @@
 
 pub module
 
-import ./btree { BTree, Place }
-import ./entries { is_ascending }
-import ./labeling { count_before }
-import ./labels { LabelId, Labels }
+part proofs/map
+
+import ./btree { BTree, Place, call_visit }
+import ./entries {
+  Entries, is_ascending, key_is_at_rank, keys_ascend, keys_find_values, range_divides,
+}
+import ./labeling {
+  after_insertion, after_linking, count_before, count_like, counted_if_present, counts_add_up,
+  firsts, firsts_differ, is_first, is_insertion, label_has_first, linking_changes, one_more,
+  one_more_first, unlinked,
+}
+import ./labels { LabelId, Labels, no_more_ids_than_labels, one_id_per_label }
 import ./range as ranges
 import ./summary as summaries
 
@@ -29,10 +37,10 @@ pub type LabelMap<K: Key + Ordered + Copy + Owned, L: Key + Copy + Owned, V: Own
   entries: BTree<K, Entry<L, V>>,
   labels: Labels<L>,
 }
-  tested claim @is_valid()
+  claim @is_valid()
 
 pub fn LabelMap.new() -> LabelMap<K, L, V> {
-  tested claim result.size() == 0 and every key: K { result.entry_at(key) is none }
+  claim result.size() == 0 and every key: K { result.entry_at(key) is none }
 
   LabelMap { entries: BTree.new(), labels: Labels.new() }
 }
@@ -44,100 +52,155 @@ pub fn LabelMap.size(self) -> Int { @entries.size() }
 pub fn LabelMap.get(self, key: K) -> read Entry<L, V>? {
   from self
 
-  tested claim identical(result, @entry_at(key))
+  claim identical(result, @entry_at(key))
 
   (place, is_found) = @entries.find(key)
+  proof key_is_at_rank(@entries.all, key)
   if is_found { @entries.value(place) } else { none }
 }
 
 // Stores an entry, and returns the one that it replaces, or none if the key is new.
 pub fn LabelMap.put(edit self, take key: K, take label: L, take value: V) -> Entry<L, V>? {
-  tested claim identical(result, (old self).entry_at(old key))
-  tested claim @differs_at(old self, old key, Entry { label: old label, value: old value })
-  tested claim @size() == (old self).size() + Int(result is none)
+  claim identical(result, (old self).entry_at(old key))
+  claim @differs_at(old self, old key, Entry { label: old label, value: old value })
+  claim @size() == (old self).size() + Int(result is none)
 
   (place, is_found) = @entries.find(key)
-  if is_found {
-    old_label = @replace_label(place, label)
-    @entries.edit_value(place, (edit entry) => swap(edit entry.value, edit value))
-    return Entry { label: old_label, value }
+  proof key_is_at_rank(@entries.all, key)
+  if not is_found {
+    @insert(place, key, Entry { label, value })
+    return none
   }
 
-  @entries.insert(place, key, @labels.acquire(label), Entry { label, value })
-  none
+  old_label = @replace_label(place, label)
+  old_value = @replace_value(place, value)
+  proof only_value_changes((old @entries).all, @entries.all, (old @entries).position(place))
+  Entry { label: old_label, value: old_value }
+}
+
+fn LabelMap.insert(edit self, place: Place, take key: K, take entry: Entry<L, V>) {
+  proved require @entries.is_found_at(place, key, false)
+  claim @differs_at(old self, key, entry) and @size() == (old self).size() + 1
+
+  id = @labels.acquire(entry.label)
+  @entries.insert(place, key, id, entry)
+  proof only_entry_is_added((old @entries).all, @entries.all, (old @entries).position(place))
+}
+
+fn LabelMap.replace_value(edit self, place: Place, take value: V) -> V {
+  spec was = (old @entries).all
+  spec at = (old @entries).position(place)
+  proved require @entries.is_taken(place)
+  claim identical(result, was.values[at].value)
+    and identical(@entries.all, was.with_value(at, Entry { ..was.values[at], value }))
+
+  @entries.edit_value(place, (edit entry) => swap(edit entry.value, edit value))
+  value
 }
 
 fn LabelMap.replace_label(edit self, place: Place, take label: L) -> L {
+  spec was = (old @entries).all
+  spec at = (old @entries).position(place)
+  proved require @entries.is_taken(place)
+  claim @entries.is_taken(place)
+    and @entries.position(place) == at
+    and result == was.values[at].label
+  claim identical(@entries.all.keys, was.keys)
+  claim identical(@entries.all.values, was.values.with_item_at(at, Entry {
+    ..was.values[at],
+    label,
+  }))
+
+  proof counted_if_present(was.labels, 0, was.size(), was.labels[at])
   id = @labels.acquire(label)
   @labels.release(@entries.label(place))
   @entries.relabel(place, id)
   @entries.edit_value(place, (edit entry) => swap(edit entry.label, edit label))
+  proof {
+    linking_changes(was.without_label(at).labels, was.labels, at)
+    linking_changes(was.without_label(at).labels, @entries.all.labels, at)
+    all_are_counted(@entries.all.labels)
+  }
+
   label
 }
 
 // Removes an entry and returns it, or returns none if the key isn't in the map.
 pub fn LabelMap.remove(edit self, key: K) -> Entry<L, V>? {
-  tested claim identical(result, (old self).entry_at(key))
-  tested claim @differs_at(old self, key, none)
-  tested claim @size() == (old self).size() - Int(result is not none)
+  claim identical(result, (old self).entry_at(key))
+  claim @differs_at(old self, key, none)
+  claim @size() == (old self).size() - Int(result is not none)
 
   (place, is_found) = @entries.find(key)
+  proof key_is_at_rank(@entries.all, key)
   if not is_found { return none }
+  proof all_are_counted(@entries.all.labels)
   @labels.release(@entries.label(place))
-  @entries.remove(place)
+  entry = @entries.remove(place)
+  proof only_entry_is_added(@entries.all, (old @entries).all, (old @entries).position(place))
+  proof all_are_counted(@entries.all.labels)
+  entry
 }
 
 // Changes an entry's label and keeps its value. Returns the label that it had, or none if the key
 // isn't in the map, which is then left as it was.
 pub fn LabelMap.relabel(edit self, key: K, take label: L) -> L? {
-  tested claim if (old self).entry_at(key) is some(was) {
+  claim if (old self).entry_at(key) is some(was) {
     result == was.label and @differs_at(old self, key, Entry { ..was, label: old label })
   } else {
     result is none and @differs_at(old self, key, none)
   }
 
-  tested claim @size() == (old self).size()
+  claim @size() == (old self).size()
 
   (place, is_found) = @entries.find(key)
-  if is_found { @replace_label(place, label) } else { none }
+  proof key_is_at_rank(@entries.all, key)
+  if not is_found { return none }
+  old_label = @replace_label(place, label)
+  proof only_value_changes((old @entries).all, @entries.all, (old @entries).position(place))
+  old_label
 }
 
 // Returns each label in the range once, in order of first appearance. It takes logarithmic time for
 // each label.
 pub fn LabelMap.labels_in(self, range: Range<K>) -> List<Summary<K, L>> {
   // Every label in the range is reported.
-  tested claim every key in @keys() {
+  claim every key in @keys() {
     if range.has(key) {
       any summary in result { @label_at(key) == summary.label }
     }
   }
 
   // Each one that's reported is in the range, with these first and last keys and this count.
-  tested claim every summary in result { @is_summary_of(range, summary) }
+  claim every summary in result { @is_summary_of(range, summary) }
 
   // They're in order of first appearance, and none is repeated.
-  tested claim every j in 0..result.size {
+  claim every j in 0..result.size {
     every i in 0..j {
       result[i].first_key < result[j].first_key and result[i].label != result[j].label
     }
   }
 
-  tested claim result.sum(summary => summary.count) == @keys().count(key => range.has(key))
+  claim result.sum(summary => summary.count) == @keys().count(key => range.has(key))
 
-  @entries.labels_in(range, @labels)
+  found = @entries.labels_in(range, @labels)
+  proof listing_is_right(self, range, found)
+  found
 }
 
 // The number of different labels in the range. It takes logarithmic time for each label.
 pub fn LabelMap.count_labels_in(self, range: Range<K>) -> Int {
-  tested claim result == @keys().count(key => @is_first_appearance(key, range))
+  claim result == @keys().count(key => @is_first_appearance(key, range))
 
+  proof firsts_are_counted(self, range)
   @entries.count_labels_in(range, @labels.size())
 }
 
 // The number of entries in the range. It takes logarithmic time.
 pub fn LabelMap.count_entries_in(self, range: Range<K>) -> Int {
-  tested claim result == @keys().count(key => range.has(key))
+  claim result == @keys().count(key => range.has(key))
 
+  proof range_is_counted(@entries.all, range, @entries.all.size())
   @entries.count_entries_in(range)
 }
 
@@ -148,6 +211,22 @@ pub fn LabelMap.each_in<K: Key + Ordered + Copy + Owned, L: Key + Copy + Owned, 
   range: Range<K>,
   visit: fn(K, Entry<L, V>) fails E,
 ) fails E {
+  spec keys = @keys().filter(key => range.has(key))
+  claim before call_visit<K, Entry<L, V>>(key, entry, _) {
+    keys.get(call_visit.calls.size) == key
+      and identical(@entry_at(key), entry)
+      and call_visit never failed
+  }
+
+  claim if succeeds {
+    call_visit.calls.size == keys.size and call_visit never failed
+  }
+
+  proof {
+    range_is_counted(@entries.all, range, @entries.all.size())
+    keys_find_values(@entries.all)
+  }
+
   @entries.each_in(range, visit)
 }
 
@@ -166,16 +245,16 @@ pub spec fn LabelMap.label_at(self, key: K) -> L? { (try @entry_at(key)).label }
 
 // Each of the map's keys once, in order.
 pub spec fn LabelMap.keys(self) -> [K] {
-  tested claim is_ascending(result) and result.size == @size()
-  tested claim every key: K { result.has(key) == (@entry_at(key) is not none) }
+  claim is_ascending(result) and result.size == @size()
+  claim every key: K { result.has(key) == (@entry_at(key) is not none) }
 
   @entries.all.keys
 }
 
 // The keys in the range that have this label, in order.
 pub spec fn LabelMap.keys_with(self, label: L, range: Range<K>) -> [K] {
-  tested claim is_ascending(result)
-  tested claim every key: K {
+  claim is_ascending(result)
+  claim every key: K {
     result.has(key) == (range.has(key) and @label_at(key) == label)
   }
 

@@ -16,9 +16,3 @@ test "nothing is kept for a label that has gone" (edits: List<(FewKeys, Color?)>
     expect map.labels.size() == in_use.size and map.labels.id_limit() <= Color.all.size
   }
 }
-
-test "the claims' keys_with has just a label's keys in the range" {
-  var map = LabelMap<Int, Color>.new()
-  for key in reverse 0..9 { _ = map.put(key, Color.all[key % 3], ()) }
-  claim map.keys_with(:green, Range.closed(2, 8)) == [4, 7]
-}

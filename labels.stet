@@ -105,3 +105,14 @@ spec fn Labels.is_valid(self) -> Bool {
     and (every id in free { id < @positions.size and not @is_in_use(id) })
     and free.all_distinct(id => id)
 }
+
+pub proof fn one_id_per_label<L: Key + Copy + Owned>(labels: Labels<L>, a: Int, b: Int) {
+  claim if labels.label_of(a) is some(label) and labels.label_of(b) == label { a == b }
+}
+
+pub proof fn no_more_ids_than_labels<L: Key + Copy + Owned>(labels: Labels<L>, ids: [Int]) {
+  require ids.all_distinct(id => id), every id in ids { labels.label_of(id) is not none }
+  claim ids.size <= labels.size()
+
+  pigeonhole_in_range(ids, id => Int(labels.positions.get(id) else 0), 0, labels.size())
+}

@@ -3,6 +3,8 @@
 
 import ./distinct_labels { LabelMap, Range }
 
+pub data Found {}
+
 pub fn use_texts(key: Str, label: Str, value: Str, range: Range<Text>) {
   var map = LabelMap<Text, Text, Text>.new()
   _ = map.put(key, label, value)
@@ -11,5 +13,6 @@ pub fn use_texts(key: Str, label: Str, value: Str, range: Range<Text>) {
   _ = map.labels_in(range)
   _ = map.count_labels_in(range)
   _ = map.count_entries_in(range)
+  map.each_in(range, (other, _) => if other == key { fail Found {} })
   _ = map.remove(key)
 }

@@ -311,6 +311,39 @@ proof fn leaf_split_keeps<K: Key + Ordered + Copy + Owned, V: Owned>(
   }
 }
 
+proof fn leaf_split_is_summarized<K: Key + Ordered + Copy + Owned, V: Owned>(
+  joined: BTree<K, V>,
+  split: BTree<K, V>,
+  slot: Parent,
+  left: Int,
+  right: Int,
+) {
+  spec children = split.branches[slot.branch].children
+
+  require joined.is_wired(),
+    joined.is_summarized(no_node, no_node),
+    split.is_leaf_split(joined, slot, left, right)
+  require split.is_summary(children[slot.position], true),
+    split.is_summary(children[slot.position + 1], true)
+  require every index, leaf in joined.leaves {
+    index == left or index == right or identical(split.leaves.get(index), leaf)
+  }
+
+  claim split.is_summarized(no_node, slot.branch)
+
+  prove every index, branch in split.branches {
+    every position, child in branch.children {
+      if split.is_branch(index) and (branch.has_leaves or child.node != slot.branch) {
+        split.is_summary(child, branch.has_leaves)
+      }
+    }
+  } by {
+    was_at = position - Int(index == slot.branch and position > slot.position)
+    about_slot(joined, index, was_at)
+    prove joined.is_summary(joined.branches[index].children[was_at], branch.has_leaves)
+  }
+}
+
 proof fn leaf_merge_keeps<K: Key + Ordered + Copy + Owned, V: Owned>(
   joined: BTree<K, V>,
   split: BTree<K, V>,
@@ -370,26 +403,108 @@ spec fn BTree.is_branch_split(
       @branches[slot.branch].separators[slot.position],
       @branches[right],
     )
-    and (every index in 0..@leaves.size {
-      if @is_leaf(index) {
-        @leaf_parents[index].is_moved(joined.leaf_parents[index], slot, left, right, @width(left))
-      }
-    })
-    and (every index in 0..max(@branches.size, joined.branches.size) {
-      index == right or @is_branch(index) == joined.is_branch(index)
-    })
-    and every index, was in joined.branches {
-      if joined.is_branch(index) and @branches.get(index) is some(now) {
-        (index == left
-            or index == slot.branch
-            or identical(now, Branch { ..was, parent: now.parent }))
-          and if was.parent is some(from) {
-            now.parent is some(to) and to.is_moved(from, slot, left, right, @width(left))
-          } else {
-            now.parent is none
-          }
-      }
+    and (every index in 0..@leaves.size { @has_moved_leaf(joined, slot, left, right, index) })
+    and every index in 0..max(@branches.size, joined.branches.size) {
+      @has_moved_branch(joined, slot, left, right, index)
     }
+}
+
+spec fn BTree.has_moved_leaf(
+  self,
+  joined: BTree<K, V>,
+  slot: Parent,
+  left: Int,
+  right: Int,
+  index: Int,
+) -> Bool {
+  not (@is_leaf(index) and joined.is_leaf(index))
+    or @leaf_parents[index].is_moved(joined.leaf_parents[index], slot, left, right, @width(left))
+}
+
+spec fn BTree.has_moved_branch(
+  self,
+  joined: BTree<K, V>,
+  slot: Parent,
+  left: Int,
+  right: Int,
+  index: Int,
+) -> Bool {
+  if not joined.is_branch(index) { return index == right or not @is_branch(index) }
+  if not @is_branch(index) { return false }
+  (was, now) = (joined.branches[index], @branches[index])
+  (index == left or index == slot.branch or identical(now, Branch { ..was, parent: now.parent }))
+    and if was.parent is some(from) {
+      now.parent is some(to) and to.is_moved(from, slot, left, right, @width(left))
+    } else {
+      now.parent is none
+    }
+}
+
+// `merged` has made the two branches one, but hasn't yet told any child where it is now.
+spec fn BTree.has_merged(self, split: BTree<K, V>, slot: Parent, left: Int, right: Int) -> Bool {
+  split.has_child(slot, false, left)
+    and split.is_branch(left)
+    and split.is_branch(right)
+    and @branches.size == split.branches.size
+    and split.branches[slot.branch].has_split_child(@branches[slot.branch], slot.position)
+    and split.branches[slot.branch].children[slot.position + 1].node == right
+    and @branches[left].is_made_of(
+      split.branches[left],
+      split.branches[slot.branch].separators[slot.position],
+      split.branches[right],
+    )
+    and not @is_branch(right)
+    and identical(self, BTree { ..split, branches: @branches, free_branches: @free_branches })
+    and every index, branch in @branches {
+      index == left
+        or index == right
+        or index == slot.branch
+        or identical(branch, split.branches[index])
+    }
+}
+
+proof fn adoption_ends_merge<K: Key + Ordered + Copy + Owned, V: Owned>(
+  split: BTree<K, V>,
+  merged: BTree<K, V>,
+  halfway: BTree<K, V>,
+  joined: BTree<K, V>,
+  slot: Parent,
+  left: Int,
+  right: Int,
+) {
+  require split.is_wired(), merged.has_merged(split, slot, left, right)
+  require halfway.has_adopted(merged, left, merged.width(left)),
+    joined.has_adopted(halfway, slot.branch, merged.width(slot.branch))
+  claim split.is_branch_split(joined, slot, left, right)
+
+  about_children(split, slot.branch)
+  about_children(split, left)
+  about_children(split, right)
+  prove left != right and left != slot.branch and right != slot.branch
+  prove every position, child in split.branches[right].children {
+    merged.branches[left].children[split.width(left) + position] == child
+  }
+
+  prove every index in 0..split.leaves.size {
+    split.has_moved_leaf(joined, slot, left, right, index)
+  } by {
+    about_leaf(split, index)
+    cases split.leaf_parents[index].branch == left, split.leaf_parents[index].branch == right
+  }
+
+  prove every index in 0..split.branches.size {
+    split.has_moved_branch(joined, slot, left, right, index)
+  } by {
+    about_branch(split, index)
+    if split.branches[index].parent is some(parent) {
+      prove halfway.branches[index].parent is some(moved)
+        and if parent.branch == right {
+          moved.is_at(left, split.width(left) + parent.position)
+        } else {
+          moved == parent
+        }
+    }
+  }
 }
 
 proof fn other_widths_stay<K: Key + Ordered + Copy + Owned, V: Owned>(

@@ -467,3 +467,16 @@ pub proof fn leaves_join<K: Ordered + Copy + Owned, V: Owned>(
     }
   }
 }
+
+pub proof fn keys_find_values<K: Ordered + Copy + Owned, V: Owned>(all: Entries<K, V>) {
+  claim every at, key in all.keys { identical(all.get(key), all.values[at]) }
+}
+
+pub proof fn key_is_at_rank<K: Ordered + Copy + Owned, V: Owned>(all: Entries<K, V>, key: K) {
+  claim identical(
+    all.get(key),
+    if all.has(key) { all.values[all.rank(:before(key))] } else { none },
+  )
+
+  if all.keys.find_where(other => other == key) is some(at) { rank_of_key(all, at) }
+}

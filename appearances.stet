@@ -19,6 +19,7 @@ pub fn note_first_leaf<K: Ordered + Copy + Owned, V: Owned>(
   from leaf
   spec all = firsts(leaf.labels, start, leaf.size())
   proved require leaf.is_linked() and 0 <= start <= leaf.size() and noted.size == 0
+  claim never panics
   claim has_noted(noted, [], leaf, all)
 
   var rest = leaf.firsts_among(start, leaf.size())
@@ -45,6 +46,7 @@ pub fn note_later_leaf<K: Ordered + Copy + Owned, V: Owned>(
   spec offset = all.rank(span.low)
   proved require all.is_later_leaf(span, leaf, range) and 0 <= end <= leaf.size()
   proved require are_noted(noted, all, all.firsts(range, offset))
+  claim never panics
   claim are_noted(noted, all, all.firsts(range, offset + end))
 
   chains = leaf.chains_starting_in(range)

@@ -17,22 +17,24 @@ import ./entries {
   Change, Cut, Entries, Span, chains_count_firsts, change_elsewhere, change_here, change_is_tallied,
   firsts_in_first_leaf, growth_elsewhere, growth_here, growth_keeps_counts, keys_ascend,
   label_in_leaf, leaf_has_first, leaf_says, leaf_splits, leaves_join, link_in_leaf,
-  linking_keeps_counts, range_divides, rank_divides, rank_grows, rank_of_key, ranks_ascend,
-  tallies_join, tally_says,
+  linking_keeps_counts, max_entries, range_divides, rank_divides, rank_grows, rank_of_key,
+  ranks_ascend, tallies_join, tally_says,
 }
 import ./labeling {
   after_linking, count_before, counted_if_present, firsts, firsts_grow, is_insertion, last_before,
 }
-import ./labels { LabelId, Labels }
+import ./labels { LabelId, Labels, map_is_full }
 import ./leaf { Leaf, is_less, least_link_starts, max_leaf_size, starts_chain, stretch_says }
 import ./range { Range }
 import ./summary { Summary }
 import ./tally { Tally, dense_limit }
-import ./totals { Totals, leaf_is_covered, tally_is_covered }
+import ./totals { Totals, leaf_fits, leaf_is_covered, max_pieces, tally_fits, tally_is_covered }
+
+const max_fanout = 32
 
 // How wide the nodes may be. Tests use narrow ones, to get a deep tree from a few entries.
-pub data Shape { leaf_size: Int = max_leaf_size, fanout: Int = 32 }
-  where 2 <= leaf_size <= max_leaf_size and fanout >= 3
+pub data Shape { leaf_size: Int = max_leaf_size, fanout: Int = max_fanout }
+  where 2 <= leaf_size <= max_leaf_size and 3 <= fanout <= max_fanout
 
 pub type BTree<K: Key + Ordered + Copy + Owned, V: Owned> {
   shape: Shape,
@@ -108,12 +110,11 @@ pub fn BTree.size(self) -> Int {
 }
 
 pub fn BTree.value(self, place: Place) -> read V {
-  claim if @is_valid() and @is_taken(place) {
-    identical(result, @all.values[@position(place)])
-  } by {
-    leaf_says(@all, @leaf_spans[place.leaf], @leaves[place.leaf])
-  }
+  proved require @is_valid() and @is_taken(place)
+  claim never panics
+  claim identical(result, @all.values[@position(place)])
 
+  proof leaf_says(@all, @leaf_spans[place.leaf], @leaves[place.leaf])
   @leaves[place.leaf].value(place.at)
 }
 
@@ -131,16 +132,18 @@ pub inline fn BTree.edit_value(edit self, place: Place, change: fn(edit V)) {
 }
 
 pub fn BTree.label(self, place: Place) -> LabelId {
-  claim if @is_valid() and @is_taken(place) { result == @all.labels[@position(place)] } by {
-    leaf_says(@all, @leaf_spans[place.leaf], @leaves[place.leaf])
-  }
+  proved require @is_valid() and @is_taken(place)
+  claim never panics
+  claim result == @all.labels[@position(place)]
 
+  proof leaf_says(@all, @leaf_spans[place.leaf], @leaves[place.leaf])
   @leaves[place.leaf].label(place.at)
 }
 
 // Returns the key's place, and whether the key is there.
 pub fn BTree.find(self, key: K) -> (Place, Bool) {
   proved require @is_valid()
+  claim never panics
   claim @is_found_at(result.0, key, result.1)
 
   proof about_root(self)
@@ -199,9 +202,15 @@ fn BTree.parent_of(self, branch: Int) -> Parent {
 // Adds an entry at the place that `find` gave for its key, which isn't in the tree.
 pub fn BTree.insert(edit self, found: Place, take key: K, label: LabelId, take value: V) {
   proved require @is_valid() and @is_found_at(found, key, false)
-  claim @is_valid() and identical(@all, (old @all).with_entry(key, value).with_label(label))
+  claim never panics except [map_is_full]
+  claim @is_valid()
+    and (old @all).size() < max_entries
+    and identical(@all, (old @all).with_entry(key, value).with_label(label))
 
+  proof about_root(self)
+  if @size() == max_entries { map_is_full() }
   place = @make_room(found, key)
+  proof place_is_in_leaf(self, place, key)
   spec was = self
   @all = proof_only(@all.with_entry(key, value))
   @leaves[place.leaf].insert(place.at, key, value)
@@ -218,6 +227,7 @@ pub fn BTree.insert(edit self, found: Place, take key: K, label: LabelId, take v
 pub fn BTree.remove(edit self, place: Place) -> V {
   spec at = (old self).position(place)
   proved require @is_valid() and @is_taken(place)
+  claim never panics
   claim @is_valid() and identical(@all, (old @all).without_label(at).without_loose())
   claim identical(result, (old @all).values[at])
 
@@ -240,6 +250,7 @@ pub fn BTree.remove(edit self, place: Place) -> V {
 pub fn BTree.relabel(edit self, place: Place, label: LabelId) {
   spec at = (old self).position(place)
   proved require @is_valid() and @is_taken(place)
+  claim never panics
   claim @is_valid() and identical(@all, (old @all).without_label(at).with_label(label))
   claim @is_taken(place) and @position(place) == at
 

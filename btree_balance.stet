@@ -6,6 +6,7 @@ part of btree
 // Returns the place for a new key, in a leaf that has room for it.
 fn BTree.make_room(edit self, place: Place, key: K) -> Place {
   proved require @is_valid() and @is_found_at(place, key, false)
+  claim never panics
   claim @is_sound()
     and @is_balanced(no_node)
     and @is_filled(result.leaf)
@@ -37,6 +38,7 @@ fn BTree.make_room(edit self, place: Place, key: K) -> Place {
 // Moves the entries from the separator's place on to a new leaf, and returns its index.
 fn BTree.split_leaf(edit self, place: Place, take separator: K) -> Int {
   proved require @is_valid() and @is_place_of(place, separator) and place.at > 0
+  claim never panics
   claim @is_sound()
     and @is_balanced(no_node)
     and @has_split_leaf(old self, place, result, separator)
@@ -53,6 +55,7 @@ fn BTree.add_leaf(edit self, place: Place, take separator: K) -> Int {
   spec slot = (old @leaf_parents)[place.leaf]
   spec span = (old @leaf_spans)[place.leaf]
   proved require @is_valid() and @is_place_of(place, separator) and place.at > 0
+  claim never panics
   claim @is_sound_but_for(slot.branch) and @has_split_leaf(old self, place, result, separator)
   claim @is_balanced(slot.branch) and 2 <= @width(slot.branch) <= @shape.fanout + 1
 
@@ -118,6 +121,8 @@ fn Branch.split_child(
   take separator: K,
   take right: Child<K>,
 ) {
+  proved require 0 <= position < @children.size == @separators.size + 1
+  claim never panics
   claim @has_split_child(old self, position) and @children[position].least_link == left_link
   claim @separators[position] == separator and @children[position + 1] == right
 
@@ -128,6 +133,8 @@ fn Branch.split_child(
 
 // Removes the child after the one at this position, which has taken its entries.
 fn Branch.join_children(edit self, position: Int, take least_link: K?) {
+  proved require 0 <= position < @separators.size == @children.size - 1
+  claim never panics
   claim (old self).has_split_child(self, position) and @children[position].least_link == least_link
 
   @children[position].least_link = least_link
@@ -138,6 +145,8 @@ fn Branch.join_children(edit self, position: Int, take least_link: K?) {
 // Call this when a branch's children have changed. It tells each where it is now.
 fn BTree.adopt_children(edit self, index: Int) {
   proved require 0 <= index < @branches.size and are_different(@branches[index].children)
+  proved require @has_nodes_for(index)
+  claim never panics
   claim @has_adopted(old self, index, @width(index))
 
   for position in 0..@branches[index].children.size {
@@ -156,6 +165,7 @@ fn BTree.adopt_children(edit self, index: Int) {
 fn BTree.split_if_large(edit self, full: Int) {
   proved require @is_sound() and @all.loose == -1 and @is_branch(full) and @is_balanced(full)
   proved require @fewest(full) <= @width(full) <= 2 * @shape.fanout
+  claim never panics
   claim @is_sound() and @is_balanced(no_node) and @has_leaves_of(old self)
 
   var index = full
@@ -173,6 +183,7 @@ fn BTree.split_if_large(edit self, full: Int) {
 fn BTree.split_branch(edit self, left: Int) {
   spec above = (old @branches)[left].parent?.branch else root
   proved require @can_split(left) and @holds(Change {}) and @all.loose == -1
+  claim never panics
   claim @is_sound() and @has_one_more_child(old self, above)
 
   proof about_branch(self, left)
@@ -186,9 +197,9 @@ fn BTree.split_branch(edit self, left: Int) {
 // Moves half of a branch's children to a new one, and returns its index. The caller has to count
 // both.
 fn BTree.add_branch(edit self, index: Int) -> Int {
-  spec span = (old @branches)[index].span
   spec above = (old @branches)[index].parent?.branch else root
   proved require @can_split(index)
+  claim never panics
   claim @is_wired()
     and @is_counted(index, result)
     and @is_summarized(no_node, above)
@@ -227,6 +238,7 @@ fn BTree.add_branch(edit self, index: Int) -> Int {
 // Takes out the later half of the children, and the separator before them.
 fn Branch.split(edit self) -> (K, Branch<K>) {
   proved require @is_ordered() and @children.size >= 2
+  claim never panics
   claim (old self).is_made_of(self, result.0, result.1)
 
   half = @children.size / 2
@@ -247,6 +259,7 @@ fn BTree.lower_root(edit self) -> Int {
   proved require @is_sound()
     and @is_balanced(root)
     and @shape.fanout < @width(root) <= 2 * @shape.fanout
+  claim never panics
   claim @can_split(result) and @has_leaves_of(old self)
 
   proof {
@@ -284,6 +297,7 @@ fn BTree.recount(edit self, index: Int, neighbor: ProofOnly<Int>) {
     and @is_counted(index, neighbor)
   proved require not @is_branch(neighbor)
     or @branches[neighbor].span.level == @branches[index].span.level
+  claim never panics
   claim @is_recounted(old self) and @is_counted(neighbor, no_node) and @is_wired()
   claim every odd: Int {
     if (old self).is_balanced(odd) { @is_balanced(odd) }
@@ -301,6 +315,7 @@ fn BTree.recount(edit self, index: Int, neighbor: ProofOnly<Int>) {
     invariant not tally.is_dense()
 
     spec before = tally
+    proof tally_is_small(@all, start, start + size, tally)
     proof about_slot(self, index, position)
     if @branches[index].has_leaves {
       proof leaf_is_held(self, child.node, Change {})
@@ -317,6 +332,7 @@ fn BTree.recount(edit self, index: Int, neighbor: ProofOnly<Int>) {
     } else {
       below = @branches[child.node]
       prove @all.counts(below.span, below.tally, below.size)
+      proof tally_is_small(@all, start + size, start + size + below.size, below.tally)
       tally.append_all(below.tally)
       proof tallies_join(
         @all,
@@ -339,6 +355,8 @@ fn BTree.recount(edit self, index: Int, neighbor: ProofOnly<Int>) {
 }
 
 fn append_leaf<K: Ordered + Copy + Owned, V: Owned>(edit tally: Tally<K>, leaf: Leaf<K, V>) {
+  proved require is_small(tally, 0)
+  claim never panics
   claim tally.is_dense() == (old tally).is_dense()
   claim every label: LabelId {
     has_appended(old tally, tally, leaf, label, leaf.has_label(label))
@@ -368,6 +386,7 @@ fn BTree.merge_if_small(edit self, leaf: Int) {
     and @is_balanced(no_node)
     and @is_leaf(leaf)
     and @is_filled(leaf)
+  claim never panics
   claim @is_valid() and identical(@all, old @all)
 
   size = @leaves[leaf].size()
@@ -416,6 +435,7 @@ fn BTree.merge_leaves(edit self, slot: Parent, small: ProofOnly<Int>) {
   proved require small == children[slot.position].node or small == children[slot.position + 1].node
   proved require @rank_at(slot.branch, slot.position + 2) - @rank_at(slot.branch, slot.position)
     <= @shape.leaf_size
+  claim never panics
   claim @is_sound_but_for(slot.branch)
     and @is_filled(no_node)
     and identical(@all, old @all)
@@ -459,6 +479,7 @@ fn BTree.merge_leaves(edit self, slot: Parent, small: ProofOnly<Int>) {
   @adopt_children(slot.branch)
   prove (old self).is_leaf_split(self, slot, left, right)
   proof leaf_merge_keeps(self, old self, slot, left, right)
+  proof leaf_merge_is_summarized(self, old self, slot, left, right)
 }
 
 // Merges a branch that has too few children with its neighbor, and splits them again if they have
@@ -466,6 +487,7 @@ fn BTree.merge_leaves(edit self, slot: Parent, small: ProofOnly<Int>) {
 fn BTree.merge_if_few(edit self, shrunk: Int) {
   proved require @is_sound() and @all.loose == -1 and @is_branch(shrunk) and @is_balanced(shrunk)
   proved require 1 <= @width(shrunk) <= @shape.fanout
+  claim never panics
   claim @is_sound() and @is_balanced(no_node) and @has_leaves_of(old self)
 
   var index = shrunk
@@ -501,6 +523,7 @@ fn BTree.merge_branches(edit self, slot: Parent, few: ProofOnly<Int>) -> Int {
     and not @branches[slot.branch].has_leaves
     and slot.position + 1 < children.size
   proved require few == children[slot.position].node or few == children[slot.position + 1].node
+  claim never panics
   claim @is_sound_but_for(slot.branch) and @has_leaves_of(old self)
   claim @is_branch(result) and @branches[result].parent == slot and @is_balanced_around(result)
   claim 2 <= @width(result) <= 2 * @shape.fanout and @width(slot.branch) < @shape.fanout
@@ -511,6 +534,8 @@ fn BTree.merge_branches(edit self, slot: Parent, few: ProofOnly<Int>) -> Int {
     about_children(self, slot.branch)
     about_slot(self, slot.branch, slot.position)
     about_slot(self, slot.branch, slot.position + 1)
+    branch_is_small(self, left)
+    branch_is_small(self, right)
     about_children(self, left)
     about_children(self, right)
     branch_has_one_slot(self, left)
@@ -537,6 +562,8 @@ fn BTree.merge_branches(edit self, slot: Parent, few: ProofOnly<Int>) -> Int {
 fn Branch.join(edit self, take separator: K, take right: Branch<K>) {
   proved require @is_ordered() and right.is_ordered() and @span.level == right.span.level
   proved require @span.high == :before(separator) and right.span.low == @span.high
+  proved require is_small(@tally, @size) and is_small(right.tally, right.size)
+  claim never panics
   claim @is_made_of(old self, separator, right) and @is_sum_of(old self, right)
 
   @span = proof_only(Span { ..@span, high: right.span.high })
@@ -550,6 +577,7 @@ fn Branch.join(edit self, take separator: K, take right: Branch<K>) {
 // If the root's only child is a branch, the root takes over its children.
 fn BTree.raise_only_child(edit self) {
   proved require @is_sound() and @is_balanced(root) and 1 <= @width(root) <= @shape.fanout
+  claim never panics
   claim @is_sound() and @is_balanced(no_node) and @has_leaves_of(old self)
 
   if @branches[root].has_leaves or @branches[root].children.size > 1 { return }

@@ -7,6 +7,7 @@ fn BTree.link(edit self, place: Place, label: LabelId) {
   spec was = old @all
   spec change = Change { at: was.loose, label }
   proved require @is_loose_at(place)
+  claim never panics
   claim @is_valid() and identical(@all, was.with_label(label)) and @has_spans_of(old self)
 
   // Whether it's the last with its label in the subtree that has been dealt with so far.
@@ -41,6 +42,7 @@ fn BTree.link(edit self, place: Place, label: LabelId) {
 fn BTree.link_in_leaf(edit self, place: Place, label: LabelId) -> Bool {
   spec change = Change { at: (old @all).loose, label }
   proved require @is_loose_at(place)
+  claim never panics
   claim @has_begun(change, old @all) and are_counted(@branches, old @all, no_node, no_node)
   claim identical(@all, (old @all).with_label(label)) and @has_spans_of(old self)
   claim result == (last_before(@all.labels, @end_of(place.leaf), label) <= change.at)
@@ -71,6 +73,7 @@ fn BTree.unlink(edit self, place: Place) {
   spec was = old @all
   spec at = (old self).position(place)
   proved require @is_valid() and @is_taken(place)
+  claim never panics
   claim @is_loose_at(place) and identical(@all, was.without_label(at)) and @has_spans_of(old self)
 
   proof {
@@ -124,6 +127,7 @@ fn BTree.unlink_in_leaf(edit self, place: Place) {
   spec at = (old self).position(place)
   spec change = Change { at, label: (old @all).labels[at] }
   proved require @is_valid() and @is_taken(place)
+  claim never panics
   claim @has_begun(change, old @all) and are_counted(@branches, old @all, no_node, no_node)
   claim identical(@all, (old @all).without_label(at)) and @has_spans_of(old self)
 
@@ -143,6 +147,7 @@ fn BTree.unlink_in_leaf(edit self, place: Place) {
 fn BTree.last_key_before(self, place: Place, label: LabelId) -> read K? {
   spec wanted = last_before(@all.labels, @all.loose, label)
   proved require @is_loose_at(place) and not @leaves[place.leaf].has_label(label)
+  claim never panics
   claim result == @all.key_before(@start_of(place.leaf), label)
 
   proof {
@@ -195,6 +200,7 @@ fn BTree.last_key_in(self, index: Int, position: Int, label: LabelId) -> read K?
   spec end = @rank_at(index, position + 1)
   proved require @is_wired() and @has_entries() and @is_counted(no_node, no_node)
   proved require @is_branch(index) and 0 <= position < @width(index)
+  claim never panics
   claim start <= end and result == @all.last_key_in(start, end, label)
 
   proof about_slot(self, index, position)
@@ -219,6 +225,7 @@ fn BTree.relink_next(
 ) {
   proved require @is_valid_but_for(change) and @has_next_after(after, change)
   proved require label == change.label and link == @all.key_before(change.at + 1, label)
+  claim never panics
   claim @is_valid_but_for(Change {}) and identical(@all, old @all) and @has_spans_of(old self)
 
   leaf = @next_leaf_with(after, label, change)
@@ -242,6 +249,7 @@ fn BTree.next_leaf_with(self, after: Parent, label: LabelId, change: ProofOnly<C
   proved require @is_valid_but_for(change)
     and @has_next_after(after, change)
     and label == change.label
+  claim never panics
   claim @is_leaf(result)
   claim last_before(@all.labels, @start_of(result), label)
     <= change.at
@@ -272,6 +280,7 @@ fn BTree.next_leaf_with(self, after: Parent, label: LabelId, change: ProofOnly<C
 // Passes a change in a leaf's least link up the tree.
 fn BTree.summarize_leaf(edit self, leaf: Int) {
   proved require @is_wired() and @is_leaf(leaf) and @is_summarized(leaf, no_node)
+  claim never panics
   claim @is_summarized_from(old self)
 
   parent = @leaf_parents[leaf]
@@ -286,6 +295,7 @@ fn BTree.summarize_leaf(edit self, leaf: Int) {
 
 fn BTree.summarize_branch(edit self, changed: Int) {
   proved require @is_wired() and @is_branch(changed) and @is_summarized(no_node, changed)
+  claim never panics
   claim @is_summarized_from(old self)
 
   var index = changed
@@ -295,6 +305,7 @@ fn BTree.summarize_branch(edit self, changed: Int) {
     proof {
       nodes_stay(old self, self)
       branch_has_one_slot(self, index)
+      about_branch(self, index)
     }
 
     parent = @branches[index].parent else return
@@ -306,6 +317,8 @@ fn BTree.summarize_branch(edit self, changed: Int) {
 }
 
 fn Branch.least_link(self) -> read K? {
+  proved require @children.size > 0
+  claim never panics
   claim is_least(result, @children)
 
   var least: read K? = @children[0].least_link

@@ -14,6 +14,7 @@ type Siblings { branch: Int, start: Int, end: Int }
 
 fn BTree.first_leaf_of(self, range: Range<K>) -> Int {
   proved require @is_valid()
+  claim never panics
   claim @is_first_leaf(result, range)
 
   leaf = @find_leaf(key => range.starts_after(key))
@@ -23,6 +24,7 @@ fn BTree.first_leaf_of(self, range: Range<K>) -> Int {
 
 fn BTree.last_leaf_of(self, range: Range<K>) -> Int {
   proved require @is_valid() and not range.is_backward()
+  claim never panics
   claim @is_last_leaf(result, range)
 
   leaf = @find_leaf(key => not range.ends_before(key))
@@ -33,6 +35,7 @@ fn BTree.last_leaf_of(self, range: Range<K>) -> Int {
 // The position at which the range starts in its first leaf.
 fn BTree.start_in(self, leaf: Int, range: Range<K>) -> Int {
   proved require @is_valid() and @is_first_leaf(leaf, range)
+  claim never panics
   claim 0 <= result <= @leaves[leaf].size() and @start_of(leaf) + result == @all.start(range)
 
   proof range_meets_leaf(self, leaf, range)
@@ -41,6 +44,7 @@ fn BTree.start_in(self, leaf: Int, range: Range<K>) -> Int {
 
 fn BTree.end_in(self, leaf: Int, range: Range<K>) -> Int {
   proved require @is_valid() and @is_last_leaf(leaf, range)
+  claim never panics
   claim 0 <= result <= @leaves[leaf].size() and @start_of(leaf) + result == @all.end(range)
 
   proof range_meets_leaf(self, leaf, range)
@@ -49,6 +53,7 @@ fn BTree.end_in(self, leaf: Int, range: Range<K>) -> Int {
 
 pub fn BTree.count_entries_in(self, range: Range<K>) -> Int {
   proved require @is_valid()
+  claim never panics
   claim result == @all.end(range) - @all.start(range)
 
   proof range_divides(@all, range)
@@ -60,6 +65,7 @@ pub fn BTree.count_entries_in(self, range: Range<K>) -> Int {
 // The number of entries before a leaf.
 fn BTree.size_before(self, leaf: Int) -> Int {
   proved require @is_valid() and @is_leaf(leaf)
+  claim never panics
   claim result == @start_of(leaf)
 
   proof about_leaf(self, leaf)
@@ -151,6 +157,7 @@ fn BTree.next_node(self, parent: Parent) -> Int {
   spec span = @branches[parent.branch].child_span(parent.position)
   proved require @is_wired() and @is_slot(parent) and span.high is not :highest
   decreases @depth(parent.branch)
+  claim never panics except ["deep recursion"]
   claim terminates
   claim if span.level == 0 {
     @is_leaf(result) and @leaf_spans[result].low == span.high
@@ -178,6 +185,7 @@ fn BTree.next_node(self, parent: Parent) -> Int {
 // The subtrees between two different leaves, in order.
 fn BTree.rows_between(self, first: Int, last: Int) -> List<Siblings> {
   proved require @is_valid() and @is_left_of(first, last)
+  claim never panics except ["deep recursion"]
   claim @tile(result, @end_of(first), @start_of(last))
   claim result.size < 2 * @height()
 
@@ -204,6 +212,7 @@ fn BTree.add_rows(
   proved require @is_wired() and @is_slot_left_of(left, right)
   proved require @tile(rows, @end_of(first), @rank_at(left.branch, left.position + 1))
   decreases @depth(left.branch)
+  claim never panics except ["deep recursion"]
   claim terminates
   claim @tile(rows, @end_of(first), @rank_at(right.branch, right.position))
   claim rows.size <= old rows.size + 2 * @depth(left.branch) + 1
@@ -237,12 +246,16 @@ fn BTree.leaves_to_search(
 ) -> List<Int> {
   proved require @is_valid() and @is_left_of(first, last) and @all.start(range) <= @end_of(first)
   proved require @tile(rows, @end_of(first), @start_of(last))
+  claim never panics except ["deep recursion"]
   claim @have_firsts(result, range, @end_of(first), @start_of(last))
+  claim BTree.search_children.calls.size <= rows.size + @height() * result.size
 
   var found = List<Int>()
   for done, row in rows {
+    invariant BTree.search_children.calls.size <= done + @height() * found.size
     invariant @have_firsts(found, range, @end_of(first), @row_end(rows, done, @end_of(first)))
 
+    proof about_branch(self, row.branch)
     @search_children(range, row, edit found, first)
   }
 
@@ -265,11 +278,17 @@ fn BTree.search_children(
     and @all.start(range) <= @rank_at(row.branch, row.start)
   proved require @have_firsts(found, range, @end_of(first), @rank_at(row.branch, row.start))
   decreases @level(row.branch)
+  claim never panics except ["deep recursion"]
   claim terminates
   claim @have_firsts(found, range, @end_of(first), @rank_at(row.branch, row.end))
+  claim old found.size <= found.size and (old found.size < found.size or found == old found)
+  claim BTree.search_children.calls.size <= (@level(row.branch) - 1) * (found.size - old found.size)
 
   branch = @branches[row.branch]
   for position in row.start..row.end {
+    invariant old found.size <= found.size and (old found.size < found.size or found == old found)
+    invariant BTree.search_children.calls.size
+      <= (@level(row.branch) - 1) * (found.size - old found.size)
     invariant @all.start(range) <= @rank_at(row.branch, position)
     invariant @have_firsts(found, range, @end_of(first), @rank_at(row.branch, position))
 
@@ -294,7 +313,9 @@ fn BTree.search_children(
 pub fn BTree.count_labels_in(self, range: Range<K>, label_count: Int) -> Int {
   spec wanted = @all.firsts(range, @all.end(range)).size
   proved require @is_valid() and wanted <= label_count
+  claim never panics except ["deep recursion"]
   claim result == wanted
+  claim BTree.search_children.calls.size <= @height() * (result + 2)
 
   proof range_divides(@all, range)
   if range.is_backward() { return 0 }
@@ -318,6 +339,8 @@ pub fn BTree.count_labels_in(self, range: Range<K>, label_count: Int) -> Int {
   proof range_meets_leaf(self, last, range)
   if last == first { return count }
   proof end_leaves_are_in_order(self, first, last, range)
+  proof range_meets_leaf(self, last, range)
+  proof firsts_grow(@all.labels, @all.start(range), @start_of(last), @all.end(range))
   between =
     @leaves_to_search(range, @rows_between(first, last), proof_only(first), proof_only(last))
   end = @end_in(last, range)
@@ -338,6 +361,7 @@ fn BTree.count_firsts(self, index: Int, range: Range<K>, end: Int) -> Int {
     and @is_leaf(index)
     and @all.start(range) <= offset
     and 0 <= end <= @leaves[index].size()
+  claim never panics
   claim offset + @leaves[index].size() == @end_of(index)
   claim result == @all.firsts(range, offset + end).size - @all.firsts(range, offset).size
 
@@ -358,7 +382,10 @@ pub fn BTree.labels_in<K: Key + Ordered + Copy + Owned, V: Owned, L: Key + Copy 
   labels: Labels<L>,
 ) -> List<Summary<K, L>> {
   proved require @is_valid()
+  proved require @all.are_named(labels)
+  claim never panics except ["deep recursion"]
   claim @all.are_summaries(result, range, labels)
+  claim BTree.search_children.calls.size <= @height() * (result.size + 2)
 
   proof range_divides(@all, range)
   if range.is_backward() { return [] }
@@ -370,13 +397,22 @@ pub fn BTree.labels_in<K: Key + Ordered + Copy + Owned, V: Owned, L: Key + Copy 
     range_meets_leaf(self, first, range)
   }
 
+  proof height_is_logarithmic(self)
   rows = @rows_between(first, last)
+  proof range_meets_leaf(self, last, range)
+  proof firsts_grow(@all.labels, @all.start(range), @start_of(last), @all.end(range))
   between = @leaves_to_search(range, rows, proof_only(first), proof_only(last))
   @prefetch_totals(rows)
   start = Place { leaf: first, at: @start_in(first, range) }
   end = Place { leaf: last, at: @end_in(last, range) }
   noted = @firsts_between(start, end, between, range, labels.id_limit())
   totals = @totals_between(start, end, rows, labels.id_limit())
+  prove every each in noted {
+    totals.cover_label(@all, @all.start(range), @all.end(range), each.label)
+      and totals.last(each.label) is not none
+      and each.label < labels.id_limit()
+  }
+
   for each in noted { totals.prefetch_last_key(each.label) }
   var summaries = List<Summary<K, L>>()
   summaries.reserve(noted.size)
@@ -404,6 +440,8 @@ fn BTree.labels_in_leaf<K: Key + Ordered + Copy + Owned, V: Owned, L: Key + Copy
   labels: Labels<L>,
 ) -> List<Summary<K, L>> {
   proved require @is_valid() and @is_first_leaf(index, range) and @is_last_leaf(index, range)
+  proved require @all.are_named(labels)
+  claim never panics
   claim @all.are_summaries(result, range, labels)
 
   leaf = @leaves[index]
@@ -451,6 +489,8 @@ fn BTree.firsts_between(
   from self
   proved require @is_valid() and @are_ends(start, end) and @position(start) == @all.start(range)
   proved require @have_firsts(between, range, @end_of(start.leaf), @start_of(end.leaf))
+  proved require id_limit >= 0
+  claim never panics
   claim are_noted(result, @all, @all.firsts(range, @position(end)))
 
   proof {
@@ -492,8 +532,12 @@ fn BTree.firsts_between(
 }
 
 fn BTree.prefetch_totals(self, rows: [Siblings]) {
+  proved require @is_wired() and every row in rows { @is_row(row) }
+  claim never panics
+
   for row in rows {
     branch = @branches[row.branch]
+    proof about_children(self, row.branch)
     for child in branch.children[row.start..row.end] {
       if branch.has_leaves {
         @leaves[child.node].prefetch_chains()
@@ -516,7 +560,9 @@ fn BTree.totals_between(
   proved require @is_valid()
     and @are_ends(start, end)
     and @tile(rows, @end_of(start.leaf), @start_of(end.leaf))
-  claim result.cover(@all, origin, @position(end))
+  proved require @all.has_ids_below(id_limit) and rows.size < 100
+  claim never panics
+  claim result.cover(@all, origin, @position(end)) and result.has_room(id_limit)
 
   proof {
     leaf_is_held(self, start.leaf, Change {})
@@ -527,6 +573,7 @@ fn BTree.totals_between(
   last = @leaves[end.leaf]
   var totals = Totals<K>.new(id_limit)
   spec empty = totals
+  proof leaf_fits(totals, @all, origin, origin, id_limit, @leaf_spans[start.leaf], first)
   totals.add_stretch(first, start.at, first.size())
   proof leaf_is_covered(
     empty,
@@ -540,33 +587,50 @@ fn BTree.totals_between(
   )
   for done, row in rows {
     invariant totals.cover(@all, origin, @row_end(rows, done, @end_of(start.leaf)))
+    invariant totals.has_room(id_limit) and totals.piece_count() <= 1 + done * max_fanout
 
-    @add_totals(row, edit totals, proof_only(start))
+    @add_totals(row, edit totals, proof_only(origin), proof_only(id_limit))
   }
 
   spec most = totals
+  proof leaf_fits(totals, @all, origin, @start_of(end.leaf), id_limit, @leaf_spans[end.leaf], last)
   totals.add_stretch(last, 0, end.at)
   proof leaf_is_covered(most, totals, @all, origin, @leaf_spans[end.leaf], last, 0, end.at)
   totals
 }
 
 // Adds whole subtrees. Each has a total for just the labels that are in it.
-fn BTree.add_totals(self, row: Siblings, edit totals: Totals<K>, start: ProofOnly<Place>) {
+fn BTree.add_totals(
+  self,
+  row: Siblings,
+  edit totals: Totals<K>,
+  origin: ProofOnly<Int>,
+  id_limit: ProofOnly<Int>,
+) {
   from self
-  spec origin = @position(start)
   proved require @is_valid()
     and @is_row(row)
     and totals.cover(@all, origin, @rank_at(row.branch, row.start))
+  proved require @all.has_ids_below(id_limit) and totals.has_room(id_limit)
+  proved require totals.piece_count() + max_fanout < max_pieces
+  claim never panics
+  claim totals.has_room(id_limit)
+    and totals.piece_count() <= (old totals).piece_count() + max_fanout
   claim totals.cover(@all, origin, @rank_at(row.branch, row.end))
 
   branch = @branches[row.branch]
   for position in row.start..row.end {
     invariant totals.cover(@all, origin, @rank_at(row.branch, position))
+    invariant totals.has_room(id_limit)
+    invariant totals.piece_count() == (old totals).piece_count() + position - row.start
 
     spec before = totals
+    spec middle = @rank_at(row.branch, position)
+    spec end = @rank_at(row.branch, position + 1)
     proof about_child(self, row.branch, position)
     node = branch.children[position].node
     if branch.has_leaves {
+      proof leaf_fits(totals, @all, origin, middle, id_limit, @leaf_spans[node], @leaves[node])
       totals.add_leaf(@leaves[node])
       proof leaf_is_covered(
         before,
@@ -579,16 +643,9 @@ fn BTree.add_totals(self, row: Siblings, edit totals: Totals<K>, start: ProofOnl
         @leaves[node].size(),
       )
     } else {
+      proof tally_fits(totals, @all, origin, middle, end, id_limit, @branches[node].tally)
       totals.add_tally(@branches[node].tally)
-      proof tally_is_covered(
-        before,
-        totals,
-        @all,
-        origin,
-        @rank_at(row.branch, position),
-        @rank_at(row.branch, position + 1),
-        @branches[node].tally,
-      )
+      proof tally_is_covered(before, totals, @all, origin, middle, end, @branches[node].tally)
     }
   }
 }

@@ -10,7 +10,7 @@ pub module
 
 part proofs/map
 
-import ./btree { BTree, Place, call_visit }
+import ./btree { BTree, Place, call_visit, height_is_logarithmic }
 import ./entries {
   Entries, is_ascending, key_is_at_rank, keys_ascend, keys_find_values, range_divides,
 }
@@ -19,7 +19,7 @@ import ./labeling {
   firsts, firsts_differ, is_first, is_insertion, label_has_first, linking_changes, one_more,
   one_more_first, unlinked,
 }
-import ./labels { LabelId, Labels, no_more_ids_than_labels, one_id_per_label }
+import ./labels { LabelId, Labels, map_is_full, no_more_ids_than_labels, one_id_per_label }
 import ./range as ranges
 import ./summary as summaries
 
@@ -40,6 +40,7 @@ pub type LabelMap<K: Key + Ordered + Copy + Owned, L: Key + Copy + Owned, V: Own
   claim @is_valid()
 
 pub fn LabelMap.new() -> LabelMap<K, L, V> {
+  claim never panics
   claim result.size() == 0 and every key: K { result.entry_at(key) is none }
 
   LabelMap { entries: BTree.new(), labels: Labels.new() }
@@ -52,6 +53,7 @@ pub fn LabelMap.size(self) -> Int { @entries.size() }
 pub fn LabelMap.get(self, key: K) -> read Entry<L, V>? {
   from self
 
+  claim never panics
   claim identical(result, @entry_at(key))
 
   (place, is_found) = @entries.find(key)
@@ -61,6 +63,7 @@ pub fn LabelMap.get(self, key: K) -> read Entry<L, V>? {
 
 // Stores an entry, and returns the one that it replaces, or none if the key is new.
 pub fn LabelMap.put(edit self, take key: K, take label: L, take value: V) -> Entry<L, V>? {
+  claim never panics except [map_is_full]
   claim identical(result, (old self).entry_at(old key))
   claim @differs_at(old self, old key, Entry { label: old label, value: old value })
   claim @size() == (old self).size() + Int(result is none)
@@ -80,6 +83,7 @@ pub fn LabelMap.put(edit self, take key: K, take label: L, take value: V) -> Ent
 
 fn LabelMap.insert(edit self, place: Place, take key: K, take entry: Entry<L, V>) {
   proved require @entries.is_found_at(place, key, false)
+  claim never panics except [map_is_full]
   claim @differs_at(old self, key, entry) and @size() == (old self).size() + 1
 
   id = @labels.acquire(entry.label)
@@ -91,6 +95,7 @@ fn LabelMap.replace_value(edit self, place: Place, take value: V) -> V {
   spec was = (old @entries).all
   spec at = (old @entries).position(place)
   proved require @entries.is_taken(place)
+  claim never panics
   claim identical(result, was.values[at].value)
     and identical(@entries.all, was.with_value(at, Entry { ..was.values[at], value }))
 
@@ -102,6 +107,7 @@ fn LabelMap.replace_label(edit self, place: Place, take label: L) -> L {
   spec was = (old @entries).all
   spec at = (old @entries).position(place)
   proved require @entries.is_taken(place)
+  claim never panics except [map_is_full]
   claim @entries.is_taken(place)
     and @entries.position(place) == at
     and result == was.values[at].label
@@ -127,6 +133,7 @@ fn LabelMap.replace_label(edit self, place: Place, take label: L) -> L {
 
 // Removes an entry and returns it, or returns none if the key isn't in the map.
 pub fn LabelMap.remove(edit self, key: K) -> Entry<L, V>? {
+  claim never panics
   claim identical(result, (old self).entry_at(key))
   claim @differs_at(old self, key, none)
   claim @size() == (old self).size() - Int(result is not none)
@@ -145,6 +152,7 @@ pub fn LabelMap.remove(edit self, key: K) -> Entry<L, V>? {
 // Changes an entry's label and keeps its value. Returns the label that it had, or none if the key
 // isn't in the map, which is then left as it was.
 pub fn LabelMap.relabel(edit self, key: K, take label: L) -> L? {
+  claim never panics except [map_is_full]
   claim if (old self).entry_at(key) is some(was) {
     result == was.label and @differs_at(old self, key, Entry { ..was, label: old label })
   } else {
@@ -164,6 +172,8 @@ pub fn LabelMap.relabel(edit self, key: K, take label: L) -> L? {
 // Returns each label in the range once, in order of first appearance. It takes logarithmic time for
 // each label.
 pub fn LabelMap.labels_in(self, range: Range<K>) -> List<Summary<K, L>> {
+  claim never panics except ["deep recursion"]
+
   // Every label in the range is reported.
   claim every key in @keys() {
     if range.has(key) {
@@ -183,6 +193,9 @@ pub fn LabelMap.labels_in(self, range: Range<K>) -> List<Summary<K, L>> {
 
   claim result.sum(summary => summary.count) == @keys().count(key => range.has(key))
 
+  // The search enters one branch on each level for each label, and two more for the ends.
+  claim BTree.search_children.calls.size <= @height() * (result.size + 2)
+
   found = @entries.labels_in(range, @labels)
   proof listing_is_right(self, range, found)
   found
@@ -190,7 +203,9 @@ pub fn LabelMap.labels_in(self, range: Range<K>) -> List<Summary<K, L>> {
 
 // The number of different labels in the range. It takes logarithmic time for each label.
 pub fn LabelMap.count_labels_in(self, range: Range<K>) -> Int {
+  claim never panics except ["deep recursion"]
   claim result == @keys().count(key => @is_first_appearance(key, range))
+  claim BTree.search_children.calls.size <= @height() * (result + 2)
 
   proof firsts_are_counted(self, range)
   @entries.count_labels_in(range, @labels.size())
@@ -198,6 +213,7 @@ pub fn LabelMap.count_labels_in(self, range: Range<K>) -> Int {
 
 // The number of entries in the range. It takes logarithmic time.
 pub fn LabelMap.count_entries_in(self, range: Range<K>) -> Int {
+  claim never panics
   claim result == @keys().count(key => range.has(key))
 
   proof range_is_counted(@entries.all, range, @entries.all.size())
@@ -242,6 +258,13 @@ pub spec fn LabelMap.differs_at(self, was: LabelMap<K, L, V>, key: K, entry: Ent
 }
 
 pub spec fn LabelMap.label_at(self, key: K) -> L? { (try @entry_at(key)).label }
+
+// The number of levels of branches in the tree.
+pub spec fn LabelMap.height(self) -> Int {
+  claim result >= 1 and 1 << (result - 1) <= max(@size(), 1) by { height_is_logarithmic(@entries) }
+
+  @entries.height()
+}
 
 // Each of the map's keys once, in order.
 pub spec fn LabelMap.keys(self) -> [K] {

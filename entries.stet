@@ -48,6 +48,9 @@ pub spec fn Span.splits_into(self, left: Span<K>, right: Span<K>) -> Bool {
     and right.low.precedes(@high)
 }
 
+// No machine has the memory for more, and it keeps every sum of counts far from overflowing.
+pub const max_entries = 1 << 48
+
 pub spec type Entries<K: Ordered + Copy + Owned, V: Owned> {
   pub readonly keys: List<K>,
   pub readonly labels: List<Int>,
@@ -57,6 +60,7 @@ pub spec type Entries<K: Ordered + Copy + Owned, V: Owned> {
   pub readonly loose: Int,
 }
   claim @labels.size == @values.size == @keys.size and -1 <= @loose < @keys.size
+  claim @keys.size <= max_entries
   claim is_ascending(@keys)
   claim are_ids(@labels, @loose)
 
@@ -81,6 +85,10 @@ pub spec fn Entries.empty() -> Entries<K, V> {
 }
 
 pub spec fn Entries.size(self) -> Int { @keys.size }
+
+pub spec fn Entries.has_ids_below(self, limit: Int) -> Bool {
+  limit >= 0 and every label in @labels { label < limit }
+}
 
 // The number of entries to the left of the cut.
 pub spec fn Entries.rank(self, cut: Cut<K>) -> Int { rank_in(@keys, cut) }
@@ -133,6 +141,13 @@ pub spec fn Entries.is_nth_in(self, range: Range<K>, n: Int, key: K, value: V) -
   0 <= n and at < @end(range) and identical(key, @keys[at]) and identical(value, @values[at])
 }
 
+pub spec fn Entries.are_named<K: Ordered + Copy + Owned, V: Owned, L: Key + Copy + Owned>(
+  self,
+  labels: Labels<L>,
+) -> Bool {
+  every id in @labels { labels.label_of(id) is not none }
+}
+
 // There's a summary for each label in the range, in order of first appearance.
 pub spec fn Entries.are_summaries<K: Ordered + Copy + Owned, V: Owned, L: Key + Copy + Owned>(
   self,
@@ -153,7 +168,7 @@ pub spec fn Entries.start_summaries<K: Ordered + Copy + Owned, V: Owned, L: Key 
   (start, end) = (@start(range), @end(range))
   summaries.size <= @firsts(range, end).size and every i, summary in summaries {
     at = @firsts(range, end)[i]
-    summary.label == (labels.label_of(@labels[at]) else summary.label)
+    summary.label == labels.label_of(@labels[at])
       and summary.first_key == @keys[at]
       and summary.last_key == @key_before(end, @labels[at])
       and summary.count == count_like(@labels, start, end, at)
@@ -242,7 +257,7 @@ pub spec fn Entries.get(self, key: K) -> V? { @values[try @keys.find_where(other
 pub spec fn Entries.with_entry(self, key: K, value: V) -> Entries<K, V> {
   opaque
 
-  require @loose == -1, not @has(key)
+  require @loose == -1, not @has(key), @size() < max_entries
   claim @grows_to(result) and result.loose == @rank(:before(key))
   claim identical(result.keys[result.loose], key) and identical(result.values[result.loose], value)
 

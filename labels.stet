@@ -29,13 +29,17 @@ pub fn Labels.size(self) -> Int { @usages.size }
 pub fn Labels.id_limit(self) -> Int { @positions.size }
 
 pub fn Labels.label(self, id: LabelId) -> read L {
-  claim if @label_of(id) is some(label) { identical(result, label) }
+  proved require @label_of(id) is not none
+  claim never panics
+  claim @label_of(id) == result
 
   @usages.key_at(@positions[id])
 }
 
 // Counts one more entry with this label, and returns the label's id.
 pub fn Labels.acquire(edit self, label: L) -> LabelId {
+  proved require every id: LabelId { @entry_count(id) < Int.max_value() }
+  claim never panics except [map_is_full]
   claim @label_of(result) == label
   claim every id: LabelId {
     @entry_count(id) == (old self).entry_count(id) + Int(id == result)
@@ -45,6 +49,7 @@ pub fn Labels.acquire(edit self, label: L) -> LabelId {
     if (old self).label_of(id) is some(was) { @label_of(id) == was }
   }
 
+  if max(@usages.size, @positions.size) >= LabelId.max_value() { map_is_full() }
   id = @free_ids.peek() else u32(@positions.size)
   position = @usages.position_or_insert(label, Usage { id, entry_count: 0 })
   edit usage = @usages.value_at(position)
@@ -57,9 +62,15 @@ pub fn Labels.acquire(edit self, label: L) -> LabelId {
   usage.id
 }
 
+// This is the only panic that an edit can end in.
+pub fn map_is_full() -> never {
+  panic("a map holds at most 2^48 entries and 2^32 - 1 labels")
+}
+
 // Counts one entry fewer with this label, and forgets the label if that was its last.
 pub fn Labels.release(edit self, id: LabelId) {
   proved require @entry_count(id) > 0
+  claim never panics
   claim every other: LabelId {
     @entry_count(other) == (old self).entry_count(other) - Int(other == id)
   }

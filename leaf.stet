@@ -119,7 +119,9 @@ pub fn Leaf.prefetch_chains(self) {
 }
 
 pub fn Leaf.value(self, at: Int) -> read V {
-  claim if 0 <= at < @size() { identical(result, @contents[at]) }
+  proved require 0 <= at < @size()
+  claim never panics
+  claim identical(result, @contents[at])
 
   @values[@index.values[at]]
 }
@@ -132,20 +134,26 @@ pub inline fn Leaf.edit_value(edit self, at: Int, change: fn(edit V)) {
 }
 
 pub fn Leaf.label(self, at: Int) -> LabelId {
-  claim if @is_linked_at(at) { result == @labels[at] }
+  proved require @is_linked_at(at)
+  claim never panics
+  claim result == @labels[at]
 
   @chains[@index.chains[at]].label
 }
 
 // The key of the previous entry with the same label, wherever that is.
 pub fn Leaf.link(self, at: Int) -> read K? {
-  claim if @is_linked_at(at) { result == @key_before(at, @labels[at]) }
+  proved require @is_linked_at(at)
+  claim never panics
+  claim result == @key_before(at, @labels[at])
 
   if @index.links[at] > 0 { @keys[@index.links[at] - 1] } else { @chains[@index.chains[at]].link() }
 }
 
 pub fn Leaf.ends_chain(self, at: Int) -> Bool {
-  claim if @is_linked_at(at) { result == (last_before(@labels, @size(), @labels[at]) == at) }
+  proved require @is_linked_at(at)
+  claim never panics
+  claim result == (last_before(@labels, @size(), @labels[at]) == at)
 
   at == @chains[@index.chains[at]].last
 }
@@ -154,6 +162,7 @@ pub fn Leaf.least_link(self) -> read K? { (try @chains.first()).link() }
 
 // The index of the label's chain. Common labels have the latest links, so it looks there first.
 pub fn Leaf.find_chain(self, label: LabelId) -> Int? {
+  claim never panics
   claim (result is not none) == @has_label(label)
   claim if result is some(index) {
     0 <= index < @chains.size and @chains[index].label == label and @chains[index].is_of(@labels)
@@ -186,6 +195,7 @@ fn flip_label_bit(edit label_bits: [u64; 8], label: LabelId) {
 // The chains that link to nothing in the range.
 pub fn Leaf.chains_starting_in(self, range: Range<K>) -> [Chain<K>] {
   from self
+  claim never panics
   claim if @is_linked() { @are_starting(result, range) }
 
   count = @chains.find_where(chain => not starts_chain(range, chain.link())) else @chains.size
@@ -202,6 +212,7 @@ pub fn Leaf.chains_starting_in(self, range: Range<K>) -> [Chain<K>] {
 // Among these positions, the first that has each label.
 pub fn Leaf.firsts_among(self, start: Int, end: Int) -> Positions {
   proved require @is_linked() and 0 <= start <= end <= @size()
+  claim never panics
   claim result.below(256) == firsts(@labels, start, end)
 
   found = at_most(@index.links, u8(start)).within(start, end)
@@ -212,12 +223,15 @@ pub fn Leaf.firsts_among(self, start: Int, end: Int) -> Positions {
 // Counts each chain's entries among these positions, and finds the last of them.
 pub inline fn Leaf.stretch(self, start: Int, end: Int) -> Stretch {
   proved require @is_linked() and 0 <= start <= end <= @size()
+  claim never panics
   claim @is_stretch(result, start, end)
 
   var stretch = Stretch {}
   for at in start..end {
     invariant @is_stretch(stretch, start, at)
 
+    proof counted_if_present(@labels, start, at, @labels[at])
+    prove @is_total(stretch, @index.chains[at], start, at)
     stretch.counts[@index.chains[at]] += 1
     stretch.lasts[@index.chains[at]] = u8(at)
     prove every index in 0..@chains.size { @is_total(stretch, index, start, at + 1) } by {
@@ -236,6 +250,8 @@ pub inline fn Leaf.total_in(self, stretch: Stretch, at: Int) -> (u8, u8) {
 // Adds an entry that's in no chain. Call `join_chain` or `start_chain` next.
 pub fn Leaf.insert(edit self, at: Int, take key: K, take value: V) {
   require 0 <= at <= @keys.size < max_leaf_size
+  proved require @is_linked()
+  claim never panics
   claim (old self).grows_to(self, at)
   claim identical(@keys[at], key) and identical(@contents[at], value)
 
@@ -268,12 +284,14 @@ pub fn Leaf.insert(edit self, at: Int, take key: K, take value: V) {
 // Takes out an entry that `leave_chain` has been called for.
 pub fn Leaf.remove(edit self, at: Int) -> (K, V) {
   proved require 0 <= at < @size() and @labels[at] == unlinked
+  claim never panics
   claim @grows_to(old self, at)
   claim identical(result.0, (old @keys)[at]) and identical(result.1, (old @contents)[at])
 
   spec was = self
   size = @size() - 1
   index = @index.values[at]
+  proof every_value_has_a_position(self)
   moved = @index.values[..=size].find(u8(size)) else panic("each value has a position")
   @index.values[moved] = index
   if at < size {
@@ -301,6 +319,7 @@ pub fn Leaf.remove(edit self, at: Int) -> (K, V) {
 // Links an entry into the chain with this index. Returns whether it's now the chain's last.
 pub fn Leaf.join_chain(edit self, at: Int, index: Int) -> Bool {
   proved require @is_linked_but_for(at) and 0 <= index < @chains.size
+  claim never panics
   claim (old self).links_to(self, at) and @labels[at] == (old @chains)[index].label
   claim identical(@outside, old @outside) and @least_link() == (old self).least_link()
   claim result == (last_before(@labels, @size(), @labels[at]) == at)
@@ -328,10 +347,12 @@ pub fn Leaf.join_chain(edit self, at: Int, index: Int) -> Bool {
 // Starts a chain for an entry whose label is new to the leaf.
 pub fn Leaf.start_chain(edit self, at: Int, label: LabelId, take link: K?) {
   proved require @is_linked_but_for(at) and not @has_label(label)
+  claim never panics
   claim (old self).links_to(self, at) and @labels[at] == label
   claim identical(@outside, (old @outside).with_entry(label, link))
 
   spec was = self
+  proof few_chains(self)
   @labels = proof_only(@labels.with_item_at(at, label))
   @outside = proof_only(@outside.with_entry(label, link))
   proof linking_changes(was.labels, @labels, at)
@@ -358,6 +379,7 @@ pub fn Leaf.start_chain(edit self, at: Int, label: LabelId, take link: K?) {
 // Links an entry's neighbors to each other. Returns whether it was the last of its chain.
 pub fn Leaf.leave_chain(edit self, at: Int) -> Bool {
   proved require @is_linked() and 0 <= at < @size()
+  claim never panics
   claim @links_to(old self, at) and identical(@outside, old @outside)
   claim @chains.size < old @chains.size or @least_link() == (old self).least_link()
   claim result == (last_before(old @labels, @size(), (old @labels)[at]) == at)
@@ -394,12 +416,14 @@ pub fn Leaf.leave_chain(edit self, at: Int) -> Bool {
 // Changes the link that leads out of the leaf from the chain with this index.
 pub fn Leaf.relink(edit self, index: Int, take link: K?) {
   proved require 0 <= index < @chains.size
+  claim never panics
   claim identical(@keys, old @keys)
     and identical(@labels, old @labels)
     and identical(@contents, old @contents)
   claim identical(@outside, (old @outside).with_entry((old @chains)[index].label, link))
 
   spec label = @chains[index].label
+  proof few_chains(self)
   @outside = proof_only(@outside.with_entry(label, link))
   edit chain = @chains[index]
   chain.has_link = link is not none
@@ -432,6 +456,7 @@ fn sorted_index<K: Ordered>(chains: [Chain<K>], index: Int) -> Int {
     }
   }
 
+  claim never panics
   claim 0 <= result < chains.size
   claim every j in 0..chains.size {
     every i in 0..j {
@@ -474,6 +499,8 @@ fn move_chain<K>(edit chains: List<Chain<K>>, index: Int, target: Int) {
 // Moves the entries from `start` on to the end of a leaf whose keys are all less than theirs.
 pub fn Leaf.move_entries(edit self, start: Int, edit to: Leaf<K, V>) {
   proved require @is_linked() and to.is_linked() and 0 <= start <= @size()
+  proved require to.size() + @size() - start <= max_leaf_size
+  claim never panics
   claim @is_start_of(old self, start)
   claim to.extends(old to, old self, start, (old self).size())
 
@@ -503,6 +530,7 @@ pub fn Leaf.move_entries(edit self, start: Int, edit to: Leaf<K, V>) {
 
 fn Leaf.pop(edit self) -> (K, V) {
   proved require @is_linked() and @size() > 0
+  claim never panics
   claim @is_start_of(old self, (old self).size() - 1)
   claim identical(result.0, (old @keys)[@size()]) and identical(result.1, (old @contents)[@size()])
 
@@ -513,6 +541,8 @@ fn Leaf.pop(edit self) -> (K, V) {
 
 fn Leaf.push(edit self, take key: K, take value: V, label: LabelId, take link: K?) {
   proved require @is_linked()
+  proved require @size() < max_leaf_size
+  claim never panics
   claim @follows(old self, key, value, label, link)
 
   at = @size()
@@ -528,6 +558,8 @@ fn Leaf.push(edit self, take key: K, take value: V, label: LabelId, take link: K
 // These renumber references to a list's items, after one has been inserted or removed.
 
 simd fn raise_from(edit numbers: [u8], least: u8) {
+  proved require every number in numbers { number < 255 }
+  claim never panics
   claim every i in 0..numbers.size {
     numbers[i] == (old numbers)[i] + Int((old numbers)[i] >= least)
   }
@@ -536,6 +568,7 @@ simd fn raise_from(edit numbers: [u8], least: u8) {
 }
 
 simd fn lower_above(edit numbers: [u8], limit: u8) {
+  claim never panics
   claim every i in 0..numbers.size {
     numbers[i] == (old numbers)[i] - Int((old numbers)[i] > limit)
   }

@@ -27,6 +27,7 @@ spec fn finds_chains<K>(places: [u8; 256], chains: [Chain<K>], labels: [Int]) ->
 
 spec fn finds_chain<K>(places: [u8; 256], chains: [Chain<K>], labels: [Int], at: Int) -> Bool {
   0 <= at < min(labels.size, max_leaf_size)
+    and places[at] < max_leaf_size
     and (labels[at] == unlinked
       or (places[at] < chains.size and chains[places[at]].label == labels[at]))
 }
@@ -331,4 +332,19 @@ proof fn members_are_firsts(found: Positions, labels: [Int], start: Int, end: In
     one_more_first(labels, start, limit - 1)
     unfold found.below(limit)
   }
+}
+
+proof fn every_value_has_a_position<K: Ordered + Copy + Owned, V: Owned>(leaf: Leaf<K, V>) {
+  claim every index in 0..leaf.size() {
+    any at in 0..leaf.size() { leaf.index.values[at] == index }
+  }
+
+  pigeonhole_in_range(leaf.index.values[..leaf.size()], index => Int(index), 0, leaf.size())
+}
+
+// Each chain has an entry of its own.
+proof fn few_chains<K: Ordered + Copy + Owned, V: Owned>(leaf: Leaf<K, V>) {
+  claim leaf.chains.size <= leaf.size() - Int(not leaf.is_linked())
+
+  pigeonhole_in_range(leaf.chains, chain => Int(chain.first), 0, leaf.size())
 }

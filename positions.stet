@@ -66,6 +66,7 @@ fn low_bits(count: Int) -> u64 {
 }
 
 pub fn Positions.size(self) -> Int {
+  claim never panics
   claim result == @below(256).size
 
   proof {
@@ -80,6 +81,7 @@ pub fn Positions.size(self) -> Int {
 
 // Takes out the least position, if there is one.
 pub inline fn Positions.pop_least(edit self) -> Int? {
+  claim never panics
   claim if result is some(at) {
     (old self).below(256) == [at] + @below(256)
   } else {
@@ -105,6 +107,7 @@ pub type Ranks { pub readonly positions: Positions, before: [Int; 4] }
   claim every word in 0..4 { @before[word] == @positions.below(64 * word).size }
 
 pub inline fn Positions.ranks(self) -> Ranks {
+  claim never panics
   claim result.positions == self
 
   var before = [0; 4]
@@ -119,6 +122,7 @@ pub inline fn Positions.ranks(self) -> Ranks {
 }
 
 pub inline fn Ranks.of(self, at: u8) -> Int {
+  claim never panics
   claim result == @positions.below(at).size
 
   proof part_of_word(@positions, at / 64, at % 64)

@@ -2,10 +2,14 @@
 // numbers, so this file has the claims checked for texts too. The package's users can't import it.
 
 import ./distinct_labels { LabelMap, Range }
+import ./labels { map_is_full }
 
 pub data Found {}
 
 pub fn use_texts(key: Str, label: Str, value: Str, range: Range<Text>) {
+  // This covers `each_in`, which has no such claim of its own because a caller's closure may panic.
+  claim never panics except [map_is_full, "deep recursion"]
+
   var map = LabelMap<Text, Text, Text>.new()
   _ = map.put(key, label, value)
   _ = map.relabel(key, label)

@@ -41,6 +41,7 @@ pub fn Tally.dense() -> Tally<K> {
 pub spec fn Tally.is_dense(self) -> Bool { @limit != dense_limit }
 
 pub fn Tally.last_key(self, label: LabelId) -> read K? {
+  claim never panics
   claim result == @last(label)
 
   if label >= @limit { return (try @sparse.get(label)).last_key }
@@ -55,6 +56,8 @@ pub fn Tally.shrink_to_fit(edit self) {
 }
 
 pub fn Tally.prefetch(self) {
+  claim never panics
+
   var blocks = @used_blocks
   while blocks != 0 {
     (start, end) = take_run(edit blocks)
@@ -67,6 +70,7 @@ pub fn Tally.prefetch(self) {
 // Clears the lowest run of bits that are set, and returns where it starts and ends.
 pub inline fn take_run(edit bits: u64) -> (Int, Int) {
   require bits != 0
+  claim never panics
   claim 0 <= result.0 < result.1 <= 64
   claim every k in 0..64 { has_bit(bits, k) == (has_bit(old bits, k) and k >= result.1) } by bits
   claim every k in 0..64 { k >= result.1 or has_bit(old bits, k) == (k >= result.0) } by bits
@@ -89,7 +93,8 @@ fn mark_block(edit blocks: u64, label: LabelId, is_used: Bool) {
 
 // Counts entries that come after all of the label's others.
 pub fn Tally.append(edit self, label: LabelId, count: Int, last_key: K) {
-  proved require @count(label) + count > 0
+  proved require 0 < @count(label) + count <= Int.max_value()
+  claim never panics
   claim @differs_at(old self, label, count, last_key)
 
   if label >= @limit {
@@ -110,6 +115,8 @@ pub fn Tally.append(edit self, label: LabelId, count: Int, last_key: K) {
 
 // Counts the entries of a subtree whose keys come after all of these.
 pub fn Tally.append_all(edit self, later: Tally<K>) {
+  proved require every id: LabelId { @count(id) + later.count(id) <= Int.max_value() }
+  claim never panics
   claim @is_dense() == (old self).is_dense()
   claim every id: LabelId { @is_sum_of(old self, later, id, true) }
 
@@ -130,7 +137,8 @@ pub fn Tally.append_all(edit self, later: Tally<K>) {
 
 // Counts an entry in or out, when the label has a later one.
 pub fn Tally.adjust(edit self, label: LabelId, change: Int) {
-  proved require @count(label) > 0 and @count(label) + change > 0
+  proved require @count(label) > 0 and 0 < @count(label) + change <= Int.max_value()
+  claim never panics
   claim @differs_at(old self, label, change, (old self).last(label))
 
   if label < @limit { @counts[label] += change } else { @sparse[label].count += change }
@@ -139,6 +147,7 @@ pub fn Tally.adjust(edit self, label: LabelId, change: Int) {
 // Counts out the label's last entry, which had this link.
 pub fn Tally.remove_last(edit self, label: LabelId, link: K?) {
   proved require @count(label) == 1 or (@count(label) > 1 and link is not none)
+  claim never panics
   claim @differs_at(old self, label, -1, if @count(label) > 0 { link } else { none })
 
   if label < @limit {
@@ -194,10 +203,17 @@ pub spec fn Tally.is_sum_of(
       == if is_added and later.count(label) > 0 { later.last(label) } else { earlier.last(label) }
 }
 
+pub spec fn Tally.uses(self, block: Int) -> Bool {
+  any label, count in @counts { count > 0 and label / block_size == block }
+}
+
 spec fn Tally.is_valid(self) -> Bool {
   opaque
 
-  @last_keys.size == @counts.size <= @limit
+  @last_keys.size == @counts.size <= min(@limit, 1 << 32)
+    and (every block in 0..64 {
+      if has_bit(@used_blocks, block) { @uses(block) }
+    })
     and dense_limit <= @limit
     and (every label, count in @counts {
       count == 0
@@ -220,4 +236,14 @@ pub proof fn tally_is_in_blocks<K: Ordered + Copy + Owned>(tally: Tally<K>, labe
     tally.count(label) == (tally.sparse.get(label)?.count else 0)
       and tally.last(label) == tally.sparse.get(label)?.last_key
   }
+}
+
+// A query only reads blocks that have one of the tally's labels.
+pub proof fn blocks_are_used<K: Ordered + Copy + Owned>(tally: Tally<K>) {
+  claim every block in 0..64 {
+    if has_bit(tally.used_blocks, block) { tally.uses(block) }
+  }
+
+  claim tally.counts.size <= 1 << 32
+    and every label, count in tally.counts { count == tally.count(u32(label)) }
 }

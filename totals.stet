@@ -5,15 +5,17 @@ part proofs/totals
 import ./labeling {
   count_before, counted_if_present, firsts, firsts_differ, label_has_first, last_before,
 }
-import ./entries { Entries, Span, label_in_leaf }
+import ./entries { Entries, Span, label_in_leaf, leaf_says, max_entries }
 import ./labels { LabelId }
 import ./leaf { Leaf, stretch_says }
-import ./tally { Tally, block_size, dense_limit, take_run, tally_is_in_blocks }
+import ./tally { Tally, block_size, blocks_are_used, dense_limit, take_run, tally_is_in_blocks }
 
 // Says where a last key is, so that it needn't be read if a later piece has its label. It's the
 // number of a piece times `dense_limit`, plus an index among that piece's keys. This is wide
 // enough, since a range has at most two rows of pieces for each level of the tree.
 type KeyAt = u32
+
+pub const max_pieces = 1 << 20
 
 pub type Totals<K: Ordered + Copy + Owned> {
   piece_keys: List<[K]> = [],
@@ -28,9 +30,12 @@ pub type Totals<K: Ordered + Copy + Owned> {
 
 // Every label that's added has to be less than `id_limit`.
 pub fn Totals.new(id_limit: Int) -> Totals<K> {
+  proved require id_limit >= 0
+  claim never panics
+  claim result.has_room(id_limit)
   claim every label: LabelId { result.count(label) == 0 }
 
-  size = min(id_limit, dense_limit)
+  size = min(id_limit, dense_limit).round_up(block_size)
   var totals = Totals<K> { counts: List.filled(size, 0), lasts: List.filled(size, 0) }
   totals.piece_keys.reserve(32)
   totals
@@ -40,11 +45,13 @@ pub fn Totals.new(id_limit: Int) -> Totals<K> {
 
 pub fn Totals.add_leaf<K: Ordered + Copy + Owned, V: Owned>(edit self, leaf: read Leaf<K, V>) {
   from leaf
+  proved require @can_add_leaf(leaf)
+  claim never panics
   claim @has_added_leaf(old self, leaf, 0, leaf.size())
 
   piece = @add_piece(leaf.keys)
   for done, chain in leaf.chains {
-    invariant @is_piece(piece, leaf.keys)
+    invariant @has_one_more_piece(old self) and @is_piece(piece, leaf.keys)
     invariant every label: LabelId {
       @has_added_label(
         old self,
@@ -69,6 +76,8 @@ pub fn Totals.add_stretch<K: Ordered + Copy + Owned, V: Owned>(
   from leaf
   spec all = firsts(leaf.labels, start, end)
   proved require leaf.is_linked() and 0 <= start <= end <= leaf.size()
+  proved require @can_add_leaf(leaf)
+  claim never panics
   claim @has_added_leaf(old self, leaf, start, end)
 
   piece = @add_piece(leaf.keys)
@@ -77,7 +86,8 @@ pub fn Totals.add_stretch<K: Ordered + Copy + Owned, V: Owned>(
   spec var done = 0
   proof firsts_differ(leaf.labels, start, end)
   while rest.pop_least() is some(at) {
-    invariant @is_piece(piece, leaf.keys)
+    invariant @has_one_more_piece(old self)
+      and @is_piece(piece, leaf.keys)
       and 0 <= done <= all.size
       and rest.below(256) == all[done..]
     invariant every label: LabelId {
@@ -110,14 +120,22 @@ pub fn Totals.add_stretch<K: Ordered + Copy + Owned, V: Owned>(
 pub fn Totals.add_tally(edit self, tally: read Tally<K>) {
   from tally
   proved require not tally.is_dense()
+  proved require @can_add_tally(tally)
+  claim never panics
+  claim @has_one_more_piece(old self)
   claim every label: LabelId { @has_added_tally(old self, tally, label, true) } by {
     tally_is_in_blocks(tally, label)
   }
 
   piece = @add_piece(tally.last_keys)
+  proof blocks_fit(old self, tally)
   var blocks = tally.used_blocks
   while blocks != 0 {
-    invariant @is_piece(piece, tally.last_keys)
+    invariant every block in 0..64 {
+      has_bit(tally.used_blocks, block) or not has_bit(blocks, block)
+    }
+
+    invariant @has_one_more_piece(old self) and @is_piece(piece, tally.last_keys)
     invariant every label: LabelId {
       @has_added_tally(
         old self,
@@ -130,16 +148,19 @@ pub fn Totals.add_tally(edit self, tally: read Tally<K>) {
     }
 
     (start, end) = take_run(edit blocks)
+    prove has_bit(tally.used_blocks, start) and has_bit(tally.used_blocks, end - 1)
     @add_run(tally, piece, start * block_size, min(end * block_size, tally.counts.size))
   }
 
   for id, total in tally.sparse {
+    invariant @has_one_more_piece(old self)
     invariant every label: LabelId {
       @has_added_tally(old self, tally, label, not _rest.has(label))
     } by {
       tally_is_in_blocks(tally, label)
     }
 
+    proof tally_is_in_blocks(tally, id)
     @add_sparse(id, total.count, total.last_key)
   }
 }
@@ -147,11 +168,25 @@ pub fn Totals.add_tally(edit self, tally: read Tally<K>) {
 // Adds the tally's labels from `start` up to `end`.
 inline fn Totals.add_run(edit self, tally: Tally<K>, piece: KeyAt, start: Int, end: Int) {
   proved require not tally.is_dense() and @is_piece(piece, tally.last_keys)
-  claim identical(@piece_keys, old @piece_keys)
+  proved require 0 <= start <= end <= min(tally.counts.size, min(@counts.size, @lasts.size))
+    and piece < 1 << 31
+  proved require every label: LabelId {
+    if start <= label < end { @can_add(label, tally.count(label)) }
+  }
+
+  claim never panics
+  claim @has_pieces_of(old self)
   claim every label: LabelId {
     @has_added_tally(old self, tally, label, start <= label < end)
   } by {
     tally_is_in_blocks(tally, label)
+  }
+
+  proof tally_is_in_blocks(tally, 0)
+  prove every label in start..end {
+    0 <= @counts[label] + tally.counts[label] <= Int.max_value()
+  } by {
+    tally_is_in_blocks(tally, u32(label))
   }
 
   add_counts(
@@ -164,6 +199,8 @@ inline fn Totals.add_run(edit self, tally: Tally<K>, piece: KeyAt, start: Int, e
 
 simd fn add_counts(more: [Int], piece: KeyAt, edit counts: [Int], edit lasts: [KeyAt]) {
   require piece + more.size <= KeyAt.max_value(), counts.size == more.size, lasts.size == more.size
+  proved require every label in 0..more.size { 0 <= counts[label] + more[label] <= Int.max_value() }
+  claim never panics
   claim every label in 0..more.size {
     counts[label] == (old counts)[label] + more[label]
       and lasts[label] == if more[label] > 0 { piece + label } else { (old lasts)[label] }
@@ -178,6 +215,8 @@ simd fn add_counts(more: [Int], piece: KeyAt, edit counts: [Int], edit lasts: [K
 // Returns where its first key is.
 fn Totals.add_piece(edit self, keys: [K]) -> KeyAt {
   from keys
+  proved require @piece_count() < max_pieces
+  claim never panics
   claim @is_piece(result, keys) and every label: LabelId { @has_added(old self, label, 0, none) }
 
   @piece_keys.push(keys)
@@ -186,6 +225,8 @@ fn Totals.add_piece(edit self, keys: [K]) -> KeyAt {
 
 inline fn Totals.add(edit self, label: LabelId, count: Int, last: KeyAt) {
   proved require @key_at(last) is not none
+  proved require @has_room(label + 1) and @can_add(label, count)
+  claim never panics
   claim @has_added_only(old self, label, count, @key_at(last))
 
   if label >= dense_limit {
@@ -199,6 +240,8 @@ inline fn Totals.add(edit self, label: LabelId, count: Int, last: KeyAt) {
 fn Totals.add_sparse(edit self, label: LabelId, count: Int, last_key: read K) {
   from last_key
   proved require label >= dense_limit
+  proved require @can_add(label, count)
+  claim never panics
   claim @has_added_only(old self, label, count, last_key)
 
   edit total = @sparse.get_or_insert(label, (0, last_key))
@@ -206,11 +249,16 @@ fn Totals.add_sparse(edit self, label: LabelId, count: Int, last_key: read K) {
 }
 
 pub fn Totals.prefetch_last_key(self, label: LabelId) {
+  proved require @last(label) is not none and @has_room(label + 1)
+  claim never panics
+
   if @lasts.get(label) is some(at) { @piece_keys[at / dense_limit].prefetch(at % dense_limit) }
 }
 
 // The count and last key of a label that has been added.
 pub inline fn Totals.total(self, label: LabelId) -> (Int, read K) {
+  proved require @last(label) is not none and @has_room(label + 1)
+  claim never panics
   claim result.0 == @count(label) and @last(label) == result.1
 
   if label >= dense_limit { return @sparse[label] }

@@ -379,6 +379,36 @@ proof fn leaf_merge_keeps<K: Key + Ordered + Copy + Owned, V: Owned>(
   }
 }
 
+proof fn leaf_merge_is_summarized<K: Key + Ordered + Copy + Owned, V: Owned>(
+  joined: BTree<K, V>,
+  split: BTree<K, V>,
+  slot: Parent,
+  left: Int,
+  right: Int,
+) {
+  require split.is_wired(),
+    split.is_summarized(no_node, no_node),
+    split.is_leaf_split(joined, slot, left, right)
+  require joined.is_summary(joined.branches[slot.branch].children[slot.position], true)
+  require every index, leaf in split.leaves {
+    index == left or index == right or identical(joined.leaves.get(index), leaf)
+  }
+
+  claim joined.is_summarized(no_node, slot.branch)
+
+  prove every index, branch in joined.branches {
+    every position, child in branch.children {
+      if joined.is_branch(index) and (branch.has_leaves or child.node != slot.branch) {
+        joined.is_summary(child, branch.has_leaves)
+      }
+    }
+  } by {
+    was_at = position + Int(index == slot.branch and position > slot.position)
+    about_slot(split, index, was_at)
+    prove split.is_summary(split.branches[index].children[was_at], branch.has_leaves)
+  }
+}
+
 // This is `joined`, but the branch in that slot is now two.
 spec fn BTree.is_branch_split(
   self,
@@ -747,5 +777,82 @@ proof fn raising_keeps<K: Key + Ordered + Copy + Owned, V: Owned>(
     if short.is_leaf(index) { short.has_child(short.leaf_parents[index], true, index) }
   } by {
     about_leaf(tall, index)
+  }
+}
+
+spec fn BTree.has_nodes_for(self, index: Int) -> Bool {
+  branch = @branches.get(index) else return false
+  every child in branch.children {
+    0 <= child.node < if branch.has_leaves { @leaf_parents.size } else { @branches.size }
+  }
+}
+
+spec fn is_small<K: Ordered + Copy + Owned>(tally: Tally<K>, size: Int) -> Bool {
+  0 <= size <= max_entries and every label: LabelId { tally.count(label) <= max_entries }
+}
+
+proof fn tally_is_small<K: Ordered + Copy + Owned, V: Owned>(
+  all: Entries<K, V>,
+  start: Int,
+  end: Int,
+  tally: Tally<K>,
+) {
+  require all.tallies(start, end, tally)
+  claim is_small(tally, end - start)
+}
+
+proof fn branch_is_small<K: Key + Ordered + Copy + Owned, V: Owned>(tree: BTree<K, V>, index: Int) {
+  spec branch = tree.branches[index]
+
+  require tree.is_counted(no_node, no_node), tree.is_branch(index)
+
+  claim is_small(branch.tally, branch.size)
+
+  tally_is_small(
+    tree.all,
+    tree.all.rank(branch.span.low),
+    tree.all.rank(branch.span.high),
+    branch.tally,
+  )
+}
+
+// Each level of branches at least doubles the entries under it.
+proof fn entries_double<K: Key + Ordered + Copy + Owned, V: Owned>(
+  tree: BTree<K, V>,
+  index: Int,
+  position: Int,
+) {
+  require tree.is_valid(),
+    tree.all.size() > 0,
+    tree.is_branch(index),
+    0 <= position < tree.width(index)
+  decreases tree.level(index)
+  claim 1 << (tree.level(index) - 1)
+    <= tree.rank_at(index, position + 1) - tree.rank_at(index, position)
+
+  about_child(tree, index, position)
+  node = tree.branches[index].children[position].node
+  if not tree.branches[index].has_leaves {
+    about_root(tree)
+    entries_double(tree, node, 0)
+    entries_double(tree, node, 1)
+    about_slot(tree, node, 1)
+  }
+}
+
+pub proof fn height_is_logarithmic<K: Key + Ordered + Copy + Owned, V: Owned>(tree: BTree<K, V>) {
+  require tree.is_valid()
+  claim 1 <= tree.height() and 1 << (tree.height() - 1) <= max(tree.all.size(), 1)
+  claim tree.height() < 50
+
+  about_root(tree)
+  if tree.all.size() > 0 {
+    entries_double(tree, root, 0)
+  } else {
+    parent = tree.leaf_parents[first_leaf].branch
+    leaf_is_held(tree, first_leaf, Change {})
+    about_leaf(tree, first_leaf)
+    about_branch(tree, parent)
+    prove tree.width(parent) == 1 and parent == root
   }
 }

@@ -514,6 +514,19 @@ proof fn key_is_in_span<K: Key + Ordered + Copy + Owned, V: Owned>(
   rank_of_key(tree.all, tree.start_of(leaf) + at)
 }
 
+proof fn place_is_in_leaf<K: Key + Ordered + Copy + Owned, V: Owned>(
+  tree: BTree<K, V>,
+  place: Place,
+  key: K,
+) {
+  require tree.holds(Change {}), tree.is_place_of(place, key)
+  claim 0 <= place.at <= tree.leaves[place.leaf].size()
+
+  leaf_is_held(tree, place.leaf, Change {})
+  ranks_ascend(tree.all, tree.leaf_spans[place.leaf].low, :before(key))
+  ranks_ascend(tree.all, :before(key), tree.leaf_spans[place.leaf].high)
+}
+
 proof fn found_in_leaf<K: Key + Ordered + Copy + Owned, V: Owned>(
   tree: BTree<K, V>,
   place: Place,
@@ -707,7 +720,7 @@ proof fn climb_reaches<K: Key + Ordered + Copy + Owned, V: Owned>(
   claim was.tallies_label(start, end, branch.tally, label)
   claim tree.all.count_in(start, end, label)
     == branch.tally.count(label) + if was.loose == -1 { -1 } else { 1 }
-  claim tree.all.count_in(start, end, label) >= 0
+  claim 0 <= tree.all.count_in(start, end, label) <= max_entries and 0 <= branch.size <= max_entries
   claim (tree.all.count_in(start, end, label) > 0)
     == (last_before(tree.all.labels, end, label) >= start)
   claim if was.loose == -1 {

@@ -25,6 +25,46 @@ spec fn Totals.is_piece(self, piece: KeyAt, keys: [K]) -> Bool {
     and identical(@piece_keys[piece / dense_limit], keys)
 }
 
+pub spec fn Totals.piece_count(self) -> Int { @piece_keys.size }
+
+// They have a place for each id that's less than the limit.
+pub spec fn Totals.has_room(self, id_limit: Int) -> Bool {
+  @counts.size == @lasts.size
+    and min(id_limit, dense_limit) <= @counts.size <= dense_limit
+    and @counts.size % block_size == 0
+}
+
+spec fn Totals.can_add(self, label: LabelId, count: Int) -> Bool {
+  0 <= @count(label) + count <= Int.max_value()
+}
+
+pub spec fn Totals.can_add_leaf<K: Ordered + Copy + Owned, V: Owned>(
+  self,
+  leaf: Leaf<K, V>,
+) -> Bool {
+  @piece_count() < max_pieces
+    and (every label in leaf.labels { @has_room(label + 1) })
+    and every label: LabelId { 0 <= @count(label) <= max_entries }
+}
+
+pub spec fn Totals.can_add_tally(self, tally: Tally<K>) -> Bool {
+  @piece_count() < max_pieces and @has_room(0) and every label: LabelId {
+    @can_add(label, tally.count(label)) and (tally.count(label) == 0 or @has_room(label + 1))
+  }
+}
+
+spec fn Totals.has_pieces_of(self, was: Totals<K>) -> Bool {
+  identical(@piece_keys, was.piece_keys)
+    and @counts.size == was.counts.size
+    and @lasts.size == was.lasts.size
+}
+
+pub spec fn Totals.has_one_more_piece(self, was: Totals<K>) -> Bool {
+  @piece_count() == was.piece_count() + 1
+    and @counts.size == was.counts.size
+    and @lasts.size == was.lasts.size
+}
+
 // They have the count and last key of each label from `start` up to `end`.
 pub spec fn Totals.cover<K: Ordered + Copy + Owned, V: Owned>(
   self,
@@ -54,7 +94,7 @@ pub spec fn Totals.has_added(self, was: Totals<K>, label: LabelId, count: Int, l
 }
 
 spec fn Totals.has_added_only(self, was: Totals<K>, label: LabelId, count: Int, last: K?) -> Bool {
-  identical(@piece_keys, was.piece_keys)
+  @has_pieces_of(was)
     and @has_added(was, label, count, last)
     and every other: LabelId { other == label or @has_added(was, other, 0, none) }
 }
@@ -80,7 +120,7 @@ pub spec fn Totals.has_added_leaf<K: Ordered + Copy + Owned, V: Owned>(
   start: Int,
   end: Int,
 ) -> Bool {
-  every label: LabelId {
+  @has_one_more_piece(was) and every label: LabelId {
     @has_added_label(was, leaf, start, end, label, last_before(leaf.labels, end, label) >= start)
   }
 }
@@ -137,6 +177,61 @@ pub proof fn tally_is_covered<K: Ordered + Copy + Owned, V: Owned>(
   claim now.cover(all, start, end)
 
   prove every label: LabelId { now.cover_label(all, start, end, label) } by {
+    counted_if_present(all.labels, middle, end, label)
+  }
+}
+
+proof fn blocks_fit<K: Ordered + Copy + Owned>(totals: Totals<K>, tally: Tally<K>) {
+  require totals.can_add_tally(tally)
+  claim every block in 0..64 {
+    if has_bit(tally.used_blocks, block) {
+      block * block_size < tally.counts.size and (block + 1) * block_size <= totals.counts.size
+    }
+  }
+
+  blocks_are_used(tally)
+}
+
+pub proof fn leaf_fits<K: Ordered + Copy + Owned, V: Owned>(
+  totals: Totals<K>,
+  all: Entries<K, V>,
+  start: Int,
+  end: Int,
+  id_limit: Int,
+  span: Span<K>,
+  leaf: Leaf<K, V>,
+) {
+  require totals.cover(all, start, end),
+    totals.has_room(id_limit),
+    totals.piece_count() < max_pieces
+  require all.has_ids_below(id_limit), all.fills(span, leaf)
+  claim totals.can_add_leaf(leaf)
+
+  leaf_says(all, span, leaf)
+  prove every label: LabelId { 0 <= totals.count(label) <= max_entries } by {
+    counted_if_present(all.labels, start, end, label)
+  }
+}
+
+pub proof fn tally_fits<K: Ordered + Copy + Owned, V: Owned>(
+  totals: Totals<K>,
+  all: Entries<K, V>,
+  start: Int,
+  middle: Int,
+  end: Int,
+  id_limit: Int,
+  tally: Tally<K>,
+) {
+  require totals.cover(all, start, middle),
+    totals.has_room(id_limit),
+    totals.piece_count() < max_pieces
+  require all.has_ids_below(id_limit), all.tallies(middle, end, tally)
+  claim totals.can_add_tally(tally)
+
+  prove every label: LabelId {
+    totals.can_add(label, tally.count(label)) and (tally.count(label) == 0 or label < id_limit)
+  } by {
+    counted_if_present(all.labels, start, end, label)
     counted_if_present(all.labels, middle, end, label)
   }
 }

@@ -13,6 +13,7 @@ part proofs/btree
 part proofs/search
 
 import ./appearances { First, are_noted, first_leaf_is_noted, note_first_leaf, note_later_leaf }
+import ./distinct_labels { Summary }
 import ./entries {
   Change, Cut, Entries, Span, chains_count_firsts, change_elsewhere, change_here, change_is_tallied,
   firsts_in_first_leaf, growth_elsewhere, growth_here, growth_keeps_counts, keys_ascend,
@@ -26,7 +27,6 @@ import ./labeling {
 import ./labels { LabelId, Labels, map_is_full }
 import ./leaf { Leaf, is_less, least_link_starts, max_leaf_size, starts_chain, stretch_says }
 import ./range { Range }
-import ./summary { Summary }
 import ./tally { Tally, dense_limit }
 import ./totals { Totals, leaf_fits, leaf_is_covered, max_pieces, tally_fits, tally_is_covered }
 

@@ -21,7 +21,6 @@ import ./labeling {
 }
 import ./labels { LabelId, Labels, map_is_full, no_more_ids_than_labels, one_id_per_label }
 import ./range as ranges
-import ./summary as summaries
 
 pub type Range<K: Ordered> = ranges.Range<K>
 pub type Bound<K> = ranges.Bound<K>
@@ -30,7 +29,7 @@ pub type Bound<K> = ranges.Bound<K>
 pub data Entry<L, V> { label: L, value: V }
 
 // One label's entries in a range: the first and last of their keys, and how many there are.
-pub type Summary<K, L> = summaries.Summary<K, L>
+pub data Summary<K, L> { label: L, first_key: K, last_key: K, count: Int }
 
 // K is the type of the keys, L of the labels and V of the values. Leave V out if you need none.
 pub type LabelMap<K: Key + Ordered + Copy + Owned, L: Key + Copy + Owned, V: Owned = ()> {

@@ -3,6 +3,7 @@
 
 part proofs/entries, proofs/firsts
 
+import ./distinct_labels { Summary }
 import ./labeling {
   after_insertion, after_linking, count_before, count_like, counted_if_present, firsts, inserted,
   is_first, is_insertion, is_linking, is_part, is_shifted, last_before, one_more_first, part_grows,
@@ -12,7 +13,6 @@ import ./labels { LabelId, Labels }
 import ./leaf { Chain, Leaf, starts_chain }
 import ./positions { Positions }
 import ./range { Range }
-import ./summary { Summary }
 import ./tally { Tally }
 
 // A boundary among keys. `before(key)` has just the lesser keys to its left.

@@ -11,7 +11,7 @@ import ./range { Range }
 pub data First<K> { label: LabelId, at: u8, keys: [K] }
 
 // Notes the labels in the range's first leaf, from the position `start` on.
-pub fn note_first_leaf<K: Ordered + Copy + Owned, V: Owned>(
+internal fn note_first_leaf<K: Ordered + Copy + Owned, V: Owned>(
   edit noted: List<First<K>>,
   leaf: read Leaf<K, V>,
   start: Int,
@@ -34,7 +34,7 @@ pub fn note_first_leaf<K: Ordered + Copy + Owned, V: Owned>(
 }
 
 // Notes the labels that first appear in a later leaf, before the position `end`.
-pub fn note_later_leaf<K: Ordered + Copy + Owned, V: Owned>(
+internal fn note_later_leaf<K: Ordered + Copy + Owned, V: Owned>(
   edit noted: List<First<K>>,
   leaf: read Leaf<K, V>,
   range: Range<K>,

@@ -83,7 +83,7 @@ type Parent { branch: Int, position: Int }
 // Where an entry is, or would go. It's good until the next insertion or removal.
 pub type Place { leaf: Int, at: Int }
 
-pub fn BTree.new(shape: Shape = Shape {}) -> BTree<K, V> {
+internal fn BTree.new(shape: Shape = Shape {}) -> BTree<K, V> {
   claim result.is_valid() and result.all.size() == 0
 
   BTree {
@@ -103,13 +103,13 @@ pub fn BTree.new(shape: Shape = Shape {}) -> BTree<K, V> {
   }
 }
 
-pub fn BTree.size(self) -> Int {
+internal fn BTree.size(self) -> Int {
   claim if @is_sound() and @all.loose == -1 { result == @all.size() }
 
   @branches[root].size
 }
 
-pub fn BTree.value(self, place: Place) -> read V {
+internal fn BTree.value(self, place: Place) -> read V {
   proved require @is_valid() and @is_taken(place)
   claim never panics
   claim identical(result, @all.values[@position(place)])
@@ -118,7 +118,7 @@ pub fn BTree.value(self, place: Place) -> read V {
   @leaves[place.leaf].value(place.at)
 }
 
-pub inline fn BTree.edit_value(edit self, place: Place, change: fn(edit V)) {
+internal inline fn BTree.edit_value(edit self, place: Place, change: fn(edit V)) {
   spec at = (old self).position(place)
   proved require @is_valid() and @is_taken(place)
   claim @is_valid()
@@ -131,7 +131,7 @@ pub inline fn BTree.edit_value(edit self, place: Place, change: fn(edit V)) {
   proof value_edit_keeps(old self, self, place, @leaves[place.leaf].contents[place.at])
 }
 
-pub fn BTree.label(self, place: Place) -> LabelId {
+internal fn BTree.label(self, place: Place) -> LabelId {
   proved require @is_valid() and @is_taken(place)
   claim never panics
   claim result == @all.labels[@position(place)]
@@ -141,7 +141,7 @@ pub fn BTree.label(self, place: Place) -> LabelId {
 }
 
 // Returns the key's place, and whether the key is there.
-pub fn BTree.find(self, key: K) -> (Place, Bool) {
+internal fn BTree.find(self, key: K) -> (Place, Bool) {
   proved require @is_valid()
   claim never panics
   claim @is_found_at(result.0, key, result.1)
@@ -200,7 +200,7 @@ fn BTree.parent_of(self, branch: Int) -> Parent {
 }
 
 // Adds an entry at the place that `find` gave for its key, which isn't in the tree.
-pub fn BTree.insert(edit self, found: Place, take key: K, label: LabelId, take value: V) {
+internal fn BTree.insert(edit self, found: Place, take key: K, label: LabelId, take value: V) {
   proved require @is_valid() and @is_found_at(found, key, false)
   claim never panics except [map_is_full]
   claim @is_valid()
@@ -224,7 +224,7 @@ pub fn BTree.insert(edit self, found: Place, take key: K, label: LabelId, take v
   @link(place, label)
 }
 
-pub fn BTree.remove(edit self, place: Place) -> V {
+internal fn BTree.remove(edit self, place: Place) -> V {
   spec at = (old self).position(place)
   proved require @is_valid() and @is_taken(place)
   claim never panics
@@ -247,7 +247,7 @@ pub fn BTree.remove(edit self, place: Place) -> V {
   value
 }
 
-pub fn BTree.relabel(edit self, place: Place, label: LabelId) {
+internal fn BTree.relabel(edit self, place: Place, label: LabelId) {
   spec at = (old self).position(place)
   proved require @is_valid() and @is_taken(place)
   claim never panics

@@ -51,7 +51,7 @@ fn BTree.end_in(self, leaf: Int, range: Range<K>) -> Int {
   @leaves[leaf].keys.partition_point(key => not range.ends_before(key))
 }
 
-pub fn BTree.count_entries_in(self, range: Range<K>) -> Int {
+internal fn BTree.count_entries_in(self, range: Range<K>) -> Int {
   proved require @is_valid()
   claim never panics
   claim result == @all.end(range) - @all.start(range)
@@ -93,7 +93,7 @@ fn BTree.size_before(self, leaf: Int) -> Int {
 }
 
 // Visits the entries in the range in order, and stops at the first call that fails.
-pub fn BTree.each_in<K: Key + Ordered + Copy + Owned, V: Owned, E>(
+internal fn BTree.each_in<K: Key + Ordered + Copy + Owned, V: Owned, E>(
   self,
   range: Range<K>,
   visit: fn(K, V) fails E,
@@ -149,7 +149,9 @@ pub fn BTree.each_in<K: Key + Ordered + Copy + Owned, V: Owned, E>(
 }
 
 // A claim can't name the calls of a closure, so `each_in` makes them all through this.
-pub fn call_visit<K, V, E>(key: K, value: V, visit: fn(K, V) fails E) fails E { visit(key, value) }
+internal fn call_visit<K, V, E>(key: K, value: V, visit: fn(K, V) fails E) fails E {
+  visit(key, value)
+}
 
 // The node to the right of this one, at the same depth.
 // allow(deep-input): each call is a level nearer the root
@@ -310,7 +312,7 @@ fn BTree.search_children(
 }
 
 // The tree has `label_count` labels in all.
-pub fn BTree.count_labels_in(self, range: Range<K>, label_count: Int) -> Int {
+internal fn BTree.count_labels_in(self, range: Range<K>, label_count: Int) -> Int {
   spec wanted = @all.firsts(range, @all.end(range)).size
   proved require @is_valid() and wanted <= label_count
   claim never panics except ["deep recursion"]
@@ -376,7 +378,7 @@ fn BTree.count_firsts(self, index: Int, range: Range<K>, end: Int) -> Int {
 }
 
 // Summarizes each label in the range, in order of first appearance.
-pub fn BTree.labels_in<K: Key + Ordered + Copy + Owned, V: Owned, L: Key + Copy + Owned>(
+internal fn BTree.labels_in<K: Key + Ordered + Copy + Owned, V: Owned, L: Key + Copy + Owned>(
   self,
   range: Range<K>,
   labels: Labels<L>,

@@ -16,19 +16,19 @@ pub type Labels<L: Key + Copy + Owned> {
 }
   claim @is_valid()
 
-pub fn Labels.new() -> Labels<L> {
+internal fn Labels.new() -> Labels<L> {
   claim every id: LabelId { result.entry_count(id) == 0 }
 
   Labels {}
 }
 
 // The number of labels that are in use.
-pub fn Labels.size(self) -> Int { @usages.size }
+internal fn Labels.size(self) -> Int { @usages.size }
 
 // Every id is less than this.
-pub fn Labels.id_limit(self) -> Int { @positions.size }
+internal fn Labels.id_limit(self) -> Int { @positions.size }
 
-pub fn Labels.label(self, id: LabelId) -> read L {
+internal fn Labels.label(self, id: LabelId) -> read L {
   proved require @label_of(id) is not none
   claim never panics
   claim @label_of(id) == result
@@ -37,7 +37,7 @@ pub fn Labels.label(self, id: LabelId) -> read L {
 }
 
 // Counts one more entry with this label, and returns the label's id.
-pub fn Labels.acquire(edit self, label: L) -> LabelId {
+internal fn Labels.acquire(edit self, label: L) -> LabelId {
   proved require every id: LabelId { @entry_count(id) < Int.max_value() }
   claim never panics except [map_is_full]
   claim @label_of(result) == label
@@ -63,12 +63,12 @@ pub fn Labels.acquire(edit self, label: L) -> LabelId {
 }
 
 // This is the only panic that an edit can end in.
-pub fn map_is_full() -> never {
+internal fn map_is_full() -> never {
   panic("a map holds at most 2^48 entries and 2^32 - 1 labels")
 }
 
 // Counts one entry fewer with this label, and forgets the label if that was its last.
-pub fn Labels.release(edit self, id: LabelId) {
+internal fn Labels.release(edit self, id: LabelId) {
   proved require @entry_count(id) > 0
   claim never panics
   claim every other: LabelId {

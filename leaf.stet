@@ -32,17 +32,17 @@ pub type Chain<K> {
   pub readonly count: u8,
 }
 
-pub fn Chain.link(self) -> read K? {
+internal fn Chain.link(self) -> read K? {
   if @has_link { @linked_key } else { none }
 }
 
 // Having no link counts as having the least of all.
-pub fn is_less<K: Ordered>(a: read K?, b: read K?) -> Bool {
+internal fn is_less<K: Ordered>(a: read K?, b: read K?) -> Bool {
   b is some(b_key) and if a is some(a_key) { a_key < b_key } else { true }
 }
 
 // Whether an entry with this link has nothing to follow in the range.
-pub fn starts_chain<K: Ordered>(range: Range<K>, link: read K?) -> Bool {
+internal fn starts_chain<K: Ordered>(range: Range<K>, link: read K?) -> Bool {
   if link is some(key) { range.starts_after(key) } else { true }
 }
 
@@ -87,16 +87,16 @@ type Index {
 // For each chain, how many of some neighboring entries it has, and the position of the last.
 pub type Stretch { counts: [u8; 256] = [0; 256], lasts: [u8; 256] = [0; 256] }
 
-pub fn Leaf.new() -> Leaf<K, V> {
+internal fn Leaf.new() -> Leaf<K, V> {
   claim result.keys.size == 0
 
   Leaf {}
 }
 
-pub fn Leaf.size(self) -> Int { @keys.size }
+internal fn Leaf.size(self) -> Int { @keys.size }
 
 // Starts to load what a search reads, so that it doesn't wait for memory at each step.
-pub fn Leaf.prefetch(self) {
+internal fn Leaf.prefetch(self) {
   for at in 0..@keys.size by 8 { @keys.prefetch(at) }
   for at in 0..256 by 64 {
     @index.chains.prefetch(at)
@@ -107,18 +107,18 @@ pub fn Leaf.prefetch(self) {
 }
 
 // The same, for a caller that will want one of the values.
-pub fn Leaf.prefetch_for_value(self) {
+internal fn Leaf.prefetch_for_value(self) {
   @prefetch()
   for at in 0..256 by 64 { @index.values.prefetch(at) }
 }
 
-pub fn Leaf.prefetch_value(self, at: Int) { @values.prefetch(@index.values[at]) }
+internal fn Leaf.prefetch_value(self, at: Int) { @values.prefetch(@index.values[at]) }
 
-pub fn Leaf.prefetch_chains(self) {
+internal fn Leaf.prefetch_chains(self) {
   for at in 0..@chains.size by 4 { @chains.prefetch(at) }
 }
 
-pub fn Leaf.value(self, at: Int) -> read V {
+internal fn Leaf.value(self, at: Int) -> read V {
   proved require 0 <= at < @size()
   claim never panics
   claim identical(result, @contents[at])
@@ -126,14 +126,14 @@ pub fn Leaf.value(self, at: Int) -> read V {
   @values[@index.values[at]]
 }
 
-pub inline fn Leaf.edit_value(edit self, at: Int, change: fn(edit V)) {
+internal inline fn Leaf.edit_value(edit self, at: Int, change: fn(edit V)) {
   proved require 0 <= at < @size()
 
   change(edit @values[@index.values[at]])
   @contents = proof_only(@contents.with_item_at(at, @values[@index.values[at]]))
 }
 
-pub fn Leaf.label(self, at: Int) -> LabelId {
+internal fn Leaf.label(self, at: Int) -> LabelId {
   proved require @is_linked_at(at)
   claim never panics
   claim result == @labels[at]
@@ -142,7 +142,7 @@ pub fn Leaf.label(self, at: Int) -> LabelId {
 }
 
 // The key of the previous entry with the same label, wherever that is.
-pub fn Leaf.link(self, at: Int) -> read K? {
+internal fn Leaf.link(self, at: Int) -> read K? {
   proved require @is_linked_at(at)
   claim never panics
   claim result == @key_before(at, @labels[at])
@@ -150,7 +150,7 @@ pub fn Leaf.link(self, at: Int) -> read K? {
   if @index.links[at] > 0 { @keys[@index.links[at] - 1] } else { @chains[@index.chains[at]].link() }
 }
 
-pub fn Leaf.ends_chain(self, at: Int) -> Bool {
+internal fn Leaf.ends_chain(self, at: Int) -> Bool {
   proved require @is_linked_at(at)
   claim never panics
   claim result == (last_before(@labels, @size(), @labels[at]) == at)
@@ -158,10 +158,10 @@ pub fn Leaf.ends_chain(self, at: Int) -> Bool {
   at == @chains[@index.chains[at]].last
 }
 
-pub fn Leaf.least_link(self) -> read K? { (try @chains.first()).link() }
+internal fn Leaf.least_link(self) -> read K? { (try @chains.first()).link() }
 
 // The index of the label's chain. Common labels have the latest links, so it looks there first.
-pub fn Leaf.find_chain(self, label: LabelId) -> Int? {
+internal fn Leaf.find_chain(self, label: LabelId) -> Int? {
   claim never panics
   claim (result is not none) == @has_label(label)
   claim if result is some(index) {
@@ -193,7 +193,7 @@ fn flip_label_bit(edit label_bits: [u64; 8], label: LabelId) {
 }
 
 // The chains that link to nothing in the range.
-pub fn Leaf.chains_starting_in(self, range: Range<K>) -> [Chain<K>] {
+internal fn Leaf.chains_starting_in(self, range: Range<K>) -> [Chain<K>] {
   from self
   claim never panics
   claim if @is_linked() { @are_starting(result, range) }
@@ -210,7 +210,7 @@ pub fn Leaf.chains_starting_in(self, range: Range<K>) -> [Chain<K>] {
 }
 
 // Among these positions, the first that has each label.
-pub fn Leaf.firsts_among(self, start: Int, end: Int) -> Positions {
+internal fn Leaf.firsts_among(self, start: Int, end: Int) -> Positions {
   proved require @is_linked() and 0 <= start <= end <= @size()
   claim never panics
   claim result.below(256) == firsts(@labels, start, end)
@@ -221,7 +221,7 @@ pub fn Leaf.firsts_among(self, start: Int, end: Int) -> Positions {
 }
 
 // Counts each chain's entries among these positions, and finds the last of them.
-pub inline fn Leaf.stretch(self, start: Int, end: Int) -> Stretch {
+internal inline fn Leaf.stretch(self, start: Int, end: Int) -> Stretch {
   proved require @is_linked() and 0 <= start <= end <= @size()
   claim never panics
   claim @is_stretch(result, start, end)
@@ -243,12 +243,12 @@ pub inline fn Leaf.stretch(self, start: Int, end: Int) -> Stretch {
 }
 
 // The last position in the stretch that has the same label as `at`, and how many have it.
-pub inline fn Leaf.total_in(self, stretch: Stretch, at: Int) -> (u8, u8) {
+internal inline fn Leaf.total_in(self, stretch: Stretch, at: Int) -> (u8, u8) {
   (stretch.lasts[@index.chains[at]], stretch.counts[@index.chains[at]])
 }
 
 // Adds an entry that's in no chain. Call `join_chain` or `start_chain` next.
-pub fn Leaf.insert(edit self, at: Int, take key: K, take value: V) {
+internal fn Leaf.insert(edit self, at: Int, take key: K, take value: V) {
   require 0 <= at <= @keys.size < max_leaf_size
   proved require @is_linked()
   claim never panics
@@ -282,7 +282,7 @@ pub fn Leaf.insert(edit self, at: Int, take key: K, take value: V) {
 }
 
 // Takes out an entry that `leave_chain` has been called for.
-pub fn Leaf.remove(edit self, at: Int) -> (K, V) {
+internal fn Leaf.remove(edit self, at: Int) -> (K, V) {
   proved require 0 <= at < @size() and @labels[at] == unlinked
   claim never panics
   claim @grows_to(old self, at)
@@ -317,7 +317,7 @@ pub fn Leaf.remove(edit self, at: Int) -> (K, V) {
 }
 
 // Links an entry into the chain with this index. Returns whether it's now the chain's last.
-pub fn Leaf.join_chain(edit self, at: Int, index: Int) -> Bool {
+internal fn Leaf.join_chain(edit self, at: Int, index: Int) -> Bool {
   proved require @is_linked_but_for(at) and 0 <= index < @chains.size
   claim never panics
   claim (old self).links_to(self, at) and @labels[at] == (old @chains)[index].label
@@ -345,7 +345,7 @@ pub fn Leaf.join_chain(edit self, at: Int, index: Int) -> Bool {
 }
 
 // Starts a chain for an entry whose label is new to the leaf.
-pub fn Leaf.start_chain(edit self, at: Int, label: LabelId, take link: K?) {
+internal fn Leaf.start_chain(edit self, at: Int, label: LabelId, take link: K?) {
   proved require @is_linked_but_for(at) and not @has_label(label)
   claim never panics
   claim (old self).links_to(self, at) and @labels[at] == label
@@ -377,7 +377,7 @@ pub fn Leaf.start_chain(edit self, at: Int, label: LabelId, take link: K?) {
 }
 
 // Links an entry's neighbors to each other. Returns whether it was the last of its chain.
-pub fn Leaf.leave_chain(edit self, at: Int) -> Bool {
+internal fn Leaf.leave_chain(edit self, at: Int) -> Bool {
   proved require @is_linked() and 0 <= at < @size()
   claim never panics
   claim @links_to(old self, at) and identical(@outside, old @outside)
@@ -414,7 +414,7 @@ pub fn Leaf.leave_chain(edit self, at: Int) -> Bool {
 }
 
 // Changes the link that leads out of the leaf from the chain with this index.
-pub fn Leaf.relink(edit self, index: Int, take link: K?) {
+internal fn Leaf.relink(edit self, index: Int, take link: K?) {
   proved require 0 <= index < @chains.size
   claim never panics
   claim identical(@keys, old @keys)
@@ -497,7 +497,7 @@ fn move_chain<K>(edit chains: List<Chain<K>>, index: Int, target: Int) {
 }
 
 // Moves the entries from `start` on to the end of a leaf whose keys are all less than theirs.
-pub fn Leaf.move_entries(edit self, start: Int, edit to: Leaf<K, V>) {
+internal fn Leaf.move_entries(edit self, start: Int, edit to: Leaf<K, V>) {
   proved require @is_linked() and to.is_linked() and 0 <= start <= @size()
   proved require to.size() + @size() - start <= max_leaf_size
   claim never panics

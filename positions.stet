@@ -4,14 +4,14 @@ import masks
 
 pub type Positions { words: [u64; 4] = [0; 4] }
 
-pub fn Positions.new() -> Positions {
+internal fn Positions.new() -> Positions {
   claim result.below(256).size == 0 and every at in 0..256 { not result.has(at) }
 
   Positions {}
 }
 
 // The positions whose numbers are no greater than the limit.
-pub simd fn at_most(numbers: [u8; 256], limit: u8) -> Positions {
+internal simd fn at_most(numbers: [u8; 256], limit: u8) -> Positions {
   claim every at in 0..256 { result.has(at) == (numbers[at] <= limit) }
 
   var found = Positions {}
@@ -24,7 +24,7 @@ pub simd fn at_most(numbers: [u8; 256], limit: u8) -> Positions {
   found
 }
 
-pub fn Positions.add(edit self, at: u8) {
+internal fn Positions.add(edit self, at: u8) {
   claim every other in 0..256 { @has(other) == (other == at or (old self).has(other)) }
   claim @below(256).size == (old self).below(256).size + Int(not (old self).has(at)) by {
     with_one_more(old self, self, at, 256)
@@ -40,7 +40,7 @@ inline fn with_bit(word: u64, bit: masks.Lane64) -> u64 {
 }
 
 // Those from `start` up to `end`, without `end`.
-pub fn Positions.within(self, start: Int, end: Int) -> Positions {
+internal fn Positions.within(self, start: Int, end: Int) -> Positions {
   claim every at in 0..256 { result.has(at) == (start <= at < end and @has(at)) }
 
   var kept = self
@@ -65,7 +65,7 @@ fn low_bits(count: Int) -> u64 {
   if count >= 64 { u64.max_value() } else { (u64(1) << max(count, 0)) - 1 }
 }
 
-pub fn Positions.size(self) -> Int {
+internal fn Positions.size(self) -> Int {
   claim never panics
   claim result == @below(256).size
 
@@ -80,7 +80,7 @@ pub fn Positions.size(self) -> Int {
 }
 
 // Takes out the least position, if there is one.
-pub inline fn Positions.pop_least(edit self) -> Int? {
+internal inline fn Positions.pop_least(edit self) -> Int? {
   claim never panics
   claim if result is some(at) {
     (old self).below(256) == [at] + @below(256)
@@ -106,7 +106,7 @@ pub inline fn Positions.pop_least(edit self) -> Int? {
 pub type Ranks { pub readonly positions: Positions, before: [Int; 4] }
   claim every word in 0..4 { @before[word] == @positions.below(64 * word).size }
 
-pub inline fn Positions.ranks(self) -> Ranks {
+internal inline fn Positions.ranks(self) -> Ranks {
   claim never panics
   claim result.positions == self
 
@@ -121,7 +121,7 @@ pub inline fn Positions.ranks(self) -> Ranks {
   Ranks { positions: self, before }
 }
 
-pub inline fn Ranks.of(self, at: u8) -> Int {
+internal inline fn Ranks.of(self, at: u8) -> Int {
   claim never panics
   claim result == @positions.below(at).size
 

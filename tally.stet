@@ -25,14 +25,14 @@ pub type Tally<K: Ordered + Copy + Owned> {
 }
   claim @is_valid()
 
-pub fn Tally.new() -> Tally<K> {
+internal fn Tally.new() -> Tally<K> {
   claim not result.is_dense() and every label: LabelId { result.count(label) == 0 }
 
   Tally {}
 }
 
 // One that hashes no ids. It suits the whole tree, which has every label and is no query's piece.
-pub fn Tally.dense() -> Tally<K> {
+internal fn Tally.dense() -> Tally<K> {
   claim every label: LabelId { result.count(label) == 0 }
 
   Tally { limit: Int.max_value() }
@@ -40,7 +40,7 @@ pub fn Tally.dense() -> Tally<K> {
 
 pub spec fn Tally.is_dense(self) -> Bool { @limit != dense_limit }
 
-pub fn Tally.last_key(self, label: LabelId) -> read K? {
+internal fn Tally.last_key(self, label: LabelId) -> read K? {
   claim never panics
   claim result == @last(label)
 
@@ -48,14 +48,14 @@ pub fn Tally.last_key(self, label: LabelId) -> read K? {
   if label < @counts.size and @counts[label] > 0 { @last_keys[label] } else { none }
 }
 
-pub fn Tally.shrink_to_fit(edit self) {
+internal fn Tally.shrink_to_fit(edit self) {
   claim identical(self, old self)
 
   @counts.shrink_to_fit()
   @last_keys.shrink_to_fit()
 }
 
-pub fn Tally.prefetch(self) {
+internal fn Tally.prefetch(self) {
   claim never panics
 
   var blocks = @used_blocks
@@ -68,7 +68,7 @@ pub fn Tally.prefetch(self) {
 }
 
 // Clears the lowest run of bits that are set, and returns where it starts and ends.
-pub inline fn take_run(edit bits: u64) -> (Int, Int) {
+internal inline fn take_run(edit bits: u64) -> (Int, Int) {
   require bits != 0
   claim never panics
   claim 0 <= result.0 < result.1 <= 64
@@ -92,7 +92,7 @@ fn mark_block(edit blocks: u64, label: LabelId, is_used: Bool) {
 }
 
 // Counts entries that come after all of the label's others.
-pub fn Tally.append(edit self, label: LabelId, count: Int, last_key: K) {
+internal fn Tally.append(edit self, label: LabelId, count: Int, last_key: K) {
   proved require 0 < @count(label) + count <= Int.max_value()
   claim never panics
   claim @differs_at(old self, label, count, last_key)
@@ -114,7 +114,7 @@ pub fn Tally.append(edit self, label: LabelId, count: Int, last_key: K) {
 }
 
 // Counts the entries of a subtree whose keys come after all of these.
-pub fn Tally.append_all(edit self, later: Tally<K>) {
+internal fn Tally.append_all(edit self, later: Tally<K>) {
   proved require every id: LabelId { @count(id) + later.count(id) <= Int.max_value() }
   claim never panics
   claim @is_dense() == (old self).is_dense()
@@ -136,7 +136,7 @@ pub fn Tally.append_all(edit self, later: Tally<K>) {
 }
 
 // Counts an entry in or out, when the label has a later one.
-pub fn Tally.adjust(edit self, label: LabelId, change: Int) {
+internal fn Tally.adjust(edit self, label: LabelId, change: Int) {
   proved require @count(label) > 0 and 0 < @count(label) + change <= Int.max_value()
   claim never panics
   claim @differs_at(old self, label, change, (old self).last(label))
@@ -145,7 +145,7 @@ pub fn Tally.adjust(edit self, label: LabelId, change: Int) {
 }
 
 // Counts out the label's last entry, which had this link.
-pub fn Tally.remove_last(edit self, label: LabelId, link: K?) {
+internal fn Tally.remove_last(edit self, label: LabelId, link: K?) {
   proved require @count(label) == 1 or (@count(label) > 1 and link is not none)
   claim never panics
   claim @differs_at(old self, label, -1, if @count(label) > 0 { link } else { none })

@@ -29,7 +29,7 @@ pub type Totals<K: Ordered + Copy + Owned> {
 }
 
 // Every label that's added has to be less than `id_limit`.
-pub fn Totals.new(id_limit: Int) -> Totals<K> {
+internal fn Totals.new(id_limit: Int) -> Totals<K> {
   proved require id_limit >= 0
   claim never panics
   claim result.has_room(id_limit)
@@ -43,7 +43,7 @@ pub fn Totals.new(id_limit: Int) -> Totals<K> {
 
 // These count the pieces, which have to come from left to right.
 
-pub fn Totals.add_leaf<K: Ordered + Copy + Owned, V: Owned>(edit self, leaf: read Leaf<K, V>) {
+internal fn Totals.add_leaf<K: Ordered + Copy + Owned, V: Owned>(edit self, leaf: read Leaf<K, V>) {
   from leaf
   proved require @can_add_leaf(leaf)
   claim never panics
@@ -67,7 +67,7 @@ pub fn Totals.add_leaf<K: Ordered + Copy + Owned, V: Owned>(edit self, leaf: rea
   }
 }
 
-pub fn Totals.add_stretch<K: Ordered + Copy + Owned, V: Owned>(
+internal fn Totals.add_stretch<K: Ordered + Copy + Owned, V: Owned>(
   edit self,
   leaf: read Leaf<K, V>,
   start: Int,
@@ -117,7 +117,7 @@ pub fn Totals.add_stretch<K: Ordered + Copy + Owned, V: Owned>(
   }
 }
 
-pub fn Totals.add_tally(edit self, tally: read Tally<K>) {
+internal fn Totals.add_tally(edit self, tally: read Tally<K>) {
   from tally
   proved require not tally.is_dense()
   proved require @can_add_tally(tally)
@@ -248,7 +248,7 @@ fn Totals.add_sparse(edit self, label: LabelId, count: Int, last_key: read K) {
   total = (total.0 + count, last_key)
 }
 
-pub fn Totals.prefetch_last_key(self, label: LabelId) {
+internal fn Totals.prefetch_last_key(self, label: LabelId) {
   proved require @last(label) is not none and @has_room(label + 1)
   claim never panics
 
@@ -256,7 +256,7 @@ pub fn Totals.prefetch_last_key(self, label: LabelId) {
 }
 
 // The count and last key of a label that has been added.
-pub inline fn Totals.total(self, label: LabelId) -> (Int, read K) {
+internal inline fn Totals.total(self, label: LabelId) -> (Int, read K) {
   proved require @last(label) is not none and @has_room(label + 1)
   claim never panics
   claim result.0 == @count(label) and @last(label) == result.1

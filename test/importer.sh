@@ -1,0 +1,32 @@
+#!/bin/sh
+# Releases a program that imports the package, with types that nothing here uses. That release mustn't
+# have to prove the package's claims again, as it would if a `pub` function had a `proved require`.
+set -eu
+
+package=$PWD
+scratch=$(mktemp -d)
+trap 'rm -rf "$scratch"' EXIT
+stet new "$scratch/importer" tool empty
+cd "$scratch/importer"
+stet add "$package" local/distinct_labels
+rm -f src/main.tests
+cat > src/main.stet << 'END'
+import local/distinct_labels { LabelMap, Range }
+
+fn main() {
+  var log = LabelMap<(Int, Int), Text, F64>.new()
+  for n in 0..4 { _ = log.put((1400, n), "timeout", 0.5) }
+  _ = log.relabel((1400, 1), "disk")
+  _ = log.remove((1400, 3))
+  found = log.labels_in(Range {}).map(each => "{each.label} {each.count}")
+  Console.print(found.join(", "))
+}
+END
+
+stet release > "$scratch/release" 2>&1 || { cat "$scratch/release"; exit 1; }
+if grep '^Proved.* claim' "$scratch/release"; then
+  echo "expected the release to prove no claims" >&2
+  exit 1
+fi
+
+test "$(out/main)" = "timeout 2, disk 1"

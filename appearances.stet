@@ -24,6 +24,7 @@ internal fn note_first_leaf<K: Ordered + Copy + Owned, V: Owned>(
 
   var rest = leaf.firsts_among(start, leaf.size())
   while rest.pop_least() is some(at) {
+    decreases rest.below(256).size
     invariant noted.size <= all.size and rest.below(256) == all[noted.size..]
     invariant has_noted(noted, [], leaf, all[..noted.size])
 

@@ -180,6 +180,7 @@ fn BTree.find_leaf(self, is_before: fn(K) -> Bool) -> Int {
   proof about_root(self)
   var node = root
   loop {
+    decreases @level(node)
     invariant @is_branch(node) and ends_in(@branches[node].span, is_before)
 
     branch = @branches[node]

@@ -170,6 +170,7 @@ fn BTree.split_if_large(edit self, full: Int) {
 
   var index = full
   while @branches[index].children.size > @shape.fanout {
+    decreases if @width(index) > @shape.fanout { @depth(index) + 1 } else { 0 }
     invariant @is_sound() and @is_branch(index) and @is_balanced(index) and @has_leaves_of(old self)
     invariant @fewest(index) <= @width(index) <= 2 * @shape.fanout
 
@@ -261,6 +262,7 @@ fn BTree.lower_root(edit self) -> Int {
     and @shape.fanout < @width(root) <= 2 * @shape.fanout
   claim never panics
   claim @can_split(result) and @has_leaves_of(old self)
+  claim @branches[result].parent?.branch == root and @width(root) == 1
 
   proof {
     about_root(self)
@@ -492,6 +494,7 @@ fn BTree.merge_if_few(edit self, shrunk: Int) {
 
   var index = shrunk
   while index != root {
+    decreases @depth(index)
     invariant @is_sound() and @is_branch(index) and @is_balanced(index) and @has_leaves_of(old self)
     invariant 1 <= @width(index) <= @shape.fanout
 
@@ -525,6 +528,7 @@ fn BTree.merge_branches(edit self, slot: Parent, few: ProofOnly<Int>) -> Int {
   proved require few == children[slot.position].node or few == children[slot.position + 1].node
   claim never panics
   claim @is_sound_but_for(slot.branch) and @has_leaves_of(old self)
+  claim @depth(slot.branch) == (old self).depth(slot.branch)
   claim @is_branch(result) and @branches[result].parent == slot and @is_balanced_around(result)
   claim 2 <= @width(result) <= 2 * @shape.fanout and @width(slot.branch) < @shape.fanout
 

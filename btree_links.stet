@@ -17,6 +17,7 @@ fn BTree.link(edit self, place: Place, label: LabelId) {
   key = @leaves[place.leaf].keys[place.at]
   var above: Parent? = @leaf_parents[place.leaf], next_leaf_after: Parent? = none
   while above is some(parent) {
+    decreases @levels_from(above)
     invariant @is_recounted(begun) and @is_counted_up_to(above, was, change.at)
     invariant begun.has_climbed(above, next_leaf_after, is_last, begun.end_of(place.leaf), change)
 
@@ -99,6 +100,7 @@ fn BTree.unlink(edit self, place: Place) {
   key = @leaves[place.leaf].keys[place.at]
   var above: Parent? = @leaf_parents[place.leaf], next_leaf_after: Parent? = none
   while above is some(parent) {
+    decreases @levels_from(above)
     invariant @is_recounted(begun) and @is_counted_up_to(above, was, at)
     invariant begun.has_climbed(above, next_leaf_after, is_last, begun.end_of(place.leaf), change)
     invariant if is_last or next_leaf_after is not none {
@@ -161,6 +163,7 @@ fn BTree.last_key_before(self, place: Place, label: LabelId) -> read K? {
   key = @leaves[place.leaf].keys[place.at]
   var above: Parent? = @leaf_parents[place.leaf]
   while above is some(parent) {
+    decreases @levels_from(above)
     invariant if above is some(slot) {
       @is_slot(slot)
         and wanted
@@ -259,6 +262,7 @@ fn BTree.next_leaf_with(self, after: Parent, label: LabelId, change: ProofOnly<C
   prove @has_entries()
   var index = after.branch, position = after.position + 1
   loop {
+    decreases (@level(index), @width(index) - position)
     invariant @has_next_from(index, position, change)
 
     proof {
@@ -300,6 +304,7 @@ fn BTree.summarize_branch(edit self, changed: Int) {
 
   var index = changed
   loop {
+    decreases @depth(index)
     invariant @is_resummarized(old self) and @is_branch(index) and @is_summarized(no_node, index)
 
     proof {

@@ -71,6 +71,7 @@ fn BTree.size_before(self, leaf: Int) -> Int {
   proof about_leaf(self, leaf)
   var count = 0, parent = @leaf_parents[leaf]
   loop {
+    decreases @depth(parent.branch)
     invariant @is_slot(parent)
       and 0 <= count == @start_of(leaf) - @rank_at(parent.branch, parent.position)
 
@@ -116,6 +117,7 @@ internal fn BTree.each_in<K: Key + Ordered + Copy + Owned, V: Owned, E>(
   var start = @start_in(index, range)
   proof end_leaves_are_in_order(self, index, last, range)
   loop {
+    decreases @all.size() - @start_of(index)
     invariant @is_leaf(index)
       and (index == last or @is_left_of(index, last))
       and 0 <= start <= @leaves[index].size()
@@ -159,8 +161,8 @@ fn BTree.next_node(self, parent: Parent) -> Int {
   spec span = @branches[parent.branch].child_span(parent.position)
   proved require @is_wired() and @is_slot(parent) and span.high is not :highest
   decreases @depth(parent.branch)
-  claim never panics except ["deep recursion"]
   claim terminates
+  claim never panics except ["deep recursion"]
   claim if span.level == 0 {
     @is_leaf(result) and @leaf_spans[result].low == span.high
   } else {
@@ -214,8 +216,8 @@ fn BTree.add_rows(
   proved require @is_wired() and @is_slot_left_of(left, right)
   proved require @tile(rows, @end_of(first), @rank_at(left.branch, left.position + 1))
   decreases @depth(left.branch)
-  claim never panics except ["deep recursion"]
   claim terminates
+  claim never panics except ["deep recursion"]
   claim @tile(rows, @end_of(first), @rank_at(right.branch, right.position))
   claim rows.size <= old rows.size + 2 * @depth(left.branch) + 1
 
@@ -280,8 +282,8 @@ fn BTree.search_children(
     and @all.start(range) <= @rank_at(row.branch, row.start)
   proved require @have_firsts(found, range, @end_of(first), @rank_at(row.branch, row.start))
   decreases @level(row.branch)
-  claim never panics except ["deep recursion"]
   claim terminates
+  claim never panics except ["deep recursion"]
   claim @have_firsts(found, range, @end_of(first), @rank_at(row.branch, row.end))
   claim old found.size <= found.size and (old found.size < found.size or found == old found)
   claim BTree.search_children.calls.size <= (@level(row.branch) - 1) * (found.size - old found.size)
@@ -457,6 +459,7 @@ fn BTree.labels_in_leaf<K: Key + Ordered + Copy + Owned, V: Owned, L: Key + Copy
   stretch = leaf.stretch(start, end)
   var summaries = List<Summary<K, L>>(), rest = leaf.firsts_among(start, end)
   while rest.pop_least() is some(at) {
+    decreases rest.below(256).size
     invariant @all.start_summaries(summaries, range, labels)
       and rest.below(256) == wanted[summaries.size..]
 

@@ -289,6 +289,11 @@ pub spec fn BTree.height(self) -> Int { @level(root) }
 
 spec fn BTree.depth(self, index: Int) -> Int { max(@height() - @level(index), 0) }
 
+// The number of branches from this slot's up to the root.
+spec fn BTree.levels_from(self, above: Parent?) -> Int {
+  if above is some(slot) { @depth(slot.branch) + 1 } else { 0 }
+}
+
 spec fn BTree.fewest(self, index: Int) -> Int {
   if index == root and @branches.get(root)?.has_leaves == true { 1 } else { 2 }
 }

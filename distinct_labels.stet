@@ -39,6 +39,7 @@ pub type LabelMap<K: Key + Ordered + Copy + Owned, L: Key + Copy + Owned, V: Own
   claim @is_valid()
 
 pub fn LabelMap.new() -> LabelMap<K, L, V> {
+  claim terminates
   claim never panics
   claim result.size() == 0 and every key: K { result.entry_at(key) is none }
 
@@ -52,6 +53,7 @@ pub fn LabelMap.size(self) -> Int { @entries.size() }
 pub fn LabelMap.get(self, key: K) -> read Entry<L, V>? {
   from self
 
+  claim terminates
   claim never panics
   claim identical(result, @entry_at(key))
 
@@ -62,6 +64,7 @@ pub fn LabelMap.get(self, key: K) -> read Entry<L, V>? {
 
 // Stores an entry, and returns the one that it replaces, or none if the key is new.
 pub fn LabelMap.put(edit self, take key: K, take label: L, take value: V) -> Entry<L, V>? {
+  claim terminates
   claim never panics except [map_is_full]
   claim identical(result, (old self).entry_at(old key))
   claim @differs_at(old self, old key, Entry { label: old label, value: old value })
@@ -132,6 +135,7 @@ fn LabelMap.replace_label(edit self, place: Place, take label: L) -> L {
 
 // Removes an entry and returns it, or returns none if the key isn't in the map.
 pub fn LabelMap.remove(edit self, key: K) -> Entry<L, V>? {
+  claim terminates
   claim never panics
   claim identical(result, (old self).entry_at(key))
   claim @differs_at(old self, key, none)
@@ -151,6 +155,7 @@ pub fn LabelMap.remove(edit self, key: K) -> Entry<L, V>? {
 // Changes an entry's label and keeps its value. Returns the label that it had, or none if the key
 // isn't in the map, which is then left as it was.
 pub fn LabelMap.relabel(edit self, key: K, take label: L) -> L? {
+  claim terminates
   claim never panics except [map_is_full]
   claim if (old self).entry_at(key) is some(was) {
     result == was.label and @differs_at(old self, key, Entry { ..was, label: old label })
@@ -171,6 +176,7 @@ pub fn LabelMap.relabel(edit self, key: K, take label: L) -> L? {
 // Returns each label in the range once, in order of first appearance. It takes logarithmic time for
 // each label.
 pub fn LabelMap.labels_in(self, range: Range<K>) -> List<Summary<K, L>> {
+  claim terminates
   claim never panics except ["deep recursion"]
 
   // Every label in the range is reported.
@@ -202,6 +208,7 @@ pub fn LabelMap.labels_in(self, range: Range<K>) -> List<Summary<K, L>> {
 
 // The number of different labels in the range. It takes logarithmic time for each label.
 pub fn LabelMap.count_labels_in(self, range: Range<K>) -> Int {
+  claim terminates
   claim never panics except ["deep recursion"]
   claim result == @keys().count(key => @is_first_appearance(key, range))
   claim BTree.search_children.calls.size <= @height() * (result + 2)
@@ -212,6 +219,7 @@ pub fn LabelMap.count_labels_in(self, range: Range<K>) -> Int {
 
 // The number of entries in the range. It takes logarithmic time.
 pub fn LabelMap.count_entries_in(self, range: Range<K>) -> Int {
+  claim terminates
   claim never panics
   claim result == @keys().count(key => range.has(key))
 

@@ -356,6 +356,11 @@ internal fn Leaf.start_chain(edit self, at: Int, label: LabelId, take link: K?) 
   @labels = proof_only(@labels.with_item_at(at, label))
   @outside = proof_only(@outside.with_entry(label, link))
   proof linking_changes(was.labels, @labels, at)
+  prove are_chains(@chains, @labels)
+  prove count_before(@labels, @keys.size, label) == 1 by {
+    counted_if_present(was.labels, 0, @keys.size, label)
+  }
+
   index = @chains.partition_point(other => not is_less(link, other.link()))
   if index < @chains.size { raise_from(edit @index.chains[..@keys.size], u8(index)) }
   flip_label_bit(edit @label_bits, label)
@@ -436,6 +441,7 @@ internal fn Leaf.relink(edit self, index: Int, take link: K?) {
   raise_from(edit @index.chains[..@keys.size], u8(target))
   var link_to_next = @chains[target].last + 1
   while link_to_next > 0 {
+    decreases link_to_next
     invariant link_to_next == 0 or @labels.get(link_to_next - 1) == Int(label)
     invariant every at in 0..@keys.size {
       (@labels[at] == label and at < link_to_next)

@@ -8,6 +8,7 @@ pub data Found {}
 
 pub fn use_texts(key: Str, label: Str, value: Str, range: Range<Text>) {
   // This covers `each_in`, which has no such claim of its own because a caller's closure may panic.
+  claim terminates
   claim never panics except [map_is_full, "deep recursion"]
 
   var map = LabelMap<Text, Text, Text>.new()

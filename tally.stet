@@ -60,6 +60,8 @@ internal fn Tally.prefetch(self) {
 
   var blocks = @used_blocks
   while blocks != 0 {
+    decreases blocks
+
     (start, end) = take_run(edit blocks)
     for label in start * block_size..min(end * block_size, @counts.size) by 8 {
       @counts.prefetch(label)
@@ -70,9 +72,9 @@ internal fn Tally.prefetch(self) {
 // Clears the lowest run of bits that are set, and returns where it starts and ends.
 internal inline fn take_run(edit bits: u64) -> (Int, Int) {
   require bits != 0
-  claim never panics
-  claim 0 <= result.0 < result.1 <= 64
+  claim 0 <= result.0 < result.1 <= 64 and bits < old bits
   claim every k in 0..64 { has_bit(bits, k) == (has_bit(old bits, k) and k >= result.1) } by bits
+
   claim every k in 0..64 { k >= result.1 or has_bit(old bits, k) == (k >= result.0) } by bits
 
   start = bits.trailing_zeros()

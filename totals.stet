@@ -86,6 +86,7 @@ internal fn Totals.add_stretch<K: Ordered + Copy + Owned, V: Owned>(
   spec var done = 0
   proof firsts_differ(leaf.labels, start, end)
   while rest.pop_least() is some(at) {
+    decreases rest.below(256).size
     invariant @has_one_more_piece(old self)
       and @is_piece(piece, leaf.keys)
       and 0 <= done <= all.size
@@ -131,6 +132,7 @@ internal fn Totals.add_tally(edit self, tally: read Tally<K>) {
   proof blocks_fit(old self, tally)
   var blocks = tally.used_blocks
   while blocks != 0 {
+    decreases blocks
     invariant every block in 0..64 {
       has_bit(tally.used_blocks, block) or not has_bit(blocks, block)
     }

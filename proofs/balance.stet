@@ -55,6 +55,7 @@ spec fn BTree.has_one_more_child(self, was: BTree<K, V>, index: Int) -> Bool {
     and @is_branch(index)
     and @is_balanced(index)
     and @width(index) == was.width(index) + 1
+    and @depth(index) == was.depth(index)
 }
 
 // This is `joined` with one more child, after the one at this position.

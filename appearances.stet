@@ -28,7 +28,6 @@ internal fn note_first_leaf<K: Ordered + Copy + Owned, V: Owned>(
     invariant noted.size <= all.size and rest.below(256) == all[noted.size..]
     invariant has_noted(noted, [], leaf, all[..noted.size])
 
-    prove at == all[noted.size]
     leaf.keys.prefetch(at)
     noted.push(First { label: leaf.label(at), at: u8(at), keys: leaf.keys })
   }
@@ -69,7 +68,6 @@ internal fn note_later_leaf<K: Ordered + Copy + Owned, V: Owned>(
   ranks = positions.ranks()
   for done, chain in chains {
     invariant noted.size == before + chains.size and identical(noted[..before], old noted)
-    invariant every rank in 0..chains.size { identical(noted[before + rank].keys, leaf.keys) }
     invariant every i in 0..done {
       is_noted(noted, before + positions.below(chains[i].first).size, leaf, chains[i].first)
     }
@@ -136,6 +134,5 @@ pub proof fn first_leaf_is_noted<K: Ordered + Copy + Owned, V: Owned>(
     has_noted(noted, [], leaf, firsts(leaf.labels, start, leaf.size()))
   claim are_noted(noted, all, firsts(all.labels, all.rank(span.low) + start, all.rank(span.high)))
 
-  leaf_says(all, span, leaf)
   firsts_in_first_leaf(all, span, leaf, start, leaf.size())
 }

@@ -18,8 +18,8 @@ import ./entries {
   Change, Cut, Entries, Span, chains_count_firsts, change_elsewhere, change_here, change_is_tallied,
   firsts_in_first_leaf, growth_elsewhere, growth_here, growth_keeps_counts, keys_ascend,
   label_in_leaf, leaf_has_first, leaf_says, leaf_splits, leaves_join, link_in_leaf,
-  linking_keeps_counts, max_entries, range_divides, rank_divides, rank_grows, rank_of_key,
-  ranks_ascend, tallies_join, tally_says,
+  linking_keeps_counts, max_entries, range_divides, rank_divides, rank_grows, ranks_ascend,
+  tallies_join, tally_says,
 }
 import ./labeling {
   after_linking, count_before, counted_if_present, firsts, firsts_grow, is_insertion, last_before,
@@ -146,8 +146,6 @@ internal fn BTree.find(self, key: K) -> (Place, Bool) {
   claim never panics
   claim @is_found_at(result.0, key, result.1)
 
-  proof about_root(self)
-
   // Keys often come and go at the ends.
   last = @leaves[@last_leaf]
   if last.keys.last() is some(greatest) and greatest < key {
@@ -177,7 +175,6 @@ fn BTree.find_leaf(self, is_before: fn(K) -> Bool) -> Int {
   proved require @is_wired()
   claim @is_leaf(result) and ends_in(@leaf_spans[result], is_before)
 
-  proof about_root(self)
   var node = root
   loop {
     decreases @level(node)
@@ -208,7 +205,6 @@ internal fn BTree.insert(edit self, found: Place, take key: K, label: LabelId, t
     and (old @all).size() < max_entries
     and identical(@all, (old @all).with_entry(key, value).with_label(label))
 
-  proof about_root(self)
   if @size() == max_entries { map_is_full() }
   place = @make_room(found, key)
   proof place_is_in_leaf(self, place, key)
@@ -218,7 +214,6 @@ internal fn BTree.insert(edit self, found: Place, take key: K, label: LabelId, t
   proof {
     leaf_edit_keeps(was, self, place.leaf)
     growth_keeps(was, self, place)
-    rank_grows(was.all, @all, @leaf_spans[place.leaf].low)
     leaf_is_held(self, place.leaf, Change {})
   }
 
@@ -239,7 +234,6 @@ internal fn BTree.remove(edit self, place: Place) -> V {
   (_, value) = @leaves[place.leaf].remove(place.at)
   proof {
     leaf_edit_keeps(was, self, place.leaf)
-    span_has_entry(was.all, @leaf_spans[place.leaf], at)
     rank_grows(@all, was.all, @leaf_spans[place.leaf].low)
     growth_keeps(self, was, place)
   }

@@ -28,7 +28,6 @@ fn BTree.make_room(edit self, place: Place, key: K) -> Place {
     key_is_in_span(self, place.leaf, half)
     leaf_says(@all, @leaf_spans[place.leaf], @leaves[place.leaf])
     rank_divides(@all, :before(key))
-    prove (key < separator) == (place.at <= half)
   }
 
   added = @split_leaf(Place { leaf: place.leaf, at: half }, separator)
@@ -51,6 +50,7 @@ fn BTree.split_leaf(edit self, place: Place, take separator: K) -> Int {
   right
 }
 
+// Makes the split, and leaves the parent for the caller to summarize and balance.
 fn BTree.add_leaf(edit self, place: Place, take separator: K) -> Int {
   spec slot = (old @leaf_parents)[place.leaf]
   spec span = (old @leaf_spans)[place.leaf]
@@ -63,7 +63,6 @@ fn BTree.add_leaf(edit self, place: Place, take separator: K) -> Int {
     can_split_leaf(self, place, separator)
     about_leaf(self, place.leaf)
     about_children(self, slot.branch)
-    leaf_has_one_slot(self, place.leaf)
   }
 
   var leaf = Leaf<K, V>.new()
@@ -187,7 +186,6 @@ fn BTree.split_branch(edit self, left: Int) {
   claim never panics
   claim @is_sound() and @has_one_more_child(old self, above)
 
-  proof about_branch(self, left)
   parent = @parent_of(left).branch
   right = @add_branch(left)
   @recount(left, proof_only(right))
@@ -229,7 +227,6 @@ fn BTree.add_branch(edit self, index: Int) -> Int {
 
   @adopt_children(node)
   @adopt_children(parent.branch)
-  prove @is_branch_split(old self, parent, index, node)
   proof other_widths_stay(old self, self, parent, index, node)
   proof branch_split_keeps(old self, self, parent, index, node)
 
@@ -267,7 +264,6 @@ fn BTree.lower_root(edit self) -> Int {
   proof {
     about_root(self)
     about_children(self, root)
-    branch_has_one_slot(self, root)
   }
 
   edit top = @branches[root]
@@ -336,15 +332,6 @@ fn BTree.recount(edit self, index: Int, neighbor: ProofOnly<Int>) {
       prove @all.counts(below.span, below.tally, below.size)
       proof tally_is_small(@all, start + size, start + size + below.size, below.tally)
       tally.append_all(below.tally)
-      proof tallies_join(
-        @all,
-        start,
-        start + size,
-        start + size + below.size,
-        before,
-        below.tally,
-        tally,
-      )
       size += below.size
     }
   }
@@ -365,7 +352,6 @@ fn append_leaf<K: Ordered + Copy + Owned, V: Owned>(edit tally: Tally<K>, leaf: 
   }
 
   for done, chain in leaf.chains {
-    invariant tally.is_dense() == (old tally).is_dense()
     invariant every label: LabelId {
       has_appended(
         old tally,
@@ -536,10 +522,8 @@ fn BTree.merge_branches(edit self, slot: Parent, few: ProofOnly<Int>) -> Int {
   right = @branches[slot.branch].children[slot.position + 1].node
   proof {
     about_children(self, slot.branch)
-    about_slot(self, slot.branch, slot.position)
     about_slot(self, slot.branch, slot.position + 1)
     branch_is_small(self, left)
-    branch_is_small(self, right)
     about_children(self, left)
     about_children(self, right)
     branch_has_one_slot(self, left)

@@ -48,13 +48,9 @@ fn BTree.link_in_leaf(edit self, place: Place, label: LabelId) -> Bool {
   claim identical(@all, (old @all).with_label(label)) and @has_spans_of(old self)
   claim result == (last_before(@all.labels, @end_of(place.leaf), label) <= change.at)
 
-  proof {
-    leaf_is_held(self, place.leaf, Change {})
-    leaf_says(@all, @leaf_spans[place.leaf], @leaves[place.leaf])
-  }
+  proof { leaf_is_held(self, place.leaf, Change {}) }
 
   if @leaves[place.leaf].find_chain(label) is some(chain) {
-    proof link_in_leaf(@all, @leaf_spans[place.leaf], @leaves[place.leaf], 0, label)
     is_last = @leaves[place.leaf].join_chain(place.at, chain)
     @all = proof_only(@all.with_label(label))
     proof leaf_changes(old self, self, place, change)
@@ -133,10 +129,7 @@ fn BTree.unlink_in_leaf(edit self, place: Place) {
   claim @has_begun(change, old @all) and are_counted(@branches, old @all, no_node, no_node)
   claim identical(@all, (old @all).without_label(at)) and @has_spans_of(old self)
 
-  proof {
-    leaf_is_held(self, place.leaf, Change {})
-    leaf_says(@all, @leaf_spans[place.leaf], @leaves[place.leaf])
-  }
+  proof { leaf_is_held(self, place.leaf, Change {}) }
 
   chain_count = @leaves[place.leaf].chains.size
   _ = @leaves[place.leaf].leave_chain(place.at)
@@ -234,9 +227,7 @@ fn BTree.relink_next(
   leaf = @next_leaf_with(after, label, change)
   proof {
     leaf_is_held(self, leaf, change)
-    label_in_leaf(@all, @leaf_spans[leaf], @leaves[leaf], @leaves[leaf].size(), label)
     others_are_linked(self, leaf, change)
-    counted_if_present(@all.labels, change.at + 1, @start_of(leaf), label)
   }
 
   chain = @leaves[leaf].find_chain(label) else panic("the label has a later entry")
@@ -259,16 +250,12 @@ fn BTree.next_leaf_with(self, after: Parent, label: LabelId, change: ProofOnly<C
     < @start_of(result)
     <= last_before(@all.labels, @end_of(result), label)
 
-  prove @has_entries()
   var index = after.branch, position = after.position + 1
   loop {
     decreases (@level(index), @width(index) - position)
     invariant @has_next_from(index, position, change)
 
-    proof {
-      about_branch(self, index)
-      about_slot(self, index, position)
-    }
+    proof { about_slot(self, index, position) }
 
     if @last_key_in(index, position, label) is none {
       position += 1
@@ -328,9 +315,6 @@ fn Branch.least_link(self) -> read K? {
 
   var least: read K? = @children[0].least_link
   for position in 1..@children.size {
-    invariant every i in 0..position { not is_less(@children[i].least_link, least) }
-    invariant any child in @children { child.least_link == least }
-
     if is_less(@children[position].least_link, least) { least = @children[position].least_link }
   }
 

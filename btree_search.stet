@@ -290,10 +290,9 @@ fn BTree.search_children(
 
   branch = @branches[row.branch]
   for position in row.start..row.end {
-    invariant old found.size <= found.size and (old found.size < found.size or found == old found)
+    // Each branch that it has entered is above one of the leaves that it has found.
     invariant BTree.search_children.calls.size
       <= (@level(row.branch) - 1) * (found.size - old found.size)
-    invariant @all.start(range) <= @rank_at(row.branch, position)
     invariant @have_firsts(found, range, @end_of(first), @rank_at(row.branch, position))
 
     proof {
@@ -321,7 +320,6 @@ internal fn BTree.count_labels_in(self, range: Range<K>, label_count: Int) -> In
   claim result == wanted
   claim BTree.search_children.calls.size <= @height() * (result + 2)
 
-  proof range_divides(@all, range)
   if range.is_backward() { return 0 }
   first = @first_leaf_of(range)
   leaf = @leaves[first]
@@ -340,11 +338,8 @@ internal fn BTree.count_labels_in(self, range: Range<K>, label_count: Int) -> In
   var count = leaf.firsts_among(start, leaf.size()).size()
   if count == label_count { return count }
   last = @last_leaf_of(range)
-  proof range_meets_leaf(self, last, range)
   if last == first { return count }
   proof end_leaves_are_in_order(self, first, last, range)
-  proof range_meets_leaf(self, last, range)
-  proof firsts_grow(@all.labels, @all.start(range), @start_of(last), @all.end(range))
   between =
     @leaves_to_search(range, @rows_between(first, last), proof_only(first), proof_only(last))
   end = @end_in(last, range)
@@ -452,7 +447,6 @@ fn BTree.labels_in_leaf<K: Key + Ordered + Copy + Owned, V: Owned, L: Key + Copy
   (start, end) = (@start_in(index, range), @end_in(index, range))
   spec wanted = firsts(leaf.labels, start, end)
   proof {
-    leaf_is_held(self, index, Change {})
     firsts_in_first_leaf(@all, @leaf_spans[index], leaf, start, end)
   }
 
@@ -542,7 +536,6 @@ fn BTree.prefetch_totals(self, rows: [Siblings]) {
 
   for row in rows {
     branch = @branches[row.branch]
-    proof about_children(self, row.branch)
     for child in branch.children[row.start..row.end] {
       if branch.has_leaves {
         @leaves[child.node].prefetch_chains()
@@ -578,7 +571,6 @@ fn BTree.totals_between(
   last = @leaves[end.leaf]
   var totals = Totals<K>.new(id_limit)
   spec empty = totals
-  proof leaf_fits(totals, @all, origin, origin, id_limit, @leaf_spans[start.leaf], first)
   totals.add_stretch(first, start.at, first.size())
   proof leaf_is_covered(
     empty,
@@ -626,7 +618,6 @@ fn BTree.add_totals(
   branch = @branches[row.branch]
   for position in row.start..row.end {
     invariant totals.cover(@all, origin, @rank_at(row.branch, position))
-    invariant totals.has_room(id_limit)
     invariant totals.piece_count() == (old totals).piece_count() + position - row.start
 
     spec before = totals

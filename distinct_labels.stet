@@ -15,9 +15,8 @@ import ./entries {
   Entries, is_ascending, key_is_at_rank, keys_ascend, keys_find_values, range_divides,
 }
 import ./labeling {
-  after_insertion, after_linking, count_before, count_like, counted_if_present, counts_add_up,
-  firsts, firsts_differ, is_first, is_insertion, label_has_first, linking_changes, one_more,
-  one_more_first, unlinked,
+  after_insertion, after_linking, count_before, count_like, counts_add_up, firsts, firsts_differ,
+  is_first, is_insertion, label_has_first, linking_changes, one_more, one_more_first, unlinked,
 }
 import ./labels { LabelId, Labels, map_is_full, no_more_ids_than_labels, one_id_per_label }
 import ./range as ranges
@@ -79,7 +78,6 @@ pub fn LabelMap.put(edit self, take key: K, take label: L, take value: V) -> Ent
 
   old_label = @replace_label(place, label)
   old_value = @replace_value(place, value)
-  proof only_value_changes((old @entries).all, @entries.all, (old @entries).position(place))
   Entry { label: old_label, value: old_value }
 }
 
@@ -119,7 +117,6 @@ fn LabelMap.replace_label(edit self, place: Place, take label: L) -> L {
     label,
   }))
 
-  proof counted_if_present(was.labels, 0, was.size(), was.labels[at])
   id = @labels.acquire(label)
   @labels.release(@entries.label(place))
   @entries.relabel(place, id)
@@ -144,7 +141,6 @@ pub fn LabelMap.remove(edit self, key: K) -> Entry<L, V>? {
   (place, is_found) = @entries.find(key)
   proof key_is_at_rank(@entries.all, key)
   if not is_found { return none }
-  proof all_are_counted(@entries.all.labels)
   @labels.release(@entries.label(place))
   entry = @entries.remove(place)
   proof only_entry_is_added(@entries.all, (old @entries).all, (old @entries).position(place))
@@ -166,11 +162,7 @@ pub fn LabelMap.relabel(edit self, key: K, take label: L) -> L? {
   claim @size() == (old self).size()
 
   (place, is_found) = @entries.find(key)
-  proof key_is_at_rank(@entries.all, key)
-  if not is_found { return none }
-  old_label = @replace_label(place, label)
-  proof only_value_changes((old @entries).all, @entries.all, (old @entries).position(place))
-  old_label
+  if is_found { @replace_label(place, label) } else { none }
 }
 
 // Returns each label in the range once, in order of first appearance. It takes logarithmic time for
@@ -198,7 +190,7 @@ pub fn LabelMap.labels_in(self, range: Range<K>) -> List<Summary<K, L>> {
 
   claim result.sum(summary => summary.count) == @keys().count(key => range.has(key))
 
-  // The search enters one branch on each level for each label, and two more for the ends.
+  // For each level, the search enters at most one branch for each label, and two for the ends.
   claim BTree.search_children.calls.size <= @height() * (result.size + 2)
 
   found = @entries.labels_in(range, @labels)

@@ -5,9 +5,8 @@ part proofs/entries, proofs/firsts
 
 import ./distinct_labels { Summary }
 import ./labeling {
-  after_insertion, after_linking, count_before, count_like, counted_if_present, firsts, inserted,
-  is_first, is_insertion, is_linking, is_part, is_shifted, last_before, one_more_first, part_grows,
-  part_shifts, removed, unlinked, within_part,
+  after_insertion, after_linking, count_before, count_like, firsts, inserted, is_insertion,
+  is_linking, is_part, is_shifted, last_before, removed, unlinked,
 }
 import ./labels { LabelId, Labels }
 import ./leaf { Chain, Leaf, starts_chain }

@@ -57,10 +57,7 @@ pub proof fn counted_if_present(labels: [Int], start: Int, end: Int, label: Int)
   claim last_before(labels, end, label) >= start
     or last_before(labels, end, label) == last_before(labels, start, label)
 
-  if start < end {
-    counted_if_present(labels, start, end - 1, label)
-    one_more(labels, end - 1, label)
-  }
+  if start < end { counted_if_present(labels, start, end - 1, label) }
 }
 
 pub proof fn one_more(labels: [Int], at: Int, label: Int) {
@@ -71,9 +68,6 @@ pub proof fn one_more(labels: [Int], at: Int, label: Int) {
   claim count_before(labels, at + 1, label) == count_before(labels, at, label) + Int(is_match)
   claim last_before(labels, at + 1, label)
     == if is_match { at } else { last_before(labels, at, label) }
-
-  unfold count_before(labels, at + 1, label)
-  unfold last_before(labels, at + 1, label)
 }
 
 // `linked` is `loose`, but for giving a label to the unlinked entry at this position.
@@ -93,11 +87,7 @@ pub proof fn after_linking(loose: [Int], linked: [Int], at: Int, end: Int, label
   claim last_before(linked, end, label)
     == max(last_before(loose, end, label), if is_added { at } else { -1 })
 
-  if end > 0 {
-    after_linking(loose, linked, at, end - 1, label)
-    one_more(loose, end - 1, label)
-    one_more(linked, end - 1, label)
-  }
+  if end > 0 { after_linking(loose, linked, at, end - 1, label) }
 }
 
 // A boundary between two entries moves from `was` to `now` when one is inserted at `at`.
@@ -123,11 +113,8 @@ pub proof fn after_insertion(
 
   if now == at + 1 {
     after_insertion(shorter, longer, at, at, at, label)
-    one_more(longer, at, label)
   } else if now > 0 {
     after_insertion(shorter, longer, at, was - 1, now - 1, label)
-    one_more(shorter, was - 1, label)
-    one_more(longer, now - 1, label)
   }
 }
 
@@ -138,11 +125,7 @@ pub proof fn within_part(part: [Int], whole: [Int], start: Int, end: Int, label:
     == count_before(whole, start + end, label) - count_before(whole, start, label)
   claim last_before(part, end, label) == max(last_before(whole, start + end, label) - start, -1)
 
-  if end > 0 {
-    within_part(part, whole, start, end - 1, label)
-    one_more(part, end - 1, label)
-    one_more(whole, start + end - 1, label)
-  }
+  if end > 0 { within_part(part, whole, start, end - 1, label) }
 }
 
 pub spec fn inserted<T: Exact>(items: [T], at: Int, item: T) -> [T] {
@@ -168,8 +151,6 @@ pub proof fn linking_changes(loose: [Int], linked: [Int], at: Int) {
   claim every label in 0..1 << 32 {
     count_before(linked, loose.size, label)
       == count_before(loose, loose.size, label) + Int(linked[at] == label)
-  } by {
-    after_linking(loose, linked, at, loose.size, label)
   }
 
   claim every label in 0..1 << 32 {
@@ -179,8 +160,6 @@ pub proof fn linking_changes(loose: [Int], linked: [Int], at: Int) {
         if at < end and linked[at] == label { at } else { -1 },
       )
     }
-  } by {
-    after_linking(loose, linked, at, end, label)
   }
 }
 
@@ -195,8 +174,6 @@ pub proof fn part_shifts<T: Exact>(
   require is_insertion(shorter, longer, at), 0 <= was, was + part.size <= shorter.size
   require is_shifted(was, now, at), is_shifted(was + part.size, now + part.size, at)
   claim is_part(part, shorter, was) == is_part(part, longer, now)
-
-  prove identical(shorter[was..was + part.size], longer[now..now + part.size])
 }
 
 pub proof fn part_grows<T: Exact>(
@@ -233,8 +210,6 @@ pub spec fn firsts(labels: [Int], start: Int, end: Int) -> [Int] {
 pub proof fn one_more_first(labels: [Int], start: Int, at: Int) {
   claim firsts(labels, start, at + 1)
     == firsts(labels, start, at) + if is_first(labels, start, at) { [at] } else { [] }
-
-  unfold firsts(labels, start, at + 1)
 }
 
 pub proof fn firsts_differ(labels: [Int], start: Int, end: Int) {
@@ -247,10 +222,7 @@ pub proof fn firsts_differ(labels: [Int], start: Int, end: Int) {
     every i in 0..j { found[i] < found[j] and labels[found[i]] != labels[found[j]] }
   }
 
-  if start < end {
-    firsts_differ(labels, start, end - 1)
-    one_more_first(labels, start, end - 1)
-  }
+  if start < end { firsts_differ(labels, start, end - 1) }
 }
 
 pub proof fn label_has_first(labels: [Int], start: Int, end: Int, label: Int) {
@@ -259,11 +231,7 @@ pub proof fn label_has_first(labels: [Int], start: Int, end: Int, label: Int) {
   claim (last_before(labels, end, label) >= start)
     == any at in firsts(labels, start, end) { labels[at] == label }
 
-  if start < end {
-    label_has_first(labels, start, end - 1, label)
-    one_more_first(labels, start, end - 1)
-    one_more(labels, end - 1, label)
-  }
+  if start < end { label_has_first(labels, start, end - 1, label) }
 }
 
 pub proof fn firsts_grow(labels: [Int], start: Int, middle: Int, end: Int) {
@@ -271,10 +239,7 @@ pub proof fn firsts_grow(labels: [Int], start: Int, middle: Int, end: Int) {
   decreases end - middle
   claim firsts(labels, start, middle).is_prefix_of(firsts(labels, start, end))
 
-  if middle < end {
-    firsts_grow(labels, start, middle, end - 1)
-    one_more_first(labels, start, end - 1)
-  }
+  if middle < end { firsts_grow(labels, start, middle, end - 1) }
 }
 
 pub proof fn counts_add_up(labels: [Int], start: Int, end: Int) {
@@ -289,12 +254,6 @@ pub proof fn counts_add_up(labels: [Int], start: Int, end: Int) {
   one_more_first(labels, start, last)
   firsts_differ(labels, start, last)
   label_has_first(labels, start, last, labels[last])
-  prove every at in earlier {
-    count_like(labels, start, end, at)
-      == count_like(labels, start, last, at) + Int(labels[at] == labels[last])
-  } by {
-    one_more(labels, last, labels[at])
-  }
 
   if earlier.find_where(at => labels.get(at) == labels[last]) is some(i) {
     sum_differs_at(
@@ -309,7 +268,6 @@ pub proof fn counts_add_up(labels: [Int], start: Int, end: Int) {
       at => count_like(labels, start, end, at),
       at => count_like(labels, start, last, at),
     )
-    one_more(labels, last, labels[last])
     counted_if_present(labels, start, last, labels[last])
   }
 }

@@ -8,8 +8,7 @@ part leaf_spec
 
 import ./labeling {
   after_insertion, count_before, count_like, counted_if_present, firsts, inserted, is_first,
-  is_insertion, is_linking, is_part, last_before, linking_changes, one_more, one_more_first,
-  removed, unlinked, within_part,
+  is_insertion, is_linking, is_part, last_before, linking_changes, removed, unlinked,
 }
 import ./labels { LabelId }
 import ./range { Range }
@@ -168,10 +167,7 @@ internal fn Leaf.find_chain(self, label: LabelId) -> Int? {
     0 <= index < @chains.size and @chains[index].label == label and @chains[index].is_of(@labels)
   }
 
-  if @label_bits.get(label / 64) is some(bits) and bits & bit_of(label) == 0 {
-    prove not has_label_bit(@label_bits, label)
-    return none
-  }
+  if @label_bits.get(label / 64) is some(bits) and bits & bit_of(label) == 0 { return none }
 
   @chains.find_last_where(chain => chain.label == label)
 }
@@ -183,13 +179,7 @@ fn flip_label_bit(edit label_bits: [u64; 8], label: LabelId) {
     has_label_bit(label_bits, other) == (has_label_bit(old label_bits, other) != (other == label))
   }
 
-  if edit label_bits.get(label / 64) is some(bits) {
-    prove every k in 0..64 {
-      has_bit(bits ^ bit_of(label), k) == (has_bit(bits, k) != (k == label % 64))
-    }
-
-    bits ^= bit_of(label)
-  }
+  if edit label_bits.get(label / 64) is some(bits) { bits ^= bit_of(label) }
 }
 
 // The chains that link to nothing in the range.
@@ -199,12 +189,6 @@ internal fn Leaf.chains_starting_in(self, range: Range<K>) -> [Chain<K>] {
   claim if @is_linked() { @are_starting(result, range) }
 
   count = @chains.find_where(chain => not starts_chain(range, chain.link())) else @chains.size
-  prove every index, chain in @chains { (index < count) == starts_chain(range, chain.link()) }
-  prove every at in 0..@size() {
-    if @is_linked() and @starts_at(range, at) {
-      @index.chains[at] < count and @chains[@index.chains[at]].first == at
-    }
-  }
 
   @chains[..count]
 }
@@ -230,13 +214,8 @@ internal inline fn Leaf.stretch(self, start: Int, end: Int) -> Stretch {
   for at in start..end {
     invariant @is_stretch(stretch, start, at)
 
-    proof counted_if_present(@labels, start, at, @labels[at])
-    prove @is_total(stretch, @index.chains[at], start, at)
     stretch.counts[@index.chains[at]] += 1
     stretch.lasts[@index.chains[at]] = u8(at)
-    prove every index in 0..@chains.size { @is_total(stretch, index, start, at + 1) } by {
-      one_more(@labels, at, @chains[index].label)
-    }
   }
 
   stretch
@@ -482,12 +461,7 @@ fn sorted_index<K: Ordered>(chains: [Chain<K>], index: Int) -> Int {
   }
 
   if target < index { return target }
-  while target + 1 < chains.size and is_less(chains[target + 1].link(), link) {
-    invariant index <= target < chains.size
-      and every i in index + 1..target + 1 { is_less(chains[i].link(), link) }
-
-    target += 1
-  }
+  while target + 1 < chains.size and is_less(chains[target + 1].link(), link) { target += 1 }
 
   target
 }
@@ -518,14 +492,11 @@ internal fn Leaf.move_entries(edit self, start: Int, edit to: Leaf<K, V>) {
 
     label = @label(at)
     link = copy @link(at)
-    proof within_part(@labels, old @labels, 0, at, label)
-    prove link == (old self).key_before(at, label)
     (key, value) = @pop()
     moving.push((key, value, label, link))
   }
 
   while moving.pop() is some((key, value, label, link)) {
-    invariant (old self).ends_with(moving) and moving.size <= size - start
     invariant to.extends(old to, old self, start, size - moving.size)
 
     spec was = to
@@ -553,7 +524,6 @@ fn Leaf.push(edit self, take key: K, take value: V, label: LabelId, take link: K
 
   at = @size()
   @insert(at, key, value)
-  prove @has_label(label) == (old self).has_label(label)
   if @find_chain(label) is some(index) {
     _ = @join_chain(at, index)
   } else {

@@ -198,8 +198,6 @@ proof fn links_shift(shorter: [Int], longer: [Int], at: Int) {
   claim every i, label in shorter {
     last = last_before(shorter, i, label)
     label == unlinked or last_before(longer, i + Int(i >= at), label) == last + Int(last >= at)
-  } by {
-    after_insertion(shorter, longer, at, i, i + Int(i >= at), label)
   }
 }
 
@@ -215,7 +213,6 @@ proof fn chains_shift<K>(was: [Chain<K>], now: [Chain<K>], shorter: [Int], longe
   claim are_chains(was, shorter) == are_chains(now, longer)
 
   prove every i, chain in was { chain.is_of(shorter) == now[i].is_of(longer) } by {
-    after_insertion(shorter, longer, at, chain.first, now[i].first, chain.label)
     after_insertion(shorter, longer, at, shorter.size, longer.size, chain.label)
   }
 }
@@ -223,13 +220,6 @@ proof fn chains_shift<K>(was: [Chain<K>], now: [Chain<K>], shorter: [Int], longe
 proof fn bits_stay(bits: [u64; 8], shorter: [Int], longer: [Int], at: Int) {
   require is_insertion(shorter, longer, at), longer[at] == unlinked
   claim are_label_bits(bits, shorter) == are_label_bits(bits, longer)
-
-  prove every label in 0..512 {
-    (last_before(shorter, shorter.size, label) >= 0)
-      == (last_before(longer, longer.size, label) >= 0)
-  } by {
-    after_insertion(shorter, longer, at, shorter.size, longer.size, label)
-  }
 }
 
 // A search for a chain's index finds its next entry.
@@ -245,8 +235,6 @@ proof fn next_in_chain<K: Ordered + Copy + Owned, V: Owned>(
   require next == 256 or leaf.index.chains[next] == index
   claim next <= leaf.chains[index].last and leaf.labels[next] == leaf.chains[index].label
   claim every i in at + 1..next { leaf.labels[i] != leaf.chains[index].label }
-
-  prove leaf.index.chains[leaf.chains[index].last] == index
 }
 
 proof fn extends_further<K: Ordered + Copy + Owned, V: Owned>(
@@ -266,8 +254,6 @@ proof fn extends_further<K: Ordered + Copy + Owned, V: Owned>(
     source.key_before(at, source.labels[at]),
   )
   claim now.extends(base, source, start, at + 1)
-
-  counted_if_present(source.labels, start, at, source.labels[at])
 }
 
 // Whether the entry at this position starts a chain that links to nothing in the range.
@@ -297,9 +283,6 @@ pub proof fn least_link_starts<K: Ordered + Copy + Owned, V: Owned>(
   require leaf.is_linked(), leaf.size() > 0
   claim starts_chain(range, leaf.least_link())
     == any at in 0..leaf.size() { leaf.starts_at(range, at) }
-
-  prove leaf.index.chains[0] < leaf.chains.size
-  prove starts_chain(range, leaf.least_link()) == leaf.starts_at(range, leaf.chains[0].first)
 }
 
 pub proof fn stretch_says<K: Ordered + Copy + Owned, V: Owned>(
@@ -317,8 +300,6 @@ pub proof fn stretch_says<K: Ordered + Copy + Owned, V: Owned>(
 
   claim at <= leaf.total_in(stretch, at).0 == last_before(leaf.labels, end, label)
   claim leaf.total_in(stretch, at).1 == count_like(leaf.labels, start, end, at)
-
-  prove leaf.is_total(stretch, leaf.index.chains[at], start, end)
 }
 
 proof fn members_are_firsts(found: Positions, labels: [Int], start: Int, end: Int, limit: Int) {
@@ -327,11 +308,7 @@ proof fn members_are_firsts(found: Positions, labels: [Int], start: Int, end: In
   decreases limit
   claim found.below(limit) == firsts(labels, start, min(limit, end))
 
-  if limit > 0 {
-    members_are_firsts(found, labels, start, end, limit - 1)
-    one_more_first(labels, start, limit - 1)
-    unfold found.below(limit)
-  }
+  if limit > 0 { members_are_firsts(found, labels, start, end, limit - 1) }
 }
 
 proof fn every_value_has_a_position<K: Ordered + Copy + Owned, V: Owned>(leaf: Leaf<K, V>) {

@@ -16,8 +16,6 @@ internal simd fn at_most(numbers: [u8; 256], limit: u8) -> Positions {
 
   var found = Positions {}
   for word in 0..4 {
-    invariant every at in 0..64 * word { found.has(at) == (numbers[at] <= limit) }
-
     found.words[word] = masks.bitmask_x64(bit => numbers[64 * word + bit] <= limit)
   }
 
@@ -45,8 +43,6 @@ internal fn Positions.within(self, start: Int, end: Int) -> Positions {
 
   var kept = self
   for word in 0..4 {
-    invariant every at in 0..64 * word { kept.has(at) == (start <= at < end and @has(at)) }
-
     kept.words[word] = bits_within(@words[word], start - 64 * word, end - 64 * word)
   }
 
@@ -89,8 +85,6 @@ internal inline fn Positions.pop_least(edit self) -> Int? {
   }
 
   for word in 0..4 {
-    invariant identical(self, old self) and every at in 0..64 * word { not @has(at) }
-
     bits = @words[word]
     if bits == 0 { continue }
     @words[word] = masks.clear_first_set_bit(bits)
@@ -112,8 +106,6 @@ internal inline fn Positions.ranks(self) -> Ranks {
 
   var before = [0; 4]
   for word in 1..4 {
-    invariant every done in 0..word { before[done] == @below(64 * done).size }
-
     proof whole_word(self, word - 1)
     before[word] = before[word - 1] + @words[word - 1].count_ones()
   }
@@ -157,7 +149,6 @@ pub proof fn ranks_are_places(positions: Positions, end: Int) {
   }
 
   if end > 0 { ranks_are_places(positions, end - 1) }
-  unfold positions.below(end)
 }
 
 proof fn without_least(all: Positions, rest: Positions, least: Int, end: Int) {
@@ -171,8 +162,6 @@ proof fn without_least(all: Positions, rest: Positions, least: Int, end: Int) {
   }
 
   if end > 0 { without_least(all, rest, least, end - 1) }
-  unfold all.below(end)
-  unfold rest.below(end)
 }
 
 proof fn one_more_bit(word: u64, bit: masks.Lane64) {
@@ -191,7 +180,6 @@ proof fn part_of_word(positions: Positions, word: Int, count: Int) {
   if count > 0 {
     part_of_word(positions, word, count - 1)
     one_more_bit(positions.words[word], count - 1)
-    unfold positions.below(64 * word + count)
   }
 }
 
@@ -209,6 +197,4 @@ proof fn with_one_more(was: Positions, now: Positions, added: u8, end: Int) {
   claim now.below(end).size == was.below(end).size + Int(added < end and not was.has(added))
 
   if end > 0 { with_one_more(was, now, added, end - 1) }
-  unfold was.below(end)
-  unfold now.below(end)
 }

@@ -2,10 +2,8 @@
 
 part proofs/totals
 
-import ./labeling {
-  count_before, counted_if_present, firsts, firsts_differ, label_has_first, last_before,
-}
-import ./entries { Entries, Span, label_in_leaf, leaf_says, max_entries }
+import ./labeling { count_before, firsts, firsts_differ, label_has_first, last_before }
+import ./entries { Entries, Span, label_in_leaf, max_entries }
 import ./labels { LabelId }
 import ./leaf { Leaf, stretch_says }
 import ./tally { Tally, block_size, blocks_are_used, dense_limit, take_run, tally_is_in_blocks }
@@ -51,7 +49,6 @@ internal fn Totals.add_leaf<K: Ordered + Copy + Owned, V: Owned>(edit self, leaf
 
   piece = @add_piece(leaf.keys)
   for done, chain in leaf.chains {
-    invariant @has_one_more_piece(old self) and @is_piece(piece, leaf.keys)
     invariant every label: LabelId {
       @has_added_label(
         old self,
@@ -180,15 +177,6 @@ inline fn Totals.add_run(edit self, tally: Tally<K>, piece: KeyAt, start: Int, e
   claim @has_pieces_of(old self)
   claim every label: LabelId {
     @has_added_tally(old self, tally, label, start <= label < end)
-  } by {
-    tally_is_in_blocks(tally, label)
-  }
-
-  proof tally_is_in_blocks(tally, 0)
-  prove every label in start..end {
-    0 <= @counts[label] + tally.counts[label] <= Int.max_value()
-  } by {
-    tally_is_in_blocks(tally, u32(label))
   }
 
   add_counts(

@@ -134,8 +134,6 @@ proof fn about_children<K: Key + Ordered + Copy + Owned, V: Owned>(tree: BTree<K
   require tree.is_wired(), tree.is_branch(index)
   claim tree.branches[index].is_ordered() and are_different(tree.branches[index].children)
   claim every position in 0..tree.width(index) { tree.knows_child(index, position) }
-
-  prove every position in 0..tree.width(index) { tree.knows_child(index, position) }
 }
 
 proof fn child_splits<K: Key + Ordered + Copy + Owned>(
@@ -199,7 +197,6 @@ proof fn leaf_is_tallied<K: Ordered + Copy + Owned, V: Owned>(
   claim all.tallies(start, all.rank(span.high), after)
 
   prove every label: LabelId { all.tallies_label(start, all.rank(span.high), after, label) } by {
-    label_in_leaf(all, span, leaf, leaf.size(), label)
     counted_if_present(all.labels, all.rank(span.low), all.rank(span.high), label)
   }
 }
@@ -290,7 +287,6 @@ proof fn leaf_split_keeps<K: Key + Ordered + Copy + Owned, V: Owned>(
 
   about_slot(joined, slot.branch, slot.position)
   child_splits(joined.branches[slot.branch], split.branches[slot.branch], slot.position)
-  prove split.are_ordered()
   prove every index, branch in split.branches {
     every position in 0..branch.children.size {
       if split.is_branch(index) { split.knows_child(index, position) }
@@ -299,16 +295,8 @@ proof fn leaf_split_keeps<K: Key + Ordered + Copy + Owned, V: Owned>(
     about_slot(joined, index, position - Int(index == slot.branch and position > slot.position))
   }
 
-  prove every index in 1..split.branches.size {
-    if split.is_branch(index) { split.knows_parent(index) }
-  } by {
-    about_branch(joined, index)
-  }
-
   prove every index in 0..split.leaves.size {
     if split.is_leaf(index) { split.has_child(split.leaf_parents[index], true, index) }
-  } by {
-    if index != right { about_leaf(joined, index) }
   }
 }
 
@@ -358,19 +346,12 @@ proof fn leaf_merge_keeps<K: Key + Ordered + Copy + Owned, V: Owned>(
   about_slot(split, slot.branch, slot.position)
   about_slot(split, slot.branch, slot.position + 1)
   child_splits(joined.branches[slot.branch], split.branches[slot.branch], slot.position)
-  prove joined.are_ordered()
   prove every index, branch in joined.branches {
     every position in 0..branch.children.size {
       if joined.is_branch(index) { joined.knows_child(index, position) }
     }
   } by {
     about_slot(split, index, position + Int(index == slot.branch and position > slot.position))
-  }
-
-  prove every index in 1..joined.branches.size {
-    if joined.is_branch(index) { joined.knows_parent(index) }
-  } by {
-    about_branch(split, index)
   }
 
   prove every index in 0..joined.leaves.size {
@@ -518,9 +499,6 @@ proof fn adoption_ends_merge<K: Key + Ordered + Copy + Owned, V: Owned>(
 
   prove every index in 0..split.leaves.size {
     split.has_moved_leaf(joined, slot, left, right, index)
-  } by {
-    about_leaf(split, index)
-    cases split.leaf_parents[index].branch == left, split.leaf_parents[index].branch == right
   }
 
   prove every index in 0..split.branches.size {
@@ -592,8 +570,6 @@ proof fn branch_split_keeps<K: Key + Ordered + Copy + Owned, V: Owned>(
 
   prove every index in 1..split.branches.size {
     if split.is_branch(index) { split.knows_parent(index) }
-  } by {
-    if index != right { about_branch(joined, index) }
   }
 
   prove every index in 0..split.leaves.size {
@@ -651,14 +627,10 @@ proof fn branch_merge_keeps<K: Key + Ordered + Copy + Owned, V: Owned>(
 
   prove every index in 1..joined.branches.size {
     if joined.is_branch(index) { joined.knows_parent(index) }
-  } by {
-    about_branch(split, index)
   }
 
   prove every index in 0..joined.leaves.size {
     if joined.is_leaf(index) { joined.has_child(joined.leaf_parents[index], true, index) }
-  } by {
-    about_leaf(split, index)
   }
 
   prove every index, branch in joined.branches {
@@ -731,22 +703,10 @@ proof fn lowering_keeps<K: Key + Ordered + Copy + Owned, V: Owned>(
     every position in 0..branch.children.size {
       if tall.is_branch(index) { tall.knows_child(index, position) }
     }
-  } by {
-    if index != root {
-      about_slot(short, if index == child { root } else { index }, position)
-    }
   }
 
   prove every index in 1..tall.branches.size {
     if tall.is_branch(index) { tall.knows_parent(index) }
-  } by {
-    if index != child { about_branch(short, index) }
-  }
-
-  prove every index in 0..tall.leaves.size {
-    if tall.is_leaf(index) { tall.has_child(tall.leaf_parents[index], true, index) }
-  } by {
-    about_leaf(short, index)
   }
 }
 
@@ -763,21 +723,12 @@ proof fn raising_keeps<K: Key + Ordered + Copy + Owned, V: Owned>(
     every position in 0..branch.children.size {
       if short.is_branch(index) { short.knows_child(index, position) }
     }
-  } by {
-    about_slot(tall, if index == root { child } else { index }, position)
   }
 
   prove every index in 1..short.branches.size {
     if short.is_branch(index) { short.knows_parent(index) }
   } by {
     about_branch(tall, index)
-    if tall.branches[index].parent is some(parent) { about_branch(tall, parent.branch) }
-  }
-
-  prove every index in 0..short.leaves.size {
-    if short.is_leaf(index) { short.has_child(short.leaf_parents[index], true, index) }
-  } by {
-    about_leaf(tall, index)
   }
 }
 
@@ -808,13 +759,6 @@ proof fn branch_is_small<K: Key + Ordered + Copy + Owned, V: Owned>(tree: BTree<
   require tree.is_counted(no_node, no_node), tree.is_branch(index)
 
   claim is_small(branch.tally, branch.size)
-
-  tally_is_small(
-    tree.all,
-    tree.all.rank(branch.span.low),
-    tree.all.rank(branch.span.high),
-    branch.tally,
-  )
 }
 
 // Each level of branches at least doubles the entries under it.
@@ -834,10 +778,8 @@ proof fn entries_double<K: Key + Ordered + Copy + Owned, V: Owned>(
   about_child(tree, index, position)
   node = tree.branches[index].children[position].node
   if not tree.branches[index].has_leaves {
-    about_root(tree)
     entries_double(tree, node, 0)
     entries_double(tree, node, 1)
-    about_slot(tree, node, 1)
   }
 }
 
@@ -846,14 +788,5 @@ pub proof fn height_is_logarithmic<K: Key + Ordered + Copy + Owned, V: Owned>(tr
   claim 1 <= tree.height() and 1 << (tree.height() - 1) <= max(tree.all.size(), 1)
   claim tree.height() < 50
 
-  about_root(tree)
-  if tree.all.size() > 0 {
-    entries_double(tree, root, 0)
-  } else {
-    parent = tree.leaf_parents[first_leaf].branch
-    leaf_is_held(tree, first_leaf, Change {})
-    about_leaf(tree, first_leaf)
-    about_branch(tree, parent)
-    prove tree.width(parent) == 1 and parent == root
-  }
+  if tree.all.size() > 0 { entries_double(tree, root, 0) }
 }

@@ -23,12 +23,6 @@ proof fn about_slot<K: Key + Ordered + Copy + Owned, V: Owned>(
     <= tree.rank_at(index, position)
     <= tree.rank_at(index, position + 1)
     <= tree.rank_at(index, tree.width(index))
-
-  prove tree.branches[index].is_ordered()
-
-  cuts_ascend(tree, index, 0, position)
-  cuts_ascend(tree, index, position, position + 1)
-  cuts_ascend(tree, index, position + 1, tree.width(index))
 }
 
 proof fn cuts_ascend<K: Key + Ordered + Copy + Owned, V: Owned>(
@@ -40,11 +34,6 @@ proof fn cuts_ascend<K: Key + Ordered + Copy + Owned, V: Owned>(
   require tree.is_wired(), tree.is_branch(index), 0 <= from <= to <= tree.width(index)
   claim from == to or tree.branches[index].cut(from).precedes(tree.branches[index].cut(to))
   claim tree.rank_at(index, from) <= tree.rank_at(index, to)
-
-  branch = tree.branches[index]
-  prove branch.is_ordered()
-  prove from == to or branch.cut(from).precedes(branch.cut(to))
-  ranks_ascend(tree.all, branch.cut(from), branch.cut(to))
 }
 
 proof fn about_branch<K: Key + Ordered + Copy + Owned, V: Owned>(tree: BTree<K, V>, index: Int) {
@@ -59,10 +48,6 @@ proof fn about_branch<K: Key + Ordered + Copy + Owned, V: Owned>(tree: BTree<K, 
   } else {
     index == root and branch.span.is_whole()
   }
-
-  prove branch.is_ordered()
-  prove index == root or tree.knows_parent(index)
-  if branch.parent is some(parent) { about_slot(tree, parent.branch, parent.position) }
 }
 
 proof fn about_leaf<K: Key + Ordered + Copy + Owned, V: Owned>(tree: BTree<K, V>, leaf: Int) {
@@ -73,9 +58,6 @@ proof fn about_leaf<K: Key + Ordered + Copy + Owned, V: Owned>(tree: BTree<K, V>
   claim tree.has_child(parent, true, leaf)
   claim tree.leaf_spans[leaf] == tree.branches[parent.branch].child_span(parent.position)
   claim tree.leaf_spans[leaf].low.precedes(tree.leaf_spans[leaf].high)
-
-  prove tree.has_child(parent, true, leaf)
-  about_slot(tree, parent.branch, parent.position)
 }
 
 proof fn one_slot_per_cut<K: Key + Ordered + Copy + Owned, V: Owned>(
@@ -98,29 +80,10 @@ proof fn one_slot_per_cut<K: Key + Ordered + Copy + Owned, V: Owned>(
 
   about_branch(tree, a.branch)
   about_branch(tree, b.branch)
-  if a.branch == b.branch {
-    if a != b {
-      cuts_ascend(tree, a.branch, min(a.position, b.position) + 1, max(a.position, b.position))
-    }
-  } else if tree.branches[a.branch].parent is some(above_a)
+  if a.branch == b.branch {} else if tree.branches[a.branch].parent is some(above_a)
       and tree.branches[b.branch].parent is some(above_b) {
-    branch_has_cut(tree, a, cut)
-    branch_has_cut(tree, b, cut)
     one_slot_per_cut(tree, above_a, above_b, cut)
   }
-}
-
-proof fn branch_has_cut<K: Key + Ordered + Copy + Owned, V: Owned>(
-  tree: BTree<K, V>,
-  slot: Parent,
-  cut: Cut<K>,
-) {
-  require tree.is_wired(),
-    tree.is_slot(slot),
-    tree.branches[slot.branch].child_span(slot.position).has_cut(cut)
-  claim tree.branches[slot.branch].span.has_cut(cut)
-
-  about_branch(tree, slot.branch)
 }
 
 proof fn one_leaf_per_cut<K: Key + Ordered + Copy + Owned, V: Owned>(
@@ -131,8 +94,6 @@ proof fn one_leaf_per_cut<K: Key + Ordered + Copy + Owned, V: Owned>(
 ) {
   require tree.is_wired(), tree.is_leaf(a), tree.is_leaf(b)
   claim if tree.leaf_spans[a].has_cut(cut) and tree.leaf_spans[b].has_cut(cut) { a == b } by {
-    about_leaf(tree, a)
-    about_leaf(tree, b)
     one_slot_per_cut(tree, tree.leaf_parents[a], tree.leaf_parents[b], cut)
   }
 }
@@ -147,8 +108,6 @@ proof fn one_leaf_per_entry<K: Key + Ordered + Copy + Owned, V: Owned>(
   claim if tree.start_of(a) <= at < tree.end_of(a) and tree.start_of(b) <= at < tree.end_of(b) {
     a == b
   } by {
-    span_has_entry(tree.all, tree.leaf_spans[a], at)
-    span_has_entry(tree.all, tree.leaf_spans[b], at)
     one_leaf_per_cut(tree, a, b, :before(tree.all.keys[at]))
   }
 }
@@ -163,7 +122,6 @@ proof fn one_branch_per_entry<K: Key + Ordered + Copy + Owned, V: Owned>(
   claim if tree.branches[a].span.level == tree.branches[b].span.level { a == b } by {
     span_has_entry(tree.all, tree.branches[a].span, at)
     span_has_entry(tree.all, tree.branches[b].span, at)
-    about_branch(tree, a)
     about_branch(tree, b)
     if tree.branches[a].parent is some(above_a) and tree.branches[b].parent is some(above_b) {
       one_slot_per_cut(tree, above_a, above_b, :before(tree.all.keys[at]))
@@ -183,9 +141,6 @@ proof fn span_has_entry<K: Ordered + Copy + Owned, V: Owned>(
 ) {
   require 0 <= at < all.size()
   claim span.has(all.keys[at]) == (all.rank(span.low) <= at < all.rank(span.high))
-
-  rank_divides(all, span.low)
-  rank_divides(all, span.high)
 }
 
 proof fn leaf_is_held<K: Key + Ordered + Copy + Owned, V: Owned>(
@@ -198,8 +153,6 @@ proof fn leaf_is_held<K: Key + Ordered + Copy + Owned, V: Owned>(
   claim tree.all.links(tree.leaf_spans[leaf], tree.leaves[leaf], change)
   claim tree.start_of(leaf) + tree.leaves[leaf].size() == tree.end_of(leaf)
   claim tree.all.loose >= 0 or tree.leaves[leaf].is_linked()
-
-  leaf_says(tree.all, tree.leaf_spans[leaf], tree.leaves[leaf])
 }
 
 proof fn branch_is_counted<K: Key + Ordered + Copy + Owned, V: Owned>(
@@ -218,8 +171,6 @@ proof fn branch_is_counted<K: Key + Ordered + Copy + Owned, V: Owned>(
     branch.tally,
     label,
   )
-
-  tally_says(all, branch.span, branch.tally, branch.size, label)
 }
 
 proof fn nodes_stay<K: Key + Ordered + Copy + Owned, V: Owned>(was: BTree<K, V>, now: BTree<K, V>) {
@@ -228,25 +179,6 @@ proof fn nodes_stay<K: Key + Ordered + Copy + Owned, V: Owned>(was: BTree<K, V>,
   claim if was.is_balanced(no_node) { now.is_balanced(no_node) }
 
   prove now.are_ordered()
-  prove every index, branch in now.branches {
-    every position in 0..branch.children.size {
-      if now.is_branch(index) { now.knows_child(index, position) }
-    }
-  } by {
-    about_slot(was, index, position)
-  }
-
-  prove every index in 1..now.branches.size {
-    if now.is_branch(index) { now.knows_parent(index) }
-  } by {
-    about_branch(was, index)
-  }
-
-  prove every index in 0..now.leaves.size {
-    if now.is_leaf(index) { now.has_child(now.leaf_parents[index], true, index) }
-  } by {
-    about_leaf(was, index)
-  }
 }
 
 proof fn recount_keeps<K: Key + Ordered + Copy + Owned, V: Owned>(
@@ -285,8 +217,6 @@ proof fn leaf_edit_keeps<K: Key + Ordered + Copy + Owned, V: Owned>(
   claim if now.leaves[leaf].size() == was.leaves[leaf].size() and was.is_filled(no_node) {
     now.is_filled(no_node)
   }
-
-  nodes_stay(was, now)
 }
 
 // Inserting or removing an unlinked entry changes no other leaf, and no count.
@@ -327,7 +257,6 @@ proof fn growth_keeps<K: Key + Ordered + Copy + Owned, V: Owned>(
           == large.all.counts(branch.span, branch.tally, branch.size)
       }
     } by {
-      about_branch(small, index)
       growth_keeps_counts(small.all, large.all, branch.span, branch.tally, branch.size)
     }
   }
@@ -429,8 +358,6 @@ proof fn counting_rises<K: Key + Ordered + Copy + Owned, V: Owned>(
     }
   } by {
     one_branch_per_entry(before, index, other, at)
-    about_branch(before, index)
-    about_branch(before, other)
   }
 }
 
@@ -490,13 +417,7 @@ proof fn others_are_linked<K: Key + Ordered + Copy + Owned, V: Owned>(
       tree.all.is_leaf_of(span, tree.leaves[index])
     }
   } by {
-    leaf_is_held(tree, index, change)
-    label_in_leaf(tree.all, span, tree.leaves[index], tree.leaves[index].size(), change.label)
     one_leaf_per_entry(tree, index, leaf, max(tree.start_of(index), tree.start_of(leaf)))
-    prove not (tree.leaves[index].has_label(change.label)
-      and last_before(tree.all.labels, tree.start_of(index), change.label)
-        <= change.at
-        < tree.start_of(index))
   }
 }
 
@@ -508,10 +429,6 @@ proof fn key_is_in_span<K: Key + Ordered + Copy + Owned, V: Owned>(
   require tree.holds(Change {}), tree.is_leaf(leaf), 0 <= at < tree.leaves[leaf].size()
   claim tree.leaf_spans[leaf].has(tree.leaves[leaf].keys[at])
   claim tree.all.rank(:before(tree.leaves[leaf].keys[at])) == tree.start_of(leaf) + at
-
-  leaf_says(tree.all, tree.leaf_spans[leaf], tree.leaves[leaf])
-  span_has_entry(tree.all, tree.leaf_spans[leaf], tree.start_of(leaf) + at)
-  rank_of_key(tree.all, tree.start_of(leaf) + at)
 }
 
 proof fn place_is_in_leaf<K: Key + Ordered + Copy + Owned, V: Owned>(
@@ -521,10 +438,6 @@ proof fn place_is_in_leaf<K: Key + Ordered + Copy + Owned, V: Owned>(
 ) {
   require tree.holds(Change {}), tree.is_place_of(place, key)
   claim 0 <= place.at <= tree.leaves[place.leaf].size()
-
-  leaf_is_held(tree, place.leaf, Change {})
-  ranks_ascend(tree.all, tree.leaf_spans[place.leaf].low, :before(key))
-  ranks_ascend(tree.all, :before(key), tree.leaf_spans[place.leaf].high)
 }
 
 proof fn found_in_leaf<K: Key + Ordered + Copy + Owned, V: Owned>(
@@ -539,12 +452,6 @@ proof fn found_in_leaf<K: Key + Ordered + Copy + Owned, V: Owned>(
   require place.at == 0 or keys[place.at - 1] < key, place.at == keys.size or key <= keys[place.at]
 
   claim tree.is_found_at(place, key, keys.get(place.at) == key)
-
-  leaf_says(tree.all, span, tree.leaves[place.leaf])
-  rank_divides(tree.all, :before(key))
-  rank_divides(tree.all, span.high)
-  ranks_ascend(tree.all, span.low, :before(key))
-  ranks_ascend(tree.all, :before(key), span.high)
 }
 
 proof fn value_edit_keeps<K: Key + Ordered + Copy + Owned, V: Owned>(
@@ -595,8 +502,6 @@ proof fn leaf_has_one_slot<K: Key + Ordered + Copy + Owned, V: Owned>(
         tree.leaf_parents[leaf].is_at(index, position)
       }
     }
-  } by {
-    about_slot(tree, index, position)
   }
 }
 
@@ -607,8 +512,6 @@ proof fn branch_has_one_slot<K: Key + Ordered + Copy + Owned, V: Owned>(
   require tree.is_wired(), tree.is_branch(node)
   claim if tree.branches[node].parent is some(parent) {
     tree.has_child(parent, false, node) and parent.branch != node
-  } by {
-    about_branch(tree, node)
   }
 
   claim every index, branch in tree.branches {
@@ -617,8 +520,6 @@ proof fn branch_has_one_slot<K: Key + Ordered + Copy + Owned, V: Owned>(
         tree.branches[node].parent is some(parent) and parent.is_at(index, position)
       }
     }
-  } by {
-    about_slot(tree, index, position)
   }
 }
 
@@ -651,10 +552,8 @@ proof fn leaf_changes<K: Key + Ordered + Copy + Owned, V: Owned>(
     == (last_before(now.all.labels, now.end_of(place.leaf), change.label) <= change.at)
 
   leaf_edit_keeps(was, now, place.leaf)
-  leaf_is_held(was, place.leaf, Change {})
   change_here(was.all, now.all, change, was.leaf_spans[place.leaf], before, after)
   change_is_held(was, now, place.leaf, change)
-  label_in_leaf(now.all, now.leaf_spans[place.leaf], after, after.size(), change.label)
 }
 
 spec fn BTree.is_counted_up_to(self, above: Parent?, was: Entries<K, V>, at: Int) -> Bool {
@@ -685,8 +584,6 @@ proof fn climb_starts<K: Key + Ordered + Copy + Owned, V: Owned>(
   )
 
   about_leaf(tree, place.leaf)
-  leaf_is_held(tree, place.leaf, change)
-  leaf_says(tree.all, tree.leaf_spans[place.leaf], tree.leaves[place.leaf])
   counting_starts(tree, was, change)
 }
 
@@ -735,9 +632,7 @@ proof fn climb_reaches<K: Key + Ordered + Copy + Owned, V: Owned>(
 
   recount_keeps(begun, tree)
   about_slot(begun, slot.branch, slot.position)
-  about_branch(begun, slot.branch)
   tally_says(was, branch.span, branch.tally, branch.size, label)
-  keys_ascend(was, at, last)
   counted_if_present(tree.all.labels, start, end, label)
   (loose, linked) = if was.loose == -1 {
     (tree.all.labels, was.labels)

@@ -5,16 +5,11 @@ part of entries
 
 pub proof fn rank_divides<K: Ordered + Copy + Owned, V: Owned>(all: Entries<K, V>, cut: Cut<K>) {
   claim every at, key in all.keys { (at < all.rank(cut)) == cut.is_after(key) }
-
-  unfold rank_in(all.keys, cut)
 }
 
 pub proof fn rank_of_key<K: Ordered + Copy + Owned, V: Owned>(all: Entries<K, V>, at: Int) {
   require 0 <= at < all.size()
   claim all.rank(:before(all.keys[at])) == at
-
-  rank_divides(all, :before(all.keys[at]))
-  keys_ascend(all, at - 1, at)
 }
 
 pub proof fn ranks_ascend<K: Ordered + Copy + Owned, V: Owned>(
@@ -24,10 +19,6 @@ pub proof fn ranks_ascend<K: Ordered + Copy + Owned, V: Owned>(
 ) {
   require not high.precedes(low)
   claim all.rank(low) <= all.rank(high)
-
-  rank_divides(all, low)
-  rank_divides(all, high)
-  prove if all.keys.get(all.rank(high)) is some(key) { not low.is_after(key) }
 }
 
 pub proof fn keys_ascend<K: Ordered + Copy + Owned, V: Owned>(all: Entries<K, V>, a: Int, b: Int) {
@@ -83,8 +74,6 @@ pub proof fn label_in_leaf<K: Ordered + Copy + Owned, V: Owned>(
     == max(last_before(all.labels, start + at, label) - start, -1)
   claim leaf.keys.get(last_before(leaf.labels, at, label))
     == all.last_key_in(start, start + at, label)
-
-  within_part(leaf.labels, all.labels, start, at, label)
 }
 
 pub proof fn link_in_leaf<K: Ordered + Copy + Owned, V: Owned>(
@@ -99,9 +88,6 @@ pub proof fn link_in_leaf<K: Ordered + Copy + Owned, V: Owned>(
     leaf.has_label(label),
     label != unlinked
   claim leaf.key_before(at, label) == all.key_before(all.rank(span.low) + at, label)
-
-  label_in_leaf(all, span, leaf, at, label)
-  counted_if_present(all.labels, all.rank(span.low), all.rank(span.low) + at, label)
 }
 
 // Inserting or removing an unlinked entry.
@@ -114,17 +100,6 @@ pub proof fn rank_grows<K: Ordered + Copy + Owned, V: Owned>(
   require shorter.grows_to(longer)
   claim longer.rank(cut) == shorter.rank(cut) + Int(cut.is_after(longer.keys[longer.loose]))
   claim is_shifted(shorter.rank(cut), longer.rank(cut), longer.loose)
-
-  rank_divides(shorter, cut)
-  rank_divides(longer, cut)
-  prove every at in 0..shorter.size() {
-    (at < shorter.rank(cut)) == (at + Int(at >= longer.loose) < longer.rank(cut))
-  } by {
-    prove shorter.keys[at] == longer.keys[at + Int(at >= longer.loose)]
-  }
-
-  prove if shorter.keys.get(shorter.rank(cut)) is some(key) { not cut.is_after(key) }
-  prove if shorter.keys.get(shorter.rank(cut) - 1) is some(key) { cut.is_after(key) }
 }
 
 proof fn growth_keeps_label<K: Ordered + Copy + Owned, V: Owned>(
@@ -161,7 +136,6 @@ pub proof fn growth_keeps_counts<K: Ordered + Copy + Owned, V: Owned>(
 
   (start, end) = (shorter.rank(span.low), shorter.rank(span.high))
   (new_start, new_end) = (longer.rank(span.low), longer.rank(span.high))
-  ranks_ascend(shorter, span.low, span.high)
   ranks_ascend(longer, span.low, span.high)
   prove every label: LabelId {
     shorter.tallies_label(start, end, tally, label)
@@ -169,11 +143,8 @@ pub proof fn growth_keeps_counts<K: Ordered + Copy + Owned, V: Owned>(
   } by {
     growth_keeps_label(shorter, longer, span.low, label)
     growth_keeps_label(shorter, longer, span.high, label)
-    counted_if_present(shorter.labels, start, end, label)
-    counted_if_present(longer.labels, new_start, new_end, label)
   }
 
-  prove shorter.tallies(start, end, tally) == longer.tallies(new_start, new_end, tally)
   rank_grows(shorter, longer, span.low)
   rank_grows(shorter, longer, span.high)
 }
@@ -188,8 +159,6 @@ proof fn growth_keeps_links<K: Ordered + Copy + Owned, V: Owned>(
   claim every label in labels {
     label == unlinked
       or longer.key_before(longer.rank(cut), label) == shorter.key_before(shorter.rank(cut), label)
-  } by {
-    growth_keeps_label(shorter, longer, cut, label)
   }
 }
 
@@ -203,14 +172,7 @@ pub proof fn growth_elsewhere<K: Ordered + Copy + Owned, V: Owned>(
     span.low.precedes(span.high),
     not span.has(longer.keys[longer.loose])
   claim shorter.fills(span, leaf) == longer.fills(span, leaf) by {
-    rank_grows(shorter, longer, span.low)
     rank_grows(shorter, longer, span.high)
-    (was, now) = (shorter.rank(span.low), longer.rank(span.low))
-    if leaf.size() == shorter.rank(span.high) - was {
-      part_shifts(leaf.keys, shorter.keys, longer.keys, longer.loose, was, now)
-      part_shifts(leaf.labels, shorter.labels, longer.labels, longer.loose, was, now)
-      part_shifts(leaf.contents, shorter.values, longer.values, longer.loose, was, now)
-    }
   }
 
   claim shorter.links(span, leaf, Change {}) == longer.links(span, leaf, Change {}) by {
@@ -232,14 +194,7 @@ pub proof fn growth_here<K: Ordered + Copy + Owned, V: Owned>(
     large.contents[longer.loose - shorter.rank(span.low)],
     longer.values[longer.loose],
   )
-  claim shorter.fills(span, small) == longer.fills(span, large) by {
-    rank_grows(shorter, longer, span.low)
-    rank_grows(shorter, longer, span.high)
-    start = shorter.rank(span.low)
-    part_grows(small.keys, large.keys, shorter.keys, longer.keys, longer.loose, start)
-    part_grows(small.labels, large.labels, shorter.labels, longer.labels, longer.loose, start)
-    part_grows(small.contents, large.contents, shorter.values, longer.values, longer.loose, start)
-  }
+  claim shorter.fills(span, small) == longer.fills(span, large)
 
   claim shorter.links(span, small, Change {}) == longer.links(span, large, Change {}) by {
     growth_keeps_links(shorter, longer, span.low, large.labels)
@@ -272,8 +227,6 @@ pub proof fn linking_keeps_counts<K: Ordered + Copy + Owned, V: Owned>(
       after_linking(loose.labels, linked.labels, loose.loose, end, other)
     }
   }
-
-  prove loose.tallies(start, end, tally) == linked.tallies(start, end, tally)
 }
 
 // One of these is the other with one more entry linked, which has this label.
@@ -295,12 +248,6 @@ pub proof fn change_keeps<K: Ordered + Copy + Owned, V: Owned>(
     or count_before(was.labels, end, label) == count_before(now.labels, end, label)
   claim (label == change.label and last_before(now.labels, end, label) <= change.at < end)
     or last_before(was.labels, end, label) == last_before(now.labels, end, label)
-
-  if was.loose == -1 {
-    after_linking(now.labels, was.labels, change.at, end, label)
-  } else {
-    after_linking(was.labels, now.labels, change.at, end, label)
-  }
 }
 
 // A tally whose span has the change is right once that label's total is.
@@ -331,7 +278,6 @@ pub proof fn change_is_tallied<K: Ordered + Copy + Owned, V: Owned>(
   claim now.counts(span, after, if was.loose == -1 { size - 1 } else { size + 1 })
 
   prove every other: LabelId { now.tallies_label(start, end, after, other) } by {
-    tally_says(was, span, before, size, other)
     change_keeps(was, now, Change { at, label }, start, other)
     change_keeps(was, now, Change { at, label }, end, other)
   }
@@ -364,8 +310,6 @@ proof fn change_keeps_links<K: Ordered + Copy + Owned, V: Owned>(
     label == unlinked
       or (label == change.label and last_before(now.labels, start, label) <= change.at < start)
       or was.key_before(start, label) == now.key_before(start, label)
-  } by {
-    change_keeps(was, now, change, start, label)
   }
 }
 
@@ -408,10 +352,6 @@ pub proof fn tallies_join<K: Ordered + Copy + Owned, V: Owned>(
   require all.tallies(start, middle, left), all.tallies(middle, end, right)
   require every label: LabelId { sum.is_sum_of(left, right, label, true) }
   claim all.tallies(start, end, sum)
-
-  prove every label: LabelId { all.tallies_label(start, end, sum, label) } by {
-    counted_if_present(all.labels, middle, end, label)
-  }
 }
 
 pub proof fn leaf_splits<K: Ordered + Copy + Owned, V: Owned>(
@@ -431,14 +371,7 @@ pub proof fn leaf_splits<K: Ordered + Copy + Owned, V: Owned>(
   claim all.fills(Span { ..span, high: cut }, left)
   claim all.fills(Span { ..span, low: cut }, right)
   claim all.links(Span { ..span, high: cut }, left, Change {})
-  claim all.links(Span { ..span, low: cut }, right, Change {}) by {
-    prove every i, label in right.labels {
-      label == unlinked or whole.key_before(at, label) == all.key_before(all.rank(cut), label)
-    } by {
-      prove label == whole.labels[at + i]
-      link_in_leaf(all, span, whole, at, label)
-    }
-  }
+  claim all.links(Span { ..span, low: cut }, right, Change {})
 }
 
 pub proof fn leaves_join<K: Ordered + Copy + Owned, V: Owned>(
@@ -452,20 +385,7 @@ pub proof fn leaves_join<K: Ordered + Copy + Owned, V: Owned>(
   require all.is_leaf_of(first, left), all.is_leaf_of(second, right), first.high == second.low
   require whole.extends(left, right, 0, right.size())
   claim all.fills(Span { ..first, high: second.high }, whole)
-  claim all.links(Span { ..first, high: second.high }, whole, Change {}) by {
-    prove every i, label in whole.labels {
-      label == unlinked or whole.outside_link(label) == all.key_before(all.rank(first.low), label)
-    } by {
-      label_in_leaf(all, first, left, left.size(), label)
-      counted_if_present(all.labels, all.rank(first.low), all.rank(first.high), label)
-      if left.has_label(label) {
-        link_in_leaf(all, first, left, 0, label)
-      } else {
-        prove label == right.labels[i - left.size()]
-        link_in_leaf(all, second, right, 0, label)
-      }
-    }
-  }
+  claim all.links(Span { ..first, high: second.high }, whole, Change {})
 }
 
 pub proof fn keys_find_values<K: Ordered + Copy + Owned, V: Owned>(all: Entries<K, V>) {
@@ -477,6 +397,4 @@ pub proof fn key_is_at_rank<K: Ordered + Copy + Owned, V: Owned>(all: Entries<K,
     all.get(key),
     if all.has(key) { all.values[all.rank(:before(key))] } else { none },
   )
-
-  if all.keys.find_where(other => other == key) is some(at) { rank_of_key(all, at) }
 }

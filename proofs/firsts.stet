@@ -13,9 +13,6 @@ pub proof fn range_divides<K: Ordered + Copy + Owned, V: Owned>(
   }
 
   claim if range.is_backward() { all.start(range) == all.end(range) }
-
-  unfold all.start(range)
-  unfold all.end(range)
 }
 
 // The firsts in the leaf where they start are just that leaf's own.
@@ -38,12 +35,7 @@ pub proof fn firsts_in_first_leaf<K: Ordered + Copy + Owned, V: Owned>(
     offset,
   )
 
-  if start < end {
-    firsts_in_first_leaf(all, span, leaf, start, end - 1)
-    one_more_first(all.labels, offset + start, offset + end - 1)
-    one_more_first(leaf.labels, start, end - 1)
-    label_in_leaf(all, span, leaf, end - 1, leaf.labels[end - 1])
-  }
+  if start < end { firsts_in_first_leaf(all, span, leaf, start, end - 1) }
 }
 
 // `all` has the `earlier` positions, and then each of the `later` ones plus an offset.
@@ -64,13 +56,6 @@ pub proof fn first_in_later_leaf<K: Ordered + Copy + Owned, V: Owned>(
 
   claim all.firsts(range, offset + at + 1)
     == all.firsts(range, offset + at) + if leaf.starts_at(range, at) { [offset + at] } else { [] }
-
-  leaf_says(all, span, leaf)
-  range_divides(all, range)
-  label_in_leaf(all, span, leaf, at, leaf.labels[at])
-  link_in_leaf(all, span, leaf, at, leaf.labels[at])
-  prove leaf.starts_at(range, at) == is_first(all.labels, all.start(range), offset + at)
-  one_more_first(all.labels, all.start(range), offset + at)
 }
 
 // The range starts before this leaf does.
@@ -102,7 +87,6 @@ pub proof fn firsts_in_later_leaf<K: Ordered + Copy + Owned, V: Owned>(
   if end > 0 {
     firsts_in_later_leaf(all, span, leaf, range, found, end - 1)
     first_in_later_leaf(all, span, leaf, range, end - 1)
-    unfold found.below(end)
   }
 }
 
@@ -127,11 +111,6 @@ pub proof fn chains_count_firsts<K: Ordered + Copy + Owned, V: Owned>(
   if end == 0 { return }
   chains_count_firsts(all, span, leaf, range, chains, end - 1)
   first_in_later_leaf(all, span, leaf, range, end - 1)
-  if chains.find_where(chain => chain.first == end - 1) is some(index) {
-    count_differs_at(chains, index, chain => chain.first < end, chain => chain.first < end - 1)
-  } else {
-    count_same(chains, chain => chain.first < end, chain => chain.first < end - 1)
-  }
 }
 
 pub proof fn leaf_has_first<K: Ordered + Copy + Owned, V: Owned>(

@@ -4,23 +4,7 @@
 part of distinct_labels
 
 proof fn all_are_counted(ids: [Int]) {
-  claim every id in ids { count_before(ids, ids.size, id) > 0 } by {
-    counted_if_present(ids, 0, ids.size, id)
-  }
-}
-
-proof fn only_value_changes<K: Ordered + Copy + Owned, V: Owned>(
-  was: Entries<K, V>,
-  now: Entries<K, V>,
-  at: Int,
-) {
-  require identical(was.keys, now.keys), 0 <= at < was.size()
-  require identical(now.values, was.values.with_item_at(at, now.values[at]))
-  claim every key: K {
-    identical(now.get(key), if key == was.keys[at] { now.values[at] } else { was.get(key) })
-  }
-
-  keys_find_values(now)
+  claim every id in ids { count_before(ids, ids.size, id) > 0 }
 }
 
 proof fn only_entry_is_added<K: Ordered + Copy + Owned, V: Owned>(
@@ -45,9 +29,6 @@ proof fn only_entry_is_added<K: Ordered + Copy + Owned, V: Owned>(
     after_insertion(shorter.labels, loose, at, shorter.size(), longer.size(), id)
     after_linking(loose, longer.labels, at, longer.size(), id)
   }
-
-  keys_find_values(shorter)
-  keys_find_values(longer)
 }
 
 proof fn range_is_counted<K: Ordered + Copy + Owned, V: Owned>(
@@ -63,7 +44,6 @@ proof fn range_is_counted<K: Ordered + Copy + Owned, V: Owned>(
   claim all.keys[..size].filter(key => range.has(key)) == wanted
   claim all.keys[..size].count(key => range.has(key)) == wanted.size
 
-  range_divides(all, range)
   if size > 0 { range_is_counted(all, range, size - 1) }
 }
 

@@ -89,13 +89,7 @@ proof fn about_child<K: Key + Ordered + Copy + Owned, V: Owned>(
       and not child.tally.is_dense()
   }
 
-  about_root(tree)
   about_slot(tree, index, position)
-  if tree.branches[index].has_leaves {
-    leaf_is_held(tree, node, Change {})
-  } else {
-    about_branch(tree, node)
-  }
 }
 
 proof fn range_meets_leaf<K: Key + Ordered + Copy + Owned, V: Owned>(
@@ -116,14 +110,6 @@ proof fn range_meets_leaf<K: Key + Ordered + Copy + Owned, V: Owned>(
     (start + at < tree.all.start(range)) == range.starts_after(key)
       and (range.is_backward() or (start + at >= tree.all.end(range)) == range.ends_before(key))
   }
-
-  leaf_is_held(tree, leaf, Change {})
-  leaf_says(tree.all, tree.leaf_spans[leaf], tree.leaves[leaf])
-  range_divides(tree.all, range)
-  rank_divides(tree.all, tree.leaf_spans[leaf].low)
-  rank_divides(tree.all, tree.leaf_spans[leaf].high)
-  prove if tree.all.keys.get(start - 1) is some(key) { tree.leaf_spans[leaf].low.is_after(key) }
-  prove if tree.all.keys.get(end) is some(key) { not tree.leaf_spans[leaf].high.is_after(key) }
 }
 
 proof fn leaves_are_in_order<K: Key + Ordered + Copy + Owned, V: Owned>(
@@ -137,14 +123,10 @@ proof fn leaves_are_in_order<K: Key + Ordered + Copy + Owned, V: Owned>(
     tree.leaf_spans[left].low.precedes(tree.leaf_spans[right].high)
   claim left == right or tree.is_left_of(left, right)
 
-  about_leaf(tree, left)
   about_leaf(tree, right)
   leaf_is_held(tree, left, Change {})
   one_leaf_per_cut(tree, left, right, tree.leaf_spans[left].low)
   one_leaf_per_cut(tree, left, right, tree.leaf_spans[right].low)
-  if left != right {
-    ranks_ascend(tree.all, tree.leaf_spans[left].high, tree.leaf_spans[right].low)
-  }
 }
 
 proof fn end_leaves_are_in_order<K: Key + Ordered + Copy + Owned, V: Owned>(
@@ -193,11 +175,7 @@ proof fn parents_are_in_order<K: Key + Ordered + Copy + Owned, V: Owned>(
     if right.position <= left.position {
       cuts_ascend(tree, left.branch, right.position, left.position + 1)
     }
-
-    cuts_ascend(tree, left.branch, left.position + 1, right.position)
   } else if a.parent is some(above_a) and b.parent is some(above_b) {
-    cuts_ascend(tree, left.branch, 0, left.position + 1)
-    cuts_ascend(tree, right.branch, right.position, b.children.size)
     if a.span.has_cut(b.span.low) { one_slot_per_cut(tree, above_a, above_b, b.span.low) }
     if b.span.has_cut(a.span.low) { one_slot_per_cut(tree, above_a, above_b, a.span.low) }
   }

@@ -159,7 +159,6 @@ pub proof fn leaf_is_covered<K: Ordered + Copy + Owned, V: Owned>(
   prove every label: LabelId { now.cover_label(all, start, offset + to, label) } by {
     label_in_leaf(all, span, leaf, from, label)
     label_in_leaf(all, span, leaf, to, label)
-    counted_if_present(all.labels, offset + from, offset + to, label)
   }
 }
 
@@ -175,10 +174,6 @@ pub proof fn tally_is_covered<K: Ordered + Copy + Owned, V: Owned>(
   require was.cover(all, start, middle), all.tallies(middle, end, tally)
   require every label: LabelId { now.has_added_tally(was, tally, label, true) }
   claim now.cover(all, start, end)
-
-  prove every label: LabelId { now.cover_label(all, start, end, label) } by {
-    counted_if_present(all.labels, middle, end, label)
-  }
 }
 
 proof fn blocks_fit<K: Ordered + Copy + Owned>(totals: Totals<K>, tally: Tally<K>) {
@@ -188,8 +183,6 @@ proof fn blocks_fit<K: Ordered + Copy + Owned>(totals: Totals<K>, tally: Tally<K
       block * block_size < tally.counts.size and (block + 1) * block_size <= totals.counts.size
     }
   }
-
-  blocks_are_used(tally)
 }
 
 pub proof fn leaf_fits<K: Ordered + Copy + Owned, V: Owned>(
@@ -206,11 +199,6 @@ pub proof fn leaf_fits<K: Ordered + Copy + Owned, V: Owned>(
     totals.piece_count() < max_pieces
   require all.has_ids_below(id_limit), all.fills(span, leaf)
   claim totals.can_add_leaf(leaf)
-
-  leaf_says(all, span, leaf)
-  prove every label: LabelId { 0 <= totals.count(label) <= max_entries } by {
-    counted_if_present(all.labels, start, end, label)
-  }
 }
 
 pub proof fn tally_fits<K: Ordered + Copy + Owned, V: Owned>(
@@ -227,11 +215,4 @@ pub proof fn tally_fits<K: Ordered + Copy + Owned, V: Owned>(
     totals.piece_count() < max_pieces
   require all.has_ids_below(id_limit), all.tallies(middle, end, tally)
   claim totals.can_add_tally(tally)
-
-  prove every label: LabelId {
-    totals.can_add(label, tally.count(label)) and (tally.count(label) == 0 or label < id_limit)
-  } by {
-    counted_if_present(all.labels, start, end, label)
-    counted_if_present(all.labels, middle, end, label)
-  }
 }

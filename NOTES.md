@@ -17,4 +17,5 @@
 ## Other rules
 - A range that ends before it starts is empty, and isn't an error.
 - The map forgets a label once its last entry is gone, so labels that come and go don't pile up.
+- A `put` or `relabel` that finds the map full panics. README.md gives the limits.
 - `get` and `each_in` lend the stored entry, so a value needn't be one that can be copied.

@@ -1,6 +1,7 @@
-// Checks that a long key costs only a few copies of itself.
+// Checks that a long key costs only a few copies of itself. test/memory.sh measures `edit_around`.
 
 import distinct_labels { LabelMap }
+import random
 import sim
 
 test "storing a long key under a rare label takes only a few copies of it" {
@@ -10,4 +11,49 @@ test "storing a long key under a rare label takes only a few copies of it" {
 
   url = "/search?q=" + "x".repeat(100_000)
   expect sim.bytes_allocated(() => _ = requests.put(url, "too long", ())) <= 10 * url.size
+}
+
+// Where the labels are: each is everywhere, each has one run of keys, or one has all but the first
+// few keys.
+type Layout = mixed | runs | skewed
+
+fn Layout.label_of(self, n: Int, size: Int, label_count: Int) -> Int {
+  match self {
+    :mixed => n % label_count
+    :runs => n * label_count / size
+    :skewed => if n < label_count { n } else { 0 }
+  }
+}
+
+// Makes random edits to a map in which one key has this much padding, and returns the map's size.
+// The padding changes neither the edits nor the order of the keys.
+fn edit_around(size: Int, label_count: Int, layout: Layout, padding: Int) -> Int {
+  var map = LabelMap<Text, Int>.new(), rng = random.new(label_count + Int(layout))
+  for n in 0..size {
+    _ = map.put(n.zero_pad(6), layout.label_of(n, size, label_count), ())
+  }
+
+  // It's an early key, so that most of the others can link to it.
+  padded = rng.below(size / 4).zero_pad(6) + "x".repeat(padding)
+  for _ in 0..size / 1000 {
+    label = rng.below(label_count + 1)
+    _ = map.put(padded, label, ())
+
+    // Some others have its label for a moment.
+    for _ in 0..10 {
+      key = rng.below(size).zero_pad(6)
+      was = map.relabel(key, label) else panic("each of these keys is stored")
+      if rng.chance(0.5) { _ = map.remove(key) }
+      _ = map.put(key, was, ())
+    }
+
+    if rng.chance(0.5) { _ = map.remove(padded) }
+  }
+
+  _ = map.remove(padded)
+  map.size()
+}
+
+test "the edits around a long key leave the other keys in place" {
+  expect edit_around(2000, each(2, 1000), each(Layout.all), 100) == 2000
 }

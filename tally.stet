@@ -15,9 +15,9 @@ pub type Tally<K: Ordered + Copy + Owned> {
   // The ids from here on are hashed.
   limit: Int = dense_limit,
 
-  // A label's last key means nothing while its count is 0.
+  // A label has a last key only while its count isn't 0.
   pub readonly counts: List<Int> = [],
-  pub readonly last_keys: List<K> = [],
+  pub readonly last_keys: List<K?> = [],
   pub readonly sparse: Map<LabelId, Total<K>> = Map(),
 
   // This has a bit for each block, which is set if any of its counts isn't 0.
@@ -45,7 +45,7 @@ internal fn Tally.last_key(self, label: LabelId) -> read K? {
   claim result == @last(label)
 
   if label >= @limit { return (try @sparse.get(label)).last_key }
-  if label < @counts.size and @counts[label] > 0 { @last_keys[label] } else { none }
+  if label < @last_keys.size { @last_keys[label] } else { none }
 }
 
 internal fn Tally.shrink_to_fit(edit self) {
@@ -107,7 +107,7 @@ internal fn Tally.append(edit self, label: LabelId, count: Int, last_key: K) {
 
   if label >= @counts.size {
     @counts.grow_to(label + 1, 0)
-    @last_keys.grow_to(label + 1, last_key)
+    @last_keys.grow_to(label + 1, none)
   }
 
   if @counts[label] == 0 { mark_block(edit @used_blocks, label, true) }
@@ -126,7 +126,7 @@ internal fn Tally.append_all(edit self, later: Tally<K>) {
     invariant @is_dense() == (old self).is_dense()
     invariant every id: LabelId { @is_sum_of(old self, later, id, id < label) }
 
-    if count > 0 { @append(u32(label), count, later.last_keys[label]) }
+    if later.last_keys[label] is some(key) { @append(u32(label), count, key) }
   }
 
   for label, total in later.sparse {
@@ -154,7 +154,7 @@ internal fn Tally.remove_last(edit self, label: LabelId, link: K?) {
 
   if label < @limit {
     @counts[label] -= 1
-    if link is some(key) { @last_keys[label] = key }
+    @last_keys[label] = if @counts[label] > 0 { link } else { none }
     if @counts[label] > 0 { return }
     block = @counts[label - label % block_size..].first_items(block_size)
     if block.all(count => count == 0) { mark_block(edit @used_blocks, label, false) }
@@ -179,7 +179,7 @@ pub spec fn Tally.last(self, label: LabelId) -> K? {
   claim (result is none) == (@count(label) == 0)
 
   if @count(label) == 0 { return none }
-  if label < @limit { @last_keys.get(label) } else { @sparse.get(label)?.last_key }
+  if label < @limit { @last_keys.get(label) else none } else { @sparse.get(label)?.last_key }
 }
 
 // The label's count has changed by this much, and it has this last key. No other label's has
@@ -221,6 +221,7 @@ spec fn Tally.is_valid(self) -> Bool {
       count == 0
         or (count > 0 and (label >= dense_limit or has_bit(@used_blocks, label / block_size)))
     })
+    and (every label, count in @counts { (count > 0) == (@last_keys[label] is not none) })
     and every label, total in @sparse { label >= @limit and total.count > 0 }
 }
 
@@ -233,7 +234,7 @@ pub proof fn tally_is_in_blocks<K: Ordered + Copy + Owned>(tally: Tally<K>, labe
       and not tally.sparse.has(label)
       and (tally.count(label) == 0
         or (has_bit(tally.used_blocks, label / block_size)
-          and tally.last(label) == tally.last_keys.get(label)))
+          and tally.last(label) == tally.last_keys[label]))
   } else {
     tally.count(label) == (tally.sparse.get(label)?.count else 0)
       and tally.last(label) == tally.sparse.get(label)?.last_key

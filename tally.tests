@@ -2,9 +2,8 @@
 pub fn check_tally(tally: Tally<Int>, expected: Map<LabelId, Total<Int>>) {
   var totals = copy tally.sparse
   for label, count in tally.counts {
-    if count != 0 {
-      totals[u32(label)] = Total { count, last_key: tally.last_keys[label] }
-    }
+    expect (count == 0) == (tally.last_keys[label] is none)
+    if tally.last_keys[label] is some(last_key) { totals[u32(label)] = Total { count, last_key } }
   }
 
   expect totals == expected

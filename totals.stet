@@ -15,8 +15,18 @@ type KeyAt = u32
 
 pub const max_pieces = 1 << 20
 
+// The keys of a leaf, by position, or the last keys of a tally, by label.
+type Piece<K> = leaf([K]) | tally([K?])
+
+inline fn key_in<K>(take piece: Piece<K>, index: Int) -> read K {
+  match piece {
+    :leaf(keys) => keys[index]
+    :tally(keys) => keys[index] else panic("a label that's counted has a last key")
+  }
+}
+
 pub type Totals<K: Ordered + Copy + Owned> {
-  piece_keys: List<[K]> = [],
+  pieces: List<Piece<K>> = [],
 
   // These are indexed by label.
   counts: List<Int>,
@@ -35,7 +45,7 @@ internal fn Totals.new(id_limit: Int) -> Totals<K> {
 
   size = min(id_limit, dense_limit).round_up(block_size)
   var totals = Totals<K> { counts: List.filled(size, 0), lasts: List.filled(size, 0) }
-  totals.piece_keys.reserve(32)
+  totals.pieces.reserve(32)
   totals
 }
 
@@ -47,7 +57,7 @@ internal fn Totals.add_leaf<K: Ordered + Copy + Owned, V: Owned>(edit self, leaf
   claim never panics
   claim @has_added_leaf(old self, leaf, 0, leaf.size())
 
-  piece = @add_piece(leaf.keys)
+  piece = @add_piece(:leaf(leaf.keys))
   for done, chain in leaf.chains {
     invariant every label: LabelId {
       @has_added_label(
@@ -77,7 +87,7 @@ internal fn Totals.add_stretch<K: Ordered + Copy + Owned, V: Owned>(
   claim never panics
   claim @has_added_leaf(old self, leaf, start, end)
 
-  piece = @add_piece(leaf.keys)
+  piece = @add_piece(:leaf(leaf.keys))
   stretch = leaf.stretch(start, end)
   var rest = leaf.firsts_among(start, end)
   spec var done = 0
@@ -85,7 +95,7 @@ internal fn Totals.add_stretch<K: Ordered + Copy + Owned, V: Owned>(
   while rest.pop_least() is some(at) {
     decreases rest.below(256).size
     invariant @has_one_more_piece(old self)
-      and @is_piece(piece, leaf.keys)
+      and @is_piece(piece, :leaf(leaf.keys))
       and 0 <= done <= all.size
       and rest.below(256) == all[done..]
     invariant every label: LabelId {
@@ -125,7 +135,7 @@ internal fn Totals.add_tally(edit self, tally: read Tally<K>) {
     tally_is_in_blocks(tally, label)
   }
 
-  piece = @add_piece(tally.last_keys)
+  piece = @add_piece(:tally(tally.last_keys))
   proof blocks_fit(old self, tally)
   var blocks = tally.used_blocks
   while blocks != 0 {
@@ -134,7 +144,7 @@ internal fn Totals.add_tally(edit self, tally: read Tally<K>) {
       has_bit(tally.used_blocks, block) or not has_bit(blocks, block)
     }
 
-    invariant @has_one_more_piece(old self) and @is_piece(piece, tally.last_keys)
+    invariant @has_one_more_piece(old self) and @is_piece(piece, :tally(tally.last_keys))
     invariant every label: LabelId {
       @has_added_tally(
         old self,
@@ -166,7 +176,7 @@ internal fn Totals.add_tally(edit self, tally: read Tally<K>) {
 
 // Adds the tally's labels from `start` up to `end`.
 inline fn Totals.add_run(edit self, tally: Tally<K>, piece: KeyAt, start: Int, end: Int) {
-  proved require not tally.is_dense() and @is_piece(piece, tally.last_keys)
+  proved require not tally.is_dense() and @is_piece(piece, :tally(tally.last_keys))
   proved require 0 <= start <= end <= min(tally.counts.size, min(@counts.size, @lasts.size))
     and piece < 1 << 31
   proved require every label: LabelId {
@@ -203,14 +213,14 @@ simd fn add_counts(more: [Int], piece: KeyAt, edit counts: [Int], edit lasts: [K
 }
 
 // Returns where its first key is.
-fn Totals.add_piece(edit self, keys: [K]) -> KeyAt {
+fn Totals.add_piece(edit self, keys: Piece<K>) -> KeyAt {
   from keys
   proved require @piece_count() < max_pieces
   claim never panics
   claim @is_piece(result, keys) and every label: LabelId { @has_added(old self, label, 0, none) }
 
-  @piece_keys.push(keys)
-  u32((@piece_keys.size - 1) * dense_limit)
+  @pieces.push(keys)
+  u32((@pieces.size - 1) * dense_limit)
 }
 
 inline fn Totals.add(edit self, label: LabelId, count: Int, last: KeyAt) {
@@ -220,7 +230,7 @@ inline fn Totals.add(edit self, label: LabelId, count: Int, last: KeyAt) {
   claim @has_added_only(old self, label, count, @key_at(last))
 
   if label >= dense_limit {
-    return @add_sparse(label, count, @piece_keys[last / dense_limit][last % dense_limit])
+    return @add_sparse(label, count, key_in(@pieces[last / dense_limit], last % dense_limit))
   }
 
   @counts[label] += count
@@ -242,7 +252,11 @@ internal fn Totals.prefetch_last_key(self, label: LabelId) {
   proved require @last(label) is not none and @has_room(label + 1)
   claim never panics
 
-  if @lasts.get(label) is some(at) { @piece_keys[at / dense_limit].prefetch(at % dense_limit) }
+  at = @lasts.get(label) else return
+  match @pieces[at / dense_limit] {
+    :leaf(keys) => keys.prefetch(at % dense_limit)
+    :tally(keys) => keys.prefetch(at % dense_limit)
+  }
 }
 
 // The count and last key of a label that has been added.
@@ -252,5 +266,5 @@ internal inline fn Totals.total(self, label: LabelId) -> (Int, read K) {
   claim result.0 == @count(label) and @last(label) == result.1
 
   if label >= dense_limit { return @sparse[label] }
-  (@counts[label], @piece_keys[@lasts[label] / dense_limit][@lasts[label] % dense_limit])
+  (@counts[label], key_in(@pieces[@lasts[label] / dense_limit], @lasts[label] % dense_limit))
 }

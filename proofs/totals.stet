@@ -16,16 +16,19 @@ pub spec fn Totals.last(self, label: LabelId) -> K? {
 }
 
 spec fn Totals.key_at(self, at: KeyAt) -> K? {
-  (try @piece_keys.get(at / dense_limit)).get(at % dense_limit)
+  match try @pieces.get(at / dense_limit) {
+    :leaf(keys) => keys.get(at % dense_limit)
+    :tally(keys) => try keys.get(at % dense_limit)
+  }
 }
 
-spec fn Totals.is_piece(self, piece: KeyAt, keys: [K]) -> Bool {
+spec fn Totals.is_piece(self, piece: KeyAt, keys: Piece<K>) -> Bool {
   piece % dense_limit == 0
-    and piece / dense_limit < @piece_keys.size
-    and identical(@piece_keys[piece / dense_limit], keys)
+    and piece / dense_limit < @pieces.size
+    and identical(@pieces[piece / dense_limit], keys)
 }
 
-pub spec fn Totals.piece_count(self) -> Int { @piece_keys.size }
+pub spec fn Totals.piece_count(self) -> Int { @pieces.size }
 
 // They have a place for each id that's less than the limit.
 pub spec fn Totals.has_room(self, id_limit: Int) -> Bool {
@@ -54,7 +57,7 @@ pub spec fn Totals.can_add_tally(self, tally: Tally<K>) -> Bool {
 }
 
 spec fn Totals.has_pieces_of(self, was: Totals<K>) -> Bool {
-  identical(@piece_keys, was.piece_keys)
+  identical(@pieces, was.pieces)
     and @counts.size == was.counts.size
     and @lasts.size == was.lasts.size
 }

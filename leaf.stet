@@ -19,20 +19,14 @@ pub const max_leaf_size = 255
 
 // The part of one label's chain that's in a leaf.
 pub type Chain<K> {
-  // The key that its first entry links to. It means nothing unless `has_link` is true. A `K?` would
-  // make a chain with Int keys half as large again.
-  linked_key: K,
-  has_link: Bool,
+  // The key that its first entry links to.
+  link: K?,
   pub readonly label: LabelId,
 
   // The positions of its first and last entries, and how many it has.
   pub readonly first: u8,
   pub readonly last: u8,
   pub readonly count: u8,
-}
-
-internal fn Chain.link(self) -> read K? {
-  if @has_link { @linked_key } else { none }
 }
 
 // Having no link counts as having the least of all.
@@ -114,7 +108,7 @@ internal fn Leaf.prefetch_for_value(self) {
 internal fn Leaf.prefetch_value(self, at: Int) { @values.prefetch(@index.values[at]) }
 
 internal fn Leaf.prefetch_chains(self) {
-  for at in 0..@chains.size by 4 { @chains.prefetch(at) }
+  for at in 0..@chains.size by 2 { @chains.prefetch(at) }
 }
 
 internal fn Leaf.value(self, at: Int) -> read V {
@@ -146,7 +140,7 @@ internal fn Leaf.link(self, at: Int) -> read K? {
   claim never panics
   claim result == @key_before(at, @labels[at])
 
-  if @index.links[at] > 0 { @keys[@index.links[at] - 1] } else { @chains[@index.chains[at]].link() }
+  if @index.links[at] > 0 { @keys[@index.links[at] - 1] } else { @chains[@index.chains[at]].link }
 }
 
 internal fn Leaf.ends_chain(self, at: Int) -> Bool {
@@ -157,7 +151,7 @@ internal fn Leaf.ends_chain(self, at: Int) -> Bool {
   at == @chains[@index.chains[at]].last
 }
 
-internal fn Leaf.least_link(self) -> read K? { (try @chains.first()).link() }
+internal fn Leaf.least_link(self) -> read K? { (try @chains.first()).link }
 
 // The index of the label's chain. Common labels have the latest links, so it looks there first.
 internal fn Leaf.find_chain(self, label: LabelId) -> Int? {
@@ -188,7 +182,7 @@ internal fn Leaf.chains_starting_in(self, range: Range<K>) -> [Chain<K>] {
   claim never panics
   claim if @is_linked() { @are_starting(result, range) }
 
-  count = @chains.find_where(chain => not starts_chain(range, chain.link())) else @chains.size
+  count = @chains.find_where(chain => not starts_chain(range, chain.link)) else @chains.size
 
   @chains[..count]
 }
@@ -340,21 +334,12 @@ internal fn Leaf.start_chain(edit self, at: Int, label: LabelId, take link: K?) 
     counted_if_present(was.labels, 0, @keys.size, label)
   }
 
-  index = @chains.partition_point(other => not is_less(link, other.link()))
+  index = @chains.partition_point(other => not is_less(link, other.link))
   if index < @chains.size { raise_from(edit @index.chains[..@keys.size], u8(index)) }
   flip_label_bit(edit @label_bits, label)
 
   position = u8(at)
-  has_link = link is not none
-  linked_key = link else copy @keys[at]
-  @chains.insert(index, Chain {
-    linked_key,
-    has_link,
-    label,
-    first: position,
-    last: position,
-    count: 1,
-  })
+  @chains.insert(index, Chain { link, label, first: position, last: position, count: 1 })
 
   @index.chains[at] = u8(index)
   @index.links[at] = 0
@@ -409,9 +394,7 @@ internal fn Leaf.relink(edit self, index: Int, take link: K?) {
   spec label = @chains[index].label
   proof few_chains(self)
   @outside = proof_only(@outside.with_entry(label, link))
-  edit chain = @chains[index]
-  chain.has_link = link is not none
-  if take link is some(key) { chain.linked_key = key }
+  @chains[index].link = link
   target = sorted_index(@chains, index)
   if target == index { return }
 
@@ -437,7 +420,7 @@ fn sorted_index<K: Ordered>(chains: [Chain<K>], index: Int) -> Int {
   proved require 0 <= index < chains.size
   proved require every j in 0..chains.size {
     every i in 0..j {
-      i == index or j == index or not is_less(chains[j].link(), chains[i].link())
+      i == index or j == index or not is_less(chains[j].link, chains[i].link)
     }
   }
 
@@ -446,22 +429,22 @@ fn sorted_index<K: Ordered>(chains: [Chain<K>], index: Int) -> Int {
   claim every j in 0..chains.size {
     every i in 0..j {
       not is_less(
-        chains[moved_from(j, index, result)].link(),
-        chains[moved_from(i, index, result)].link(),
+        chains[moved_from(j, index, result)].link,
+        chains[moved_from(i, index, result)].link,
       )
     }
   }
 
   var target = index
-  link = chains[index].link()
-  while target > 0 and is_less(link, chains[target - 1].link()) {
-    invariant 0 <= target <= index and every i in target..index { is_less(link, chains[i].link()) }
+  link = chains[index].link
+  while target > 0 and is_less(link, chains[target - 1].link) {
+    invariant 0 <= target <= index and every i in target..index { is_less(link, chains[i].link) }
 
     target -= 1
   }
 
   if target < index { return target }
-  while target + 1 < chains.size and is_less(chains[target + 1].link(), link) { target += 1 }
+  while target + 1 < chains.size and is_less(chains[target + 1].link, link) { target += 1 }
 
   target
 }

@@ -18,7 +18,7 @@ fn check(leaf: Leaf<Int, Int>, rows: [Row], outside: Map<LabelId, Int>) {
     expect chain.count == rows.count(row => row.label == chain.label)
   }
 
-  expect leaf.chains.map(chain => chain.link() else Int.min_value()).is_sorted()
+  expect leaf.chains.map(chain => chain.link else Int.min_value()).is_sorted()
 }
 
 fn add(edit leaf: Leaf<Int, Int>, at: Int, row: Row, link: Int?) {

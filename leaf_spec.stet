@@ -58,9 +58,9 @@ pub spec fn Chain.is_of(self, labels: [Int]) -> Bool {
 spec fn lead_outside<K: Ordered>(chains: [Chain<K>], outside: SpecMap<LabelId, K?>) -> Bool {
   opaque
 
-  (every chain in chains { chain.link() == (outside.get(chain.label) else none) })
+  (every chain in chains { chain.link == (outside.get(chain.label) else none) })
     and every j in 0..chains.size {
-      every i in 0..j { not is_less(chains[j].link(), chains[i].link()) }
+      every i in 0..j { not is_less(chains[j].link, chains[i].link) }
     }
 }
 

@@ -36,8 +36,9 @@ internal fn Labels.label(self, id: LabelId) -> read L {
   @usages.key_at(@positions[id])
 }
 
-// Counts one more entry with this label, and returns the label's id.
-internal fn Labels.acquire(edit self, label: L) -> LabelId {
+// Counts one more entry with this label, and returns the label's id. Tests pass a small limit on
+// the number of labels.
+internal fn Labels.acquire(edit self, label: L, limit: LabelId = LabelId.max_value()) -> LabelId {
   proved require every id: LabelId { @entry_count(id) < Int.max_value() }
   claim never panics except [map_is_full]
   claim @label_of(result) == label
@@ -49,7 +50,7 @@ internal fn Labels.acquire(edit self, label: L) -> LabelId {
     if (old self).label_of(id) is some(was) { @label_of(id) == was }
   }
 
-  if max(@usages.size, @positions.size) >= LabelId.max_value() { map_is_full() }
+  if max(@usages.size, @positions.size) >= limit { map_is_full() }
   id = @free_ids.peek() else u32(@positions.size)
   position = @usages.position_or_insert(label, Usage { id, entry_count: 0 })
   edit usage = @usages.value_at(position)

@@ -20,3 +20,11 @@ test "a label keeps its id while it's in use, and a new one gets the least that'
     for other, id in ids { expect labels.label(id) == other and id < labels.id_limit() }
   }
 }
+
+test "a table that was full has room again once a label has gone" {
+  var labels = Labels<Text>.new()
+  dns = labels.acquire("dns", limit: 2)
+  _ = labels.acquire("disk", limit: 2)
+  labels.release(dns)
+  expect labels.acquire("tls", limit: 2) == dns
+}

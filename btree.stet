@@ -201,6 +201,7 @@ fn BTree.parent_of(self, branch: Int) -> Parent {
 internal fn BTree.insert(edit self, found: Place, take key: K, label: LabelId, take value: V) {
   proved require @is_valid() and @is_found_at(found, key, false)
   claim never panics except [map_is_full]
+  claim before map_is_full() { (old @all).size() == max_entries }
   claim @is_valid()
     and (old @all).size() < max_entries
     and identical(@all, (old @all).with_entry(key, value).with_label(label))

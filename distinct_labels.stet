@@ -65,6 +65,7 @@ pub fn LabelMap.get(self, key: K) -> read Entry<L, V>? {
 pub fn LabelMap.put(edit self, take key: K, take label: L, take value: V) -> Entry<L, V>? {
   claim terminates
   claim never panics except [map_is_full]
+  claim before map_is_full() { (old self).is_full() }
   claim identical(result, (old self).entry_at(old key))
   claim @differs_at(old self, old key, Entry { label: old label, value: old value })
   claim @size() == (old self).size() + Int(result is none)
@@ -84,6 +85,7 @@ pub fn LabelMap.put(edit self, take key: K, take label: L, take value: V) -> Ent
 fn LabelMap.insert(edit self, place: Place, take key: K, take entry: Entry<L, V>) {
   proved require @entries.is_found_at(place, key, false)
   claim never panics except [map_is_full]
+  claim before map_is_full() { (old self).is_full() }
   claim @differs_at(old self, key, entry) and @size() == (old self).size() + 1
 
   id = @labels.acquire(entry.label)
@@ -108,6 +110,7 @@ fn LabelMap.replace_label(edit self, place: Place, take label: L) -> L {
   spec at = (old @entries).position(place)
   proved require @entries.is_taken(place)
   claim never panics except [map_is_full]
+  claim before map_is_full() { (old self).is_full() }
   claim @entries.is_taken(place)
     and @entries.position(place) == at
     and result == was.values[at].label
@@ -153,6 +156,7 @@ pub fn LabelMap.remove(edit self, key: K) -> Entry<L, V>? {
 pub fn LabelMap.relabel(edit self, key: K, take label: L) -> L? {
   claim terminates
   claim never panics except [map_is_full]
+  claim before map_is_full() { (old self).is_full() }
   claim if (old self).entry_at(key) is some(was) {
     result == was.label and @differs_at(old self, key, Entry { ..was, label: old label })
   } else {
@@ -257,6 +261,9 @@ pub spec fn LabelMap.differs_at(self, was: LabelMap<K, L, V>, key: K, entry: Ent
 }
 
 pub spec fn LabelMap.label_at(self, key: K) -> L? { (try @entry_at(key)).label }
+
+// Only a map that's full can panic, in `put` or `relabel`.
+pub spec fn LabelMap.is_full(self) -> Bool { @size() >= 1 << 48 or @labels.size() >= (1 << 32) - 1 }
 
 // The number of levels of branches in the tree.
 pub spec fn LabelMap.height(self) -> Int {

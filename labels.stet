@@ -41,6 +41,7 @@ internal fn Labels.label(self, id: LabelId) -> read L {
 internal fn Labels.acquire(edit self, label: L, limit: LabelId = LabelId.max_value()) -> LabelId {
   proved require every id: LabelId { @entry_count(id) < Int.max_value() }
   claim never panics except [map_is_full]
+  claim before map_is_full() { (old self).size() >= limit }
   claim @label_of(result) == label
   claim every id: LabelId {
     @entry_count(id) == (old self).entry_count(id) + Int(id == result)
@@ -106,7 +107,7 @@ spec fn Labels.is_in_use(self, id: Int) -> Bool {
     and @usages.entry_list()[@positions[id]].value.id == id
 }
 
-// Each label has an entry and an id of its own. No id is both free and in use, or is free twice.
+// Each label has an entry and an id of its own. Each other id is free, just once.
 spec fn Labels.is_valid(self) -> Bool {
   free = @free_ids.unordered()
   (every position, entry in @usages.entry_list() {
@@ -116,6 +117,7 @@ spec fn Labels.is_valid(self) -> Bool {
   })
     and (every id in free { id < @positions.size and not @is_in_use(id) })
     and free.all_distinct(id => id)
+    and @usages.size + free.size == @positions.size
 }
 
 pub proof fn one_id_per_label<L: Key + Copy + Owned>(labels: Labels<L>, a: Int, b: Int) {

@@ -51,7 +51,7 @@ internal fn Labels.acquire(edit self, label: L, limit: LabelId = LabelId.max_val
     if (old self).label_of(id) is some(was) { @label_of(id) == was }
   }
 
-  if max(@usages.size, @positions.size) >= limit { map_is_full() }
+  if @usages.size >= limit { map_is_full() }
   id = @free_ids.peek() else u32(@positions.size)
   position = @usages.position_or_insert(label, Usage { id, entry_count: 0 })
   edit usage = @usages.value_at(position)

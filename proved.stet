@@ -6,8 +6,9 @@ import ./labels { map_is_full }
 
 pub data Found {}
 
+// These two cover `each_in`, which can't claim to end without a panic whatever its closure does.
+
 pub fn use_texts(key: Str, label: Str, value: Str, range: Range<Text>) {
-  // This covers `each_in`, which has no such claim of its own because a caller's closure may panic.
   claim terminates
   claim never panics except [map_is_full, "deep recursion"]
 
@@ -20,4 +21,11 @@ pub fn use_texts(key: Str, label: Str, value: Str, range: Range<Text>) {
   _ = map.count_entries_in(range)
   map.each_in(range, (other, _) => if other == key { fail Found {} })
   _ = map.remove(key)
+}
+
+pub fn visit_numbers(map: LabelMap<Int, Int>, key: Int, range: Range<Int>) {
+  claim terminates
+  claim never panics except ["deep recursion"]
+
+  map.each_in(range, (other, _) => if other == key { fail Found {} })
 }

@@ -39,6 +39,13 @@ for call in list count_labels; do
   at_most $call 2 "$large, others: :removed" "$large"
 done
 
+# Past 1,024 of them the range's own labels are hashed, which costs a fixed amount more for each.
+for others in kept removed; do
+  crowded="$large, labels: 300, others: :$others"
+  at_most list 4 "$crowded, other_count: 1024" "$large, labels: 300"
+  at_most list 2 "$crowded, other_count: 100_000" "$crowded, other_count: 1024"
+done
+
 # A query's work grows no faster than its labels do, and an edit's doesn't follow them.
 at_most list 10 "$large, labels: 1000" "$large, labels: 100"
 at_most count_labels 10 "$large, labels: 1000" "$large, labels: 100"

@@ -4,12 +4,18 @@ import distinct_labels { LabelMap, Range }
 
 type Order = ascending | descending | scattered
 
-// What happened before the entries were stored: 1,000 other labels may have come, and gone again.
+// What happened before the entries were stored: other labels may have come, and gone again.
 type Others = absent | kept | removed
 
 type Call = list | count_labels | count_entries | visit_ten | get | relabel | replace
 
-data Load { size: Int, labels: Int = 2, order: Order = :ascending, others: Others = :absent }
+data Load {
+  size: Int,
+  labels: Int = 2,
+  order: Order = :ascending,
+  others: Others = :absent,
+  other_count: Int = 1000,
+}
 
 // The label -1 is rare, so a search has to find it, and a count can't stop at the first leaf.
 fn Load.label_of(self, key: Int) -> Int {
@@ -19,7 +25,7 @@ fn Load.label_of(self, key: Int) -> Int {
 fn Load.build(self) -> LabelMap<Int, Int> {
   var map = LabelMap<Int, Int>.new()
   if @others != :absent {
-    for key in -1001..-1 { _ = map.put(key, key, ()) }
+    for key in -1 - @other_count..-1 { _ = map.put(key, key, ()) }
   }
 
   for n in 0..@size {
@@ -33,7 +39,7 @@ fn Load.build(self) -> LabelMap<Int, Int> {
   }
 
   if @others == :removed {
-    for key in -1001..-1 { _ = map.remove(key) }
+    for key in -1 - @other_count..-1 { _ = map.remove(key) }
   }
 
   map

@@ -14,21 +14,53 @@ stet new "$scratch/importer" tool empty
 cd "$scratch/importer"
 stet add "$package" local/distinct_labels
 rm -f src/main.tests
-cat > src/main.stet << 'END'
+
+# Each call is under a claim. $1 is the type of the keys, and $2 is a key.
+release_with() {
+  cat > src/main.stet << END
 import local/distinct_labels { LabelMap, Range }
 
-fn kinds(log: LabelMap<Int, Text>, range: Range<Int>) -> Int {
-  claim 0 <= result <= log.size()
+type Events = LabelMap<$1, Text, Int>
 
-  log.count_labels_in(range)
+fn store(edit events: Events, key: $1) -> Int? {
+  claim terminates
+  claim result == 7 and events.label_at(key) == "disk"
+
+  _ = events.put(key, "timeout", 7)
+  _ = events.relabel(key, "disk")
+  events.get(key)?.value
+}
+
+fn forget(edit events: Events, key: $1) {
+  claim never panics
+  claim events.entry_at(key) is none
+
+  _ = events.remove(key)
+}
+
+fn survey(events: Events, range: Range<$1>) -> (Int, Int, Int) {
+  claim terminates
+  claim never panics except ["deep recursion"]
+  claim result.0 <= events.size() and result.1 <= events.size()
+  claim events.size() > 0 or result.2 == 0
+
+  events.each_in(range, (_, _) => {})
+  first_count = events.labels_in(range).first()?.count else 0
+  (events.count_labels_in(range), events.count_entries_in(range), first_count)
 }
 
 fn main() {
-  var log = LabelMap<Int, Text>.new()
-  _ = log.put(1400, "timeout", ())
-  Console.print("{kinds(log, Range {})} {log.labels_in(Range {}).size}")
+  var events = Events.new()
+  value = store(edit events, $2) else 0
+  counts = survey(events, Range {})
+  forget(edit events, $2)
+  Console.print("{value} {counts} {events.size()}")
 }
 END
 
-stet release
-test "$(out/main)" = "1 1"
+  stet release
+  test "$(out/main)" = "7 (1, 1, 1) 0"
+}
+
+release_with Int 1400
+release_with Text '"14:00"'

@@ -78,7 +78,7 @@ internal inline fn take_run(edit bits: u64) -> (Int, Int) {
   claim every k in 0..64 { k >= result.1 or has_bit(old bits, k) == (k >= result.0) } by bits
 
   start = bits.trailing_zeros()
-  carried = bits +% (u64(1) << start)
+  carried = (bits | (bits - 1)) +% 1
   bits &= carried
   (start, carried.trailing_zeros())
 }

@@ -16,7 +16,7 @@ import ./entries {
 }
 import ./labeling {
   after_insertion, after_linking, count_before, count_like, counts_add_up, firsts, firsts_differ,
-  is_first, is_insertion, label_has_first, linking_changes, one_more, one_more_first, unlinked,
+  is_first, is_insertion, label_has_first, one_more, one_more_first, unlinked,
 }
 import ./labels { LabelId, Labels, map_is_full, no_more_ids_than_labels, one_id_per_label }
 import ./range as ranges
@@ -123,13 +123,16 @@ fn LabelMap.replace_label(edit self, place: Place, take label: L) -> L {
   id = @labels.acquire(label)
   @labels.release(@entries.label(place))
   @entries.relabel(place, id)
-  @entries.edit_value(place, (edit entry) => swap(edit entry.label, edit label))
+
+  // The other entries' ids keep their labels. Without these steps the proof takes a long search.
   proof {
-    linking_changes(was.without_label(at).labels, was.labels, at)
-    linking_changes(was.without_label(at).labels, @entries.all.labels, at)
+    prove identical(@entries.all.labels, was.labels.with_item_at(at, id))
+    one_id_is_replaced(was.labels, @entries.all.labels, at)
     all_are_counted(@entries.all.labels)
+    prove every i, entry in was.values { i == at or @labels.label_of(was.labels[i]) == entry.label }
   }
 
+  @entries.edit_value(place, (edit entry) => swap(edit entry.label, edit label))
   label
 }
 

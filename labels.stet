@@ -109,6 +109,8 @@ spec fn Labels.is_in_use(self, id: Int) -> Bool {
 
 // Each label has an entry and an id of its own. Each other id is free, just once.
 spec fn Labels.is_valid(self) -> Bool {
+  opaque
+
   free = @free_ids.unordered()
   (every position, entry in @usages.entry_list() {
     entry.value.entry_count > 0

@@ -7,6 +7,19 @@ proof fn all_are_counted(ids: [Int]) {
   claim every id in ids { count_before(ids, ids.size, id) > 0 }
 }
 
+proof fn one_id_is_replaced(was: [Int], now: [Int], at: Int) {
+  require 0 <= at < was.size, now.size == was.size, was[at] >= 0, now[at] >= 0
+  require every i in 0..was.size { i == at or now[i] == was[i] }
+  claim every id: LabelId {
+    count_before(now, now.size, id) + Int(id == was[at])
+      == count_before(was, was.size, id) + Int(id == now[at])
+  } by {
+    loose = was.with_item_at(at, unlinked)
+    after_linking(loose, was, at, was.size, id)
+    after_linking(loose, now, at, now.size, id)
+  }
+}
+
 proof fn only_entry_is_added<K: Ordered + Copy + Owned, V: Owned>(
   shorter: Entries<K, V>,
   longer: Entries<K, V>,

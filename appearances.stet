@@ -79,7 +79,6 @@ internal fn note_later_leaf<K: Ordered + Copy + Owned, V: Owned>(
 
   prove has_noted(noted, old noted, leaf, positions.below(256))
   noted.truncate(before + ranks.of(u8(end)))
-  prove has_noted(noted, old noted, leaf, positions.below(end))
   proof firsts_in_later_leaf(all, span, leaf, range, positions, end)
   proof leaf_says(all, span, leaf)
 }

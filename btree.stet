@@ -150,13 +150,11 @@ internal fn BTree.find(self, key: K) -> (Place, Bool) {
   last = @leaves[@last_leaf]
   if last.keys.last() is some(greatest) and greatest < key {
     proof key_is_in_span(self, @last_leaf, last.size() - 1)
-    proof found_in_leaf(self, Place { leaf: @last_leaf, at: last.size() }, key)
     return (Place { leaf: @last_leaf, at: last.size() }, false)
   }
 
   if @leaves[first_leaf].keys.first() is some(least) and key <= least {
     proof key_is_in_span(self, first_leaf, 0)
-    proof found_in_leaf(self, Place { leaf: first_leaf, at: 0 }, key)
     return (Place { leaf: first_leaf, at: 0 }, key == least)
   }
 

@@ -362,7 +362,6 @@ fn append_leaf<K: Ordered + Copy + Owned, V: Owned>(edit tally: Tally<K>, leaf: 
       )
     }
 
-    proof counted_if_present(leaf.labels, 0, leaf.size(), chain.label)
     tally.append(chain.label, chain.count, leaf.keys[chain.last])
   }
 }

@@ -148,8 +148,6 @@ fn BTree.last_key_before(self, place: Place, label: LabelId) -> read K? {
   proof {
     about_leaf(self, place.leaf)
     leaf_is_held(self, place.leaf, Change {})
-    leaf_says(@all, @leaf_spans[place.leaf], @leaves[place.leaf])
-    label_in_leaf(@all, @leaf_spans[place.leaf], @leaves[place.leaf], place.at, label)
     prove wanted == last_before(@all.labels, @start_of(place.leaf), label)
   }
 

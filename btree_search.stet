@@ -386,7 +386,6 @@ internal fn BTree.labels_in<K: Key + Ordered + Copy + Owned, V: Owned, L: Key + 
   claim @all.are_summaries(result, range, labels)
   claim BTree.search_children.calls.size <= @height() * (result.size + 2)
 
-  proof range_divides(@all, range)
   if range.is_backward() { return [] }
   (first, last) = (@first_leaf_of(range), @last_leaf_of(range))
   if first == last { return @labels_in_leaf(first, range, labels) }

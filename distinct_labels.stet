@@ -145,7 +145,6 @@ pub fn LabelMap.remove(edit self, key: K) -> Entry<L, V>? {
   claim @size() == (old self).size() - Int(result is not none)
 
   (place, is_found) = @entries.find(key)
-  proof key_is_at_rank(@entries.all, key)
   if not is_found { return none }
   @labels.release(@entries.label(place))
   entry = @entries.remove(place)

@@ -251,7 +251,6 @@ pub proof fn counts_add_up(labels: [Int], start: Int, end: Int) {
   last = end - 1
   earlier = firsts(labels, start, last)
   counts_add_up(labels, start, last)
-  one_more_first(labels, start, last)
   firsts_differ(labels, start, last)
   label_has_first(labels, start, last, labels[last])
 

@@ -437,11 +437,7 @@ fn sorted_index<K: Ordered>(chains: [Chain<K>], index: Int) -> Int {
 
   var target = index
   link = chains[index].link
-  while target > 0 and is_less(link, chains[target - 1].link) {
-    invariant 0 <= target <= index and every i in target..index { is_less(link, chains[i].link) }
-
-    target -= 1
-  }
+  while target > 0 and is_less(link, chains[target - 1].link) { target -= 1 }
 
   if target < index { return target }
   while target + 1 < chains.size and is_less(chains[target + 1].link, link) { target += 1 }

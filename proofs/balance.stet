@@ -727,8 +727,6 @@ proof fn raising_keeps<K: Key + Ordered + Copy + Owned, V: Owned>(
 
   prove every index in 1..short.branches.size {
     if short.is_branch(index) { short.knows_parent(index) }
-  } by {
-    about_branch(tall, index)
   }
 }
 

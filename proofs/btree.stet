@@ -120,6 +120,7 @@ proof fn one_branch_per_entry<K: Key + Ordered + Copy + Owned, V: Owned>(
 ) {
   require tree.is_wired(), tree.is_above(a, at), tree.is_above(b, at)
   claim if tree.branches[a].span.level == tree.branches[b].span.level { a == b } by {
+    // Both spans have the entry's key.
     span_has_entry(tree.all, tree.branches[a].span, at)
     span_has_entry(tree.all, tree.branches[b].span, at)
     about_branch(tree, b)
@@ -177,8 +178,6 @@ proof fn nodes_stay<K: Key + Ordered + Copy + Owned, V: Owned>(was: BTree<K, V>,
   require was.is_wired(), now.has_nodes_of(was)
   claim now.is_wired()
   claim if was.is_balanced(no_node) { now.is_balanced(no_node) }
-
-  prove now.are_ordered()
 }
 
 proof fn recount_keeps<K: Key + Ordered + Copy + Owned, V: Owned>(

@@ -15,6 +15,8 @@ proof fn one_id_is_replaced(was: [Int], now: [Int], at: Int) {
       == count_before(was, was.size, id) + Int(id == now[at])
   } by {
     loose = was.with_item_at(at, unlinked)
+
+    // Each list is that one with an id added.
     after_linking(loose, was, at, was.size, id)
     after_linking(loose, now, at, now.size, id)
   }

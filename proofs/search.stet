@@ -88,8 +88,6 @@ proof fn about_child<K: Key + Ordered + Copy + Owned, V: Owned>(
       and tree.all.tallies(start, end, child.tally)
       and not child.tally.is_dense()
   }
-
-  about_slot(tree, index, position)
 }
 
 proof fn range_meets_leaf<K: Key + Ordered + Copy + Owned, V: Owned>(
@@ -173,6 +171,7 @@ proof fn parents_are_in_order<K: Key + Ordered + Copy + Owned, V: Owned>(
   about_slot(tree, right.branch, right.position)
   if left.branch == right.branch {
     if right.position <= left.position {
+      // The right one would then start before the left one ends.
       cuts_ascend(tree, left.branch, right.position, left.position + 1)
     }
   } else if a.parent is some(above_a) and b.parent is some(above_b) {

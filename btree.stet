@@ -6,6 +6,7 @@
 
 part btree_balance
 part btree_links
+part btree_matches
 part btree_search
 part btree_spec
 part proofs/balance
@@ -22,7 +23,8 @@ import ./entries {
   tallies_join, tally_says,
 }
 import ./labeling {
-  after_linking, count_before, counted_if_present, firsts, firsts_grow, is_insertion, last_before,
+  after_linking, count_before, counted_if_present, firsts, firsts_grow, is_insertion, is_nth,
+  last_before,
 }
 import ./labels { LabelId, Labels, map_is_full }
 import ./leaf { Leaf, is_less, least_link_starts, max_leaf_size, starts_chain, stretch_says }
@@ -107,6 +109,15 @@ internal fn BTree.size(self) -> Int {
   claim if @is_sound() and @all.loose == -1 { result == @all.size() }
 
   @branches[root].size
+}
+
+internal fn BTree.key(self, place: Place) -> read K {
+  proved require @is_valid() and @is_taken(place)
+  claim never panics
+  claim identical(result, @all.keys[@position(place)])
+
+  proof leaf_says(@all, @leaf_spans[place.leaf], @leaves[place.leaf])
+  @leaves[place.leaf].keys[place.at]
 }
 
 internal fn BTree.value(self, place: Place) -> read V {

@@ -98,6 +98,17 @@ fn check_range(tree: Subject, model: Map<Int, Row>, range: Range<Int>) {
   label_count = Set.of(model.map((_, row) => row.label)).size
   expect tree.count_labels_in(range, label_count) == groups.size
   check_work(tree, range, groups.map((_, all) => all[0].key))
+  for label in label_ids { check_matches(tree, label, range, groups.get(label) else []) }
+}
+
+fn check_matches(tree: Subject, label: LabelId, range: Range<Int>, rows: [Row]) {
+  matches = tree.matches(label, range) else {
+    expect rows.is_empty()
+    return
+  }
+
+  keys = List.filled_by(matches.size(), n => tree.key(tree.place_of(label, matches.start + n)))
+  expect keys.size > 0 and keys == rows.map(row => row.key)
 }
 
 // Between a range's end leaves, the search reads only leaves that have a label's first entry, and

@@ -10,7 +10,7 @@ pub module
 
 part proofs/map
 
-import ./btree { BTree, Place, call_visit, height_is_logarithmic }
+import ./btree { BTree, Matches, Place, call_visit, height_is_logarithmic }
 import ./entries {
   Entries, is_ascending, key_is_at_rank, keys_ascend, keys_find_values, range_divides,
 }
@@ -249,6 +249,32 @@ pub fn LabelMap.each_in<K: Key + Ordered + Copy + Owned, L: Key + Copy + Owned, 
   }
 
   @entries.each_in(range, visit)
+}
+
+// The calls below follow one label. Its matches are the entries in the range that have it.
+
+// Returns what `labels_in` would report for the label, or none if it has no matches. It takes
+// logarithmic time.
+pub fn LabelMap.summarize_matches(self, label: L, range: Range<K>) -> Summary<K, L>? {
+  claim terminates
+  claim never panics
+  claim if result is some(summary) {
+    summary.label == label and @is_summary_of(range, summary)
+  } else {
+    @keys_with(label, range).size == 0
+  }
+
+  matches = try @matches(label, range)
+  Summary {
+    label,
+    first_key: @entries.key(@entries.place_of(matches.label, matches.start)),
+    last_key: @entries.key(@entries.place_of(matches.label, matches.end - 1)),
+    count: matches.size(),
+  }
+}
+
+fn LabelMap.matches(self, label: L, range: Range<K>) -> Matches? {
+  @entries.matches(try @labels.id_of(label), range)
 }
 
 // The claims above are written in terms of these definitions.

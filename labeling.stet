@@ -32,6 +32,11 @@ pub spec fn count_before(labels: [Int], end: Int, label: Int) -> Int {
   count_before(labels, end - 1, label) + Int(end <= labels.size and labels[end - 1] == label)
 }
 
+// The entry at this position has the label, and so do `n` before it.
+pub spec fn is_nth(labels: [Int], at: Int, label: Int, n: Int) -> Bool {
+  labels.get(at) == label and count_before(labels, at, label) == n
+}
+
 // `longer` is `shorter` with one more item, at this position.
 pub spec fn is_insertion<T: Exact>(shorter: [T], longer: [T], at: Int) -> Bool {
   0 <= at <= shorter.size

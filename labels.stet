@@ -36,6 +36,14 @@ internal fn Labels.label(self, id: LabelId) -> read L {
   @usages.key_at(@positions[id])
 }
 
+// The label's id, or none if it isn't in use.
+internal fn Labels.id_of(self, label: L) -> LabelId? {
+  claim never panics
+  claim every id: LabelId { (result == id) == (@label_of(id) == label) }
+
+  @usages.get(label)?.id
+}
+
 // Counts one more entry with this label, and returns the label's id. Tests pass a small limit on
 // the number of labels.
 internal fn Labels.acquire(edit self, label: L, limit: LabelId = LabelId.max_value()) -> LabelId {

@@ -8,7 +8,7 @@ part leaf_spec
 
 import ./labeling {
   after_insertion, count_before, count_like, counted_if_present, firsts, inserted, is_first,
-  is_insertion, is_linking, is_part, last_before, linking_changes, removed, unlinked,
+  is_insertion, is_linking, is_nth, is_part, last_before, linking_changes, removed, unlinked,
 }
 import ./labels { LabelId }
 import ./range { Range }
@@ -164,6 +164,33 @@ internal fn Leaf.find_chain(self, label: LabelId) -> Int? {
   if @label_bits.get(label / 64) is some(bits) and bits & bit_of(label) == 0 { return none }
 
   @chains.find_last_where(chain => chain.label == label)
+}
+
+// How many entries have the label, from the position `start` on.
+internal fn Leaf.count_from(self, start: Int, label: LabelId) -> Int {
+  proved require 0 <= start <= @size()
+  claim never panics
+  claim result == count_before(@labels, @size(), label) - count_before(@labels, start, label)
+
+  var count = 0, at = Int(@chains[@find_chain(label) else return 0].last)
+  while at >= start {
+    count += 1
+    at = Int(@index.links[at]) - 1
+  }
+
+  count
+}
+
+// The position of the label's entry that this many of its others follow.
+internal fn Leaf.position_from_end(self, label: LabelId, later: Int) -> Int {
+  spec count = count_before(@labels, @size(), label)
+  proved require 0 <= later < count
+  claim never panics
+  claim is_nth(@labels, result, label, count - 1 - later)
+
+  var at = Int(@chains[@find_chain(label) else panic("a label that's counted has a chain")].last)
+  for _ in 0..later { at = @index.links[at] - 1 }
+  at
 }
 
 fn bit_of(label: LabelId) -> u64 { u64(1) << (label % 64) }

@@ -40,6 +40,13 @@ internal fn Tally.dense() -> Tally<K> {
 
 pub spec fn Tally.is_dense(self) -> Bool { @limit != dense_limit }
 
+internal fn Tally.count_of(self, label: LabelId) -> Int {
+  claim never panics
+  claim result == @count(label)
+
+  if label < @limit { @counts.get(label) else 0 } else { @sparse.get(label)?.count else 0 }
+}
+
 internal fn Tally.last_key(self, label: LabelId) -> read K? {
   claim never panics
   claim result == @last(label)

@@ -80,6 +80,23 @@ fn compare<K: Key + Ordered + Copy + Owned, L: Key + Copy + Owned>(
   expect reported == summaries(model, keys)
   expect reported.sum(summary => summary.count) == keys.size
   expect map.count_labels_in(range) == reported.size
+
+  // These labels are from all over the map, so some have no matches.
+  for entry in model.values().first_items(4) {
+    compare_matches(map, model, entry.label, range, keys)
+  }
+}
+
+// `keys` has all of the range's keys.
+fn compare_matches<K: Key + Ordered + Copy + Owned, L: Key + Copy + Owned>(
+  map: Subject<K, L>,
+  model: Model<K, L>,
+  label: L,
+  range: Range<K>,
+  keys: [K],
+) {
+  matches = keys.filter(key => model[key].label == label)
+  expect map.summarize_matches(label, range) == summaries(model, matches).first()
 }
 
 fn every_bound() -> List<Bound<Int>> {

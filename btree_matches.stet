@@ -1,0 +1,103 @@
+// Finds one label's entries in a range, which are its matches.
+//
+// A label's entries are numbered from 0, in order of key, so its matches have a run of numbers. The
+// tallies turn a place into a number and a number into a place, without reading what's between.
+
+part of btree
+
+// The label's entries from the number `start` up to `end`. There's at least one.
+pub data Matches { label: LabelId, start: Int, end: Int }
+
+internal fn Matches.size(self) -> Int { @end - @start }
+
+internal fn BTree.matches(self, label: LabelId, range: Range<K>) -> Matches? {
+  spec wanted_start = count_before(@all.labels, @all.start(range), label)
+  spec wanted_end = count_before(@all.labels, @all.end(range), label)
+  proved require @is_valid()
+  claim never panics
+  claim if result is some(found) {
+    found.label == label and wanted_start == found.start < found.end == wanted_end
+  } else {
+    wanted_start == wanted_end
+  }
+
+  if range.is_backward() { return none }
+  (first, last) = (@first_leaf_of(range), @last_leaf_of(range))
+  start = @number_at(Place { leaf: first, at: @start_in(first, range) }, label)
+  end = @number_at(Place { leaf: last, at: @end_in(last, range) }, label)
+  if start < end { Matches { label, start, end } } else { none }
+}
+
+// How many of the label's entries come before this place.
+fn BTree.number_at(self, place: Place, label: LabelId) -> Int {
+  proved require @is_valid() and @is_leaf(place.leaf)
+  proved require 0 <= place.at <= @leaves[place.leaf].size()
+  claim never panics
+  claim result == count_before(@all.labels, @position(place), label)
+
+  var later = @leaves[place.leaf].count_from(place.at, label), parent = @leaf_parents[place.leaf]
+  loop {
+    decreases @depth(parent.branch)
+
+    branch = @branches[parent.branch]
+    var bound = branch.tally.last_key(label)
+    for position in reverse parent.position + 1..branch.children.size {
+      later += @count_under(parent.branch, position, label, edit bound)
+    }
+
+    parent = branch.parent else return branch.tally.count_of(label) - later
+  }
+}
+
+// The place of the label's entry that has this number.
+internal fn BTree.place_of(self, label: LabelId, number: Int) -> Place {
+  proved require @is_valid() and 0 <= number < count_before(@all.labels, @all.size(), label)
+  claim never panics
+  claim @is_numbered(result, label, number)
+
+  // `end` is the number that follows the label's last entry under the child at `position`.
+  var index = root, position = @branches[root].children.size - 1
+  var end = @branches[root].tally.count_of(label), bound = @branches[root].tally.last_key(label)
+  loop {
+    decreases (@level(index), position)
+
+    count = @count_under(index, position, label, edit bound)
+    if number < end - count {
+      (position, end) = (position - 1, end - count)
+      continue
+    }
+
+    node = @branches[index].children[position].node
+    if @branches[index].has_leaves {
+      return Place { leaf: node, at: @leaves[node].position_from_end(label, end - 1 - number) }
+    }
+
+    (index, position) = (node, @branches[node].children.size - 1)
+    bound = @branches[node].tally.last_key(label)
+  }
+}
+
+// The label's count under the child at this position. Call it from right to left, with `bound`
+// starting as the label's last key in the branch. That then follows the label's links, so that the
+// leaves between them aren't searched: each may have a chain for every entry.
+fn BTree.count_under(self, index: Int, position: Int, label: LabelId, edit bound: read K?) -> Int {
+  from self
+  proved require @is_valid() and @is_branch(index) and 0 <= position < @width(index)
+  claim never panics
+  claim result == @all.count_in(@rank_at(index, position), @rank_at(index, position + 1), label)
+
+  branch = @branches[index]
+  key = bound else return 0
+  if position > 0 and key < branch.separators[position - 1] { return 0 }
+  node = branch.children[position].node
+  if not branch.has_leaves { return @branches[node].tally.count_of(label) }
+
+  leaf = @leaves[node]
+  chain = leaf.chains[leaf.find_chain(label) else return 0]
+  bound = leaf.link(chain.first)
+  chain.count
+}
+
+pub spec fn BTree.is_numbered(self, place: Place, label: LabelId, number: Int) -> Bool {
+  @is_taken(place) and is_nth(@all.labels, @position(place), label, number)
+}

@@ -14,7 +14,7 @@ part proofs/btree
 part proofs/search
 
 import ./appearances { First, are_noted, first_leaf_is_noted, note_first_leaf, note_later_leaf }
-import ./distinct_labels { Summary }
+import ./distinct_labels { Order, Summary }
 import ./entries {
   Change, Cut, Entries, Span, chains_count_firsts, change_elsewhere, change_here, change_is_tallied,
   firsts_in_first_leaf, growth_elsewhere, growth_here, growth_keeps_counts, keys_ascend,

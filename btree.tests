@@ -109,6 +109,11 @@ fn check_matches(tree: Subject, label: LabelId, range: Range<Int>, rows: [Row]) 
 
   keys = List.filled_by(matches.size(), n => tree.key(tree.place_of(label, matches.start + n)))
   expect keys.size > 0 and keys == rows.map(row => row.key)
+
+  var upward = List<(Int, Int)>(), downward = List<(Int, Int)>()
+  tree.each_match(matches, :ascending, rows.size, (key, value) => upward.push((key, value)))
+  tree.each_match(matches, :descending, rows.size, (key, value) => downward.push((key, value)))
+  expect upward == rows.map(row => (row.key, row.value)) and downward == upward.reversed()
 }
 
 // Between a range's end leaves, the search reads only leaves that have a label's first entry, and

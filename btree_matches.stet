@@ -10,6 +10,14 @@ pub data Matches { label: LabelId, start: Int, end: Int }
 
 internal fn Matches.size(self) -> Int { @end - @start }
 
+// The number of the match that a visit comes to after it has done this many.
+internal fn Matches.number_after(self, done: Int, order: Order) -> Int {
+  match order {
+    :ascending => @start + done
+    :descending => @end - 1 - done
+  }
+}
+
 internal fn BTree.matches(self, label: LabelId, range: Range<K>) -> Matches? {
   spec wanted_start = count_before(@all.labels, @all.start(range), label)
   spec wanted_end = count_before(@all.labels, @all.end(range), label)
@@ -96,6 +104,59 @@ fn BTree.count_under(self, index: Int, position: Int, label: LabelId, edit bound
   chain = leaf.chains[leaf.find_chain(label) else return 0]
   bound = leaf.link(chain.first)
   chain.count
+}
+
+// Visits this many of the matches, and stops at the first call that fails.
+internal fn BTree.each_match<K: Key + Ordered + Copy + Owned, V: Owned, E>(
+  self,
+  matches: Matches,
+  order: Order,
+  count: Int,
+  visit: fn(K, V) fails E,
+) fails E {
+  proved require @is_valid() and 0 < count <= matches.size()
+  proved require 0 <= matches.start
+    and matches.end <= count_before(@all.labels, @all.size(), matches.label)
+
+  var place = @place_of(matches.label, matches.number_after(0, order))
+  for done in 0..count {
+    if done > 0 {
+      place = match order {
+        :ascending => @next_place(place, matches.label, matches.number_after(done, order))
+        :descending => @previous_place(place)
+      }
+    }
+
+    call_visit(@key(place), @value(place), visit)
+  }
+}
+
+// The place of the previous entry with the same label, which has to have one.
+fn BTree.previous_place(self, place: Place) -> Place {
+  leaf = @leaves[place.leaf]
+  if leaf.previous_position(place.at) is some(at) { return Place { leaf: place.leaf, at } }
+  @find(leaf.link(place.at) else panic("the label has an earlier entry")).0
+}
+
+// The place of the label's entry that has this number, given that of the one before it.
+fn BTree.next_place(self, place: Place, label: LabelId, number: Int) -> Place {
+  leaf = @leaves[place.leaf]
+  if leaf.next_position(place.at) is some(at) { return Place { leaf: place.leaf, at } }
+
+  // A search from the root may count the label in a whole row of leaves, so it's only for moving on
+  // to another branch.
+  parent = @leaf_parents[place.leaf]
+  branch = @branches[parent.branch]
+  if branch.tally.last_key(label) != leaf.keys[place.at] {
+    for position in parent.position + 1..branch.children.size {
+      node = branch.children[position].node
+      if @leaves[node].position_after(leaf.keys[place.at]) is some(at) {
+        return Place { leaf: node, at }
+      }
+    }
+  }
+
+  @place_of(label, number)
 }
 
 pub spec fn BTree.is_numbered(self, place: Place, label: LabelId, number: Int) -> Bool {

@@ -150,7 +150,7 @@ internal fn BTree.each_in<K: Key + Ordered + Copy + Owned, V: Owned, E>(
   }
 }
 
-// A claim can't name the calls of a closure, so `each_in` makes them all through this.
+// A claim can't name the calls of a closure, so a visit makes them all through this.
 internal fn call_visit<K, V, E>(key: K, value: V, visit: fn(K, V) fails E) fails E {
   visit(key, value)
 }

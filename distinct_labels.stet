@@ -30,6 +30,9 @@ pub data Entry<L, V> { label: L, value: V }
 // One label's entries in a range: the first and last of their keys, and how many there are.
 pub data Summary<K, L> { label: L, first_key: K, last_key: K, count: Int }
 
+// The order of keys in which a label's matches are visited.
+pub type Order = ascending | descending
+
 // K is the type of the keys, L of the labels and V of the values. Leave V out if you need none.
 pub type LabelMap<K: Key + Ordered + Copy + Owned, L: Key + Copy + Owned, V: Owned = ()> {
   entries: BTree<K, Entry<L, V>>,
@@ -271,6 +274,33 @@ pub fn LabelMap.summarize_matches(self, label: L, range: Range<K>) -> Summary<K,
     last_key: @entries.key(@entries.place_of(matches.label, matches.end - 1)),
     count: matches.size(),
   }
+}
+
+// Calls `visit` with each match, or with just the first `limit` in that order. It stops at the
+// first call that fails. It takes logarithmic time, once and then for each call.
+pub fn LabelMap.each_match<K: Key + Ordered + Copy + Owned, L: Key + Copy + Owned, V: Owned, E>(
+  self,
+  label: L,
+  range: Range<K>,
+  visit: fn(K, Entry<L, V>) fails E,
+  order: Order = :ascending,
+  limit: Int? = none,
+) fails E {
+  spec keys = @keys_with(label, range)
+  spec wanted = if limit is some(most) { max(min(most, keys.size), 0) } else { keys.size }
+  claim before call_visit<K, Entry<L, V>>(key, entry, _) {
+    done = call_visit.calls.size
+    done < wanted
+      and keys.get(if order == :ascending { done } else { keys.size - 1 - done }) == key
+      and identical(@entry_at(key), entry)
+      and call_visit never failed
+  }
+
+  claim if succeeds { call_visit.calls.size == wanted and call_visit never failed }
+
+  matches = @matches(label, range) else return
+  count = min(matches.size(), limit else matches.size())
+  if count > 0 { @entries.each_match(matches, order, count, visit) }
 }
 
 fn LabelMap.matches(self, label: L, range: Range<K>) -> Matches? {

@@ -151,6 +151,36 @@ internal fn Leaf.ends_chain(self, at: Int) -> Bool {
   at == @chains[@index.chains[at]].last
 }
 
+// The position of the previous entry with the same label, if that's in this leaf.
+internal fn Leaf.previous_position(self, at: Int) -> Int? {
+  proved require @is_linked_at(at)
+  claim never panics
+  claim (result else -1) == last_before(@labels, at, @labels[at]) and result != -1
+
+  if @index.links[at] > 0 { Int(@index.links[at]) - 1 } else { none }
+}
+
+// The same, for the next one.
+internal fn Leaf.next_position(self, at: Int) -> Int? {
+  proved require @is_linked() and 0 <= at < @size()
+  claim never panics
+  claim if result is some(next) {
+    at < next < @size() and last_before(@labels, next, @labels[next]) == at
+  }
+
+  if @ends_chain(at) { return none }
+  at + 1 + @index.chains[at + 1..].find_or_end(@index.chains[at])
+}
+
+// The position of the entry that links to this key before the leaf, if any does.
+internal fn Leaf.position_after(self, key: K) -> Int? {
+  claim never panics
+  claim if result is some(at) { @is_linked_at(at) and @key_before(at, @labels[at]) == key }
+
+  chain = try @chains.get(@chains.partition_point(other => is_less(other.link, key)))
+  if chain.link == key { Int(chain.first) } else { none }
+}
+
 internal fn Leaf.least_link(self) -> read K? { (try @chains.first()).link }
 
 // The index of the label's chain. Common labels have the latest links, so it looks there first.

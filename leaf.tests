@@ -8,6 +8,9 @@ fn check(leaf: Leaf<Int, Int>, rows: [Row], outside: Map<LabelId, Int>) {
   for at, row in rows {
     expect leaf.value(at) == row.value and leaf.label(at) == row.label
     expect leaf.link(at) == latest.put(row.label, row.key)
+    expect leaf.previous_position(at) == rows[..at].find_last_where(it => it.label == row.label)
+    expect leaf.next_position(at)
+      == rows[at + 1..].find_where(it => it.label == row.label).map(gap => at + 1 + gap)
   }
 
   expect leaf.chains.size == Set.of(rows.map(row => row.label)).size
@@ -16,7 +19,10 @@ fn check(leaf: Leaf<Int, Int>, rows: [Row], outside: Map<LabelId, Int>) {
     expect Int(chain.first) == rows.find_where(row => row.label == chain.label)
     expect Int(chain.last) == rows.find_last_where(row => row.label == chain.label)
     expect chain.count == rows.count(row => row.label == chain.label)
+    if chain.link is some(key) { expect leaf.link(try leaf.position_after(key)) == key }
   }
+
+  expect leaf.position_after(Int.min_value()) is none
 
   expect leaf.chains.map(chain => chain.link else Int.min_value()).is_sorted()
 }

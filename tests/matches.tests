@@ -1,6 +1,6 @@
 // Follows one label through a range, as a user of the package would.
 
-import distinct_labels { LabelMap, Range, Summary }
+import distinct_labels { LabelMap, Order, Range, Summary }
 
 type Log = LabelMap<Int, Text, Text>
 
@@ -31,4 +31,53 @@ test "a label that has no matches has no summary" {
   expect log.summarize_matches("disk", Range.closed(80, 20)) is none
   expect log.summarize_matches("network", Range {}) is none
   expect Log.new().summarize_matches("disk", Range {}) is none
+}
+
+fn visited(log: Log, label: Str, range: Range<Int>, order: Order, limit: Int? = none) -> Text {
+  var shown = List<Text>()
+  log.each_match(label, range, (key, entry) => shown.push("{key} {entry.value}"), order, limit)
+  shown.join(", ")
+}
+
+test "a visit shows every match in ascending order, unless it's asked otherwise" {
+  var shown = List<Text>()
+  small_log().each_match("disk", Range.closed(20, 80), (key, entry) => {
+    shown.push("{key} {entry.label} {entry.value}")
+  })
+
+  expect shown == ["20 disk b", "50 disk e", "80 disk h"]
+}
+
+test "a limit counts from the end where the visit starts" {
+  log = small_log()
+  expect visited(log, "disk", Range {}, :ascending, 2) == "20 b, 50 e"
+  expect visited(log, "disk", Range {}, :descending, 2) == "80 h, 50 e"
+  expect visited(log, "disk", Range { end: :excluded(50) }, :descending, 2) == "20 b"
+  expect visited(log, "disk", Range {}, :descending, Int.max_value()) == "80 h, 50 e, 20 b"
+}
+
+test "a limit of 0 or less, a backward range and an unknown label visit nothing" {
+  (log, order) = (small_log(), each(Order.all))
+  expect visited(log, "disk", Range {}, order, each(0, -1, Int.min_value())) == ""
+  expect visited(log, "disk", Range.closed(80, 20), order) == ""
+  expect visited(log, "network", Range {}, order) == ""
+}
+
+data Stopped { key: Int }
+
+fn visit_until_30(edit shown: List<Text>, limit: Int?) {
+  small_log().each_match("timeout", Range {}, (key, entry) => {
+    shown.push("{key} {entry.value}")
+    if key == 30 { fail Stopped { key } }
+  }, :descending, limit)
+}
+
+test "a visit of matches stops at its first failure, unless its limit comes first" {
+  var shown = List<Text>()
+  expect visit_until_30(edit shown, none) fails Stopped { key: 30 }
+  expect shown == ["60 f", "30 c"]
+
+  shown.clear()
+  visit_until_30(edit shown, 1)
+  expect shown == ["60 f"]
 }

@@ -1,7 +1,7 @@
 // Compares the package with a plain model, which is written from SPEC.md and shares none of its
 // code.
 
-import distinct_labels { Bound, Entry, LabelMap, Range, Summary }
+import distinct_labels { Bound, Entry, LabelMap, Order, Range, Summary }
 import random
 
 // With so few keys and labels, two steps often name the same one.
@@ -97,6 +97,14 @@ fn compare_matches<K: Key + Ordered + Copy + Owned, L: Key + Copy + Owned>(
 ) {
   matches = keys.filter(key => model[key].label == label)
   expect map.summarize_matches(label, range) == summaries(model, matches).first()
+  for order in Order.all {
+    in_order = if order == :ascending { matches } else { matches.reversed() }
+    expected = in_order.map(key => (key, model[key]))
+    var all = List<(K, Entry<L, Int>)>(), first_two = List<(K, Entry<L, Int>)>()
+    map.each_match(label, range, (key, entry) => all.push((key, entry)), order)
+    map.each_match(label, range, (key, entry) => first_two.push((key, entry)), order, limit: 2)
+    expect all == expected and first_two == expected.first_items(2)
+  }
 }
 
 fn every_bound() -> List<Bound<Int>> {

@@ -18,5 +18,5 @@ None.
 - A range that ends before it starts is empty, and isn't an error. Nor is following a label that the map doesn't hold.
 - With no matches nothing changes, and the map keeps no trace of either label.
 - The map forgets a label once its last entry is gone, so labels that come and go don't pile up.
-- A `put` or `relabel` that finds the map full may panic, even if it adds no label. So may relabeling matches, but not on a map that only becomes full as it goes. README.md gives the limits.
+- An edit that brings a new label to a map that's full of labels panics, even if it would take another's last entry. Relabeling matches doesn't panic on a map that only becomes full as it goes. README.md gives the limits.
 - `get` and both kinds of visit lend the stored entry, and no edit copies a value, so a value needn't be one that can be copied.

@@ -49,7 +49,7 @@ internal fn Labels.id_of(self, label: L) -> LabelId? {
 internal fn Labels.acquire(edit self, label: L, limit: LabelId = LabelId.max_value()) -> LabelId {
   proved require every id: LabelId { @entry_count(id) < Int.max_value() }
   claim never panics except [map_is_full]
-  claim before map_is_full() { (old self).size() >= limit }
+  claim before map_is_full() { (old self).size() >= limit and not (old self).has(label) }
   claim @label_of(result) == label
   claim every id: LabelId {
     @entry_count(id) == (old self).entry_count(id) + Int(id == result)
@@ -59,7 +59,7 @@ internal fn Labels.acquire(edit self, label: L, limit: LabelId = LabelId.max_val
     if (old self).label_of(id) is some(was) { @label_of(id) == was }
   }
 
-  if @usages.size >= limit { map_is_full() }
+  if @usages.size >= limit and not @usages.has(label) { map_is_full() }
   id = @free_ids.peek() else u32(@positions.size)
   position = @usages.position_or_insert(label, Usage { id, entry_count: 0 })
   edit usage = @usages.value_at(position)
@@ -105,6 +105,10 @@ pub spec fn Labels.label_of(self, id: Int) -> L? {
   if @is_in_use(id) { @usages.entry_list()[@positions[id]].key } else { none }
 }
 
+pub spec fn Labels.has(self, label: L) -> Bool {
+  any id: LabelId { @label_of(id) == label }
+}
+
 pub spec fn Labels.entry_count(self, id: Int) -> Int {
   if @is_in_use(id) { @usages.entry_list()[@positions[id]].value.entry_count } else { 0 }
 }
@@ -127,7 +131,7 @@ spec fn Labels.is_valid(self) -> Bool {
   })
     and (every id in free { id < @positions.size and not @is_in_use(id) })
     and free.all_distinct(id => id)
-    and @usages.size + free.size == @positions.size
+    and @usages.size + free.size == @positions.size <= LabelId.max_value()
 }
 
 pub proof fn one_id_per_label<L: Key + Copy + Owned>(labels: Labels<L>, a: Int, b: Int) {

@@ -28,3 +28,10 @@ test "a table that was full has room again once a label has gone" {
   labels.release(dns)
   expect labels.acquire("tls", limit: 2) == dns
 }
+
+test "the label that fills a table can still be given to more entries" {
+  var labels = Labels<Text>.new()
+  _ = labels.acquire("dns", limit: 2)
+  disk = labels.acquire("disk", limit: 2)
+  expect labels.acquire("disk", limit: 2) == disk and labels.size() == 2
+}

@@ -132,7 +132,7 @@ internal fn BTree.each_match<K: Key + Ordered + Copy + Owned, V: Owned, E>(
 }
 
 // The place of the previous entry with the same label, which has to have one.
-fn BTree.previous_place(self, place: Place) -> Place {
+internal fn BTree.previous_place(self, place: Place) -> Place {
   leaf = @leaves[place.leaf]
   if leaf.previous_position(place.at) is some(at) { return Place { leaf: place.leaf, at } }
   @find(leaf.link(place.at) else panic("the label has an earlier entry")).0

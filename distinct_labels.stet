@@ -113,7 +113,7 @@ fn LabelMap.replace_label(edit self, place: Place, take label: L) -> L {
   spec at = (old @entries).position(place)
   proved require @entries.is_taken(place)
   claim never panics except [map_is_full]
-  claim before map_is_full() { (old self).is_full() }
+  claim before map_is_full() { (old self).is_full() and not (old @labels).has(old label) }
   claim @entries.is_taken(place)
     and @entries.position(place) == at
     and result == was.values[at].label
@@ -303,6 +303,38 @@ pub fn LabelMap.each_match<K: Key + Ordered + Copy + Owned, L: Key + Copy + Owne
   if count > 0 { @entries.each_match(matches, order, count, visit) }
 }
 
+// Gives each match the new label, and returns how many there are. It takes logarithmic time, once
+// and then for each match.
+pub fn LabelMap.relabel_matches(edit self, label: L, range: Range<K>, new_label: L) -> Int {
+  claim terminates
+  claim never panics except [map_is_full]
+  claim before map_is_full() { (old self).is_full() }
+  claim result == (old self).keys_with(label, range).size and @size() == (old self).size()
+  claim every key: K {
+    identical(
+      @entry_at(key),
+      if (old self).is_match(key, label, range) and (old self).entry_at(key) is some(was) {
+        Entry { ..was, label: new_label }
+      } else {
+        (old self).entry_at(key)
+      },
+    )
+  }
+
+  claim if result == 0 or new_label == label { identical(self, old self) }
+
+  matches = @matches(label, range) else return 0
+  if new_label == label { return matches.size() }
+  var place = @entries.place_of(matches.label, matches.end - 1)
+  for left in reverse 0..matches.size() {
+    current = place
+    if left > 0 { place = @entries.previous_place(current) }
+    _ = @replace_label(current, new_label)
+  }
+
+  matches.size()
+}
+
 fn LabelMap.matches(self, label: L, range: Range<K>) -> Matches? {
   @entries.matches(try @labels.id_of(label), range)
 }
@@ -320,7 +352,7 @@ pub spec fn LabelMap.differs_at(self, was: LabelMap<K, L, V>, key: K, entry: Ent
 
 pub spec fn LabelMap.label_at(self, key: K) -> L? { (try @entry_at(key)).label }
 
-// Only a map that's full can panic, in `put` or `relabel`.
+// Only a map that's full can panic, in `put`, `relabel` or `relabel_matches`.
 pub spec fn LabelMap.is_full(self) -> Bool { @size() >= 1 << 48 or @labels.size() >= (1 << 32) - 1 }
 
 // The number of levels of branches in the tree.
@@ -336,6 +368,10 @@ pub spec fn LabelMap.keys(self) -> [K] {
   claim every key: K { result.has(key) == (@entry_at(key) is not none) }
 
   @entries.all.keys
+}
+
+pub spec fn LabelMap.is_match(self, key: K, label: L, range: Range<K>) -> Bool {
+  range.has(key) and @label_at(key) == label
 }
 
 // The keys in the range that have this label, in order.

@@ -16,3 +16,14 @@ test "nothing is kept for a label that has gone" (edits: List<(FewKeys, Color?)>
     expect map.labels.size() == in_use.size and map.labels.id_limit() <= Color.all.size
   }
 }
+
+test "relabeling matches keeps only the labels that have entries" {
+  var map = LabelMap<Int, Color>.new()
+  for key in 0..3 { _ = map.put(key, :red, ()) }
+  expect map.relabel_matches(:red, Range.closed(5, 9), :green) == 0
+  expect map.relabel_matches(:blue, Range {}, :green) == 0
+  expect map.labels.size() == 1 and map.labels.id_limit() == 1
+
+  expect map.relabel_matches(:red, Range {}, :green) == 3
+  expect map.labels.size() == 1 and map.labels.id_of(:red) is none
+}

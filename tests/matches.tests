@@ -1,6 +1,6 @@
 // Follows one label through a range, as a user of the package would.
 
-import distinct_labels { LabelMap, Order, Range, Summary }
+import distinct_labels { Entry, LabelMap, Order, Range, Summary }
 
 type Log = LabelMap<Int, Text, Text>
 
@@ -80,4 +80,33 @@ test "a visit of matches stops at its first failure, unless its limit comes firs
   shown.clear()
   visit_until_30(edit shown, 1)
   expect shown == ["60 f"]
+}
+
+fn entries_of(log: Log) -> List<(Int, Entry<Text, Text>)> {
+  var entries = List<(Int, Entry<Text, Text>)>()
+  log.each_in(Range {}, (key, entry) => entries.push((key, entry)))
+  entries
+}
+
+test "matches that are given a label in use become one label with its entries" {
+  var log = small_log()
+  expect log.relabel_matches("unknown", Range { end: :included(60) }, "disk") == 1
+  expect log.get(40) == Entry { label: "disk", value: "d" }
+  expect log.labels_in(Range {})
+    == [summary("timeout", 10, 60, 3), summary("disk", 20, 80, 4), summary("unknown", 70, 70, 1)]
+  expect log.labels_in(Range.closed(30, 70))
+    == [summary("timeout", 30, 60, 2), summary("disk", 40, 50, 2), summary("unknown", 70, 70, 1)]
+}
+
+test "relabeling changes nothing if the label is the same or has no matches" {
+  var log = small_log()
+  expect log.relabel_matches("disk", Range { start: :included(50) }, "disk") == 2
+  expect log.relabel_matches("disk", Range.closed(60, 70), "network") == 0
+  expect log.relabel_matches("disk", Range.closed(80, 20), "network") == 0
+  expect log.relabel_matches("network", Range {}, "network") == 0
+  expect entries_of(log) == entries_of(small_log()) and log.count_labels_in(Range {}) == 3
+
+  expect log.relabel_matches("disk", Range {}, "storage") == 3
+  expect log.labels_in(Range {})
+    == [summary("timeout", 10, 60, 3), summary("storage", 20, 80, 3), summary("unknown", 40, 70, 2)]
 }

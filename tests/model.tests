@@ -9,6 +9,9 @@ type FewKeys = Int where 0 <= it < 12
 type Color = red | green | blue | gray
 type Step<L> = put(L, Int) | remove | relabel(L)
 
+// What's done to all of one label's matches.
+type Sweep<L> = relabel(L)
+
 type Subject<K: Key + Ordered + Copy + Owned, L: Key + Copy + Owned> = LabelMap<K, L, Int>
 type Model<K: Key, L> = Map<K, Entry<L, Int>>
 
@@ -27,6 +30,25 @@ fn take_step<K: Key + Ordered + Copy + Owned, L: Key + Copy + Owned>(
     :relabel(label) => {
       expect map.relabel(key, label) == model.get(key)?.label
       if edit model.get(key) is some(entry) { entry.label = label }
+    }
+  }
+
+  expect map.size() == model.size
+}
+
+// The model edits the matches one at a time.
+fn sweep<K: Key + Ordered + Copy + Owned, L: Key + Copy + Owned>(
+  edit map: Subject<K, L>,
+  edit model: Model<K, L>,
+  label: L,
+  range: Range<K>,
+  change: Sweep<L>,
+) {
+  matches = keys_between(model, range.start, range.end).filter(key => model[key].label == label)
+  match change {
+    :relabel(new_label) => {
+      expect map.relabel_matches(label, range, new_label) == matches.size
+      for key in matches { model[key].label = new_label }
     }
   }
 
@@ -123,6 +145,28 @@ test "after any edits, every range agrees with the model" (steps: List<(FewKeys,
   bounds = every_bound()
   for start in bounds {
     for end in bounds { compare(map, model, start, end) }
+  }
+}
+
+test "after any edits of matches, the map agrees with the model" (
+  colors: List<Color>,
+  sweeps: List<(Color, Bound<FewKeys>, Bound<FewKeys>, Sweep<Color>)>,
+) {
+  var map = Subject<Int, Color>.new(), model = Model<Int, Color>()
+  for key, color in colors { take_step(edit map, edit model, key, :put(color, key)) }
+  for (color, start, end, change) in sweeps {
+    range = Range<Int> { start: widened(start), end: widened(end) }
+    sweep(edit map, edit model, color, range, change)
+    compare(map, model, range.start, range.end)
+    compare(map, model, :unbounded, :unbounded)
+  }
+}
+
+fn widened(bound: Bound<FewKeys>) -> Bound<Int> {
+  match bound {
+    :unbounded => :unbounded
+    :included(key) => :included(key)
+    :excluded(key) => :excluded(key)
   }
 }
 
@@ -225,4 +269,24 @@ test "a map with text keys agrees with the model as its leaves split and merge" 
       compare(map, model, any_bound(edit rng), any_bound(edit rng))
     }
   }
+}
+
+test "edits of matches that span many leaves agree with the model" {
+  set_time_limit(120s)
+  label_count = each(3, 40)
+  var rng = random.new(label_count), map = Subject<Text, Text>.new(), model = Model<Text, Text>()
+  for _ in 0..30 {
+    for value in 0..200 {
+      step = Step<Text>.put(any_label(edit rng, label_count), value)
+      take_step(edit map, edit model, any_text(edit rng), step)
+    }
+
+    range = Range<Text> { start: any_bound(edit rng), end: any_bound(edit rng) }
+    change = Sweep<Text>.relabel(any_label(edit rng, label_count + 1))
+    sweep(edit map, edit model, any_label(edit rng, label_count), range, change)
+    compare(map, model, :unbounded, :unbounded)
+    compare(map, model, any_bound(edit rng), any_bound(edit rng))
+  }
+
+  expect map.size() > 2 * 255
 }

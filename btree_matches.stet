@@ -131,11 +131,20 @@ internal fn BTree.each_match<K: Key + Ordered + Copy + Owned, V: Owned, E>(
   }
 }
 
+// The key of the previous entry with the same label, if there is one.
+internal fn BTree.previous_key(self, place: Place) -> read K? {
+  proved require @is_valid() and @is_taken(place)
+  claim never panics
+  claim result == @all.key_before(@position(place), @all.labels[@position(place)])
+
+  @leaves[place.leaf].link(place.at)
+}
+
 // The place of the previous entry with the same label, which has to have one.
 internal fn BTree.previous_place(self, place: Place) -> Place {
   leaf = @leaves[place.leaf]
   if leaf.previous_position(place.at) is some(at) { return Place { leaf: place.leaf, at } }
-  @find(leaf.link(place.at) else panic("the label has an earlier entry")).0
+  @find(@previous_key(place) else panic("the label has an earlier entry")).0
 }
 
 // The place of the label's entry that has this number, given that of the one before it.

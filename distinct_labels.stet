@@ -148,10 +148,20 @@ pub fn LabelMap.remove(edit self, key: K) -> Entry<L, V>? {
   claim @size() == (old self).size() - Int(result is not none)
 
   (place, is_found) = @entries.find(key)
-  if not is_found { return none }
+  if is_found { @remove_at(place) } else { none }
+}
+
+fn LabelMap.remove_at(edit self, place: Place) -> Entry<L, V> {
+  spec was = (old @entries).all
+  spec at = (old @entries).position(place)
+  proved require @entries.is_taken(place)
+  claim never panics
+  claim identical(result, was.values[at])
+  claim @differs_at(old self, was.keys[at], none) and @size() == (old self).size() - 1
+
   @labels.release(@entries.label(place))
   entry = @entries.remove(place)
-  proof only_entry_is_added(@entries.all, (old @entries).all, (old @entries).position(place))
+  proof only_entry_is_added(@entries.all, was, at)
   proof all_are_counted(@entries.all.labels)
   entry
 }
@@ -330,6 +340,34 @@ pub fn LabelMap.relabel_matches(edit self, label: L, range: Range<K>, new_label:
     current = place
     if left > 0 { place = @entries.previous_place(current) }
     _ = @replace_label(current, new_label)
+  }
+
+  matches.size()
+}
+
+// Removes each match, and returns how many there were. It takes logarithmic time, once and then for
+// each match.
+pub fn LabelMap.remove_matches(edit self, label: L, range: Range<K>) -> Int {
+  claim terminates
+  claim never panics
+  claim result == (old self).keys_with(label, range).size and @size() == (old self).size() - result
+  claim every key: K {
+    identical(
+      @entry_at(key),
+      if (old self).is_match(key, label, range) { none } else { (old self).entry_at(key) },
+    )
+  }
+
+  claim if result == 0 { identical(self, old self) }
+
+  matches = @matches(label, range) else return 0
+
+  // A removal can move other entries, so this keeps the next match's key and not its place.
+  var next: K? = @entries.key(@entries.place_of(matches.label, matches.end - 1))
+  for _ in 0..matches.size() {
+    place = @entries.find(next else panic("each match links to the one before")).0
+    next = @entries.previous_key(place)
+    _ = @remove_at(place)
   }
 
   matches.size()

@@ -17,7 +17,7 @@ test "nothing is kept for a label that has gone" (edits: List<(FewKeys, Color?)>
   }
 }
 
-test "relabeling matches keeps only the labels that have entries" {
+test "editing matches keeps only the labels that have entries" {
   var map = LabelMap<Int, Color>.new()
   for key in 0..3 { _ = map.put(key, :red, ()) }
   expect map.relabel_matches(:red, Range.closed(5, 9), :green) == 0
@@ -26,4 +26,5 @@ test "relabeling matches keeps only the labels that have entries" {
 
   expect map.relabel_matches(:red, Range {}, :green) == 3
   expect map.labels.size() == 1 and map.labels.id_of(:red) is none
+  expect map.remove_matches(:green, Range {}) == 3 and map.labels.size() == 0
 }

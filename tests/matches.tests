@@ -110,3 +110,38 @@ test "relabeling changes nothing if the label is the same or has no matches" {
   expect log.labels_in(Range {})
     == [summary("timeout", 10, 60, 3), summary("storage", 20, 80, 3), summary("unknown", 40, 70, 2)]
 }
+
+test "removing matches leaves the label's other entries, until it has none" {
+  var log = small_log()
+  expect log.remove_matches("timeout", Range { end: :excluded(60) }) == 2 and log.size() == 6
+  expect log.labels_in(Range {})
+    == [summary("disk", 20, 80, 3), summary("unknown", 40, 70, 2), summary("timeout", 60, 60, 1)]
+  expect log.remove_matches("timeout", Range {}) == 1 and log.count_labels_in(Range {}) == 2
+  expect log.remove_matches("timeout", Range {}) == 0
+}
+
+test "removing changes nothing if there are no matches" {
+  var log = small_log()
+  expect log.remove_matches("disk", each(Range.closed(21, 49), Range.closed(80, 20))) == 0
+  expect log.remove_matches("network", Range {}) == 0
+  expect entries_of(log) == entries_of(small_log())
+}
+
+test "removing matches can empty a map, whose keys may be the least and greatest Ints" {
+  var log = Log.new()
+  for key in [Int.min_value(), Int.max_value()] { _ = log.put(key, "disk", "") }
+  for key in 0..1000 { _ = log.put(key, "disk", "") }
+  expect log.remove_matches("disk", Range {}) == 1002 and log.size() == 0
+  expect log.put(5, "dns", "") is none and log.labels_in(Range {}) == [summary("dns", 5, 5, 1)]
+}
+
+unique type Ticket { number: Int }
+
+test "matches whose values can't be copied are relabeled, lent and removed" {
+  var tickets = LabelMap<Int, Text, Ticket>.new(), numbers = List<Int>()
+  for key in 0..4 { _ = tickets.put(key, "open", Ticket { number: 100 + key }) }
+  expect tickets.relabel_matches("open", Range.closed(1, 2), "closed") == 2
+  tickets.each_match("closed", Range {}, (_, entry) => numbers.push(entry.value.number))
+  expect numbers == [101, 102]
+  expect tickets.remove_matches("open", Range {}) == 2 and tickets.size() == 2
+}

@@ -10,7 +10,7 @@ type Color = red | green | blue | gray
 type Step<L> = put(L, Int) | remove | relabel(L)
 
 // What's done to all of one label's matches.
-type Sweep<L> = relabel(L)
+type Sweep<L> = relabel(L) | remove
 
 type Subject<K: Key + Ordered + Copy + Owned, L: Key + Copy + Owned> = LabelMap<K, L, Int>
 type Model<K: Key, L> = Map<K, Entry<L, Int>>
@@ -49,6 +49,10 @@ fn sweep<K: Key + Ordered + Copy + Owned, L: Key + Copy + Owned>(
     :relabel(new_label) => {
       expect map.relabel_matches(label, range, new_label) == matches.size
       for key in matches { model[key].label = new_label }
+    }
+    :remove => {
+      expect map.remove_matches(label, range) == matches.size
+      for key in matches { model.swap_remove(key) }
     }
   }
 
@@ -276,13 +280,14 @@ test "edits of matches that span many leaves agree with the model" {
   label_count = each(3, 40)
   var rng = random.new(label_count), map = Subject<Text, Text>.new(), model = Model<Text, Text>()
   for _ in 0..30 {
-    for value in 0..200 {
+    for value in 0..500 {
       step = Step<Text>.put(any_label(edit rng, label_count), value)
       take_step(edit map, edit model, any_text(edit rng), step)
     }
 
     range = Range<Text> { start: any_bound(edit rng), end: any_bound(edit rng) }
-    change = Sweep<Text>.relabel(any_label(edit rng, label_count + 1))
+    new_label = any_label(edit rng, label_count + 1)
+    change: Sweep<Text> = if rng.chance(0.5) { :relabel(new_label) } else { :remove }
     sweep(edit map, edit model, any_label(edit rng, label_count), range, change)
     compare(map, model, :unbounded, :unbounded)
     compare(map, model, any_bound(edit rng), any_bound(edit rng))

@@ -141,14 +141,14 @@ internal fn BTree.previous_key(self, place: Place) -> read K? {
 }
 
 // The place of the previous entry with the same label, which has to have one.
-internal fn BTree.previous_place(self, place: Place) -> Place {
+fn BTree.previous_place(self, place: Place) -> Place {
   leaf = @leaves[place.leaf]
   if leaf.previous_position(place.at) is some(at) { return Place { leaf: place.leaf, at } }
   @find(@previous_key(place) else panic("the label has an earlier entry")).0
 }
 
 // The place of the label's entry that has this number, given that of the one before it.
-fn BTree.next_place(self, place: Place, label: LabelId, number: Int) -> Place {
+internal fn BTree.next_place(self, place: Place, label: LabelId, number: Int) -> Place {
   leaf = @leaves[place.leaf]
   if leaf.next_position(place.at) is some(at) { return Place { leaf: place.leaf, at } }
 

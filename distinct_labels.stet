@@ -335,10 +335,16 @@ pub fn LabelMap.relabel_matches(edit self, label: L, range: Range<K>, new_label:
 
   matches = @matches(label, range) else return 0
   if new_label == label { return matches.size() }
-  var place = @entries.place_of(matches.label, matches.end - 1)
+
+  // Going up is quicker, since a label is cheapest to add to at its end. Each match leaves the old
+  // label in turn, so the next always has the second number.
+  var place = @entries.place_of(matches.label, matches.start)
   for left in reverse 0..matches.size() {
     current = place
-    if left > 0 { place = @entries.previous_place(current) }
+    if left > 0 {
+      place = @entries.next_place(current, matches.label, matches.start + 1)
+    }
+
     _ = @replace_label(current, new_label)
   }
 
@@ -362,7 +368,8 @@ pub fn LabelMap.remove_matches(edit self, label: L, range: Range<K>) -> Int {
 
   matches = @matches(label, range) else return 0
 
-  // A removal can move other entries, so this keeps the next match's key and not its place.
+  // Going down is quicker, since a label is cheapest to take from at its end. A removal can move
+  // other entries, so this keeps the next match's key and not its place.
   var next: K? = @entries.key(@entries.place_of(matches.label, matches.end - 1))
   for _ in 0..matches.size() {
     place = @entries.find(next else panic("each match links to the one before")).0

@@ -1,4 +1,4 @@
-// The loads whose work test/work.sh counts.
+// The loads whose work test/work.sh and test/one_label_work.sh count.
 
 import distinct_labels { LabelMap, Range }
 
@@ -7,7 +7,22 @@ type Order = ascending | descending | scattered
 // What happened before the entries were stored: other labels may have come, and gone again.
 type Others = absent | kept | removed
 
-type Call = list | count_labels | count_entries | visit_ten | get | relabel | replace
+type Call =
+  | list
+  | count_labels
+  | count_entries
+  | visit_ten
+  | get
+  | relabel
+  | replace
+  | summarize
+  | oldest_ten
+  | newest_ten
+  | fail_at_once
+  | relabel_match
+  | replace_match
+
+data Stopped {}
 
 data Load {
   size: Int,
@@ -63,6 +78,28 @@ fn Load.run(self, call: Call, times: Int) -> Int {
       :get => Int(map.get(key) is not none)
       :relabel => Int(map.relabel(key, -1) is some(was) and map.relabel(key, was) == -1)
       :replace => Int(map.remove(key) is some(was) and map.put(key, was.label, ()) is none)
+
+      // These follow the label 0, which is as common as any.
+      :summarize => Int(map.summarize_matches(0, range) is not none)
+      :oldest_ten | :newest_ten => {
+        var visits = 0
+        map.each_match(
+          0,
+          range,
+          (_, _) => visits += 1,
+          if call == :oldest_ten { :ascending } else { :descending },
+          10,
+        )
+        visits
+      }
+      :fail_at_once => {
+        map.each_match(0, range, (_, _) => fail Stopped {}) catch _ { total += 1 }
+        0
+      }
+
+      // These follow the rare label, which has one match among all the range's entries.
+      :relabel_match => map.relabel_matches(-1, range, -2) * map.relabel_matches(-2, range, -1)
+      :replace_match => map.remove_matches(-1, range) * Int(map.put(@size / 2, -1, ()) is none)
     }
   }
 
@@ -71,5 +108,5 @@ fn Load.run(self, call: Call, times: Int) -> Int {
 
 test "each load makes the calls that it's meant to" {
   load = Load { size: 100, order: each(Order.all), others: each(Others.all) }
-  expect Call.all.map(call => load.run(call, 2)) == [6, 6, 100, 20, 2, 2, 2]
+  expect Call.all.map(call => load.run(call, 2)) == [6, 6, 100, 20, 2, 2, 2, 2, 20, 20, 2, 2, 2]
 }

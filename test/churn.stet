@@ -1,7 +1,7 @@
 // Compares a full-size map with a plain list as it grows, churns, shrinks and grows again. Its
 // labels drift, so ids on both sides of 1,024 are freed and reused all the time.
 
-import distinct_labels { Entry, LabelMap, Range, Summary }
+import distinct_labels { Entry, LabelMap, Order, Range, Summary }
 import random
 
 const slot_count = 400_000
@@ -55,6 +55,36 @@ fn Trial.count_edit(edit self) {
   @compare(start, start + width - 1)
 }
 
+// Relabels or removes one label's entries among some of the slots. It's the label of one of them.
+fn Trial.edit_matches(edit self) {
+  width = slot_count >> @rng.below(14)
+  start = @rng.below(slot_count - width + 1)
+  label = @slots[start + @rng.below(width)]?.label else return
+  range = Range.closed(@keys[start], @keys[start + width - 1])
+  matches = @matches(label, start, start + width - 1)
+  if @rng.chance(0.8) {
+    new_label = @any_label(start)
+    verify(@map.relabel_matches(label, range, new_label) == matches.size, "matches are relabeled")
+    for slot in matches {
+      if edit @slots[slot] is some(entry) { entry.label = new_label }
+    }
+  } else {
+    verify(@map.remove_matches(label, range) == matches.size, "matches are removed")
+    for slot in matches { @slots[slot] = none }
+  }
+
+  @compare(max(start - 1000, 0), min(start + width + 1000, slot_count - 1))
+}
+
+fn Trial.matches(self, label: Int, first: Int, last: Int) -> List<Int> {
+  var found = List<Int>()
+  for slot in first..=last {
+    if @slots[slot]?.label == label { found.push(slot) }
+  }
+
+  found
+}
+
 fn Trial.compare(self, first: Int, last: Int) {
   var seen = Map<Int, Summary<K, Int>>(), filled = List<Int>()
   for slot in first..=last {
@@ -81,6 +111,27 @@ fn Trial.compare(self, first: Int, last: Int) {
   })
 
   verify(visits == filled.size, "every entry is visited")
+
+  // The first labels to appear tend to be common, and the last ones rare.
+  for summary in seen.values().first_items(2) { @compare_matches(summary, first, last) }
+  for summary in seen.values().last_items(2) { @compare_matches(summary, first, last) }
+}
+
+fn Trial.compare_matches(self, summary: Summary<K, Int>, first: Int, last: Int) {
+  range = Range.closed(@keys[first], @keys[last])
+  verify(@map.summarize_matches(summary.label, range) == summary, "a summary agrees with a scan")
+
+  matches = @matches(summary.label, first, last)
+  for order in Order.all {
+    var visits = 0
+    @map.each_match(summary.label, range, (key, entry) => {
+      slot = matches[if order == :ascending { visits } else { matches.size - 1 - visits }]
+      verify(key == @keys[slot] and @slots[slot] == entry, "matches are visited in order")
+      visits += 1
+    }, order)
+
+    verify(visits == matches.size, "every match is visited")
+  }
 }
 
 fn Trial.run(edit self) {
@@ -110,6 +161,9 @@ fn Trial.run(edit self) {
   for slot in reverse 0..slot_count { @put(slot) }
   @compare(0, slot_count - 1)
   verify(@map.size() == slot_count, "every key is stored")
+
+  for _ in 0..300 { @edit_matches() }
+  @compare(0, slot_count - 1)
 }
 
 fn main() {

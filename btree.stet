@@ -11,20 +11,21 @@ part btree_search
 part btree_spec
 part proofs/balance
 part proofs/btree
+part proofs/matches
 part proofs/search
 
 import ./appearances { First, are_noted, first_leaf_is_noted, note_first_leaf, note_later_leaf }
 import ./distinct_labels { Order, Summary }
 import ./entries {
   Change, Cut, Entries, Span, chains_count_firsts, change_elsewhere, change_here, change_is_tallied,
-  firsts_in_first_leaf, growth_elsewhere, growth_here, growth_keeps_counts, keys_ascend,
-  label_in_leaf, leaf_has_first, leaf_says, leaf_splits, leaves_join, link_in_leaf,
+  firsts_in_first_leaf, growth_elsewhere, growth_here, growth_keeps_counts, rank_of_key,
+  keys_ascend, label_in_leaf, leaf_has_first, leaf_says, leaf_splits, leaves_join, link_in_leaf,
   linking_keeps_counts, max_entries, range_divides, rank_divides, rank_grows, ranks_ascend,
   tallies_join, tally_says,
 }
 import ./labeling {
   after_linking, count_before, counted_if_present, firsts, firsts_grow, is_insertion, is_nth,
-  last_before,
+  last_is_counted, last_before,
 }
 import ./labels { LabelId, Labels, map_is_full }
 import ./leaf { Leaf, is_less, least_link_starts, max_leaf_size, starts_chain, stretch_says }
@@ -135,6 +136,7 @@ internal inline fn BTree.edit_value(edit self, place: Place, change: fn(edit V))
   claim @is_valid()
     and @all.size() == (old @all).size()
     and identical(@all, (old @all).with_value(at, @all.values[at]))
+  claim @has_places_of(old self)
 
   proof leaf_says(@all, @leaf_spans[place.leaf], @leaves[place.leaf])
   @leaves[place.leaf].edit_value(place.at, change)
@@ -257,7 +259,7 @@ internal fn BTree.relabel(edit self, place: Place, label: LabelId) {
   proved require @is_valid() and @is_taken(place)
   claim never panics
   claim @is_valid() and identical(@all, (old @all).without_label(at).with_label(label))
-  claim @is_taken(place) and @position(place) == at
+  claim @is_taken(place) and @position(place) == at and @has_places_of(old self)
 
   if @label(place) == label { return }
   @unlink(place)

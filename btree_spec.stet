@@ -366,6 +366,11 @@ spec fn BTree.has_leaves_of(self, was: BTree<K, V>) -> Bool {
     and @leaf_parents.size == was.leaf_parents.size
 }
 
+// Each place is still good, and has the same position.
+pub spec fn BTree.has_places_of(self, was: BTree<K, V>) -> Bool {
+  @has_spans_of(was) and identical(@all.keys, was.all.keys)
+}
+
 spec fn BTree.has_spans_of(self, was: BTree<K, V>) -> Bool {
   identical(@leaf_spans, was.leaf_spans)
     and @leaves.size == was.leaves.size

@@ -8,15 +8,17 @@
 
 pub module
 
-part proofs/map
+part proofs/map, proofs/map_matches
 
 import ./btree { BTree, Matches, Place, call_visit, height_is_logarithmic }
 import ./entries {
   Entries, is_ascending, key_is_at_rank, keys_ascend, keys_find_values, range_divides,
+  keys_have_ranks, rank_of_key,
 }
 import ./labeling {
   after_insertion, after_linking, count_before, count_like, counts_add_up, firsts, firsts_differ,
-  is_first, is_insertion, label_has_first, one_more, one_more_first, unlinked,
+  is_first, is_insertion, is_nth, label_has_first, last_before, last_is_counted, numbers_ascend,
+  counted_if_present, one_more, one_more_first, unlinked,
 }
 import ./labels { LabelId, Labels, map_is_full, no_more_ids_than_labels, one_id_per_label }
 import ./range as ranges
@@ -117,7 +119,9 @@ fn LabelMap.replace_label(edit self, place: Place, take label: L) -> L {
   claim @entries.is_taken(place)
     and @entries.position(place) == at
     and result == was.values[at].label
-  claim identical(@entries.all.keys, was.keys)
+  claim @entries.has_places_of(old @entries) and identical(@entries.all.keys, was.keys)
+  claim identical(@entries.all.labels, was.labels.with_item_at(at, @entries.all.labels[at]))
+    and (@entries.all.labels[at] != was.labels[at] or result == old label)
   claim identical(@entries.all.values, was.values.with_item_at(at, Entry {
     ..was.values[at],
     label,
@@ -157,6 +161,7 @@ fn LabelMap.remove_at(edit self, place: Place) -> Entry<L, V> {
   proved require @entries.is_taken(place)
   claim never panics
   claim identical(result, was.values[at])
+    and identical(@entries.all, was.without_label(at).without_loose())
   claim @differs_at(old self, was.keys[at], none) and @size() == (old self).size() - 1
 
   @labels.release(@entries.label(place))
@@ -278,6 +283,7 @@ pub fn LabelMap.summarize_matches(self, label: L, range: Range<K>) -> Summary<K,
   }
 
   matches = try @matches(label, range)
+  proof matches_are_keys(self, matches, label, range)
   Summary {
     label,
     first_key: @entries.key(@entries.place_of(matches.label, matches.start)),
@@ -309,6 +315,11 @@ pub fn LabelMap.each_match<K: Key + Ordered + Copy + Owned, L: Key + Copy + Owne
   claim if succeeds { call_visit.calls.size == wanted and call_visit never failed }
 
   matches = @matches(label, range) else return
+  proof {
+    matches_are_keys(self, matches, label, range)
+    keys_find_values(@entries.all)
+  }
+
   count = min(matches.size(), limit else matches.size())
   if count > 0 { @entries.each_match(matches, order, count, visit) }
 }
@@ -334,20 +345,39 @@ pub fn LabelMap.relabel_matches(edit self, label: L, range: Range<K>, new_label:
   claim if result == 0 or new_label == label { identical(self, old self) }
 
   matches = @matches(label, range) else return 0
+  proof matches_are_keys(self, matches, label, range)
   if new_label == label { return matches.size() }
 
   // Going up is quicker, since a label is cheapest to add to at its end. Each match leaves the old
   // label in turn, so the next always has the second number.
   var place = @entries.place_of(matches.label, matches.start)
   for left in reverse 0..matches.size() {
+    invariant @has_matches(matches.first_few(left), label, range)
+    invariant left == 0 or @entries.is_numbered(place, matches.label, matches.start)
+    invariant @is_relabeled_from(old self, label, range, new_label) and @size() == (old self).size()
+    invariant identical(self, old self) or @labels.has(new_label)
+
+    spec was = self
+    proof matches_are_keys(self, matches.first_few(left + 1), label, range)
     current = place
     if left > 0 {
       place = @entries.next_place(current, matches.label, matches.start + 1)
     }
 
     _ = @replace_label(current, new_label)
+    proof first_is_relabeled(
+      was,
+      self,
+      matches.first_few(left + 1),
+      label,
+      range,
+      was.entries.position(current),
+      was.entries.position(place),
+      new_label,
+    )
   }
 
+  proof matches_are_keys(self, matches.first_few(0), label, range)
   matches.size()
 }
 
@@ -367,21 +397,51 @@ pub fn LabelMap.remove_matches(edit self, label: L, range: Range<K>) -> Int {
   claim if result == 0 { identical(self, old self) }
 
   matches = @matches(label, range) else return 0
+  proof matches_are_keys(self, matches, label, range)
 
   // Going down is quicker, since a label is cheapest to take from at its end. A removal can move
   // other entries, so this keeps the next match's key and not its place.
   var next: K? = @entries.key(@entries.place_of(matches.label, matches.end - 1))
-  for _ in 0..matches.size() {
+  proof keys_have_ranks(@entries.all)
+  for left in reverse 0..matches.size() {
+    invariant @has_matches(matches.first_few(left), label, range)
+    invariant left == 0 or @has_number(next, matches.label, matches.start + left - 1)
+    invariant @is_removed_from(old self, label, range)
+    invariant @size() == (old self).size() - matches.size() + left
+
+    spec was = self
     place = @entries.find(next else panic("each match links to the one before")).0
     next = @entries.previous_key(place)
     _ = @remove_at(place)
+    proof last_is_removed(
+      was,
+      self,
+      matches.first_few(left + 1),
+      label,
+      range,
+      was.entries.position(place),
+    )
   }
 
+  proof matches_are_keys(self, matches.first_few(0), label, range)
   matches.size()
 }
 
 fn LabelMap.matches(self, label: L, range: Range<K>) -> Matches? {
-  @entries.matches(try @labels.id_of(label), range)
+  claim never panics
+  claim if result is some(found) {
+    @has_matches(found, label, range) and found.start < found.end
+  } else {
+    @keys_with(label, range).size == 0
+  }
+
+  id = @labels.id_of(label) else {
+    proof unused_label_has_no_keys(self, label, range)
+    return none
+  }
+
+  proof matches_are_listed(self, id, label, range, @entries.all.size())
+  @entries.matches(id, range)
 }
 
 // The claims above are written in terms of these definitions.

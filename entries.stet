@@ -6,7 +6,7 @@ part proofs/entries, proofs/firsts
 import ./distinct_labels { Summary }
 import ./labeling {
   after_insertion, after_linking, count_before, count_like, firsts, inserted, is_insertion,
-  is_linking, is_part, is_shifted, last_before, removed, unlinked,
+  is_linking, is_nth, is_part, is_shifted, last_before, removed, unlinked,
 }
 import ./labels { LabelId, Labels }
 import ./leaf { Chain, Leaf, starts_chain }
@@ -138,6 +138,12 @@ pub spec fn Entries.firsts(self, range: Range<K>, end: Int) -> [Int] {
 pub spec fn Entries.is_nth_in(self, range: Range<K>, n: Int, key: K, value: V) -> Bool {
   at = @start(range) + n
   0 <= n and at < @end(range) and identical(key, @keys[at]) and identical(value, @values[at])
+}
+
+// This is the label's entry that `n` of its others come before.
+pub spec fn Entries.is_nth_with(self, label: Int, n: Int, key: K, value: V) -> Bool {
+  at = @rank(:before(key))
+  is_nth(@labels, at, label, n) and identical(key, @keys[at]) and identical(value, @values[at])
 }
 
 pub spec fn Entries.are_named<K: Ordered + Copy + Owned, V: Owned, L: Key + Copy + Owned>(

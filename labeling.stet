@@ -65,6 +65,26 @@ pub proof fn counted_if_present(labels: [Int], start: Int, end: Int, label: Int)
   if start < end { counted_if_present(labels, start, end - 1, label) }
 }
 
+// The label's last entry before `end` is the last that's counted there.
+pub proof fn last_is_counted(labels: [Int], end: Int, label: Int) {
+  spec last = last_before(labels, end, label)
+
+  decreases max(end, 0)
+
+  claim count_before(labels, end, label)
+    == if last < 0 { 0 } else { count_before(labels, last, label) + 1 }
+
+  if end > 0 { last_is_counted(labels, end - 1, label) }
+}
+
+// An entry is before a position just when its number is less than the count there.
+pub proof fn numbers_ascend(labels: [Int], at: Int, end: Int, label: Int) {
+  require 0 <= end, labels.get(at) == label
+  claim (at < end) == (count_before(labels, at, label) < count_before(labels, end, label))
+
+  counted_if_present(labels, min(at, end), max(at, end), label)
+}
+
 pub proof fn one_more(labels: [Int], at: Int, label: Int) {
   spec is_match = at < labels.size and labels[at] == label
 

@@ -8,7 +8,8 @@ part leaf_spec
 
 import ./labeling {
   after_insertion, count_before, count_like, counted_if_present, firsts, inserted, is_first,
-  is_insertion, is_linking, is_nth, is_part, last_before, linking_changes, removed, unlinked,
+  is_insertion, is_linking, is_nth, is_part, last_before, last_is_counted, linking_changes, removed,
+  unlinked,
 }
 import ./labels { LabelId }
 import ./range { Range }
@@ -169,7 +170,9 @@ internal fn Leaf.next_position(self, at: Int) -> Int? {
   }
 
   if @ends_chain(at) { return none }
-  at + 1 + @index.chains[at + 1..].find_or_end(@index.chains[at])
+  next = at + 1 + @index.chains[at + 1..].find_or_end(@index.chains[at])
+  proof next_in_chain(self, @index.chains[at], at, next)
+  next
 }
 
 // The position of the entry that links to this key before the leaf, if any does.
@@ -202,12 +205,23 @@ internal fn Leaf.count_from(self, start: Int, label: LabelId) -> Int {
   claim never panics
   claim result == count_before(@labels, @size(), label) - count_before(@labels, start, label)
 
+  proof counted_if_present(@labels, start, @size(), label)
   var count = 0, at = Int(@chains[@find_chain(label) else return 0].last)
+  spec var end = @size()
   while at >= start {
+    decreases at + 1
+    invariant start <= end <= @size() and at == last_before(@labels, end, label)
+    invariant 0
+      <= count
+      == count_before(@labels, @size(), label) - count_before(@labels, end, label)
+
+    proof last_is_counted(@labels, end, label)
+    spec end = at
     count += 1
     at = Int(@index.links[at]) - 1
   }
 
+  proof counted_if_present(@labels, start, end, label)
   count
 }
 
@@ -218,8 +232,15 @@ internal fn Leaf.position_from_end(self, label: LabelId, later: Int) -> Int {
   claim never panics
   claim is_nth(@labels, result, label, count - 1 - later)
 
+  proof last_is_counted(@labels, @size(), label)
   var at = Int(@chains[@find_chain(label) else panic("a label that's counted has a chain")].last)
-  for _ in 0..later { at = @index.links[at] - 1 }
+  for done in 0..later {
+    invariant is_nth(@labels, at, label, count - 1 - done)
+
+    proof last_is_counted(@labels, at, label)
+    at = @index.links[at] - 1
+  }
+
   at
 }
 

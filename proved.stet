@@ -1,14 +1,14 @@
 // A generic function is only proved for the types that something gives it. The demo's keys are
 // numbers, so this file has the claims checked for texts too. The package's users can't import it.
 
-import ./distinct_labels { LabelMap, Range }
+import ./distinct_labels { LabelMap, Order, Range }
 import ./labels { map_is_full }
 
 pub data Found {}
 
-// These two cover `each_in`, which can't claim to end without a panic whatever its closure does.
+// These two cover the visits, which can't claim to end without a panic whatever their closures do.
 
-pub fn use_texts(key: Str, label: Str, value: Str, range: Range<Text>) {
+pub fn use_texts(key: Str, label: Str, value: Str, range: Range<Text>, order: Order, limit: Int?) {
   claim terminates
   claim never panics except [map_is_full, "deep recursion"]
 
@@ -20,12 +20,23 @@ pub fn use_texts(key: Str, label: Str, value: Str, range: Range<Text>) {
   _ = map.count_labels_in(range)
   _ = map.count_entries_in(range)
   map.each_in(range, (other, _) => if other == key { fail Found {} })
+  _ = map.summarize_matches(label, range)
+  map.each_match(label, range, (other, _) => if other == key { fail Found {} }, order, limit)
+  _ = map.relabel_matches(label, range, value)
+  _ = map.remove_matches(label, range)
   _ = map.remove(key)
 }
 
-pub fn visit_numbers(map: LabelMap<Int, Int>, key: Int, range: Range<Int>) {
+pub fn visit_numbers(
+  map: LabelMap<Int, Int>,
+  key: Int,
+  range: Range<Int>,
+  order: Order,
+  limit: Int?,
+) {
   claim terminates
   claim never panics except ["deep recursion"]
 
   map.each_in(range, (other, _) => if other == key { fail Found {} })
+  map.each_match(key, range, (other, _) => if other == key { fail Found {} }, order, limit)
 }

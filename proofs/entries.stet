@@ -398,3 +398,7 @@ pub proof fn key_is_at_rank<K: Ordered + Copy + Owned, V: Owned>(all: Entries<K,
     if all.has(key) { all.values[all.rank(:before(key))] } else { none },
   )
 }
+
+pub proof fn keys_have_ranks<K: Ordered + Copy + Owned, V: Owned>(all: Entries<K, V>) {
+  claim every at, key in all.keys { all.rank(:before(key)) == at } by { rank_of_key(all, at) }
+}

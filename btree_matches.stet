@@ -33,6 +33,8 @@ internal fn BTree.matches(self, label: LabelId, range: Range<K>) -> Matches? {
     wanted_start == wanted_end
   }
 
+  claim BTree.count_under.calls.size <= 2 * max_fanout * @height()
+
   proof range_divides(@all, range)
   proof counted_if_present(@all.labels, @all.start(range), @all.end(range), label)
   if range.is_backward() { return none }
@@ -48,6 +50,7 @@ fn BTree.number_at(self, place: Place, label: LabelId) -> Int {
   proved require 0 <= place.at <= @leaves[place.leaf].size()
   claim never panics
   claim result == count_before(@all.labels, @position(place), label)
+  claim BTree.count_under.calls.size <= max_fanout * @height()
 
   proof {
     about_leaf(self, place.leaf)
@@ -68,6 +71,7 @@ fn BTree.number_at(self, place: Place, label: LabelId) -> Int {
     decreases @depth(parent.branch)
     invariant @is_slot(parent)
       and 0 <= later == @number_before(parent.branch, parent.position + 1, label) - wanted
+    invariant BTree.count_under.calls.size <= max_fanout * (@level(parent.branch) - 1)
 
     proof {
       about_branch(self, parent.branch)
@@ -80,6 +84,7 @@ fn BTree.number_at(self, place: Place, label: LabelId) -> Int {
     for position in reverse parent.position + 1..branch.children.size {
       invariant 0 <= later == offset - @number_before(parent.branch, position, label)
       invariant @is_bound(bound, parent.branch, position, label)
+      invariant BTree.count_under.calls.size <= max_fanout * @level(parent.branch) - position
 
       later += @count_under(parent.branch, position, label, edit bound)
     }
@@ -93,6 +98,7 @@ internal fn BTree.place_of(self, label: LabelId, number: Int) -> Place {
   proved require @is_valid() and 0 <= number < count_before(@all.labels, @all.size(), label)
   claim never panics
   claim @is_numbered(result, label, number)
+  claim BTree.count_under.calls.size <= max_fanout * @height()
 
   proof {
     about_root(self)
@@ -111,6 +117,7 @@ internal fn BTree.place_of(self, label: LabelId, number: Int) -> Place {
       < end
       == @number_before(index, position + 1, label)
     invariant @is_bound(bound, index, position + 1, label)
+    invariant BTree.count_under.calls.size + position < max_fanout * (@height() - @level(index) + 1)
 
     proof about_child(self, index, position)
     count = @count_under(index, position, label, edit bound)
@@ -205,10 +212,14 @@ internal fn BTree.each_match<K: Key + Ordered + Copy + Owned, V: Owned, E>(
 
   claim before call_visit { call_visit never failed }
   claim if succeeds { call_visit.calls.size == count and call_visit never failed }
+  claim before BTree.count_under {
+    BTree.count_under.calls.size < max_fanout * @height() * (call_visit.calls.size + 1)
+  }
 
   var place = @place_of(matches.label, matches.number_after(0, order))
   for done in 0..count {
     invariant call_visit.calls.size == done and call_visit never failed
+    invariant BTree.count_under.calls.size <= max_fanout * @height() * max(done, 1)
     invariant @is_numbered(place, matches.label, matches.number_after(max(done - 1, 0), order))
 
     if done > 0 {
@@ -258,6 +269,7 @@ internal fn BTree.next_place(self, place: Place, label: LabelId, number: Int) ->
   proved require number < count_before(@all.labels, @all.size(), label)
   claim never panics
   claim @is_numbered(result, label, number)
+  claim BTree.count_under.calls.size <= max_fanout * @height()
 
   proof link_is_previous(self, place)
   leaf = @leaves[place.leaf]

@@ -282,6 +282,9 @@ pub fn LabelMap.summarize_matches(self, label: L, range: Range<K>) -> Summary<K,
     @keys_with(label, range).size == 0
   }
 
+  // It makes four searches, and each counts the label under at most 32 children at each level.
+  claim BTree.count_under.calls.size <= 4 * 32 * @height()
+
   matches = try @matches(label, range)
   proof matches_are_keys(self, matches, label, range)
   Summary {
@@ -313,6 +316,11 @@ pub fn LabelMap.each_match<K: Key + Ordered + Copy + Owned, L: Key + Copy + Owne
   }
 
   claim if succeeds { call_visit.calls.size == wanted and call_visit never failed }
+
+  // It makes three such searches, and at most one more for each visit.
+  claim before BTree.count_under {
+    BTree.count_under.calls.size < 32 * @height() * (call_visit.calls.size + 3)
+  }
 
   matches = @matches(label, range) else return
   proof {
@@ -434,6 +442,8 @@ fn LabelMap.matches(self, label: L, range: Range<K>) -> Matches? {
   } else {
     @keys_with(label, range).size == 0
   }
+
+  claim BTree.count_under.calls.size <= 2 * 32 * @height()
 
   id = @labels.id_of(label) else {
     proof unused_label_has_no_keys(self, label, range)

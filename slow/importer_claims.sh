@@ -49,17 +49,39 @@ fn survey(events: Events, range: Range<$1>) -> (Int, Int, Int) {
   (events.count_labels_in(range), events.count_entries_in(range), first_count)
 }
 
+fn archive(edit events: Events, range: Range<$1>) -> Int {
+  claim terminates
+  claim events.size() == (old events).size()
+  claim every key: $1 { not events.is_match(key, "disk", range) }
+
+  events.relabel_matches("disk", range, "archived")
+}
+
+fn purge(edit events: Events, range: Range<$1>) -> Int {
+  claim terminates
+  claim never panics
+  claim events.size() == (old events).size() - result
+
+  events.each_match("archived", range, (_, _) => {}, order: :descending, limit: 10)
+  count = events.summarize_matches("archived", range)?.count else 0
+  _ = events.remove_matches("archived", range)
+  count
+}
+
 fn main() {
   var events = Events.new()
   value = store(edit events, $2) else 0
   counts = survey(events, Range {})
   forget(edit events, $2)
-  Console.print("{value} {counts} {events.size()}")
+  size = events.size()
+  _ = store(edit events, $2)
+  followed = (archive(edit events, Range {}), purge(edit events, Range {}))
+  Console.print("{value} {counts} {size} {followed} {events.size()}")
 }
 END
 
   stet release
-  test "$(out/main)" = "7 (1, 1, 1) 0"
+  test "$(out/main)" = "7 (1, 1, 1) 0 (1, 1) 0"
 }
 
 release_with Int 1400

@@ -20,6 +20,11 @@ fn main() {
   _ = log.remove((1400, 3))
   found = log.labels_in(Range {}).map(each => "{each.label} {each.count}")
   Console.print(found.join(", "))
+
+  _ = log.relabel_matches("timeout", Range { start: :excluded((1400, 0)) }, "disk")
+  _ = log.remove_matches("timeout", Range {})
+  log.each_match("disk", Range {}, (key, _) => Console.print("{key}"), order: :descending, limit: 1)
+  Console.print("{log.summarize_matches("disk", Range {})?.count else 0} of {log.size()}")
 }
 END
 
@@ -29,4 +34,6 @@ if grep '^Proved.* claim' "$scratch/release"; then
   exit 1
 fi
 
-test "$(out/main)" = "timeout 2, disk 1"
+test "$(out/main)" = "timeout 2, disk 1
+(1400, 2)
+2 of 2"

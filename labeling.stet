@@ -81,8 +81,6 @@ pub proof fn last_is_counted(labels: [Int], end: Int, label: Int) {
 pub proof fn numbers_ascend(labels: [Int], at: Int, end: Int, label: Int) {
   require 0 <= end, labels.get(at) == label
   claim (at < end) == (count_before(labels, at, label) < count_before(labels, end, label))
-
-  counted_if_present(labels, min(at, end), max(at, end), label)
 }
 
 pub proof fn one_more(labels: [Int], at: Int, label: Int) {

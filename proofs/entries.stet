@@ -400,5 +400,5 @@ pub proof fn key_is_at_rank<K: Ordered + Copy + Owned, V: Owned>(all: Entries<K,
 }
 
 pub proof fn keys_have_ranks<K: Ordered + Copy + Owned, V: Owned>(all: Entries<K, V>) {
-  claim every at, key in all.keys { all.rank(:before(key)) == at } by { rank_of_key(all, at) }
+  claim every at, key in all.keys { all.rank(:before(key)) == at }
 }

@@ -54,7 +54,6 @@ proof fn unused_label_has_no_keys<K: Key + Ordered + Copy + Owned, L: Key + Copy
   require not map.labels.has(label)
   claim map.keys_with(label, range).size == 0
 
-  keys_find_values(map.entries.all)
   prove every key in map.entries.all.keys { map.label_at(key) != label }
 }
 
@@ -106,14 +105,10 @@ proof fn matches_are_keys<K: Key + Ordered + Copy + Owned, L: Key + Copy + Owned
       keys.get(number - matches.start) == all.keys[at]
     }
   } by {
-    if id == matches.label {
-      numbers_ascend(all.labels, at, all.start(range), id)
-      numbers_ascend(all.labels, at, all.end(range), id)
-    }
+    if id == matches.label { numbers_ascend(all.labels, at, all.start(range), id) }
   }
 
   matches_are_listed(map, matches.label, label, range, all.size())
-  counted_if_present(all.labels, all.end(range), all.size(), matches.label)
 }
 
 // The entry at `at` has been relabeled, and the one at `next` moves up if it was second.
@@ -148,16 +143,12 @@ proof fn first_is_relabeled<K: Key + Ordered + Copy + Owned, L: Key + Copy + Own
   claim now.is_relabeled_from(was, label, range, new_label) and now.labels.has(new_label)
 
   numbers_ascend(before.labels, at, before.start(range), id)
-  numbers_ascend(before.labels, at, before.end(range), id)
   numbers_ascend(before.labels, at, max(next, 0), id)
-  prove after.start(range) == before.start(range) and after.end(range) == before.end(range)
-  one_id_is_gone(before.labels, after.labels, at, before.start(range))
   one_id_is_gone(before.labels, after.labels, at, before.end(range))
   one_id_is_gone(before.labels, after.labels, at, next)
-  range_divides(before, range)
-  keys_find_values(before)
+
+  // Its number puts the entry in the range, so the only one that changed was a match.
   prove was.is_match(before.keys[at], label, range)
-  prove now.labels.label_of(after.labels[at]) == new_label
 }
 
 proof fn one_id_is_gone(was: [Int], now: [Int], at: Int, end: Int) {
@@ -195,7 +186,6 @@ proof fn last_is_removed<K: Key + Ordered + Copy + Owned, L: Key + Copy + Owned,
   numbers_ascend(before.labels, at, before.end(range), id)
   range_divides(before, range)
   range_divides(after, range)
-  keys_find_values(before)
   prove after.start(range) == before.start(range) and after.end(range) == before.end(range) - 1
   one_id_is_gone(before.labels, loose.labels, at, before.start(range))
   one_id_is_gone(before.labels, loose.labels, at, before.end(range))

@@ -26,7 +26,6 @@ proof fn tally_is_bound<K: Key + Ordered + Copy + Owned, V: Owned>(
   claim tally.count(label)
     == tree.number_before(index, tree.width(index), label) - tree.number_before(index, 0, label)
 
-  about_branch(tree, index)
   branch_is_counted(tree, tree.all, index, label)
 }
 
@@ -49,9 +48,6 @@ proof fn link_is_previous<K: Key + Ordered + Copy + Owned, V: Owned>(
     == max(last_before(tree.all.labels, at, label) - tree.start_of(place.leaf), -1)
 
   leaf_is_held(tree, place.leaf, Change {})
-  leaf_says(tree.all, tree.leaf_spans[place.leaf], leaf)
-  label_in_leaf(tree.all, tree.leaf_spans[place.leaf], leaf, place.at, label)
-  link_in_leaf(tree.all, tree.leaf_spans[place.leaf], leaf, place.at, label)
 }
 
 // An entry that links to another has its label, and the next number.
@@ -76,5 +72,7 @@ proof fn link_makes_next<K: Key + Ordered + Copy + Owned, V: Owned>(
 
   link_is_previous(tree, next)
   keys_ascend(tree.all, at, last_before(tree.all.labels, tree.position(next), leaf.labels[next.at]))
+
+  // The entry that it links to is the last that's counted before it.
   last_is_counted(tree.all.labels, tree.position(next), label)
 }

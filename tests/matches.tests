@@ -1,22 +1,7 @@
 // Follows one label through a range, as a user of the package would.
 
-import distinct_labels { Entry, LabelMap, Order, Range, Summary }
-
-type Log = LabelMap<Int, Text, Text>
-
-// The keys are 10 to 80, and the values "a" to "h".
-fn small_log() -> Log {
-  var log = Log.new()
-  for n, label in "timeout disk timeout unknown disk timeout unknown disk".words().list() {
-    _ = log.put(10 * (n + 1), label, "abcdefgh"[n..n + 1])
-  }
-
-  log
-}
-
-fn summary(label: Str, first_key: Int, last_key: Int, count: Int) -> Summary<Int, Text> {
-  Summary { label, first_key, last_key, count }
-}
+import distinct_labels { Entry, LabelMap, Order, Range }
+import ./helpers { Log, entries_of, small_log, summary, visited }
 
 test "a label is summarized by its matches alone" {
   log = small_log()
@@ -31,12 +16,6 @@ test "a label that has no matches has no summary" {
   expect log.summarize_matches("disk", Range.closed(80, 20)) is none
   expect log.summarize_matches("network", Range {}) is none
   expect Log.new().summarize_matches("disk", Range {}) is none
-}
-
-fn visited(log: Log, label: Str, range: Range<Int>, order: Order, limit: Int? = none) -> Text {
-  var shown = List<Text>()
-  log.each_match(label, range, (key, entry) => shown.push("{key} {entry.value}"), order, limit)
-  shown.join(", ")
 }
 
 test "a visit shows every match in ascending order, unless it's asked otherwise" {
@@ -80,12 +59,6 @@ test "a visit of matches stops at its first failure, unless its limit comes firs
   shown.clear()
   visit_until_30(edit shown, 1)
   expect shown == ["60 f"]
-}
-
-fn entries_of(log: Log) -> List<(Int, Entry<Text, Text>)> {
-  var entries = List<(Int, Entry<Text, Text>)>()
-  log.each_in(Range {}, (key, entry) => entries.push((key, entry)))
-  entries
 }
 
 test "matches that are given a label in use become one label with its entries" {

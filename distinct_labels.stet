@@ -189,6 +189,23 @@ pub fn LabelMap.relabel(edit self, key: K, take label: L) -> L? {
   if is_found { @replace_label(place, label) } else { none }
 }
 
+// Moves an entry to a new key with its label and value, and returns true, even if that's the key it
+// has. Returns false and changes nothing if no entry has `key`, or if another one has `new_key`.
+pub fn LabelMap.move(edit self, key: K, take new_key: K) -> Bool {
+  (place, is_found) = @entries.find(key)
+  if not is_found { return false }
+  if new_key == key { return true }
+  (_, is_taken) = @entries.find(new_key)
+  if is_taken { return false }
+
+  // The entry keeps its label's id. A removal can shift other entries, so this searches again.
+  id = @entries.label(place)
+  entry = @entries.remove(place)
+  (new_place, _) = @entries.find(new_key)
+  @entries.insert(new_place, new_key, id, entry)
+  true
+}
+
 // Returns each label in the range once, in order of first appearance. It takes logarithmic time for
 // each label.
 pub fn LabelMap.labels_in(self, range: Range<K>) -> List<Summary<K, L>> {

@@ -36,6 +36,26 @@ fn take_step<K: Key + Ordered + Copy + Owned, L: Key + Copy + Owned>(
   expect map.size() == model.size
 }
 
+// The model takes the entry out, and stores it again unless that would replace another.
+fn move<K: Key + Ordered + Copy + Owned, L: Key + Copy + Owned>(
+  edit map: Subject<K, L>,
+  edit model: Model<K, L>,
+  key: K,
+  new_key: K,
+) {
+  is_moved = map.move(key, new_key)
+  if model.swap_remove(key) is some(entry) {
+    is_free = not model.has(new_key)
+    model[if is_free { new_key } else { key }] = entry
+    expect is_moved == is_free
+  } else {
+    expect not is_moved
+  }
+
+  expect map.size() == model.size
+  expect map.get(key) == model.get(key) and map.get(new_key) == model.get(new_key)
+}
+
 // The model edits the matches one at a time.
 fn sweep<K: Key + Ordered + Copy + Owned, L: Key + Copy + Owned>(
   edit map: Subject<K, L>,
@@ -163,6 +183,20 @@ test "after any edits of matches, the map agrees with the model" (
     sweep(edit map, edit model, color, range, change)
     compare(map, model, range.start, range.end)
     compare(map, model, :unbounded, :unbounded)
+  }
+}
+
+test "after any moves among other edits, the map agrees with the model" (
+  colors: List<Color>,
+  steps: List<(FewKeys, FewKeys, Step<Color>?)>,
+) {
+  var map = Subject<Int, Color>.new(), model = Model<Int, Color>()
+  for n, color in colors { take_step(edit map, edit model, 2 * n, :put(color, n)) }
+  for (key, new_key, next) in steps {
+    move(edit map, edit model, key, new_key)
+    compare(map, model, :included(min(key, new_key)), :excluded(max(key, new_key)))
+    compare(map, model, :unbounded, :unbounded)
+    if next is some(step) { take_step(edit map, edit model, new_key, step) }
   }
 }
 
@@ -294,4 +328,27 @@ test "edits of matches that span many leaves agree with the model" {
   }
 
   expect map.size() > 2 * 255
+}
+
+// Leaves empty and merge where the entries were, and fill and split where they go.
+test "moving every entry far away and back agrees with the model" {
+  set_time_limit(120s)
+  label_count = each(3, 2000)
+  var rng = random.new(label_count), map = Subject<Text, Text>.new(), model = Model<Text, Text>()
+  for value in 0..3000 {
+    step = Step<Text>.put(any_label(edit rng, label_count), value)
+    take_step(edit map, edit model, any_text(edit rng), step)
+  }
+
+  expect map.size() > 2 * 255
+  for prefix in ["Y", "éa", ""] {
+    for n, key in model.keys().sorted() {
+      move(edit map, edit model, key, "{prefix}{any_text(edit rng)}")
+      if n % 100 == 0 {
+        compare(map, model, any_bound(edit rng), any_bound(edit rng))
+      }
+    }
+
+    compare(map, model, :unbounded, :unbounded)
+  }
 }

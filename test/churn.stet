@@ -47,6 +47,15 @@ fn Trial.remove(edit self, slot: Int) {
   @count_edit()
 }
 
+// The new key may be the same, close by or far away, and it's often taken.
+fn Trial.move(edit self, slot: Int) {
+  new_slot = (slot + @rng.below(slot_count >> @rng.below(18))) % slot_count
+  can_move = @slots[slot] is not none and (new_slot == slot or @slots[new_slot] is none)
+  verify(@map.move(@keys[slot], @keys[new_slot]) == can_move, "move says whether it moved")
+  if can_move { @slots.swap(slot, new_slot) }
+  @count_edit()
+}
+
 fn Trial.count_edit(edit self) {
   @edits += 1
   if @edits % 2000 > 0 { return }
@@ -148,6 +157,9 @@ fn Trial.run(edit self) {
       else => @put(slot)
     }
   }
+
+  for slot in shuffled { @move(slot) }
+  @compare(0, slot_count - 1)
 
   // It's emptied from each end, and then thinned out until a leaf could hold what's left.
   for n in 0..slot_count / 4 {

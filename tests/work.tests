@@ -1,4 +1,4 @@
-// The loads whose work test/work.sh and test/one_label_work.sh count.
+// The loads whose work test/work.sh, test/one_label_work.sh and test/move_work.sh count.
 
 import distinct_labels { LabelMap, Range }
 
@@ -21,6 +21,8 @@ type Call =
   | fail_at_once
   | relabel_match
   | replace_match
+  | move_rare
+  | trade_keys
 
 data Stopped {}
 
@@ -100,6 +102,13 @@ fn Load.run(self, call: Call, times: Int) -> Int {
       // These follow the rare label, which has one match among all the range's entries.
       :relabel_match => map.relabel_matches(-1, range, -2) * map.relabel_matches(-2, range, -1)
       :replace_match => map.remove_matches(-1, range) * Int(map.put(@size / 2, -1, ()) is none)
+
+      // These move entries past half of the others or so, by way of the free key -1.
+      :move_rare => Int(map.move(@size / 2, -1) and map.move(-1, @size / 2))
+      :trade_keys => {
+        far = key + @size / 2
+        Int(map.move(far, -1) and map.move(key, far) and map.move(-1, key))
+      }
     }
   }
 
@@ -108,5 +117,6 @@ fn Load.run(self, call: Call, times: Int) -> Int {
 
 test "each load makes the calls that it's meant to" {
   load = Load { size: 100, order: each(Order.all), others: each(Others.all) }
-  expect Call.all.map(call => load.run(call, 2)) == [6, 6, 100, 20, 2, 2, 2, 2, 20, 20, 2, 2, 2]
+  expect Call.all.map(call => load.run(call, 2))
+    == [6, 6, 100, 20, 2, 2, 2, 2, 20, 20, 2, 2, 2, 2, 2]
 }

@@ -1,0 +1,14 @@
+#!/bin/sh
+# Bounds the work of a move, as test/work.sh does for the other edits.
+set -eu
+
+. tests/count_work.sh
+
+# A move doesn't pay for the entries between its two keys, or for their labels.
+for call in move_rare trade_keys; do
+  for order in ascending descending scattered; do
+    at_most $call 2 "$large, order: :$order" "$small, order: :$order"
+  done
+
+  at_most $call 2 "$large, labels: 50_000" "$large, labels: 5000"
+done

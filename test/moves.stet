@@ -1,0 +1,57 @@
+// Moves entries in a map of a million, checks the answers, and prints how long a move takes.
+
+import distinct_labels { LabelMap, Range, Summary }
+import random
+
+const entry_count = 1_000_000
+
+fn verify(is_true: Bool, what: Str) {
+  if not is_true { panic("expected that {what}") }
+}
+
+fn summary(label: Str, first_key: Int, last_key: Int, count: Int) -> Summary<Int, Text> {
+  Summary { label, first_key, last_key, count }
+}
+
+fn move_disk_through_noise() {
+  var log = LabelMap<Int, Text>.new()
+  for n in 0..entry_count {
+    _ = log.put(10 * n, if n == 7 { "disk" } else { "noise" }, ())
+  }
+
+  verify(log.move(70, 9_000_005), "the entry is moved")
+
+  earlier = [summary("noise", 0, 9_000_000, 900_000)]
+  verify(log.labels_in(Range.closed(0, 9_000_000)) == earlier, "it has left its old range")
+
+  later = [summary("disk", 9_000_005, 9_000_005, 1), summary("noise", 9_000_010, 9_999_990, 99_999)]
+  verify(log.labels_in(Range { start: :included(9_000_001) }) == later, "it's in its new range")
+}
+
+// Each entry moves once, in random order, from an even key to a random odd one. Its value is the
+// key that it should end up with.
+fn measure(label_count: Int) {
+  var rng = random.new(1), order = List.filled_by(entry_count, n => n)
+  rng.shuffle(edit order)
+  var map = LabelMap<Int, Int, Int>.new(), new_keys = List.filled_by(entry_count, n => 2 * n + 1)
+  rng.shuffle(edit new_keys)
+  for n, new_key in new_keys { _ = map.put(2 * n, new_key / 2 % label_count, new_key) }
+  moves = order.map(n => (2 * n, new_keys[n]))
+
+  start = Clock.monotonic()
+  for (key, new_key) in moves { verify(map.move(key, new_key), "each entry is moved") }
+  micros = F64((Clock.monotonic() - start).micros()) / F64(entry_count)
+  Console.print("{label_count.with_commas()} labels: {micros.to_fixed(2)} us for a move")
+
+  verify(map.size() == entry_count, "no entry is lost")
+  map.each_in(Range {}, (key, entry) => {
+    verify(entry.value == key and entry.label == key / 2 % label_count, "each is at its new key")
+  })
+}
+
+fn main() {
+  move_disk_through_noise()
+  measure(6)
+  measure(300)
+  measure(entry_count)
+}

@@ -27,7 +27,7 @@ import ./labeling {
   after_linking, count_before, counted_if_present, firsts, firsts_grow, is_insertion, is_nth,
   last_is_counted, last_before,
 }
-import ./labels { LabelId, Labels, map_is_full }
+import ./labels { LabelId, Labels }
 import ./leaf { Leaf, is_less, least_link_starts, max_leaf_size, starts_chain, stretch_says }
 import ./range { Range }
 import ./tally { Tally, dense_limit }
@@ -210,14 +210,10 @@ fn BTree.parent_of(self, branch: Int) -> Parent {
 
 // Adds an entry at the place that `find` gave for its key, which isn't in the tree.
 internal fn BTree.insert(edit self, found: Place, take key: K, label: LabelId, take value: V) {
-  proved require @is_valid() and @is_found_at(found, key, false)
-  claim never panics except [map_is_full]
-  claim before map_is_full() { (old @all).size() == max_entries }
-  claim @is_valid()
-    and (old @all).size() < max_entries
-    and identical(@all, (old @all).with_entry(key, value).with_label(label))
+  proved require @is_valid() and @is_found_at(found, key, false) and @all.size() < max_entries
+  claim never panics
+  claim @is_valid() and identical(@all, (old @all).with_entry(key, value).with_label(label))
 
-  if @size() == max_entries { map_is_full() }
   place = @make_room(found, key)
   proof place_is_in_leaf(self, place, key)
   spec was = self

@@ -13,7 +13,7 @@ part proofs/map, proofs/map_matches
 import ./btree { BTree, Matches, Place, call_visit, height_is_logarithmic }
 import ./entries {
   Entries, is_ascending, key_is_at_rank, keys_ascend, keys_find_values, range_divides,
-  keys_have_ranks, rank_of_key,
+  keys_have_ranks, max_entries, rank_of_key,
 }
 import ./labeling {
   after_insertion, after_linking, count_before, count_like, counts_add_up, firsts, firsts_differ,
@@ -93,6 +93,7 @@ fn LabelMap.insert(edit self, place: Place, take key: K, take entry: Entry<L, V>
   claim before map_is_full() { (old self).is_full() }
   claim @differs_at(old self, key, entry) and @size() == (old self).size() + 1
 
+  if @size() == max_entries { map_is_full() }
   id = @labels.acquire(entry.label)
   @entries.insert(place, key, id, entry)
   proof only_entry_is_added((old @entries).all, @entries.all, (old @entries).position(place))
@@ -192,7 +193,40 @@ pub fn LabelMap.relabel(edit self, key: K, take label: L) -> L? {
 // Moves an entry to a new key with its label and value, and returns true, even if that's the key it
 // has. Returns false and changes nothing if no entry has `key`, or if another one has `new_key`.
 pub fn LabelMap.move(edit self, key: K, take new_key: K) -> Bool {
+  spec moved = (old self).entry_at(key)
+  claim terminates
+  claim never panics
+  claim result
+    == (moved is not none and (old new_key == key or (old self).entry_at(old new_key) is none))
+  claim if result {
+    every other: K {
+      identical(
+        @entry_at(other),
+        if other == old new_key {
+          moved
+        } else if other == key {
+          none
+        } else {
+          (old self).entry_at(other)
+        },
+      )
+    }
+  }
+
+  claim if not result or old new_key == key { identical(self, old self) }
+
+  // No entry is lost or overwritten, whichever keys it's given.
+  claim @size() == (old self).size()
+  claim every other in (old self).keys() {
+    other == key or identical(@entry_at(other), (old self).entry_at(other))
+  }
+
   (place, is_found) = @entries.find(key)
+  proof {
+    key_is_at_rank(@entries.all, key)
+    key_is_at_rank(@entries.all, new_key)
+  }
+
   if not is_found { return false }
   if new_key == key { return true }
   (_, is_taken) = @entries.find(new_key)
@@ -201,8 +235,15 @@ pub fn LabelMap.move(edit self, key: K, take new_key: K) -> Bool {
   // The entry keeps its label's id. A removal can shift other entries, so this searches again.
   id = @entries.label(place)
   entry = @entries.remove(place)
+  spec rest = @entries
+  proof {
+    only_entry_is_added(rest.all, (old @entries).all, (old @entries).position(place))
+    key_is_at_rank(rest.all, new_key)
+  }
+
   (new_place, _) = @entries.find(new_key)
   @entries.insert(new_place, new_key, id, entry)
+  proof only_entry_is_added(rest.all, @entries.all, rest.position(new_place))
   true
 }
 

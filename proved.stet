@@ -15,6 +15,7 @@ pub fn use_texts(key: Str, label: Str, value: Str, range: Range<Text>, order: Or
   var map = LabelMap<Text, Text, Text>.new()
   _ = map.put(key, label, value)
   _ = map.relabel(key, label)
+  _ = map.move(key, value)
   _ = map.get(key)
   _ = map.labels_in(range)
   _ = map.count_labels_in(range)

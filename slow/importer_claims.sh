@@ -15,7 +15,7 @@ cd "$scratch/importer"
 stet add "$package" local/distinct_labels
 rm -f src/main.tests
 
-# Each call is under a claim. $1 is the type of the keys, and $2 is a key.
+# Each call is under a claim. $1 is the type of the keys, and $2 and $3 are two keys.
 release_with() {
   cat > src/main.stet << END
 import local/distinct_labels { LabelMap, Range }
@@ -36,6 +36,15 @@ fn forget(edit events: Events, key: $1) {
   claim events.entry_at(key) is none
 
   _ = events.remove(key)
+}
+
+fn correct(edit events: Events, key: $1, new_key: $1) -> Bool {
+  claim terminates
+  claim never panics
+  claim events.size() == (old events).size()
+  claim not result or events.label_at(new_key) == (old events).label_at(key)
+
+  events.move(key, new_key)
 }
 
 fn survey(events: Events, range: Range<$1>) -> (Int, Int, Int) {
@@ -75,14 +84,15 @@ fn main() {
   forget(edit events, $2)
   size = events.size()
   _ = store(edit events, $2)
+  is_moved = correct(edit events, $2, $3)
   followed = (archive(edit events, Range {}), purge(edit events, Range {}))
-  Console.print("{value} {counts} {size} {followed} {events.size()}")
+  Console.print("{value} {counts} {size} {is_moved} {followed} {events.size()}")
 }
 END
 
   stet release
-  test "$(out/main)" = "7 (1, 1, 1) 0 (1, 1) 0"
+  test "$(out/main)" = "7 (1, 1, 1) 0 true (1, 1) 0"
 }
 
-release_with Int 1400
-release_with Text '"14:00"'
+release_with Int 1400 1300
+release_with Text '"14:00"' '"13:00"'

@@ -25,6 +25,9 @@ fn main() {
   _ = log.remove_matches("timeout", Range {})
   log.each_match("disk", Range {}, (key, _) => Console.print("{key}"), order: :descending, limit: 1)
   Console.print("{log.summarize_matches("disk", Range {})?.count else 0} of {log.size()}")
+
+  moved = (log.move((1400, 2), (1300, 2)), log.move((1400, 1), (1300, 2)))
+  Console.print("{moved} {log.labels_in(Range {})[0].first_key}")
 }
 END
 
@@ -36,4 +39,5 @@ fi
 
 test "$(out/main)" = "timeout 2, disk 1
 (1400, 2)
-2 of 2"
+2 of 2
+(true, false) (1300, 2)"

@@ -170,7 +170,6 @@ fn BTree.last_key_before(self, place: Place, label: LabelId) -> read K? {
       about_branch(self, parent.branch)
       about_slot(self, parent.branch, parent.position)
       branch_is_counted(self, @all, parent.branch, label)
-      keys_ascend(@all, last_before(@all.labels, @all.rank(branch.span.high), label), @all.loose)
     }
 
     if branch.tally.last_key(label) is some(last) {

@@ -418,7 +418,6 @@ internal fn BTree.labels_in<K: Key + Ordered + Copy + Owned, V: Owned, L: Key + 
     invariant summaries.size == done and @all.start_summaries(summaries, range, labels)
 
     (count, last_key) = totals.total(each.label)
-    prove totals.cover_label(@all, @all.start(range), @all.end(range), each.label)
     summaries.push(Summary {
       label: labels.label(each.label),
       first_key: each.keys[each.at],

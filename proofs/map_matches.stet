@@ -53,8 +53,6 @@ proof fn unused_label_has_no_keys<K: Key + Ordered + Copy + Owned, L: Key + Copy
 ) {
   require not map.labels.has(label)
   claim map.keys_with(label, range).size == 0
-
-  prove every key in map.entries.all.keys { map.label_at(key) != label }
 }
 
 // What the label's keys in the range come to, among the first `size`.

@@ -71,7 +71,6 @@ proof fn link_makes_next<K: Key + Ordered + Copy + Owned, V: Owned>(
   )
 
   link_is_previous(tree, next)
-  keys_ascend(tree.all, at, last_before(tree.all.labels, tree.position(next), leaf.labels[next.at]))
 
   // The entry that it links to is the last that's counted before it.
   last_is_counted(tree.all.labels, tree.position(next), label)

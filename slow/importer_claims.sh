@@ -3,21 +3,11 @@
 # and without the searches in proofs/found/, which `stet add` doesn't copy. Run this from the top folder.
 set -eu
 
-package=$PWD
-scratch=$(mktemp -d)
-trap 'rm -rf "$scratch"' EXIT
-
-# A user has none of this machine's cached proofs either.
-export STET_CACHE="$scratch/cache"
-
-stet new "$scratch/importer" tool empty
-cd "$scratch/importer"
-stet add "$package" local/distinct_labels
-rm -f src/main.tests
+. tests/importing.sh
 
 # Each call is under a claim. $1 is the type of the keys, and $2 and $3 are two keys.
 release_with() {
-  cat > src/main.stet << END
+  release_printing "7 (1, 1, 1) 0 true (1, 1) 0" << END
 import local/distinct_labels { LabelMap, Range }
 
 type Events = LabelMap<$1, Text, Int>
@@ -89,9 +79,6 @@ fn main() {
   Console.print("{value} {counts} {size} {is_moved} {followed} {events.size()}")
 }
 END
-
-  stet release
-  test "$(out/main)" = "7 (1, 1, 1) 0 true (1, 1) 0"
 }
 
 release_with Int 1400 1300

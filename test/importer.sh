@@ -3,14 +3,9 @@
 # have to prove the package's claims again, as it would if a `pub` function had a `proved require`.
 set -eu
 
-package=$PWD
-scratch=$(mktemp -d)
-trap 'rm -rf "$scratch"' EXIT
-stet new "$scratch/importer" tool empty
-cd "$scratch/importer"
-stet add "$package" local/distinct_labels
-rm -f src/main.tests
-cat > src/main.stet << 'END'
+. tests/importing.sh
+
+new_importer << 'END'
 import local/distinct_labels { LabelMap, Range }
 
 fn main() {

@@ -1,0 +1,61 @@
+#!/bin/sh
+# Releases small programs that have a claim of their own, each as a new user would. Most take a
+# minute, since they prove the tree again for their types. Run this from the top folder.
+set -eu
+
+. tests/importing.sh
+
+# A claim that rests on `remove`'s. $1 declares Events, $2 is a key and $3 is a value.
+release_removal() {
+  release_printing 0 << END
+import local/distinct_labels { LabelMap }
+
+$1
+
+fn forget(edit events: Events) {
+  claim never panics
+  claim events.size() <= (old events).size()
+
+  _ = events.remove($2)
+}
+
+fn main() {
+  var events = Events.new()
+  _ = events.put($2, "disk", $3)
+  forget(edit events)
+  Console.print("{events.size()}")
+}
+END
+}
+
+# A claim that isn't about the map. $1 declares Events, and $2 is a value.
+release_recording() {
+  release_printing true << END
+import local/distinct_labels { LabelMap }
+
+$1
+
+fn record(edit events: Events, time: Int) -> Bool {
+  claim result == (time >= 0)
+
+  if time < 0 { return false }
+  _ = events.put(time, "disk", $2)
+  true
+}
+
+fn main() {
+  var events = Events.new()
+  Console.print("{record(edit events, 1)}")
+}
+END
+}
+
+release_removal 'data Stamp { time: Int, host: Text }
+Stamp is Ordered
+
+type Events = LabelMap<Stamp, Text>' 'Stamp { time: 1, host: "a" }' '()'
+release_removal 'type Events = LabelMap<Int, Text, Set<Int>>' 1 'Set()'
+
+release_recording 'type Events = LabelMap<Int, Text, Map<Text, Text>>' 'Map()'
+release_recording 'type Title = Text where 1 <= it.size <= 320
+type Events = LabelMap<Int, Title>' '()'

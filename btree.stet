@@ -107,7 +107,7 @@ internal fn BTree.new(shape: Shape = Shape {}) -> BTree<K, V> {
 }
 
 internal fn BTree.size(self) -> Int {
-  claim if @is_sound() and @all.loose == -1 { result == @all.size() }
+  claim if @is_sound() and @all.loose() == -1 { result == @all.size() }
 
   @branches[root].size
 }

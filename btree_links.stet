@@ -5,7 +5,7 @@ part of btree
 // Links an entry in between its label's nearest ones, and counts it in the branches above it.
 fn BTree.link(edit self, place: Place, label: LabelId) {
   spec was = old @all
-  spec change = Change { at: was.loose, label }
+  spec change = Change { at: was.loose(), label }
   proved require @is_loose_at(place)
   claim never panics
   claim @is_valid() and identical(@all, was.with_label(label)) and @has_spans_of(old self)
@@ -41,7 +41,7 @@ fn BTree.link(edit self, place: Place, label: LabelId) {
 
 // Returns whether it's the leaf's last entry with that label.
 fn BTree.link_in_leaf(edit self, place: Place, label: LabelId) -> Bool {
-  spec change = Change { at: (old @all).loose, label }
+  spec change = Change { at: (old @all).loose(), label }
   proved require @is_loose_at(place)
   claim never panics
   claim @has_begun(change, old @all) and are_counted(@branches, old @all, no_node, no_node)
@@ -140,7 +140,7 @@ fn BTree.unlink_in_leaf(edit self, place: Place) {
 
 // The label's last key before this place, whose leaf doesn't have the label.
 fn BTree.last_key_before(self, place: Place, label: LabelId) -> read K? {
-  spec wanted = last_before(@all.labels, @all.loose, label)
+  spec wanted = last_before(@all.labels, @all.loose(), label)
   proved require @is_loose_at(place) and not @leaves[place.leaf].has_label(label)
   claim never panics
   claim result == @all.key_before(@start_of(place.leaf), label)
@@ -159,7 +159,7 @@ fn BTree.last_key_before(self, place: Place, label: LabelId) -> read K? {
       @is_slot(slot)
         and wanted
           < @rank_at(slot.branch, slot.position)
-          <= @all.loose
+          <= @all.loose()
           < @rank_at(slot.branch, slot.position + 1)
     } else {
       wanted == -1
@@ -175,7 +175,7 @@ fn BTree.last_key_before(self, place: Place, label: LabelId) -> read K? {
     if branch.tally.last_key(label) is some(last) {
       if last < key { return last }
       for position in reverse 0..parent.position {
-        invariant wanted < @rank_at(parent.branch, position) <= @all.loose
+        invariant wanted < @rank_at(parent.branch, position) <= @all.loose()
 
         if @last_key_in(parent.branch, position, label) is some(found) { return found }
       }

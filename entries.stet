@@ -50,18 +50,21 @@ pub spec fn Span.splits_into(self, left: Span<K>, right: Span<K>) -> Bool {
 // No machine has the memory for more, and it keeps every sum of counts far from overflowing.
 pub const max_entries = 1 << 48
 
+// An importer's release has to find a value of this type, for any K and V. So keep the plainest one
+// valid, in which each field is empty, none or 0.
 pub spec type Entries<K: Ordered + Copy + Owned, V: Owned> {
   pub readonly keys: List<K>,
   pub readonly labels: List<Int>,
   pub readonly values: List<V>,
 
-  // The position of the one entry that's unlinked partway through an edit, or else -1.
-  pub readonly loose: Int,
+  // The position of the one entry that's unlinked partway through an edit.
+  loose_at: Int?,
 }
-  claim @labels.size == @values.size == @keys.size and -1 <= @loose < @keys.size
+  claim @labels.size == @values.size == @keys.size
+  claim if @loose_at is some(at) { 0 <= at < @keys.size }
   claim @keys.size <= max_entries
   claim is_ascending(@keys)
-  claim are_ids(@labels, @loose)
+  claim are_ids(@labels, @loose_at else -1)
 
 pub spec fn is_ascending<K: Ordered + Exact>(keys: [K]) -> Bool {
   opaque
@@ -80,10 +83,13 @@ pub spec fn are_ids(labels: [Int], loose: Int) -> Bool {
 }
 
 pub spec fn Entries.empty() -> Entries<K, V> {
-  Entries { keys: [], labels: [], values: [], loose: -1 }
+  Entries { keys: [], labels: [], values: [], loose_at: none }
 }
 
 pub spec fn Entries.size(self) -> Int { @keys.size }
+
+// The position of the unlinked entry, or else -1.
+pub spec fn Entries.loose(self) -> Int { @loose_at else -1 }
 
 pub spec fn Entries.has_ids_below(self, limit: Int) -> Bool {
   limit >= 0 and every label in @labels { label < limit }
@@ -216,7 +222,7 @@ pub spec fn Entries.counts(self, span: Span<K>, tally: Tally<K>, size: Int) -> B
   opaque
 
   (start, end) = (@rank(span.low), @rank(span.high))
-  size == end - start - Int(start <= @loose < end) and @tallies(start, end, tally)
+  size == end - start - Int(start <= @loose() < end) and @tallies(start, end, tally)
 }
 
 pub spec fn Entries.tallies(self, start: Int, end: Int, tally: Tally<K>) -> Bool {
@@ -240,19 +246,19 @@ pub spec fn Entries.tallies_label(
 
 // `longer` also has an unlinked entry.
 pub spec fn Entries.grows_to(self, longer: Entries<K, V>) -> Bool {
-  @loose == -1
-    and is_insertion(@keys, longer.keys, longer.loose)
-    and is_insertion(@labels, longer.labels, longer.loose)
-    and is_insertion(@values, longer.values, longer.loose)
+  @loose() == -1
+    and is_insertion(@keys, longer.keys, longer.loose())
+    and is_insertion(@labels, longer.labels, longer.loose())
+    and is_insertion(@values, longer.values, longer.loose())
 }
 
 // `linked` has this label for the unlinked entry.
 pub spec fn Entries.links_to(self, linked: Entries<K, V>, label: Int) -> Bool {
   identical(@keys, linked.keys)
     and identical(@values, linked.values)
-    and linked.loose == -1
-    and is_linking(@labels, linked.labels, @loose)
-    and linked.labels[@loose] == label
+    and linked.loose() == -1
+    and is_linking(@labels, linked.labels, @loose())
+    and linked.labels[@loose()] == label
 }
 
 pub spec fn Entries.has(self, key: K) -> Bool { @keys.get(@rank(:before(key))) == key }
@@ -262,9 +268,10 @@ pub spec fn Entries.get(self, key: K) -> V? { @values[try @keys.find_where(other
 pub spec fn Entries.with_entry(self, key: K, value: V) -> Entries<K, V> {
   opaque
 
-  require @loose == -1, not @has(key), @size() < max_entries
-  claim @grows_to(result) and result.loose == @rank(:before(key))
-  claim identical(result.keys[result.loose], key) and identical(result.values[result.loose], value)
+  require @loose() == -1, not @has(key), @size() < max_entries
+  claim @grows_to(result) and result.loose() == @rank(:before(key))
+  claim identical(result.keys[result.loose()], key)
+    and identical(result.values[result.loose()], value)
 
   at = @rank(:before(key))
   proof rank_divides(self, :before(key))
@@ -272,40 +279,40 @@ pub spec fn Entries.with_entry(self, key: K, value: V) -> Entries<K, V> {
     keys: inserted(@keys, at, key),
     labels: inserted(@labels, at, unlinked),
     values: inserted(@values, at, value),
-    loose: at,
+    loose_at: at,
   }
 }
 
 pub spec fn Entries.without_loose(self) -> Entries<K, V> {
   opaque
 
-  require @loose >= 0
+  require @loose() >= 0
   claim result.grows_to(self)
 
   Entries {
-    keys: removed(@keys, @loose),
-    labels: removed(@labels, @loose),
-    values: removed(@values, @loose),
-    loose: -1,
+    keys: removed(@keys, @loose()),
+    labels: removed(@labels, @loose()),
+    values: removed(@values, @loose()),
+    loose_at: none,
   }
 }
 
 pub spec fn Entries.with_label(self, label: LabelId) -> Entries<K, V> {
   opaque
 
-  require @loose >= 0
+  require @loose() >= 0
   claim @links_to(result, label)
 
-  Entries { ..self, labels: @labels.with_item_at(@loose, label), loose: -1 }
+  Entries { ..self, labels: @labels.with_item_at(@loose(), label), loose_at: none }
 }
 
 pub spec fn Entries.without_label(self, at: Int) -> Entries<K, V> {
   opaque
 
-  require @loose == -1, 0 <= at < @size()
-  claim result.loose == at and result.links_to(self, @labels[at])
+  require @loose() == -1, 0 <= at < @size()
+  claim result.loose() == at and result.links_to(self, @labels[at])
 
-  Entries { ..self, labels: @labels.with_item_at(at, unlinked), loose: at }
+  Entries { ..self, labels: @labels.with_item_at(at, unlinked), loose_at: at }
 }
 
 pub spec fn Entries.with_value(self, at: Int, value: V) -> Entries<K, V> {

@@ -52,7 +52,7 @@ pub proof fn leaf_says<K: Ordered + Copy + Owned, V: Owned>(
   claim every at, key in leaf.keys { identical(key, all.keys[start + at]) }
   claim every at, value in leaf.contents { identical(value, all.values[start + at]) }
   claim every at, label in leaf.labels {
-    label == all.labels[start + at] and (label == unlinked) == (start + at == all.loose)
+    label == all.labels[start + at] and (label == unlinked) == (start + at == all.loose())
   }
 }
 
@@ -98,8 +98,8 @@ pub proof fn rank_grows<K: Ordered + Copy + Owned, V: Owned>(
   cut: Cut<K>,
 ) {
   require shorter.grows_to(longer)
-  claim longer.rank(cut) == shorter.rank(cut) + Int(cut.is_after(longer.keys[longer.loose]))
-  claim is_shifted(shorter.rank(cut), longer.rank(cut), longer.loose)
+  claim longer.rank(cut) == shorter.rank(cut) + Int(cut.is_after(longer.keys[longer.loose()]))
+  claim is_shifted(shorter.rank(cut), longer.rank(cut), longer.loose())
 }
 
 proof fn growth_keeps_label<K: Ordered + Copy + Owned, V: Owned>(
@@ -117,7 +117,7 @@ proof fn growth_keeps_label<K: Ordered + Copy + Owned, V: Owned>(
   after_insertion(
     shorter.labels,
     longer.labels,
-    longer.loose,
+    longer.loose(),
     shorter.rank(cut),
     longer.rank(cut),
     label,
@@ -170,7 +170,7 @@ pub proof fn growth_elsewhere<K: Ordered + Copy + Owned, V: Owned>(
 ) {
   require shorter.grows_to(longer),
     span.low.precedes(span.high),
-    not span.has(longer.keys[longer.loose])
+    not span.has(longer.keys[longer.loose()])
   claim shorter.fills(span, leaf) == longer.fills(span, leaf) by {
     rank_grows(shorter, longer, span.high)
   }
@@ -187,12 +187,15 @@ pub proof fn growth_here<K: Ordered + Copy + Owned, V: Owned>(
   small: Leaf<K, V>,
   large: Leaf<K, V>,
 ) {
-  require shorter.grows_to(longer), span.has(longer.keys[longer.loose])
-  require small.grows_to(large, longer.loose - shorter.rank(span.low))
-  require identical(large.keys[longer.loose - shorter.rank(span.low)], longer.keys[longer.loose])
+  require shorter.grows_to(longer), span.has(longer.keys[longer.loose()])
+  require small.grows_to(large, longer.loose() - shorter.rank(span.low))
   require identical(
-    large.contents[longer.loose - shorter.rank(span.low)],
-    longer.values[longer.loose],
+    large.keys[longer.loose() - shorter.rank(span.low)],
+    longer.keys[longer.loose()],
+  )
+  require identical(
+    large.contents[longer.loose() - shorter.rank(span.low)],
+    longer.values[longer.loose()],
   )
   claim shorter.fills(span, small) == longer.fills(span, large)
 
@@ -214,7 +217,7 @@ pub proof fn linking_keeps_counts<K: Ordered + Copy + Owned, V: Owned>(
   spec start = loose.rank(span.low)
   spec end = loose.rank(span.high)
 
-  require loose.links_to(linked, label), not (start <= loose.loose < end)
+  require loose.links_to(linked, label), not (start <= loose.loose() < end)
 
   claim loose.counts(span, tally, size) == linked.counts(span, tally, size)
 
@@ -223,8 +226,8 @@ pub proof fn linking_keeps_counts<K: Ordered + Copy + Owned, V: Owned>(
       loose.tallies_label(start, end, tally, other)
         == linked.tallies_label(start, end, tally, other)
     } by {
-      after_linking(loose.labels, linked.labels, loose.loose, start, other)
-      after_linking(loose.labels, linked.labels, loose.loose, end, other)
+      after_linking(loose.labels, linked.labels, loose.loose(), start, other)
+      after_linking(loose.labels, linked.labels, loose.loose(), end, other)
     }
   }
 }
@@ -232,8 +235,8 @@ pub proof fn linking_keeps_counts<K: Ordered + Copy + Owned, V: Owned>(
 // One of these is the other with one more entry linked, which has this label.
 pub spec fn Entries.differs_by(self, other: Entries<K, V>, change: Change) -> Bool {
   change.label >= 0
-    and ((@loose == change.at and @links_to(other, change.label))
-      or (other.loose == change.at and other.links_to(self, change.label)))
+    and ((@loose() == change.at and @links_to(other, change.label))
+      or (other.loose() == change.at and other.links_to(self, change.label)))
 }
 
 pub proof fn change_keeps<K: Ordered + Copy + Owned, V: Owned>(
@@ -275,7 +278,7 @@ pub proof fn change_is_tallied<K: Ordered + Copy + Owned, V: Owned>(
     after.last(label),
   )
 
-  claim now.counts(span, after, if was.loose == -1 { size - 1 } else { size + 1 })
+  claim now.counts(span, after, if was.loose() == -1 { size - 1 } else { size + 1 })
 
   prove every other: LabelId { now.tallies_label(start, end, after, other) } by {
     change_keeps(was, now, Change { at, label }, start, other)
@@ -324,7 +327,7 @@ pub proof fn change_here<K: Ordered + Copy + Owned, V: Owned>(
   spec start = was.rank(span.low)
 
   require was.differs_by(now, change), was.is_leaf_of(span, before)
-  require if was.loose == -1 {
+  require if was.loose() == -1 {
     after.links_to(before, change.at - start)
   } else {
     before.links_to(after, change.at - start)

@@ -55,6 +55,7 @@ Stamp is Ordered
 
 type Events = LabelMap<Stamp, Text>' 'Stamp { time: 1, host: "a" }' '()'
 release_removal 'type Events = LabelMap<Int, Text, Set<Int>>' 1 'Set()'
+release_removal 'type Events = LabelMap<Moment, Text>' 'Moment.from_ms(5)' '()'
 
 release_recording 'type Events = LabelMap<Int, Text, Map<Text, Text>>' 'Map()'
 release_recording 'type Title = Text where 1 <= it.size <= 320

@@ -25,28 +25,7 @@ List<Stamp>, Box<Stamp>, Frozen<Request>
 new_importer << END
 import local/distinct_labels { LabelMap }
 
-type Usd = Decimal(2)
-type Port = Int where 1 <= it <= 65_535
-type Title = Text where 1 <= it.size <= 320
-type Host = Text where it.ends_with(".example")
-type UserId = distinct Text
-type Color = red | green | blue
-type Cause = code(Port) | message(Title)
-type Route = direct(Host) | via(Host, Route)
-type Filter = fn(Text) -> Bool
-
-data Stamp { time: Int, host: Text }
-Stamp is Ordered
-
-data Span { start: Moment, end: Moment } where start < end
-Span is Ordered
-
-type Version { parts: List<u8> }
-  claim @parts.size > 0
-Version is Ordered
-
-data Request { title: Title, headers: Map<Text, Text> }
-unique type Ticket { number: Port }
+$types
 
 $(echo "$maps" | awk '
   { print "fn new_map_" NR "() -> LabelMap<" $0 "> {" }

@@ -22,3 +22,27 @@ release_printing() {
   STET_CACHE="$PWD/../cache" stet release
   test "$(out/main)" = "$1"
 }
+
+# Types of many sorts, for a program to use as its keys, labels and values.
+types='pub type Usd = Decimal(2)
+pub type Port = Int where 1 <= it <= 65_535
+pub type Title = Text where 1 <= it.size <= 320
+pub type Host = Text where it.ends_with(".example")
+pub type UserId = distinct Text
+pub type Color = red | green | blue
+pub type Cause = code(Port) | message(Title)
+pub type Route = direct(Host) | via(Host, Route)
+pub type Filter = fn(Text) -> Bool
+
+pub data Stamp { time: Int, host: Text }
+Stamp is Ordered
+
+pub data Span { start: Moment, end: Moment } where start < end
+Span is Ordered
+
+pub type Version { parts: List<u8> }
+  claim @parts.size > 0
+Version is Ordered
+
+pub data Request { title: Title, headers: Map<Text, Text> }
+pub unique type Ticket { number: Port }'

@@ -378,6 +378,7 @@ fn BTree.merge_if_small(edit self, leaf: Int) {
 
   size = @leaves[leaf].size()
   if size > @shape.leaf_size / 4 { return }
+  proof about_root(self)
   if @size() == 0 {
     self = BTree.new(@shape)  // This frees the lists of nodes.
     return
@@ -406,10 +407,23 @@ fn BTree.merge_if_small(edit self, leaf: Int) {
 // Whether there's a leaf at this position and one after it, with no more than `room` entries in
 // all.
 fn BTree.fit_together(self, index: Int, position: Int, room: Int) -> Bool {
+  proved require @is_sound() and @is_branch(index) and @branches[index].has_leaves
+  claim never panics
+  claim if result {
+    @rank_at(index, position + 2) - @rank_at(index, position) <= room
+  }
+
   children = @branches[index].children
-  0 <= position < children.size - 1
-    and @leaves[children[position].node].size() + @leaves[children[position + 1].node].size()
-      <= room
+  if position < 0 or position >= children.size - 1 { return false }
+  (left, right) = (children[position].node, children[position + 1].node)
+  proof {
+    about_slot(self, index, position)
+    about_slot(self, index, position + 1)
+    leaf_is_held(self, left, Change {})
+    leaf_is_held(self, right, Change {})
+  }
+
+  @leaves[left].size() + @leaves[right].size() <= room
 }
 
 // Gives the leaf in this slot the entries of the next one, and frees that.

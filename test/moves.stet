@@ -28,6 +28,22 @@ fn move_disk_through_noise() {
   verify(log.labels_in(Range { start: :included(9_000_001) }) == later, "it's in its new range")
 }
 
+fn move_only_entry() {
+  var map = LabelMap<Int, Int>.new()
+  for n in 0..entry_count { _ = map.put(n, n, ()) }
+  for n in 0..entry_count - 1 { _ = map.remove(n) }
+
+  // These take about a hundredth of a second.
+  start = Clock.monotonic()
+  for key in 999_999..1_099_999 {
+    verify(map.move(key, key + 1), "the only entry is moved")
+    verify(Clock.monotonic() - start < 1s, "its moves don't pay for labels that have gone")
+  }
+
+  left = Summary { label: 999_999, first_key: 1_099_999, last_key: 1_099_999, count: 1 }
+  verify(map.labels_in(Range {}) == [left], "it's at its last key")
+}
+
 // Each entry moves once, in random order, from an even key to a random odd one. Its value is the
 // key that it should end up with.
 fn measure(label_count: Int) {
@@ -51,6 +67,7 @@ fn measure(label_count: Int) {
 
 fn main() {
   move_disk_through_noise()
+  move_only_entry()
   measure(6)
   measure(300)
   measure(entry_count)

@@ -1,8 +1,11 @@
 # What the scripts that count work share. They run it from the top folder.
 
+# The type of the loads. A script may set another that's in tests/work.tests.
+load=Load
+
 # Prints the average work of the call $1 on the load whose fields are $2.
 work() {
-  stet eval tests/work.tests --cost "Load { $2 }.run(:$1, each(0, 100))" | awk '
+  stet eval tests/work.tests --cost "$load { $2 }.run(:$1, each(0, 100))" | awk '
     /PANIC/ { exit 1 }
     /cost for 0:/ { building = $4 }
     /cost for 100:/ { all = $4 }

@@ -1,4 +1,4 @@
-// The loads whose work test/work.sh, test/one_label_work.sh and test/move_work.sh count.
+// The loads whose work is counted by test/work.sh and the other scripts whose names end that way.
 
 import distinct_labels { LabelMap, Range }
 
@@ -119,4 +119,37 @@ test "each load makes the calls that it's meant to" {
   load = Load { size: 100, order: each(Order.all), others: each(Others.all) }
   expect Call.all.map(call => load.run(call, 2))
     == [6, 6, 100, 20, 2, 2, 2, 2, 20, 20, 2, 2, 2, 2, 2]
+}
+
+// A map that had `peak` entries, each with a label of its own, and has kept just the last `size`.
+data Remnant { size: Int, peak: Int }
+
+type RemnantCall = move | replace | relabel | replace_match | relabel_match | list | summarize
+
+// Builds the map, and makes the call this many times. Each is about the oldest entry.
+fn Remnant.run(self, call: RemnantCall, times: Int) -> Int {
+  var map = LabelMap<Int, Int>.new(), total = 0
+  oldest = @peak - @size
+  for key in 0..@peak { _ = map.put(key, key, ()) }
+  for key in 0..oldest { _ = map.remove(key) }
+
+  for n in 0..times {
+    total += match call {
+      :move => Int(map.move(oldest + n, @peak + n))
+      :replace => Int(map.remove(oldest) is not none and map.put(oldest, oldest, ()) is none)
+      :relabel => Int(map.relabel(oldest, -1) == oldest and map.relabel(oldest, oldest) == -1)
+      :replace_match =>
+        map.remove_matches(oldest, Range {}) * Int(map.put(oldest, oldest, ()) is none)
+      :relabel_match =>
+        map.relabel_matches(oldest, Range {}, -1) * map.relabel_matches(-1, Range {}, oldest)
+      :list => map.labels_in(Range.closed(oldest, oldest)).size
+      :summarize => Int(map.summarize_matches(oldest, Range {}) is not none)
+    }
+  }
+
+  total
+}
+
+test "each remnant makes the calls that it's meant to" {
+  expect Remnant { size: each(1, 2, 50), peak: 100 }.run(each(RemnantCall.all), 3) == 3
 }

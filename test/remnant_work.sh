@@ -1,0 +1,13 @@
+#!/bin/sh
+# Bounds the work of the calls on a map that has shrunk, as test/work.sh does for one that has grown.
+set -eu
+
+. tests/count_work.sh
+
+# No call pays for the entries and labels that have gone, however few are left.
+load=Remnant
+for call in move replace relabel replace_match relabel_match list summarize; do
+  for size in 1 2 300; do
+    at_most $call 2 "size: $size, peak: 50_000" "size: $size, peak: 2000"
+  done
+done

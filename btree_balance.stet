@@ -378,12 +378,6 @@ fn BTree.merge_if_small(edit self, leaf: Int) {
 
   size = @leaves[leaf].size()
   if size > @shape.leaf_size / 4 { return }
-  proof about_root(self)
-  if @size() == 0 {
-    self = BTree.new(@shape)  // This frees the lists of nodes.
-    return
-  }
-
   parent = @leaf_parents[leaf]
   proof {
     about_leaf(self, leaf)

@@ -1,6 +1,7 @@
-// Checks that a long key costs only a few copies of itself. test/memory.sh measures `edit_around`.
+// Checks that a long key costs only a few copies of itself, and that an emptied map holds nothing.
+// test/memory.sh measures `edit_around`, and test/emptied_memory.sh measures `keep_emptied`.
 
-import distinct_labels { LabelMap }
+import distinct_labels { LabelMap, Range }
 import random
 import sim
 
@@ -56,4 +57,37 @@ fn edit_around(size: Int, label_count: Int, layout: Layout, padding: Int) -> Int
 
 test "the edits around a long key leave the other keys in place" {
   expect edit_around(2000, each(2, 1000), each(Layout.all), 100) == 2000
+}
+
+// How a map's entries are removed: by key in some order, by label, or by one label they all get.
+type Emptying = oldest_first | newest_first | scattered | by_label | relabeled
+
+fn emptied(size: Int, label_count: Int, emptying: Emptying) -> LabelMap<Text, Text, Text> {
+  var map = LabelMap<Text, Text, Text>.new()
+  for n in 0..size {
+    _ = map.put(n.zero_pad(6), "label {n % label_count}", "value {n}")
+  }
+
+  for n in 0..size {
+    match emptying {
+      :oldest_first => _ = map.remove(n.zero_pad(6))
+      :newest_first => _ = map.remove((size - 1 - n).zero_pad(6))
+      :scattered => _ = map.remove((n * 7919 % size).zero_pad(6))
+      :by_label => _ = map.remove_matches("label {n}", Range {})
+      :relabeled => _ = map.relabel_matches("label {n}", Range {}, "done")
+    }
+  }
+
+  _ = map.remove_matches("done", Range {})
+  map
+}
+
+// Fills and empties this many maps, one after another, and keeps them all. Returns their total
+// size.
+fn keep_emptied(count: Int, size: Int, label_count: Int, emptying: Emptying) -> Int {
+  List.filled_by(count, _ => emptied(size, label_count, emptying)).sum(map => map.size())
+}
+
+test "each way of emptying a map leaves no entry" {
+  expect keep_emptied(2, 600, each(1, 600), each(Emptying.all)) == 0
 }

@@ -170,9 +170,9 @@ fn LabelMap.remove_at(edit self, place: Place) -> Entry<L, V> {
   proof only_entry_is_added(@entries.all, was, at)
   proof all_are_counted(@entries.all.labels)
 
-  // This frees the lists of nodes. The tree doesn't do it itself, since a move may empty that for a
-  // moment, and would then have to rebuild the root's tally up to its label's id.
-  if @size() == 0 { @entries = BTree.new() }
+  // An emptied map gives back all its room. The tree mustn't do that by itself, since a move may
+  // empty it for a moment, and would then have to rebuild the root's tally up to its label's id.
+  if @size() == 0 { self = LabelMap.new() }
   entry
 }
 

@@ -11,3 +11,8 @@ for call in move replace relabel replace_match relabel_match list summarize; do
     at_most $call 2 "size: $size, peak: 50_000" "size: $size, peak: 2000"
   done
 done
+
+# Giving its memory back doesn't make a small map slow to empty and refill.
+for call in replace replace_match; do
+  at_most $call 2 "size: 1, peak: 1" "size: 2, peak: 2"
+done

@@ -1,5 +1,5 @@
 #!/bin/sh
-# Releases small programs that have a claim of their own, each as a new user would. Most take a
+# Releases small programs that have a claim or a `must` line, each as a new user would. Most take a
 # minute, since they prove the tree again for their types. Run this from the top folder.
 set -eu
 
@@ -50,6 +50,23 @@ fn main() {
 END
 }
 
+# A sum that has to be proved not to overflow. $1 is the call that it adds one to.
+release_one_more() {
+  release_printing 2 << END
+must only panic explicitly
+
+import local/distinct_labels { LabelMap, Range }
+
+fn one_more(events: LabelMap<Int, Text>) -> Int { events.$1 + 1 }
+
+fn main() {
+  var events = LabelMap<Int, Text>.new()
+  _ = events.put(1, "disk", ())
+  Console.print("{one_more(events)}")
+}
+END
+}
+
 release_removal 'data Stamp { time: Int, host: Text }
 Stamp is Ordered
 
@@ -60,3 +77,7 @@ release_removal 'type Events = LabelMap<Moment, Text>' 'Moment.from_ms(5)' '()'
 release_recording 'type Events = LabelMap<Int, Text, Map<Text, Text>>' 'Map()'
 release_recording 'type Title = Text where 1 <= it.size <= 320
 type Events = LabelMap<Int, Title>' '()'
+
+release_one_more 'size()'
+release_one_more 'count_entries_in(Range {})'
+release_one_more 'count_labels_in(Range {})'

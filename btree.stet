@@ -17,11 +17,11 @@ part proofs/search
 import ./appearances { First, are_noted, first_leaf_is_noted, note_first_leaf, note_later_leaf }
 import ./distinct_labels { Order, Summary }
 import ./entries {
-  Change, Cut, Entries, Span, chains_count_firsts, change_elsewhere, change_here, change_is_tallied,
-  firsts_in_first_leaf, growth_elsewhere, growth_here, growth_keeps_counts, rank_of_key,
-  keys_ascend, label_in_leaf, leaf_has_first, leaf_says, leaf_splits, leaves_join, link_in_leaf,
-  linking_keeps_counts, max_entries, range_divides, rank_divides, rank_grows, ranks_ascend,
-  tallies_join, tally_says,
+  Change, Count, Cut, Entries, Span, chains_count_firsts, change_elsewhere, change_here,
+  change_is_tallied, firsts_in_first_leaf, growth_elsewhere, growth_here, growth_keeps_counts,
+  rank_of_key, keys_ascend, label_in_leaf, leaf_has_first, leaf_says, leaf_splits, leaves_join,
+  link_in_leaf, linking_keeps_counts, max_entries, range_divides, rank_divides, rank_grows,
+  ranks_ascend, tallies_join, tally_says,
 }
 import ./labeling {
   after_linking, count_before, counted_if_present, firsts, firsts_grow, is_insertion, is_nth,

@@ -145,6 +145,8 @@ internal fn BTree.each_in<K: Key + Ordered + Copy + Owned, V: Owned, E>(
       about_leaf(self, last)
     }
 
+    // The loop ends because this leaf isn't empty.
+    prove @leaf_spans[index].high is not :highest and @start_of(index) < @end_of(index)
     (index, start) = (@next_node(@leaf_parents[index]), 0)
     proof leaves_are_in_order(self, index, last)
   }
@@ -384,6 +386,7 @@ internal fn BTree.labels_in<K: Key + Ordered + Copy + Owned, V: Owned, L: Key + 
   proved require @all.are_named(labels)
   claim never panics except ["deep recursion"]
   claim @all.are_summaries(result, range, labels)
+  claim result.all(summary => 0 <= summary.count <= max_entries)
   claim BTree.search_children.calls.size <= @height() * (result.size + 2)
 
   if range.is_backward() { return [] }
@@ -422,7 +425,7 @@ internal fn BTree.labels_in<K: Key + Ordered + Copy + Owned, V: Owned, L: Key + 
       label: labels.label(each.label),
       first_key: each.keys[each.at],
       last_key,
-      count,
+      count: Count(count),
     })
   }
 
@@ -440,6 +443,7 @@ fn BTree.labels_in_leaf<K: Key + Ordered + Copy + Owned, V: Owned, L: Key + Copy
   proved require @all.are_named(labels)
   claim never panics
   claim @all.are_summaries(result, range, labels)
+  claim result.all(summary => 0 <= summary.count <= max_entries)
 
   leaf = @leaves[index]
   (start, end) = (@start_in(index, range), @end_in(index, range))
@@ -468,7 +472,7 @@ fn BTree.labels_in_leaf<K: Key + Ordered + Copy + Owned, V: Owned, L: Key + Copy
       label: labels.label(leaf.label(at)),
       first_key: leaf.keys[at],
       last_key: leaf.keys[last],
-      count,
+      count: Count(count),
     })
   }
 

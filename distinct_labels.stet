@@ -12,7 +12,7 @@ part proofs/map, proofs/map_matches
 
 import ./btree { BTree, Matches, Place, call_visit, height_is_logarithmic }
 import ./entries {
-  Entries, is_ascending, key_is_at_rank, keys_ascend, keys_find_values, range_divides,
+  Count, Entries, is_ascending, key_is_at_rank, keys_ascend, keys_find_values, range_divides,
   keys_have_ranks, max_entries, rank_of_key,
 }
 import ./labeling {
@@ -51,7 +51,11 @@ pub fn LabelMap.new() -> LabelMap<K, L, V> {
 }
 
 // The number of entries.
-pub fn LabelMap.size(self) -> Int { @entries.size() }
+pub fn LabelMap.size(self) -> Int {
+  claim 0 <= result <= max_entries
+
+  Count(@entries.size())
+}
 
 // Returns the entry without copying it, or none if the key isn't in the map.
 pub fn LabelMap.get(self, key: K) -> read Entry<L, V>? {
@@ -266,6 +270,7 @@ pub fn LabelMap.labels_in(self, range: Range<K>) -> List<Summary<K, L>> {
 
   // Each one that's reported is in the range, with these first and last keys and this count.
   claim every summary in result { @is_summary_of(range, summary) }
+  claim result.all(summary => 0 <= summary.count <= max_entries)
 
   // They're in order of first appearance, and none is repeated.
   claim every j in 0..result.size {
@@ -289,10 +294,11 @@ pub fn LabelMap.count_labels_in(self, range: Range<K>) -> Int {
   claim terminates
   claim never panics except ["deep recursion"]
   claim result == @keys().count(key => @is_first_appearance(key, range))
+  claim 0 <= result <= max_entries
   claim BTree.search_children.calls.size <= @height() * (result + 2)
 
   proof firsts_are_counted(self, range)
-  @entries.count_labels_in(range, @labels.size())
+  Count(@entries.count_labels_in(range, @labels.size()))
 }
 
 // The number of entries in the range. It takes logarithmic time.
@@ -300,9 +306,10 @@ pub fn LabelMap.count_entries_in(self, range: Range<K>) -> Int {
   claim terminates
   claim never panics
   claim result == @keys().count(key => range.has(key))
+  claim 0 <= result <= max_entries
 
   proof range_is_counted(@entries.all, range, @entries.all.size())
-  @entries.count_entries_in(range)
+  Count(@entries.count_entries_in(range))
 }
 
 // Calls `visit` with each entry in the range, in order of key. It stops at the first call that
@@ -344,6 +351,8 @@ pub fn LabelMap.summarize_matches(self, label: L, range: Range<K>) -> Summary<K,
     @keys_with(label, range).size == 0
   }
 
+  claim if result is some(summary) { 0 <= summary.count <= max_entries }
+
   // It makes four searches, and each counts the label under at most 32 children at each level.
   claim BTree.count_under.calls.size <= 4 * 32 * @height()
 
@@ -353,7 +362,7 @@ pub fn LabelMap.summarize_matches(self, label: L, range: Range<K>) -> Summary<K,
     label,
     first_key: @entries.key(@entries.place_of(matches.label, matches.start)),
     last_key: @entries.key(@entries.place_of(matches.label, matches.end - 1)),
-    count: matches.size(),
+    count: Count(matches.size()),
   }
 }
 
@@ -401,6 +410,7 @@ pub fn LabelMap.relabel_matches(edit self, label: L, range: Range<K>, new_label:
   claim never panics except [map_is_full]
   claim before map_is_full() { (old self).is_full() }
   claim result == (old self).keys_with(label, range).size and @size() == (old self).size()
+  claim 0 <= result <= max_entries
   claim every key: K {
     identical(
       @entry_at(key),
@@ -416,7 +426,7 @@ pub fn LabelMap.relabel_matches(edit self, label: L, range: Range<K>, new_label:
 
   matches = @matches(label, range) else return 0
   proof matches_are_keys(self, matches, label, range)
-  if new_label == label { return matches.size() }
+  if new_label == label { return Count(matches.size()) }
 
   // Going up is quicker, since a label is cheapest to add to at its end. Each match leaves the old
   // label in turn, so the next always has the second number.
@@ -448,7 +458,7 @@ pub fn LabelMap.relabel_matches(edit self, label: L, range: Range<K>, new_label:
   }
 
   proof matches_are_keys(self, matches.first_few(0), label, range)
-  matches.size()
+  Count(matches.size())
 }
 
 // Removes each match, and returns how many there were. It takes logarithmic time, once and then for
@@ -457,6 +467,7 @@ pub fn LabelMap.remove_matches(edit self, label: L, range: Range<K>) -> Int {
   claim terminates
   claim never panics
   claim result == (old self).keys_with(label, range).size and @size() == (old self).size() - result
+  claim 0 <= result <= max_entries
   claim every key: K {
     identical(
       @entry_at(key),
@@ -494,7 +505,7 @@ pub fn LabelMap.remove_matches(edit self, label: L, range: Range<K>) -> Int {
   }
 
   proof matches_are_keys(self, matches.first_few(0), label, range)
-  matches.size()
+  Count(matches.size())
 }
 
 fn LabelMap.matches(self, label: L, range: Range<K>) -> Matches? {

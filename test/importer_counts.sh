@@ -1,6 +1,6 @@
 #!/bin/sh
 # Releases a program that may only panic explicitly, and that keeps every count that the
-# map gives out in a type from 0 to 2^48. So it may add them up too. Run this from the top folder.
+# map gives out in a type from 0 to 2^48. So it may add them up too.
 set -eu
 
 . tests/importing.sh

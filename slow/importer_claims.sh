@@ -27,12 +27,12 @@ type Events = LabelMap<Time, Label, Value>
 
 fn store(edit events: Events, key: Time, first: Label, label: Label, take value: Value) -> Label? {
   claim terminates
-  claim result == label and events.label_at(key) == label
+  claim result == some(label) and events.label_at(key) == some(label)
   claim events.entry_at(key) is some(entry) and identical(entry.value, old value)
 
   _ = events.put(key, first, value)
   _ = events.relabel(key, label)
-  events.get(key)?.label
+  (try events.get(key)).label
 }
 
 fn forget(edit events: Events, key: Time) {
@@ -85,7 +85,7 @@ fn main() {
   keys: (Time, Time) = ($2)
   labels: (Label, Label) = ($4)
   var events = Events.new()
-  is_stored = store(edit events, keys.0, labels.1, labels.0, $6) == labels.0
+  is_stored = store(edit events, keys.0, labels.1, labels.0, $6) == some(labels.0)
   counts = survey(events, Range {})
   forget(edit events, keys.0)
   size = events.size()

@@ -20,15 +20,17 @@ import ./entries {
   Change, Count, Cut, Entries, Span, chains_count_firsts, change_elsewhere, change_here,
   change_is_tallied, firsts_in_first_leaf, growth_elsewhere, growth_here, growth_keeps_counts,
   rank_of_key, keys_ascend, label_in_leaf, leaf_has_first, leaf_says, leaf_splits, leaves_join,
-  link_in_leaf, linking_keeps_counts, max_entries, range_divides, rank_divides, rank_grows,
-  ranks_ascend, tallies_join, tally_says,
+  link_in_leaf, linking_keeps_counts, max_entries, range_divides, range_meets_cut, rank_divides,
+  rank_grows, ranks_ascend, tallies_join, tally_says,
 }
 import ./labeling {
   after_linking, count_before, counted_if_present, firsts, firsts_grow, is_insertion, is_nth,
   last_is_counted, last_before,
 }
 import ./labels { LabelId, Labels }
-import ./leaf { Leaf, is_less, least_link_starts, max_leaf_size, starts_chain, stretch_says }
+import ./leaf {
+  Leaf, is_less, least_link_starts, lesser_link_starts, max_leaf_size, starts_chain, stretch_says,
+}
 import ./range { Range }
 import ./tally { Tally, dense_limit }
 import ./totals { Totals, leaf_fits, leaf_is_covered, max_pieces, tally_fits, tally_is_covered }

@@ -103,6 +103,9 @@ fn BTree.add_leaf(edit self, place: Place, take separator: K) -> Int {
 
 // Puts a node at a free index, and returns that.
 fn store<T>(edit nodes: List<T>, edit free: List<Int>, take node: T) -> Int {
+  proved require every index in free { 0 <= index < nodes.size }
+  claim never panics
+
   if free.pop() is some(index) {
     nodes[index] = node
     return index

@@ -333,6 +333,7 @@ pub fn LabelMap.each_in<K: Key + Ordered + Copy + Owned, L: Key + Copy + Owned, 
   proof {
     range_is_counted(@entries.all, range, @entries.all.size())
     keys_find_values(@entries.all)
+    prove identical(keys, @keys()[@entries.all.start(range)..@entries.all.end(range)])
   }
 
   @entries.each_in(range, visit)

@@ -7,7 +7,7 @@ part proofs/entries, proofs/firsts
 import ./distinct_labels { Summary }
 import ./labeling {
   after_insertion, after_linking, count_before, count_like, firsts, inserted, is_insertion,
-  is_linking, is_nth, is_part, is_shifted, last_before, removed, unlinked,
+  is_linking, is_nth, is_part, is_shifted, last_before, one_more_first, removed, unlinked,
 }
 import ./labels { LabelId, Labels }
 import ./leaf { Chain, Leaf, starts_chain }

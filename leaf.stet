@@ -261,6 +261,9 @@ internal fn Leaf.chains_starting_in(self, range: Range<K>) -> [Chain<K>] {
   claim if @is_linked() { @are_starting(result, range) }
 
   count = @chains.find_where(chain => not starts_chain(range, chain.link)) else @chains.size
+  prove every i in count..@chains.size { not starts_chain(range, @chains[i].link) } by {
+    lesser_link_starts(range, @chains[count].link, @chains[i].link)
+  }
 
   @chains[..count]
 }
@@ -410,6 +413,14 @@ internal fn Leaf.start_chain(edit self, at: Int, label: LabelId, take link: K?) 
   prove are_chains(@chains, @labels)
   prove count_before(@labels, @keys.size, label) == 1 by {
     counted_if_present(was.labels, 0, @keys.size, label)
+  }
+
+  prove every j in 0..@chains.size {
+    every i in 0..j {
+      not is_less(link, @chains[i].link) or is_less(link, @chains[j].link)
+    }
+  } by {
+    links_chain(link, @chains[i].link, @chains[j].link)
   }
 
   index = @chains.partition_point(other => not is_less(link, other.link))

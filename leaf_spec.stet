@@ -276,6 +276,15 @@ pub spec fn Leaf.are_starting(self, chains: [Chain<K>], range: Range<K>) -> Bool
     }
 }
 
+proof fn links_chain<K: Ordered>(a: K?, b: K?, c: K?) {
+  claim if is_less(a, b) and not is_less(c, b) { is_less(a, c) and not is_less(c, a) }
+}
+
+// If a link leads out of the range, so does any that's no greater.
+pub proof fn lesser_link_starts<K: Ordered>(range: Range<K>, lesser: K?, link: K?) {
+  claim if starts_chain(range, link) and not is_less(link, lesser) { starts_chain(range, lesser) }
+}
+
 pub proof fn least_link_starts<K: Ordered + Copy + Owned, V: Owned>(
   leaf: Leaf<K, V>,
   range: Range<K>,
@@ -283,6 +292,14 @@ pub proof fn least_link_starts<K: Ordered + Copy + Owned, V: Owned>(
   require leaf.is_linked(), leaf.size() > 0
   claim starts_chain(range, leaf.least_link())
     == any at in 0..leaf.size() { leaf.starts_at(range, at) }
+
+  prove every chain in leaf.chains {
+    if starts_chain(range, chain.link) { starts_chain(range, leaf.least_link()) }
+  } by {
+    lesser_link_starts(range, leaf.least_link(), chain.link)
+  }
+
+  prove leaf.starts_at(range, leaf.chains[0].first) == starts_chain(range, leaf.least_link())
 }
 
 pub proof fn stretch_says<K: Ordered + Copy + Owned, V: Owned>(

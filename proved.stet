@@ -1,5 +1,5 @@
 // A generic function is only proved for the types that something gives it. The demo's keys are
-// numbers, so this file has the claims checked for texts too. The package's users can't import it.
+// numbers, so this file has the claims checked for texts and lists too. Users can't import it.
 
 import ./distinct_labels { LabelMap, Order, Range }
 import ./labels { map_is_full }
@@ -40,4 +40,23 @@ pub fn visit_numbers(
 
   map.each_in(range, (other, _) => if other == key { fail Found {} })
   map.each_match(key, range, (other, _) => if other == key { fail Found {} }, order, limit)
+}
+
+// The prover finds the order of lists far harder than that of numbers or texts. Importers whose
+// keys have lists need many of the proofs' steps, which `stet prove --prune` would remove without
+// this.
+pub fn use_lists(edit map: LabelMap<List<Text>, Int>, key: List<Text>, range: Range<List<Text>>) {
+  _ = map.put(key, 1, ())
+  _ = map.relabel(key, 1)
+  _ = map.move(key, [])
+  _ = map.get(key)
+  _ = map.labels_in(range)
+  _ = map.count_labels_in(range)
+  _ = map.count_entries_in(range)
+  map.each_in(range, (_, _) => {})
+  _ = map.summarize_matches(1, range)
+  map.each_match(1, range, (_, _) => {})
+  _ = map.relabel_matches(1, range, 2)
+  _ = map.remove_matches(2, range)
+  _ = map.remove(key)
 }

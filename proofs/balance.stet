@@ -555,6 +555,7 @@ proof fn branch_split_keeps<K: Key + Ordered + Copy + Owned, V: Owned>(
   claim split.is_summarized(no_node, slot.branch)
 
   about_slot(joined, slot.branch, slot.position)
+  child_splits(joined.branches[slot.branch], split.branches[slot.branch], slot.position)
   prove split.are_ordered()
   prove every index, branch in split.branches {
     every position in 0..branch.children.size {
@@ -778,6 +779,7 @@ proof fn entries_double<K: Key + Ordered + Copy + Owned, V: Owned>(
   if not tree.branches[index].has_leaves {
     entries_double(tree, node, 0)
     entries_double(tree, node, 1)
+    cuts_ascend(tree, node, 2, tree.width(node))
   }
 }
 

@@ -23,6 +23,13 @@ proof fn about_slot<K: Key + Ordered + Copy + Owned, V: Owned>(
     <= tree.rank_at(index, position)
     <= tree.rank_at(index, position + 1)
     <= tree.rank_at(index, tree.width(index))
+
+  // The cuts are in order, and so are their ranks.
+  proof {
+    cuts_ascend(tree, index, 0, position)
+    cuts_ascend(tree, index, position, position + 1)
+    cuts_ascend(tree, index, position + 1, tree.width(index))
+  }
 }
 
 proof fn cuts_ascend<K: Key + Ordered + Copy + Owned, V: Owned>(
@@ -34,6 +41,11 @@ proof fn cuts_ascend<K: Key + Ordered + Copy + Owned, V: Owned>(
   require tree.is_wired(), tree.is_branch(index), 0 <= from <= to <= tree.width(index)
   claim from == to or tree.branches[index].cut(from).precedes(tree.branches[index].cut(to))
   claim tree.rank_at(index, from) <= tree.rank_at(index, to)
+
+  // Ranks follow the order of cuts.
+  if from < to {
+    ranks_ascend(tree.all, tree.branches[index].cut(from), tree.branches[index].cut(to))
+  }
 }
 
 proof fn about_branch<K: Key + Ordered + Copy + Owned, V: Owned>(tree: BTree<K, V>, index: Int) {
@@ -108,6 +120,8 @@ proof fn one_leaf_per_entry<K: Key + Ordered + Copy + Owned, V: Owned>(
   claim if tree.start_of(a) <= at < tree.end_of(a) and tree.start_of(b) <= at < tree.end_of(b) {
     a == b
   } by {
+    span_has_entry(tree.all, tree.leaf_spans[a], at)
+    span_has_entry(tree.all, tree.leaf_spans[b], at)
     one_leaf_per_cut(tree, a, b, :before(tree.all.keys[at]))
   }
 }
@@ -142,6 +156,9 @@ proof fn span_has_entry<K: Ordered + Copy + Owned, V: Owned>(
 ) {
   require 0 <= at < all.size()
   claim span.has(all.keys[at]) == (all.rank(span.low) <= at < all.rank(span.high))
+
+  rank_divides(all, span.low)
+  rank_divides(all, span.high)
 }
 
 proof fn leaf_is_held<K: Key + Ordered + Copy + Owned, V: Owned>(
@@ -428,6 +445,10 @@ proof fn key_is_in_span<K: Key + Ordered + Copy + Owned, V: Owned>(
   require tree.holds(Change {}), tree.is_leaf(leaf), 0 <= at < tree.leaves[leaf].size()
   claim tree.leaf_spans[leaf].has(tree.leaves[leaf].keys[at])
   claim tree.all.rank(:before(tree.leaves[leaf].keys[at])) == tree.start_of(leaf) + at
+
+  leaf_says(tree.all, tree.leaf_spans[leaf], tree.leaves[leaf])
+  span_has_entry(tree.all, tree.leaf_spans[leaf], tree.start_of(leaf) + at)
+  rank_of_key(tree.all, tree.start_of(leaf) + at)
 }
 
 proof fn place_is_in_leaf<K: Key + Ordered + Copy + Owned, V: Owned>(
@@ -437,6 +458,10 @@ proof fn place_is_in_leaf<K: Key + Ordered + Copy + Owned, V: Owned>(
 ) {
   require tree.holds(Change {}), tree.is_place_of(place, key)
   claim 0 <= place.at <= tree.leaves[place.leaf].size()
+
+  leaf_is_held(tree, place.leaf, Change {})
+  ranks_ascend(tree.all, tree.leaf_spans[place.leaf].low, :before(key))
+  ranks_ascend(tree.all, :before(key), tree.leaf_spans[place.leaf].high)
 }
 
 proof fn found_in_leaf<K: Key + Ordered + Copy + Owned, V: Owned>(
@@ -451,6 +476,11 @@ proof fn found_in_leaf<K: Key + Ordered + Copy + Owned, V: Owned>(
   require place.at == 0 or keys[place.at - 1] < key, place.at == keys.size or key <= keys[place.at]
 
   claim tree.is_found_at(place, key, keys.get(place.at) == key)
+
+  leaf_says(tree.all, span, tree.leaves[place.leaf])
+  ranks_ascend(tree.all, span.low, :before(key))
+  ranks_ascend(tree.all, :before(key), span.high)
+  rank_divides(tree.all, :before(key))
 }
 
 proof fn value_edit_keeps<K: Key + Ordered + Copy + Owned, V: Owned>(
@@ -470,6 +500,7 @@ proof fn value_edit_keeps<K: Key + Ordered + Copy + Owned, V: Owned>(
   require identical(after.contents, before.contents.with_item_at(place.at, value))
   require identical(after.keys, before.keys),
     identical(after.labels, before.labels),
+    identical(after.chains, before.chains),
     identical(after.outside, before.outside)
 
   claim now.is_valid()
@@ -629,6 +660,7 @@ proof fn climb_reaches<K: Key + Ordered + Copy + Owned, V: Owned>(
     or ((was.keys[at] < was.keys[last]) == (at < last)
       and (was.keys[at] == was.keys[last]) == (at == last))
 
+  keys_ascend(was, at, last)
   recount_keeps(begun, tree)
   about_slot(begun, slot.branch, slot.position)
   tally_says(was, branch.span, branch.tally, branch.size, label)
@@ -673,6 +705,7 @@ proof fn climb_passes<K: Key + Ordered + Copy + Owned, V: Owned>(
   )
 
   claim after.is_counted_up_to(stale.parent, was, at)
+  claim after.levels_from(stale.parent) == before.depth(index)
 
   change_is_tallied(was, after.all, at, label, stale.span, stale.tally, counted.tally, stale.size)
   counting_rises(before, after, was, index, at)

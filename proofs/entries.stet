@@ -100,6 +100,12 @@ pub proof fn rank_grows<K: Ordered + Copy + Owned, V: Owned>(
   require shorter.grows_to(longer)
   claim longer.rank(cut) == shorter.rank(cut) + Int(cut.is_after(longer.keys[longer.loose()]))
   claim is_shifted(shorter.rank(cut), longer.rank(cut), longer.loose())
+
+  // Keys that are arrays need these.
+  proof {
+    rank_divides(shorter, cut)
+    rank_divides(longer, cut)
+  }
 }
 
 proof fn growth_keeps_label<K: Ordered + Copy + Owned, V: Owned>(
@@ -159,6 +165,8 @@ proof fn growth_keeps_links<K: Ordered + Copy + Owned, V: Owned>(
   claim every label in labels {
     label == unlinked
       or longer.key_before(longer.rank(cut), label) == shorter.key_before(shorter.rank(cut), label)
+  } by {
+    if label != unlinked { growth_keeps_label(shorter, longer, cut, label) }
   }
 }
 
@@ -172,6 +180,7 @@ pub proof fn growth_elsewhere<K: Ordered + Copy + Owned, V: Owned>(
     span.low.precedes(span.high),
     not span.has(longer.keys[longer.loose()])
   claim shorter.fills(span, leaf) == longer.fills(span, leaf) by {
+    rank_grows(shorter, longer, span.low)
     rank_grows(shorter, longer, span.high)
   }
 

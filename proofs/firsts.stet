@@ -13,6 +13,47 @@ pub proof fn range_divides<K: Ordered + Copy + Owned, V: Owned>(
   }
 
   claim if range.is_backward() { all.start(range) == all.end(range) }
+
+  // The keys ascend, so the range's ends divide them.
+  prove every j in 0..all.size() {
+    every i in 0..j {
+      (not range.starts_after(all.keys[j]) or range.starts_after(all.keys[i]))
+        and (not range.ends_before(all.keys[i]) or range.ends_before(all.keys[j]))
+    }
+  } by {
+    keys_ascend(all, j, i)
+    range_follows_order(range, all.keys[i], all.keys[j])
+  }
+}
+
+// Which side of a cut each of the range's ends is on.
+pub proof fn range_meets_cut<K: Ordered + Copy + Owned, V: Owned>(
+  all: Entries<K, V>,
+  range: Range<K>,
+  cut: Cut<K>,
+) {
+  spec rank = all.rank(cut)
+
+  claim if cut is :before(key) {
+    if range.starts_after(key) { rank <= all.start(range) } else { all.start(range) <= rank }
+  }
+
+  claim if cut is :before(key) and not range.is_backward() {
+    if range.ends_before(key) { all.end(range) <= rank } else { rank <= all.end(range) }
+  }
+
+  range_divides(all, range)
+  rank_divides(all, cut)
+  if cut is :before(key) {
+    if rank > 0 { range_follows_order(range, all.keys[rank - 1], key) }
+    if rank < all.size() { range_follows_order(range, key, all.keys[rank]) }
+  }
+}
+
+proof fn range_follows_order<K: Ordered>(range: Range<K>, low: K, high: K) {
+  require not (high < low)
+  claim if range.starts_after(high) { range.starts_after(low) }
+  claim if range.ends_before(low) { range.ends_before(high) }
 }
 
 // The firsts in the leaf where they start are just that leaf's own.
@@ -56,6 +97,16 @@ pub proof fn first_in_later_leaf<K: Ordered + Copy + Owned, V: Owned>(
 
   claim all.firsts(range, offset + at + 1)
     == all.firsts(range, offset + at) + if leaf.starts_at(range, at) { [offset + at] } else { [] }
+
+  label = leaf.labels[at]
+  previous = last_before(all.labels, offset, label)
+  one_more_first(all.labels, all.start(range), offset + at)
+  leaf_says(all, span, leaf)
+  label_in_leaf(all, span, leaf, at, label)
+  link_in_leaf(all, span, leaf, 0, label)
+  prove starts_chain(range, leaf.outside_link(label)) == (previous < all.start(range)) by {
+    range_divides(all, range)
+  }
 }
 
 // The range starts before this leaf does.

@@ -59,6 +59,7 @@ proof fn range_is_counted<K: Ordered + Copy + Owned, V: Owned>(
   claim all.keys[..size].filter(key => range.has(key)) == wanted
   claim all.keys[..size].count(key => range.has(key)) == wanted.size
 
+  range_divides(all, range)
   if size > 0 { range_is_counted(all, range, size - 1) }
 }
 

@@ -146,7 +146,11 @@ proof fn first_is_relabeled<K: Key + Ordered + Copy + Owned, L: Key + Copy + Own
   one_id_is_gone(before.labels, after.labels, at, next)
 
   // Its number puts the entry in the range, so the only one that changed was a match.
-  prove was.is_match(before.keys[at], label, range)
+  prove was.is_match(before.keys[at], label, range) by {
+    numbers_ascend(before.labels, at, before.end(range), id)
+    range_divides(before, range)
+    keys_find_values(before)
+  }
 }
 
 proof fn one_id_is_gone(was: [Int], now: [Int], at: Int, end: Int) {

@@ -108,6 +108,12 @@ proof fn range_meets_leaf<K: Key + Ordered + Copy + Owned, V: Owned>(
     (start + at < tree.all.start(range)) == range.starts_after(key)
       and (range.is_backward() or (start + at >= tree.all.end(range)) == range.ends_before(key))
   }
+
+  leaf_is_held(tree, leaf, Change {})
+  leaf_says(tree.all, tree.leaf_spans[leaf], tree.leaves[leaf])
+  range_divides(tree.all, range)
+  range_meets_cut(tree.all, range, tree.leaf_spans[leaf].low)
+  range_meets_cut(tree.all, range, tree.leaf_spans[leaf].high)
 }
 
 proof fn leaves_are_in_order<K: Key + Ordered + Copy + Owned, V: Owned>(
@@ -121,10 +127,14 @@ proof fn leaves_are_in_order<K: Key + Ordered + Copy + Owned, V: Owned>(
     tree.leaf_spans[left].low.precedes(tree.leaf_spans[right].high)
   claim left == right or tree.is_left_of(left, right)
 
+  about_leaf(tree, left)
   about_leaf(tree, right)
   leaf_is_held(tree, left, Change {})
   one_leaf_per_cut(tree, left, right, tree.leaf_spans[left].low)
   one_leaf_per_cut(tree, left, right, tree.leaf_spans[right].low)
+  if left != right {
+    ranks_ascend(tree.all, tree.leaf_spans[left].high, tree.leaf_spans[right].low)
+  }
 }
 
 proof fn end_leaves_are_in_order<K: Key + Ordered + Copy + Owned, V: Owned>(
@@ -137,6 +147,11 @@ proof fn end_leaves_are_in_order<K: Key + Ordered + Copy + Owned, V: Owned>(
   claim first == last or tree.is_left_of(first, last)
 
   leaves_are_in_order(tree, first, last)
+}
+
+proof fn cuts_chain<K: Ordered>(a: Cut<K>, b: Cut<K>, c: Cut<K>, d: Cut<K>) {
+  require a.precedes(b), not c.precedes(b), c.precedes(d)
+  claim a.precedes(d)
 }
 
 proof fn parents_are_in_order<K: Key + Ordered + Copy + Owned, V: Owned>(
@@ -173,10 +188,15 @@ proof fn parents_are_in_order<K: Key + Ordered + Copy + Owned, V: Owned>(
     if right.position <= left.position {
       // The right one would then start before the left one ends.
       cuts_ascend(tree, left.branch, right.position, left.position + 1)
+    } else {
+      cuts_ascend(tree, left.branch, left.position + 1, right.position)
     }
   } else if a.parent is some(above_a) and b.parent is some(above_b) {
     if a.span.has_cut(b.span.low) { one_slot_per_cut(tree, above_a, above_b, b.span.low) }
     if b.span.has_cut(a.span.low) { one_slot_per_cut(tree, above_a, above_b, a.span.low) }
+    cuts_ascend(tree, left.branch, 0, left.position + 1)
+    cuts_ascend(tree, right.branch, right.position, b.children.size)
+    cuts_chain(a.span.low, a.cut(left.position + 1), b.cut(right.position), b.span.high)
   }
 }
 
@@ -214,6 +234,19 @@ proof fn least_link_tells<K: Key + Ordered + Copy + Owned, V: Owned>(
     leaf_has_first(tree.all, tree.leaf_spans[child.node], leaf, range, leaf.size())
   } else {
     least_links_tell(tree, range, child.node, tree.width(child.node))
+    least_of_links_starts(range, child.least_link, tree.branches[child.node].children)
+  }
+}
+
+proof fn least_of_links_starts<K: Ordered>(range: Range<K>, least: K?, children: [Child<K>]) {
+  require is_least(least, children)
+  claim starts_chain(range, least)
+    == any position in 0..children.size { starts_chain(range, children[position].least_link) }
+
+  prove every child in children {
+    if starts_chain(range, child.least_link) { starts_chain(range, least) }
+  } by {
+    lesser_link_starts(range, least, child.least_link)
   }
 }
 

@@ -107,3 +107,4 @@ release_with u32 '14, 13' Color ':red, :blue' Ticket 'Ticket { number: 7 }'
 release_with '(Duration, Title)' '(1s, "a"), (2s, "a")' 'Text?' '"disk", none' F64 0.5
 release_with 'List<Text>' '["a"], ["a", "b"]' Stamp \
   'Stamp { time: 1, host: "a" }, Stamp { time: 2, host: "a" }' '()' '()'
+release_with '[Int; 2]' '[1, 2], [1, 3]' 'List<Text>' '["a"], ["b"]' 'LabelMap<Int, Text>' 'LabelMap.new()'

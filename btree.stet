@@ -28,9 +28,7 @@ import ./labeling {
   last_is_counted, last_before,
 }
 import ./labels { LabelId, Labels }
-import ./leaf {
-  Leaf, is_less, least_link_starts, lesser_link_starts, max_leaf_size, starts_chain, stretch_says,
-}
+import ./leaf { Leaf, is_less, least_link_starts, max_leaf_size, starts_chain, stretch_says }
 import ./range { Range }
 import ./tally { Tally, dense_limit }
 import ./totals { Totals, leaf_fits, leaf_is_covered, max_pieces, tally_fits, tally_is_covered }

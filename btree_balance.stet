@@ -382,6 +382,8 @@ fn BTree.merge_if_small(edit self, leaf: Int) {
   size = @leaves[leaf].size()
   if size > @shape.leaf_size / 4 { return }
   parent = @leaf_parents[leaf]
+
+  // A leaf that has no neighbor is the only one, and so may be empty.
   proof {
     about_leaf(self, leaf)
     about_branch(self, parent.branch)
@@ -413,6 +415,8 @@ fn BTree.fit_together(self, index: Int, position: Int, room: Int) -> Bool {
   children = @branches[index].children
   if position < 0 or position >= children.size - 1 { return false }
   (left, right) = (children[position].node, children[position + 1].node)
+
+  // Both children are leaves, and each has just its span's entries.
   proof {
     about_slot(self, index, position)
     about_slot(self, index, position + 1)

@@ -462,7 +462,6 @@ fn BTree.labels_in_leaf<K: Key + Ordered + Copy + Owned, V: Owned, L: Key + Copy
     proof {
       prove at == wanted[summaries.size]
       stretch_says(leaf, stretch, start, end, at)
-      leaf_says(@all, @leaf_spans[index], leaf)
       label_in_leaf(@all, @leaf_spans[index], leaf, start, leaf.labels[at])
       label_in_leaf(@all, @leaf_spans[index], leaf, end, leaf.labels[at])
     }

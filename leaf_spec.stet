@@ -281,7 +281,7 @@ proof fn links_chain<K: Ordered>(a: K?, b: K?, c: K?) {
 }
 
 // If a link leads out of the range, so does any that's no greater.
-pub proof fn lesser_link_starts<K: Ordered>(range: Range<K>, lesser: K?, link: K?) {
+proof fn lesser_link_starts<K: Ordered>(range: Range<K>, lesser: K?, link: K?) {
   claim if starts_chain(range, link) and not is_less(link, lesser) { starts_chain(range, lesser) }
 }
 

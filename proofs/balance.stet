@@ -196,6 +196,7 @@ proof fn leaf_is_tallied<K: Ordered + Copy + Owned, V: Owned>(
 
   claim all.tallies(start, all.rank(span.high), after)
 
+  // The leaf changes a label's last key just if it counts that label.
   prove every label: LabelId { all.tallies_label(start, all.rank(span.high), after, label) } by {
     counted_if_present(all.labels, all.rank(span.low), all.rank(span.high), label)
   }
@@ -576,7 +577,7 @@ proof fn branch_split_keeps<K: Key + Ordered + Copy + Owned, V: Owned>(
   prove every index in 0..split.leaves.size {
     if split.is_leaf(index) { split.has_child(split.leaf_parents[index], true, index) }
   } by {
-    about_leaf(joined, index)
+    about_leaf(joined, index)  // It had a slot before the split.
   }
 
   prove every index, branch in split.branches {
@@ -587,6 +588,7 @@ proof fn branch_split_keeps<K: Key + Ordered + Copy + Owned, V: Owned>(
     }
   } by {
     if index == right {
+      // The new branch's children were the left one's.
       about_slot(joined, left, position + split.width(left))
     } else {
       about_slot(joined, index, position - Int(index == slot.branch and position > slot.position))

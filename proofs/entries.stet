@@ -142,7 +142,7 @@ pub proof fn growth_keeps_counts<K: Ordered + Copy + Owned, V: Owned>(
 
   (start, end) = (shorter.rank(span.low), shorter.rank(span.high))
   (new_start, new_end) = (longer.rank(span.low), longer.rank(span.high))
-  ranks_ascend(longer, span.low, span.high)
+  ranks_ascend(longer, span.low, span.high)  // The span's ends are still in order.
   prove every label: LabelId {
     shorter.tallies_label(start, end, tally, label)
       == longer.tallies_label(new_start, new_end, tally, label)

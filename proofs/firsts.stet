@@ -21,8 +21,8 @@ pub proof fn range_divides<K: Ordered + Copy + Owned, V: Owned>(
         and (not range.ends_before(all.keys[i]) or range.ends_before(all.keys[j]))
     }
   } by {
-    keys_ascend(all, j, i)
-    range_follows_order(range, all.keys[i], all.keys[j])
+    keys_ascend(all, j, i)                                // The later key is the greater.
+    range_follows_order(range, all.keys[i], all.keys[j])  // So it passes each end first.
   }
 }
 

@@ -197,6 +197,8 @@ proof fn last_is_removed<K: Key + Ordered + Copy + Owned, L: Key + Copy + Owned,
   if previous >= 0 {
     rank_of_key(after, previous)
     one_id_is_gone(before.labels, loose.labels, at, previous)
+
+    // It's before the entry that went, so it keeps its position and its number.
     after_insertion(after.labels, loose.labels, at, previous, previous, id)
   }
 }

@@ -194,8 +194,6 @@ proof fn parents_are_in_order<K: Key + Ordered + Copy + Owned, V: Owned>(
   } else if a.parent is some(above_a) and b.parent is some(above_b) {
     if a.span.has_cut(b.span.low) { one_slot_per_cut(tree, above_a, above_b, b.span.low) }
     if b.span.has_cut(a.span.low) { one_slot_per_cut(tree, above_a, above_b, a.span.low) }
-    cuts_ascend(tree, left.branch, 0, left.position + 1)
-    cuts_ascend(tree, right.branch, right.position, b.children.size)
     cuts_chain(a.span.low, a.cut(left.position + 1), b.cut(right.position), b.span.high)
   }
 }
@@ -242,12 +240,6 @@ proof fn least_of_links_starts<K: Ordered>(range: Range<K>, least: K?, children:
   require is_least(least, children)
   claim starts_chain(range, least)
     == any position in 0..children.size { starts_chain(range, children[position].least_link) }
-
-  prove every child in children {
-    if starts_chain(range, child.least_link) { starts_chain(range, least) }
-  } by {
-    lesser_link_starts(range, least, child.least_link)
-  }
 }
 
 proof fn least_links_tell<K: Key + Ordered + Copy + Owned, V: Owned>(

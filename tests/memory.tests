@@ -1,7 +1,7 @@
 // Checks that a long key costs only a few copies of itself, and that an emptied map holds nothing.
 // test/memory.sh measures `edit_around`, and test/emptied_memory.sh measures `keep_emptied`.
 
-import distinct_labels { LabelMap, Range }
+import distinct_labels { LabelMap, Range, Summary }
 import random
 import sim
 
@@ -90,4 +90,19 @@ fn keep_emptied(count: Int, size: Int, label_count: Int, emptying: Emptying) -> 
 
 test "each way of emptying a map leaves no entry" {
   expect keep_emptied(2, 600, each(1, 600), each(Emptying.all)) == 0
+}
+
+test "an emptied map lists just what's stored in it afterward" {
+  var map = emptied(1500, 1500, each(Emptying.all))
+  expect map.labels_in(Range {}) == []
+  for (key, label) in [("5", "label 1499"), ("3", "label 7"), ("9", "label 1499")] {
+    _ = map.put(key, label, "")
+  }
+
+  expect map.labels_in(Range {}) == [
+    Summary<Text, Text> { label: "label 7", first_key: "3", last_key: "3", count: 1 },
+    Summary<Text, Text> { label: "label 1499", first_key: "5", last_key: "9", count: 2 },
+  ]
+
+  expect map.summarize_matches("label 0", Range {}) is none
 }

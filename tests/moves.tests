@@ -44,6 +44,15 @@ test "an entry isn't moved onto another, whether or not they have the same label
   expect log.labels_in(Range {}) == small_log().labels_in(Range {})
 }
 
+test "a move onto the only other entry says not moved, and leaves both as they were" {
+  var log = Log.new()
+  _ = log.put(10, "timeout", "a")
+  _ = log.put(20, "disk", "b")
+  expect not log.move(10, 20)
+  expect entries_of(log)
+    == [(10, Entry { label: "timeout", value: "a" }), (20, Entry { label: "disk", value: "b" })]
+}
+
 test "a label's only entry keeps it, there and back" {
   var log = small_log()
   _ = log.relabel(40, "network")

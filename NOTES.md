@@ -1,7 +1,7 @@
 # Notes
 
 ## Open questions about the spec
-- What should a move do if another entry already has the new key? The ticket doesn't say. For now nothing changes and I'm told that it wasn't moved, since replacing that entry, as `put` would, loses an event and breaks rule 1. The answer is the same as for a missing old key, and `get` tells the two apart.
+None.
 
 ## Rules that must always hold
 1. The map holds what I stored. Adding, removing, relabeling or moving one entry changes no other.
@@ -15,7 +15,9 @@
 9. Following one label never pays for the other entries in the range, beyond the logarithm.
 10. A moved entry keeps its label and its value.
 11. Every listing, count, summary and visit finds a moved entry at its new key, and no longer at its old one.
-12. A move's work is logarithmic on average, however many entries lie between the two keys.
+12. A move's work is logarithmic on average, however many entries lie between the two keys, and whatever the map held before.
+13. My choice of key, label or value doesn't stop my release, apart from any limit that README.md names.
+14. An emptied map keeps no memory for the entries and labels that it once had.
 
 ## Other rules
 - A range that ends before it starts is empty, and isn't an error. Nor is following a label that the map doesn't hold.

@@ -67,6 +67,36 @@ fn main() {
 END
 }
 
+# What README.md says to write in place of `must not panic`, and for a label of a recursive type.
+release_without_panics() {
+  release_printing "1 1" << 'END'
+must only panic explicitly
+
+import local/distinct_labels { LabelMap, Range }
+
+type Route = direct(Text) | via(Text, Route)
+type Events = LabelMap<Int, Route>
+
+fn count(events: Events) -> Int {
+  claim never panics
+
+  events.count_entries_in(Range {})
+}
+
+fn purge(edit events: Events, route: Route) -> Int {
+  claim never panics except ["deep values"]
+
+  events.remove_matches(route, Range {})
+}
+
+fn main() {
+  var events = Events.new()
+  _ = events.put(1, :direct("a"), ())
+  Console.print("{count(events)} {purge(edit events, :direct("a"))}")
+}
+END
+}
+
 release_removal 'data Stamp { time: Int, host: Text }
 Stamp is Ordered
 
@@ -81,3 +111,5 @@ type Events = LabelMap<Int, Title>' '()'
 release_one_more 'size()'
 release_one_more 'count_entries_in(Range {})'
 release_one_more 'count_labels_in(Range {})'
+
+release_without_panics

@@ -32,7 +32,7 @@ fn store(edit events: Events, key: Time, first: Label, label: Label, take value:
 
   _ = events.put(key, first, value)
   _ = events.relabel(key, label)
-  (try events.get(key)).label
+  some((try events.get(key)).label)
 }
 
 fn forget(edit events: Events, key: Time) {

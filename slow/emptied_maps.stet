@@ -4,14 +4,11 @@
 
 import distinct_labels { LabelMap, Range, Summary }
 import unix
+import /test/support/answers { verify }
 
 const entry_count = 1_000_000
 
 type Removal = by_key | by_label
-
-fn verify(is_true: Bool, what: Str) {
-  if not is_true { panic("expected that {what}") }
-}
 
 fn emptied_map(removal: Removal) -> LabelMap<Int, Int> {
   var map = LabelMap<Int, Int>.new()

@@ -3,6 +3,7 @@
 
 import distinct_labels { Entry, LabelMap, Order, Range, Summary }
 import random
+import ./support/answers { verify }
 
 const slot_count = 400_000
 
@@ -16,10 +17,6 @@ type Trial<K: Key + Ordered + Copy + Owned> {
   map: LabelMap<K, Int, Int> = LabelMap.new(),
   rng: random.Rng = random.new(1),
   edits: Int = 0,
-}
-
-fn verify(is_true: Bool, what: Str) {
-  if not is_true { panic("expected that {what}") }
 }
 
 // A few labels are everywhere. The others each belong to a stretch of keys, for a while.

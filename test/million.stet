@@ -4,6 +4,7 @@
 
 import distinct_labels { LabelMap, Range, Summary }
 import random
+import ./support/answers { verify }
 
 const entry_count = 1_000_000
 const query_count = 5
@@ -31,10 +32,6 @@ fn time_of(work: fn()) -> Duration {
 fn print_time(name: Str, total: Duration, calls: Int = 1) {
   micros = F64(total.micros()) / F64(calls)
   Console.print("  {name.pad_end(16)}{micros.to_fixed(2).pad_start(10)} us")
-}
-
-fn verify(is_true: Bool, what: Str) {
-  if not is_true { panic("expected that {what}") }
 }
 
 // Queries ranges of half the keys. It keeps the best times, which a busy machine affects least.

@@ -2,16 +2,9 @@
 // answers, and that a few matches are found far more quickly than the range's entries are read.
 
 import distinct_labels { LabelMap, Order, Range, Summary }
+import ./support/answers { summary, verify }
 
 const entry_count = 1_000_000
-
-fn verify(is_true: Bool, what: Str) {
-  if not is_true { panic("expected that {what}") }
-}
-
-fn summary(label: Str, first_key: Int, last_key: Int, count: Int) -> Summary<Int, Text> {
-  Summary { label, first_key, last_key, count }
-}
 
 fn follow_disk_through_noise() {
   var log = LabelMap<Int, Text>.new(), newest = List<Int>()

@@ -1,6 +1,7 @@
 // These tests see only what a user of the package does.
 
 import distinct_labels { Entry, LabelMap, Range, Summary }
+import ./helpers { Stopped, Ticket }
 
 test "an entry is stored, replaced, relabeled and removed" {
   var log = LabelMap<Int, Text, Text>.new()
@@ -18,8 +19,6 @@ test "removing or relabeling a missing key changes nothing" {
   expect log.remove(6) is none and log.relabel(6, "disk") is none
   expect log.size() == 1 and log.get(6) is none and log.get(5)?.label == "dns"
 }
-
-data Stopped { key: Int }
 
 test "a visit stops at its first failure" {
   var log = LabelMap<Int, Text>.new()
@@ -101,8 +100,6 @@ test "editing a copy leaves the original alone" {
   _ = other.relabel(0, "disk")
   expect log.count_labels_in(Range {}) == 2 and other.count_labels_in(Range {}) == 1
 }
-
-unique type Ticket { number: Int }
 
 // This only compiles if `get` lends the stored entry.
 fn label_of(tickets: LabelMap<Int, Text, Ticket>, key: Int) -> Str? { tickets.get(key)?.label }

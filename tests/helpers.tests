@@ -1,8 +1,14 @@
-// A small log for the examples to start from, and ways to read it back.
+// What these tests share: a small log to start from, ways to read it back, and two sample types.
 
-import distinct_labels { Entry, LabelMap, Order, Range, Summary }
+import distinct_labels { Entry, LabelMap, Order, Range }
 
 pub type Log = LabelMap<Int, Text, Text>
+
+// A value that can't be copied.
+pub unique type Ticket { pub number: Int }
+
+// What a visit fails with.
+pub data Stopped { key: Int }
 
 // The keys are 10 to 80, and the values "a" to "h".
 pub fn small_log() -> Log {
@@ -12,10 +18,6 @@ pub fn small_log() -> Log {
   }
 
   log
-}
-
-pub fn summary(label: Str, first_key: Int, last_key: Int, count: Int) -> Summary<Int, Text> {
-  Summary { label, first_key, last_key, count }
 }
 
 pub fn visited(log: Log, label: Str, range: Range<Int>, order: Order, limit: Int? = none) -> Text {

@@ -1,7 +1,8 @@
 // Follows one label through a range, as a user of the package would.
 
 import distinct_labels { Entry, LabelMap, Order, Range }
-import ./helpers { Log, entries_of, small_log, summary, visited }
+import /test/support/answers { summary }
+import ./helpers { Log, Stopped, Ticket, entries_of, small_log, visited }
 
 test "a label is summarized by its matches alone" {
   log = small_log()
@@ -41,8 +42,6 @@ test "a limit of 0 or less, a backward range and an unknown label visit nothing"
   expect visited(log, "disk", Range.closed(80, 20), order) == ""
   expect visited(log, "network", Range {}, order) == ""
 }
-
-data Stopped { key: Int }
 
 fn visit_until_30(edit shown: List<Text>, limit: Int?) {
   small_log().each_match("timeout", Range {}, (key, entry) => {
@@ -107,8 +106,6 @@ test "removing matches can empty a map, whose keys may be the least and greatest
   expect log.remove_matches("disk", Range {}) == 1002 and log.size() == 0
   expect log.put(5, "dns", "") is none and log.labels_in(Range {}) == [summary("dns", 5, 5, 1)]
 }
-
-unique type Ticket { number: Int }
 
 test "matches whose values can't be copied are relabeled, lent and removed" {
   var tickets = LabelMap<Int, Text, Ticket>.new(), numbers = List<Int>()

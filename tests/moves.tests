@@ -1,7 +1,8 @@
 // Corrects an entry's key, as a user of the package would.
 
 import distinct_labels { Entry, LabelMap, Range }
-import ./helpers { Log, entries_of, small_log, summary, visited }
+import /test/support/answers { summary }
+import ./helpers { Log, Ticket, entries_of, small_log, visited }
 
 test "a moved entry is under its new key, and nothing is under the old one" {
   var log = small_log()
@@ -78,8 +79,6 @@ test "a map's only entry moves from the least Int to the greatest" {
   expect log.labels_in(Range {}) == [summary("dns", greatest, greatest, 1)]
   expect entries_of(log) == [(greatest, Entry { label: "dns", value: "a" })]
 }
-
-unique type Ticket { number: Int }
 
 test "a value that can't be copied is moved, under a key that has two parts" {
   var tickets = LabelMap<(Text, Int), Text, Ticket>.new()

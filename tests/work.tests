@@ -1,6 +1,7 @@
 // The loads whose work is counted by test/work.sh and the other scripts whose names end that way.
 
 import distinct_labels { LabelMap, Range }
+import ./helpers { Stopped }
 
 type Order = ascending | descending | scattered
 
@@ -23,8 +24,6 @@ type Call =
   | replace_match
   | move_rare
   | trade_keys
-
-data Stopped {}
 
 data Load {
   size: Int,
@@ -95,7 +94,7 @@ fn Load.run(self, call: Call, times: Int) -> Int {
         visits
       }
       :fail_at_once => {
-        map.each_match(0, range, (_, _) => fail Stopped {}) catch _ { total += 1 }
+        map.each_match(0, range, (at, _) => fail Stopped { key: at }) catch _ { total += 1 }
         0
       }
 

@@ -5,6 +5,7 @@
 import distinct_labels { LabelMap, Range, Summary }
 import random
 import ./support/answers { verify }
+import ./support/stopwatch { print_time, report, time_of }
 
 const entry_count = 1_000_000
 const query_count = 5
@@ -21,17 +22,6 @@ fn scan(labels: [Int], start: Int, end: Int) -> List<Summary<Int, Int>> {
   }
 
   seen.values()
-}
-
-fn time_of(work: fn()) -> Duration {
-  start = Clock.monotonic()
-  work()
-  Clock.monotonic() - start
-}
-
-fn print_time(name: Str, total: Duration, calls: Int = 1) {
-  micros = F64(total.micros()) / F64(calls)
-  Console.print("  {name.pad_end(16)}{micros.to_fixed(2).pad_start(10)} us")
 }
 
 // Queries ranges of half the keys. It keeps the best times, which a busy machine affects least.
@@ -64,17 +54,14 @@ fn measure(label_count: Int, is_shuffled: Bool) {
   if is_shuffled { rng.shuffle(edit keys) }
 
   var map = LabelMap<Int, Int>.new()
-  putting = time_of(() => for key in keys { _ = map.put(key, key % label_count, ()) })
-  print_time("put", putting, entry_count)
+  _ = report("put", () => for key in keys { _ = map.put(key, key % label_count, ()) }, entry_count)
 
   labels = List.filled_by(entry_count, _ => rng.below(label_count))
-  relabeling = time_of(() => for key in keys { _ = map.relabel(key, labels[key]) })
-  print_time("relabel", relabeling, entry_count)
+  _ = report("relabel", () => for key in keys { _ = map.relabel(key, labels[key]) }, entry_count)
 
   query(map, labels, label_count)
 
-  removing = time_of(() => for key in keys { _ = map.remove(key) })
-  print_time("remove", removing, entry_count)
+  _ = report("remove", () => for key in keys { _ = map.remove(key) }, entry_count)
   verify(map.size() == 0 and map.labels_in(Range {}).is_empty(), "nothing is left")
 }
 

@@ -3,6 +3,7 @@
 import distinct_labels { LabelMap, Range, Summary }
 import random
 import ./support/answers { summary, verify }
+import ./support/stopwatch { report, time_of }
 
 const entry_count = 1_000_000
 
@@ -27,11 +28,13 @@ fn move_only_entry() {
   for n in 0..entry_count - 1 { _ = map.remove(n) }
 
   // These take about a hundredth of a second.
-  start = Clock.monotonic()
-  for key in 999_999..1_099_999 {
-    verify(map.move(key, key + 1), "the only entry is moved")
-    verify(Clock.monotonic() - start < 1s, "its moves don't pay for labels that have gone")
-  }
+  moving = time_of(
+    () => for key in 999_999..1_099_999 {
+      verify(map.move(key, key + 1), "the only entry is moved")
+    }
+  )
+
+  verify(moving < 1s, "its moves don't pay for labels that have gone")
 
   left = Summary { label: 999_999, first_key: 1_099_999, last_key: 1_099_999, count: 1 }
   verify(map.labels_in(Range {}) == [left], "it's at its last key")
@@ -40,6 +43,7 @@ fn move_only_entry() {
 // Each entry moves once, in random order, from an even key to a random odd one. Its value is the
 // key that it should end up with.
 fn measure(label_count: Int) {
+  Console.print("{label_count.with_commas()} labels")
   var rng = random.new(1), order = List.filled_by(entry_count, n => n)
   rng.shuffle(edit order)
   var map = LabelMap<Int, Int, Int>.new(), new_keys = List.filled_by(entry_count, n => 2 * n + 1)
@@ -47,10 +51,13 @@ fn measure(label_count: Int) {
   for n, new_key in new_keys { _ = map.put(2 * n, new_key / 2 % label_count, new_key) }
   moves = order.map(n => (2 * n, new_keys[n]))
 
-  start = Clock.monotonic()
-  for (key, new_key) in moves { verify(map.move(key, new_key), "each entry is moved") }
-  micros = F64((Clock.monotonic() - start).micros()) / F64(entry_count)
-  Console.print("{label_count.with_commas()} labels: {micros.to_fixed(2)} us for a move")
+  _ = report(
+    "move",
+    calls: entry_count,
+    work: () => for (key, new_key) in moves {
+      verify(map.move(key, new_key), "each entry is moved")
+    },
+  )
 
   verify(map.size() == entry_count, "no entry is lost")
   map.each_in(Range {}, (key, entry) => {

@@ -3,8 +3,12 @@
 
 import distinct_labels { LabelMap, Order, Range, Summary }
 import ./support/answers { summary, verify }
+import ./support/stopwatch { report }
 
 const entry_count = 1_000_000
+
+// A query is timed this many times. An edit can only be timed once.
+const tries = 5
 
 fn follow_disk_through_noise() {
   var log = LabelMap<Int, Text>.new(), newest = List<Int>()
@@ -25,20 +29,6 @@ fn follow_disk_through_noise() {
   verify(log.labels_in(Range.closed(99_999, 900_000)) == left, "the other entries are left")
 }
 
-// Prints and returns the best time of a few tries, which a busy machine affects least.
-fn report(name: Str, work: fn(), tries: Int = 5, calls: Int = 1) -> Duration {
-  var best = 1h
-  for _ in 0..tries {
-    start = Clock.monotonic()
-    work()
-    best = min(best, Clock.monotonic() - start)
-  }
-
-  micros = F64(best.micros()) / F64(calls)
-  Console.print("  {name.pad_end(24)}{micros.to_fixed(2).pad_start(10)} us")
-  best
-}
-
 // The labels take turns. It follows the last of them through the middle of the keys.
 fn measure(label_count: Int) {
   Console.print("{label_count.with_commas()} labels")
@@ -47,7 +37,7 @@ fn measure(label_count: Int) {
   (label, range) = (label_count - 1, Range.half_open(1000, entry_count - 1000))
 
   var keys = List<Int>()
-  scanning = report("a scan", () => {
+  scanning = report("a scan", tries: tries, work: () => {
     keys.clear()
     map.each_in(range, (key, entry) => if entry.label == label { keys.push(key) })
   })
@@ -56,6 +46,7 @@ fn measure(label_count: Int) {
   summarizing = report(
     "summarize",
     calls: 10,
+    tries: tries,
     work: () => for _ in 0..10 {
       verify(map.summarize_matches(label, range) == expected, "a summary agrees with a scan")
     },
@@ -68,6 +59,7 @@ fn measure(label_count: Int) {
     visiting = report(
       "visit ten, {order}",
       calls: 10,
+      tries: tries,
       work: () => for _ in 0..10 { visit(map, label, range, order, in_order.first_items(10)) },
     )
 
@@ -76,15 +68,16 @@ fn measure(label_count: Int) {
       "visit each, {order}",
       () => visit(map, label, range, order, in_order),
       calls: keys.size,
+      tries: tries,
     )
   }
 
-  _ = report("relabel each", tries: 1, calls: keys.size, work: () => {
+  _ = report("relabel each", calls: keys.size, work: () => {
     verify(map.relabel_matches(label, range, -1) == keys.size, "the matches are relabeled")
   })
 
   verify(map.summarize_matches(-1, Range {}) == Summary { ..expected, label: -1 }, "no other is")
-  _ = report("remove each", tries: 1, calls: keys.size, work: () => {
+  _ = report("remove each", calls: keys.size, work: () => {
     verify(map.remove_matches(-1, Range {}) == keys.size, "the matches are removed")
   })
 

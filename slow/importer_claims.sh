@@ -6,7 +6,7 @@
 # Each type of key takes a few minutes. To try just one, name it, as in `slow/importer_claims.sh Int`.
 set -eu
 
-. tests/importing.sh
+. test/support/importing.sh
 
 only=${1:-}
 

@@ -3,7 +3,7 @@
 # minute, since they prove the tree again for their types. Run this from the top folder.
 set -eu
 
-. tests/importing.sh
+. test/support/importing.sh
 
 # A claim that rests on `remove`'s. $1 declares Events, $2 is a key and $3 is a value.
 release_removal() {
@@ -97,16 +97,15 @@ fn main() {
 END
 }
 
-release_removal 'data Stamp { time: Int, host: Text }
-Stamp is Ordered
+release_removal "$stamp_type
 
-type Events = LabelMap<Stamp, Text>' 'Stamp { time: 1, host: "a" }' '()'
+type Events = LabelMap<Stamp, Text>" 'Stamp { time: 1, host: "a" }' '()'
 release_removal 'type Events = LabelMap<Int, Text, Set<Int>>' 1 'Set()'
 release_removal 'type Events = LabelMap<Moment, Text>' 'Moment.from_ms(5)' '()'
 
 release_recording 'type Events = LabelMap<Int, Text, Map<Text, Text>>' 'Map()'
-release_recording 'type Title = Text where 1 <= it.size <= 320
-type Events = LabelMap<Int, Title>' '()'
+release_recording "$title_type
+type Events = LabelMap<Int, Title>" '()'
 
 release_one_more 'size()'
 release_one_more 'count_entries_in(Range {})'

@@ -3,13 +3,12 @@
 # emptied.
 set -eu
 
+. test/support/costs.sh
+
 # Prints how many bytes one more kept map adds to the most heap that a run holds. The arguments are
 # the number of entries, the number of labels and the way of emptying.
 kept_bytes() {
-  stet eval tests/memory.tests --cost "keep_emptied(each(2, 3), $1, $2, :$3)" | awk '
-    /PANIC/ { exit 1 }
-    /cost for/ { heap[runs++] = $9 }
-    END { if (runs != 2 || heap[1] <= heap[0]) exit 1; print heap[1] - heap[0] }'
+  extra_cost heap tests/memory.tests "keep_emptied(each(2, 3), $1, $2, :$3)"
 }
 
 limit=$(kept_bytes 0 1 oldest_first)

@@ -3,7 +3,7 @@
 # have to prove the package's claims again, as it would if a `pub` function had a `proved require`.
 set -eu
 
-. tests/importing.sh
+. test/support/importing.sh
 
 new_importer << 'END'
 import local/distinct_labels { LabelMap, Range }

@@ -3,7 +3,7 @@
 # map gives out in a type from 0 to 2^48. So it may add them up too.
 set -eu
 
-. tests/importing.sh
+. test/support/importing.sh
 
 release_printing "(1, 1, 1, 1, 1) (1, 1)" << 'END'
 must only panic explicitly

@@ -4,7 +4,7 @@
 # slow/importer_claims.sh proves claims about all the calls, for fewer types.
 set -eu
 
-. tests/importing.sh
+. test/support/importing.sh
 
 # Each line has the types of a key, a label and a value.
 maps='u8, Bool, F64

@@ -3,6 +3,8 @@
 # random edits with one key short and then long, and compares the most heap that each run held.
 set -eu
 
+. test/support/costs.sh
+
 padding=1000000
 
 # A key is in its leaf, and may be a separator and a link. In each of these maps' two levels of
@@ -13,13 +15,8 @@ status=0
 for labels in 2 1000 3000; do
   for layout in mixed runs skewed; do
     call="edit_around(100_000, $labels, :$layout, each(1, $padding))"
-    copies=$(stet eval tests/memory.tests --cost "$call" | awk -v padding=$padding '
-      /PANIC/ { exit 1 }
-      /cost for/ { heap[runs++] = $9 }
-      END {
-        if (runs != 2 || heap[1] <= heap[0]) exit 1
-        printf "%.0f\n", (heap[1] - heap[0]) / padding
-      }')
+    bytes=$(extra_cost heap tests/memory.tests "$call")
+    copies=$(((bytes + padding / 2) / padding))
     echo "$copies copies with $labels labels, $layout"
     if [ "$copies" -gt $limit ]; then
       echo "expected at most $limit" >&2

@@ -2,7 +2,7 @@
 # Bounds the work of a move, as test/work.sh does for the other edits.
 set -eu
 
-. tests/count_work.sh
+. test/support/costs.sh
 
 # A move doesn't pay for the entries between its two keys, or for their labels.
 for call in move_rare trade_keys; do

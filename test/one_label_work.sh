@@ -2,7 +2,7 @@
 # Bounds the work of the calls that follow one label, as test/work.sh does for the others.
 set -eu
 
-. tests/count_work.sh
+. test/support/costs.sh
 
 # Following one label doesn't pay for the range's other entries, for matches that it doesn't come to
 # or for other labels.

@@ -2,7 +2,7 @@
 # Bounds the work of the calls on a map that has shrunk, as test/work.sh does for one that has grown.
 set -eu
 
-. tests/count_work.sh
+. test/support/costs.sh
 
 # No call pays for the entries and labels that have gone, however few are left.
 load=Remnant

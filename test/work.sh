@@ -3,7 +3,7 @@
 # call does, and its count doesn't depend on how busy the machine is.
 set -eu
 
-. tests/count_work.sh
+. test/support/costs.sh
 
 # Thirty-two times the entries only add a level to the tree, whatever order they came in.
 for call in list count_labels count_entries visit_ten get relabel replace; do

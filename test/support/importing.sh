@@ -23,19 +23,23 @@ release_printing() {
   test "$(out/main)" = "$1"
 }
 
-# Types of many sorts, for a program to use as its keys, labels and values.
-types='pub type Usd = Decimal(2)
+# Declarations for a program to use as its keys, labels and values. `types` has many sorts, including
+# the two that a small program may want alone.
+title_type='type Title = Text where 1 <= it.size <= 320'
+stamp_type='data Stamp { time: Int, host: Text }
+Stamp is Ordered'
+
+types="pub $title_type
+pub $stamp_type
+
+"'pub type Usd = Decimal(2)
 pub type Port = Int where 1 <= it <= 65_535
-pub type Title = Text where 1 <= it.size <= 320
 pub type Host = Text where it.ends_with(".example")
 pub type UserId = distinct Text
 pub type Color = red | green | blue
 pub type Cause = code(Port) | message(Title)
 pub type Route = direct(Host) | via(Host, Route)
 pub type Filter = fn(Text) -> Bool
-
-pub data Stamp { time: Int, host: Text }
-Stamp is Ordered
 
 pub data Span { start: Moment, end: Moment } where start < end
 Span is Ordered

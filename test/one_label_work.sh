@@ -7,8 +7,8 @@ set -eu
 # Following one label doesn't pay for the range's other entries, for matches that it doesn't come to
 # or for other labels.
 for call in summarize oldest_ten newest_ten fail_at_once relabel_match replace_match; do
-  for order in ascending descending scattered; do
-    at_most $call 2 "$large, order: :$order" "$small, order: :$order"
+  for arrival in ascending descending scattered; do
+    at_most $call 2 "$large, arrival: :$arrival" "$small, arrival: :$arrival"
   done
 
   at_most $call 2 "$large, labels: 50_000" "$large, labels: 5000"

@@ -7,8 +7,8 @@ set -eu
 
 # Thirty-two times the entries only add a level to the tree, whatever order they came in.
 for call in list count_labels count_entries visit_ten get relabel replace; do
-  for order in ascending descending scattered; do
-    at_most $call 2 "$large, order: :$order" "$small, order: :$order"
+  for arrival in ascending descending scattered; do
+    at_most $call 2 "$large, arrival: :$arrival" "$small, arrival: :$arrival"
   done
 done
 

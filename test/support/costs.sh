@@ -15,12 +15,9 @@ extra_cost() {
     }'
 }
 
-# The type of the loads. A script may set another that's in tests/work.tests.
-load=Load
-
-# Prints the average work of the call $1 on the load whose fields are $2.
+# Prints the average work of the call $1 on the Load in tests/work.tests whose fields are $2.
 work() {
-  total=$(extra_cost work tests/work.tests "$load { $2 }.run(:$1, each(0, 100))") || return
+  total=$(extra_cost work tests/work.tests "Load { $2 }.run(:$1, each(0, 100))") || return
   echo $((total / 100))
 }
 

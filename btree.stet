@@ -19,13 +19,13 @@ import ./distinct_labels { Order, Summary }
 import ./entries {
   Change, Count, Cut, Entries, Span, chains_count_firsts, change_elsewhere, change_here,
   change_is_tallied, firsts_in_first_leaf, growth_elsewhere, growth_here, growth_keeps_counts,
-  rank_of_key, keys_ascend, label_in_leaf, leaf_has_first, leaf_says, leaf_splits, leaves_join,
-  link_in_leaf, linking_keeps_counts, max_entries, range_divides, range_meets_cut, rank_divides,
-  rank_grows, ranks_ascend, tallies_join, tally_says,
+  keys_ascend, label_in_leaf, leaf_has_first, leaf_says, leaf_splits, leaves_join, link_in_leaf,
+  linking_keeps_counts, max_entries, range_divides, range_meets_cut, rank_divides, rank_grows,
+  rank_of_key, ranks_ascend, step_unlinks, tallies_join, tally_says,
 }
 import ./labeling {
   after_linking, count_before, counted_if_present, firsts, firsts_grow, is_insertion, is_nth,
-  last_is_counted, last_before,
+  last_before, last_is_counted,
 }
 import ./labels { LabelId, Labels }
 import ./leaf { Leaf, is_less, least_link_starts, max_leaf_size, starts_chain, stretch_says }
@@ -107,7 +107,7 @@ internal fn BTree.new(shape: Shape = Shape {}) -> BTree<K, V> {
 }
 
 internal fn BTree.size(self) -> Int {
-  claim if @is_sound() and @all.loose() == -1 { result == @all.size() }
+  claim if @is_sound() and @all.is_linked() { result == @all.size() }
 
   @branches[root].size
 }
@@ -210,9 +210,10 @@ fn BTree.parent_of(self, branch: Int) -> Parent {
 
 // Adds an entry at the place that `find` gave for its key, which isn't in the tree.
 internal fn BTree.insert(edit self, found: Place, take key: K, label: LabelId, take value: V) {
+  spec at = (old @all).rank(:before(old key))
   proved require @is_valid() and @is_found_at(found, key, false) and @all.size() < max_entries
   claim never panics
-  claim @is_valid() and identical(@all, (old @all).with_entry(key, value).with_label(label))
+  claim @is_valid() and identical(@all, (old @all).with_entry(key, value).with_label(at, label))
 
   place = @make_room(found, key)
   proof place_is_in_leaf(self, place, key)
@@ -232,17 +233,17 @@ internal fn BTree.remove(edit self, place: Place) -> V {
   spec at = (old self).position(place)
   proved require @is_valid() and @is_taken(place)
   claim never panics
-  claim @is_valid() and identical(@all, (old @all).without_label(at).without_loose())
+  claim @is_valid() and identical(@all, (old @all).without_label(at).without_entry(at))
   claim identical(result, (old @all).values[at])
 
   @unlink(place)
   spec was = self
   proof leaf_says(@all, @leaf_spans[place.leaf], @leaves[place.leaf])
-  @all = proof_only(@all.without_loose())
+  @all = proof_only(@all.without_entry(at))
   (_, value) = @leaves[place.leaf].remove(place.at)
   proof {
     leaf_edit_keeps(was, self, place.leaf)
-    rank_grows(@all, was.all, @leaf_spans[place.leaf].low)
+    rank_grows(@all, was.all, at, @leaf_spans[place.leaf].low)
     growth_keeps(self, was, place)
   }
 
@@ -254,7 +255,7 @@ internal fn BTree.relabel(edit self, place: Place, label: LabelId) {
   spec at = (old self).position(place)
   proved require @is_valid() and @is_taken(place)
   claim never panics
-  claim @is_valid() and identical(@all, (old @all).without_label(at).with_label(label))
+  claim @is_valid() and identical(@all, (old @all).without_label(at).with_label(at, label))
   claim @is_taken(place) and @position(place) == at and @has_places_of(old self)
 
   if @label(place) == label { return }

@@ -165,7 +165,7 @@ fn BTree.adopt_children(edit self, index: Int) {
 }
 
 fn BTree.split_if_large(edit self, full: Int) {
-  proved require @is_sound() and @all.loose() == -1 and @is_branch(full) and @is_balanced(full)
+  proved require @is_sound() and @all.is_linked() and @is_branch(full) and @is_balanced(full)
   proved require @fewest(full) <= @width(full) <= 2 * @shape.fanout
   claim never panics
   claim @is_sound() and @is_balanced(no_node) and @has_leaves_of(old self)
@@ -185,7 +185,7 @@ fn BTree.split_if_large(edit self, full: Int) {
 
 fn BTree.split_branch(edit self, left: Int) {
   spec above = (old @branches)[left].parent?.branch else root
-  proved require @can_split(left) and @holds(Change {}) and @all.loose() == -1
+  proved require @can_split(left) and @holds(Change {}) and @all.is_linked()
   claim never panics
   claim @is_sound() and @has_one_more_child(old self, above)
 
@@ -293,7 +293,7 @@ fn BTree.lower_root(edit self) -> Int {
 fn BTree.recount(edit self, index: Int, neighbor: ProofOnly<Int>) {
   proved require @is_wired()
     and @holds(Change {})
-    and @all.loose() == -1
+    and @all.is_linked()
     and @is_branch(index)
     and @is_counted(index, neighbor)
   proved require not @is_branch(neighbor)
@@ -372,7 +372,7 @@ fn append_leaf<K: Ordered + Copy + Owned, V: Owned>(edit tally: Tally<K>, leaf: 
 // Merges a leaf with a neighbor if it's empty, or if it's small and that leaves room to spare.
 fn BTree.merge_if_small(edit self, leaf: Int) {
   proved require @is_sound()
-    and @all.loose() == -1
+    and @all.is_linked()
     and @is_balanced(no_node)
     and @is_leaf(leaf)
     and @is_filled(leaf)
@@ -430,7 +430,7 @@ fn BTree.fit_together(self, index: Int, position: Int, room: Int) -> Bool {
 // Gives the leaf in this slot the entries of the next one, and frees that.
 fn BTree.merge_leaves(edit self, slot: Parent, small: ProofOnly<Int>) {
   spec children = (old @branches)[slot.branch].children
-  proved require @is_sound() and @all.loose() == -1 and @is_balanced(no_node) and @is_filled(small)
+  proved require @is_sound() and @all.is_linked() and @is_balanced(no_node) and @is_filled(small)
   proved require @is_slot(slot)
     and @branches[slot.branch].has_leaves
     and slot.position + 1 < children.size
@@ -487,7 +487,7 @@ fn BTree.merge_leaves(edit self, slot: Parent, small: ProofOnly<Int>) {
 // Merges a branch that has too few children with its neighbor, and splits them again if they have
 // too many.
 fn BTree.merge_if_few(edit self, shrunk: Int) {
-  proved require @is_sound() and @all.loose() == -1 and @is_branch(shrunk) and @is_balanced(shrunk)
+  proved require @is_sound() and @all.is_linked() and @is_branch(shrunk) and @is_balanced(shrunk)
   proved require 1 <= @width(shrunk) <= @shape.fanout
   claim never panics
   claim @is_sound() and @is_balanced(no_node) and @has_leaves_of(old self)

@@ -5,10 +5,11 @@ part of btree
 // Links an entry in between its label's nearest ones, and counts it in the branches above it.
 fn BTree.link(edit self, place: Place, label: LabelId) {
   spec was = old @all
-  spec change = Change { at: was.loose(), label }
-  proved require @is_loose_at(place)
+  spec at = (old self).position(place)
+  spec change = Change { at, label }
+  proved require @is_unlinked_at(place)
   claim never panics
-  claim @is_valid() and identical(@all, was.with_label(label)) and @has_spans_of(old self)
+  claim @is_valid() and identical(@all, was.with_label(at, label)) and @has_spans_of(old self)
 
   // Whether it's the last with its label in the subtree that has been dealt with so far.
   var is_last = @link_in_leaf(place, label)
@@ -18,11 +19,11 @@ fn BTree.link(edit self, place: Place, label: LabelId) {
   var above: Parent? = @leaf_parents[place.leaf], next_leaf_after: Parent? = none
   while above is some(parent) {
     decreases @levels_from(above)
-    invariant @is_recounted(begun) and @is_counted_up_to(above, was, change.at)
+    invariant @is_recounted(begun) and @is_counted_up_to(above, was, at)
     invariant begun.has_climbed(above, next_leaf_after, is_last, begun.end_of(place.leaf), change)
 
     spec before = self
-    proof climb_reaches(begun, self, parent, was, change.at, label)
+    proof climb_reaches(begun, self, parent, was, at, label)
     edit branch = @branches[parent.branch]
     if is_last and branch.tally.last_key(label) is some(last) and key < last {
       is_last = false
@@ -32,7 +33,7 @@ fn BTree.link(edit self, place: Place, label: LabelId) {
     if is_last { branch.tally.append(label, 1, key) } else { branch.tally.adjust(label, 1) }
     branch.size += 1
     above = branch.parent
-    proof climb_passes(before, self, parent.branch, was, change.at, label)
+    proof climb_passes(before, self, parent.branch, was, at, label)
   }
 
   proof climb_ends(begun, self, place.leaf, next_leaf_after, is_last, was, change)
@@ -41,25 +42,26 @@ fn BTree.link(edit self, place: Place, label: LabelId) {
 
 // Returns whether it's the leaf's last entry with that label.
 fn BTree.link_in_leaf(edit self, place: Place, label: LabelId) -> Bool {
-  spec change = Change { at: (old @all).loose(), label }
-  proved require @is_loose_at(place)
+  spec at = (old self).position(place)
+  spec change = Change { at, label }
+  proved require @is_unlinked_at(place)
   claim never panics
   claim @has_begun(change, old @all) and are_counted(@branches, old @all, no_node, no_node)
-  claim identical(@all, (old @all).with_label(label)) and @has_spans_of(old self)
-  claim result == (last_before(@all.labels, @end_of(place.leaf), label) <= change.at)
+  claim identical(@all, (old @all).with_label(at, label)) and @has_spans_of(old self)
+  claim result == (last_before(@all.labels, @end_of(place.leaf), label) <= at)
 
   proof { leaf_is_held(self, place.leaf, Change {}) }
 
   if @leaves[place.leaf].find_chain(label) is some(chain) {
     is_last = @leaves[place.leaf].join_chain(place.at, chain)
-    @all = proof_only(@all.with_label(label))
+    @all = proof_only(@all.with_label(at, label))
     proof leaf_changes(old self, self, place, change)
     return is_last
   }
 
   link = copy @last_key_before(place, label)
   @leaves[place.leaf].start_chain(place.at, label, link)
-  @all = proof_only(@all.with_label(label))
+  @all = proof_only(@all.with_label(at, label))
   proof leaf_changes(old self, self, place, change)
   @summarize_leaf(place.leaf)
   true
@@ -71,7 +73,9 @@ fn BTree.unlink(edit self, place: Place) {
   spec at = (old self).position(place)
   proved require @is_valid() and @is_taken(place)
   claim never panics
-  claim @is_loose_at(place) and identical(@all, was.without_label(at)) and @has_spans_of(old self)
+  claim @is_unlinked_at(place)
+    and identical(@all, was.without_label(at))
+    and @has_spans_of(old self)
 
   proof {
     leaf_is_held(self, place.leaf, Change {})
@@ -140,8 +144,9 @@ fn BTree.unlink_in_leaf(edit self, place: Place) {
 
 // The label's last key before this place, whose leaf doesn't have the label.
 fn BTree.last_key_before(self, place: Place, label: LabelId) -> read K? {
-  spec wanted = last_before(@all.labels, @all.loose(), label)
-  proved require @is_loose_at(place) and not @leaves[place.leaf].has_label(label)
+  spec at = @position(place)
+  spec wanted = last_before(@all.labels, at, label)
+  proved require @is_unlinked_at(place) and not @leaves[place.leaf].has_label(label)
   claim never panics
   claim result == @all.key_before(@start_of(place.leaf), label)
 
@@ -159,7 +164,7 @@ fn BTree.last_key_before(self, place: Place, label: LabelId) -> read K? {
       @is_slot(slot)
         and wanted
           < @rank_at(slot.branch, slot.position)
-          <= @all.loose()
+          <= at
           < @rank_at(slot.branch, slot.position + 1)
     } else {
       wanted == -1
@@ -175,7 +180,7 @@ fn BTree.last_key_before(self, place: Place, label: LabelId) -> read K? {
     if branch.tally.last_key(label) is some(last) {
       if last < key { return last }
       for position in reverse 0..parent.position {
-        invariant wanted < @rank_at(parent.branch, position) <= @all.loose()
+        invariant wanted < @rank_at(parent.branch, position) <= at
 
         if @last_key_in(parent.branch, position, label) is some(found) { return found }
       }

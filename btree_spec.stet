@@ -3,7 +3,7 @@
 part of btree
 
 // No edit is under way.
-pub spec fn BTree.is_valid(self) -> Bool { @is_valid_but_for(Change {}) and @all.loose() == -1 }
+pub spec fn BTree.is_valid(self) -> Bool { @is_valid_but_for(Change {}) and @all.is_linked() }
 
 spec fn BTree.is_valid_but_for(self, change: Change) -> Bool {
   @is_wired()
@@ -15,8 +15,8 @@ spec fn BTree.is_valid_but_for(self, change: Change) -> Bool {
 }
 
 // All that's missing is a label for the entry at this place.
-spec fn BTree.is_loose_at(self, place: Place) -> Bool {
-  @is_valid_but_for(Change {}) and @is_taken(place) and @position(place) == @all.loose()
+spec fn BTree.is_unlinked_at(self, place: Place) -> Bool {
+  @is_valid_but_for(Change {}) and @is_taken(place) and @all.unlinked_at == @position(place)
 }
 
 // Some parts let off one node that an edit has yet to mend. This lets off none.

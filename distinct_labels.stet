@@ -12,13 +12,13 @@ part proofs/map, proofs/map_matches
 
 import ./btree { BTree, Matches, Place, call_visit, height_is_logarithmic }
 import ./entries {
-  Count, Entries, is_ascending, key_is_at_rank, keys_ascend, keys_find_values, range_divides,
-  keys_have_ranks, max_entries, rank_of_key,
+  Count, Entries, is_ascending, key_is_at_rank, keys_ascend, keys_find_values, keys_have_ranks,
+  max_entries, range_divides, rank_of_key,
 }
 import ./labeling {
-  after_insertion, after_linking, count_before, count_like, counts_add_up, firsts, firsts_differ,
-  is_first, is_insertion, is_nth, label_has_first, last_before, last_is_counted, numbers_ascend,
-  counted_if_present, one_more, one_more_first, unlinked,
+  after_insertion, after_linking, count_before, count_like, counted_if_present, counts_add_up,
+  firsts, firsts_differ, is_first, is_insertion, is_nth, label_has_first, last_before,
+  last_is_counted, no_label, numbers_ascend, one_more, one_more_first,
 }
 import ./labels { LabelId, Labels, map_is_full, no_more_ids_than_labels, one_id_per_label }
 import ./range as ranges
@@ -166,7 +166,7 @@ fn LabelMap.remove_at(edit self, place: Place) -> Entry<L, V> {
   proved require @entries.is_taken(place)
   claim never panics
   claim identical(result, was.values[at])
-    and identical(@entries.all, was.without_label(at).without_loose())
+    and identical(@entries.all, was.without_label(at).without_entry(at))
   claim @differs_at(old self, was.keys[at], none) and @size() == (old self).size() - 1
 
   @labels.release(@entries.label(place))

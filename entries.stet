@@ -7,7 +7,7 @@ part proofs/entries, proofs/firsts
 import ./distinct_labels { Summary }
 import ./labeling {
   after_insertion, after_linking, count_before, count_like, firsts, inserted, is_insertion,
-  is_linking, is_nth, is_part, is_shifted, last_before, one_more_first, removed, unlinked,
+  is_linking, is_nth, is_part, is_shifted, last_before, no_label, one_more_first, removed,
 }
 import ./labels { LabelId, Labels }
 import ./leaf { Chain, Leaf, starts_chain }
@@ -62,14 +62,14 @@ pub spec type Entries<K: Ordered + Copy + Owned, V: Owned> {
   pub readonly labels: List<Int>,
   pub readonly values: List<V>,
 
-  // The position of the one entry that's unlinked partway through an edit.
-  loose_at: Int?,
+  // Partway through an edit, one entry is unlinked: it has no label, and is in no chain or tally.
+  pub readonly unlinked_at: Int?,
 }
   claim @labels.size == @values.size == @keys.size
-  claim if @loose_at is some(at) { 0 <= at < @keys.size }
+  claim if @unlinked_at is some(at) { 0 <= at < @keys.size }
   claim @keys.size <= max_entries
   claim is_ascending(@keys)
-  claim are_ids(@labels, @loose_at else -1)
+  claim are_ids(@labels, @unlinked_at)
 
 pub spec fn is_ascending<K: Ordered + Exact>(keys: [K]) -> Bool {
   opaque
@@ -79,22 +79,26 @@ pub spec fn is_ascending<K: Ordered + Exact>(keys: [K]) -> Bool {
   }
 }
 
-pub spec fn are_ids(labels: [Int], loose: Int) -> Bool {
+pub spec fn are_ids(labels: [Int], unlinked_at: Int?) -> Bool {
   opaque
 
   every at, label in labels {
-    if at == loose { label == unlinked } else { 0 <= label <= LabelId.max_value() }
+    if unlinked_at == at { label == no_label } else { 0 <= label <= LabelId.max_value() }
   }
 }
 
 pub spec fn Entries.empty() -> Entries<K, V> {
-  Entries { keys: [], labels: [], values: [], loose_at: none }
+  Entries { keys: [], labels: [], values: [], unlinked_at: none }
 }
 
 pub spec fn Entries.size(self) -> Int { @keys.size }
 
-// The position of the unlinked entry, or else -1.
-pub spec fn Entries.loose(self) -> Int { @loose_at else -1 }
+// Every entry is linked, as it is between edits.
+pub spec fn Entries.is_linked(self) -> Bool { @unlinked_at is none }
+
+pub spec fn Entries.has_unlinked_in(self, start: Int, end: Int) -> Bool {
+  @unlinked_at is some(at) and start <= at < end
+}
 
 pub spec fn Entries.has_ids_below(self, limit: Int) -> Bool {
   limit >= 0 and every label in @labels { label < limit }
@@ -203,7 +207,8 @@ pub spec fn Entries.fills(self, span: Span<K>, leaf: Leaf<K, V>) -> Bool {
 }
 
 // An entry that has just gained or lost a label. That label's next chain has yet to be told.
-pub spec data Change { at: Int = -1, label: Int = unlinked }
+// `Change {}` stands for no change.
+pub spec data Change { at: Int = -1, label: Int = no_label }
 
 // Each of the leaf's chains links to its label's last key before the span, unless it follows the
 // change.
@@ -212,7 +217,7 @@ pub spec fn Entries.links(self, span: Span<K>, leaf: Leaf<K, V>, change: Change)
 
   start = @rank(span.low)
   every label in leaf.labels {
-    label == unlinked
+    label == no_label
       or (label == change.label and last_before(@labels, start, label) <= change.at < start)
       or leaf.outside_link(label) == @key_before(start, label)
   }
@@ -227,7 +232,7 @@ pub spec fn Entries.counts(self, span: Span<K>, tally: Tally<K>, size: Int) -> B
   opaque
 
   (start, end) = (@rank(span.low), @rank(span.high))
-  size == end - start - Int(start <= @loose() < end) and @tallies(start, end, tally)
+  size == end - start - Int(@has_unlinked_in(start, end)) and @tallies(start, end, tally)
 }
 
 pub spec fn Entries.tallies(self, start: Int, end: Int, tally: Tally<K>) -> Bool {
@@ -249,21 +254,23 @@ pub spec fn Entries.tallies_label(
 
 // An edit takes up to two of these steps, or their reverses.
 
-// `longer` also has an unlinked entry.
-pub spec fn Entries.grows_to(self, longer: Entries<K, V>) -> Bool {
-  @loose() == -1
-    and is_insertion(@keys, longer.keys, longer.loose())
-    and is_insertion(@labels, longer.labels, longer.loose())
-    and is_insertion(@values, longer.values, longer.loose())
+// `longer` also has an unlinked entry, at this position.
+pub spec fn Entries.grows_to(self, longer: Entries<K, V>, at: Int) -> Bool {
+  @is_linked()
+    and longer.unlinked_at == at
+    and is_insertion(@keys, longer.keys, at)
+    and is_insertion(@labels, longer.labels, at)
+    and is_insertion(@values, longer.values, at)
 }
 
-// `linked` has this label for the unlinked entry.
-pub spec fn Entries.links_to(self, linked: Entries<K, V>, label: Int) -> Bool {
+// `linked` has this label for the unlinked entry, which is at this position.
+pub spec fn Entries.links_to(self, linked: Entries<K, V>, at: Int, label: Int) -> Bool {
   identical(@keys, linked.keys)
     and identical(@values, linked.values)
-    and linked.loose() == -1
-    and is_linking(@labels, linked.labels, @loose())
-    and linked.labels[@loose()] == label
+    and @unlinked_at == at
+    and linked.is_linked()
+    and is_linking(@labels, linked.labels, at)
+    and linked.labels[at] == label
 }
 
 pub spec fn Entries.has(self, key: K) -> Bool { @keys.get(@rank(:before(key))) == key }
@@ -273,51 +280,53 @@ pub spec fn Entries.get(self, key: K) -> V? { @values[try @keys.find_where(other
 pub spec fn Entries.with_entry(self, key: K, value: V) -> Entries<K, V> {
   opaque
 
-  require @loose() == -1, not @has(key), @size() < max_entries
-  claim @grows_to(result) and result.loose() == @rank(:before(key))
-  claim identical(result.keys[result.loose()], key)
-    and identical(result.values[result.loose()], value)
+  spec added = @rank(:before(key))
+
+  require @is_linked(), not @has(key), @size() < max_entries
+
+  claim @grows_to(result, added)
+  claim identical(result.keys[added], key) and identical(result.values[added], value)
 
   at = @rank(:before(key))
   proof rank_divides(self, :before(key))
   Entries {
     keys: inserted(@keys, at, key),
-    labels: inserted(@labels, at, unlinked),
+    labels: inserted(@labels, at, no_label),
     values: inserted(@values, at, value),
-    loose_at: at,
+    unlinked_at: at,
   }
 }
 
-pub spec fn Entries.without_loose(self) -> Entries<K, V> {
+pub spec fn Entries.without_entry(self, at: Int) -> Entries<K, V> {
   opaque
 
-  require @loose() >= 0
-  claim result.grows_to(self)
+  require @unlinked_at == at
+  claim result.grows_to(self, at)
 
   Entries {
-    keys: removed(@keys, @loose()),
-    labels: removed(@labels, @loose()),
-    values: removed(@values, @loose()),
-    loose_at: none,
+    keys: removed(@keys, at),
+    labels: removed(@labels, at),
+    values: removed(@values, at),
+    unlinked_at: none,
   }
 }
 
-pub spec fn Entries.with_label(self, label: LabelId) -> Entries<K, V> {
+pub spec fn Entries.with_label(self, at: Int, label: LabelId) -> Entries<K, V> {
   opaque
 
-  require @loose() >= 0
-  claim @links_to(result, label)
+  require @unlinked_at == at
+  claim @links_to(result, at, label)
 
-  Entries { ..self, labels: @labels.with_item_at(@loose(), label), loose_at: none }
+  Entries { ..self, labels: @labels.with_item_at(at, label), unlinked_at: none }
 }
 
 pub spec fn Entries.without_label(self, at: Int) -> Entries<K, V> {
   opaque
 
-  require @loose() == -1, 0 <= at < @size()
-  claim result.loose() == at and result.links_to(self, @labels[at])
+  require @is_linked(), 0 <= at < @size()
+  claim result.links_to(self, at, @labels[at])
 
-  Entries { ..self, labels: @labels.with_item_at(at, unlinked), loose_at: at }
+  Entries { ..self, labels: @labels.with_item_at(at, no_label), unlinked_at: at }
 }
 
 pub spec fn Entries.with_value(self, at: Int, value: V) -> Entries<K, V> {

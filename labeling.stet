@@ -1,8 +1,8 @@
 // Definitions and lemmas about a list of label ids, with one for each entry in order of key. The
 // claims on leaves, tallies and the tree are all written in these terms.
 
-// An entry has this in place of an id while it's being added, removed or relabeled.
-pub const unlinked = -1
+// An unlinked entry has this in place of an id, while it's being added, removed or relabeled.
+pub const no_label = -1
 
 // The position of the label's last entry before `end`, or -1 if there's none.
 pub spec fn last_before(labels: [Int], end: Int, label: Int) -> Int {
@@ -93,24 +93,24 @@ pub proof fn one_more(labels: [Int], at: Int, label: Int) {
     == if is_match { at } else { last_before(labels, at, label) }
 }
 
-// `linked` is `loose`, but for giving a label to the unlinked entry at this position.
-pub spec fn is_linking(loose: [Int], linked: [Int], at: Int) -> Bool {
-  0 <= at < loose.size == linked.size
-    and loose[at] == unlinked
-    and every i in 0..loose.size { i == at or loose[i] == linked[i] }
+// `linked` is `unlinked`, but for giving a label to the unlinked entry at this position.
+pub spec fn is_linking(unlinked: [Int], linked: [Int], at: Int) -> Bool {
+  0 <= at < unlinked.size == linked.size
+    and unlinked[at] == no_label
+    and every i in 0..unlinked.size { i == at or unlinked[i] == linked[i] }
 }
 
-pub proof fn after_linking(loose: [Int], linked: [Int], at: Int, end: Int, label: Int) {
+pub proof fn after_linking(unlinked: [Int], linked: [Int], at: Int, end: Int, label: Int) {
   spec is_added = at < end and linked[at] == label
 
-  require is_linking(loose, linked, at), label >= 0
+  require is_linking(unlinked, linked, at), label >= 0
   decreases max(end, 0)
 
-  claim count_before(linked, end, label) == count_before(loose, end, label) + Int(is_added)
+  claim count_before(linked, end, label) == count_before(unlinked, end, label) + Int(is_added)
   claim last_before(linked, end, label)
-    == max(last_before(loose, end, label), if is_added { at } else { -1 })
+    == max(last_before(unlinked, end, label), if is_added { at } else { -1 })
 
-  if end > 0 { after_linking(loose, linked, at, end - 1, label) }
+  if end > 0 { after_linking(unlinked, linked, at, end - 1, label) }
 }
 
 // A boundary between two entries moves from `was` to `now` when one is inserted at `at`.
@@ -169,17 +169,17 @@ pub spec fn removed<T: Exact>(items: [T], at: Int) -> [T] {
   items.without(at)
 }
 
-pub proof fn linking_changes(loose: [Int], linked: [Int], at: Int) {
-  require is_linking(loose, linked, at)
+pub proof fn linking_changes(unlinked: [Int], linked: [Int], at: Int) {
+  require is_linking(unlinked, linked, at)
   claim every label in 0..1 << 32 {
-    count_before(linked, loose.size, label)
-      == count_before(loose, loose.size, label) + Int(linked[at] == label)
+    count_before(linked, unlinked.size, label)
+      == count_before(unlinked, unlinked.size, label) + Int(linked[at] == label)
   }
 
   claim every label in 0..1 << 32 {
-    every end in 0..loose.size + 1 {
+    every end in 0..unlinked.size + 1 {
       last_before(linked, end, label) == max(
-        last_before(loose, end, label),
+        last_before(unlinked, end, label),
         if at < end and linked[at] == label { at } else { -1 },
       )
     }

@@ -8,8 +8,8 @@ part leaf_spec
 
 import ./labeling {
   after_insertion, count_before, count_like, counted_if_present, firsts, inserted, is_first,
-  is_insertion, is_linking, is_nth, is_part, last_before, last_is_counted, linking_changes, removed,
-  unlinked,
+  is_insertion, is_linking, is_nth, is_part, last_before, last_is_counted, linking_changes,
+  no_label, removed,
 }
 import ./labels { LabelId }
 import ./range { Range }
@@ -325,7 +325,7 @@ internal fn Leaf.insert(edit self, at: Int, take key: K, take value: V) {
   @index.values[at] = u8(size)
   @index.chains[at] = 0
   @keys.insert(at, key)
-  @labels = proof_only(inserted(@labels, at, unlinked))
+  @labels = proof_only(inserted(@labels, at, no_label))
   @contents = proof_only(inserted(@contents, at, value))
   @values.push(value)
   proof {
@@ -337,7 +337,7 @@ internal fn Leaf.insert(edit self, at: Int, take key: K, take value: V) {
 
 // Takes out an entry that `leave_chain` has been called for.
 internal fn Leaf.remove(edit self, at: Int) -> (K, V) {
-  proved require 0 <= at < @size() and @labels[at] == unlinked
+  proved require 0 <= at < @size() and @labels[at] == no_label
   claim never panics
   claim @grows_to(old self, at)
   claim identical(result.0, (old @keys)[at]) and identical(result.1, (old @contents)[at])
@@ -444,7 +444,7 @@ internal fn Leaf.leave_chain(edit self, at: Int) -> Bool {
 
   spec was = self
   spec label = @labels[at]
-  @labels = proof_only(@labels.with_item_at(at, unlinked))
+  @labels = proof_only(@labels.with_item_at(at, no_label))
   proof {
     linking_changes(@labels, was.labels, at)
     counted_if_present(@labels, 0, @keys.size, label)

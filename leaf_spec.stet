@@ -28,7 +28,7 @@ spec fn finds_chains<K>(places: [u8; 256], chains: [Chain<K>], labels: [Int]) ->
 spec fn finds_chain<K>(places: [u8; 256], chains: [Chain<K>], labels: [Int], at: Int) -> Bool {
   0 <= at < min(labels.size, max_leaf_size)
     and places[at] < max_leaf_size
-    and (labels[at] == unlinked
+    and (labels[at] == no_label
       or (places[at] < chains.size and chains[places[at]].label == labels[at]))
 }
 
@@ -36,7 +36,7 @@ spec fn are_links(links: [u8; 256], labels: [Int]) -> Bool {
   opaque
 
   labels.size <= max_leaf_size and every at in 0..labels.size {
-    labels[at] == unlinked or links[at] == last_before(labels, at, labels[at]) + 1
+    labels[at] == no_label or links[at] == last_before(labels, at, labels[at]) + 1
   }
 }
 
@@ -81,15 +81,16 @@ spec fn has_label_bit(bits: [u64; 8], label: Int) -> Bool {
 pub spec fn Leaf.has_label(self, label: Int) -> Bool { last_before(@labels, @size(), label) >= 0 }
 
 pub spec fn Leaf.is_linked_at(self, at: Int) -> Bool {
-  0 <= at < @size() and @labels[at] != unlinked
+  0 <= at < @size() and @labels[at] != no_label
 }
 
 pub spec fn Leaf.is_linked(self) -> Bool {
-  every label in @labels { label != unlinked }
+  every label in @labels { label != no_label }
 }
 
-pub spec fn Leaf.is_linked_but_for(self, loose: Int) -> Bool {
-  0 <= loose < @size() and every at, label in @labels { (label == unlinked) == (at == loose) }
+pub spec fn Leaf.is_linked_but_for(self, unlinked_at: Int) -> Bool {
+  0 <= unlinked_at < @size()
+    and every at, label in @labels { (label == no_label) == (at == unlinked_at) }
 }
 
 pub spec fn Leaf.outside_link(self, label: Int) -> K? {
@@ -107,7 +108,7 @@ pub spec fn Leaf.grows_to(self, longer: Leaf<K, V>, at: Int) -> Bool {
   is_insertion(@keys, longer.keys, at)
     and is_insertion(@labels, longer.labels, at)
     and is_insertion(@contents, longer.contents, at)
-    and longer.labels[at] == unlinked
+    and longer.labels[at] == no_label
     and identical(@outside, longer.outside)
     and @least_link() == longer.least_link()
 }
@@ -194,15 +195,15 @@ spec fn moved_from(at: Int, from: Int, to: Int) -> Int {
 // The next three lemmas serve for a removal too, by reading them from right to left.
 
 proof fn links_shift(shorter: [Int], longer: [Int], at: Int) {
-  require is_insertion(shorter, longer, at), longer[at] == unlinked, longer.size <= max_leaf_size
+  require is_insertion(shorter, longer, at), longer[at] == no_label, longer.size <= max_leaf_size
   claim every i, label in shorter {
     last = last_before(shorter, i, label)
-    label == unlinked or last_before(longer, i + Int(i >= at), label) == last + Int(last >= at)
+    label == no_label or last_before(longer, i + Int(i >= at), label) == last + Int(last >= at)
   }
 }
 
 proof fn chains_shift<K>(was: [Chain<K>], now: [Chain<K>], shorter: [Int], longer: [Int], at: Int) {
-  require is_insertion(shorter, longer, at), longer[at] == unlinked, was.size == now.size
+  require is_insertion(shorter, longer, at), longer[at] == no_label, was.size == now.size
   require every i, chain in was {
     now[i].label == chain.label
       and now[i].count == chain.count
@@ -218,7 +219,7 @@ proof fn chains_shift<K>(was: [Chain<K>], now: [Chain<K>], shorter: [Int], longe
 }
 
 proof fn bits_stay(bits: [u64; 8], shorter: [Int], longer: [Int], at: Int) {
-  require is_insertion(shorter, longer, at), longer[at] == unlinked
+  require is_insertion(shorter, longer, at), longer[at] == no_label
   claim are_label_bits(bits, shorter) == are_label_bits(bits, longer)
 }
 
@@ -230,7 +231,7 @@ proof fn next_in_chain<K: Ordered + Copy + Owned, V: Owned>(
   next: Int,
 ) {
   require 0 <= index < leaf.chains.size, 0 <= at < leaf.chains[index].last, at < next <= 256
-  require every i in at + 1..leaf.size() { leaf.labels[i] != unlinked }
+  require every i in at + 1..leaf.size() { leaf.labels[i] != no_label }
   require every i in at + 1..next { leaf.index.chains[i] != index }
   require next == 256 or leaf.index.chains[next] == index
   claim next <= leaf.chains[index].last and leaf.labels[next] == leaf.chains[index].label

@@ -170,7 +170,7 @@ proof fn leaf_is_held<K: Key + Ordered + Copy + Owned, V: Owned>(
   claim tree.all.fills(tree.leaf_spans[leaf], tree.leaves[leaf])
   claim tree.all.links(tree.leaf_spans[leaf], tree.leaves[leaf], change)
   claim tree.start_of(leaf) + tree.leaves[leaf].size() == tree.end_of(leaf)
-  claim tree.all.loose() >= 0 or tree.leaves[leaf].is_linked()
+  claim if tree.all.is_linked() { tree.leaves[leaf].is_linked() }
 }
 
 proof fn branch_is_counted<K: Key + Ordered + Copy + Owned, V: Owned>(
@@ -241,11 +241,13 @@ proof fn growth_keeps<K: Key + Ordered + Copy + Owned, V: Owned>(
   large: BTree<K, V>,
   place: Place,
 ) {
-  spec at = large.all.loose()
+  spec at = small.position(place)
 
-  require small.is_wired(), large.differs_in_leaf(small, place.leaf), small.all.grows_to(large.all)
+  require small.is_wired(),
+    large.differs_in_leaf(small, place.leaf),
+    small.all.grows_to(large.all, at)
   require small.leaves[place.leaf].grows_to(large.leaves[place.leaf], place.at)
-  require small.position(place) == at, small.leaf_spans[place.leaf].has(large.all.keys[at])
+  require small.leaf_spans[place.leaf].has(large.all.keys[at])
   require identical(large.leaves[place.leaf].keys[place.at], large.all.keys[at])
   require identical(large.leaves[place.leaf].contents[place.at], large.all.values[at])
 
@@ -257,11 +259,11 @@ proof fn growth_keeps<K: Key + Ordered + Copy + Owned, V: Owned>(
       }
     } by {
       if index == place.leaf {
-        growth_here(small.all, large.all, span, small.leaves[index], large.leaves[index])
+        growth_here(small.all, large.all, at, span, small.leaves[index], large.leaves[index])
       } else {
         about_leaf(small, index)
         one_leaf_per_cut(small, index, place.leaf, :before(large.all.keys[at]))
-        growth_elsewhere(small.all, large.all, span, small.leaves[index])
+        growth_elsewhere(small.all, large.all, at, span, small.leaves[index])
       }
     }
   }
@@ -273,7 +275,7 @@ proof fn growth_keeps<K: Key + Ordered + Copy + Owned, V: Owned>(
           == large.all.counts(branch.span, branch.tally, branch.size)
       }
     } by {
-      growth_keeps_counts(small.all, large.all, branch.span, branch.tally, branch.size)
+      growth_keeps_counts(small.all, large.all, at, branch.span, branch.tally, branch.size)
     }
   }
 }
@@ -341,10 +343,10 @@ proof fn counting_starts<K: Key + Ordered + Copy + Owned, V: Owned>(
       tree.all.counts(branch.span, branch.tally, branch.size)
     }
   } by {
-    if was.loose() == -1 {
-      linking_keeps_counts(tree.all, was, change.label, branch.span, branch.tally, branch.size)
+    if step_unlinks(was, tree.all) {
+      linking_keeps_counts(tree.all, was, change, branch.span, branch.tally, branch.size)
     } else {
-      linking_keeps_counts(was, tree.all, change.label, branch.span, branch.tally, branch.size)
+      linking_keeps_counts(was, tree.all, change, branch.span, branch.tally, branch.size)
     }
   }
 }
@@ -564,7 +566,7 @@ proof fn leaf_changes<K: Key + Ordered + Copy + Owned, V: Owned>(
 
   require was.is_valid_but_for(Change {}), was.is_taken(place), was.position(place) == change.at
   require now.differs_in_leaf(was, place.leaf), was.all.differs_by(now.all, change)
-  require if was.all.loose() == -1 {
+  require if step_unlinks(was.all, now.all) {
     after.links_to(before, place.at)
   } else {
     before.links_to(after, place.at)
@@ -646,11 +648,11 @@ proof fn climb_reaches<K: Key + Ordered + Copy + Owned, V: Owned>(
 
   claim was.tallies_label(start, end, branch.tally, label)
   claim tree.all.count_in(start, end, label)
-    == branch.tally.count(label) + if was.loose() == -1 { -1 } else { 1 }
+    == branch.tally.count(label) + if step_unlinks(was, tree.all) { -1 } else { 1 }
   claim 0 <= tree.all.count_in(start, end, label) <= max_entries and 0 <= branch.size <= max_entries
   claim (tree.all.count_in(start, end, label) > 0)
     == (last_before(tree.all.labels, end, label) >= start)
-  claim if was.loose() == -1 {
+  claim if step_unlinks(was, tree.all) {
     last == max(last_before(tree.all.labels, end, label), at)
   } else {
     last_before(tree.all.labels, end, label) == max(last, at)
@@ -665,14 +667,14 @@ proof fn climb_reaches<K: Key + Ordered + Copy + Owned, V: Owned>(
   about_slot(begun, slot.branch, slot.position)
   tally_says(was, branch.span, branch.tally, branch.size, label)
   counted_if_present(tree.all.labels, start, end, label)
-  (loose, linked) = if was.loose() == -1 {
+  (unlinked, linked) = if step_unlinks(was, tree.all) {
     (tree.all.labels, was.labels)
   } else {
     (was.labels, tree.all.labels)
   }
 
-  after_linking(loose, linked, at, start, label)
-  after_linking(loose, linked, at, end, label)
+  after_linking(unlinked, linked, at, start, label)
+  after_linking(unlinked, linked, at, end, label)
 }
 
 proof fn climb_passes<K: Key + Ordered + Copy + Owned, V: Owned>(
@@ -690,7 +692,8 @@ proof fn climb_passes<K: Key + Ordered + Copy + Owned, V: Owned>(
   require identical(after.branches, before.branches.with_item_at(index, counted))
   require was.differs_by(before.all, Change { at, label }),
     before.is_counted_below(stale.span.level, was, at)
-  require counted.size == if was.loose() == -1 { stale.size - 1 } else { stale.size + 1 }
+  require counted.size
+    == if step_unlinks(was, before.all) { stale.size - 1 } else { stale.size + 1 }
   require after.all.tallies_label(
     was.rank(stale.span.low),
     was.rank(stale.span.high),

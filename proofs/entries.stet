@@ -52,7 +52,7 @@ pub proof fn leaf_says<K: Ordered + Copy + Owned, V: Owned>(
   claim every at, key in leaf.keys { identical(key, all.keys[start + at]) }
   claim every at, value in leaf.contents { identical(value, all.values[start + at]) }
   claim every at, label in leaf.labels {
-    label == all.labels[start + at] and (label == unlinked) == (start + at == all.loose())
+    label == all.labels[start + at] and (label == no_label) == (all.unlinked_at == start + at)
   }
 }
 
@@ -86,7 +86,7 @@ pub proof fn link_in_leaf<K: Ordered + Copy + Owned, V: Owned>(
   require all.is_leaf_of(span, leaf),
     0 <= at <= leaf.size(),
     leaf.has_label(label),
-    label != unlinked
+    label != no_label
   claim leaf.key_before(at, label) == all.key_before(all.rank(span.low) + at, label)
 }
 
@@ -95,11 +95,12 @@ pub proof fn link_in_leaf<K: Ordered + Copy + Owned, V: Owned>(
 pub proof fn rank_grows<K: Ordered + Copy + Owned, V: Owned>(
   shorter: Entries<K, V>,
   longer: Entries<K, V>,
+  at: Int,
   cut: Cut<K>,
 ) {
-  require shorter.grows_to(longer)
-  claim longer.rank(cut) == shorter.rank(cut) + Int(cut.is_after(longer.keys[longer.loose()]))
-  claim is_shifted(shorter.rank(cut), longer.rank(cut), longer.loose())
+  require shorter.grows_to(longer, at)
+  claim longer.rank(cut) == shorter.rank(cut) + Int(cut.is_after(longer.keys[at]))
+  claim is_shifted(shorter.rank(cut), longer.rank(cut), at)
 
   // Keys that are arrays need these.
   proof {
@@ -111,33 +112,28 @@ pub proof fn rank_grows<K: Ordered + Copy + Owned, V: Owned>(
 proof fn growth_keeps_label<K: Ordered + Copy + Owned, V: Owned>(
   shorter: Entries<K, V>,
   longer: Entries<K, V>,
+  at: Int,
   cut: Cut<K>,
   label: Int,
 ) {
-  require shorter.grows_to(longer), label != unlinked
+  require shorter.grows_to(longer, at), label != no_label
   claim longer.key_before(longer.rank(cut), label) == shorter.key_before(shorter.rank(cut), label)
   claim count_before(longer.labels, longer.rank(cut), label)
     == count_before(shorter.labels, shorter.rank(cut), label)
 
-  rank_grows(shorter, longer, cut)
-  after_insertion(
-    shorter.labels,
-    longer.labels,
-    longer.loose(),
-    shorter.rank(cut),
-    longer.rank(cut),
-    label,
-  )
+  rank_grows(shorter, longer, at, cut)
+  after_insertion(shorter.labels, longer.labels, at, shorter.rank(cut), longer.rank(cut), label)
 }
 
 pub proof fn growth_keeps_counts<K: Ordered + Copy + Owned, V: Owned>(
   shorter: Entries<K, V>,
   longer: Entries<K, V>,
+  at: Int,
   span: Span<K>,
   tally: Tally<K>,
   size: Int,
 ) {
-  require shorter.grows_to(longer), span.low.precedes(span.high)
+  require shorter.grows_to(longer, at), span.low.precedes(span.high)
   claim shorter.counts(span, tally, size) == longer.counts(span, tally, size)
 
   (start, end) = (shorter.rank(span.low), shorter.rank(span.high))
@@ -147,96 +143,91 @@ pub proof fn growth_keeps_counts<K: Ordered + Copy + Owned, V: Owned>(
     shorter.tallies_label(start, end, tally, label)
       == longer.tallies_label(new_start, new_end, tally, label)
   } by {
-    growth_keeps_label(shorter, longer, span.low, label)
-    growth_keeps_label(shorter, longer, span.high, label)
+    growth_keeps_label(shorter, longer, at, span.low, label)
+    growth_keeps_label(shorter, longer, at, span.high, label)
   }
 
-  rank_grows(shorter, longer, span.low)
-  rank_grows(shorter, longer, span.high)
+  rank_grows(shorter, longer, at, span.low)
+  rank_grows(shorter, longer, at, span.high)
 }
 
 proof fn growth_keeps_links<K: Ordered + Copy + Owned, V: Owned>(
   shorter: Entries<K, V>,
   longer: Entries<K, V>,
+  at: Int,
   cut: Cut<K>,
   labels: [Int],
 ) {
-  require shorter.grows_to(longer)
+  require shorter.grows_to(longer, at)
   claim every label in labels {
-    label == unlinked
+    label == no_label
       or longer.key_before(longer.rank(cut), label) == shorter.key_before(shorter.rank(cut), label)
   } by {
-    if label != unlinked { growth_keeps_label(shorter, longer, cut, label) }
+    if label != no_label { growth_keeps_label(shorter, longer, at, cut, label) }
   }
 }
 
 pub proof fn growth_elsewhere<K: Ordered + Copy + Owned, V: Owned>(
   shorter: Entries<K, V>,
   longer: Entries<K, V>,
+  at: Int,
   span: Span<K>,
   leaf: Leaf<K, V>,
 ) {
-  require shorter.grows_to(longer),
-    span.low.precedes(span.high),
-    not span.has(longer.keys[longer.loose()])
+  require shorter.grows_to(longer, at), span.low.precedes(span.high), not span.has(longer.keys[at])
   claim shorter.fills(span, leaf) == longer.fills(span, leaf) by {
-    rank_grows(shorter, longer, span.low)
-    rank_grows(shorter, longer, span.high)
+    rank_grows(shorter, longer, at, span.low)
+    rank_grows(shorter, longer, at, span.high)
   }
 
   claim shorter.links(span, leaf, Change {}) == longer.links(span, leaf, Change {}) by {
-    growth_keeps_links(shorter, longer, span.low, leaf.labels)
+    growth_keeps_links(shorter, longer, at, span.low, leaf.labels)
   }
 }
 
 pub proof fn growth_here<K: Ordered + Copy + Owned, V: Owned>(
   shorter: Entries<K, V>,
   longer: Entries<K, V>,
+  at: Int,
   span: Span<K>,
   small: Leaf<K, V>,
   large: Leaf<K, V>,
 ) {
-  require shorter.grows_to(longer), span.has(longer.keys[longer.loose()])
-  require small.grows_to(large, longer.loose() - shorter.rank(span.low))
-  require identical(
-    large.keys[longer.loose() - shorter.rank(span.low)],
-    longer.keys[longer.loose()],
-  )
-  require identical(
-    large.contents[longer.loose() - shorter.rank(span.low)],
-    longer.values[longer.loose()],
-  )
+  require shorter.grows_to(longer, at), span.has(longer.keys[at])
+  require small.grows_to(large, at - shorter.rank(span.low))
+  require identical(large.keys[at - shorter.rank(span.low)], longer.keys[at])
+  require identical(large.contents[at - shorter.rank(span.low)], longer.values[at])
   claim shorter.fills(span, small) == longer.fills(span, large)
 
   claim shorter.links(span, small, Change {}) == longer.links(span, large, Change {}) by {
-    growth_keeps_links(shorter, longer, span.low, large.labels)
+    growth_keeps_links(shorter, longer, at, span.low, large.labels)
   }
 }
 
 // Linking or unlinking an entry.
 
 pub proof fn linking_keeps_counts<K: Ordered + Copy + Owned, V: Owned>(
-  loose: Entries<K, V>,
+  unlinked: Entries<K, V>,
   linked: Entries<K, V>,
-  label: Int,
+  change: Change,
   span: Span<K>,
   tally: Tally<K>,
   size: Int,
 ) {
-  spec start = loose.rank(span.low)
-  spec end = loose.rank(span.high)
+  spec start = unlinked.rank(span.low)
+  spec end = unlinked.rank(span.high)
 
-  require loose.links_to(linked, label), not (start <= loose.loose() < end)
+  require unlinked.links_to(linked, change.at, change.label), not (start <= change.at < end)
 
-  claim loose.counts(span, tally, size) == linked.counts(span, tally, size)
+  claim unlinked.counts(span, tally, size) == linked.counts(span, tally, size)
 
   if start <= end {
     prove every other: LabelId {
-      loose.tallies_label(start, end, tally, other)
+      unlinked.tallies_label(start, end, tally, other)
         == linked.tallies_label(start, end, tally, other)
     } by {
-      after_linking(loose.labels, linked.labels, loose.loose(), start, other)
-      after_linking(loose.labels, linked.labels, loose.loose(), end, other)
+      after_linking(unlinked.labels, linked.labels, change.at, start, other)
+      after_linking(unlinked.labels, linked.labels, change.at, end, other)
     }
   }
 }
@@ -244,8 +235,15 @@ pub proof fn linking_keeps_counts<K: Ordered + Copy + Owned, V: Owned>(
 // One of these is the other with one more entry linked, which has this label.
 pub spec fn Entries.differs_by(self, other: Entries<K, V>, change: Change) -> Bool {
   change.label >= 0
-    and ((@loose() == change.at and @links_to(other, change.label))
-      or (other.loose() == change.at and other.links_to(self, change.label)))
+    and (@links_to(other, change.at, change.label) or other.links_to(self, change.at, change.label))
+}
+
+// A change either links its entry or unlinks it, and this says which.
+pub spec fn step_unlinks<K: Ordered + Copy + Owned, V: Owned>(
+  was: Entries<K, V>,
+  now: Entries<K, V>,
+) -> Bool {
+  was.is_linked() and not now.is_linked()
 }
 
 pub proof fn change_keeps<K: Ordered + Copy + Owned, V: Owned>(
@@ -287,7 +285,7 @@ pub proof fn change_is_tallied<K: Ordered + Copy + Owned, V: Owned>(
     after.last(label),
   )
 
-  claim now.counts(span, after, if was.loose() == -1 { size - 1 } else { size + 1 })
+  claim now.counts(span, after, if step_unlinks(was, now) { size - 1 } else { size + 1 })
 
   prove every other: LabelId { now.tallies_label(start, end, after, other) } by {
     change_keeps(was, now, Change { at, label }, start, other)
@@ -319,7 +317,7 @@ proof fn change_keeps_links<K: Ordered + Copy + Owned, V: Owned>(
 ) {
   require was.differs_by(now, change)
   claim every label in leaf.labels {
-    label == unlinked
+    label == no_label
       or (label == change.label and last_before(now.labels, start, label) <= change.at < start)
       or was.key_before(start, label) == now.key_before(start, label)
   }
@@ -336,7 +334,7 @@ pub proof fn change_here<K: Ordered + Copy + Owned, V: Owned>(
   spec start = was.rank(span.low)
 
   require was.differs_by(now, change), was.is_leaf_of(span, before)
-  require if was.loose() == -1 {
+  require if step_unlinks(was, now) {
     after.links_to(before, change.at - start)
   } else {
     before.links_to(after, change.at - start)

@@ -14,11 +14,11 @@ proof fn one_id_is_replaced(was: [Int], now: [Int], at: Int) {
     count_before(now, now.size, id) + Int(id == was[at])
       == count_before(was, was.size, id) + Int(id == now[at])
   } by {
-    loose = was.with_item_at(at, unlinked)
+    unlinked = was.with_item_at(at, no_label)
 
     // Each list is that one with an id added.
-    after_linking(loose, was, at, was.size, id)
-    after_linking(loose, now, at, now.size, id)
+    after_linking(unlinked, was, at, was.size, id)
+    after_linking(unlinked, now, at, now.size, id)
   }
 }
 
@@ -40,9 +40,9 @@ proof fn only_entry_is_added<K: Ordered + Copy + Owned, V: Owned>(
     count_before(longer.labels, longer.size(), id)
       == count_before(shorter.labels, shorter.size(), id) + Int(id == longer.labels[at])
   } by {
-    loose = longer.labels.with_item_at(at, unlinked)
-    after_insertion(shorter.labels, loose, at, shorter.size(), longer.size(), id)
-    after_linking(loose, longer.labels, at, longer.size(), id)
+    unlinked = longer.labels.with_item_at(at, no_label)
+    after_insertion(shorter.labels, unlinked, at, shorter.size(), longer.size(), id)
+    after_linking(unlinked, longer.labels, at, longer.size(), id)
   }
 }
 
@@ -180,6 +180,6 @@ proof fn firsts_are_counted<K: Key + Ordered + Copy + Owned, L: Key + Copy + Own
 
   claim places.size <= map.labels.size() by {
     firsts_differ(all.labels, all.start(range), all.end(range))
-    no_more_ids_than_labels(map.labels, places.map(at => all.labels.get(at) else unlinked))
+    no_more_ids_than_labels(map.labels, places.map(at => all.labels.get(at) else no_label))
   }
 }

@@ -176,29 +176,29 @@ proof fn last_is_removed<K: Key + Ordered + Copy + Owned, L: Key + Copy + Owned,
 
   require was.has_matches(matches, label, range), matches.start < matches.end
   require is_nth(before.labels, at, id, matches.end - 1)
-  require identical(after, before.without_label(at).without_loose())
+  require identical(after, before.without_label(at).without_entry(at))
 
   claim now.has_matches(Matches { ..matches, end: matches.end - 1 }, label, range)
   claim matches.end == 1 or now.has_number(before.key_before(at, id), id, matches.end - 2)
   claim was.is_match(before.keys[at], label, range)
 
-  loose = before.without_label(at)
+  unlinked = before.without_label(at)
   previous = last_before(before.labels, at, id)
   numbers_ascend(before.labels, at, before.start(range), id)
   numbers_ascend(before.labels, at, before.end(range), id)
   range_divides(before, range)
   range_divides(after, range)
   prove after.start(range) == before.start(range) and after.end(range) == before.end(range) - 1
-  one_id_is_gone(before.labels, loose.labels, at, before.start(range))
-  one_id_is_gone(before.labels, loose.labels, at, before.end(range))
-  after_insertion(after.labels, loose.labels, at, after.start(range), before.start(range), id)
-  after_insertion(after.labels, loose.labels, at, after.end(range), before.end(range), id)
+  one_id_is_gone(before.labels, unlinked.labels, at, before.start(range))
+  one_id_is_gone(before.labels, unlinked.labels, at, before.end(range))
+  after_insertion(after.labels, unlinked.labels, at, after.start(range), before.start(range), id)
+  after_insertion(after.labels, unlinked.labels, at, after.end(range), before.end(range), id)
   last_is_counted(before.labels, at, id)
   if previous >= 0 {
     rank_of_key(after, previous)
-    one_id_is_gone(before.labels, loose.labels, at, previous)
+    one_id_is_gone(before.labels, unlinked.labels, at, previous)
 
     // It's before the entry that went, so it keeps its position and its number.
-    after_insertion(after.labels, loose.labels, at, previous, previous, id)
+    after_insertion(after.labels, unlinked.labels, at, previous, previous, id)
   }
 }

@@ -19,9 +19,9 @@ import ./distinct_labels { Order, Summary }
 import ./entries {
   Change, Count, Cut, Entries, Span, chains_count_firsts, change_elsewhere, change_here,
   change_is_tallied, firsts_in_first_leaf, growth_elsewhere, growth_here, growth_keeps_counts,
-  keys_ascend, label_in_leaf, leaf_has_first, leaf_says, leaf_splits, leaves_join, link_in_leaf,
-  linking_keeps_counts, max_entries, range_divides, range_meets_cut, rank_divides, rank_grows,
-  rank_of_key, ranks_ascend, step_unlinks, tallies_join, tally_says,
+  key_before_in_leaf, keys_ascend, label_in_leaf, leaf_has_first, leaf_says, leaf_splits,
+  leaves_join, linking_keeps_counts, max_entries, range_divides, range_meets_cut, rank_divides,
+  rank_grows, rank_of_key, ranks_ascend, step_unlinks, tallies_join, tally_says,
 }
 import ./labeling {
   after_linking, count_before, counted_if_present, firsts, firsts_grow, is_insertion, is_nth,

@@ -14,7 +14,7 @@ type Walk {
   branches: Int = 0,
 }
 
-// Checks a branch's balance and summaries, and those of all below it. Returns its height.
+// Checks a branch's balance, least links and tally, and all below it. Returns its height.
 fn check_branch(tree: Subject, index: Int, edit walk: Walk) -> Int {
   branch = tree.branches[index]
   fewest = if index == root and branch.has_leaves { 1 } else { 2 }

@@ -45,12 +45,12 @@ fn BTree.split_leaf(edit self, place: Place, take separator: K) -> Int {
   proof about_leaf(self, place.leaf)
   parent = @leaf_parents[place.leaf].branch
   right = @add_leaf(place, separator)
-  @summarize_branch(parent)
+  @update_branch_least_link(parent)
   @split_if_large(parent)
   right
 }
 
-// Makes the split, and leaves the parent for the caller to summarize and balance.
+// Makes the split. The caller has to update the parent's least link, and balance it.
 fn BTree.add_leaf(edit self, place: Place, take separator: K) -> Int {
   spec slot = (old @leaf_parents)[place.leaf]
   spec span = (old @leaf_spans)[place.leaf]
@@ -97,7 +97,7 @@ fn BTree.add_leaf(edit self, place: Place, take separator: K) -> Int {
   @adopt_children(parent.branch)
   prove @is_leaf_split(old self, parent, place.leaf, node)
   proof leaf_split_keeps(old self, self, parent, place.leaf, node)
-  proof leaf_split_is_summarized(old self, self, parent, place.leaf, node)
+  proof leaf_split_keeps_least_links(old self, self, parent, place.leaf, node)
   node
 }
 
@@ -193,7 +193,7 @@ fn BTree.split_branch(edit self, left: Int) {
   right = @add_branch(left)
   @recount(left, proof_only(right))
   @recount(right, proof_only(no_node))
-  @summarize_branch(parent)
+  @update_branch_least_link(parent)
 }
 
 // Moves half of a branch's children to a new one, and returns its index. The caller has to count
@@ -204,7 +204,7 @@ fn BTree.add_branch(edit self, index: Int) -> Int {
   claim never panics
   claim @is_wired()
     and @is_counted(index, result)
-    and @is_summarized(no_node, above)
+    and @knows_least_links(no_node, above)
     and @has_leaves_of(old self)
   claim @is_branch(index) and @is_branch(result) and @is_branch(above) and index != result
   claim @branches[index].span.level == @branches[result].span.level
@@ -305,7 +305,7 @@ fn BTree.recount(edit self, index: Int, neighbor: ProofOnly<Int>) {
   }
 
   claim every stale: Int {
-    if (old self).is_summarized(no_node, stale) { @is_summarized(no_node, stale) }
+    if (old self).knows_least_links(no_node, stale) { @knows_least_links(no_node, stale) }
   }
 
   spec start = @rank_at(index, 0)
@@ -399,7 +399,7 @@ fn BTree.merge_if_small(edit self, leaf: Int) {
   }
 
   @merge_leaves(Parent { branch: parent.branch, position }, proof_only(leaf))
-  @summarize_branch(parent.branch)
+  @update_branch_least_link(parent.branch)
   @merge_if_few(parent.branch)
 }
 
@@ -481,7 +481,7 @@ fn BTree.merge_leaves(edit self, slot: Parent, small: ProofOnly<Int>) {
   @adopt_children(slot.branch)
   prove (old self).is_leaf_split(self, slot, left, right)
   proof leaf_merge_keeps(self, old self, slot, left, right)
-  proof leaf_merge_is_summarized(self, old self, slot, left, right)
+  proof leaf_merge_keeps_least_links(self, old self, slot, left, right)
 }
 
 // Merges a branch that has too few children with its neighbor, and splits them again if they have
@@ -508,7 +508,7 @@ fn BTree.merge_if_few(edit self, shrunk: Int) {
     if @branches[left].children.size > @shape.fanout {
       @split_branch(left)
     } else {
-      @summarize_branch(parent.branch)
+      @update_branch_least_link(parent.branch)
     }
 
     index = parent.branch

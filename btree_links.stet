@@ -63,7 +63,7 @@ fn BTree.link_in_leaf(edit self, place: Place, label: LabelId) -> Bool {
   @leaves[place.leaf].start_chain(place.at, label, link)
   @all = proof_only(@all.with_label(at, label))
   proof leaf_changes(old self, self, place, change)
-  @summarize_leaf(place.leaf)
+  @update_leaf_least_link(place.leaf)
   true
 }
 
@@ -80,7 +80,7 @@ fn BTree.unlink(edit self, place: Place) {
   proof {
     leaf_is_held(self, place.leaf, Change {})
     leaf_says(@all, @leaf_spans[place.leaf], @leaves[place.leaf])
-    link_in_leaf(@all, @leaf_spans[place.leaf], @leaves[place.leaf], place.at, was.labels[at])
+    key_before_in_leaf(@all, @leaf_spans[place.leaf], @leaves[place.leaf], place.at, was.labels[at])
     label_in_leaf(
       @all,
       @leaf_spans[place.leaf],
@@ -139,7 +139,7 @@ fn BTree.unlink_in_leaf(edit self, place: Place) {
   _ = @leaves[place.leaf].leave_chain(place.at)
   @all = proof_only(@all.without_label(at))
   proof leaf_changes(old self, self, place, change)
-  if @leaves[place.leaf].chains.size < chain_count { @summarize_leaf(place.leaf) }
+  if @leaves[place.leaf].chains.size < chain_count { @update_leaf_least_link(place.leaf) }
 }
 
 // The label's last key before this place, whose leaf doesn't have the label.
@@ -237,7 +237,7 @@ fn BTree.relink_next(
   prove @all.is_leaf_of(@leaf_spans[leaf], @leaves[leaf])
   prove @holds(Change {})
   proof leaf_edit_keeps(old self, self, leaf)
-  @summarize_leaf(leaf)
+  @update_leaf_least_link(leaf)
 }
 
 // The first leaf that has the label, in the children that follow this one.
@@ -271,10 +271,10 @@ fn BTree.next_leaf_with(self, after: Parent, label: LabelId, change: ProofOnly<C
 }
 
 // Passes a change in a leaf's least link up the tree.
-fn BTree.summarize_leaf(edit self, leaf: Int) {
-  proved require @is_wired() and @is_leaf(leaf) and @is_summarized(leaf, no_node)
+fn BTree.update_leaf_least_link(edit self, leaf: Int) {
+  proved require @is_wired() and @is_leaf(leaf) and @knows_least_links(leaf, no_node)
   claim never panics
-  claim @is_summarized_from(old self)
+  claim @has_updated_least_links(old self)
 
   parent = @leaf_parents[leaf]
   least = @leaves[leaf].least_link()
@@ -283,18 +283,21 @@ fn BTree.summarize_leaf(edit self, leaf: Int) {
   if child.least_link == least { return }
   child.least_link = least
   proof nodes_stay(old self, self)
-  @summarize_branch(parent.branch)
+  @update_branch_least_link(parent.branch)
 }
 
-fn BTree.summarize_branch(edit self, changed: Int) {
-  proved require @is_wired() and @is_branch(changed) and @is_summarized(no_node, changed)
+// The same, for a branch.
+fn BTree.update_branch_least_link(edit self, changed: Int) {
+  proved require @is_wired() and @is_branch(changed) and @knows_least_links(no_node, changed)
   claim never panics
-  claim @is_summarized_from(old self)
+  claim @has_updated_least_links(old self)
 
   var index = changed
   loop {
     decreases @depth(index)
-    invariant @is_resummarized(old self) and @is_branch(index) and @is_summarized(no_node, index)
+    invariant @differs_in_least_links(old self)
+      and @is_branch(index)
+      and @knows_least_links(no_node, index)
 
     proof {
       nodes_stay(old self, self)

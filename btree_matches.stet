@@ -181,8 +181,8 @@ fn BTree.count_under(self, index: Int, position: Int, label: LabelId, edit bound
   chain = leaf.chains[leaf.find_chain(label) else return 0]
   proof {
     label_in_leaf(@all, @leaf_spans[node], leaf, chain.first, label)
-    link_in_leaf(@all, @leaf_spans[node], leaf, chain.first, label)
-    link_in_leaf(@all, @leaf_spans[node], leaf, 0, label)
+    key_before_in_leaf(@all, @leaf_spans[node], leaf, chain.first, label)
+    key_before_in_leaf(@all, @leaf_spans[node], leaf, 0, label)
   }
 
   bound = leaf.link(chain.first)

@@ -9,7 +9,7 @@ spec fn BTree.is_valid_but_for(self, change: Change) -> Bool {
   @is_wired()
     and @holds(change)
     and @is_counted(no_node, no_node)
-    and @is_summarized(no_node, no_node)
+    and @knows_least_links(no_node, no_node)
     and @is_balanced(no_node)
     and @is_filled(no_node)
 }
@@ -27,7 +27,7 @@ spec fn BTree.is_sound(self) -> Bool {
   @is_wired()
     and @holds(Change {})
     and @is_counted(no_node, no_node)
-    and @is_summarized(no_node, no_node)
+    and @knows_least_links(no_node, no_node)
 }
 
 spec fn BTree.is_branch(self, index: Int) -> Bool {
@@ -241,20 +241,20 @@ spec fn are_counted<K: Key + Ordered + Copy + Owned, V: Owned>(
 }
 
 // The parent of each node but these two has its least link.
-spec fn BTree.is_summarized(self, stale_leaf: Int, stale_branch: Int) -> Bool {
+spec fn BTree.knows_least_links(self, stale_leaf: Int, stale_branch: Int) -> Bool {
   opaque
 
   every index, branch in @branches {
     every child in branch.children {
       if @is_branch(index)
           and child.node != (if branch.has_leaves { stale_leaf } else { stale_branch }) {
-        @is_summary(child, branch.has_leaves)
+        @knows_least_link(child, branch.has_leaves)
       }
     }
   }
 }
 
-spec fn BTree.is_summary(self, child: Child<K>, is_leaf: Bool) -> Bool {
+spec fn BTree.knows_least_link(self, child: Child<K>, is_leaf: Bool) -> Bool {
   if is_leaf {
     @leaves.get(child.node) is some(leaf) and leaf.least_link() == child.least_link
   } else {
@@ -343,7 +343,7 @@ spec fn Branch.has_nodes_of(self, was: Branch<K>) -> Bool {
 }
 
 // Only least links have changed.
-spec fn BTree.is_resummarized(self, was: BTree<K, V>) -> Bool {
+spec fn BTree.differs_in_least_links(self, was: BTree<K, V>) -> Bool {
   @has_nodes_of(was) and @has_leaves_of(was) and every index, branch in @branches {
     branch.size == was.branches[index].size and identical(branch.tally, was.branches[index].tally)
   }
@@ -377,8 +377,8 @@ spec fn BTree.has_spans_of(self, was: BTree<K, V>) -> Bool {
     and @leaf_parents.size == was.leaf_parents.size
 }
 
-spec fn BTree.is_summarized_from(self, was: BTree<K, V>) -> Bool {
-  @is_resummarized(was) and @is_wired() and @is_summarized(no_node, no_node)
+spec fn BTree.has_updated_least_links(self, was: BTree<K, V>) -> Bool {
+  @differs_in_least_links(was) and @is_wired() and @knows_least_links(no_node, no_node)
 }
 
 spec fn BTree.has_entries(self) -> Bool {

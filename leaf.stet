@@ -53,11 +53,11 @@ pub type Leaf<K: Ordered + Copy + Owned, V: Owned> {
   // This has a bit for each of the first few hundred labels, which is set if it has a chain here.
   label_bits: [u64; 8] = [0; 8],
 
-  // The rest is boxed so that a list of leaves is small enough to stay in the cache.
+  // This is boxed so that a list of leaves is small enough to stay in the cache.
   index: Box<Index> = Box.of(Index {}),
 
-  // The rest is what all that stands for: each position's label and value, and the key before the
-  // leaf that each label's chain links to.
+  // These are only for proofs, and say what the fields above stand for: each position's label and
+  // value, and the key before the leaf that each label's chain links to.
   pub readonly labels: ProofOnly<List<Int>> = proof_only([]),
   pub readonly contents: ProofOnly<List<V>> = proof_only([]),
   pub readonly outside: ProofOnly<SpecMap<LabelId, K?>> = proof_only(SpecMap<LabelId, K?>()),

@@ -8,7 +8,7 @@ spec fn BTree.is_sound_but_for(self, stale: Int) -> Bool {
     and @holds(Change {})
     and @is_counted(no_node, no_node)
     and @is_branch(stale)
-    and @is_summarized(no_node, stale)
+    and @knows_least_links(no_node, stale)
 }
 
 spec fn BTree.has_split_leaf(
@@ -45,7 +45,7 @@ spec fn BTree.can_split(self, index: Int) -> Bool {
     and @is_branch(index)
     and @branches[index].parent is some(parent)
     and @is_counted(index, no_node)
-    and @is_summarized(no_node, parent.branch)
+    and @knows_least_links(no_node, parent.branch)
     and @is_balanced_around(index)
     and @shape.fanout < @width(index) <= 2 * @shape.fanout
 }
@@ -301,7 +301,7 @@ proof fn leaf_split_keeps<K: Key + Ordered + Copy + Owned, V: Owned>(
   }
 }
 
-proof fn leaf_split_is_summarized<K: Key + Ordered + Copy + Owned, V: Owned>(
+proof fn leaf_split_keeps_least_links<K: Key + Ordered + Copy + Owned, V: Owned>(
   joined: BTree<K, V>,
   split: BTree<K, V>,
   slot: Parent,
@@ -311,26 +311,26 @@ proof fn leaf_split_is_summarized<K: Key + Ordered + Copy + Owned, V: Owned>(
   spec children = split.branches[slot.branch].children
 
   require joined.is_wired(),
-    joined.is_summarized(no_node, no_node),
+    joined.knows_least_links(no_node, no_node),
     split.is_leaf_split(joined, slot, left, right)
-  require split.is_summary(children[slot.position], true),
-    split.is_summary(children[slot.position + 1], true)
+  require split.knows_least_link(children[slot.position], true),
+    split.knows_least_link(children[slot.position + 1], true)
   require every index, leaf in joined.leaves {
     index == left or index == right or identical(split.leaves.get(index), leaf)
   }
 
-  claim split.is_summarized(no_node, slot.branch)
+  claim split.knows_least_links(no_node, slot.branch)
 
   prove every index, branch in split.branches {
     every position, child in branch.children {
       if split.is_branch(index) and (branch.has_leaves or child.node != slot.branch) {
-        split.is_summary(child, branch.has_leaves)
+        split.knows_least_link(child, branch.has_leaves)
       }
     }
   } by {
     was_at = position - Int(index == slot.branch and position > slot.position)
     about_slot(joined, index, was_at)
-    prove joined.is_summary(joined.branches[index].children[was_at], branch.has_leaves)
+    prove joined.knows_least_link(joined.branches[index].children[was_at], branch.has_leaves)
   }
 }
 
@@ -362,7 +362,7 @@ proof fn leaf_merge_keeps<K: Key + Ordered + Copy + Owned, V: Owned>(
   }
 }
 
-proof fn leaf_merge_is_summarized<K: Key + Ordered + Copy + Owned, V: Owned>(
+proof fn leaf_merge_keeps_least_links<K: Key + Ordered + Copy + Owned, V: Owned>(
   joined: BTree<K, V>,
   split: BTree<K, V>,
   slot: Parent,
@@ -370,25 +370,25 @@ proof fn leaf_merge_is_summarized<K: Key + Ordered + Copy + Owned, V: Owned>(
   right: Int,
 ) {
   require split.is_wired(),
-    split.is_summarized(no_node, no_node),
+    split.knows_least_links(no_node, no_node),
     split.is_leaf_split(joined, slot, left, right)
-  require joined.is_summary(joined.branches[slot.branch].children[slot.position], true)
+  require joined.knows_least_link(joined.branches[slot.branch].children[slot.position], true)
   require every index, leaf in split.leaves {
     index == left or index == right or identical(joined.leaves.get(index), leaf)
   }
 
-  claim joined.is_summarized(no_node, slot.branch)
+  claim joined.knows_least_links(no_node, slot.branch)
 
   prove every index, branch in joined.branches {
     every position, child in branch.children {
       if joined.is_branch(index) and (branch.has_leaves or child.node != slot.branch) {
-        joined.is_summary(child, branch.has_leaves)
+        joined.knows_least_link(child, branch.has_leaves)
       }
     }
   } by {
     was_at = position + Int(index == slot.branch and position > slot.position)
     about_slot(split, index, was_at)
-    prove split.is_summary(split.branches[index].children[was_at], branch.has_leaves)
+    prove split.knows_least_link(split.branches[index].children[was_at], branch.has_leaves)
   }
 }
 
@@ -548,12 +548,12 @@ proof fn branch_split_keeps<K: Key + Ordered + Copy + Owned, V: Owned>(
   spec children = split.branches[slot.branch].children
 
   require joined.can_split(left), split.is_branch_split(joined, slot, left, right), split.are_free()
-  require split.is_summary(children[slot.position], false),
-    split.is_summary(children[slot.position + 1], false)
+  require split.knows_least_link(children[slot.position], false),
+    split.knows_least_link(children[slot.position + 1], false)
 
   claim split.is_wired()
   claim split.is_counted(left, right)
-  claim split.is_summarized(no_node, slot.branch)
+  claim split.knows_least_links(no_node, slot.branch)
 
   about_slot(joined, slot.branch, slot.position)
   child_splits(joined.branches[slot.branch], split.branches[slot.branch], slot.position)
@@ -583,7 +583,7 @@ proof fn branch_split_keeps<K: Key + Ordered + Copy + Owned, V: Owned>(
   prove every index, branch in split.branches {
     every position, child in branch.children {
       if split.is_branch(index) and (branch.has_leaves or child.node != slot.branch) {
-        split.is_summary(child, branch.has_leaves)
+        split.knows_least_link(child, branch.has_leaves)
       }
     }
   } by {
@@ -604,14 +604,14 @@ proof fn branch_merge_keeps<K: Key + Ordered + Copy + Owned, V: Owned>(
   right: Int,
 ) {
   require split.is_sound(), split.is_branch_split(joined, slot, left, right), joined.are_free()
-  require joined.is_summary(joined.branches[slot.branch].children[slot.position], false)
+  require joined.knows_least_link(joined.branches[slot.branch].children[slot.position], false)
   require joined.branches[left].is_sum_of(split.branches[left], split.branches[right])
   claim joined.is_wired()
   claim joined.is_counted(no_node, no_node) by {
     counts_join(split.all, split.branches[left], split.branches[right], joined.branches[left])
   }
 
-  claim joined.is_summarized(no_node, slot.branch)
+  claim joined.knows_least_links(no_node, slot.branch)
 
   about_slot(split, slot.branch, slot.position)
   about_slot(split, slot.branch, slot.position + 1)
@@ -639,7 +639,7 @@ proof fn branch_merge_keeps<K: Key + Ordered + Copy + Owned, V: Owned>(
   prove every index, branch in joined.branches {
     every position, child in branch.children {
       if joined.is_branch(index) and (branch.has_leaves or child.node != slot.branch) {
-        joined.is_summary(child, branch.has_leaves)
+        joined.knows_least_link(child, branch.has_leaves)
       }
     }
   } by {

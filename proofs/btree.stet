@@ -204,7 +204,7 @@ proof fn recount_keeps<K: Key + Ordered + Copy + Owned, V: Owned>(
   require was.is_wired(), now.is_recounted(was)
   claim now.is_wired() and now.has_nodes_of(was)
   claim if was.is_balanced(no_node) { now.is_balanced(no_node) }
-  claim if was.is_summarized(no_node, no_node) { now.is_summarized(no_node, no_node) }
+  claim if was.knows_least_links(no_node, no_node) { now.knows_least_links(no_node, no_node) }
 
   nodes_stay(was, now)
 }
@@ -223,11 +223,11 @@ proof fn leaf_edit_keeps<K: Key + Ordered + Copy + Owned, V: Owned>(
   now: BTree<K, V>,
   leaf: Int,
 ) {
-  require was.is_wired(), was.is_summarized(no_node, no_node), now.differs_in_leaf(was, leaf)
-  claim now.is_wired() and now.is_summarized(leaf, no_node)
+  require was.is_wired(), was.knows_least_links(no_node, no_node), now.differs_in_leaf(was, leaf)
+  claim now.is_wired() and now.knows_least_links(leaf, no_node)
   claim if was.is_balanced(no_node) { now.is_balanced(no_node) }
   claim if now.leaves[leaf].least_link() == was.leaves[leaf].least_link() {
-    now.is_summarized(no_node, no_node)
+    now.knows_least_links(no_node, no_node)
   }
 
   claim if now.leaves[leaf].size() == was.leaves[leaf].size() and was.is_filled(no_node) {
@@ -295,10 +295,10 @@ spec fn BTree.is_counted_below(self, level: Int, was: Entries<K, V>, at: Int) ->
   }
 }
 
-// The change has been made in its leaf, and summarized.
+// The change has been made in its leaf, and in the least links above that.
 spec fn BTree.has_begun(self, change: Change, was: Entries<K, V>) -> Bool {
   @is_wired()
-    and @is_summarized(no_node, no_node)
+    and @knows_least_links(no_node, no_node)
     and @is_balanced(no_node)
     and @is_filled(no_node)
     and was.differs_by(@all, change)
@@ -578,8 +578,8 @@ proof fn leaf_changes<K: Key + Ordered + Copy + Owned, V: Owned>(
   require every label in before.labels { after.outside_link(label) == before.outside_link(label) }
 
   claim now.is_wired() and now.holds(change) and now.is_balanced(no_node) and now.is_filled(no_node)
-  claim now.is_summarized(place.leaf, no_node)
-  claim if after.least_link() == before.least_link() { now.is_summarized(no_node, no_node) }
+  claim now.knows_least_links(place.leaf, no_node)
+  claim if after.least_link() == before.least_link() { now.knows_least_links(no_node, no_node) }
   claim (last_before(after.labels, after.size(), change.label) <= place.at)
     == (last_before(now.all.labels, now.end_of(place.leaf), change.label) <= change.at)
 

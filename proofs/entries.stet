@@ -76,7 +76,8 @@ pub proof fn label_in_leaf<K: Ordered + Copy + Owned, V: Owned>(
     == all.last_key_in(start, start + at, label)
 }
 
-pub proof fn link_in_leaf<K: Ordered + Copy + Owned, V: Owned>(
+// So does the label's last key before that position, even if it's outside the leaf.
+pub proof fn key_before_in_leaf<K: Ordered + Copy + Owned, V: Owned>(
   all: Entries<K, V>,
   span: Span<K>,
   leaf: Leaf<K, V>,

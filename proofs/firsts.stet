@@ -103,7 +103,7 @@ pub proof fn first_in_later_leaf<K: Ordered + Copy + Owned, V: Owned>(
   one_more_first(all.labels, all.start(range), offset + at)
   leaf_says(all, span, leaf)
   label_in_leaf(all, span, leaf, at, label)
-  link_in_leaf(all, span, leaf, 0, label)
+  key_before_in_leaf(all, span, leaf, 0, label)
   prove starts_chain(range, leaf.outside_link(label)) == (previous < all.start(range)) by {
     range_divides(all, range)
   }

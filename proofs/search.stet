@@ -219,7 +219,7 @@ proof fn least_link_tells<K: Key + Ordered + Copy + Owned, V: Owned>(
   )
 
   about_child(tree, index, position)
-  prove tree.is_summary(child, tree.branches[index].has_leaves)
+  prove tree.knows_least_link(child, tree.branches[index].has_leaves)
   firsts_grow(
     tree.all.labels,
     tree.all.start(range),

@@ -61,7 +61,7 @@ internal fn note_later_leaf<K: Ordered + Copy + Owned, V: Owned>(
     positions.add(chain.first)
   }
 
-  // The chains are in order of link, so each goes in the slot that its position calls for.
+  // The chains are in order of link, so each goes at the index that its position calls for.
   proof ranks_are_places(positions, 256)
   before = noted.size
   noted.grow_by(chains.size, First { label: 0, at: 0, keys: leaf.keys })

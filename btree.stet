@@ -44,7 +44,7 @@ pub type BTree<K: Key + Ordered + Copy + Owned, V: Owned> {
 
   // Only an empty tree has an empty leaf.
   leaves: List<Leaf<K, V>>,
-  leaf_parents: List<Parent>,
+  leaf_parents: List<Slot>,
   branches: List<Branch<K>>,
 
   // These indexes are no longer in use.
@@ -64,7 +64,7 @@ const root = 0
 const first_leaf = 0
 
 type Branch<K: Key + Ordered + Copy + Owned> {
-  parent: Parent? = none,
+  parent: Slot? = none,
   has_leaves: Bool,
   span: ProofOnly<Span<K>>,
   children: List<Child<K>> = [],
@@ -80,8 +80,8 @@ type Branch<K: Key + Ordered + Copy + Owned> {
 // `node` is the index of a leaf or a branch.
 type Child<K> { node: Int, least_link: K? = none }
 
-// A node's branch, and its position among that branch's children.
-type Parent { branch: Int, position: Int }
+// Where a node hangs: its parent branch, and its position among that branch's children.
+type Slot { branch: Int, position: Int }
 
 // Where an entry is, or would go. It's good until the next insertion or removal.
 pub type Place { leaf: Int, at: Int }
@@ -92,7 +92,7 @@ internal fn BTree.new(shape: Shape = Shape {}) -> BTree<K, V> {
   BTree {
     shape,
     leaves: [Leaf.new()],
-    leaf_parents: [Parent { branch: root, position: 0 }],
+    leaf_parents: [Slot { branch: root, position: 0 }],
     branches: [
       Branch {
         has_leaves: true,
@@ -204,7 +204,7 @@ fn BTree.find_leaf(self, is_before: fn(K) -> Bool) -> Int {
   }
 }
 
-fn BTree.parent_of(self, branch: Int) -> Parent {
+fn BTree.parent_of(self, branch: Int) -> Slot {
   @branches[branch].parent else panic("only the root has no parent")
 }
 

@@ -2,13 +2,13 @@ import random
 import ./tally { Total, check_tally, dense_limit }
 
 // What the tree should hold for one entry.
-data Row { key: Int, label: LabelId, value: Int }
+data Item { key: Int, label: LabelId, value: Int }
 
 type Subject = BTree<Int, Int>
 
 // What a walk of the tree has found so far, from left to right.
 type Walk {
-  rows: List<Row> = [],
+  items: List<Item> = [],
   links: List<Int?> = [],
   leaves: List<Int> = [],
   branches: Int = 0,
@@ -22,11 +22,11 @@ fn check_branch(tree: Subject, index: Int, edit walk: Walk) -> Int {
   expect branch.separators.size == branch.children.size - 1
   walk.branches += 1
 
-  start = walk.rows.size
+  start = walk.items.size
   var heights = Set<Int>()
   for position, child in branch.children {
-    parent = Parent { branch: index, position }
-    first = walk.rows.size
+    parent = Slot { branch: index, position }
+    first = walk.items.size
     if branch.has_leaves {
       expect tree.leaf_parents[child.node] == parent
       heights.add(0)
@@ -34,7 +34,7 @@ fn check_branch(tree: Subject, index: Int, edit walk: Walk) -> Int {
       leaf = tree.leaves[child.node]
       expect min(tree.size(), 1) <= leaf.size() <= tree.shape.leaf_size
       for at, key in leaf.keys {
-        walk.rows.push(Row { key, label: leaf.label(at), value: leaf.value(at) })
+        walk.items.push(Item { key, label: leaf.label(at), value: leaf.value(at) })
         walk.links.push(leaf.link(at))
       }
     } else {
@@ -45,29 +45,29 @@ fn check_branch(tree: Subject, index: Int, edit walk: Walk) -> Int {
     links = walk.links[first..]
     expect child.least_link == if links.has(none) { none } else { links.filter_map(it => it).min() }
     if position > 0 {
-      expect walk.rows[first - 1].key < branch.separators[position - 1] <= walk.rows[first].key
+      expect walk.items[first - 1].key < branch.separators[position - 1] <= walk.items[first].key
     }
   }
 
   var totals = Map<LabelId, Total<Int>>()
-  for row in walk.rows[start..] {
-    totals[row.label] = Total {
-      count: (totals.get(row.label)?.count else 0) + 1,
-      last_key: row.key,
+  for item in walk.items[start..] {
+    totals[item.label] = Total {
+      count: (totals.get(item.label)?.count else 0) + 1,
+      last_key: item.key,
     }
   }
 
   check_tally(branch.tally, totals)
-  expect branch.size == walk.rows.size - start and heights.size == 1
+  expect branch.size == walk.items.size - start and heights.size == 1
   heights.keys()[0] + 1
 }
 
-fn check(tree: Subject, model: Map<Int, Row>) {
+fn check(tree: Subject, model: Map<Int, Item>) {
   var walk = Walk {}, latest = Map<LabelId, Int>()
   height = check_branch(tree, root, edit walk)
   expect 1 << (height - 1) <= max(tree.size(), 1)
-  expect walk.rows == model.values().sorted_by(row => row.key)
-  for at, row in walk.rows { expect walk.links[at] == latest.put(row.label, row.key) }
+  expect walk.items == model.values().sorted_by(item => item.key)
+  for at, item in walk.items { expect walk.links[at] == latest.put(item.label, item.key) }
 
   expect walk.leaves.first() == first_leaf and walk.leaves.last() == tree.last_leaf
   expect tree.branches[root].parent is none
@@ -85,35 +85,35 @@ fn numbered_labels(count: Int) -> Labels<LabelId> {
 }
 
 // Compares each query with a scan of the model.
-fn check_range(tree: Subject, model: Map<Int, Row>, range: Range<Int>) {
-  rows = model.values().filter(row => range.has(row.key)).sorted_by(row => row.key)
+fn check_range(tree: Subject, model: Map<Int, Item>, range: Range<Int>) {
+  items = model.values().filter(item => range.has(item.key)).sorted_by(item => item.key)
   var visited = List<(Int, Int)>()
   tree.each_in(range, (key, value) => visited.push((key, value)))
-  expect visited == rows.map(row => (row.key, row.value))
-  expect tree.count_entries_in(range) == rows.size
+  expect visited == items.map(item => (item.key, item.value))
+  expect tree.count_entries_in(range) == items.size
 
   listed = tree.labels_in(range, own_ids).map(it => (it.label, it.first_key, it.last_key, it.count))
-  groups = rows.group_by(row => row.label)
+  groups = items.group_by(item => item.label)
   expect listed == groups.map((label, all) => (label, all[0].key, all[all.size - 1].key, all.size))
-  label_count = Set.of(model.map((_, row) => row.label)).size
+  label_count = Set.of(model.map((_, item) => item.label)).size
   expect tree.count_labels_in(range, label_count) == groups.size
   check_work(tree, range, groups.map((_, all) => all[0].key))
   for label in label_ids { check_matches(tree, label, range, groups.get(label) else []) }
 }
 
-fn check_matches(tree: Subject, label: LabelId, range: Range<Int>, rows: [Row]) {
+fn check_matches(tree: Subject, label: LabelId, range: Range<Int>, items: [Item]) {
   matches = tree.matches(label, range) else {
-    expect rows.is_empty()
+    expect items.is_empty()
     return
   }
 
   keys = List.filled_by(matches.size(), n => tree.key(tree.place_of(label, matches.start + n)))
-  expect keys.size > 0 and keys == rows.map(row => row.key)
+  expect keys.size > 0 and keys == items.map(item => item.key)
 
   var upward = List<(Int, Int)>(), downward = List<(Int, Int)>()
-  tree.each_match(matches, :ascending, rows.size, (key, value) => upward.push((key, value)))
-  tree.each_match(matches, :descending, rows.size, (key, value) => downward.push((key, value)))
-  expect upward == rows.map(row => (row.key, row.value)) and downward == upward.reversed()
+  tree.each_match(matches, :ascending, items.size, (key, value) => upward.push((key, value)))
+  tree.each_match(matches, :descending, items.size, (key, value) => downward.push((key, value)))
+  expect upward == items.map(item => (item.key, item.value)) and downward == upward.reversed()
 }
 
 // Between a range's end leaves, the search reads only leaves that have a label's first entry, and
@@ -130,13 +130,13 @@ fn check_work(tree: Subject, range: Range<Int>, first_keys: [Int]) {
 }
 
 // Removes the key if there's no label, and otherwise adds or relabels it.
-fn change(edit tree: Subject, edit model: Map<Int, Row>, key: Int, new_label: LabelId?) {
+fn change(edit tree: Subject, edit model: Map<Int, Item>, key: Int, new_label: LabelId?) {
   (place, is_found) = tree.find(key)
   expect is_found == model.has(key)
   if new_label is some(label) {
-    edit row = model.get_or_insert(key, Row { key, label, value: 100 * key + label })
-    row.label = label
-    if is_found { tree.relabel(place, label) } else { tree.insert(place, key, label, row.value) }
+    edit item = model.get_or_insert(key, Item { key, label, value: 100 * key + label })
+    item.label = label
+    if is_found { tree.relabel(place, label) } else { tree.insert(place, key, label, item.value) }
   } else if is_found {
     expect tree.remove(place) == model.swap_remove(key)?.value
   }
@@ -158,7 +158,7 @@ type FewKeys = Int where 0 <= it < 24
 type FewLabels = Int where 0 <= it < 7
 
 test "a tree holds what a Map would, in order and in balance" (steps: List<(FewKeys, FewLabels?)>) {
-  var tree = Subject.new(each_shape()), model = Map<Int, Row>()
+  var tree = Subject.new(each_shape()), model = Map<Int, Item>()
   for (key, label) in steps {
     change(edit tree, edit model, key, label.map(n => label_ids[n]))
     check(tree, model)
@@ -166,7 +166,7 @@ test "a tree holds what a Map would, in order and in balance" (steps: List<(FewK
 }
 
 test "every range of a deep tree is listed, counted and visited as a scan would" {
-  var tree = Subject.new(each_shape()), model = Map<Int, Row>()
+  var tree = Subject.new(each_shape()), model = Map<Int, Item>()
   for i in 0..30 {
     change(edit tree, edit model, i * 7 % 30, label_ids[i * i % 11 % 7])
   }
@@ -188,7 +188,7 @@ test "a tree stays in balance whatever order keys come and go in" {
   // These strides go through all 101 keys: upward, downward, in a zigzag and scattered.
   stride_in = each(1, 100, 50, 37)
   stride_out = each(1, 100, 50, 37)
-  var tree = Subject.new(each_shape()), model = Map<Int, Row>()
+  var tree = Subject.new(each_shape()), model = Map<Int, Item>()
   for i in 0..101 {
     change(edit tree, edit model, i * stride_in % 101, label_ids[i * i % 11 % 7])
     check(tree, model)
@@ -201,7 +201,7 @@ test "a tree stays in balance whatever order keys come and go in" {
 }
 
 test "a deep tree keeps its links as it grows, churns and shrinks" {
-  var tree = Subject.new(each_shape()), model = Map<Int, Row>(), rng = random.new(each(0..2))
+  var tree = Subject.new(each_shape()), model = Map<Int, Item>(), rng = random.new(each(0..2))
   for removals in [0.1, 0.5, 0.95] {
     for step in 0..900 {
       // The later labels are rare, so their links cross several branches.

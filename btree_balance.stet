@@ -154,7 +154,7 @@ fn BTree.adopt_children(edit self, index: Int) {
   for position in 0..@branches[index].children.size {
     invariant @has_adopted(old self, index, position)
 
-    parent = Parent { branch: index, position }
+    parent = Slot { branch: index, position }
     node = @branches[index].children[position].node
     if @branches[index].has_leaves {
       @leaf_parents[node] = parent
@@ -271,7 +271,7 @@ fn BTree.lower_root(edit self) -> Int {
 
   edit top = @branches[root]
   lowered = Branch {
-    parent: Parent { branch: root, position: 0 },
+    parent: Slot { branch: root, position: 0 },
     has_leaves: replace(edit top.has_leaves, false),
     span: proof_only(top.span),
     children: top.children.take(),
@@ -398,7 +398,7 @@ fn BTree.merge_if_small(edit self, leaf: Int) {
     return
   }
 
-  @merge_leaves(Parent { branch: parent.branch, position }, proof_only(leaf))
+  @merge_leaves(Slot { branch: parent.branch, position }, proof_only(leaf))
   @update_branch_least_link(parent.branch)
   @merge_if_few(parent.branch)
 }
@@ -428,7 +428,7 @@ fn BTree.fit_together(self, index: Int, position: Int, room: Int) -> Bool {
 }
 
 // Gives the leaf in this slot the entries of the next one, and frees that.
-fn BTree.merge_leaves(edit self, slot: Parent, small: ProofOnly<Int>) {
+fn BTree.merge_leaves(edit self, slot: Slot, small: ProofOnly<Int>) {
   spec children = (old @branches)[slot.branch].children
   proved require @is_sound() and @all.is_linked() and @is_balanced(no_node) and @is_filled(small)
   proved require @is_slot(slot)
@@ -502,7 +502,7 @@ fn BTree.merge_if_few(edit self, shrunk: Int) {
     proof about_branch(self, index)
     parent = @parent_of(index)
     left = @merge_branches(
-      Parent { branch: parent.branch, position: max(parent.position - 1, 0) },
+      Slot { branch: parent.branch, position: max(parent.position - 1, 0) },
       proof_only(index),
     )
     if @branches[left].children.size > @shape.fanout {
@@ -519,7 +519,7 @@ fn BTree.merge_if_few(edit self, shrunk: Int) {
 
 // Gives the branch in this slot the children of the next one, and frees that. Returns its own
 // index.
-fn BTree.merge_branches(edit self, slot: Parent, few: ProofOnly<Int>) -> Int {
+fn BTree.merge_branches(edit self, slot: Slot, few: ProofOnly<Int>) -> Int {
   spec children = (old @branches)[slot.branch].children
   proved require @is_sound() and @is_balanced(few) and 1 <= @width(few) <= @shape.fanout
   proved require @is_slot(slot)

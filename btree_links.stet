@@ -16,7 +16,7 @@ fn BTree.link(edit self, place: Place, label: LabelId) {
   spec begun = self
   proof climb_starts(self, place, was, change)
   key = @leaves[place.leaf].keys[place.at]
-  var above: Parent? = @leaf_parents[place.leaf], next_leaf_after: Parent? = none
+  var above: Slot? = @leaf_parents[place.leaf], next_leaf_after: Slot? = none
   while above is some(parent) {
     decreases @levels_from(above)
     invariant @is_recounted(begun) and @is_counted_up_to(above, was, at)
@@ -98,7 +98,7 @@ fn BTree.unlink(edit self, place: Place) {
   spec begun = self
   proof climb_starts(self, place, was, change)
   key = @leaves[place.leaf].keys[place.at]
-  var above: Parent? = @leaf_parents[place.leaf], next_leaf_after: Parent? = none
+  var above: Slot? = @leaf_parents[place.leaf], next_leaf_after: Slot? = none
   while above is some(parent) {
     decreases @levels_from(above)
     invariant @is_recounted(begun) and @is_counted_up_to(above, was, at)
@@ -157,7 +157,7 @@ fn BTree.last_key_before(self, place: Place, label: LabelId) -> read K? {
   }
 
   key = @leaves[place.leaf].keys[place.at]
-  var above: Parent? = @leaf_parents[place.leaf]
+  var above: Slot? = @leaf_parents[place.leaf]
   while above is some(parent) {
     decreases @levels_from(above)
     invariant if above is some(slot) {
@@ -216,7 +216,7 @@ fn BTree.last_key_in(self, index: Int, position: Int, label: LabelId) -> read K?
 // Changes the link of the label's first entry in the children that follow this one.
 fn BTree.relink_next(
   edit self,
-  after: Parent,
+  after: Slot,
   label: LabelId,
   take link: K?,
   change: ProofOnly<Change>,
@@ -241,7 +241,7 @@ fn BTree.relink_next(
 }
 
 // The first leaf that has the label, in the children that follow this one.
-fn BTree.next_leaf_with(self, after: Parent, label: LabelId, change: ProofOnly<Change>) -> Int {
+fn BTree.next_leaf_with(self, after: Slot, label: LabelId, change: ProofOnly<Change>) -> Int {
   proved require @is_valid_but_for(change)
     and @has_next_after(after, change)
     and label == change.label

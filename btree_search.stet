@@ -10,7 +10,7 @@
 part of btree
 
 // Some neighboring children of one branch.
-type Siblings { branch: Int, start: Int, end: Int }
+type Row { branch: Int, start: Int, end: Int }
 
 fn BTree.first_leaf_of(self, range: Range<K>) -> Int {
   proved require @is_valid()
@@ -159,7 +159,7 @@ internal fn call_visit<K, V, E>(key: K, value: V, visit: fn(K, V) fails E) fails
 
 // The node to the right of this one, at the same depth.
 // allow(deep-input): each call is a level nearer the root
-fn BTree.next_node(self, parent: Parent) -> Int {
+fn BTree.next_node(self, parent: Slot) -> Int {
   spec span = @branches[parent.branch].child_span(parent.position)
   proved require @is_wired() and @is_slot(parent) and span.high is not :highest
   decreases @depth(parent.branch)
@@ -189,7 +189,7 @@ fn BTree.next_node(self, parent: Parent) -> Int {
 }
 
 // The subtrees between two different leaves, in order.
-fn BTree.rows_between(self, first: Int, last: Int) -> List<Siblings> {
+fn BTree.rows_between(self, first: Int, last: Int) -> List<Row> {
   proved require @is_valid() and @is_left_of(first, last)
   claim never panics except ["deep recursion"]
   claim @tile(result, @end_of(first), @start_of(last))
@@ -200,7 +200,7 @@ fn BTree.rows_between(self, first: Int, last: Int) -> List<Siblings> {
     about_leaf(self, last)
   }
 
-  var rows = List<Siblings>()
+  var rows = List<Row>()
   rows.reserve(8)
   @add_rows(@leaf_parents[first], @leaf_parents[last], edit rows, proof_only(first))
   rows
@@ -208,13 +208,7 @@ fn BTree.rows_between(self, first: Int, last: Int) -> List<Siblings> {
 
 // Adds the subtrees between two nodes of the same depth.
 // allow(deep-input): each call is a level nearer the root
-fn BTree.add_rows(
-  self,
-  left: Parent,
-  right: Parent,
-  edit rows: List<Siblings>,
-  first: ProofOnly<Int>,
-) {
+fn BTree.add_rows(self, left: Slot, right: Slot, edit rows: List<Row>, first: ProofOnly<Int>) {
   proved require @is_wired() and @is_slot_left_of(left, right)
   proved require @tile(rows, @end_of(first), @rank_at(left.branch, left.position + 1))
   decreases @depth(left.branch)
@@ -225,28 +219,24 @@ fn BTree.add_rows(
 
   proof parents_are_in_order(self, left, right)
   if left.branch == right.branch {
-    return rows.push(Siblings {
-      branch: left.branch,
-      start: left.position + 1,
-      end: right.position,
-    })
+    return rows.push(Row { branch: left.branch, start: left.position + 1, end: right.position })
   }
 
-  rows.push(Siblings {
+  rows.push(Row {
     branch: left.branch,
     start: left.position + 1,
     end: @branches[left.branch].children.size,
   })
 
   @add_rows(@parent_of(left.branch), @parent_of(right.branch), edit rows, first)
-  rows.push(Siblings { branch: right.branch, start: 0, end: right.position })
+  rows.push(Row { branch: right.branch, start: 0, end: right.position })
 }
 
 // The leaves in these subtrees that have a link out of the range, in order.
 fn BTree.leaves_to_search(
   self,
   range: Range<K>,
-  rows: [Siblings],
+  rows: [Row],
   first: ProofOnly<Int>,
   last: ProofOnly<Int>,
 ) -> List<Int> {
@@ -274,7 +264,7 @@ fn BTree.leaves_to_search(
 fn BTree.search_children(
   self,
   range: Range<K>,
-  row: Siblings,
+  row: Row,
   edit found: List<Int>,
   first: ProofOnly<Int>,
 ) {
@@ -308,7 +298,7 @@ fn BTree.search_children(
       @leaves.prefetch(child.node)
       found.push(child.node)
     } else {
-      below = Siblings { branch: child.node, start: 0, end: @branches[child.node].children.size }
+      below = Row { branch: child.node, start: 0, end: @branches[child.node].children.size }
       @search_children(range, below, edit found, first)
     }
   }
@@ -531,7 +521,7 @@ fn BTree.firsts_between(
   noted
 }
 
-fn BTree.prefetch_totals(self, rows: [Siblings]) {
+fn BTree.prefetch_totals(self, rows: [Row]) {
   proved require @is_wired() and every row in rows { @is_row(row) }
   claim never panics
 
@@ -547,13 +537,7 @@ fn BTree.prefetch_totals(self, rows: [Siblings]) {
   }
 }
 
-fn BTree.totals_between(
-  self,
-  start: Place,
-  end: Place,
-  rows: [Siblings],
-  id_limit: Int,
-) -> Totals<K> {
+fn BTree.totals_between(self, start: Place, end: Place, rows: [Row], id_limit: Int) -> Totals<K> {
   from self
   spec origin = @position(start)
   proved require @is_valid()
@@ -600,7 +584,7 @@ fn BTree.totals_between(
 // Adds whole subtrees. Each has a total for just the labels that are in it.
 fn BTree.add_totals(
   self,
-  row: Siblings,
+  row: Row,
   edit totals: Totals<K>,
   origin: ProofOnly<Int>,
   id_limit: ProofOnly<Int>,

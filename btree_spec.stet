@@ -40,7 +40,7 @@ spec fn BTree.is_leaf(self, index: Int) -> Bool {
     and @leaf_spans[index].level == 0
 }
 
-spec fn BTree.is_slot(self, slot: Parent) -> Bool {
+spec fn BTree.is_slot(self, slot: Slot) -> Bool {
   @is_branch(slot.branch) and 0 <= slot.position < @branches[slot.branch].children.size
 }
 
@@ -159,7 +159,7 @@ spec fn BTree.knows_child(self, index: Int, position: Int) -> Bool {
   }
 }
 
-spec fn Parent.is_at(self, branch: Int, position: Int) -> Bool {
+spec fn Slot.is_at(self, branch: Int, position: Int) -> Bool {
   @branch == branch and @position == position
 }
 
@@ -186,7 +186,7 @@ spec fn BTree.leaves_know_parents(self) -> Bool {
   }
 }
 
-spec fn BTree.has_child(self, slot: Parent, is_leaf: Bool, node: Int) -> Bool {
+spec fn BTree.has_child(self, slot: Slot, is_leaf: Bool, node: Int) -> Bool {
   @is_slot(slot)
     and @branches[slot.branch].has_leaves == is_leaf
     and @branches[slot.branch].children[slot.position].node == node
@@ -290,7 +290,7 @@ pub spec fn BTree.height(self) -> Int { @level(root) }
 spec fn BTree.depth(self, index: Int) -> Int { max(@height() - @level(index), 0) }
 
 // The number of branches from this slot's up to the root.
-spec fn BTree.levels_from(self, above: Parent?) -> Int {
+spec fn BTree.levels_from(self, above: Slot?) -> Int {
   if above is some(slot) { @depth(slot.branch) + 1 } else { 0 }
 }
 

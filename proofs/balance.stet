@@ -226,14 +226,7 @@ proof fn counts_join<K: Key + Ordered + Copy + Owned, V: Owned>(
 
 // Where a child's slot is after a split of the one in `split`, in which that kept `half` of its
 // own.
-spec fn Parent.is_moved(
-  self,
-  was: Parent,
-  split: Parent,
-  left: Int,
-  right: Int,
-  half: Int,
-) -> Bool {
+spec fn Slot.is_moved(self, was: Slot, split: Slot, left: Int, right: Int, half: Int) -> Bool {
   if was.branch == right { return false }
   if was.branch == left and was.position >= half { return @is_at(right, was.position - half) }
   @is_at(
@@ -243,13 +236,7 @@ spec fn Parent.is_moved(
 }
 
 // This is `joined`, but the leaf in that slot is now two.
-spec fn BTree.is_leaf_split(
-  self,
-  joined: BTree<K, V>,
-  slot: Parent,
-  left: Int,
-  right: Int,
-) -> Bool {
+spec fn BTree.is_leaf_split(self, joined: BTree<K, V>, slot: Slot, left: Int, right: Int) -> Bool {
   joined.has_child(slot, true, left)
     and @branches.size == joined.branches.size
     and identical(@branches, joined.branches.with_item_at(slot.branch, @branches[slot.branch]))
@@ -279,7 +266,7 @@ spec fn BTree.is_leaf_split(
 proof fn leaf_split_keeps<K: Key + Ordered + Copy + Owned, V: Owned>(
   joined: BTree<K, V>,
   split: BTree<K, V>,
-  slot: Parent,
+  slot: Slot,
   left: Int,
   right: Int,
 ) {
@@ -304,7 +291,7 @@ proof fn leaf_split_keeps<K: Key + Ordered + Copy + Owned, V: Owned>(
 proof fn leaf_split_keeps_least_links<K: Key + Ordered + Copy + Owned, V: Owned>(
   joined: BTree<K, V>,
   split: BTree<K, V>,
-  slot: Parent,
+  slot: Slot,
   left: Int,
   right: Int,
 ) {
@@ -337,7 +324,7 @@ proof fn leaf_split_keeps_least_links<K: Key + Ordered + Copy + Owned, V: Owned>
 proof fn leaf_merge_keeps<K: Key + Ordered + Copy + Owned, V: Owned>(
   joined: BTree<K, V>,
   split: BTree<K, V>,
-  slot: Parent,
+  slot: Slot,
   left: Int,
   right: Int,
 ) {
@@ -365,7 +352,7 @@ proof fn leaf_merge_keeps<K: Key + Ordered + Copy + Owned, V: Owned>(
 proof fn leaf_merge_keeps_least_links<K: Key + Ordered + Copy + Owned, V: Owned>(
   joined: BTree<K, V>,
   split: BTree<K, V>,
-  slot: Parent,
+  slot: Slot,
   left: Int,
   right: Int,
 ) {
@@ -396,7 +383,7 @@ proof fn leaf_merge_keeps_least_links<K: Key + Ordered + Copy + Owned, V: Owned>
 spec fn BTree.is_branch_split(
   self,
   joined: BTree<K, V>,
-  slot: Parent,
+  slot: Slot,
   left: Int,
   right: Int,
 ) -> Bool {
@@ -425,7 +412,7 @@ spec fn BTree.is_branch_split(
 spec fn BTree.has_moved_leaf(
   self,
   joined: BTree<K, V>,
-  slot: Parent,
+  slot: Slot,
   left: Int,
   right: Int,
   index: Int,
@@ -437,7 +424,7 @@ spec fn BTree.has_moved_leaf(
 spec fn BTree.has_moved_branch(
   self,
   joined: BTree<K, V>,
-  slot: Parent,
+  slot: Slot,
   left: Int,
   right: Int,
   index: Int,
@@ -454,7 +441,7 @@ spec fn BTree.has_moved_branch(
 }
 
 // `merged` has made the two branches one, but hasn't yet told any child where it is now.
-spec fn BTree.has_merged(self, split: BTree<K, V>, slot: Parent, left: Int, right: Int) -> Bool {
+spec fn BTree.has_merged(self, split: BTree<K, V>, slot: Slot, left: Int, right: Int) -> Bool {
   split.has_child(slot, false, left)
     and split.is_branch(left)
     and split.is_branch(right)
@@ -481,7 +468,7 @@ proof fn adoption_ends_merge<K: Key + Ordered + Copy + Owned, V: Owned>(
   merged: BTree<K, V>,
   halfway: BTree<K, V>,
   joined: BTree<K, V>,
-  slot: Parent,
+  slot: Slot,
   left: Int,
   right: Int,
 ) {
@@ -520,7 +507,7 @@ proof fn adoption_ends_merge<K: Key + Ordered + Copy + Owned, V: Owned>(
 proof fn other_widths_stay<K: Key + Ordered + Copy + Owned, V: Owned>(
   joined: BTree<K, V>,
   split: BTree<K, V>,
-  slot: Parent,
+  slot: Slot,
   left: Int,
   right: Int,
 ) {
@@ -541,7 +528,7 @@ proof fn other_widths_stay<K: Key + Ordered + Copy + Owned, V: Owned>(
 proof fn branch_split_keeps<K: Key + Ordered + Copy + Owned, V: Owned>(
   joined: BTree<K, V>,
   split: BTree<K, V>,
-  slot: Parent,
+  slot: Slot,
   left: Int,
   right: Int,
 ) {
@@ -599,7 +586,7 @@ proof fn branch_split_keeps<K: Key + Ordered + Copy + Owned, V: Owned>(
 proof fn branch_merge_keeps<K: Key + Ordered + Copy + Owned, V: Owned>(
   joined: BTree<K, V>,
   split: BTree<K, V>,
-  slot: Parent,
+  slot: Slot,
   left: Int,
   right: Int,
 ) {
@@ -689,7 +676,7 @@ spec fn BTree.is_lowered(self, short: BTree<K, V>, child: Int) -> Bool {
     }
 }
 
-spec fn Parent.is_lowered(self, was: Parent, child: Int) -> Bool {
+spec fn Slot.is_lowered(self, was: Slot, child: Int) -> Bool {
   was.branch != child and @is_at(if was.branch == root { child } else { was.branch }, was.position)
 }
 

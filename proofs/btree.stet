@@ -74,8 +74,8 @@ proof fn about_leaf<K: Key + Ordered + Copy + Owned, V: Owned>(tree: BTree<K, V>
 
 proof fn one_slot_per_cut<K: Key + Ordered + Copy + Owned, V: Owned>(
   tree: BTree<K, V>,
-  a: Parent,
-  b: Parent,
+  a: Slot,
+  b: Slot,
   cut: Cut<K>,
 ) {
   spec level = tree.branches[a.branch].span.level
@@ -382,8 +382,8 @@ proof fn counting_rises<K: Key + Ordered + Copy + Owned, V: Owned>(
 // How far a walk up from the change's leaf has got. `after` is where it saw the label's next entry.
 spec fn BTree.has_climbed(
   self,
-  above: Parent?,
-  after: Parent?,
+  above: Slot?,
+  after: Slot?,
   is_last: Bool,
   leaf_end: Int,
   change: Change,
@@ -405,7 +405,7 @@ spec fn BTree.has_climbed(
 }
 
 // The label's next entry is under one of the later children of this slot's branch.
-spec fn BTree.has_next_after(self, slot: Parent, change: Change) -> Bool {
+spec fn BTree.has_next_after(self, slot: Slot, change: Change) -> Bool {
   @has_next_from(slot.branch, slot.position + 1, change)
 }
 
@@ -588,7 +588,7 @@ proof fn leaf_changes<K: Key + Ordered + Copy + Owned, V: Owned>(
   change_is_held(was, now, place.leaf, change)
 }
 
-spec fn BTree.is_counted_up_to(self, above: Parent?, was: Entries<K, V>, at: Int) -> Bool {
+spec fn BTree.is_counted_up_to(self, above: Slot?, was: Entries<K, V>, at: Int) -> Bool {
   slot = above else return @is_counted(no_node, no_node)
   @is_slot(slot) and @is_counted_below(@branches[slot.branch].span.level, was, at)
 }
@@ -623,7 +623,7 @@ proof fn climb_starts<K: Key + Ordered + Copy + Owned, V: Owned>(
 proof fn climb_reaches<K: Key + Ordered + Copy + Owned, V: Owned>(
   begun: BTree<K, V>,
   tree: BTree<K, V>,
-  slot: Parent,
+  slot: Slot,
   was: Entries<K, V>,
   at: Int,
   label: LabelId,
@@ -719,7 +719,7 @@ proof fn climb_ends<K: Key + Ordered + Copy + Owned, V: Owned>(
   begun: BTree<K, V>,
   tree: BTree<K, V>,
   leaf: Int,
-  after: Parent?,
+  after: Slot?,
   is_last: Bool,
   was: Entries<K, V>,
   change: Change,

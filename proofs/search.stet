@@ -19,7 +19,7 @@ spec fn BTree.is_left_of(self, left: Int, right: Int) -> Bool {
     and 0 < @end_of(left) <= @start_of(right)
 }
 
-spec fn BTree.is_slot_left_of(self, left: Parent, right: Parent) -> Bool {
+spec fn BTree.is_slot_left_of(self, left: Slot, right: Slot) -> Bool {
   @is_slot(left)
     and @is_slot(right)
     and @level(left.branch) == @level(right.branch)
@@ -33,19 +33,19 @@ spec fn BTree.are_ends(self, start: Place, end: Place) -> Bool {
     and 0 <= end.at <= @leaves[end.leaf].size()
 }
 
-spec fn BTree.is_row(self, row: Siblings) -> Bool {
+spec fn BTree.is_row(self, row: Row) -> Bool {
   @is_branch(row.branch) and 0 <= row.start <= row.end <= @width(row.branch)
 }
 
 // These rows have just the entries from `start` up to `end`, in order.
-spec fn BTree.tile(self, rows: [Siblings], start: Int, end: Int) -> Bool {
+spec fn BTree.tile(self, rows: [Row], start: Int, end: Int) -> Bool {
   start <= end == @row_end(rows, rows.size, start) and every i, row in rows {
     @is_row(row) and start <= @rank_at(row.branch, row.start) == @row_end(rows, i, start)
   }
 }
 
 // Where the first `count` rows end.
-spec fn BTree.row_end(self, rows: [Siblings], count: Int, start: Int) -> Int {
+spec fn BTree.row_end(self, rows: [Row], count: Int, start: Int) -> Int {
   if rows.get(count - 1) is some(row) { @rank_at(row.branch, row.end) } else { start }
 }
 
@@ -156,8 +156,8 @@ proof fn cuts_chain<K: Ordered>(a: Cut<K>, b: Cut<K>, c: Cut<K>, d: Cut<K>) {
 
 proof fn parents_are_in_order<K: Key + Ordered + Copy + Owned, V: Owned>(
   tree: BTree<K, V>,
-  left: Parent,
-  right: Parent,
+  left: Slot,
+  right: Slot,
 ) {
   spec a = tree.branches[left.branch]
   spec b = tree.branches[right.branch]

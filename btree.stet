@@ -17,11 +17,11 @@ part proofs/search
 import ./appearances { First, are_noted, first_leaf_is_noted, note_first_leaf, note_later_leaf }
 import ./distinct_labels { Order, Summary }
 import ./entries {
-  Change, Count, Cut, Entries, Span, chains_count_firsts, change_elsewhere, change_here,
-  change_is_tallied, firsts_in_first_leaf, growth_elsewhere, growth_here, growth_keeps_counts,
-  key_before_in_leaf, keys_ascend, label_in_leaf, leaf_has_first, leaf_says, leaf_splits,
-  leaves_join, linking_keeps_counts, max_entries, range_divides, range_meets_cut, rank_divides,
-  rank_grows, rank_of_key, ranks_ascend, step_unlinks, tallies_join, tally_says,
+  Change, Cut, Entries, Span, chains_count_firsts, change_elsewhere, change_here, change_is_tallied,
+  firsts_in_first_leaf, growth_elsewhere, growth_here, growth_keeps_counts, key_before_in_leaf,
+  keys_ascend, label_in_leaf, leaf_has_first, leaf_says, leaf_splits, leaves_join,
+  linking_keeps_counts, range_divides, range_meets_cut, rank_divides, rank_grows, rank_of_key,
+  ranks_ascend, step_unlinks, tallies_join, tally_says,
 }
 import ./labeling {
   after_linking, count_before, counted_if_present, firsts, firsts_grow, is_insertion, is_nth,
@@ -29,11 +29,10 @@ import ./labeling {
 }
 import ./labels { LabelId, Labels }
 import ./leaf { Leaf, is_less, least_link_starts, max_leaf_size, starts_chain, stretch_says }
+import ./limits { Count, max_entries, max_fanout, max_height }
 import ./range { Range }
 import ./tally { Tally, dense_limit }
 import ./totals { Totals, leaf_fits, leaf_is_covered, max_pieces, tally_fits, tally_is_covered }
-
-const max_fanout = 32
 
 // How wide the nodes may be. Tests use narrow ones, to get a deep tree from a few entries.
 pub data Shape { leaf_size: Int = max_leaf_size, fanout: Int = max_fanout }

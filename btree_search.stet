@@ -543,7 +543,10 @@ fn BTree.totals_between(self, start: Place, end: Place, rows: [Row], id_limit: I
   proved require @is_valid()
     and @are_ends(start, end)
     and @tile(rows, @end_of(start.leaf), @start_of(end.leaf))
-  proved require @all.has_ids_below(id_limit) and rows.size < 100
+  proved require @all.has_ids_below(id_limit)
+
+  // There are at most two rows for each level, which keeps their pieces far below `max_pieces`.
+  proved require rows.size < 2 * max_height
   claim never panics
   claim result.cover(@all, origin, @position(end)) and result.has_room(id_limit)
 

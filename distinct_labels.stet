@@ -12,15 +12,16 @@ part proofs/map, proofs/map_matches
 
 import ./btree { BTree, Matches, Place, call_visit, height_is_logarithmic }
 import ./entries {
-  Count, Entries, is_ascending, key_is_at_rank, keys_ascend, keys_find_values, keys_have_ranks,
-  max_entries, range_divides, rank_of_key,
+  Entries, is_ascending, key_is_at_rank, keys_ascend, keys_find_values, keys_have_ranks,
+  range_divides, rank_of_key,
 }
 import ./labeling {
   after_insertion, after_linking, count_before, count_like, counted_if_present, counts_add_up,
   firsts, firsts_differ, is_first, is_insertion, is_nth, label_has_first, last_before,
   last_is_counted, no_label, numbers_ascend, one_more, one_more_first,
 }
-import ./labels { LabelId, Labels, map_is_full, no_more_ids_than_labels, one_id_per_label }
+import ./labels { LabelId, Labels, no_more_ids_than_labels, one_id_per_label }
+import ./limits { Count, map_is_full, max_entries, max_fanout, max_labels }
 import ./range as ranges
 
 pub type Range<K: Ordered> = ranges.Range<K>
@@ -354,8 +355,8 @@ pub fn LabelMap.summarize_matches(self, label: L, range: Range<K>) -> Summary<K,
 
   claim if result is some(summary) { 0 <= summary.count <= max_entries }
 
-  // It makes four searches, and each counts the label under at most 32 children at each level.
-  claim BTree.count_under.calls.size <= 4 * 32 * @height()
+  // It makes four searches, and each counts the label under one branch's children at each level.
+  claim BTree.count_under.calls.size <= 4 * max_fanout * @height()
 
   matches = try @matches(label, range)
   proof matches_are_keys(self, matches, label, range)
@@ -391,7 +392,7 @@ pub fn LabelMap.each_match<K: Key + Ordered + Copy + Owned, L: Key + Copy + Owne
 
   // It makes three such searches, and at most one more for each visit.
   claim before BTree.count_under {
-    BTree.count_under.calls.size < 32 * @height() * (call_visit.calls.size + 3)
+    BTree.count_under.calls.size < max_fanout * @height() * (call_visit.calls.size + 3)
   }
 
   matches = @matches(label, range) else return
@@ -517,7 +518,7 @@ fn LabelMap.matches(self, label: L, range: Range<K>) -> Matches? {
     @keys_with(label, range).size == 0
   }
 
-  claim BTree.count_under.calls.size <= 2 * 32 * @height()
+  claim BTree.count_under.calls.size <= 2 * max_fanout * @height()
 
   id = @labels.id_of(label) else {
     proof unused_label_has_no_keys(self, label, range)
@@ -542,7 +543,9 @@ pub spec fn LabelMap.differs_at(self, was: LabelMap<K, L, V>, key: K, entry: Ent
 pub spec fn LabelMap.label_at(self, key: K) -> L? { (try @entry_at(key)).label }
 
 // Only a map that's full can panic, in `put`, `relabel` or `relabel_matches`.
-pub spec fn LabelMap.is_full(self) -> Bool { @size() >= 1 << 48 or @labels.size() >= (1 << 32) - 1 }
+pub spec fn LabelMap.is_full(self) -> Bool {
+  @size() >= max_entries or @labels.size() >= max_labels
+}
 
 // The number of levels of branches in the tree.
 pub spec fn LabelMap.height(self) -> Int {

@@ -1,6 +1,5 @@
 // What the tree stands for: one list of all its entries, in order of key. Each node covers a span
-// of keys, and this says what a leaf or a tally has to hold for its span. Only the limit on the
-// number of entries is compiled.
+// of keys, and this says what a leaf or a tally has to hold for its span. None of it is compiled.
 
 part proofs/entries, proofs/firsts
 
@@ -11,6 +10,7 @@ import ./labeling {
 }
 import ./labels { LabelId, Labels }
 import ./leaf { Chain, Leaf, starts_chain }
+import ./limits { max_entries }
 import ./positions { Positions }
 import ./range { Range }
 import ./tally { Tally }
@@ -47,13 +47,6 @@ pub spec fn Span.splits_into(self, left: Span<K>, right: Span<K>) -> Bool {
     and @low.precedes(left.high)
     and right.low.precedes(@high)
 }
-
-// No machine has the memory for more, and it keeps every sum of counts far from overflowing.
-pub const max_entries = 1 << 48
-
-// Each count that a user gets is converted to this, and claims the same limits. That makes the
-// claim quick to prove, without the tree's, which it has to be for a user's guard to rest on it.
-pub type Count = Int where 0 <= it <= max_entries
 
 // An importer's release has to find a value of this type, for any K and V. So keep the plainest one
 // valid, in which each field is empty, none or 0.

@@ -1,5 +1,7 @@
 // Gives each label that's in use a small number, so that the tree never hashes or compares labels.
 
+import ./limits { map_is_full, max_labels }
+
 // This is wide enough for as many keys as a Map can hold.
 pub type LabelId = u32
 
@@ -46,7 +48,7 @@ internal fn Labels.id_of(self, label: L) -> LabelId? {
 
 // Counts one more entry with this label, and returns the label's id. Tests pass a small limit on
 // the number of labels.
-internal fn Labels.acquire(edit self, label: L, limit: LabelId = LabelId.max_value()) -> LabelId {
+internal fn Labels.acquire(edit self, label: L, limit: LabelId = max_labels) -> LabelId {
   proved require every id: LabelId { @entry_count(id) < Int.max_value() }
   claim never panics except [map_is_full]
   claim before map_is_full() { (old self).size() >= limit and not (old self).has(label) }
@@ -70,11 +72,6 @@ internal fn Labels.acquire(edit self, label: L, limit: LabelId = LabelId.max_val
 
   usage.entry_count += 1
   usage.id
-}
-
-// This is the only panic that an edit can end in.
-internal fn map_is_full() -> never {
-  panic("a map holds at most 2^48 entries and 2^32 - 1 labels")
 }
 
 // Counts one entry fewer with this label, and forgets the label if that was its last.
@@ -131,7 +128,7 @@ spec fn Labels.is_valid(self) -> Bool {
   })
     and (every id in free { id < @positions.size and not @is_in_use(id) })
     and free.all_distinct(id => id)
-    and @usages.size + free.size == @positions.size <= LabelId.max_value()
+    and @usages.size + free.size == @positions.size <= max_labels
 }
 
 pub proof fn one_id_per_label<L: Key + Copy + Owned>(labels: Labels<L>, a: Int, b: Int) {

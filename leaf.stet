@@ -18,6 +18,14 @@ import ./positions { Positions, at_most }
 // This many entries can be counted in a byte.
 pub const max_leaf_size = 255
 
+// A leaf has a bit for each id below this, so that it can rule out a label without reading its
+// chains. That many fill one 64-byte cache line, and the least ids are the ones that are used
+// first.
+const label_bit_count = 512
+const label_word_count = label_bit_count / 64
+
+type LabelBits = [u64; label_word_count]
+
 // The part of one label's chain that's in a leaf.
 pub type Chain<K> {
   // The key that its first entry links to.
@@ -50,8 +58,8 @@ pub type Leaf<K: Ordered + Copy + Owned, V: Owned> {
   // These are in no order, so that an edit moves at most one of them.
   values: List<V> = [],
 
-  // This has a bit for each of the first few hundred labels, which is set if it has a chain here.
-  label_bits: [u64; 8] = [0; 8],
+  // A label's bit is set if it has a chain here.
+  label_bits: LabelBits = [0; label_word_count],
 
   // This is boxed so that a list of leaves is small enough to stay in the cache.
   index: Box<Index> = Box.of(Index {}),
@@ -246,8 +254,8 @@ internal fn Leaf.position_from_end(self, label: LabelId, later: Int) -> Int {
 
 fn bit_of(label: LabelId) -> u64 { u64(1) << (label % 64) }
 
-fn flip_label_bit(edit label_bits: [u64; 8], label: LabelId) {
-  claim every other in 0..512 {
+fn flip_label_bit(edit label_bits: LabelBits, label: LabelId) {
+  claim every other in 0..label_bit_count {
     has_label_bit(label_bits, other) == (has_label_bit(old label_bits, other) != (other == label))
   }
 

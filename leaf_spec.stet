@@ -64,18 +64,18 @@ spec fn lead_outside<K: Ordered>(chains: [Chain<K>], outside: SpecMap<LabelId, K
     }
 }
 
-spec fn are_label_bits(bits: [u64; 8], labels: [Int]) -> Bool {
+spec fn are_label_bits(bits: LabelBits, labels: [Int]) -> Bool {
   opaque
 
-  every label in 0..512 {
+  every label in 0..label_bit_count {
     has_label_bit(bits, label) == (last_before(labels, labels.size, label) >= 0)
   }
 }
 
-spec fn has_label_bit(bits: [u64; 8], label: Int) -> Bool {
+spec fn has_label_bit(bits: LabelBits, label: Int) -> Bool {
   opaque
 
-  0 <= label < 512 and has_bit(bits[label / 64], label % 64)
+  0 <= label < label_bit_count and has_bit(bits[label / 64], label % 64)
 }
 
 pub spec fn Leaf.has_label(self, label: Int) -> Bool { last_before(@labels, @size(), label) >= 0 }
@@ -218,7 +218,7 @@ proof fn chains_shift<K>(was: [Chain<K>], now: [Chain<K>], shorter: [Int], longe
   }
 }
 
-proof fn bits_stay(bits: [u64; 8], shorter: [Int], longer: [Int], at: Int) {
+proof fn bits_stay(bits: LabelBits, shorter: [Int], longer: [Int], at: Int) {
   require is_insertion(shorter, longer, at), longer[at] == no_label
   claim are_label_bits(bits, shorter) == are_label_bits(bits, longer)
 }

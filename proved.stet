@@ -2,7 +2,11 @@
 // numbers, so this file has the claims checked for texts and lists too. Users can't import it.
 
 import ./distinct_labels { LabelMap, Order, Range }
-import ./labels { map_is_full }
+import ./limits { map_is_full, max_entries, max_fanout, max_labels }
+
+// The map's claims use the same constants as its code, so they'd still hold if one were changed.
+// These are the numbers that README.md promises.
+claim max_entries == 1 << 48 and max_labels == (1 << 32) - 1 and max_fanout == 32
 
 pub data Found {}
 

@@ -3,9 +3,10 @@
 part proofs/totals
 
 import ./labeling { count_before, firsts, firsts_differ, label_has_first, last_before }
-import ./entries { Entries, Span, label_in_leaf, max_entries }
+import ./entries { Entries, Span, label_in_leaf }
 import ./labels { LabelId }
 import ./leaf { Leaf, stretch_says }
+import ./limits { max_entries }
 import ./tally { Tally, block_size, blocks_are_used, dense_limit, take_run, tally_is_in_blocks }
 
 // Says where a last key is, so that it needn't be read if a later piece has its label. It's the

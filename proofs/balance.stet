@@ -775,7 +775,7 @@ proof fn entries_double<K: Key + Ordered + Copy + Owned, V: Owned>(
 pub proof fn height_is_logarithmic<K: Key + Ordered + Copy + Owned, V: Owned>(tree: BTree<K, V>) {
   require tree.is_valid()
   claim 1 <= tree.height() and 1 << (tree.height() - 1) <= max(tree.all.size(), 1)
-  claim tree.height() < 50
+  claim tree.height() <= max_height
 
   if tree.all.size() > 0 { entries_double(tree, root, 0) }
 }

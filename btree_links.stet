@@ -136,7 +136,7 @@ fn BTree.unlink_in_leaf(edit self, place: Place) {
   proof { leaf_is_held(self, place.leaf, Change {}) }
 
   chain_count = @leaves[place.leaf].chains.size
-  _ = @leaves[place.leaf].leave_chain(place.at)
+  @leaves[place.leaf].leave_chain(place.at)
   @all = proof_only(@all.without_label(at))
   proof leaf_changes(old self, self, place, change)
   if @leaves[place.leaf].chains.size < chain_count { @update_leaf_least_link(place.leaf) }

@@ -16,9 +16,9 @@ import ./entries {
   range_divides, rank_of_key,
 }
 import ./labeling {
-  after_insertion, after_linking, count_before, count_like, counted_if_present, counts_add_up,
-  firsts, firsts_differ, is_first, is_insertion, is_nth, label_has_first, last_before,
-  last_is_counted, no_label, numbers_ascend, one_more, one_more_first,
+  after_insertion, after_linking, count_before, count_like, counts_add_up, firsts, firsts_differ,
+  is_first, is_insertion, is_nth, label_has_first, last_before, last_is_counted, no_label,
+  numbers_ascend, one_more, one_more_first,
 }
 import ./labels { LabelId, Labels, no_more_ids_than_labels, one_id_per_label }
 import ./limits { Count, map_is_full, max_entries, max_fanout, max_labels }

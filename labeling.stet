@@ -186,33 +186,6 @@ pub proof fn linking_changes(unlinked: [Int], linked: [Int], at: Int) {
   }
 }
 
-pub proof fn part_shifts<T: Exact>(
-  part: [T],
-  shorter: [T],
-  longer: [T],
-  at: Int,
-  was: Int,
-  now: Int,
-) {
-  require is_insertion(shorter, longer, at), 0 <= was, was + part.size <= shorter.size
-  require is_shifted(was, now, at), is_shifted(was + part.size, now + part.size, at)
-  claim is_part(part, shorter, was) == is_part(part, longer, now)
-}
-
-pub proof fn part_grows<T: Exact>(
-  small: [T],
-  large: [T],
-  shorter: [T],
-  longer: [T],
-  at: Int,
-  start: Int,
-) {
-  require is_insertion(shorter, longer, at), is_insertion(small, large, at - start), 0 <= start
-  require identical(large[at - start], longer[at])
-  claim if is_part(small, shorter, start) { is_part(large, longer, start) }
-  claim if is_part(large, longer, start) { is_part(small, shorter, start) }
-}
-
 // Whether no earlier entry from `start` on has this one's label.
 pub spec fn is_first(labels: [Int], start: Int, at: Int) -> Bool {
   max(start, 0) <= at < labels.size and last_before(labels, at, labels[at]) < start

@@ -442,13 +442,12 @@ internal fn Leaf.start_chain(edit self, at: Int, label: LabelId, take link: K?) 
   @index.links[at] = 0
 }
 
-// Links an entry's neighbors to each other. Returns whether it was the last of its chain.
-internal fn Leaf.leave_chain(edit self, at: Int) -> Bool {
+// Links an entry's neighbors to each other.
+internal fn Leaf.leave_chain(edit self, at: Int) {
   proved require @is_linked() and 0 <= at < @size()
   claim never panics
   claim @links_to(old self, at) and identical(@outside, old @outside)
   claim @chains.size < old @chains.size or @least_link() == (old self).least_link()
-  claim result == (last_before(old @labels, @size(), (old @labels)[at]) == at)
 
   spec was = self
   spec label = @labels[at]
@@ -463,20 +462,19 @@ internal fn Leaf.leave_chain(edit self, at: Int) -> Bool {
   if chain.count == 1 {
     lower_above(edit @index.chains[..@keys.size], index)
     flip_label_bit(edit @label_bits, @chains.remove(index).label)
-    return true
+    return
   }
 
   chain.count -= 1
   if at == chain.last {
     chain.last = @index.links[at] - 1
-    return true
+    return
   }
 
   next = at + 1 + @index.chains[at + 1..].find_or_end(index)
   proof next_in_chain(was, index, at, next)
   @index.links[next] = @index.links[at]
   if at == chain.first { chain.first = u8(next) }
-  false
 }
 
 // Changes the link that leads out of the leaf from the chain with this index.
@@ -588,7 +586,7 @@ fn Leaf.pop(edit self) -> (K, V) {
   claim identical(result.0, (old @keys)[@size()]) and identical(result.1, (old @contents)[@size()])
 
   at = @size() - 1
-  _ = @leave_chain(at)
+  @leave_chain(at)
   @remove(at)
 }
 

@@ -52,7 +52,8 @@ test "a leaf keeps its links through any edits, a split and a merge" (
         at = items.count(item => item.key < key)
         if items.get(at)?.key == key {
           item = items.remove(at)
-          expect leaf.leave_chain(at) == items[at..].all(later => later.label != item.label)
+          expect leaf.ends_chain(at) == items[at..].all(later => later.label != item.label)
+          leaf.leave_chain(at)
           expect leaf.remove(at) == (key, item.value)
         } else {
           items.insert(at, Item { key, value, label })
@@ -100,7 +101,7 @@ test "a full leaf's positions and counts fit in their bytes" {
 
   while items.size > 0 {
     at = if is_at_front { 0 } else { items.size - 1 }
-    _ = leaf.leave_chain(at)
+    leaf.leave_chain(at)
     expect leaf.remove(at).1 == items.remove(at).value
     if items.size % 50 == 4 { check(leaf, items, outside) }
   }

@@ -247,13 +247,3 @@ pub proof fn tally_is_in_blocks<K: Ordered + Copy + Owned>(tally: Tally<K>, labe
       and tally.last(label) == tally.sparse.get(label)?.last_key
   }
 }
-
-// A query only reads blocks that have one of the tally's labels.
-pub proof fn blocks_are_used<K: Ordered + Copy + Owned>(tally: Tally<K>) {
-  claim every block in 0..64 {
-    if has_bit(tally.used_blocks, block) { tally.uses(block) }
-  }
-
-  claim tally.counts.size <= 1 << 32
-    and every label, count in tally.counts { count == tally.count(u32(label)) }
-}

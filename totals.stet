@@ -7,7 +7,7 @@ import ./entries { Entries, Span, label_in_leaf }
 import ./labels { LabelId }
 import ./leaf { Leaf, stretch_says }
 import ./limits { max_entries }
-import ./tally { Tally, block_size, blocks_are_used, dense_limit, take_run, tally_is_in_blocks }
+import ./tally { Tally, block_size, dense_limit, take_run, tally_is_in_blocks }
 
 // Says where a last key is, so that it needn't be read if a later piece has its label. It's the
 // number of a piece times `dense_limit`, plus an index among that piece's keys. This is wide

@@ -322,11 +322,11 @@ pub fn LabelMap.each_in<K: Key + Ordered + Copy + Owned, L: Key + Copy + Owned, 
 ) fails E {
   spec keys = @keys().filter(key => range.has(key))
   claim before call_visit<K, Entry<L, V>>(key, entry, _) {
-    keys.get(call_visit.calls.size) == key
-      and identical(@entry_at(key), entry)
-      and call_visit never failed
+    keys.get(call_visit.calls.size) == key and identical(@entry_at(key), entry)
   }
 
+  // As a part of the claim above, this takes a long search for keys that are lists.
+  claim before call_visit { call_visit never failed }
   claim if succeeds {
     call_visit.calls.size == keys.size and call_visit never failed
   }

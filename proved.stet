@@ -10,8 +10,8 @@ claim max_entries == 1 << 48 and max_labels == (1 << 32) - 1 and max_fanout == 3
 
 pub data Found {}
 
-// These two cover the visits, which can't claim to end without a panic whatever their closures do.
-
+// Makes the map's calls with Text keys, labels and values. A visit can't claim to end without a
+// panic whatever its closure does, so this function claims that for two sample closures.
 pub fn use_texts(key: Str, label: Str, value: Str, range: Range<Text>, order: Order, limit: Int?) {
   claim terminates
   claim never panics except [map_is_full, "deep recursion"]
@@ -32,6 +32,7 @@ pub fn use_texts(key: Str, label: Str, value: Str, range: Range<Text>, order: Or
   _ = map.remove(key)
 }
 
+// Claims the same of the two visits, with Int keys and labels and no values.
 pub fn visit_numbers(
   map: LabelMap<Int, Int>,
   key: Int,
@@ -49,6 +50,10 @@ pub fn visit_numbers(
 // The prover finds the order of lists far harder than that of numbers or texts. Importers whose
 // keys have lists need many of the proofs' steps, which `stet prove --prune` would remove without
 // this.
+//
+// It has no claims of its own, since the calls alone have the map's claims proved for these types.
+// It can't claim what `use_texts` does, because the prover gives up on showing that `each_in` ends
+// when list keys have just been stored. slow/importer_claims.sh proves that in smaller functions.
 pub fn use_lists(edit map: LabelMap<List<Text>, Int>, key: List<Text>, range: Range<List<Text>>) {
   _ = map.put(key, 1, ())
   _ = map.relabel(key, 1)

@@ -12,11 +12,18 @@ pub data Found {}
 
 // Makes the map's calls with Text keys, labels and values. A visit can't claim to end without a
 // panic whatever its closure does, so this function claims that for two sample closures.
-pub fn use_texts(key: Str, label: Str, value: Str, range: Range<Text>, order: Order, limit: Int?) {
+pub fn use_texts(
+  edit map: LabelMap<Text, Text, Text>,
+  key: Str,
+  label: Str,
+  value: Str,
+  range: Range<Text>,
+  order: Order,
+  limit: Int?,
+) {
   claim terminates
   claim never panics except [map_is_full, "deep recursion"]
 
-  var map = LabelMap<Text, Text, Text>.new()
   _ = map.put(key, label, value)
   _ = map.relabel(key, label)
   _ = map.move(key, value)

@@ -4,9 +4,14 @@ import ./labels { LabelId }
 
 // Ids below this index lists, which a query adds up a vector at a time, and the others are hashed.
 // So a tally's lists are small beside the entries that it counts, however many labels there are.
+//
+// A new label gets the least id that's free, and keeps it until its last entry is gone. So one that
+// arrives while these are all taken stays hashed, even once the earlier labels have gone. That
+// takes more memory, and a fixed amount more time whenever it's listed.
 pub const dense_limit = 1024
 
-// The lists are divided into 64 blocks, and a query only reads those that count something.
+// The lists are divided into 64 blocks, and a query only reads those that count something. So
+// labels that aren't in a range add little to its listing.
 pub const block_size = dense_limit / 64
 
 pub data Total<K> { count: Int, last_key: K }

@@ -29,7 +29,7 @@ inline fn key_in<K>(take piece: Piece<K>, index: Int) -> read K {
 pub type Totals<K: Ordered + Copy + Owned> {
   pieces: List<Piece<K>> = [],
 
-  // These are indexed by label.
+  // These are indexed by label. They stop at `dense_limit`, so a listing clears at most 12 KB.
   counts: List<Int>,
   lasts: List<KeyAt>,
 
